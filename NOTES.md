@@ -1,0 +1,14 @@
+# Notes
+
+## Open questions
+- **What if a correction shows that a stope is already over-drawn?** The spec says that the accepted draw never exceeds the allowance, so such a correction is refused, and so is a revision of the blast that would put the allowance under the draw. The server then still shows tonnes left that aren't there. Until the owner decides otherwise, the shift boss corrects by what's left, or a supervisor closes the draw points.
+- **Who may do what?** The spec names four jobs and no sign-in. Here everyone signs in with a token, and each command that changes something belongs to the one job that the spec gives it to. So a shift boss can't close a draw point without also being listed as a supervisor.
+
+## Rules that must always hold
+1. A stope is never drawn past its allowance, which is its blasted kilograms times (1000 + swell) / 1000, rounded down.
+2. A report is counted whole or not at all. One that fits is accepted, and one that would over-draw is told how much is left.
+3. Nothing is drawn from a closed draw point.
+4. Loaders who report at the same moment get the replies and totals that they'd have got by taking turns.
+5. A stope's total is the sum of its accepted reports and corrections, even after a crash or a power cut.
+6. A report or a correction that's sent again, because its reply was lost, is counted once.
+7. Only an engineer sets an allowance, only a shift boss corrects a total, and only a supervisor closes or reopens a draw point.
