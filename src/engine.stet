@@ -1,0 +1,49 @@
+// Runs the mine's commands one at a time, and logs each to disk before it's answered.
+import error
+import logging
+import server/state_machine
+import ./mine { Answer, Command, Mine, Query }
+import ./refusal { Refusal }
+
+pub shared port Engine = state_machine.Machine<Mine, Command, Query, Answer, Refusal, Answer?>
+
+// Loads the mine from `folder`, and keeps the engine running for as long as `serve` runs.
+pub fn run(folder: Path, serve: concurrent fn()) {
+  state_machine.run(
+    Engine,
+    folder,
+    Mine.new,
+    execute: (mine, command) => mine.execute(command),
+    look_up: (mine, query) => mine.look_up(query),
+    serve: () => serve(),
+  )
+}
+
+pub type Outcome =
+  | answered(Answer)
+  | refused(Refusal)
+  | unavailable  // Nothing was changed, and the request can be sent again.
+  | unconfirmed  // The command may or may not have been saved.
+
+pub fn execute(command: Command) -> Outcome {
+  answer = state_machine.execute(Engine, command) catch e {
+    match e {
+      Refusal(refusal) => return :refused(refusal)
+      error.Error(failure) => {
+        logging.error("can't save a command", [("error", "{failure}")])
+        return if failure.had_no_effect() { :unavailable } else { :unconfirmed }
+      }
+    }
+  }
+
+  :answered(answer)
+}
+
+pub fn look_up(query: Query) -> Outcome {
+  found = state_machine.look_up(Engine, query) catch failure {
+    logging.error("can't answer a query", [("error", "{failure}")])
+    return :unavailable
+  }
+
+  :answered(found else return :refused(:unknown_stope))
+}

@@ -1,0 +1,36 @@
+// draw-control --listen HOST:PORT --data FOLDER
+//
+// Counts what loaders draw from each stope, and refuses a report that would over-draw it.
+// README.md describes the protocol.
+
+import cli
+import net
+import system
+import tasks
+import server/listener
+import server/state_machine
+import ./engine { Engine }
+import ./talk
+
+data Options is cli.Cli {
+  listen: net.Address,  // where clients connect
+  data: cli.File,       // the folder that holds the totals
+}
+
+fn serve(address: net.Address) {
+  has_listened = listener.serve(
+    address.host,
+    address.port,
+    talk.options,
+    port => Console.line("listening on {address.line_with_port(port)}"),
+    connection => talk.handle_connection(edit connection),
+    talk.send_goodbye,
+  )
+  if not has_listened { tasks.quit(1) }
+}
+
+fn main() {
+  system.private_file_modes()  // so that this machine's other users can't read what it saves
+  options = cli.read<Options>("draw-control")
+  with Engine = state_machine.new() { engine.run(options.data.path(), () => serve(options.listen)) }
+}

@@ -1,0 +1,40 @@
+// Words each reply. README.md describes the protocol.
+import decimal
+import ./engine { Outcome }
+import ./mine { Answer }
+import ./refusal { Refusal }
+import ./requests { BadLine }
+
+pub fn to_outcome(outcome: Outcome) -> Text {
+  match outcome {
+    :answered(answer) => to_answer(answer)
+    :refused(refusal) => to_refusal(refusal)
+    :unavailable => "ERR unavailable"
+    :unconfirmed => "ERR unconfirmed"
+  }
+}
+
+pub fn to_bad_line(problem: BadLine) -> Text {
+  match problem {
+    :unknown_command => "ERR unknown_command"
+    :invalid(field) => "ERR invalid {field}"
+    :too_many_fields => "ERR too_many_fields"
+  }
+}
+
+fn to_answer(answer: Answer) -> Text {
+  match answer {
+    :totals(totals) => {
+      "OK left={tonnes(totals.left)} drawn={tonnes(totals.drawn)} allowance={tonnes(totals.allowance)}"
+    }
+  }
+}
+
+fn to_refusal(refusal: Refusal) -> Text {
+  match refusal {
+    :unknown_stope => "ERR unknown_stope"
+    :stope_exists => "ERR stope_exists"
+  }
+}
+
+fn tonnes(kilograms: Int) -> Text { decimal.text(kilograms, 3) }

@@ -1,0 +1,58 @@
+// Reads a line from a client. README.md describes the protocol.
+import decimal
+import ./mine { Command, Query }
+import ./stope { Blast }
+import ./values { Kilograms, Name, Permille }
+
+pub type Request = command(Command) | query(Query)
+
+pub type BadLine =
+  | unknown_command
+  | invalid(field: Text)  // The field is missing, malformed or out of range.
+  | too_many_fields
+
+pub fn parse(line: [u8]) -> Request fails BadLine {
+  text = line.utf8() else fail BadLine.unknown_command
+  var fields = Fields { rest: text.trim() }
+  request: Request = match fields.word().upper_ascii() {
+    "STOPE" => :command(:add_stope(fields.name("stope"), fields.blast()))
+    "LEFT" => :query(:left(fields.name("stope")))
+    else => fail BadLine.unknown_command
+  }
+
+  if not fields.rest.is_empty() { fail BadLine.too_many_fields }
+  request
+}
+
+// The part of a line that hasn't been read yet.
+type Fields { rest: Str }
+
+// Returns an empty word at the end of the line.
+fn Fields.word(edit self) -> Text {
+  (word, rest) = @rest.cut(' ')
+  @rest = (rest else "").trim_start()
+  word
+}
+
+fn Fields.name(edit self, field: Str) -> Name fails BadLine {
+  Name.of(@word().lower_ascii()) else fail BadLine.invalid(field)
+}
+
+fn Fields.integer(edit self, field: Str) -> Int fails BadLine {
+  @word().parse_digits(10) else fail BadLine.invalid(field)
+}
+
+// Reads tonnes, and returns kilograms. A part of a kilogram is refused, and never rounded.
+fn Fields.weight(edit self) -> Int fails BadLine {
+  word = @word()
+
+  // With an exponent, one stray letter would multiply a weight.
+  if word.bytes.any(byte => byte.is_letter()) { fail BadLine.invalid("tonnes") }
+  decimal.read(word, 3) else fail BadLine.invalid("tonnes")
+}
+
+fn Fields.blast(edit self) -> Blast fails BadLine {
+  kilograms = Kilograms.of(@weight()) else fail BadLine.invalid("tonnes")
+  swell = Permille.of(@integer("swell")) else fail BadLine.invalid("swell")
+  Blast { kilograms, swell }
+}

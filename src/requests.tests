@@ -1,0 +1,27 @@
+fn blasted(tonnes: Str) -> Int? {
+  request = parse("STOPE s {tonnes} 0") catch :invalid("tonnes") { return none }
+  :command(:add_stope(_, blast)) = request else panic("that's a STOPE")
+  blast.kilograms
+}
+
+test "tonnes are read exactly, to the kilogram" {
+  expect blasted("12") == 12_000
+  expect blasted("12.5") == 12_500
+  expect blasted("0.001") == 1
+  expect blasted("1000000000") == 1_000_000_000_000
+  expect blasted(each("0.0001", "-1", "1000000000.001", "12,5", "1e3", "ten", ".")) is none
+  expect blasted("99999999999999999999999") is none
+}
+
+test "case and extra spaces don't matter" {
+  expect parse("  left   North-1 ") == :query(:left("north-1"))
+}
+
+expect parse("") fails :unknown_command
+expect parse("DIG north") fails :unknown_command
+expect parse("LEFT") fails :invalid("stope")
+expect parse("LEFT nörth") fails :invalid("stope")
+expect parse("LEFT {"n".repeat(65)}") fails :invalid("stope")
+expect parse("LEFT north south") fails :too_many_fields
+expect parse("STOPE north 100") fails :invalid("swell")
+expect parse("STOPE north 100 {each("-1", "3.5", "1000001")}") fails :invalid("swell")

@@ -1,0 +1,48 @@
+// Handles one connection: it reads each line, has the engine carry it out, and sends the reply.
+import net
+import tasks
+import server/listener
+import ./engine
+import ./replies
+import ./requests
+
+const max_line_size = 1_024
+
+pub const options: listener.Options = listener.Options {
+  idle_timeout: 30m,  // A loader is silent while it hauls or waits for a truck.
+  request_read_timeout: 30s,
+  shutdown_timeout: 4s,
+  files_per_connection: 0,
+  limits: tasks.Limits { cpu: :per_slice(10s), memory: 4 << 20 },
+}
+
+pub fn handle_connection(edit connection: listener.Connection) {
+  loop {
+    connection.mark_idle()  // A shutdown doesn't wait for a connection that is between requests.
+    line = connection.read_line(max_line_size)
+    request = requests.parse(line) catch problem {
+      connection.send("{replies.to_bad_line(problem)}\n")
+
+      // The client may be speaking another protocol, so its later lines mustn't run as commands.
+      if problem is :unknown_command { return }
+      continue
+    }
+
+    connection.flush()  // Earlier replies needn't wait for the disk.
+    outcome = match request {
+      :command(command) => engine.execute(command)
+      :query(query) => engine.look_up(query)
+    }
+
+    connection.send("{replies.to_outcome(outcome)}\n")
+  }
+}
+
+// The listener calls this whenever a connection ends, unless handle_connection returned normally.
+pub fn send_goodbye(socket: net.Conn, reason: listener.EndReason) {
+  match reason {
+    :full => _ = Net.write(socket, "ERR busy\n")
+    :too_long => _ = Net.write(socket, "ERR line_too_long\n")
+    :draining | :idle | :stopped(_) | :closed | :aborted => {}
+  }
+}

@@ -1,0 +1,13 @@
+// The values that requests carry. Weights are whole kilograms here, and tonnes only on the wire.
+// The upper limits are far beyond any real mine's, and keep every product within an Int.
+
+pub const max_kilograms = 1_000_000_000_000
+
+pub type Kilograms = Int where 0 <= it <= max_kilograms
+pub type Permille = Int where 0 <= it <= 1_000_000
+
+const name_bytes = ascii_set_where(c => c is 'a'..='z' | '0'..='9' | '-' | '_' | '.' | '/')
+
+// Names are kept in lower case, so that one stope can't get a second allowance by being spelled
+// another way.
+pub type Name = Text where 1 <= it.size <= 64 and it.bytes.all(byte => name_bytes.has(byte))
