@@ -2,6 +2,7 @@
 import error
 import logging
 import server/state_machine
+import ./access { User }
 import ./mine { Answer, Command, Mine, Query }
 import ./refusal { Refusal }
 
@@ -22,10 +23,13 @@ pub fn run(folder: Path, serve: concurrent fn()) {
 pub type Outcome =
   | answered(Answer)
   | refused(Refusal)
+  | forbidden
   | unavailable  // Nothing was changed, and the request can be sent again.
   | unconfirmed  // The command may or may not have been saved.
 
-pub fn execute(command: Command) -> Outcome {
+pub fn execute(user: User, command: Command) -> Outcome {
+  if not user.may_run(command) { return :forbidden }
+
   answer = state_machine.execute(Engine, command) catch e {
     match e {
       Refusal(refusal) => return :refused(refusal)

@@ -1,4 +1,4 @@
-// draw-control --listen HOST:PORT --data FOLDER
+// draw-control --listen HOST:PORT --data FOLDER --tokens FILE
 //
 // Counts what loaders draw from each stope, and refuses a report that would over-draw it.
 // README.md describes the protocol.
@@ -7,6 +7,7 @@ import cli
 import net
 import system
 import tasks
+import server/config
 import server/listener
 import server/state_machine
 import ./engine { Engine }
@@ -15,15 +16,16 @@ import ./talk
 data Options is cli.Cli {
   listen: net.Address,  // where clients connect
   data: cli.File,       // the folder that holds the totals
+  tokens: cli.File,     // who may sign in: a name, a role and a token on each line
 }
 
-fn serve(address: net.Address) {
+fn serve(address: net.Address, tokens: config.Tokens) {
   has_listened = listener.serve(
     address.host,
     address.port,
     talk.options,
     port => Console.line("listening on {address.line_with_port(port)}"),
-    connection => talk.handle_connection(edit connection),
+    connection => talk.handle_connection(edit connection, tokens),
     talk.send_goodbye,
   )
   if not has_listened { tasks.quit(1) }
@@ -32,5 +34,8 @@ fn serve(address: net.Address) {
 fn main() {
   system.private_file_modes()  // so that this machine's other users can't read what it saves
   options = cli.read<Options>("draw-control")
-  with Engine = state_machine.new() { engine.run(options.data.path(), () => serve(options.listen)) }
+  tokens = config.tokens_from_file(options.tokens.path())
+  with Engine = state_machine.new() {
+    engine.run(options.data.path(), () => serve(options.listen, tokens))
+  }
 }

@@ -9,6 +9,7 @@ pub fn to_outcome(outcome: Outcome) -> Text {
   match outcome {
     :answered(answer) => to_answer(answer)
     :refused(refusal) => to_refusal(refusal)
+    :forbidden => "ERR forbidden"
     :unavailable => "ERR unavailable"
     :unconfirmed => "ERR unconfirmed"
   }

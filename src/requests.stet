@@ -4,7 +4,7 @@ import ./mine { Command, Query }
 import ./stope { Blast }
 import ./values { Kilograms, Name, Permille }
 
-pub type Request = command(Command) | query(Query)
+pub type Request = login(token: Text) | command(Command) | query(Query)
 
 pub type BadLine =
   | unknown_command
@@ -15,6 +15,7 @@ pub fn parse(line: [u8]) -> Request fails BadLine {
   text = line.utf8() else fail BadLine.unknown_command
   var fields = Fields { rest: text.trim() }
   request: Request = match fields.word().upper_ascii() {
+    "LOGIN" => :login(fields.word())
     "STOPE" => :command(:add_stope(fields.name("stope"), fields.blast()))
     "LEFT" => :query(:left(fields.name("stope")))
     else => fail BadLine.unknown_command
@@ -22,6 +23,12 @@ pub fn parse(line: [u8]) -> Request fails BadLine {
 
   if not fields.rest.is_empty() { fail BadLine.too_many_fields }
   request
+}
+
+// Returns none if the line is anything but a LOGIN.
+pub fn login_token(line: [u8]) -> Text? {
+  request = parse(line) catch _ { return none }
+  if request is :login(token) { token } else { none }
 }
 
 // The part of a line that hasn't been read yet.

@@ -1,7 +1,9 @@
 // Handles one connection: it reads each line, has the engine carry it out, and sends the reply.
 import net
 import tasks
+import server/config
 import server/listener
+import ./access { User }
 import ./engine
 import ./replies
 import ./requests
@@ -16,10 +18,12 @@ pub const options: listener.Options = listener.Options {
   limits: tasks.Limits { cpu: :per_slice(10s), memory: 4 << 20 },
 }
 
-pub fn handle_connection(edit connection: listener.Connection) {
+pub fn handle_connection(edit connection: listener.Connection, tokens: config.Tokens) {
+  first_token = requests.login_token(next_line(edit connection))
+    else return connection.send("ERR login_first\n")
+  var user = log_in(edit connection, first_token, tokens) else return
   loop {
-    connection.mark_idle()  // A shutdown doesn't wait for a connection that is between requests.
-    line = connection.read_line(max_line_size)
+    line = next_line(edit connection)
     request = requests.parse(line) catch problem {
       connection.send("{replies.to_bad_line(problem)}\n")
 
@@ -30,12 +34,32 @@ pub fn handle_connection(edit connection: listener.Connection) {
 
     connection.flush()  // Earlier replies needn't wait for the disk.
     outcome = match request {
-      :command(command) => engine.execute(command)
+      :login(token) => {
+        user = log_in(edit connection, token, tokens) else return
+        continue
+      }
+      :command(command) => engine.execute(user, command)
       :query(query) => engine.look_up(query)
     }
 
     connection.send("{replies.to_outcome(outcome)}\n")
   }
+}
+
+fn next_line(edit connection: listener.Connection) -> List<u8> {
+  connection.mark_idle()  // A shutdown doesn't wait for a connection that is between requests.
+  connection.read_line(max_line_size)
+}
+
+// Replies to a LOGIN, and returns none if it was refused.
+fn log_in(edit connection: listener.Connection, token: Str, tokens: config.Tokens) -> User? {
+  user = access.sign_in(connection.socket, token, tokens) catch problem {
+    connection.send("ERR {problem.name}\n")
+    return none
+  }
+
+  connection.send("OK {user.name}\n")
+  user
 }
 
 // The listener calls this whenever a connection ends, unless handle_connection returned normally.
