@@ -32,6 +32,7 @@ pub fn User.may_run(self, command: Command) -> Bool { @roles.has(role_for(comman
 
 fn role_for(command: Command) -> Role {
   match command {
-    :add_stope(_, _) => :engineer
+    :set_model(_, _) | :add_stope(_, _) | :add_point(_, _) => :engineer
+    :report(_, _, _) => :loader
   }
 }

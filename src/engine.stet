@@ -1,12 +1,18 @@
 // Runs the mine's commands one at a time, and logs each to disk before it's answered.
+import bytes { Bytes }
 import error
 import logging
 import server/state_machine
 import ./access { User }
 import ./mine { Answer, Command, Mine, Query }
 import ./refusal { Refusal }
+import ./values { Stamp }
 
-pub shared port Engine = state_machine.Machine<Mine, Command, Query, Answer, Refusal, Answer?>
+// What the log holds for each command.
+pub data Stamped { stamp: Stamp, command: Command }
+pub Stamped is Bytes
+
+pub shared port Engine = state_machine.Machine<Mine, Stamped, Query, Answer, Refusal, Answer?>
 
 // Loads the mine from `folder`, and keeps the engine running for as long as `serve` runs.
 pub fn run(folder: Path, serve: concurrent fn()) {
@@ -14,7 +20,7 @@ pub fn run(folder: Path, serve: concurrent fn()) {
     Engine,
     folder,
     Mine.new,
-    execute: (mine, command) => mine.execute(command),
+    execute: (mine, stamped) => mine.execute(stamped.stamp, stamped.command),
     look_up: (mine, query) => mine.look_up(query),
     serve: () => serve(),
   )
@@ -30,7 +36,8 @@ pub type Outcome =
 pub fn execute(user: User, command: Command) -> Outcome {
   if not user.may_run(command) { return :forbidden }
 
-  answer = state_machine.execute(Engine, command) catch e {
+  stamp = Stamp { by: user.name, at: Clock.now() }
+  answer = state_machine.execute(Engine, Stamped { stamp, command }) catch e {
     match e {
       Refusal(refusal) => return :refused(refusal)
       error.Error(failure) => {

@@ -30,10 +30,35 @@ fn sign_in(people: [Str]) {
   for person in people { expect send(person, login(person)) == "OK {person}" }
 }
 
+// Replaces the connections that a restart has ended.
+fn reconnect(people: [Str]) {
+  for person in people { scenarios.close(person) }
+  sign_in(people)
+}
+
 // Sends a request on the named connection, which stays open. Returns the reply, which is empty if
 // there wasn't one.
 fn send(connection: Str, request: Str) -> Text {
   write_bytes(connection, "{request}\n", 10s).bytes().utf8_lossy().trim_end()
+}
+
+// Starts a server whose stope north allows 135 t, through the points a and b, and whose model lh10
+// has a bucket of 10 t.
+fn with_north(scenario: fn()) {
+  with_server(() => {
+    sign_in(["lou", "lee", "bo", "sue", "eve"])
+    expect send("eve", "STOPE north 100 350") == north_at(0)
+    for request in ["POINT north a", "POINT north b", "MODEL lh10 10"] {
+      expect send("eve", request) == "OK"
+    }
+
+    scenario()
+  })
+}
+
+// The reply that gives north's totals, once this many tonnes are drawn.
+fn north_at(drawn: Int) -> Text {
+  "OK left={135 - drawn}.000 drawn={drawn}.000 allowance=135.000"
 }
 
 test "a stope is entered once, and its allowance survives a power cut" {
@@ -116,6 +141,59 @@ test "each command is for one role, and everyone may ask" {
   with_server(() => {
     sign_in(everyone)
     expect who_may("STOPE north 100 350") == "eve max"
+    expect who_may("MODEL lh10 10") == "eve max"
+    expect who_may("POINT north a") == "eve max"
+    expect who_may("REPORT t1 north a lh10 1") == "lou max"
     expect who_may("LEFT north") == "lou bo sue eve max viv"
+  })
+}
+
+test "a stope's points share its allowance, to the last kilogram" {
+  with_north(() => {
+    expect send("lou", "REPORT t1 north a lh10 7") == north_at(70)
+    expect send("lee", "REPORT t1 north b lh10 7") == "ERR over_draw left=65.000"
+    expect send("lee", "REPORT t1 north b lh10 6") == north_at(130)
+
+    expect send("eve", "MODEL small 5.001") == "OK"
+    expect send("lou", "REPORT t2 north a small 1") == "ERR over_draw left=5.000"
+    expect send("eve", "MODEL small 5") == "OK"
+    expect send("lou", "REPORT t2 north a small 1") == north_at(135)
+
+    expect send("eve", "MODEL small 0.001") == "OK"
+    expect send("lou", "REPORT t3 north a small 1") == "ERR over_draw left=0.000"
+    expect send("lou", "LEFT north") == north_at(135)
+  })
+}
+
+test "a report has to name a stope, one of its own points and a model" {
+  with_north(() => {
+    expect send("eve", "POINT south a") == "ERR unknown_stope"
+    expect send("eve", "POINT north a") == "ERR point_exists"
+    expect send("lou", "REPORT t1 south a lh10 1") == "ERR unknown_stope"
+    expect send("lou", "REPORT t1 north a lh99 1") == "ERR unknown_model"
+    expect send("eve", "STOPE south 100 350") == north_at(0)
+    expect send("lou", "REPORT t1 south a lh10 1") == "ERR unknown_point"
+    expect send("lou", "LEFT north") == north_at(0)
+  })
+}
+
+test "a report that's sent again is counted once, even after a restart" {
+  with_north(() => {
+    expect send("lou", "REPORT t1 north a lh10 13") == north_at(130)
+    if each(true, false) { power_loss() } else { send_sigterm() }
+    start([])
+    reconnect(["lou"])
+    expect send("lou", "REPORT t1 north a lh10 13") == "ERR already_counted"
+    expect send("lou", "REPORT t1 north b lh10 13") == "ERR ticket_used"
+    expect send("lou", "LEFT north") == north_at(130)
+  })
+}
+
+test "a report that's cut off by a dropped connection isn't counted" {
+  with_north(() => {
+    expect write_bytes("lou", "REPORT t1 north a lh10 1", 1s).bytes() == ""
+    scenarios.close("lou")
+    scenarios.wait(1s)
+    expect send("lee", "LEFT north") == north_at(0)
   })
 }

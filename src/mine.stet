@@ -4,24 +4,47 @@ must not panic
 
 import bytes { Bytes }
 import ./refusal { Refusal }
-import ./stope { Blast, Stope, Totals }
-import ./values { Name }
+import ./stope { Blast, Report, Stope, Totals }
+import ./values { BucketKilograms, Name, Stamp, Ticket }
 
-pub type Command = add_stope(stope: Name, blast: Blast)
+pub type Command =
+  | set_model(model: Name, bucket: BucketKilograms)
+  | add_stope(stope: Name, blast: Blast)
+  | add_point(stope: Name, point: Name)
+  | report(ticket: Ticket, stope: Name, report: Report)
+
 pub Command is Bytes
 
 pub type Query = left(stope: Name)
 
-pub type Answer = totals(Totals)
+pub type Answer = done | totals(Totals)
 
-pub type Mine { stopes: Map<Name, Stope> = Map() }
+pub type Mine { models: Map<Name, BucketKilograms> = Map(), stopes: Map<Name, Stope> = Map() }
 pub Mine is Bytes
 
 pub fn Mine.new() -> Mine { Mine {} }
 
-pub fn Mine.execute(edit self, command: Command) -> Answer fails Refusal {
+pub fn Mine.execute(edit self, stamp: Stamp, command: Command) -> Answer fails Refusal {
   match command {
-    :add_stope(name, blast) => :totals(@add_stope(name, blast))
+    :set_model(model, bucket) => {
+      @models[model] = bucket
+      :done
+    }
+    :add_stope(name, blast) => {
+      if @stopes.has(name) { fail Refusal.stope_exists }
+      @stopes[name] = Stope.new(blast)
+      :totals(@stopes[name].totals())
+    }
+    :add_point(name, point) => {
+      @stope(name).add_point(point)
+      :done
+    }
+    :report(ticket, name, report) => {
+      bucket = @models.get(report.model) else fail Refusal.unknown_model
+      edit stope = @stope(name)
+      stope.draw(stamp, ticket, report, bucket)
+      :totals(stope.totals())
+    }
   }
 }
 
@@ -32,8 +55,6 @@ pub fn Mine.look_up(self, query: Query) -> Answer? {
   }
 }
 
-fn Mine.add_stope(edit self, name: Name, blast: Blast) -> Totals fails Refusal {
-  if @stopes.has(name) { fail Refusal.stope_exists }
-  @stopes[name] = Stope.new(blast)
-  @stopes[name].totals()
+fn Mine.stope(self, name: Name) -> edit Stope fails Refusal {
+  @stopes.get(name) else fail Refusal.unknown_stope
 }

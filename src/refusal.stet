@@ -1,2 +1,10 @@
 // Why the mine's rules refuse a request. A refused request changes nothing.
-pub type Refusal = unknown_stope | stope_exists
+pub type Refusal =
+  | unknown_stope
+  | unknown_point
+  | unknown_model
+  | stope_exists
+  | point_exists
+  | over_draw(left: Int)  // in kilograms
+  | already_counted       // The same request was accepted earlier.
+  | ticket_used           // Another request was accepted under this ticket.

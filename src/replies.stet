@@ -25,6 +25,7 @@ pub fn to_bad_line(problem: BadLine) -> Text {
 
 fn to_answer(answer: Answer) -> Text {
   match answer {
+    :done => "OK"
     :totals(totals) => {
       "OK left={tonnes(totals.left)} drawn={tonnes(totals.drawn)} allowance={tonnes(totals.allowance)}"
     }
@@ -34,7 +35,13 @@ fn to_answer(answer: Answer) -> Text {
 fn to_refusal(refusal: Refusal) -> Text {
   match refusal {
     :unknown_stope => "ERR unknown_stope"
+    :unknown_point => "ERR unknown_point"
+    :unknown_model => "ERR unknown_model"
     :stope_exists => "ERR stope_exists"
+    :point_exists => "ERR point_exists"
+    :over_draw(left) => "ERR over_draw left={tonnes(left)}"
+    :already_counted => "ERR already_counted"
+    :ticket_used => "ERR ticket_used"
   }
 }
 

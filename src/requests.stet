@@ -1,8 +1,8 @@
 // Reads a line from a client. README.md describes the protocol.
 import decimal
 import ./mine { Command, Query }
-import ./stope { Blast }
-import ./values { Kilograms, Name, Permille }
+import ./stope { Blast, Report }
+import ./values { BucketKilograms, Buckets, Kilograms, Name, Permille, Ticket }
 
 pub type Request = login(token: Text) | command(Command) | query(Query)
 
@@ -16,7 +16,10 @@ pub fn parse(line: [u8]) -> Request fails BadLine {
   var fields = Fields { rest: text.trim() }
   request: Request = match fields.word().upper_ascii() {
     "LOGIN" => :login(fields.word())
+    "MODEL" => :command(:set_model(fields.name("model"), fields.bucket()))
     "STOPE" => :command(:add_stope(fields.name("stope"), fields.blast()))
+    "POINT" => :command(:add_point(fields.name("stope"), fields.name("point")))
+    "REPORT" => :command(:report(fields.ticket(), fields.name("stope"), fields.report()))
     "LEFT" => :query(:left(fields.name("stope")))
     else => fail BadLine.unknown_command
   }
@@ -45,6 +48,10 @@ fn Fields.name(edit self, field: Str) -> Name fails BadLine {
   Name.of(@word().lower_ascii()) else fail BadLine.invalid(field)
 }
 
+fn Fields.ticket(edit self) -> Ticket fails BadLine {
+  Ticket.of(@word()) else fail BadLine.invalid("ticket")
+}
+
 fn Fields.integer(edit self, field: Str) -> Int fails BadLine {
   @word().parse_digits(10) else fail BadLine.invalid(field)
 }
@@ -62,4 +69,15 @@ fn Fields.blast(edit self) -> Blast fails BadLine {
   kilograms = Kilograms.of(@weight()) else fail BadLine.invalid("tonnes")
   swell = Permille.of(@integer("swell")) else fail BadLine.invalid("swell")
   Blast { kilograms, swell }
+}
+
+fn Fields.bucket(edit self) -> BucketKilograms fails BadLine {
+  BucketKilograms.of(@weight()) else fail BadLine.invalid("tonnes")
+}
+
+fn Fields.report(edit self) -> Report fails BadLine {
+  point = @name("point")
+  model = @name("model")
+  buckets = Buckets.of(@integer("buckets")) else fail BadLine.invalid("buckets")
+  Report { point, model, buckets }
 }

@@ -25,3 +25,13 @@ expect parse("LEFT {"n".repeat(65)}") fails :invalid("stope")
 expect parse("LEFT north south") fails :too_many_fields
 expect parse("STOPE north 100") fails :invalid("swell")
 expect parse("STOPE north 100 {each("-1", "3.5", "1000001")}") fails :invalid("swell")
+expect parse("MODEL lh10 {each("0", "-10")}") fails :invalid("tonnes")
+expect parse("REPORT") fails :invalid("ticket")
+expect parse("REPORT {"t".repeat(65)} north a lh10 1") fails :invalid("ticket")
+
+expect parse("REPORT t1 north a lh10 {each("", "0", "-1", "1.5", "1000001")}") fails :invalid(
+  "buckets"
+)
+
+expect parse("report Tk-1 North A LH10 2")
+  == :command(:report("Tk-1", "north", Report { point: "a", model: "lh10", buckets: 2 }))

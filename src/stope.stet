@@ -2,7 +2,8 @@
 must not panic
 
 import bytes { Bytes }
-import ./values { Kilograms, Permille }
+import ./refusal { Refusal }
+import ./values { BucketKilograms, Buckets, Kilograms, Name, Permille, Stamp, Ticket }
 
 // What an engineer enters for a stope.
 pub data Blast { kilograms: Kilograms, swell: Permille }
@@ -18,9 +19,25 @@ pub fn Blast.allowance(self) -> Size {
 // A stope's figures at one moment, in kilograms.
 pub data Totals { left: Int, drawn: Int, allowance: Int }
 
-pub type Stope { pub readonly blast: Blast, pub readonly drawn: Size = 0 }
+pub data Report { point: Name, model: Name, buckets: Buckets }
+
+// Each person numbers their own tickets.
+pub data EntryId { by: Text, ticket: Ticket }
+
+// Something that was accepted, and what it added to the draw.
+pub data Entry { at: Moment, kilograms: Int, report: Report }
+
+pub type Stope {
+  pub readonly blast: Blast,
+  pub readonly points: Set<Name> = Set(),
+  pub readonly entries: Map<EntryId, Entry> = Map(),
+  pub readonly drawn: Size = 0,
+}
   // A stope is never over-drawn.
   claim @drawn <= @blast.allowance()
+
+  // Its total is the sum of what was accepted.
+  claim @drawn == @entries.values().sum(entry => entry.kilograms)
 
 pub Stope is Bytes
 
@@ -33,4 +50,38 @@ pub fn Stope.totals(self) -> Totals {
   claim result.left == result.allowance - result.drawn
 
   Totals { left: @left(), drawn: @drawn, allowance: @blast.allowance() }
+}
+
+pub fn Stope.add_point(edit self, point: Name) fails Refusal {
+  claim if fails { identical(self, old self) }
+
+  if @points.has(point) { fail Refusal.point_exists }
+  @points.add(point)
+}
+
+// Counts a report, whose buckets each hold `bucket` kilograms.
+pub fn Stope.draw(edit self, stamp: Stamp, ticket: Ticket, report: Report, bucket: BucketKilograms)
+    fails Refusal {
+  spec weight = report.buckets * bucket
+  spec is_new = not (old @entries).has(EntryId { by: stamp.by, ticket })
+  spec has_point = (old @points).has(report.point)
+  spec room = (old @blast).allowance() - old @drawn
+
+  // A new report is accepted exactly when it fits, and it's counted whole or not at all.
+  claim succeeds == (is_new and has_point and weight <= room)
+  claim if succeeds { @drawn == old @drawn + weight } else { identical(self, old self) }
+
+  // One that doesn't fit is told what's left.
+  claim if is_new and has_point and weight > room { fails Refusal.over_draw(left) and left == room }
+
+  id = EntryId { by: stamp.by, ticket }
+  if @entries.get(id) is some(earlier) {
+    fail if earlier.report == report { Refusal.already_counted } else { Refusal.ticket_used }
+  }
+
+  if not @points.has(report.point) { fail Refusal.unknown_point }
+  kilograms = report.buckets * bucket
+  if kilograms > @left() { fail Refusal.over_draw(@left()) }
+  @entries[id] = Entry { at: stamp.at, kilograms, report }
+  @drawn += kilograms
 }

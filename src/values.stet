@@ -4,6 +4,8 @@
 pub const max_kilograms = 1_000_000_000_000
 
 pub type Kilograms = Int where 0 <= it <= max_kilograms
+pub type BucketKilograms = Int where 1 <= it <= max_kilograms
+pub type Buckets = Int where 1 <= it <= 1_000_000
 pub type Permille = Int where 0 <= it <= 1_000_000
 
 const name_bytes = ascii_set_where(c => c is 'a'..='z' | '0'..='9' | '-' | '_' | '.' | '/')
@@ -11,3 +13,9 @@ const name_bytes = ascii_set_where(c => c is 'a'..='z' | '0'..='9' | '-' | '_' |
 // Names are kept in lower case, so that one stope can't get a second allowance by being spelled
 // another way.
 pub type Name = Text where 1 <= it.size <= 64 and it.bytes.all(byte => name_bytes.has(byte))
+
+// The sender's own label for a request, by which it's known if it's sent again.
+pub type Ticket = Text where 1 <= it.size <= 64 and it.bytes.all(byte => byte is '!'..='~')
+
+// Who sent a command, and when it arrived.
+pub data Stamp { by: Text, at: Moment }
