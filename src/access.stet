@@ -34,5 +34,6 @@ fn role_for(command: Command) -> Role {
   match command {
     :set_model(_, _) | :add_stope(_, _) | :add_point(_, _) => :engineer
     :report(_, _, _) => :loader
+    :close(_, _, _) | :reopen(_, _) => :supervisor
   }
 }

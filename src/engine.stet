@@ -20,11 +20,15 @@ pub fn run(folder: Path, serve: concurrent fn()) {
     Engine,
     folder,
     Mine.new,
+    config: state_machine.Config<Stamped> { may_grow: can_wait_for_memory },
     execute: (mine, stamped) => mine.execute(stamped.stamp, stamped.command),
     look_up: (mine, query) => mine.look_up(query),
     serve: () => serve(),
   )
 }
+
+// A draw point can be closed even when memory is short.
+fn can_wait_for_memory(stamped: Stamped) -> Bool { stamped.command is not :close(_, _, _) }
 
 pub type Outcome =
   | answered(Answer)

@@ -144,6 +144,8 @@ test "each command is for one role, and everyone may ask" {
     expect who_may("MODEL lh10 10") == "eve max"
     expect who_may("POINT north a") == "eve max"
     expect who_may("REPORT t1 north a lh10 1") == "lou max"
+    expect who_may("CLOSE north a dilution") == "sue"
+    expect who_may("REOPEN north a") == "sue"
     expect who_may("LEFT north") == "lou bo sue eve max viv"
   })
 }
@@ -195,5 +197,25 @@ test "a report that's cut off by a dropped connection isn't counted" {
     scenarios.close("lou")
     scenarios.wait(1s)
     expect send("lee", "LEFT north") == north_at(0)
+  })
+}
+
+test "a closed point refuses reports until it's reopened, and its neighbour stays open" {
+  with_north(() => {
+    expect send("sue", "CLOSE north c hung up") == "ERR unknown_point"
+    expect send("sue", "REOPEN north c") == "ERR unknown_point"
+    expect send("sue", "CLOSE north a hung up") == "OK"
+    expect send("lou", "REPORT t1 north a lh10 1") == "ERR closed hung up"
+    expect send("lee", "REPORT t1 north b lh10 1") == north_at(10)
+
+    // Neither entering the point again nor a restart reopens it.
+    expect send("eve", "POINT north a") == "ERR point_exists"
+    if each(true, false) { power_loss() } else { send_sigterm() }
+    start([])
+    reconnect(["lou", "sue"])
+    expect send("lou", "REPORT t1 north a lh10 1") == "ERR closed hung up"
+
+    expect send("sue", "REOPEN north a") == "OK"
+    expect send("lou", "REPORT t1 north a lh10 1") == north_at(20)
   })
 }

@@ -5,13 +5,15 @@ must not panic
 import bytes { Bytes }
 import ./refusal { Refusal }
 import ./stope { Blast, Report, Stope, Totals }
-import ./values { BucketKilograms, Name, Stamp, Ticket }
+import ./values { BucketKilograms, Name, Reason, Stamp, Ticket }
 
 pub type Command =
   | set_model(model: Name, bucket: BucketKilograms)
   | add_stope(stope: Name, blast: Blast)
   | add_point(stope: Name, point: Name)
   | report(ticket: Ticket, stope: Name, report: Report)
+  | close(stope: Name, point: Name, reason: Reason)
+  | reopen(stope: Name, point: Name)
 
 pub Command is Bytes
 
@@ -44,6 +46,14 @@ pub fn Mine.execute(edit self, stamp: Stamp, command: Command) -> Answer fails R
       edit stope = @stope(name)
       stope.draw(stamp, ticket, report, bucket)
       :totals(stope.totals())
+    }
+    :close(name, point, reason) => {
+      @stope(name).set_point(point, :closed(reason))
+      :done
+    }
+    :reopen(name, point) => {
+      @stope(name).set_point(point, :open)
+      :done
     }
   }
 }

@@ -1,3 +1,5 @@
+import ./values { Reason }
+
 // Why the mine's rules refuse a request. A refused request changes nothing.
 pub type Refusal =
   | unknown_stope
@@ -5,6 +7,7 @@ pub type Refusal =
   | unknown_model
   | stope_exists
   | point_exists
+  | closed(Reason)
   | over_draw(left: Int)  // in kilograms
   | already_counted       // The same request was accepted earlier.
   | ticket_used           // Another request was accepted under this ticket.

@@ -39,6 +39,7 @@ fn to_refusal(refusal: Refusal) -> Text {
     :unknown_model => "ERR unknown_model"
     :stope_exists => "ERR stope_exists"
     :point_exists => "ERR point_exists"
+    :closed(reason) => "ERR closed {reason}"
     :over_draw(left) => "ERR over_draw left={tonnes(left)}"
     :already_counted => "ERR already_counted"
     :ticket_used => "ERR ticket_used"

@@ -2,7 +2,7 @@
 import decimal
 import ./mine { Command, Query }
 import ./stope { Blast, Report }
-import ./values { BucketKilograms, Buckets, Kilograms, Name, Permille, Ticket }
+import ./values { BucketKilograms, Buckets, Kilograms, Name, Permille, Reason, Ticket }
 
 pub type Request = login(token: Text) | command(Command) | query(Query)
 
@@ -20,6 +20,8 @@ pub fn parse(line: [u8]) -> Request fails BadLine {
     "STOPE" => :command(:add_stope(fields.name("stope"), fields.blast()))
     "POINT" => :command(:add_point(fields.name("stope"), fields.name("point")))
     "REPORT" => :command(:report(fields.ticket(), fields.name("stope"), fields.report()))
+    "CLOSE" => :command(:close(fields.name("stope"), fields.name("point"), fields.reason()))
+    "REOPEN" => :command(:reopen(fields.name("stope"), fields.name("point")))
     "LEFT" => :query(:left(fields.name("stope")))
     else => fail BadLine.unknown_command
   }
@@ -50,6 +52,13 @@ fn Fields.name(edit self, field: Str) -> Name fails BadLine {
 
 fn Fields.ticket(edit self) -> Ticket fails BadLine {
   Ticket.of(@word()) else fail BadLine.invalid("ticket")
+}
+
+// A reason is the rest of the line.
+fn Fields.reason(edit self) -> Reason fails BadLine {
+  reason = Reason.of(@rest) else fail BadLine.invalid("reason")
+  @rest = ""
+  reason
 }
 
 fn Fields.integer(edit self, field: Str) -> Int fails BadLine {

@@ -35,3 +35,6 @@ expect parse("REPORT t1 north a lh10 {each("", "0", "-1", "1.5", "1000001")}") f
 
 expect parse("report Tk-1 North A LH10 2")
   == :command(:report("Tk-1", "north", Report { point: "a", model: "lh10", buckets: 2 }))
+
+expect parse("CLOSE north a  Hung up,  again ") == :command(:close("north", "a", "Hung up,  again"))
+expect parse("CLOSE north a {each("", "hung\rOK", "\u{1b}[2J")}") fails :invalid("reason")

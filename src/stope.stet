@@ -3,7 +3,7 @@ must not panic
 
 import bytes { Bytes }
 import ./refusal { Refusal }
-import ./values { BucketKilograms, Buckets, Kilograms, Name, Permille, Stamp, Ticket }
+import ./values { BucketKilograms, Buckets, Kilograms, Name, Permille, Reason, Stamp, Ticket }
 
 // What an engineer enters for a stope.
 pub data Blast { kilograms: Kilograms, swell: Permille }
@@ -19,6 +19,8 @@ pub fn Blast.allowance(self) -> Size {
 // A stope's figures at one moment, in kilograms.
 pub data Totals { left: Int, drawn: Int, allowance: Int }
 
+pub type PointState = open | closed(Reason)
+
 pub data Report { point: Name, model: Name, buckets: Buckets }
 
 // Each person numbers their own tickets.
@@ -29,7 +31,7 @@ pub data Entry { at: Moment, kilograms: Int, report: Report }
 
 pub type Stope {
   pub readonly blast: Blast,
-  pub readonly points: Set<Name> = Set(),
+  pub readonly points: Map<Name, PointState> = Map(),
   pub readonly entries: Map<EntryId, Entry> = Map(),
   pub readonly drawn: Size = 0,
 }
@@ -56,7 +58,14 @@ pub fn Stope.add_point(edit self, point: Name) fails Refusal {
   claim if fails { identical(self, old self) }
 
   if @points.has(point) { fail Refusal.point_exists }
-  @points.add(point)
+  @points[point] = :open
+}
+
+pub fn Stope.set_point(edit self, point: Name, state: PointState) fails Refusal {
+  claim if fails { identical(self, old self) }
+
+  if not @points.has(point) { fail Refusal.unknown_point }
+  @points[point] = state
 }
 
 // Counts a report, whose buckets each hold `bucket` kilograms.
@@ -64,22 +73,24 @@ pub fn Stope.draw(edit self, stamp: Stamp, ticket: Ticket, report: Report, bucke
     fails Refusal {
   spec weight = report.buckets * bucket
   spec is_new = not (old @entries).has(EntryId { by: stamp.by, ticket })
-  spec has_point = (old @points).has(report.point)
+  spec is_open = (old @points).get(report.point) is some(:open)
   spec room = (old @blast).allowance() - old @drawn
 
-  // A new report is accepted exactly when it fits, and it's counted whole or not at all.
-  claim succeeds == (is_new and has_point and weight <= room)
+  // A new report is accepted exactly when its point is open and it fits. It's counted whole or not
+  // at all.
+  claim succeeds == (is_new and is_open and weight <= room)
   claim if succeeds { @drawn == old @drawn + weight } else { identical(self, old self) }
 
   // One that doesn't fit is told what's left.
-  claim if is_new and has_point and weight > room { fails Refusal.over_draw(left) and left == room }
+  claim if is_new and is_open and weight > room { fails Refusal.over_draw(left) and left == room }
 
   id = EntryId { by: stamp.by, ticket }
   if @entries.get(id) is some(earlier) {
     fail if earlier.report == report { Refusal.already_counted } else { Refusal.ticket_used }
   }
 
-  if not @points.has(report.point) { fail Refusal.unknown_point }
+  point = @points.get(report.point) else fail Refusal.unknown_point
+  if point is :closed(reason) { fail Refusal.closed(reason) }
   kilograms = report.buckets * bucket
   if kilograms > @left() { fail Refusal.over_draw(@left()) }
   @entries[id] = Entry { at: stamp.at, kilograms, report }
