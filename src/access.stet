@@ -32,8 +32,9 @@ pub fn User.may_run(self, command: Command) -> Bool { @roles.has(role_for(comman
 
 fn role_for(command: Command) -> Role {
   match command {
-    :set_model(_, _) | :add_stope(_, _) | :add_point(_, _) => :engineer
+    :set_model(_, _) | :add_stope(_, _) | :revise(_, _) | :add_point(_, _) => :engineer
     :report(_, _, _) => :loader
+    :correct(_, _, _) => :shift_boss
     :close(_, _, _) | :reopen(_, _) => :supervisor
   }
 }

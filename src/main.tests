@@ -144,6 +144,8 @@ test "each command is for one role, and everyone may ask" {
     expect who_may("MODEL lh10 10") == "eve max"
     expect who_may("POINT north a") == "eve max"
     expect who_may("REPORT t1 north a lh10 1") == "lou max"
+    expect who_may("REVISE north 200 350") == "eve max"
+    expect who_may("CORRECT c1 north +1 survey") == "bo"
     expect who_may("CLOSE north a dilution") == "sue"
     expect who_may("REOPEN north a") == "sue"
     expect who_may("LEFT north") == "lou bo sue eve max viv"
@@ -217,5 +219,28 @@ test "a closed point refuses reports until it's reopened, and its neighbour stay
 
     expect send("sue", "REOPEN north a") == "OK"
     expect send("lou", "REPORT t1 north a lh10 1") == north_at(20)
+  })
+}
+
+test "a correction moves the total either way, between 0 and the allowance" {
+  with_north(() => {
+    expect send("lou", "REPORT t1 north a lh10 3") == north_at(30)
+    expect send("bo", "CORRECT c1 north -30.001 survey") == "ERR below_zero drawn=30.000"
+    expect send("bo", "CORRECT c1 north -30 wrong stope") == north_at(0)
+    expect send("bo", "CORRECT c1 north -30 wrong stope") == "ERR already_counted"
+    expect send("bo", "CORRECT c1 north +5 survey") == "ERR ticket_used"
+    expect send("bo", "CORRECT c2 north +135.001 survey") == "ERR over_draw left=135.000"
+    expect send("bo", "CORRECT c2 north +135 survey") == north_at(135)
+    expect send("bo", "CORRECT c3 south +1 survey") == "ERR unknown_stope"
+  })
+}
+
+test "a revision keeps the draw, and can't put the allowance under it" {
+  with_north(() => {
+    expect send("lou", "REPORT t1 north a lh10 12") == north_at(120)
+    expect send("eve", "REVISE north 100 199") == "ERR below_drawn drawn=120.000"
+    expect send("eve", "REVISE north 100 200") == "OK left=0.000 drawn=120.000 allowance=120.000"
+    expect send("eve", "REVISE north 200 350") == "OK left=150.000 drawn=120.000 allowance=270.000"
+    expect send("eve", "REVISE south 200 350") == "ERR unknown_stope"
   })
 }

@@ -4,14 +4,16 @@ must not panic
 
 import bytes { Bytes }
 import ./refusal { Refusal }
-import ./stope { Blast, Report, Stope, Totals }
+import ./stope { Blast, Correction, Report, Stope, Totals }
 import ./values { BucketKilograms, Name, Reason, Stamp, Ticket }
 
 pub type Command =
   | set_model(model: Name, bucket: BucketKilograms)
   | add_stope(stope: Name, blast: Blast)
+  | revise(stope: Name, blast: Blast)
   | add_point(stope: Name, point: Name)
   | report(ticket: Ticket, stope: Name, report: Report)
+  | correct(ticket: Ticket, stope: Name, correction: Correction)
   | close(stope: Name, point: Name, reason: Reason)
   | reopen(stope: Name, point: Name)
 
@@ -37,6 +39,11 @@ pub fn Mine.execute(edit self, stamp: Stamp, command: Command) -> Answer fails R
       @stopes[name] = Stope.new(blast)
       :totals(@stopes[name].totals())
     }
+    :revise(name, blast) => {
+      edit stope = @stope(name)
+      stope.revise(blast)
+      :totals(stope.totals())
+    }
     :add_point(name, point) => {
       @stope(name).add_point(point)
       :done
@@ -45,6 +52,11 @@ pub fn Mine.execute(edit self, stamp: Stamp, command: Command) -> Answer fails R
       bucket = @models.get(report.model) else fail Refusal.unknown_model
       edit stope = @stope(name)
       stope.draw(stamp, ticket, report, bucket)
+      :totals(stope.totals())
+    }
+    :correct(ticket, name, correction) => {
+      edit stope = @stope(name)
+      stope.correct(stamp, ticket, correction)
       :totals(stope.totals())
     }
     :close(name, point, reason) => {

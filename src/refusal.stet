@@ -9,5 +9,7 @@ pub type Refusal =
   | point_exists
   | closed(Reason)
   | over_draw(left: Int)  // in kilograms
-  | already_counted       // The same request was accepted earlier.
-  | ticket_used           // Another request was accepted under this ticket.
+  | below_zero(drawn: Int)
+  | below_drawn(drawn: Int)  // The new allowance would be less than what has been drawn.
+  | already_counted          // The same request was accepted earlier.
+  | ticket_used              // Another request was accepted under this ticket.

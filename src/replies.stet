@@ -41,6 +41,8 @@ fn to_refusal(refusal: Refusal) -> Text {
     :point_exists => "ERR point_exists"
     :closed(reason) => "ERR closed {reason}"
     :over_draw(left) => "ERR over_draw left={tonnes(left)}"
+    :below_zero(drawn) => "ERR below_zero drawn={tonnes(drawn)}"
+    :below_drawn(drawn) => "ERR below_drawn drawn={tonnes(drawn)}"
     :already_counted => "ERR already_counted"
     :ticket_used => "ERR ticket_used"
   }

@@ -1,8 +1,8 @@
 // Reads a line from a client. README.md describes the protocol.
 import decimal
 import ./mine { Command, Query }
-import ./stope { Blast, Report }
-import ./values { BucketKilograms, Buckets, Kilograms, Name, Permille, Reason, Ticket }
+import ./stope { Blast, Correction, Report }
+import ./values { Adjustment, BucketKilograms, Buckets, Kilograms, Name, Permille, Reason, Ticket }
 
 pub type Request = login(token: Text) | command(Command) | query(Query)
 
@@ -18,8 +18,10 @@ pub fn parse(line: [u8]) -> Request fails BadLine {
     "LOGIN" => :login(fields.word())
     "MODEL" => :command(:set_model(fields.name("model"), fields.bucket()))
     "STOPE" => :command(:add_stope(fields.name("stope"), fields.blast()))
+    "REVISE" => :command(:revise(fields.name("stope"), fields.blast()))
     "POINT" => :command(:add_point(fields.name("stope"), fields.name("point")))
     "REPORT" => :command(:report(fields.ticket(), fields.name("stope"), fields.report()))
+    "CORRECT" => :command(:correct(fields.ticket(), fields.name("stope"), fields.correction()))
     "CLOSE" => :command(:close(fields.name("stope"), fields.name("point"), fields.reason()))
     "REOPEN" => :command(:reopen(fields.name("stope"), fields.name("point")))
     "LEFT" => :query(:left(fields.name("stope")))
@@ -89,4 +91,11 @@ fn Fields.report(edit self) -> Report fails BadLine {
   model = @name("model")
   buckets = Buckets.of(@integer("buckets")) else fail BadLine.invalid("buckets")
   Report { point, model, buckets }
+}
+
+// The sign is required, so that nobody takes the amount for the new total.
+fn Fields.correction(edit self) -> Correction fails BadLine {
+  if not (@rest.starts_with("+") or @rest.starts_with("-")) { fail BadLine.invalid("tonnes") }
+  kilograms = Adjustment.of(@weight()) else fail BadLine.invalid("tonnes")
+  Correction { kilograms, reason: @reason() }
 }

@@ -38,3 +38,12 @@ expect parse("report Tk-1 North A LH10 2")
 
 expect parse("CLOSE north a  Hung up,  again ") == :command(:close("north", "a", "Hung up,  again"))
 expect parse("CLOSE north a {each("", "hung\rOK", "\u{1b}[2J")}") fails :invalid("reason")
+
+expect parse("CORRECT c1 north -0.5 survey")
+  == :command(:correct("c1", "north", Correction { kilograms: -500, reason: "survey" }))
+
+expect parse("CORRECT c1 north {each("5", "+0", "-0", "-1000000001")} survey") fails :invalid(
+  "tonnes"
+)
+
+expect parse("CORRECT c1 north +5") fails :invalid("reason")

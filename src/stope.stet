@@ -3,7 +3,9 @@ must not panic
 
 import bytes { Bytes }
 import ./refusal { Refusal }
-import ./values { BucketKilograms, Buckets, Kilograms, Name, Permille, Reason, Stamp, Ticket }
+import ./values {
+  Adjustment, BucketKilograms, Buckets, Kilograms, Name, Permille, Reason, Stamp, Ticket,
+}
 
 // What an engineer enters for a stope.
 pub data Blast { kilograms: Kilograms, swell: Permille }
@@ -22,12 +24,14 @@ pub data Totals { left: Int, drawn: Int, allowance: Int }
 pub type PointState = open | closed(Reason)
 
 pub data Report { point: Name, model: Name, buckets: Buckets }
+pub data Correction { kilograms: Adjustment, reason: Reason }
+pub type Source = report(Report) | correction(Correction)
 
 // Each person numbers their own tickets.
 pub data EntryId { by: Text, ticket: Ticket }
 
 // Something that was accepted, and what it added to the draw.
-pub data Entry { at: Moment, kilograms: Int, report: Report }
+pub data Entry { at: Moment, kilograms: Int, source: Source }
 
 pub type Stope {
   pub readonly blast: Blast,
@@ -52,6 +56,15 @@ pub fn Stope.totals(self) -> Totals {
   claim result.left == result.allowance - result.drawn
 
   Totals { left: @left(), drawn: @drawn, allowance: @blast.allowance() }
+}
+
+// Replaces the blast's figures, as when more rings have been fired.
+pub fn Stope.revise(edit self, blast: Blast) fails Refusal {
+  claim succeeds == (old @drawn <= blast.allowance())
+  claim if succeeds { @blast == blast } else { identical(self, old self) }
+
+  if blast.allowance() < @drawn { fail Refusal.below_drawn(@drawn) }
+  @blast = blast
 }
 
 pub fn Stope.add_point(edit self, point: Name) fails Refusal {
@@ -85,14 +98,39 @@ pub fn Stope.draw(edit self, stamp: Stamp, ticket: Ticket, report: Report, bucke
   claim if is_new and is_open and weight > room { fails Refusal.over_draw(left) and left == room }
 
   id = EntryId { by: stamp.by, ticket }
-  if @entries.get(id) is some(earlier) {
-    fail if earlier.report == report { Refusal.already_counted } else { Refusal.ticket_used }
-  }
-
+  @check_is_new(id, :report(report))
   point = @points.get(report.point) else fail Refusal.unknown_point
   if point is :closed(reason) { fail Refusal.closed(reason) }
   kilograms = report.buckets * bucket
-  if kilograms > @left() { fail Refusal.over_draw(@left()) }
-  @entries[id] = Entry { at: stamp.at, kilograms, report }
-  @drawn += kilograms
+  @count(id, Entry { at: stamp.at, kilograms, source: :report(report) })
+}
+
+pub fn Stope.correct(edit self, stamp: Stamp, ticket: Ticket, correction: Correction)
+    fails Refusal {
+  spec corrected = old @drawn + correction.kilograms
+  spec is_new = not (old @entries).has(EntryId { by: stamp.by, ticket })
+
+  // A new correction is accepted exactly when it leaves the total between 0 and the allowance.
+  claim succeeds == (is_new and 0 <= corrected <= (old @blast).allowance())
+  claim if succeeds { @drawn == corrected } else { identical(self, old self) }
+
+  id = EntryId { by: stamp.by, ticket }
+  @check_is_new(id, :correction(correction))
+  kilograms = correction.kilograms
+  @count(id, Entry { at: stamp.at, kilograms, source: :correction(correction) })
+}
+
+fn Stope.check_is_new(self, id: EntryId, source: Source) fails Refusal {
+  earlier = @entries.get(id) else return
+  fail if earlier.source == source { Refusal.already_counted } else { Refusal.ticket_used }
+}
+
+// This is the only place where the total changes.
+fn Stope.count(edit self, id: EntryId, take entry: Entry) fails Refusal {
+  proved require not @entries.has(id)
+
+  if entry.kilograms > @left() { fail Refusal.over_draw(@left()) }
+  if entry.kilograms < -@drawn { fail Refusal.below_zero(@drawn) }
+  @drawn += entry.kilograms
+  @entries[id] = entry
 }

@@ -5,6 +5,7 @@ pub const max_kilograms = 1_000_000_000_000
 
 pub type Kilograms = Int where 0 <= it <= max_kilograms
 pub type BucketKilograms = Int where 1 <= it <= max_kilograms
+pub type Adjustment = Int where -max_kilograms <= it <= max_kilograms and it != 0
 pub type Buckets = Int where 1 <= it <= 1_000_000
 pub type Permille = Int where 0 <= it <= 1_000_000
 
