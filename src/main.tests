@@ -1,4 +1,5 @@
 // These tests run the real main on a simulated network, disk and clock.
+import time
 import server/scenarios { checkpoint, power_loss, send_sigterm, start, write_bytes }
 
 with scenarios
@@ -242,5 +243,50 @@ test "a revision keeps the draw, and can't put the allowance under it" {
     expect send("eve", "REVISE north 100 200") == "OK left=0.000 drawn=120.000 allowance=120.000"
     expect send("eve", "REVISE north 200 350") == "OK left=150.000 drawn=120.000 allowance=270.000"
     expect send("eve", "REVISE south 200 350") == "ERR unknown_stope"
+  })
+}
+
+// Returns the lines of a reply to HISTORY, without their times.
+fn history(connection: Str, arguments: Str) -> List<Text> {
+  lines = send(connection, "HISTORY {arguments}").lines().map(line => Text(line))
+  expect lines[0] == "OK {lines.size - 1}"
+  lines[1..].map(line => {
+    var words = line.words().list()
+    expect time.parse(words.remove(1)) is not none
+    words.join(" ")
+  })
+}
+
+test "the history has what was accepted, at the weight that it had then" {
+  with_north(() => {
+    expect send("lou", "HISTORY south") == "ERR unknown_stope"
+    expect send("lou", "HISTORY north") == "OK 0"
+    expect send("lou", "REPORT t1 north a lh10 3") == north_at(30)
+    expect send("lou", "REPORT t2 north a lh10 11") == "ERR over_draw left=105.000"
+    expect send("eve", "MODEL lh10 12") == "OK"
+    expect send("lee", "REPORT t1 north b lh10 1") == north_at(42)
+    expect send("bo", "CORRECT c1 north -2 half a bucket") == north_at(40)
+    expect history("lou", "north") == [
+      "1 lou t1 30.000 report a lh10 3",
+      "2 lee t1 12.000 report b lh10 1",
+      "3 bo c1 -2.000 correction half a bucket",
+    ]
+
+    before = send("lou", "HISTORY north")
+    if each(true, false) { power_loss() } else { send_sigterm() }
+    start([])
+    reconnect(["lou"])
+    expect send("lou", "HISTORY north") == before
+  })
+}
+
+test "the history comes in pages of 100" {
+  with_north(() => {
+    _ = send("bo", List.filled_by(101, i => "CORRECT c{i + 1} north +1 survey").join("\n"))
+    expect history("lou", "north").size == 100
+    expect history("lou", "north 100") == ["101 bo c101 1.000 correction survey"]
+    expect history("lou", "north 101").is_empty()
+    expect history("lou", "north 5000").is_empty()
+    expect send("lou", "HISTORY north -1") == "ERR invalid after"
   })
 }

@@ -4,7 +4,7 @@ must not panic
 
 import bytes { Bytes }
 import ./refusal { Refusal }
-import ./stope { Blast, Correction, Report, Stope, Totals }
+import ./stope { Blast, Correction, NumberedEntry, Report, Stope, Totals }
 import ./values { BucketKilograms, Name, Reason, Stamp, Ticket }
 
 pub type Command =
@@ -19,9 +19,9 @@ pub type Command =
 
 pub Command is Bytes
 
-pub type Query = left(stope: Name)
+pub type Query = left(stope: Name) | history(stope: Name, after: Size)
 
-pub type Answer = done | totals(Totals)
+pub type Answer = done | totals(Totals) | history(List<NumberedEntry>)
 
 pub type Mine { models: Map<Name, BucketKilograms> = Map(), stopes: Map<Name, Stope> = Map() }
 pub Mine is Bytes
@@ -74,6 +74,7 @@ pub fn Mine.execute(edit self, stamp: Stamp, command: Command) -> Answer fails R
 pub fn Mine.look_up(self, query: Query) -> Answer? {
   match query {
     :left(name) => :totals((try @stopes.get(name)).totals())
+    :history(name, after) => :history((try @stopes.get(name)).history(after))
   }
 }
 

@@ -4,6 +4,7 @@ import ./engine { Outcome }
 import ./mine { Answer }
 import ./refusal { Refusal }
 import ./requests { BadLine }
+import ./stope { NumberedEntry }
 
 pub fn to_outcome(outcome: Outcome) -> Text {
   match outcome {
@@ -29,7 +30,22 @@ fn to_answer(answer: Answer) -> Text {
     :totals(totals) => {
       "OK left={tonnes(totals.left)} drawn={tonnes(totals.drawn)} allowance={tonnes(totals.allowance)}"
     }
+    :history(page) => {
+      var reply = "OK {page.size}"
+      for numbered in page { reply.add("\n{history_line(numbered)}") }
+      reply
+    }
   }
+}
+
+fn history_line(numbered: NumberedEntry) -> Text {
+  NumberedEntry { number, id, entry } = numbered
+  details = match entry.source {
+    :report(report) => "report {report.point} {report.model} {report.buckets}"
+    :correction(correction) => "correction {correction.reason}"
+  }
+
+  "{number} {entry.at} {id.by} {id.ticket} {tonnes(entry.kilograms)} {details}"
 }
 
 fn to_refusal(refusal: Refusal) -> Text {

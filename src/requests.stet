@@ -25,6 +25,7 @@ pub fn parse(line: [u8]) -> Request fails BadLine {
     "CLOSE" => :command(:close(fields.name("stope"), fields.name("point"), fields.reason()))
     "REOPEN" => :command(:reopen(fields.name("stope"), fields.name("point")))
     "LEFT" => :query(:left(fields.name("stope")))
+    "HISTORY" => :query(:history(fields.name("stope"), fields.after()))
     else => fail BadLine.unknown_command
   }
 
@@ -65,6 +66,11 @@ fn Fields.reason(edit self) -> Reason fails BadLine {
 
 fn Fields.integer(edit self, field: Str) -> Int fails BadLine {
   @word().parse_digits(10) else fail BadLine.invalid(field)
+}
+
+fn Fields.after(edit self) -> Size fails BadLine {
+  if @rest.is_empty() { return 0 }
+  Size.of(@integer("after")) else fail BadLine.invalid("after")
 }
 
 // Reads tonnes, and returns kilograms. A part of a kilogram is refused, and never rounded.

@@ -7,6 +7,8 @@ import ./values {
   Adjustment, BucketKilograms, Buckets, Kilograms, Name, Permille, Reason, Stamp, Ticket,
 }
 
+const page_size = 100
+
 // What an engineer enters for a stope.
 pub data Blast { kilograms: Kilograms, swell: Permille }
 
@@ -33,6 +35,9 @@ pub data EntryId { by: Text, ticket: Ticket }
 // Something that was accepted, and what it added to the draw.
 pub data Entry { at: Moment, kilograms: Int, source: Source }
 
+// A stope's entries are numbered from 1, in the order that they were accepted.
+pub data NumberedEntry { number: Int, id: EntryId, entry: Entry }
+
 pub type Stope {
   pub readonly blast: Blast,
   pub readonly points: Map<Name, PointState> = Map(),
@@ -56,6 +61,20 @@ pub fn Stope.totals(self) -> Totals {
   claim result.left == result.allowance - result.drawn
 
   Totals { left: @left(), drawn: @drawn, allowance: @blast.allowance() }
+}
+
+// Returns a page of the entries that come after entry number `after`.
+pub fn Stope.history(self, after: Size) -> List<NumberedEntry> {
+  var page = List<NumberedEntry>()
+  for at in after..min(after + page_size, @entries.size) {
+    page.push(NumberedEntry {
+      number: at + 1,
+      id: @entries.key_at(at),
+      entry: @entries.value_at(at),
+    })
+  }
+
+  page
 }
 
 // Replaces the blast's figures, as when more rings have been fired.
