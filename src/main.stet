@@ -4,6 +4,7 @@
 // README.md describes the protocol.
 
 import cli
+import logging
 import net
 import system
 import tasks
@@ -34,8 +35,8 @@ fn serve(address: net.Address, tokens: config.Tokens) {
 fn main() {
   system.private_file_modes()  // so that this machine's other users can't read what it saves
   options = cli.read<Options>("draw-control")
-  tokens = config.tokens_from_file(options.tokens.path())
-  with Engine = state_machine.new() {
+  with Log = logging.JsonLogger.new(), Engine = state_machine.new() {
+    tokens = config.tokens_from_file(options.tokens.path())
     engine.run(options.data.path(), () => serve(options.listen, tokens))
   }
 }

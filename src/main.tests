@@ -290,3 +290,30 @@ test "the history comes in pages of 100" {
     expect send("lou", "HISTORY north -1") == "ERR invalid after"
   })
 }
+
+// Sends a request, and returns what was logged for it, from after the time.
+fn logged(connection: Str, request: Str) -> Text {
+  since = checkpoint()
+  _ = send(connection, request)
+  since.log_lines().map(line => Text(line.cut(',').1 else line)).join("\n")
+}
+
+test "refusals, closures and corrections are logged, and tokens aren't" {
+  with_north(() => {
+    expect logged("lou", "REPORT t1 north a lh10 10") == ""
+    expect logged("lou", "REPORT t2 north a lh10 4")
+      == `"level":"warn","msg":"refused","command":"report","stope":"north","point":"a","ticket":"t2","model":"lh10","user":"lou","why":"over_draw","buckets":4,"left_kg":35000}`
+    expect logged("sue", `CLOSE north a "hung" up`)
+      == `"level":"info","msg":"accepted","command":"close","stope":"north","point":"a","reason":"\"hung\" up","user":"sue"}`
+    expect logged("sue", "REOPEN north a")
+      == `"level":"info","msg":"accepted","command":"reopen","stope":"north","point":"a","user":"sue"}`
+    expect logged("bo", "CORRECT c1 north -2.5 survey")
+      == `"level":"info","msg":"accepted","command":"correct","stope":"north","ticket":"c1","reason":"survey","user":"bo","change_kg":-2500,"left_kg":37500}`
+    expect logged("lou", "REVISE north 900 350")
+      == `"level":"warn","msg":"refused","command":"revise","stope":"north","user":"lou","why":"forbidden","blasted_kg":900000,"swell":350}`
+    expect logged("lou", "REPORT t3 north a lh10 0")
+      == `"level":"warn","msg":"refused","user":"lou","why":"invalid buckets"}`
+    expect logged("lou", "LOGIN guess")
+      == `"level":"warn","msg":"refused","command":"login","why":"bad_token"}`
+  })
+}

@@ -13,3 +13,20 @@ pub type Refusal =
   | below_drawn(drawn: Int)  // The new allowance would be less than what has been drawn.
   | already_counted          // The same request was accepted earlier.
   | ticket_used              // Another request was accepted under this ticket.
+
+// The word for it in a reply and in the log.
+pub fn Refusal.code(self) -> Str {
+  match self {
+    :unknown_stope => "unknown_stope"
+    :unknown_point => "unknown_point"
+    :unknown_model => "unknown_model"
+    :stope_exists => "stope_exists"
+    :point_exists => "point_exists"
+    :closed(_) => "closed"
+    :over_draw(_) => "over_draw"
+    :below_zero(_) => "below_zero"
+    :below_drawn(_) => "below_drawn"
+    :already_counted => "already_counted"
+    :ticket_used => "ticket_used"
+  }
+}

@@ -3,7 +3,6 @@ import decimal
 import ./engine { Outcome }
 import ./mine { Answer }
 import ./refusal { Refusal }
-import ./requests { BadLine }
 import ./stope { NumberedEntry }
 
 pub fn to_outcome(outcome: Outcome) -> Text {
@@ -13,14 +12,6 @@ pub fn to_outcome(outcome: Outcome) -> Text {
     :forbidden => "ERR forbidden"
     :unavailable => "ERR unavailable"
     :unconfirmed => "ERR unconfirmed"
-  }
-}
-
-pub fn to_bad_line(problem: BadLine) -> Text {
-  match problem {
-    :unknown_command => "ERR unknown_command"
-    :invalid(field) => "ERR invalid {field}"
-    :too_many_fields => "ERR too_many_fields"
   }
 }
 
@@ -49,19 +40,14 @@ fn history_line(numbered: NumberedEntry) -> Text {
 }
 
 fn to_refusal(refusal: Refusal) -> Text {
-  match refusal {
-    :unknown_stope => "ERR unknown_stope"
-    :unknown_point => "ERR unknown_point"
-    :unknown_model => "ERR unknown_model"
-    :stope_exists => "ERR stope_exists"
-    :point_exists => "ERR point_exists"
-    :closed(reason) => "ERR closed {reason}"
-    :over_draw(left) => "ERR over_draw left={tonnes(left)}"
-    :below_zero(drawn) => "ERR below_zero drawn={tonnes(drawn)}"
-    :below_drawn(drawn) => "ERR below_drawn drawn={tonnes(drawn)}"
-    :already_counted => "ERR already_counted"
-    :ticket_used => "ERR ticket_used"
+  details = match refusal {
+    :closed(reason) => " {reason}"
+    :over_draw(left) => " left={tonnes(left)}"
+    :below_zero(drawn) | :below_drawn(drawn) => " drawn={tonnes(drawn)}"
+    else => ""
   }
+
+  "ERR {refusal.code()}{details}"
 }
 
 fn tonnes(kilograms: Int) -> Text { decimal.text(kilograms, 3) }

@@ -11,6 +11,14 @@ pub type BadLine =
   | invalid(field: Text)  // The field is missing, malformed or out of range.
   | too_many_fields
 
+pub fn BadLine.text(self) -> Text {
+  match self {
+    :unknown_command => "unknown_command"
+    :invalid(field) => "invalid {field}"
+    :too_many_fields => "too_many_fields"
+  }
+}
+
 pub fn parse(line: [u8]) -> Request fails BadLine {
   text = line.utf8() else fail BadLine.unknown_command
   var fields = Fields { rest: text.trim() }

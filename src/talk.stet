@@ -4,6 +4,7 @@ import tasks
 import server/config
 import server/listener
 import ./access { User }
+import ./audit
 import ./engine
 import ./replies
 import ./requests
@@ -25,7 +26,8 @@ pub fn handle_connection(edit connection: listener.Connection, tokens: config.To
   loop {
     line = next_line(edit connection)
     request = requests.parse(line) catch problem {
-      connection.send("{replies.to_bad_line(problem)}\n")
+      audit.log_bad_line(user, problem)
+      connection.send("ERR {problem.text()}\n")
 
       // The client may be speaking another protocol, so its later lines mustn't run as commands.
       if problem is :unknown_command { return }
@@ -38,7 +40,11 @@ pub fn handle_connection(edit connection: listener.Connection, tokens: config.To
         user = log_in(edit connection, token, tokens) else return
         continue
       }
-      :command(command) => engine.execute(user, command)
+      :command(command) => {
+        executed = engine.execute(user, command)
+        audit.log_command(user, command, executed)
+        executed
+      }
       :query(query) => engine.look_up(query)
     }
 
@@ -54,6 +60,7 @@ fn next_line(edit connection: listener.Connection) -> List<u8> {
 // Replies to a LOGIN, and returns none if it was refused.
 fn log_in(edit connection: listener.Connection, token: Str, tokens: config.Tokens) -> User? {
   user = access.sign_in(connection.socket, token, tokens) catch problem {
+    audit.log_refused_login(problem)
     connection.send("ERR {problem.name}\n")
     return none
   }

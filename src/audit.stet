@@ -1,0 +1,92 @@
+// Logs every refusal, and every change but an accepted report, which is only in its stope's
+// history.
+import logging
+import ./access { SignInError, User }
+import ./engine { Outcome }
+import ./mine { Command }
+import ./requests { BadLine }
+import ./stope { Blast }
+
+pub fn log_command(user: User, command: Command, outcome: Outcome) {
+  if command is :report(_, _, _) and outcome is :answered(_) { return }
+
+  var record = describe(command)
+  record.fields.push(("user", "{user.name}"))
+  match outcome {
+    :answered(answer) => {
+      if answer is :totals(totals) { record.numbers.push(("left_kg", totals.left)) }
+      record.write(:info, "accepted")
+    }
+    :refused(refusal) => {
+      if refusal is :over_draw(left) { record.numbers.push(("left_kg", left)) }
+      record.write_refusal(refusal.code())
+    }
+    :forbidden => record.write_refusal("forbidden")
+    :unavailable => record.write_refusal("unavailable")
+    :unconfirmed => record.write(:error, "unconfirmed")
+  }
+}
+
+// The line itself is left out, since it may hold a token.
+pub fn log_bad_line(user: User, problem: BadLine) {
+  logging.warn("refused", [("user", "{user.name}"), ("why", "{problem.text()}")])
+}
+
+pub fn log_refused_login(problem: SignInError) {
+  logging.warn("refused", [("command", "login"), ("why", "{problem.name}")])
+}
+
+type Record { fields: List<(LogLine, LogLine)>, numbers: List<(LogLine, Int)> = [] }
+
+fn Record.write(self, level: logging.Level, message: LogLine) {
+  logging.log(level, message, @fields, @numbers)
+}
+
+fn Record.write_refusal(edit self, why: Str) {
+  @fields.push(("why", "{why}"))
+  @write(:warn, "refused")
+}
+
+fn describe(command: Command) -> Record {
+  match command {
+    :set_model(model, bucket) => Record {
+      fields: [("command", "model"), ("model", "{model}")],
+      numbers: [("bucket_kg", bucket)],
+    }
+    :add_stope(stope, blast) => describe_blast("stope", stope, blast)
+    :revise(stope, blast) => describe_blast("revise", stope, blast)
+    :add_point(stope, point) => describe_point("point", stope, point)
+    :report(ticket, stope, report) => {
+      var record = describe_point("report", stope, report.point)
+      record.fields.extend([("ticket", "{ticket}"), ("model", "{report.model}")])
+      record.numbers.push(("buckets", report.buckets))
+      record
+    }
+    :correct(ticket, stope, correction) => Record {
+      fields: [
+        ("command", "correct"),
+        ("stope", "{stope}"),
+        ("ticket", "{ticket}"),
+        ("reason", "{correction.reason}"),
+      ],
+      numbers: [("change_kg", correction.kilograms)],
+    }
+    :close(stope, point, reason) => {
+      var record = describe_point("close", stope, point)
+      record.fields.push(("reason", "{reason}"))
+      record
+    }
+    :reopen(stope, point) => describe_point("reopen", stope, point)
+  }
+}
+
+fn describe_blast(command: LogLine, stope: Str, blast: Blast) -> Record {
+  Record {
+    fields: [("command", command), ("stope", "{stope}")],
+    numbers: [("blasted_kg", blast.kilograms), ("swell", blast.swell)],
+  }
+}
+
+fn describe_point(command: LogLine, stope: Str, point: Str) -> Record {
+  Record { fields: [("command", command), ("stope", "{stope}"), ("point", "{point}")] }
+}
