@@ -4,7 +4,7 @@ must not panic
 
 import bytes { Bytes }
 import ./refusal { Refusal }
-import ./stope { Blast, Correction, NumberedEntry, Report, Stope, Totals }
+import ./stope { Blast, Correction, EntryId, NumberedEntry, Report, Stope, Totals }
 import ./values { BucketKilograms, Name, Reason, Stamp, Ticket }
 
 pub type Command =
@@ -29,6 +29,53 @@ pub Mine is Bytes
 pub fn Mine.new() -> Mine { Mine {} }
 
 pub fn Mine.execute(edit self, stamp: Stamp, command: Command) -> Answer fails Refusal {
+  // A refused command changes nothing.
+  claim if fails { identical(self, old self) }
+
+  // An accepted report adds its full weight to the stope that it names, from a point that's open.
+  claim if succeeds and command is :report(_, name, report) {
+    (old @stopes).get(name) is some(before)
+      and (old @models).get(report.model) is some(bucket)
+      and before.points.get(report.point) is some(:open)
+      and @stopes[name].drawn == before.drawn + report.buckets * bucket
+  }
+
+  // A new report from an open point is accepted if it fits, and otherwise is told what's left.
+  claim if command is :report(ticket, name, report)
+      and (old @stopes).get(name) is some(before)
+      and (old @models).get(report.model) is some(bucket)
+      and before.points.get(report.point) is some(:open)
+      and not before.entries.has(EntryId { by: stamp.by, ticket }) {
+    if before.drawn + report.buckets * bucket <= before.blast.allowance() {
+      succeeds
+    } else {
+      fails Refusal.over_draw(left) and left == before.blast.allowance() - before.drawn
+    }
+  }
+
+  // An accepted correction moves the total by its amount.
+  claim if succeeds and command is :correct(_, name, correction) {
+    @stopes[name].drawn == (old @stopes)[name].drawn + correction.kilograms
+  }
+
+  // An accepted report or correction uses up a ticket that its sender hadn't used on that stope.
+  claim if succeeds and command is :report(ticket, name, _) | :correct(ticket, name, _) {
+    not (old @stopes)[name].entries.has(EntryId { by: stamp.by, ticket })
+      and @stopes[name].entries.has(EntryId { by: stamp.by, ticket })
+  }
+
+  // A closure takes effect at once.
+  claim if succeeds and command is :close(name, point, _) {
+    @stopes[name].points.get(point) is some(:closed(_))
+  }
+
+  // No stope is lost, or harmed by a command that was meant for something else.
+  claim every name: Name {
+    if (old @stopes).get(name) is some(before) {
+      @stopes.get(name) is some(after) and is_unharmed(name, before, after, command)
+    }
+  }
+
   match command {
     :set_model(model, bucket) => {
       @models[model] = bucket
@@ -68,6 +115,26 @@ pub fn Mine.execute(edit self, stamp: Stamp, command: Command) -> Answer fails R
       :done
     }
   }
+}
+
+spec fn is_unharmed(name: Name, before: Stope, after: Stope, command: Command) -> Bool {
+  is_revised = command is :revise(revised, _) and revised == name
+  is_drawn_from = command is :report(_, drawn, _) | :correct(_, drawn, _) and drawn == name
+
+  keeps_entries = every id: EntryId {
+    if before.entries.has(id) { after.entries.get(id) == before.entries.get(id) }
+  }
+
+  keeps_closures = every point: Name {
+    if before.points.get(point) is some(:closed(_)) and command != :reopen(name, point) {
+      after.points.get(point) is some(:closed(_))
+    }
+  }
+
+  keeps_entries
+    and keeps_closures
+    and (is_revised or after.blast == before.blast)
+    and (is_drawn_from or after.drawn == before.drawn)
 }
 
 // Returns none if there's no such stope.
