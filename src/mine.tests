@@ -1,0 +1,38 @@
+import bytes
+import ./engine { Outcome }
+import ./model { Model, Step }
+import ./replies
+import ./requests
+
+fn reply(edit mine: Mine, step: Step) -> Text {
+  outcome: Outcome = match requests.parse(step.line()) {
+    :login(_) => panic("no step signs in")
+    :query(query) => if mine.look_up(query) is some(answer) {
+      :answered(answer)
+    } else {
+      :refused(:unknown_stope)
+    }
+    :command(command) => {
+      stamp = Stamp { by: step.sender(), at: Moment.epoch() }
+      Outcome.answered(mine.execute(stamp, command)) catch refusal { Outcome.refused(refusal) }
+    }
+  }
+
+  replies.to_outcome(outcome)
+}
+
+fn compare_with_model(steps: [Step]) {
+  var mine = Mine.new(), expected = Model {}
+  for step in steps {
+    expect reply(edit mine, step) == expected.reply(step)
+
+    // The next step runs on what a snapshot would bring back.
+    mine = bytes.try_decode<Mine>(bytes.encode(mine)) else panic("a snapshot can't be read")
+  }
+}
+
+test "a new mine replies as the model does" (steps: List<Step>) { compare_with_model(steps) }
+
+test "a working mine replies as the model does" (steps: [Step; 40]) {
+  compare_with_model(model.setup + steps)
+}

@@ -1,0 +1,147 @@
+// A slow, plain mine that's written from SPEC.md and README.md, for tests to compare with. It uses
+// none of the server's code, and keeps no totals: it adds up what it has accepted each time.
+
+// There are few names and small weights, so that steps often meet each other and the limits.
+pub type Place = north | south
+pub type Point = a | b
+pub type Machine = small | large
+pub type Person = lou | lee
+pub type Label = Int where 0 <= it <= 5
+pub type Weight = Int where 1 <= it <= 12  // in kilograms
+pub type Count = Int where 1 <= it <= 3
+pub type Blasted = Int where 0 <= it <= 40
+pub type Swell = Int where 0 <= it <= 999
+
+pub type Step =
+  | model(Machine, Weight)
+  | stope(Place, Blasted, Swell)
+  | revise(Place, Blasted, Swell)
+  | point(Place, Point)
+  | report(Person, Label, Place, Point, Machine, Count)
+  | correct(Label, Place, is_more: Bool, Weight)
+  | close(Place, Point)
+  | reopen(Place, Point)
+  | left(Place)
+
+fn tonnes(kilograms: Int) -> Text { "{kilograms / 1000}.{(kilograms % 1000).zero_pad(3)}" }
+
+pub fn Step.line(self) -> Text {
+  match self {
+    :model(machine, weight) => "MODEL {machine.name} {tonnes(weight)}"
+    :stope(place, blasted, swell) => "STOPE {place.name} {tonnes(blasted)} {swell}"
+    :revise(place, blasted, swell) => "REVISE {place.name} {tonnes(blasted)} {swell}"
+    :point(place, point) => "POINT {place.name} {point.name}"
+    :report(_, label, place, point, machine, count) => {
+      "REPORT t{label} {place.name} {point.name} {machine.name} {count}"
+    }
+    :correct(label, place, is_more, weight) => {
+      "CORRECT t{label} {place.name} {if is_more { "+" } else { "-" }}{tonnes(weight)} survey"
+    }
+    :close(place, point) => "CLOSE {place.name} {point.name} dilution"
+    :reopen(place, point) => "REOPEN {place.name} {point.name}"
+    :left(place) => "LEFT {place.name}"
+  }
+}
+
+pub fn Step.sender(self) -> Text {
+  match self {
+    :model(_, _) | :stope(_, _, _) | :revise(_, _, _) | :point(_, _) => "eve"
+    :report(person, _, _, _, _, _) => person.name
+    :correct(_, _, _, _) => "bo"
+    :close(_, _) | :reopen(_, _) => "sue"
+    :left(_) => "lou"
+  }
+}
+
+// With these, north allows 40 kg through two points, and the buckets hold 3 kg and 11 kg.
+pub const setup: List<Step> = [
+  :model(:small, 3),
+  :model(:large, 11),
+  :stope(:north, 30, 350),
+  :point(:north, :a),
+  :point(:north, :b),
+]
+
+data Accepted { step: Step, label: Label, place: Place, kilograms: Int }
+
+pub data Model {
+  buckets: Map<Machine, Int> = Map(),
+  allowances: Map<Place, Int> = Map(),
+  is_open: Map<(Place, Point), Bool> = Map(),
+  accepted: List<Accepted> = [],
+}
+
+// Takes the step, and returns the reply that it should get.
+pub fn Model.reply(edit self, step: Step) -> Text {
+  match step {
+    :model(machine, weight) => {
+      @buckets[machine] = weight
+      "OK"
+    }
+    :stope(place, blasted, swell) => {
+      if @allowances.has(place) { return "ERR stope_exists" }
+      @allow(place, blasted + blasted * swell / 1000)
+    }
+    :revise(place, blasted, swell) => {
+      if not @allowances.has(place) { return "ERR unknown_stope" }
+      @allow(place, blasted + blasted * swell / 1000)
+    }
+    :point(place, point) => {
+      if not @allowances.has(place) { return "ERR unknown_stope" }
+      if @is_open.has((place, point)) { return "ERR point_exists" }
+      @is_open[(place, point)] = true
+      "OK"
+    }
+    :report(_, label, place, point, machine, count) => {
+      bucket = @buckets.get(machine) else return "ERR unknown_model"
+      if not @allowances.has(place) { return "ERR unknown_stope" }
+      if @repeat_reply(step, label, place) is some(reply) { return reply }
+      is_open = @is_open.get((place, point)) else return "ERR unknown_point"
+      if not is_open { return "ERR closed dilution" }
+      @accept(Accepted { step, label, place, kilograms: bucket * count })
+    }
+    :correct(label, place, is_more, weight) => {
+      if not @allowances.has(place) { return "ERR unknown_stope" }
+      if @repeat_reply(step, label, place) is some(reply) { return reply }
+      @accept(Accepted { step, label, place, kilograms: if is_more { weight } else { -weight } })
+    }
+    :close(place, point) | :reopen(place, point) => {
+      if not @allowances.has(place) { return "ERR unknown_stope" }
+      if not @is_open.has((place, point)) { return "ERR unknown_point" }
+      @is_open[(place, point)] = step is :reopen(_, _)
+      "OK"
+    }
+    :left(place) => if @allowances.has(place) { @totals(place) } else { "ERR unknown_stope" }
+  }
+}
+
+fn Model.drawn(self, place: Place) -> Int {
+  @accepted.filter(each => each.place == place).sum(each => each.kilograms)
+}
+
+fn Model.totals(self, place: Place) -> Text {
+  (drawn, allowance) = (@drawn(place), @allowances[place])
+  "OK left={tonnes(allowance - drawn)} drawn={tonnes(drawn)} allowance={tonnes(allowance)}"
+}
+
+fn Model.allow(edit self, place: Place, allowance: Int) -> Text {
+  if @drawn(place) > allowance { return "ERR below_drawn drawn={tonnes(@drawn(place))}" }
+  @allowances[place] = allowance
+  @totals(place)
+}
+
+fn Model.repeat_reply(self, step: Step, label: Label, place: Place) -> Text? {
+  earlier = try @accepted.first_where(each => {
+    each.step.sender() == step.sender() and each.label == label and each.place == place
+  })
+
+  if earlier.step == step { "ERR already_counted" } else { "ERR ticket_used" }
+}
+
+fn Model.accept(edit self, new: Accepted) -> Text {
+  (drawn, allowance) = (@drawn(new.place), @allowances[new.place])
+  if drawn + new.kilograms > allowance { return "ERR over_draw left={tonnes(allowance - drawn)}" }
+  if drawn + new.kilograms < 0 { return "ERR below_zero drawn={tonnes(drawn)}" }
+  @accepted.push(new)
+  @totals(new.place)
+}
