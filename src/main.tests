@@ -1,6 +1,10 @@
 // These tests run the real main on a simulated network, disk and clock.
+import concurrency_check { Call, Timing }
+import decimal
+import tasks
 import time
-import server/scenarios { checkpoint, power_loss, send_sigterm, start, write_bytes }
+import server/scenarios { checkpoint, power_loss, send_sigterm, set_disk_fault, start, write_bytes }
+import ./model { Model, Step }
 
 with scenarios
 
@@ -315,5 +319,136 @@ test "refusals, closures and corrections are logged, and tokens aren't" {
       == `"level":"warn","msg":"refused","user":"lou","why":"invalid buckets"}`
     expect logged("lou", "LOGIN guess")
       == `"level":"warn","msg":"refused","command":"login","why":"bad_token"}`
+  })
+}
+
+// ## Clients that act at once, and faults
+
+// Takes a step on a new connection. Returns none if the client can't tell what became of it.
+fn attempt(connection: Str, step: Step) -> Text? {
+  request = "{login(step.sender())}\n{step.line()}\n"
+  received = scenarios.write_bytes_until(connection, request, 30s, reply => {
+    reply.bytes().count(byte => byte == '\n') == 2
+  })
+
+  [_, reply, ""] =
+    received.bytes().utf8_lossy().split('\n').map(line => Text(line)) else return none
+  if reply == "ERR unconfirmed" { none } else { reply }
+}
+
+// Each client takes its steps in turn, while the others take theirs.
+fn race(round: Str, clients: [List<Step>]) -> List<List<Call<Step, Text>>> {
+  tasks.map_index(clients.size, client => {
+    var calls = List<Call<Step, Text>>()
+    for at, step in clients[client] {
+      pace = Timing { gaps: [0s, 0s, 1ms] }
+      connection = "{round}-{client}-{at}"
+      calls.push(concurrency_check.call_or_unknown(step, pace, sent => attempt(connection, sent)))
+    }
+
+    calls
+  })
+}
+
+// Enters model.setup in the server, and returns a model that has had the same.
+fn set_up() -> Model {
+  var expected = Model {}
+  for at, step in model.setup { expect attempt("setup-{at}", step) == expected.reply(step) }
+
+  expected
+}
+
+fn expect_serial_order(first: Model, calls: List<List<Call<Step, Text>>>) {
+  violation = concurrency_check.find_violation(
+    first,
+    concurrency_check.merge(calls),
+    (mine, call) => call.result == "ERR unavailable" or call.result == mine.reply(call.request),
+  )
+  expect violation is none
+}
+
+fn expect_all_answered(calls: [List<Call<Step, Text>>]) {
+  for client in calls {
+    expect client.all(call => call.result is some(reply) and reply != "ERR unavailable")
+  }
+}
+
+// The two loaders want 58 kg of north's 40.
+const rivals: List<List<Step>> = [
+  [:report(:lou, 1, :north, :a, :large, 2), :report(:lou, 2, :north, :a, :small, 1)],
+  [:report(:lee, 1, :north, :b, :large, 2), :report(:lee, 2, :north, :a, :large, 1)],
+  [:close(:north, :a), :correct(1, :north, false, 5)],
+]
+
+test "loaders who race for a stope's last tonnes get the replies of some serial order" {
+  with_server(() => {
+    first = set_up()
+    calls = simulate(only: [], () => race("race", rivals)) + race("check", [[:left(:north)]])
+    expect_all_answered(calls)
+    expect_serial_order(first, calls)
+  })
+}
+
+test "any clients at once get the replies of some serial order" (clients: [[Step; 4]; 3]) {
+  with_server(() => {
+    first = set_up()
+    calls = race("race", clients.map(steps => copy steps[..]))
+      + race("check", [[:left(:north), :left(:south)]])
+    expect_all_answered(calls)
+    expect_serial_order(first, calls)
+  })
+}
+
+test "a report that's sent on two connections at once is counted once" {
+  with_server(() => {
+    _ = set_up()
+    step: Step = :report(:lou, 1, :north, :a, :small, 1)
+    replies =
+      simulate(only: [], () => tasks.map(["old", "new"], name => attempt(name, step) else ""))
+    expect replies.sorted() == ["ERR already_counted", "OK left=0.037 drawn=0.003 allowance=0.040"]
+  })
+}
+
+// This runs many times, with a crash, a power cut, a full disk or a failed sync at each write.
+test "whatever fails, replies stay true, and a total is the sum of its history" {
+  with_server(() => {
+    first = set_up()
+    raced = simulate(() => race("race", rivals))
+
+    // Everyone sends their requests again, and then the power fails.
+    retried = race("retry", [rivals.join([])])
+    power_loss()
+    start([])
+    checked = race("check", [[:left(:north), :report(:lou, 3, :north, :a, :small, 1)]])
+    expect_all_answered(retried + checked)
+    expect_serial_order(first, raced + retried + checked)
+
+    sign_in(["viv"])
+    sum = history("viv", "north").sum(line => {
+      decimal.read(line.words().list()[3], 3) else panic("that's the weight")
+    })
+
+    expect send("viv", "LEFT north").contains(" drawn={decimal.text(sum, 3)} ")
+  })
+}
+
+test "whatever fails during a shutdown and the next start, the total is kept" {
+  with_north(() => {
+    expect send("lou", "REPORT t1 north a lh10 3") == north_at(30)
+    simulate(() => start([]))
+    sign_in(["viv"])
+    expect send("viv", "LEFT north") == north_at(30)
+  })
+}
+
+test "a report that can't be saved isn't counted, and can be sent again" {
+  with_north(() => {
+    set_disk_fault(:full)
+    expect send("lou", "REPORT t1 north a lh10 1") == "ERR unavailable"
+    expect send("lee", "LEFT north") == north_at(0)
+
+    set_disk_fault(:ok)
+    scenarios.wait(10s)
+    expect send("lou", "REPORT t1 north a lh10 1") == north_at(10)
   })
 }
