@@ -12,3 +12,14 @@
 5. A stope's total is the sum of its accepted reports and corrections, even after a crash or a power cut.
 6. A report or a correction that's sent again, because its reply was lost, is counted once.
 7. Only an engineer sets an allowance, only a shift boss corrects a total, and only a supervisor closes or reopens a draw point.
+
+## Other rules
+- Commands and the names of stopes, points and models ignore case. A name has 1 to 64 letters, digits or `- _ . /`. A ticket has 1 to 64 printable ASCII characters with no space, and its case matters.
+- A draw point's name belongs to its stope, so two stopes can each have a point `a`. Nothing is ever renamed or removed.
+- A weight is at most a billion tonnes, a swell at most a million permille, and a report at most a million buckets. A part of a kilogram is refused. A blast may be 0 t, but a bucket or a correction may not.
+- A reason is the rest of the line. It can't be blank, or have control characters.
+- A refused request doesn't use up its ticket. An accepted one that's sent again gets `already_counted`, even if its point has since closed.
+- Closing a closed point replaces the reason, and reopening an open one does nothing. Both get `OK`. A stope can be corrected while its points are closed.
+- Someone who's on several lines of the tokens file has all of those roles, with any of their tokens.
+- A connection is closed after 30 minutes of silence, or if a line takes over 30 seconds to arrive. A line without its line break is never run.
+- A crash can lose the log's last records, but not an accepted entry in the history.

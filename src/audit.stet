@@ -1,5 +1,5 @@
-// Logs every refusal, and every change but an accepted report, which is only in its stope's
-// history.
+// Logs each change that's refused, and each one that's accepted apart from reports, which are only
+// in their stope's history.
 import logging
 import ./access { SignInError, User }
 import ./engine { Outcome }
