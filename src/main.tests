@@ -322,6 +322,17 @@ test "refusals, closures and corrections are logged, and tokens aren't" {
   })
 }
 
+test "a closure is kept and logged even if the supervisor's connection drops first" {
+  with_north(() => {
+    since = checkpoint()
+    set_disk_fault(:slow(2s))
+    expect write_bytes("sue", "CLOSE north a dilution\n", 500ms).bytes() == ""
+    scenarios.close("sue")
+    expect send("lou", "REPORT t1 north a lh10 1") == "ERR closed dilution"
+    expect since.was_logged(`"msg":"accepted","command":"close"`)
+  })
+}
+
 // ## Clients that act at once, and faults
 
 // Takes a step on a new connection. Returns none if the client can't tell what became of it.

@@ -32,6 +32,13 @@ pub fn Mine.execute(edit self, stamp: Stamp, command: Command) -> Answer fails R
   // A refused command changes nothing.
   claim if fails { identical(self, old self) }
 
+  // An engineer's figures are kept as they were entered, and a new stope starts with nothing drawn.
+  claim if succeeds and command is :set_model(model, bucket) { @models[model] == bucket }
+  claim if succeeds and command is :revise(name, blast) { @stopes[name].blast == blast }
+  claim if succeeds and command is :add_stope(name, blast) {
+    @stopes[name].blast == blast and @stopes[name].entries.is_empty()
+  }
+
   // An accepted report adds its full weight to the stope that it names, from a point that's open.
   claim if succeeds and command is :report(_, name, report) {
     (old @stopes).get(name) is some(before)
