@@ -38,10 +38,21 @@ pub type Outcome =
   | unconfirmed  // The command may or may not have been saved.
 
 pub fn execute(user: User, command: Command) -> Outcome {
+  // The command is tried at most once, and the sender is told what became of it. They're only told
+  // that nothing changed if that's known.
+  claim submit.calls.size <= 1
+  claim match result {
+    :answered(answer) => submit returned answer
+    :refused(refusal) => any submit(_) failed Refusal(given) { given == refusal }
+    :forbidden => submit never called
+    :unavailable => any submit(_) failed error.Error(failure) { failure.effect is :not_applied }
+    :unconfirmed => any submit(_) failed error.Error(failure) { failure.effect is :outcome_unknown }
+  }
+
   if not user.may_run(command) { return :forbidden }
 
   stamp = Stamp { by: user.name, at: Clock.now() }
-  answer = state_machine.execute(Engine, Stamped { stamp, command }) catch e {
+  answer = submit(Stamped { stamp, command }) catch e {
     match e {
       Refusal(refusal) => return :refused(refusal)
       error.Error(failure) => {
@@ -52,6 +63,12 @@ pub fn execute(user: User, command: Command) -> Outcome {
   }
 
   :answered(answer)
+}
+
+// Returns once the command is on disk. Claims name this function, since they can't read the failure
+// of a generic one.
+fn submit(take stamped: Stamped) -> Answer fails Refusal | error.Error {
+  state_machine.execute(Engine, stamped)
 }
 
 pub fn look_up(query: Query) -> Outcome {

@@ -463,3 +463,26 @@ test "a report that can't be saved isn't counted, and can be sent again" {
     expect send("lou", "REPORT t1 north a lh10 1") == north_at(10)
   })
 }
+
+// `simulate` doesn't reach this reply, since the engine outlasts the one sync that it fails.
+test "a report that may have been saved is unconfirmed, and counts once when it's sent again" {
+  with_north(() => {
+    since = checkpoint()
+    set_disk_fault(:error)
+    expect send("lou", "REPORT t1 north a lh10 1") == "ERR unconfirmed"
+    expect since.was_logged(`"level":"error","msg":"unconfirmed","command":"report"`)
+
+    // Nobody is shown a total that a power cut could undo, and a later report is turned away.
+    expect send("lee", "LEFT north") == "ERR unavailable"
+    expect send("lee", "REPORT t1 north b lh10 2") == "ERR unavailable"
+
+    is_lost = each(false, true)
+    if is_lost { power_loss() }
+    set_disk_fault(:ok)
+    if is_lost { start([]) } else { scenarios.wait(10s) }
+    reconnect(["lou"])
+    expect send("lou", "REPORT t1 north a lh10 1")
+      == if is_lost { north_at(10) } else { "ERR already_counted" }
+    expect history("lou", "north") == ["1 lou t1 10.000 report a lh10 1"]
+  })
+}
