@@ -1,0 +1,82 @@
+#!/usr/bin/env python3
+# Fills the built server's memory, which a scene has no limit on. A supervisor must still be able to
+# close a draw point, and a restart must bring everything back. The test runner sets PROGRAM and PORT.
+import itertools
+import os
+import socket
+import subprocess
+
+PORT = int(os.environ["PORT"])
+TONNES = 20_000  # It takes fewer corrections than this, of 1 t and 1 KB each, to fill the memory.
+servers = []
+
+
+def start():
+    """Starts the server, and returns a function that sends it a request and returns the reply."""
+    command = [os.environ["PROGRAM"], "--listen", f"127.0.0.1:{PORT}"]
+    command += ["--data", "data", "--tokens", "tokens"]
+    settings = os.environ | {"STET_MEMORY": "16M"}
+    with open("log", "a") as log:
+        servers.append(subprocess.Popen(command, env=settings, stdout=subprocess.PIPE, stderr=log))
+    assert servers[-1].stdout.readline().startswith(b"listening on"), open("log").read()[-2000:]
+    stream = socket.create_connection(("127.0.0.1", PORT), timeout=30).makefile("rw")
+
+    def ask(request):
+        stream.write(request + "\n")
+        stream.flush()
+        return stream.readline().removesuffix("\n")
+
+    assert ask("LOGIN max-1-0123456789abcdef") == "OK max"
+    return ask
+
+
+def totals(drawn):
+    return f"OK left={TONNES - drawn}.000 drawn={drawn}.000 allowance={TONNES}.000"
+
+
+def fill(ask):
+    """Adds entries until every command but CLOSE is refused, and returns the tonnes drawn."""
+    drawn = 0
+    for number in itertools.count():
+        reply = ask(f"CORRECT c{number} north +1 ".ljust(1024, "x"))
+        if reply != "ERR unavailable":
+            drawn += 1
+            assert reply == totals(drawn), reply
+            continue
+
+        assert ask("CLOSE north a dilution") == "OK"
+
+        # A snapshot borrows memory for a while, so the first refusal may not last.
+        others = ["MODEL lh10 10", f"STOPE s{number} 1 0", f"REVISE north {TONNES} 0"]
+        others += [f"POINT north p{number}", "REOPEN north b", f"REPORT t{number} north a lh10 1"]
+        if all(ask(request) == "ERR unavailable" for request in others):
+            return drawn
+        assert number < TONNES, "a command that adds data is never refused"
+
+
+def main():
+    with open("tokens", "w") as tokens:
+        tokens.writelines(f"max {role} max-{role}-0123456789abcdef\n" for role in range(1, 5))
+
+    ask = start()
+    assert ask(f"STOPE north {TONNES} 0") == totals(0)
+    for request in ["MODEL lh10 10", "POINT north a", "POINT north b"]:
+        assert ask(request) == "OK"
+
+    drawn = fill(ask)
+    assert ask("LEFT north") == totals(drawn)
+
+    for stop in [subprocess.Popen.kill, subprocess.Popen.terminate]:
+        stop(servers[-1])
+        servers[-1].wait(30)
+        ask = start()
+        assert ask("LEFT north") == totals(drawn)
+        assert ask("CLOSE north b hung up") == "OK"
+
+
+try:
+    main()
+finally:
+    for started in servers:
+        started.kill()
+        started.wait()
