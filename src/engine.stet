@@ -49,6 +49,13 @@ pub fn execute(user: User, command: Command) -> Outcome {
     :unconfirmed => any submit(_) failed error.Error(failure) { failure.effect is :outcome_unknown }
   }
 
+  // What's run and saved is this command, under its sender's name and the time by the clock.
+  claim before submit(stamped) {
+    stamped.command == command
+      and stamped.stamp.by == user.name
+      and any Clock.now returned now { stamped.stamp.at == now }
+  }
+
   if not user.may_run(command) { return :forbidden }
 
   stamp = Stamp { by: user.name, at: Clock.now() }

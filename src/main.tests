@@ -100,6 +100,31 @@ test "a line that's too long closes the connection" {
   })
 }
 
+test "a connection stays open through a silence of under 30 minutes, and no longer" {
+  with_server(() => {
+    sign_in(["lou", "lee"])
+    scenarios.wait(29m + 50s)
+    expect send("lou", "LEFT north") == "ERR unknown_stope"
+
+    scenarios.wait(20s)
+    expect write_bytes("lee", "", 1s).is_closed()
+    expect send("lou", "LEFT north") == "ERR unknown_stope"  // Its silence has started again.
+  })
+}
+
+test "a line has 30 seconds to arrive, however steadily it trickles" {
+  with_server(() => {
+    sign_in(["eve", "lou"])
+    seconds = each(29, 31)
+    _ = write_bytes("eve", "STOPE north 100 350", 1s)
+    for _ in 1..seconds { _ = write_bytes("eve", " ", 1s) }
+
+    ending = write_bytes("eve", "\n", 1s)
+    expect ending.is_closed() == (seconds > 30)
+    expect send("lou", "LEFT north") == if seconds > 30 { "ERR unknown_stope" } else { north_at(0) }
+  })
+}
+
 test "a shutdown doesn't wait for an idle client" {
   with_server(() => {
     sign_in(["lou"])
@@ -281,6 +306,31 @@ test "the history has what was accepted, at the weight that it had then" {
     start([])
     reconnect(["lou"])
     expect send("lou", "HISTORY north") == before
+  })
+}
+
+// Sends a report or a correction, and returns the times just before and after it.
+fn timed(connection: Str, request: Str) -> (Moment, Moment) {
+  sent = Moment.from_ms(checkpoint().at)
+  expect send(connection, request).starts_with("OK ")
+  (sent, Moment.from_ms(checkpoint().at))
+}
+
+test "an entry has the time that it arrived, and keeps its place if the clock is set back" {
+  with_north(() => {
+    var spans = List<(Moment, Moment)>()
+    spans.push(timed("lou", "REPORT t1 north a lh10 1"))
+    scenarios.move_clock(8h)
+    spans.push(timed("bo", "CORRECT c1 north +1 survey"))
+    scenarios.move_clock(-24h)
+    spans.push(timed("lou", "REPORT t2 north a lh10 1"))
+
+    lines = send("lee", "HISTORY north").lines().map(line => Text(line))
+    expect lines.size == 4
+    for at, (sent, answered) in spans {
+      stamped = time.parse(lines[at + 1].words().list()[1]) else panic("that's the time")
+      expect sent <= stamped <= answered
+    }
   })
 }
 
