@@ -32,6 +32,9 @@ pub fn Mine.execute(edit self, stamp: Stamp, command: Command) -> Answer fails R
   // A refused command changes nothing.
   claim if fails { identical(self, old self) }
 
+  // Every valid command is accepted, and no other.
+  claim succeeds == is_valid(old self, stamp.by, command)
+
   // An engineer's figures are kept as they were entered, and a new stope starts with nothing drawn.
   claim if succeeds and command is :set_model(model, bucket) { @models[model] == bucket }
   claim if succeeds and command is :revise(name, blast) { @stopes[name].blast == blast }
@@ -71,9 +74,13 @@ pub fn Mine.execute(edit self, stamp: Stamp, command: Command) -> Answer fails R
       and @stopes[name].entries.has(EntryId { by: stamp.by, ticket })
   }
 
-  // A closure takes effect at once.
-  claim if succeeds and command is :close(name, point, _) {
-    @stopes[name].points.get(point) is some(:closed(_))
+  // A closure takes effect at once, and so does a reopening. A new point starts open.
+  claim if succeeds and command is :close(name, point, reason) {
+    @stopes[name].points.get(point) == some(:closed(reason))
+  }
+
+  claim if succeeds and command is :reopen(name, point) | :add_point(name, point) {
+    @stopes[name].points.get(point) is some(:open)
   }
 
   // No stope is lost, or harmed by a command that was meant for something else.
@@ -120,6 +127,31 @@ pub fn Mine.execute(edit self, stamp: Stamp, command: Command) -> Answer fails R
     :reopen(name, point) => {
       @stope(name).set_point(point, :open)
       :done
+    }
+  }
+}
+
+spec fn is_valid(mine: Mine, sender: Text, command: Command) -> Bool {
+  match command {
+    :set_model(_, _) => true
+    :add_stope(name, _) => not mine.stopes.has(name)
+    :revise(name, blast) =>
+      mine.stopes.get(name) is some(stope) and stope.drawn <= blast.allowance()
+    :add_point(name, point) => mine.stopes.get(name) is some(stope) and not stope.points.has(point)
+    :report(ticket, name, report) => {
+      mine.stopes.get(name) is some(stope)
+        and mine.models.get(report.model) is some(bucket)
+        and stope.points.get(report.point) is some(:open)
+        and not stope.entries.has(EntryId { by: sender, ticket })
+        and stope.drawn + report.buckets * bucket <= stope.blast.allowance()
+    }
+    :correct(ticket, name, correction) => {
+      mine.stopes.get(name) is some(stope)
+        and not stope.entries.has(EntryId { by: sender, ticket })
+        and 0 <= stope.drawn + correction.kilograms <= stope.blast.allowance()
+    }
+    :close(name, point, _) | :reopen(name, point) => {
+      mine.stopes.get(name) is some(stope) and stope.points.has(point)
     }
   }
 }

@@ -87,6 +87,7 @@ pub fn Stope.revise(edit self, blast: Blast) fails Refusal {
 }
 
 pub fn Stope.add_point(edit self, point: Name) fails Refusal {
+  claim succeeds == not (old @points).has(point)
   claim if fails { identical(self, old self) }
 
   if @points.has(point) { fail Refusal.point_exists }
@@ -94,6 +95,7 @@ pub fn Stope.add_point(edit self, point: Name) fails Refusal {
 }
 
 pub fn Stope.set_point(edit self, point: Name, state: PointState) fails Refusal {
+  claim succeeds == (old @points).has(point)
   claim if fails { identical(self, old self) }
 
   if not @points.has(point) { fail Refusal.unknown_point }
