@@ -39,7 +39,9 @@ pub fn Mine.execute(edit self, stamp: Stamp, command: Command) -> Answer fails R
   claim if succeeds and command is :set_model(model, bucket) { @models[model] == bucket }
   claim if succeeds and command is :revise(name, blast) { @stopes[name].blast == blast }
   claim if succeeds and command is :add_stope(name, blast) {
-    @stopes[name].blast == blast and @stopes[name].entries.is_empty()
+    @stopes[name].blast == blast
+      and @stopes[name].entries.is_empty()
+      and @stopes[name].points.is_empty()
   }
 
   // An accepted report adds its full weight to the stope that it names, from a point that's open.
@@ -83,11 +85,20 @@ pub fn Mine.execute(edit self, stamp: Stamp, command: Command) -> Answer fails R
     @stopes[name].points.get(point) is some(:open)
   }
 
-  // No stope is lost, or harmed by a command that was meant for something else.
+  // No stope is lost, or harmed by a command that was meant for something else. Only entering a
+  // stope creates it.
   claim every name: Name {
     if (old @stopes).get(name) is some(before) {
       @stopes.get(name) is some(after) and is_unharmed(name, before, after, command)
+    } else {
+      not @stopes.has(name) or (command is :add_stope(added, _) and added == name)
     }
+  }
+
+  // Only entering a model changes its bucket.
+  claim every model: Name {
+    (command is :set_model(entered, _) and entered == model)
+      or @models.get(model) == (old @models).get(model)
   }
 
   match command {
@@ -170,8 +181,23 @@ spec fn is_unharmed(name: Name, before: Stope, after: Stope, command: Command) -
     }
   }
 
+  keeps_open_points = every point: Name {
+    if before.points.get(point) is some(:open) {
+      after.points.get(point) is some(:open)
+        or (command is :close(closed_in, closed, _) and closed_in == name and closed == point)
+    }
+  }
+
+  gains_no_point = every point: Name {
+    if after.points.has(point) {
+      before.points.has(point) or command == :add_point(name, point)
+    }
+  }
+
   keeps_entries
     and keeps_closures
+    and keeps_open_points
+    and gains_no_point
     and (is_revised or after.blast == before.blast)
     and (is_drawn_from or after.drawn == before.drawn)
 }
