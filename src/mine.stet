@@ -85,6 +85,16 @@ pub fn Mine.execute(edit self, stamp: Stamp, command: Command) -> Answer fails R
     @stopes[name].points.get(point) is some(:open)
   }
 
+  // A command that can move a stope's totals is answered with them, as they now are.
+  claim if succeeds {
+    match command {
+      :add_stope(name, _) | :revise(name, _) | :report(_, name, _) | :correct(_, name, _) => {
+        shows_totals(result, @stopes[name])
+      }
+      :set_model(_, _) | :add_point(_, _) | :close(_, _, _) | :reopen(_, _) => result is :done
+    }
+  }
+
   // No stope is lost, or harmed by a command that was meant for something else. Only entering a
   // stope creates it.
   claim every name: Name {
@@ -167,6 +177,13 @@ spec fn is_valid(mine: Mine, sender: Text, command: Command) -> Bool {
   }
 }
 
+spec fn shows_totals(answer: Answer, stope: Stope) -> Bool {
+  answer is :totals(totals)
+    and totals.drawn == stope.drawn
+    and totals.allowance == stope.blast.allowance()
+    and totals.left == totals.allowance - totals.drawn
+}
+
 spec fn is_unharmed(name: Name, before: Stope, after: Stope, command: Command) -> Bool {
   is_revised = command is :revise(revised, _) and revised == name
   is_drawn_from = command is :report(_, drawn, _) | :correct(_, drawn, _) and drawn == name
@@ -204,6 +221,13 @@ spec fn is_unharmed(name: Name, before: Stope, after: Stope, command: Command) -
 
 // Returns none if there's no such stope.
 pub fn Mine.look_up(self, query: Query) -> Answer? {
+  // A query is answered from the stope that it names, whenever that exists.
+  claim if query is :left(name) | :history(name, _) { (result is not none) == @stopes.has(name) }
+  claim if query is :left(name) and result is some(answer) { shows_totals(answer, @stopes[name]) }
+  claim if query is :history(name, after) and result is some(answer) {
+    answer is :history(page) and page == @stopes[name].history(after)
+  }
+
   match query {
     :left(name) => :totals((try @stopes.get(name)).totals())
     :history(name, after) => :history((try @stopes.get(name)).history(after))

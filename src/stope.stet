@@ -65,6 +65,14 @@ pub fn Stope.totals(self) -> Totals {
 
 // Returns a page of the entries that come after entry number `after`.
 pub fn Stope.history(self, after: Size) -> List<NumberedEntry> {
+  // It has the next 100, or all that remain, in order and with none skipped.
+  claim result.size == min(100, max(@entries.size - after, 0))
+  claim every at, numbered in result {
+    numbered.number == after + at + 1
+      and numbered.id == @entries.key_at(after + at)
+      and numbered.entry == @entries.value_at(after + at)
+  }
+
   var page = List<NumberedEntry>()
   for at in after..min(after + page_size, @entries.size) {
     page.push(NumberedEntry {
