@@ -4,7 +4,7 @@ must not panic
 
 import bytes { Bytes }
 import ./refusal { Refusal }
-import ./stope { Blast, Correction, EntryId, NumberedEntry, Report, Stope, Totals }
+import ./stope { Blast, Correction, Entry, EntryId, NumberedEntry, Report, Stope, Totals }
 import ./values { BucketKilograms, Name, Reason, Stamp, Ticket }
 
 pub type Command =
@@ -65,6 +65,15 @@ pub fn Mine.execute(edit self, stamp: Stamp, command: Command) -> Answer fails R
     }
   }
 
+  // A new report from a closed point is told why it was closed.
+  claim if command is :report(ticket, name, report)
+      and (old @stopes).get(name) is some(before)
+      and (old @models).has(report.model)
+      and before.points.get(report.point) is some(:closed(reason))
+      and not before.entries.has(EntryId { by: stamp.by, ticket }) {
+    fails Refusal.closed(given) and given == reason
+  }
+
   // An accepted correction moves the total by its amount.
   claim if succeeds and command is :correct(_, name, correction) {
     @stopes[name].drawn == (old @stopes)[name].drawn + correction.kilograms
@@ -74,6 +83,26 @@ pub fn Mine.execute(edit self, stamp: Stamp, command: Command) -> Answer fails R
   claim if succeeds and command is :report(ticket, name, _) | :correct(ticket, name, _) {
     not (old @stopes)[name].entries.has(EntryId { by: stamp.by, ticket })
       and @stopes[name].entries.has(EntryId { by: stamp.by, ticket })
+  }
+
+  // It goes at the end of that stope's history, with its sender, its time and its weight.
+  claim if succeeds and command is :report(ticket, name, _) | :correct(ticket, name, _) {
+    added = @stopes[name].entries[EntryId { by: stamp.by, ticket }]
+    @stopes[name].entries.keys()
+        == (old @stopes)[name].entries.keys() + [EntryId { by: stamp.by, ticket }]
+      and added.at == stamp.at
+      and added.kilograms == @stopes[name].drawn - (old @stopes)[name].drawn
+      and is_record_of(added, command)
+  }
+
+  // A sender is only told that a request is already counted if that very request is.
+  claim if fails Refusal.already_counted { is_counted(old self, stamp.by, command) }
+
+  // One that's sent again is told so, even if its point has since closed. The exception can't
+  // arise, since a report needs a known model and none is ever removed.
+  claim if is_counted(old self, stamp.by, command) {
+    fails Refusal.already_counted
+      or (command is :report(_, _, report) and not (old @models).has(report.model))
   }
 
   // A closure takes effect at once, and so does a reopening. A new point starts open.
@@ -177,6 +206,20 @@ spec fn is_valid(mine: Mine, sender: Text, command: Command) -> Bool {
   }
 }
 
+spec fn is_record_of(entry: Entry, command: Command) -> Bool {
+  match entry.source {
+    :report(report) => command is :report(_, _, sent) and sent == report
+    :correction(correction) => command is :correct(_, _, sent) and sent == correction
+  }
+}
+
+spec fn is_counted(mine: Mine, sender: Text, command: Command) -> Bool {
+  command is :report(ticket, name, _) | :correct(ticket, name, _)
+    and mine.stopes.get(name) is some(stope)
+    and stope.entries.get(EntryId { by: sender, ticket }) is some(entry)
+    and is_record_of(entry, command)
+}
+
 spec fn shows_totals(answer: Answer, stope: Stope) -> Bool {
   answer is :totals(totals)
     and totals.drawn == stope.drawn
@@ -216,7 +259,8 @@ spec fn is_unharmed(name: Name, before: Stope, after: Stope, command: Command) -
     and keeps_open_points
     and gains_no_point
     and (is_revised or after.blast == before.blast)
-    and (is_drawn_from or after.drawn == before.drawn)
+    and (is_drawn_from
+      or (after.drawn == before.drawn and identical(after.entries, before.entries)))
 }
 
 // Returns none if there's no such stope.
