@@ -19,6 +19,22 @@ pub type SignInError = bad_token | try_later
 
 // Someone who's listed more than once has all of those roles, whichever token they use.
 pub fn sign_in(socket: net.Conn, token: Str, tokens: config.Tokens) -> User fails SignInError {
+  // The user is whoever this token belongs to, and a valid token is never turned away.
+  claim if succeeds {
+    any auth_throttle.verify_token_text(_, checked, listed) returned :valid(owner) {
+      checked == token and identical(listed, tokens) and owner == result.name
+    }
+  } else {
+    auth_throttle.verify_token_text never returned :valid(_)
+  }
+
+  // They may run the commands of their own jobs, and no others.
+  claim if succeeds {
+    every command: Command {
+      result.may_run(command) == has_job_for(tokens, result.name, command)
+    }
+  }
+
   match auth_throttle.verify_token_text(socket, token, tokens) {
     :valid(name) => {
       User { name, roles: Role.all.filter(role => tokens.names_with(role.number).has(name)) }
@@ -36,5 +52,20 @@ fn role_for(command: Command) -> Role {
     :report(_, _, _) => :loader
     :correct(_, _, _) => :shift_boss
     :close(_, _, _) | :reopen(_, _) => :supervisor
+  }
+}
+
+// Who may do what, by the numbers that README.md gives for the tokens file.
+pub spec fn has_job_for(tokens: config.Tokens, person: Text, command: Command) -> Bool {
+  is_loader = tokens.names_with(1).has(person)
+  is_shift_boss = tokens.names_with(2).has(person)
+  is_supervisor = tokens.names_with(3).has(person)
+  is_engineer = tokens.names_with(4).has(person)
+
+  match command {
+    :report(_, _, _) => is_loader
+    :correct(_, _, _) => is_shift_boss
+    :close(_, _, _) | :reopen(_, _) => is_supervisor
+    :add_stope(_, _) | :revise(_, _) | :add_point(_, _) | :set_model(_, _) => is_engineer
   }
 }

@@ -56,6 +56,10 @@ pub fn execute(user: User, command: Command) -> Outcome {
       and any Clock.now returned now { stamped.stamp.at == now }
   }
 
+  // It's tried exactly when the sender may run it.
+  claim before submit(_) { user.may_run(command) }
+  claim (result is :forbidden) == not user.may_run(command)
+
   if not user.may_run(command) { return :forbidden }
 
   stamp = Stamp { by: user.name, at: Clock.now() }
@@ -75,6 +79,12 @@ pub fn execute(user: User, command: Command) -> Outcome {
 // Returns once the command is on disk. Claims name this function, since they can't read the failure
 // of a generic one.
 fn submit(take stamped: Stamped) -> Answer fails Refusal | error.Error {
+  claim before state_machine.execute<Mine, Stamped>(_, sent) { sent == stamped }
+  claim state_machine.execute.calls.size == 1
+  claim if succeeds {
+    state_machine.execute<Mine, Stamped, Query, Answer> returned result
+  }
+
   state_machine.execute(Engine, stamped)
 }
 

@@ -11,8 +11,25 @@ import tasks
 import server/config
 import server/listener
 import server/state_machine
+import ./access
 import ./engine { Engine }
 import ./talk
+
+// A command is only run if it's the job of whoever last signed in on its connection, and it's saved
+// under their name.
+claim before engine.submit(stamped) inside talk.handle_connection {
+  last access.sign_in(_, _, tokens) returned user
+    and stamped.stamp.by == user.name
+    and access.has_job_for(tokens, user.name, stamped.command)
+}
+
+// Nobody is shown anything of the mine before they've signed in.
+claim before engine.look_up(_) inside talk.handle_connection { last access.sign_in returned _ }
+
+// There's no other way to the mine.
+claim never uses Engine except [engine.run, engine.submit, engine.look_up]
+claim never uses state_machine.execute except [engine.submit]
+claim never uses state_machine.call_all except [state_machine.execute, state_machine.look_up]
 
 data Options is cli.Cli {
   listen: net.Address,  // where clients connect

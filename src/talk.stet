@@ -6,6 +6,7 @@ import server/listener
 import ./access { User }
 import ./audit
 import ./engine
+import ./mine { Command }
 import ./replies
 import ./requests
 
@@ -24,6 +25,13 @@ pub fn handle_connection(edit connection: listener.Connection, tokens: config.To
     else return connection.send("ERR login_first\n")
   var user = log_in(edit connection, first_token, tokens) else return
   loop {
+    invariant last access.sign_in(_, _, listed) returned signed_in
+      and identical(listed, tokens)
+      and identical(signed_in, user)
+    invariant every command: Command {
+      user.may_run(command) == access.has_job_for(tokens, user.name, command)
+    }
+
     line = next_line(edit connection)
     request = requests.parse(line) catch problem {
       audit.log_bad_line(user, problem)
