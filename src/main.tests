@@ -161,6 +161,64 @@ test "a second sign-in replaces the first" {
   })
 }
 
+// Tokens that are nearly eve's.
+const guesses: [Str] = [
+  "eve",
+  "eve-0123456789abcde",
+  "eve-0123456789abcdefg",
+  "EVE-0123456789ABCDEF",
+  "lou-fedcba9876543210",
+]
+
+test "a stranger's replies don't depend on the tokens, or on what's in the mine" {
+  with_north(() => {
+    if each(false, true) {
+      send_sigterm()
+      scenarios.write_file("tokens", "ann 4 ann-aaaabbbbccccdddd\n")
+      start(["--listen", "127.0.0.1:8090", "--data", "empty", "--tokens", "tokens"])
+    }
+
+    for guess in guesses {
+      expect send("stranger-{guess}", "LOGIN {guess}") == "ERR bad_token"
+    }
+
+    for line in ["LEFT north", "HISTORY north", "REPORT t1 north a lh10 99", "LEFT", "DIG"] {
+      expect send(line, line) == "ERR login_first"
+    }
+  })
+}
+
+test "a token is never logged, saved or sent back, however it's mistyped" {
+  with_server(() => {
+    token = "eve-0123456789abcdef"
+    since = checkpoint()
+    lines: List<Text> = [
+      "LOGIN {token}x",
+      "LOGIN {token} eve",
+      "LOGIN eve {token}",
+      "LOGN {token}",
+      token,
+    ]
+    for at, line in lines {
+      expect not send("first-{at}", line).contains(token)
+      expect send("second-{at}", "LOGIN {token}") == "OK eve"
+      expect not send("second-{at}", line).contains(token)
+    }
+
+    sign_in(["eve"])
+    expect send("eve", "STOPE north 100 350") == north_at(0)
+    send_sigterm()
+
+    // The stope's name shows that these searches find what's there.
+    since.check_places_reached([("a token", token), ("a stope's name", "north")], """
+      a token: nowhere
+      a stope's name: the log
+      """)
+    expect scenarios.count_writes_containing("north") > 0
+    expect scenarios.count_writes_containing(token) == 0
+  })
+}
+
 const everyone: [Str] = ["lou", "bo", "sue", "eve", "max", "viv"]
 
 fn who_may(request: Str) -> Text {
