@@ -90,6 +90,13 @@ test "a bad field is named, and a line that isn't a command closes the connectio
   })
 }
 
+test "a command with a field too many isn't run, and the connection stays open" {
+  with_north(() => {
+    expect send("lou", "REPORT t1 north a lh10 1 2") == "ERR too_many_fields"
+    expect send("lou", "LEFT north") == north_at(0)
+  })
+}
+
 test "a line that's too long closes the connection" {
   with_server(() => {
     sign_in(["lou"])

@@ -6,6 +6,10 @@ import ./refusal { Refusal }
 import ./stope { NumberedEntry }
 
 pub fn to_outcome(outcome: Outcome) -> Text {
+  // Only what was carried out gets OK, and what may have been saved is never worded as a refusal.
+  claim result.starts_with(if outcome is :answered(_) { "OK" } else { "ERR " })
+  claim if outcome is :unconfirmed { result == "ERR unconfirmed" }
+
   match outcome {
     :answered(answer) => to_answer(answer)
     :refused(refusal) => to_refusal(refusal)

@@ -47,3 +47,52 @@ expect parse("CORRECT c1 north {each("5", "+0", "-0", "-1000000001")} survey") f
 )
 
 expect parse("CORRECT c1 north +5") fails :invalid("reason")
+
+expect parse("MODEL lh10 {each("1e3", "1E3", "1.5E-1")}") fails :invalid("tonnes")
+expect parse("HISTORY north {each("-1", "x", "9223372036854775807")}") fails :invalid("after")
+expect parse(concat(["CLOSE north a hung ", [0xff]])) fails :unknown_command
+
+expect login_token("login Tk-AbC") == "Tk-AbC"
+expect login_token(each("", "LEFT north", "LOGIN one two", "DIG")) is none
+
+fn tonnes(kilograms: Int) -> Text { "{kilograms / 1000}.{(kilograms % 1000).zero_pad(3)}" }
+
+// Writes a command as README.md says to.
+fn line_for(command: Command) -> Text {
+  match command {
+    :set_model(model, bucket) => "MODEL {model} {tonnes(bucket)}"
+    :add_stope(stope, blast) => "STOPE {stope} {tonnes(blast.kilograms)} {blast.swell}"
+    :revise(stope, blast) => "REVISE {stope} {tonnes(blast.kilograms)} {blast.swell}"
+    :add_point(stope, point) => "POINT {stope} {point}"
+    :report(ticket, stope, report) => {
+      "REPORT {ticket} {stope} {report.point} {report.model} {report.buckets}"
+    }
+    :correct(ticket, stope, correction) => {
+      sign = if correction.kilograms < 0 { "-" } else { "+" }
+      "CORRECT {ticket} {stope} {sign}{tonnes(correction.kilograms.abs())} {correction.reason}"
+    }
+    :close(stope, point, reason) => "CLOSE {stope} {point} {reason}"
+    :reopen(stope, point) => "REOPEN {stope} {point}"
+  }
+}
+
+// The spaces around a reason aren't part of it.
+fn with_trimmed_reason(command: Command) -> Command {
+  match command {
+    :correct(ticket, stope, correction) => {
+      :correct(ticket, stope, Correction { ..correction, reason: correction.reason.trim() })
+    }
+    :close(stope, point, reason) => :close(stope, point, reason.trim())
+    else => command
+  }
+}
+
+test "any command is read as it was written" (command: Command) {
+  expect parse(line_for(command)) == :command(with_trimmed_reason(command))
+}
+
+test "any query is read as it was written" (stope: Name, after: Size) {
+  expect parse("LEFT {stope}") == :query(:left(stope))
+  expect parse("HISTORY {stope}") == :query(:history(stope, 0))
+  expect parse("HISTORY {stope} {after}") == :query(:history(stope, after))
+}
