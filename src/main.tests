@@ -437,6 +437,28 @@ test "refusals, closures and corrections are logged, and tokens aren't" {
   })
 }
 
+test "an engineer's changes are logged with their figures" {
+  with_server(() => {
+    sign_in(["eve"])
+    expect logged("eve", "MODEL lh10 10")
+      == `"level":"info","msg":"accepted","command":"model","model":"lh10","user":"eve","bucket_kg":10000}`
+    expect logged("eve", "STOPE north 100 350")
+      == `"level":"info","msg":"accepted","command":"stope","stope":"north","user":"eve","blasted_kg":100000,"swell":350,"left_kg":135000}`
+    expect logged("eve", "REVISE north 200 100")
+      == `"level":"info","msg":"accepted","command":"revise","stope":"north","user":"eve","blasted_kg":200000,"swell":100,"left_kg":220000}`
+    expect logged("eve", "POINT north a")
+      == `"level":"info","msg":"accepted","command":"point","stope":"north","point":"a","user":"eve"}`
+  })
+}
+
+test "a closure that can't be saved is logged as refused" {
+  with_north(() => {
+    set_disk_fault(:full)
+    expect logged("sue", "CLOSE north a dilution").lines().last()
+      == `"level":"warn","msg":"refused","command":"close","stope":"north","point":"a","reason":"dilution","user":"sue","why":"unavailable"}`
+  })
+}
+
 test "a closure is kept and logged even if the supervisor's connection drops first" {
   with_north(() => {
     since = checkpoint()
