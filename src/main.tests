@@ -3,7 +3,9 @@ import concurrency_check { Call, Timing }
 import decimal
 import tasks
 import time
-import server/scenarios { checkpoint, power_loss, send_sigterm, set_disk_fault, start, write_bytes }
+import server/scenarios {
+  checkpoint, kill, power_loss, send_sigterm, set_disk_fault, start, start_build, write_bytes,
+}
 import ./model { Model, Step }
 
 with scenarios
@@ -621,5 +623,57 @@ test "a report that may have been saved is unconfirmed, and counts once when it'
     expect send("lou", "REPORT t1 north a lh10 1")
       == if is_lost { north_at(10) } else { "ERR already_counted" }
     expect history("lou", "north") == ["1 lou t1 10.000 report a lh10 1"]
+  })
+}
+
+// ## Stopping and starting
+
+test "a shutdown answers a report that's waiting for the disk" {
+  with_north(() => {
+    set_disk_fault(:slow(2s))
+    expect write_bytes("lou", "REPORT t1 north a lh10 1\n", 100ms).bytes() == ""
+    send_sigterm()
+    expect write_bytes("lou", "", 1s).bytes() == "{north_at(10)}\n"
+  })
+}
+
+test "a new build takes over after a shutdown, but won't run the commands that a kill left" {
+  with_north(() => {
+    expect send("lou", "REPORT t1 north a lh10 3") == north_at(30)
+    if each(false, true) {
+      kill()
+      since = checkpoint()
+      start_build(1, [])
+      expect since.exit_codes() == [2]
+      start_build(0, [])
+    }
+
+    send_sigterm()
+    start_build(1, [])
+    reconnect(["lou"])
+    expect send("lou", "LEFT north") == north_at(30)
+  })
+}
+
+test "with DATA_THERE, the server won't start again from nothing" {
+  with_north(() => {
+    start(["DATA_THERE=1"])
+    reconnect(["lou"])
+    expect send("lou", "LEFT north") == north_at(0)
+
+    send_sigterm()
+    since = checkpoint()
+    start(["--listen", "127.0.0.1:8090", "--data", "empty", "--tokens", "tokens"])
+    expect since.exit_codes() == [2]
+  })
+}
+
+test "a role or a token that's taken out of the file is gone after a restart" {
+  with_north(() => {
+    scenarios.write_file("tokens", "bo 1 bo-0123456789abcdef\n")
+    start([])
+    reconnect(["bo"])
+    expect send("bo", "CORRECT c1 north +1 survey") == "ERR forbidden"
+    expect send("former", login("eve")) == "ERR bad_token"
   })
 }

@@ -110,7 +110,14 @@ def check_largest_values():
     assert len(boss.history(name)) == 101
 
 
+def check_data_is_private():
+    for folder, _, files in os.walk("data"):
+        for path in [folder] + [os.path.join(folder, name) for name in files]:
+            assert os.stat(path).st_mode & 0o077 == 0, f"other users can open {path}"
+
+
 def main():
+    os.umask(0o022)
     with open("tokens", "w") as tokens:
         tokens.writelines(f"{name} {role} {name}-0123456789abcdef\n" for name, role in PEOPLE.items())
 
@@ -120,6 +127,7 @@ def main():
 
     server.terminate()
     assert server.wait(30) == 0
+    check_data_is_private()
     start()
     Client("lou").expect("LEFT north", "OK left=5.000 drawn=27000.000 allowance=27005.000")
 
