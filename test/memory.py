@@ -1,6 +1,7 @@
 #!/usr/bin/env python3
-# Fills the built server's memory, which a scene has no limit on. A supervisor must still be able to
-# close a draw point, and a restart must bring everything back. The test runner sets PROGRAM and PORT.
+# Fills the built server's memory, which has no limit in a scene: first with connections, and then
+# with entries. A supervisor must still be able to close a draw point, and a restart must bring
+# everything back. The test runner sets PROGRAM and PORT.
 import itertools
 import os
 import socket
@@ -8,17 +9,12 @@ import subprocess
 
 PORT = int(os.environ["PORT"])
 TONNES = 20_000  # It takes fewer corrections than this, of 1 t and 1 KB each, to fill the memory.
+LOGIN = "LOGIN max-1-0123456789abcdef"
 servers = []
 
 
-def start():
-    """Starts the server, and returns a function that sends it a request and returns the reply."""
-    command = [os.environ["PROGRAM"], "--listen", f"127.0.0.1:{PORT}"]
-    command += ["--data", "data", "--tokens", "tokens"]
-    settings = os.environ | {"STET_MEMORY": "16M"}
-    with open("log", "a") as log:
-        servers.append(subprocess.Popen(command, env=settings, stdout=subprocess.PIPE, stderr=log))
-    assert servers[-1].stdout.readline().startswith(b"listening on"), open("log").read()[-2000:]
+def connect():
+    """Returns a function that sends a request on a new connection, and returns the reply."""
     stream = socket.create_connection(("127.0.0.1", PORT), timeout=30).makefile("rw")
 
     def ask(request):
@@ -26,12 +22,35 @@ def start():
         stream.flush()
         return stream.readline().removesuffix("\n")
 
-    assert ask("LOGIN max-1-0123456789abcdef") == "OK max"
+    return ask
+
+
+def start():
+    """Starts the server, and returns a connection that's signed in."""
+    command = [os.environ["PROGRAM"], "--listen", f"127.0.0.1:{PORT}"]
+    command += ["--data", "data", "--tokens", "tokens"]
+    settings = os.environ | {"STET_MEMORY": "16M"}
+    with open("log", "a") as log:
+        servers.append(subprocess.Popen(command, env=settings, stdout=subprocess.PIPE, stderr=log))
+    assert servers[-1].stdout.readline().startswith(b"listening on"), open("log").read()[-2000:]
+    ask = connect()
+    assert ask(LOGIN) == "OK max"
     return ask
 
 
 def totals(drawn):
     return f"OK left={TONNES - drawn}.000 drawn={drawn}.000 allowance={TONNES}.000"
+
+
+def check_crowd():
+    """A client that there's no room for is turned away, and doesn't push out one who's signed in."""
+    crowd = [connect()]
+    while (reply := crowd[-1](LOGIN)) == "OK max":
+        assert len(crowd) < 500, "this much memory only has room for about 400 connections"
+        crowd.append(connect())
+
+    assert reply == "ERR busy", reply
+    assert len(crowd) > 100 and all(ask("LEFT north") == totals(0) for ask in crowd[:-1])
 
 
 def fill(ask):
@@ -63,6 +82,7 @@ def main():
     for request in ["MODEL lh10 10", "POINT north a", "POINT north b"]:
         assert ask(request) == "OK"
 
+    check_crowd()
     drawn = fill(ask)
     assert ask("LEFT north") == totals(drawn)
 
