@@ -3,6 +3,7 @@
 ## Open questions
 - **What if a correction shows that a stope is already over-drawn?** The spec says that the accepted draw never exceeds the allowance, so such a correction is refused, and so is a revision of the blast that would put the allowance under the draw. The server then still shows tonnes left that aren't there. Until the owner decides otherwise, the shift boss corrects by what's left, or a supervisor closes the draw points.
 - **Who may do what?** The spec names four jobs and no sign-in. Here everyone signs in with a token, and each command that changes something belongs to the one job that the spec gives it to. So a shift boss can't close a draw point without also being listed as a supervisor.
+- **Should REOPEN take a ticket?** Only reports and corrections have one. So a REOPEN that's sent again, because its reply was lost, also undoes a closure that another supervisor made in between. A MODEL or a REVISE can overwrite a newer one in the same way. For now, each is simply run again, and logged.
 
 ## Rules that must always hold
 1. A stope is never drawn past its allowance, which is its blasted kilograms times (1000 + swell) / 1000, rounded down.
@@ -22,4 +23,6 @@
 - Closing a closed point replaces the reason, and reopening an open one does nothing. Both get `OK`. A stope can be corrected while its points are closed.
 - Someone who's on several lines of the tokens file has all of those roles, with any of their tokens.
 - A connection is closed after 30 minutes of silence, or if a line takes over 30 seconds to arrive. A line without its line break is never run.
+- When memory is nearly full, CLOSE is the only change that's still taken. The others get `ERR unavailable`.
+- An entry's time is the server's clock when its request arrived. If that clock is set back, the history's times aren't in order, but its entries still are.
 - A crash can lose the log's last records, but not an accepted entry in the history.

@@ -13,6 +13,7 @@ The roles are 1 for a loader operator, 2 for a shift boss, 3 for a supervisor an
 
 - After the first start, set `DATA_THERE=1`. The server then refuses to start if its data is missing.
 - Stop it with SIGTERM before you upgrade. Only the same build will start on what a crash left.
+- The memory limit is the machine's, unless you set it, as in `STET_MEMORY=2G`. Keep the data under about a quarter of it. Past that, the log warns that the state is too large to be saved whole. Nothing is lost, but starts get slower, and SIGTERM leaves what a crash would, so raise the limit before you upgrade.
 - Refusals, closures, corrections and engineers' changes are logged as JSON, on standard error.
 
 ## The protocol
@@ -59,18 +60,36 @@ A change gets `OK` only once it's on disk. A *ticket* is a label that the sender
 | `login_first`, `bad_token`, `try_later`, `unknown_command`, `line_too_long`, `busy` | The server then closes the connection. |
 
 ## What's proved
-These are proved of the code that carries out each command, in src/mine.stet and src/stope.stet.
+**The mine's rules,** in src/mine.stet and src/stope.stet. These proofs begin with a request that has been read, and end with an answer that hasn't been worded or saved.
 - A stope's allowance is its blasted kilograms times (1000 + swell) / 1000, rounded down, and its draw is never over that or under 0.
-- A stope's total is the sum of its accepted reports and corrections. No command changes or removes one of those.
+- A stope's total is the sum of its accepted reports and corrections. Each goes at the end of its history, with its sender, time and weight, and no command changes or removes one.
 - An accepted report adds its full weight, an accepted correction adds its amount, and a refused command changes nothing.
-- A report with a new ticket and a known model, from an open point, is accepted if it fits. Otherwise it's told exactly what's left.
-- No report is accepted from a closed point, and only reopening that point opens it.
-- A person's ticket is accepted at most once for each stope.
-- Only a revision of a stope changes its allowance, and only its own reports and corrections change its total.
+- A command is accepted exactly when it's valid: the names that it uses exist, a new stope, point or ticket is new, a report's point is open, and the draw stays between 0 and the allowance.
+- A report with a new ticket and a known model is told exactly what's left if its point is open and it doesn't fit, and the closure's reason if its point is closed.
+- CLOSE closes its point and REOPEN opens it, and nothing else opens or closes one. A new point starts open.
+- A person's ticket is accepted at most once for each stope. `already_counted` is only given to the very request that was counted, and that always gets it, as long as its model exists. No model is ever removed.
+- Only a revision of a stope changes its allowance, only its own reports and corrections change its total, and only a MODEL of that model changes a bucket.
+- LEFT gives the totals of the stope that it names, and so does an accepted STOPE, REVISE, REPORT or CORRECT. HISTORY gives that stope's next 100 entries, or all that remain, in order.
+
+**Who may do what,** from src/main.stet down. These take the library's word for whose a token is, and for which names the tokens file gives each role.
+- A command is only run if it's for a role of whoever last signed in on that connection, and it's recorded under their name. Nobody gets `forbidden` for a command of their own role.
+- No LEFT or HISTORY is run before a sign-in, or after one that's refused.
+
+**What a sender is told,** in src/engine.stet and src/replies.stet. These take the library's word for whether a command was saved.
+- Each command is handed to the library at most once, unchanged, with the time by the server's clock.
+- Its outcome is the library's answer or refusal. If it couldn't be saved, that's `unavailable` only when it's known to have had no effect, and otherwise `unconfirmed`.
+- An outcome is worded as `OK` exactly when it's an answer.
+
+## What's checked at run time
+At each start, the stopes in the snapshot are checked against their allowances and the sums of their entries.
 
 ## What's only tested
-- Reading requests, wording replies, sign-in, roles, the history's pages and the log.
+- Reading requests, the rest of each reply's wording, and which reason any other refusal gives.
+- The code that joins the proved parts: that a line's own request is the one that's run, that the library is given the mine's rules, and that the outcome is sent back.
 - That clients who act at once get the replies of some serial order, by comparing them with a plain model.
-- That totals, tickets and closures survive a restart, a kill, a power cut and a failing disk. At each start, the saved stopes are also checked against their allowances and the sums of their entries.
+- That totals, tickets and closures survive a restart, an upgrade, a kill, a power cut and a failing disk.
+- That a point can be closed when memory is full, and that a restart then loses nothing.
+- That a token given to LOGIN is never logged, saved or sent back, and that a stranger's replies don't depend on the tokens or the mine.
+- The log's records, the timeouts and `busy`. No test reaches `try_later`, which is only given to a public address.
 
 Every accepted entry is kept, in memory too. A million of them took about 460 MB at the peak, and under a second to load.
