@@ -77,15 +77,15 @@ A change gets `OK` only once it's on disk. A *ticket* is a label that the sender
 
 **What a sender is told,** in src/engine.stet and src/replies.stet. These take the library's word for whether a command was saved.
 - Each command is handed to the library at most once, unchanged, with the time by the server's clock.
-- Its outcome is the library's answer or refusal. If it couldn't be saved, that's `unavailable` only when it's known to have had no effect, and otherwise `unconfirmed`.
-- An outcome is worded as `OK` exactly when it's an answer.
+- Its outcome is the answer or refusal that comes back. If it couldn't be saved, that's `unavailable` only when it's known to have had no effect, and otherwise `unconfirmed`.
+- An outcome's reply begins with `OK` exactly when it's an answer.
 
 ## What's checked at run time
 At each start, the stopes in the snapshot are checked against their allowances and the sums of their entries.
 
 ## What's only tested
 - Reading requests, the rest of each reply's wording, and which reason any other refusal gives.
-- The code that joins the proved parts: that a line's own request is the one that's run, that the library is given the mine's rules, and that the outcome is sent back.
+- The code that joins the proved parts: that a line's own request is the one that's run, that the library is given the mine's rules, that `submit` passes on its refusal or error unchanged, and that the outcome is sent back.
 - That clients who act at once get the replies of some serial order, by comparing them with a plain model.
 - That totals, tickets and closures survive a restart, an upgrade, a kill, a power cut and a failing disk.
 - That a point can be closed when memory is full, and that a restart then loses nothing.

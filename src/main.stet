@@ -23,6 +23,11 @@ claim before engine.submit(stamped) inside talk.handle_connection {
     and access.has_job_for(tokens, user.name, stamped.command)
 }
 
+// Nor is a command refused for the roles of someone who signed in before them.
+claim before engine.execute(sender, _) inside talk.handle_connection {
+  last access.sign_in returned user and identical(user, sender)
+}
+
 // Nobody is shown anything of the mine before they've signed in.
 claim before engine.look_up(_) inside talk.handle_connection { last access.sign_in returned _ }
 
