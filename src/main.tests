@@ -170,6 +170,18 @@ test "a second sign-in replaces the first" {
   })
 }
 
+test "a mistyped sign-in doesn't leave the cab signed in as its last driver" {
+  with_north(() => {
+    expect send("cab", login("lee")) == "OK lee"
+    expect send("cab", "REPORT t1 north a lh10 1") == north_at(10)
+
+    // Under lee's name, lou's first report would pass for a repeat of lee's.
+    reply = write_bytes("cab", "LOGIN lou lou-0123456789abcdef\nREPORT t1 north a lh10 1\n", 1s)
+    expect reply.bytes().utf8_lossy() == "ERR bad_token\n"
+    expect reply.is_closed()
+  })
+}
+
 // Tokens that are nearly eve's.
 const guesses: [Str] = [
   "eve",
