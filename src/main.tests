@@ -182,6 +182,38 @@ test "a mistyped sign-in doesn't leave the cab signed in as its last driver" {
   })
 }
 
+// What might follow the word LOGIN.
+type Typed = space | tab | name | token | byte(u8)
+
+fn Typed.bytes(self) -> List<u8> {
+  match self {
+    :space => copy " ".bytes
+    :tab => copy "\t".bytes
+    :name => copy " lou".bytes
+    :token => copy " lou-0123456789abcdef".bytes
+    :byte(byte) => if byte == '\n' { [] } else { [byte] }  // A line break would end the LOGIN.
+  }
+}
+
+test "any LOGIN signs in its token's owner, or else closes the connection" (typed: List<Typed>) {
+  with_server(() => {
+    expect send("cab", login("eve")) == "OK eve"
+    rest = typed.flat_map(part => part.bytes())
+    reply = write_bytes("cab", concat(["LOGIN ", rest, "\nSTOPE north 100 350\n"]), 1s)
+    lines = reply.bytes().utf8_lossy().trim_end().lines().map(line => Text(line))
+
+    if rest.trim() == "lou-0123456789abcdef" {
+      expect lines == ["OK lou", "ERR forbidden"]
+    } else {
+      expect lines.size == 1 and lines[0].starts_with("ERR ")
+      expect reply.is_closed()
+    }
+
+    sign_in(["viv"])
+    expect send("viv", "LEFT north") == "ERR unknown_stope"
+  })
+}
+
 // Tokens that are nearly eve's.
 const guesses: [Str] = [
   "eve",
