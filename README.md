@@ -29,7 +29,7 @@ A request is one line of up to 1,024 bytes. Weights are tonnes, with up to three
 
 | Request | Who | What it does |
 |-|-|-|
-| `LOGIN token` | anyone | Signs in. It has to come first, and another one replaces it. |
+| `LOGIN token` | anyone | Signs in. It has to come first, and another one replaces it. One that's refused closes the connection. |
 | `MODEL model tonnes` | engineer | Sets a loader model's bucket, for reports from now on. |
 | `STOPE stope tonnes swell` | engineer | Enters a new stope. |
 | `REVISE stope tonnes swell` | engineer | Replaces its figures, and keeps its draw. |
@@ -84,7 +84,7 @@ A change gets `OK` only once it's on disk. A *ticket* is a label that the sender
 At each start, the stopes in the snapshot are checked against their allowances and the sums of their entries.
 
 ## What's only tested
-- Reading requests, the rest of each reply's wording, and which reason any other refusal gives.
+- Reading requests, including that every LOGIN line is taken for a sign-in, the rest of each reply's wording, and which reason any other refusal gives.
 - The code that joins the proved parts: that a line's own request is the one that's run, that the library is given the mine's rules, that `submit` passes on its refusal or error unchanged, and that the outcome is sent back.
 - That clients who act at once get the replies of some serial order, by comparing them with a plain model.
 - That totals, tickets and closures survive a restart, an upgrade, a kill, a power cut and a failing disk.

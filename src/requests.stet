@@ -23,7 +23,8 @@ pub fn parse(line: [u8]) -> Request fails BadLine {
   text = line.utf8() else fail BadLine.unknown_command
   var fields = Fields { rest: text.trim() }
   request: Request = match fields.word().upper_ascii() {
-    "LOGIN" => :login(fields.word())
+    // This can't fail, since a bad line would leave the last person signed in.
+    "LOGIN" => :login(fields.rest_of_line())
     "MODEL" => :command(:set_model(fields.name("model"), fields.bucket()))
     "STOPE" => :command(:add_stope(fields.name("stope"), fields.blast()))
     "REVISE" => :command(:revise(fields.name("stope"), fields.blast()))
@@ -57,6 +58,12 @@ fn Fields.word(edit self) -> Text {
   word
 }
 
+fn Fields.rest_of_line(edit self) -> Text {
+  rest = Text(@rest)
+  @rest = ""
+  rest
+}
+
 fn Fields.name(edit self, field: Str) -> Name fails BadLine {
   Name.of(@word().lower_ascii()) else fail BadLine.invalid(field)
 }
@@ -65,11 +72,8 @@ fn Fields.ticket(edit self) -> Ticket fails BadLine {
   Ticket.of(@word()) else fail BadLine.invalid("ticket")
 }
 
-// A reason is the rest of the line.
 fn Fields.reason(edit self) -> Reason fails BadLine {
-  reason = Reason.of(@rest) else fail BadLine.invalid("reason")
-  @rest = ""
-  reason
+  Reason.of(@rest_of_line()) else fail BadLine.invalid("reason")
 }
 
 fn Fields.integer(edit self, field: Str) -> Int fails BadLine {

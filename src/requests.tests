@@ -53,7 +53,8 @@ expect parse("HISTORY north {each("-1", "x", "9223372036854775807")}") fails :in
 expect parse(concat(["CLOSE north a hung ", [0xff]])) fails :unknown_command
 
 expect login_token("login Tk-AbC") == "Tk-AbC"
-expect login_token(each("", "LEFT north", "LOGIN one two", "DIG")) is none
+expect login_token("LOGIN one two") == "one two"
+expect login_token(each("", "LEFT north", "DIG")) is none
 
 fn tonnes(kilograms: Int) -> Text { "{kilograms / 1000}.{(kilograms % 1000).zero_pad(3)}" }
 
