@@ -483,6 +483,15 @@ test "refusals, closures and corrections are logged, and tokens aren't" {
   })
 }
 
+test "a request that's refused before it's read is logged too" {
+  with_north(() => {
+    expect logged("stranger", "REPORT t1 north a lh10 1")
+      == `"level":"warn","msg":"refused","why":"login_first"}`
+    expect logged("sue", "CLOSE north a {"dilution ".repeat(200)}")
+      == `"level":"warn","msg":"refused","why":"line_too_long"}`
+  })
+}
+
 test "an engineer's changes are logged with their figures" {
   with_server(() => {
     sign_in(["eve"])
