@@ -492,6 +492,37 @@ test "a request that's refused before it's read is logged too" {
   })
 }
 
+type Line = step(Step) | login | wrong_login | unknown | field_short | field_over | too_long
+
+fn Line.text(self, person: Str) -> Text {
+  match self {
+    :step(step) => step.line()
+    :login => login(person)
+    :wrong_login => "LOGIN guess"
+    :unknown => "DIG north"
+    :field_short => "CLOSE north a"
+    :field_over => "REOPEN north a b"
+    :too_long => "CLOSE north a ".pad_end(1_025, 'x')
+  }
+}
+
+test "any ERR is logged once with its reason, unless it answers a question" (line: Line) {
+  with_north(() => {
+    connection = each("stranger", "lou", "bo", "sue", "eve")
+    since = checkpoint()
+    words = send(connection, line.text("lee")).words().map(word => Text(word))
+    refusals = since.log_lines().filter(record => record.contains(`"msg":"refused"`))
+
+    is_question = line is :step(:left(_)) and connection != "stranger"
+    if words[0] == "ERR" and not is_question {
+      expect refusals.size == 1
+      expect refusals[0].contains(`"why":"` + words[1])
+    } else {
+      expect refusals.is_empty()
+    }
+  })
+}
+
 test "an engineer's changes are logged with their figures" {
   with_server(() => {
     sign_in(["eve"])

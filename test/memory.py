@@ -6,6 +6,7 @@ import itertools
 import os
 import socket
 import subprocess
+import time
 
 PORT = int(os.environ["PORT"])
 TONNES = 20_000  # It takes fewer corrections than this, of 1 t and 1 KB each, to fill the memory.
@@ -50,6 +51,10 @@ def check_crowd():
         crowd.append(connect())
 
     assert reply == "ERR busy", reply
+    deadline = time.monotonic() + 10
+    while '"why":"busy"' not in open("log").read():
+        assert time.monotonic() < deadline, "the refusal wasn't logged"
+        time.sleep(0.01)
     assert len(crowd) > 100 and all(ask("LEFT north") == totals(0) for ask in crowd[:-1])
 
 
