@@ -36,6 +36,9 @@ pub fn log_refused_login(problem: SignInError) {
   logging.warn("refused", [("command", "login"), ("why", "{problem.name}")])
 }
 
+// For a client that's turned away with no request to describe.
+pub fn log_turned_away(why: Str) { logging.warn("refused", [("why", "{why}")]) }
+
 type Record { fields: List<(LogLine, LogLine)>, numbers: List<(LogLine, Int)> = [] }
 
 fn Record.write(self, level: logging.Level, message: LogLine) {

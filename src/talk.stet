@@ -21,8 +21,11 @@ pub const options: listener.Options = listener.Options {
 }
 
 pub fn handle_connection(edit connection: listener.Connection, tokens: config.Tokens) {
-  first_token = requests.login_token(next_line(edit connection))
-    else return connection.send("ERR login_first\n")
+  first_token = requests.login_token(next_line(edit connection)) else {
+    audit.log_turned_away("login_first")
+    return connection.send("ERR login_first\n")
+  }
+
   var user = log_in(edit connection, first_token, tokens) else return
   loop {
     invariant last access.sign_in(_, _, listed) returned signed_in
@@ -79,9 +82,12 @@ fn log_in(edit connection: listener.Connection, token: Str, tokens: config.Token
 
 // The listener calls this whenever a connection ends, unless handle_connection returned normally.
 pub fn send_goodbye(socket: net.Conn, reason: listener.EndReason) {
-  match reason {
-    :full => _ = Net.write(socket, "ERR busy\n")
-    :too_long => _ = Net.write(socket, "ERR line_too_long\n")
-    :draining | :idle | :stopped(_) | :closed | :aborted => {}
+  why = match reason {
+    :full => "busy"
+    :too_long => "line_too_long"
+    :draining | :idle | :stopped(_) | :closed | :aborted => return
   }
+
+  audit.log_turned_away(why)
+  _ = Net.write(socket, "ERR {why}\n")
 }
