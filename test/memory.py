@@ -4,6 +4,7 @@
 # everything back. The test runner sets PROGRAM and PORT.
 import itertools
 import os
+import pathlib
 import socket
 import subprocess
 import time
@@ -78,6 +79,18 @@ def fill(ask):
         assert number < TONNES, "a command that adds data is never refused"
 
 
+def is_on_disk(text):
+    return any(text.encode() in file.read_bytes() for file in pathlib.Path("data").iterdir())
+
+
+def check_shutdown_takes_snapshot(ask):
+    """Another build only starts if a snapshot has replaced the commands, even the refused ones."""
+    assert ask("CLOSE nowhere a only-in-a-command") == "ERR unknown_stope"
+    servers[-1].terminate()
+    assert servers[-1].wait(30) == 0
+    assert not is_on_disk("only-in-a-command"), "the shutdown left commands in the log"
+
+
 def main():
     with open("tokens", "w") as tokens:
         tokens.writelines(f"max {role} max-{role}-0123456789abcdef\n" for role in range(1, 5))
@@ -97,6 +110,8 @@ def main():
         ask = start()
         assert ask("LEFT north") == totals(drawn)
         assert ask("CLOSE north b hung up") == "OK"
+
+    check_shutdown_takes_snapshot(ask)
 
 
 try:
