@@ -1,13 +1,15 @@
 #!/usr/bin/env python3
 # Fills the built server's memory, which has no limit in a scene: first with connections, and then
-# with entries. A supervisor must still be able to close a draw point, and a restart must bring
-# everything back. The test runner sets PROGRAM and PORT.
+# with entries. A supervisor must still be able to close a draw point, a shutdown must save it all,
+# and a restart must bring it back. The test runner sets PROGRAM and PORT.
 import itertools
 import os
 import pathlib
+import shutil
 import socket
 import subprocess
 import time
+from concurrent.futures import ThreadPoolExecutor
 
 PORT = int(os.environ["PORT"])
 TONNES = 20_000  # It takes fewer corrections than this, of 1 t and 1 KB each, to fill the memory.
@@ -91,6 +93,34 @@ def check_shutdown_takes_snapshot(ask):
     assert not is_on_disk("only-in-a-command"), "the shutdown left commands in the log"
 
 
+def check_any_full_mine_is_saved(template):
+    """Fills a new mine with one kind of data. All that it accepts has to be saved, and loaded."""
+    shutil.rmtree("data")
+    ask = start()
+    for request in ["MODEL lh10 1", "STOPE north 1000000 0", "POINT north a"]:
+        assert ask(request).startswith("OK")
+
+    def send_until_refused(client):
+        ask_here = connect()
+        assert ask_here(LOGIN) == "OK max"
+        for number in itertools.count():
+            request = template.format(f"{client}-{number}".rjust(64, "x"))
+            if (reply := ask_here(request)) == "ERR unavailable":
+                return
+            assert reply.startswith("OK") and number < 100_000, reply
+
+    with ThreadPoolExecutor(60) as pool:
+        list(pool.map(send_until_refused, range(60)))
+
+    before = ask("LEFT north")
+    check_shutdown_takes_snapshot(ask)
+    ask = start()
+    assert ask("LEFT north") == before
+    assert ask("CLOSE north a dilution") == "OK"
+    servers[-1].kill()
+    servers[-1].wait()
+
+
 def main():
     with open("tokens", "w") as tokens:
         tokens.writelines(f"max {role} max-{role}-0123456789abcdef\n" for role in range(1, 5))
@@ -112,6 +142,8 @@ def main():
         assert ask("CLOSE north b hung up") == "OK"
 
     check_shutdown_takes_snapshot(ask)
+    for request in ["REPORT {} north a lh10 1", "STOPE {} 1 0", "POINT north {}", "MODEL {} 1"]:
+        check_any_full_mine_is_saved(request)
 
 
 try:
