@@ -13,7 +13,8 @@ The roles are 1 for a loader operator, 2 for a shift boss, 3 for a supervisor an
 
 - After the first start, set `DATA_THERE=1`. The server then refuses to start if its data is missing.
 - Stop it with SIGTERM before you upgrade. Only the same build will start on what a crash left.
-- The memory limit is the machine's, unless you set it, as in `STET_MEMORY=2G`. Keep the data under about a quarter of it. Past that, the log warns that the state is too large to be saved whole. Nothing is lost, but starts get slower, and SIGTERM leaves what a crash would, so raise the limit before you upgrade.
+- The memory limit is the machine's, unless you set it, as in `STET_MEMORY=2G`. Once the data fills about 70% of it, reports are refused until you raise it.
+- Builds from before src/snapshot.stet can't read what this one saves, so copy the data before you upgrade from one. If that build warned that its state was too large to be saved whole, start this one once with `DATA_NEW_RULES=1`.
 - Refusals, closures, corrections and engineers' changes are logged as JSON, on standard error.
 
 ## The protocol
@@ -88,8 +89,9 @@ At each start, the stopes in the snapshot are checked against their allowances a
 - The code that joins the proved parts: that a line's own request is the one that's run, that the library is given the mine's rules, that `submit` passes on its refusal or error unchanged, and that the outcome is sent back.
 - That clients who act at once get the replies of some serial order, by comparing them with a plain model.
 - That totals, tickets and closures survive a restart, an upgrade, a kill, a power cut and a failing disk.
-- That a point can be closed when memory is full, and that a restart then loses nothing.
+- That a snapshot brings back the mine that was saved, including one that an earlier build saved.
+- That a point can be closed when memory is full, that a shutdown then saves a snapshot, and that a restart loses nothing.
 - That a token given to LOGIN is never logged, saved or sent back, and that a stranger's replies don't depend on the tokens or the mine.
 - The log's records, the timeouts and `busy`. No test reaches `try_later`, which is only given to a public address.
 
-Every accepted entry is kept, in memory too. A million of them took about 460 MB at the peak, and under a second to load.
+Every accepted entry is kept, in memory too. A million of them took about 270 MB at the peak, and under a second to load.

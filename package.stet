@@ -5,3 +5,7 @@ limits src/main.stet
   may listen on $--listen
   may read $BACKUP_SENT, $--tokens
   may edit $--data
+
+  // Only loading a snapshot may change the mine without a command.
+  only src/snapshot may use src/mine.Mine.restore_model
+  only src/snapshot may use src/mine.Mine.restore_stope

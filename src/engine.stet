@@ -4,25 +4,26 @@ import error
 import logging
 import server/state_machine
 import ./access { User }
-import ./mine { Answer, Command, Mine, Query }
+import ./mine { Answer, Command, Query }
 import ./refusal { Refusal }
+import ./snapshot { State }
 import ./values { Stamp }
 
 // What the log holds for each command.
 pub data Stamped { stamp: Stamp, command: Command }
 pub Stamped is Bytes
 
-pub shared port Engine = state_machine.Machine<Mine, Stamped, Query, Answer, Refusal, Answer?>
+pub shared port Engine = state_machine.Machine<State, Stamped, Query, Answer, Refusal, Answer?>
 
 // Loads the mine from `folder`, and keeps the engine running for as long as `serve` runs.
 pub fn run(folder: Path, serve: concurrent fn()) {
   state_machine.run(
     Engine,
     folder,
-    Mine.new,
+    State.new,
     config: state_machine.Config<Stamped> { may_grow: can_wait_for_memory },
-    execute: (mine, stamped) => mine.execute(stamped.stamp, stamped.command),
-    look_up: (mine, query) => mine.look_up(query),
+    execute: (state, stamped) => state.mine.execute(stamped.stamp, stamped.command),
+    look_up: (state, query) => state.mine.look_up(query),
     serve: () => serve(),
   )
 }
@@ -79,10 +80,10 @@ pub fn execute(user: User, command: Command) -> Outcome {
 // Returns once the command is on disk. Claims name this function, since they can't read the failure
 // of a generic one.
 fn submit(take stamped: Stamped) -> Answer fails Refusal | error.Error {
-  claim before state_machine.execute<Mine, Stamped>(_, sent) { sent == stamped }
+  claim before state_machine.execute<State, Stamped>(_, sent) { sent == stamped }
   claim state_machine.execute.calls.size == 1
   claim if succeeds {
-    state_machine.execute<Mine, Stamped, Query, Answer> returned result
+    state_machine.execute<State, Stamped, Query, Answer> returned result
   }
 
   state_machine.execute(Engine, stamped)

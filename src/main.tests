@@ -1,4 +1,5 @@
 // These tests run the real main on a simulated network, disk and clock.
+import codec
 import concurrency_check { Call, Timing }
 import decimal
 import tasks
@@ -759,5 +760,44 @@ test "a role or a token that's taken out of the file is gone after a restart" {
     reconnect(["bo"])
     expect send("bo", "CORRECT c1 north +1 survey") == "ERR forbidden"
     expect send("former", login("eve")) == "ERR bad_token"
+  })
+}
+
+// The two files that a build without src/snapshot.stet left after a shutdown, in hex.
+const old_file_0 = """
+  0a2d2d2d2d2d2d2d2d2d2d2d2d2d2d2d2d2d2d2d2d2d2d2d2d2d2d2d2d2d2d2d2d2d2d2d2d2d2d2d2d2d2d2d2d2d2d2d
+  2d2d2d2d2d2d2d2d2d2d2d2d2d2d2d0a
+  """
+
+const old_file_1 = """
+  0a0a0a0a0a0a0a0a0a0a0a0a0a0a0a0a0a0a0a0a0a0a0a0a0a0a0a0a0a0a0a0a0a0a0a0a0a0a0a0a0a0a0a0a0a0a0a33
+  3230303033323238202332203235350a0a3235383936383934332030205382fac6d7ec62446c68313019102762456e6f
+  72746884963153db5fe9abed19606d644161c097174162c12bbb4864696c7574696f6e82d136a3671aa08601195e0164
+  82bf98f2d6436c6f75427431831732d136ad42c1502d83c5023f74d1d6034161446c6831301930751eeb6e83bf7a6406
+  82bf98f2d642626f426331831732d136ad42c1553e82d136baa639cf074673757276657939cf071e117083bf7a64060a
+  0a323138343231333439362031200a
+  """
+
+fn from_hex(lines: Str) -> List<u8> {
+  codec.from_hex(lines.replace("\n", "")) else panic("that's hex")
+}
+
+test "a mine that an earlier build saved whole is loaded, and then saved again" {
+  with_server(() => {
+    send_sigterm()
+    scenarios.write_file("data/state_machine.0", from_hex(old_file_0))
+    scenarios.write_file("data/state_machine.1", from_hex(old_file_1))
+    for build in 1..=2 {
+      start_build(build, [])
+      sign_in(["lou"])
+      expect send("lou", "LEFT north") == north_at(28)
+      expect history("lou", "north")
+        == ["1 lou t1 30.000 report a lh10 3", "2 bo c1 -2.000 correction survey"]
+      expect send("lou", "REPORT t1 north a lh10 3") == "ERR already_counted"
+      expect send("lou", "REPORT t2 north b lh10 1") == "ERR closed dilution"
+      expect send("lou", "REPORT t2 north a lh10 11") == "ERR over_draw left=107.000"
+      scenarios.close("lou")
+      send_sigterm()
+    }
   })
 }

@@ -23,10 +23,18 @@ pub type Query = left(stope: Name) | history(stope: Name, after: Size)
 
 pub type Answer = done | totals(Totals) | history(List<NumberedEntry>)
 
-pub type Mine { models: Map<Name, BucketKilograms> = Map(), stopes: Map<Name, Stope> = Map() }
-pub Mine is Bytes
+pub type Mine {
+  pub readonly models: Map<Name, BucketKilograms> = Map(),
+  pub readonly stopes: Map<Name, Stope> = Map(),
+}
+
+pub Mine is Bytes  // for the snapshots of earlier builds
 
 pub fn Mine.new() -> Mine { Mine {} }
+
+// These two are only for loading a snapshot.
+pub fn Mine.restore_model(edit self, name: Name, bucket: BucketKilograms) { @models[name] = bucket }
+pub fn Mine.restore_stope(edit self, name: Name, take stope: Stope) { @stopes[name] = stope }
 
 pub fn Mine.execute(edit self, stamp: Stamp, command: Command) -> Answer fails Refusal {
   // A refused command changes nothing.

@@ -163,3 +163,31 @@ fn Stope.count(edit self, id: EntryId, take entry: Entry) fails Refusal {
   @drawn += entry.kilograms
   @entries[id] = entry
 }
+
+// A stope that's being read from a snapshot. Its entries can't be counted against its allowance one
+// at a time, since the allowance may have been higher when they were accepted.
+pub type Loading {
+  points: Map<Name, PointState> = Map(),
+  entries: Map<EntryId, Entry> = Map(),
+  sum: Size = 0,
+}
+  claim @sum == @entries.values().sum(entry => entry.kilograms)
+
+pub fn Loading.new() -> Loading { Loading {} }
+
+pub fn Loading.add_point(edit self, point: Name, state: PointState) { @points[point] = state }
+
+// Returns false if no stope could have accepted this entry next.
+pub fn Loading.add_entry(edit self, id: EntryId, take entry: Entry) -> Bool {
+  if @entries.has(id) { return false }
+  @sum = Size.of(@sum.checked_add(entry.kilograms) else return false) else return false
+  @entries[id] = entry
+  true
+}
+
+// Returns none unless the entries add up to `drawn`, and that's within the allowance.
+pub fn Loading.finish(take self, blast: Blast, drawn: Size) -> Stope? {
+  Loading { points, entries, sum } = take self
+  if sum != drawn or drawn > blast.allowance() { return none }
+  Stope { blast, points, entries, drawn }
+}

@@ -1,0 +1,53 @@
+// Saves the mine as small rows, so that it can be saved however much of the memory it fills.
+import bytes { Bytes }
+import server/state_machine
+import ./mine { Mine }
+import ./stope { Blast, Entry, EntryId, Loading, PointState }
+import ./values { BucketKilograms, Name }
+
+// A stope's row comes after those of its points and entries.
+pub type Row =
+  | model(name: Name, bucket: BucketKilograms)
+  | point(name: Name, state: PointState)
+  | entry(id: EntryId, entry: Entry)
+  | stope(name: Name, blast: Blast, drawn: Size)
+
+pub Row is Bytes
+
+// What the engine holds. `loading` is empty, except while a snapshot is being read.
+pub type State { pub mine: Mine = Mine.new(), loading: Loading = Loading.new() }
+
+pub fn State.new() -> State { State {} }
+
+pub State is state_machine.InRows {
+  fn each_row(self, save: fn(take Row)) {
+    for name, bucket in @mine.models { save(:model(name, bucket)) }
+    for name, stope in @mine.stopes {
+      for point, state in stope.points { save(:point(point, state)) }
+      for id, entry in stope.entries { save(:entry(id, entry)) }
+      save(:stope(name, stope.blast, stope.drawn))
+    }
+  }
+
+  // A panic here stops the server from starting on totals that can't be trusted.
+  fn restore(edit self, row: Row) {
+    match row {
+      :model(name, bucket) => @mine.restore_model(name, bucket)
+      :point(name, state) => @loading.add_point(name, state)
+      :entry(id, entry) => {
+        if not @loading.add_entry(id, entry) { panic("a saved entry is repeated, or out of range") }
+      }
+      :stope(name, blast, drawn) => {
+        stope = replace(edit @loading, Loading.new()).finish(blast, drawn)
+          else panic("a saved stope is over-drawn, or its total isn't the sum of its entries")
+        @mine.restore_stope(name, stope)
+      }
+    }
+  }
+
+  // Earlier builds saved the mine as one value.
+  fn restore_whole(edit self, saved: [u8]) -> Bool {
+    @mine = bytes.try_decode<Mine>(saved) else return false
+    true
+  }
+}

@@ -1,0 +1,73 @@
+import bytes
+import sim
+import tasks
+import ./model { Step }
+import ./requests
+import ./stope { Correction }
+import ./values { Adjustment, Stamp }
+
+fn load(rows: [Row]) -> State {
+  var state = State.new()
+  for row in rows {
+    state.restore(bytes.try_decode<Row>(bytes.encode(row)) else panic("a row can't be read"))
+  }
+
+  state
+}
+
+// Each step runs on what a snapshot brought back, which has to be the mine that was saved.
+fn run_with_snapshots(steps: [Step]) -> Mine {
+  var state = State.new()
+  for at, step in steps {
+    :command(command) = requests.parse(step.line()) else continue
+    stamp = Stamp { by: step.sender(), at: Moment.epoch() + 1s * at }
+    _ = state.mine.execute(stamp, command) catch _ {}
+
+    var rows = List<Row>()
+    state.each_row(row => rows.push(row))
+    loaded = load(rows)
+
+    // Unlike `==`, this compares the order of each history too.
+    expect bytes.encode(loaded.mine) == bytes.encode(state.mine)
+    state = loaded
+  }
+
+  state.mine
+}
+
+test "any mine is loaded as it was saved" (steps: [Step; 40]) {
+  _ = run_with_snapshots(model.setup + [:stope(:south, 40, 0), :point(:south, :a)] + steps)
+}
+
+test "a stope is loaded even if its draw was once over today's allowance" {
+  steps: List<Step> = [
+    :report(:lou, 1, :north, :a, :large, 3),
+    :correct(1, :north, false, 12),
+    :revise(:north, 21, 0),
+  ]
+  north = run_with_snapshots(model.setup + steps).stopes["north"]
+  expect north.drawn == 21 and north.left() == 0
+}
+
+fn entry_row(ticket: Str, kilograms: Adjustment) -> Row {
+  correction = Correction { kilograms, reason: "survey" }
+  entry = Entry { at: Moment.epoch(), kilograms, source: :correction(correction) }
+  :entry(EntryId { by: "bo", ticket }, entry)
+}
+
+// The row of a stope that allows 100 kg.
+fn stope_row(drawn: Size) -> Row { :stope("north", Blast { kilograms: 100, swell: 0 }, drawn) }
+
+fn loads(rows: [Row]) -> Bool {
+  tasks.isolated(() => load(rows).mine.stopes.has("north")) catch _ { false }
+}
+
+test "rows aren't loaded if a stope is over-drawn, or if its total isn't the sum of its entries" {
+  sim.allow_panics(5)  // one for each that isn't loaded
+  expect loads([entry_row("c1", 100), stope_row(100)])
+  expect not loads([entry_row("c1", 101), stope_row(101)])
+  expect not loads([entry_row("c1", 100), stope_row(99)])
+  expect not loads([stope_row(100)])
+  expect not loads([entry_row("c1", 50), entry_row("c1", 50), stope_row(each(50, 100))])
+  expect not loads([entry_row("c1", -1), entry_row("c2", 1), stope_row(0)])
+}
