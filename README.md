@@ -67,13 +67,14 @@ A change gets `OK` only once it's on disk. A *ticket* is a label that the sender
 - An accepted report adds its full weight, an accepted correction adds its amount, and a refused command changes nothing.
 - A command is accepted exactly when it's valid: the names that it uses exist, a new stope, point or ticket is new, a report's point is open, and the draw stays between 0 and the allowance.
 - A report with a new ticket and a known model is told exactly what's left if its point is open and it doesn't fit, and the closure's reason if its point is closed.
-- CLOSE closes its point and REOPEN opens it, and nothing else opens or closes one. A new point starts open.
+- CLOSE closes its point and REOPEN opens it, and nothing else opens or closes one, or changes its reason. A new point starts open.
 - A person's ticket is accepted at most once for each stope. `already_counted` is only given to the very request that was counted, and that always gets it, as long as its model exists. No model is ever removed.
 - Only a revision of a stope changes its allowance, only its own reports and corrections change its total, and only a MODEL of that model changes a bucket.
 - LEFT gives the totals of the stope that it names, and so does an accepted STOPE, REVISE, REPORT or CORRECT. HISTORY gives that stope's next 100 entries, or all that remain, in order.
 
 **Who may do what,** from src/main.stet down. These take the library's word for whose a token is, and for which names the tokens file gives each role.
 - A command is only run if it's for a role of whoever last signed in on that connection, and it's recorded under their name. Nobody gets `forbidden` for a command of their own role.
+- A sign-in is only refused if the library refused its token, and `try_later` is only given if that's what the library said.
 - No LEFT or HISTORY is run before a sign-in, or after one that's refused.
 
 **What a sender is told,** in src/engine.stet and src/replies.stet. These take the library's word for whether a command was saved.

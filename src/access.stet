@@ -19,13 +19,22 @@ pub type SignInError = bad_token | try_later
 
 // Someone who's listed more than once has all of those roles, whichever token they use.
 pub fn sign_in(socket: net.Conn, token: Str, tokens: config.Tokens) -> User fails SignInError {
-  // The user is whoever this token belongs to, and a valid token is never turned away.
+  // The user is whoever this token belongs to. It's only turned away if the library did so, and for
+  // the library's reason.
   claim if succeeds {
     any auth_throttle.verify_token_text(_, checked, listed) returned :valid(owner) {
       checked == token and identical(listed, tokens) and owner == result.name
     }
   } else {
     auth_throttle.verify_token_text never returned :valid(_)
+  }
+
+  claim if fails {
+    any auth_throttle.verify_token_text(_, checked, listed) returned verdict {
+      checked == token
+        and identical(listed, tokens)
+        and (verdict is :try_later) == (fails SignInError.try_later)
+    }
   }
 
   // They may run the commands of their own jobs, and no others.

@@ -235,6 +235,10 @@ spec fn shows_totals(answer: Answer, stope: Stope) -> Bool {
     and totals.left == totals.allowance - totals.drawn
 }
 
+spec fn closes(command: Command, name: Name, point: Name) -> Bool {
+  command is :close(closed_in, closed, _) and closed_in == name and closed == point
+}
+
 spec fn is_unharmed(name: Name, before: Stope, after: Stope, command: Command) -> Bool {
   is_revised = command is :revise(revised, _) and revised == name
   is_drawn_from = command is :report(_, drawn, _) | :correct(_, drawn, _) and drawn == name
@@ -246,13 +250,13 @@ spec fn is_unharmed(name: Name, before: Stope, after: Stope, command: Command) -
   keeps_closures = every point: Name {
     if before.points.get(point) is some(:closed(_)) and command != :reopen(name, point) {
       after.points.get(point) is some(:closed(_))
+        and (after.points.get(point) == before.points.get(point) or closes(command, name, point))
     }
   }
 
   keeps_open_points = every point: Name {
     if before.points.get(point) is some(:open) {
-      after.points.get(point) is some(:open)
-        or (command is :close(closed_in, closed, _) and closed_in == name and closed == point)
+      after.points.get(point) is some(:open) or closes(command, name, point)
     }
   }
 
