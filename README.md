@@ -93,6 +93,6 @@ At each start, the stopes in the snapshot are checked against their allowances a
 - That a snapshot brings back the mine that was saved, including one that an earlier build saved.
 - That a point can be closed when memory is full, that a shutdown then saves a snapshot, and that a restart loses nothing.
 - That a token given to LOGIN is never logged, saved or sent back, and that a stranger's replies don't depend on the tokens or the mine.
-- The log's records, the timeouts and `busy`. No test reaches `try_later`, which is only given to a public address.
+- The log's records, the timeouts and `busy`, and that a public address which keeps guessing gets `try_later`.
 
 Every accepted entry is kept, in memory too. A million of them took about 270 MB at the peak, and under a second to load.

@@ -2,6 +2,7 @@
 import codec
 import concurrency_check { Call, Timing }
 import decimal
+import net
 import tasks
 import time
 import server/scenarios {
@@ -212,6 +213,25 @@ test "any LOGIN signs in its token's owner, or else closes the connection" (type
 
     sign_in(["viv"])
     expect send("viv", "LEFT north") == "ERR unknown_stope"
+  })
+}
+
+// A scene's clients are all local, so this stands in for the address, which the libraries ask for
+// three times in a sign-in.
+fn send_from_public_address(connection: Str, request: Str) -> Text {
+  key = net.PeerKey { network: 1, subnet: 1, is_public: true }
+  for _ in 0..3 { Net.peer_key.answer_next(key) }
+  send(connection, request)
+}
+
+test "a public address that keeps guessing is told to try later, but a long token still works" {
+  with_server(() => {
+    since = checkpoint()
+    replies = List.filled_by(40, at => send_from_public_address("guess-{at}", "LOGIN guess"))
+    expect replies[..30].all(reply => reply == "ERR bad_token")
+    expect replies.has("ERR try_later")
+    expect since.was_logged(`"command":"login","why":"try_later"`)
+    expect send_from_public_address("lou", login("lou")) == "OK lou"
   })
 }
 
