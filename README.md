@@ -44,7 +44,11 @@ A request is one line of up to 1,024 bytes. Weights are tonnes, with up to three
 
 A line of history is `number time person ticket tonnes`, and then `report point model buckets` or `correction reason`.
 
-A change gets `OK` only once it's on disk. A *ticket* is a label that the sender makes up, and never uses for anything else on that stope. **If you get no reply, or `ERR unconfirmed`, send the same line again.** After any other `ERR`, the request changed nothing.
+A change gets `OK` only once it's on disk. A *ticket* is a label that the sender makes up, and never uses for anything else on that stope. After any `ERR` but `unconfirmed`, that attempt changed nothing.
+
+**If a REPORT or a CORRECT gets no reply, or `ERR unconfirmed`, send the same line again, signed in as the same person.** Keep doing so while you get `unavailable` or `busy`, which don't say whether an earlier attempt was counted.
+
+The other commands have no ticket, and run again each time. **Never have a client resend a REOPEN, a MODEL or a REVISE by itself,** since it would undo anything that someone else has done in between, such as a new closure.
 
 | `ERR` | Why |
 |-|-|
