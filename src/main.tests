@@ -802,11 +802,16 @@ fn from_hex(lines: Str) -> List<u8> {
   codec.from_hex(lines.replace("\n", "")) else panic("that's hex")
 }
 
+// Stops the server, and gives it the files of an earlier build.
+fn replace_data(file_1: Str) {
+  send_sigterm()
+  scenarios.write_file("data/state_machine.0", from_hex(old_file_0))
+  scenarios.write_file("data/state_machine.1", from_hex(file_1))
+}
+
 test "a mine that an earlier build saved whole is loaded, and then saved again" {
   with_server(() => {
-    send_sigterm()
-    scenarios.write_file("data/state_machine.0", from_hex(old_file_0))
-    scenarios.write_file("data/state_machine.1", from_hex(old_file_1))
+    replace_data(old_file_1)
     for build in 1..=2 {
       start_build(build, [])
       sign_in(["lou"])
@@ -816,6 +821,82 @@ test "a mine that an earlier build saved whole is loaded, and then saved again" 
       expect send("lou", "REPORT t1 north a lh10 3") == "ERR already_counted"
       expect send("lou", "REPORT t2 north b lh10 1") == "ERR closed dilution"
       expect send("lou", "REPORT t2 north a lh10 11") == "ERR over_draw left=107.000"
+      scenarios.close("lou")
+      send_sigterm()
+    }
+  })
+}
+
+// What a build without numbered closures left after a shutdown. It was sent MODEL lh10 10.4, STOPE
+// east 100 350, the points c, a and b, a report of one bucket, CLOSE east b dilution, and then
+// CLOSE east c hung up.
+const old_rows = """
+  0a0a0a0a0a0a0a0a0a0a0a0a0a0a0a0a0a0a0a0a0a0a0a0a0a0a0a0a0a0a0a0a0a0a0a0a0a0a0a0a0a0a0a0a0a0a3239
+  3334323736383036202332203232310a0a3130353734323836323220302052c2d1d6446c68313019a028c23f744163c1
+  2bbb4768756e67207570c23f744161c09717c23f744162c12bbb4864696c7574696f6ec2501d82bf98f2d6436c6f7542
+  7431831732d136ad42c1502d83c5023f74d1d6014162446c68313019a0281ec4d4f34f7b6406c36b74446561737482d1
+  36a3671aa08601195e0119a0280a0a323138343231333439362031200a
+  """
+
+test "a mine that an earlier build saved in rows is loaded, and then saved again" {
+  with_server(() => {
+    replace_data(old_rows)
+    for build in 1..=2 {
+      start_build(build, [])
+      sign_in(["lou"])
+      expect send("lou", "LEFT east") == "OK left=124.600 drawn=10.400 allowance=135.000"
+      expect send("lou", "REPORT t2 east a lh10 12") == "ERR over_draw left=124.600"
+      expect send("lou", "REPORT t2 east b lh10 1") == "ERR closed dilution"
+      expect send("lou", "REPORT t2 east c lh10 1") == "ERR closed hung up"
+      scenarios.close("lou")
+      send_sigterm()
+    }
+  })
+}
+
+// What that build added to `old_rows` before it was killed. It refused the lines with a star.
+//
+//     CLOSE east a survey          REPORT t3 east b lh10 2        CLOSE east z nowhere *
+//     REPORT t2 east a lh10 1 *    REVISE east 200 100            STOPE west 1 0
+//     REOPEN east b                REVISE east 5 0 *              POINT west a
+//     REOPEN east b                CORRECT c1 east -0.4 survey
+//     MODEL lh10 12.5              CLOSE east c bad ground
+const old_commands = """
+  0a333531363139343737392032323120546275696c64235d53f080f540900a0a33383234363230333736203232312043
+  82c60debd982ad42bf981e4f05f44f7b640643737565c3e81c44656173744161467375727665790a0a33333231323033
+  343620333039204682c60debd982ad42bf981ea207f44f7b6406436c6f75c3502d427432446561737483c5023f74d1d6
+  014161446c6831300a0a3335353435353730363820333734204382c60debd982ad42bf981eaa09f44f7b640643737565
+  c2c9b9446561737441620a0a3130323130343838343120343234204382c60debd982ad42bf981e8c0bf44f7b64064373
+  7565c2c9b9446561737441620a0a3130313838373532373520343734204382c60debd982ad42bf981ecd0df44f7b6406
+  43657665c22102446c68313019d4300a0a3339323333303934353520353235204382c60debd982ad42bf981e840ff44f
+  7b6406436c6f75c3502d427433446561737483c5023f74d1d6024162446c6831300a0a32353131303333393232203539
+  31204382c60debd982ad42bf981e8410f44f7b640643657665c2332c446561737482d136a3671a400d0318640a0a3839
+  3434383739363020363530204682c60debd982ad42bf981ec411f44f7b640643657665c2332c446561737482d136a367
+  198813000a0a33383736363030333320373036204382c60debd982ad42bf981eec12f44f7b640642626fc3128f426331
+  446561737482d136baa6398f01467375727665790a0a3137303838323735363720373730204382c60debd982ad42bf98
+  1e2014f44f7b64064373616dc3e81c446561737441634a6261642067726f756e640a0a33303230333131343233203833
+  31204682c60debd982ad42bf981e4b15f44f7b64064373616dc3e81c4465617374417a476e6f77686572650a0a343036
+  3831363335303720383839204382c60debd982ad42bf981e3316f44f7b640643657665c2f222447765737482d136a367
+  19e803000a0a3232373435313239333120393436204382c60debd982ad42bf981ef716f44f7b640643657665c2f54b44
+  7765737441610a
+  """
+
+test "with DATA_NEW_RULES, the commands that an earlier build logged do what they did then" {
+  with_server(() => {
+    replace_data(old_rows + old_commands)
+    for build in 1..=2 {
+      start_build(build, ["DATA_NEW_RULES=1"])
+      sign_in(["lou"])
+      expect send("lou", "LEFT east") == "OK left=185.000 drawn=35.000 allowance=220.000"
+      expect history("lou", "east") == [
+        "1 lou t1 10.400 report b lh10 1",
+        "2 lou t3 25.000 report b lh10 2",
+        "3 bo c1 -0.400 correction survey",
+      ]
+      expect send("lou", "REPORT t4 east a lh10 1") == "ERR closed survey"
+      expect send("lou", "REPORT t4 east b lh10 15") == "ERR over_draw left=185.000"
+      expect send("lou", "REPORT t4 east c lh10 1") == "ERR closed bad ground"
+      expect send("lou", "REPORT t4 west a lh10 1") == "ERR over_draw left=1.000"
       scenarios.close("lou")
       send_sigterm()
     }
