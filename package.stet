@@ -7,5 +7,5 @@ limits src/main.stet
   may edit $--data
 
   // Only loading a snapshot may change the mine without a command.
-  only src/snapshot may use src/mine.Mine.restore_model
-  only src/snapshot may use src/mine.Mine.restore_stope
+  only src/snapshot, src/old_data may use src/mine.Mine.restore_model
+  only src/snapshot, src/old_data may use src/mine.Mine.restore_stope

@@ -28,8 +28,6 @@ pub type Mine {
   pub readonly stopes: Map<Name, Stope> = Map(),
 }
 
-pub Mine is Bytes  // for the snapshots of earlier builds
-
 pub fn Mine.new() -> Mine { Mine {} }
 
 // These two are only for loading a snapshot.

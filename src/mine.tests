@@ -1,8 +1,8 @@
-import bytes
 import ./engine { Outcome }
 import ./model { Model, Step }
 import ./replies
 import ./requests
+import ./snapshot_checks
 
 fn reply(edit mine: Mine, step: Step) -> Text {
   outcome: Outcome = match requests.parse(step.line()) {
@@ -27,7 +27,7 @@ fn compare_with_model(steps: [Step]) {
     expect reply(edit mine, step) == expected.reply(step)
 
     // The next step runs on what a snapshot would bring back.
-    mine = bytes.try_decode<Mine>(bytes.encode(mine)) else panic("a snapshot can't be read")
+    mine = snapshot_checks.reloaded(mine)
   }
 }
 

@@ -2,6 +2,7 @@
 import bytes { Bytes }
 import server/state_machine
 import ./mine { Mine }
+import ./old_data
 import ./stope { Blast, Entry, EntryId, Loading, PointState }
 import ./values { BucketKilograms, Name }
 
@@ -47,7 +48,7 @@ pub State is state_machine.InRows {
 
   // Earlier builds saved the mine as one value.
   fn restore_whole(edit self, saved: [u8]) -> Bool {
-    @mine = bytes.try_decode<Mine>(saved) else return false
+    @mine = old_data.load_whole(saved) else return false
     true
   }
 }

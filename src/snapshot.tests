@@ -1,38 +1,22 @@
-import bytes
 import sim
 import tasks
 import ./model { Step }
 import ./requests
+import ./snapshot_checks { load, reloaded }
 import ./stope { Correction }
 import ./values { Adjustment, Stamp }
 
-fn load(rows: [Row]) -> State {
-  var state = State.new()
-  for row in rows {
-    state.restore(bytes.try_decode<Row>(bytes.encode(row)) else panic("a row can't be read"))
-  }
-
-  state
-}
-
-// Each step runs on what a snapshot brought back, which has to be the mine that was saved.
+// Each step runs on what a snapshot brought back.
 fn run_with_snapshots(steps: [Step]) -> Mine {
-  var state = State.new()
+  var mine = Mine.new()
   for at, step in steps {
     :command(command) = requests.parse(step.line()) else continue
     stamp = Stamp { by: step.sender(), at: Moment.epoch() + 1s * at }
-    _ = state.mine.execute(stamp, command) catch _ {}
-
-    var rows = List<Row>()
-    state.each_row(row => rows.push(row))
-    loaded = load(rows)
-
-    // Unlike `==`, this compares the order of each history too.
-    expect bytes.encode(loaded.mine) == bytes.encode(state.mine)
-    state = loaded
+    _ = mine.execute(stamp, command) catch _ {}
+    mine = reloaded(mine)
   }
 
-  state.mine
+  mine
 }
 
 test "any mine is loaded as it was saved" (steps: [Step; 40]) {
@@ -59,7 +43,7 @@ fn entry_row(ticket: Str, kilograms: Adjustment) -> Row {
 fn stope_row(drawn: Size) -> Row { :stope("north", Blast { kilograms: 100, swell: 0 }, drawn) }
 
 fn loads(rows: [Row]) -> Bool {
-  tasks.isolated(() => load(rows).mine.stopes.has("north")) catch _ { false }
+  tasks.isolated(() => load(rows).stopes.has("north")) catch _ { false }
 }
 
 test "rows aren't loaded if a stope is over-drawn, or if its total isn't the sum of its entries" {

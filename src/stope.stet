@@ -1,7 +1,6 @@
 // One stope, and the rules for drawing from it. Other modules can't write its fields.
 must not panic
 
-import bytes { Bytes }
 import ./refusal { Refusal }
 import ./values {
   Adjustment, BucketKilograms, Buckets, Kilograms, Name, Permille, Reason, Stamp, Ticket,
@@ -49,8 +48,6 @@ pub type Stope {
 
   // Its total is the sum of what was accepted.
   claim @drawn == @entries.values().sum(entry => entry.kilograms)
-
-pub Stope is Bytes
 
 pub fn Stope.new(blast: Blast) -> Stope { Stope { blast } }
 

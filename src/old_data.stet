@@ -1,0 +1,36 @@
+// Reads what earlier builds saved. Nothing is written in these forms any more.
+import bytes { Bytes }
+import ./mine { Mine }
+import ./stope { Blast, Entry, EntryId, Loading, PointState }
+import ./values { BucketKilograms, Name }
+
+// The first builds saved the mine as one value.
+data WholeMine { models: Map<Name, BucketKilograms> = Map(), stopes: Map<Name, WholeStope> = Map() }
+WholeMine is Bytes
+
+data WholeStope {
+  blast: Blast,
+  points: Map<Name, PointState> = Map(),
+  entries: Map<EntryId, Entry> = Map(),
+  drawn: Size = 0,
+}
+
+WholeStope is Bytes
+
+// Returns none if it can't be read, or if a stope's total can't be trusted.
+pub fn load_whole(saved: [u8]) -> Mine? {
+  WholeMine { models, stopes } = try bytes.try_decode<WholeMine>(saved)
+  var mine = Mine.new()
+  for name, bucket in models { mine.restore_model(name, bucket) }
+  for name, whole in stopes {
+    var loading = Loading.new()
+    for point, state in whole.points { loading.add_point(point, state) }
+    for id, entry in whole.entries {
+      if not loading.add_entry(id, entry) { return none }
+    }
+
+    mine.restore_stope(name, try loading.finish(whole.blast, whole.drawn))
+  }
+
+  mine
+}
