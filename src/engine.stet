@@ -1,17 +1,13 @@
 // Runs the mine's commands one at a time, and logs each to disk before it's answered.
-import bytes { Bytes }
 import error
 import logging
 import server/state_machine
 import ./access { User }
+import ./journal { Stamped }
 import ./mine { Answer, Command, Query }
 import ./refusal { Refusal }
 import ./snapshot { State }
 import ./values { Stamp }
-
-// What the log holds for each command.
-pub data Stamped { stamp: Stamp, command: Command }
-pub Stamped is Bytes
 
 pub shared port Engine = state_machine.Machine<State, Stamped, Query, Answer, Refusal, Answer?>
 
@@ -22,14 +18,16 @@ pub fn run(folder: Path, serve: concurrent fn()) {
     folder,
     State.new,
     config: state_machine.Config<Stamped> { may_grow: can_wait_for_memory },
-    execute: (state, stamped) => state.mine.execute(stamped.stamp, stamped.command),
+    execute: (state, stamped) => journal.run(edit state.mine, stamped),
     look_up: (state, query) => state.mine.look_up(query),
     serve: () => serve(),
   )
 }
 
 // A draw point can be closed even when memory is short.
-fn can_wait_for_memory(stamped: Stamped) -> Bool { stamped.command is not :close(_, _, _) }
+fn can_wait_for_memory(stamped: Stamped) -> Bool {
+  stamped.command is not :current(:close(_, _, _))
+}
 
 pub type Outcome =
   | answered(Answer)
@@ -44,27 +42,29 @@ pub fn execute(user: User, command: Command) -> Outcome {
   claim submit.calls.size <= 1
   claim match result {
     :answered(answer) => submit returned answer
-    :refused(refusal) => any submit(_) failed Refusal(given) { given == refusal }
+    :refused(refusal) => any submit(_, _) failed Refusal(given) { given == refusal }
     :forbidden => submit never called
-    :unavailable => any submit(_) failed error.Error(failure) { failure.effect is :not_applied }
-    :unconfirmed => any submit(_) failed error.Error(failure) { failure.effect is :outcome_unknown }
+    :unavailable => any submit(_, _) failed error.Error(failure) { failure.effect is :not_applied }
+    :unconfirmed => any submit(_, _) failed error.Error(failure) {
+      failure.effect is :outcome_unknown
+    }
   }
 
   // What's run and saved is this command, under its sender's name and the time by the clock.
-  claim before submit(stamped) {
-    stamped.command == command
-      and stamped.stamp.by == user.name
-      and any Clock.now returned now { stamped.stamp.at == now }
+  claim before submit(stamp, submitted) {
+    submitted == command
+      and stamp.by == user.name
+      and any Clock.now returned now { stamp.at == now }
   }
 
   // It's tried exactly when the sender may run it.
-  claim before submit(_) { user.may_run(command) }
+  claim before submit(_, _) { user.may_run(command) }
   claim (result is :forbidden) == not user.may_run(command)
 
   if not user.may_run(command) { return :forbidden }
 
   stamp = Stamp { by: user.name, at: Clock.now() }
-  answer = submit(Stamped { stamp, command }) catch e {
+  answer = submit(stamp, command) catch e {
     match e {
       Refusal(refusal) => return :refused(refusal)
       error.Error(failure) => {
@@ -79,14 +79,17 @@ pub fn execute(user: User, command: Command) -> Outcome {
 
 // Returns once the command is on disk. Claims name this function, since they can't read the failure
 // of a generic one.
-fn submit(take stamped: Stamped) -> Answer fails Refusal | error.Error {
-  claim before state_machine.execute<State, Stamped>(_, sent) { sent == stamped }
+fn submit(take stamp: Stamp, take command: Command) -> Answer fails Refusal | error.Error {
+  claim before state_machine.execute<State, Stamped>(_, sent) {
+    sent.stamp == stamp and sent.command == :current(command)
+  }
+
   claim state_machine.execute.calls.size == 1
   claim if succeeds {
     state_machine.execute<State, Stamped, Query, Answer> returned result
   }
 
-  state_machine.execute(Engine, stamped)
+  state_machine.execute(Engine, Stamped { stamp, command: :current(command) })
 }
 
 pub fn look_up(query: Query) -> Outcome {

@@ -17,10 +17,10 @@ import ./talk
 
 // A command is only run if it's the job of whoever last signed in on its connection, and it's saved
 // under their name.
-claim before engine.submit(stamped) inside talk.handle_connection {
+claim before engine.submit(stamp, command) inside talk.handle_connection {
   last access.sign_in(_, _, tokens) returned user
-    and stamped.stamp.by == user.name
-    and access.has_job_for(tokens, user.name, stamped.command)
+    and stamp.by == user.name
+    and access.has_job_for(tokens, user.name, command)
 }
 
 // Nor is a command refused for the roles of someone who signed in before them.

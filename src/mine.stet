@@ -2,7 +2,6 @@
 // again, so nothing here uses a port. Nothing is rolled back, so every check comes before any edit.
 must not panic
 
-import bytes { Bytes }
 import ./refusal { Refusal }
 import ./stope { Blast, Correction, Entry, EntryId, NumberedEntry, Report, Stope, Totals }
 import ./values { BucketKilograms, Name, Reason, Stamp, Ticket }
@@ -16,8 +15,6 @@ pub type Command =
   | correct(ticket: Ticket, stope: Name, correction: Correction)
   | close(stope: Name, point: Name, reason: Reason)
   | reopen(stope: Name, point: Name)
-
-pub Command is Bytes
 
 pub type Query = left(stope: Name) | history(stope: Name, after: Size)
 

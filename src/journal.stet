@@ -1,0 +1,41 @@
+// What the engine writes to disk for each command, and how that's run: at once, and again after a
+// crash.
+import bytes { Bytes }
+import ./mine { Answer, Command, Mine }
+import ./refusal { Refusal }
+import ./stope { Blast, Correction, Report }
+import ./values { BucketKilograms, Name, Reason, Stamp, Ticket }
+
+pub data Stamped { stamp: Stamp, command: Logged }
+pub Stamped is Bytes
+
+// Only `current` is written now. The rest are the commands of earlier builds, which are run if one
+// of those left them in its log, and DATA_NEW_RULES is set.
+pub type Logged =
+  | current(Command)
+  | set_model(model: Name, bucket: BucketKilograms)
+  | add_stope(stope: Name, blast: Blast)
+  | revise(stope: Name, blast: Blast)
+  | add_point(stope: Name, point: Name)
+  | report(ticket: Ticket, stope: Name, report: Report)
+  | correct(ticket: Ticket, stope: Name, correction: Correction)
+  | close(stope: Name, point: Name, reason: Reason)
+  | reopen(stope: Name, point: Name)
+
+pub Logged is Bytes
+
+// An earlier build's command has to do just what it did then.
+pub fn run(edit mine: Mine, stamped: Stamped) -> Answer fails Refusal {
+  stamp = stamped.stamp
+  match stamped.command {
+    :current(command) => mine.execute(stamp, command)
+    :add_stope(name, blast) => mine.execute(stamp, :add_stope(name, blast))
+    :add_point(name, point) => mine.execute(stamp, :add_point(name, point))
+    :report(ticket, name, report) => mine.execute(stamp, :report(ticket, name, report))
+    :correct(ticket, name, correction) => mine.execute(stamp, :correct(ticket, name, correction))
+    :set_model(model, bucket) => mine.execute(stamp, :set_model(model, bucket))
+    :revise(name, blast) => mine.execute(stamp, :revise(name, blast))
+    :close(name, point, reason) => mine.execute(stamp, :close(name, point, reason))
+    :reopen(name, point) => mine.execute(stamp, :reopen(name, point))
+  }
+}
