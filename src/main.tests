@@ -17,6 +17,7 @@ const tokens_file = """
   lee 1 lee-0123456789abcdef
   bo 2 bo-0123456789abcdef
   sue 3 sue-0123456789abcdef
+  sam 3 sam-0123456789abcdef
   eve 4 eve-0123456789abcdef
   max 1 max-0123456789abcdef
   max 4 max-fedcba9876543210
@@ -381,6 +382,27 @@ test "a closed point refuses reports until it's reopened, and its neighbour stay
 
     expect send("sue", "REOPEN north a") == "OK"
     expect send("lou", "REPORT t1 north a lh10 1") == north_at(20)
+  })
+}
+
+test "a REOPEN that's sent again doesn't lift a closure that its sender never saw" {
+  with_north(() => {
+    sign_in(["sam"])
+    expect send("sue", "CLOSE north a hung up") == "OK"
+    expect send("sue", "REOPEN north a") == "OK"
+    expect send("sam", "CLOSE north a dilution") == "OK"
+    _ = send("sue", "REOPEN north a")
+    expect send("lou", "REPORT t1 north a lh10 1") == "ERR closed dilution"
+  })
+}
+
+test "a CLOSE that's sent again doesn't wipe out a newer reason" {
+  with_north(() => {
+    sign_in(["sam"])
+    expect send("sue", "CLOSE north a hung up") == "OK"
+    expect send("sam", "CLOSE north a dilution") == "OK"
+    expect send("sue", "CLOSE north a hung up") == "OK"
+    expect send("lou", "REPORT t1 north a lh10 1") == "ERR closed dilution"
   })
 }
 
