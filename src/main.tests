@@ -654,7 +654,7 @@ fn expect_all_answered(calls: [List<Call<Step, Text>>]) {
 const rivals: List<List<Step>> = [
   [:report(:lou, 1, :north, :a, :large, 2), :report(:lou, 2, :north, :a, :small, 1)],
   [:report(:lee, 1, :north, :b, :large, 2), :report(:lee, 2, :north, :a, :large, 1)],
-  [:close(:north, :a), :correct(1, :north, false, 5)],
+  [:close(:sue, :north, :a, :dilution), :correct(1, :north, false, 5)],
 ]
 
 test "loaders who race for a stope's last tonnes get the replies of some serial order" {

@@ -1,5 +1,5 @@
 import ./engine { Outcome }
-import ./model { Model, Step }
+import ./model { Model, Place, Point, Step }
 import ./replies
 import ./requests
 import ./snapshot_checks
@@ -35,4 +35,28 @@ test "a new mine replies as the model does" (steps: List<Step>) { compare_with_m
 
 test "a working mine replies as the model does" (steps: [Step; 40]) {
   compare_with_model(model.setup + steps)
+}
+
+fn Step.closes(self, place: Place, point: Point) -> Bool {
+  self is :close(_, closed_in, closed, _) and closed_in == place and closed == point
+}
+
+// After each step, this tries every earlier line that was accepted.
+test "a supervisor's line that's sent again changes nothing" (steps: [Step; 40]) {
+  var mine = Mine.new(), accepted = List<Step>()
+  for step in model.setup + steps {
+    if not reply(edit mine, step).starts_with("OK") { continue }
+    if step is :close(_, _, _, _) | :reopen(_, _) { accepted.push(step) }
+
+    // Once its point has been reopened, a CLOSE may make a new closure.
+    if step is :reopen(place, point) {
+      accepted.retain(earlier => not earlier.closes(place, point))
+    }
+
+    for earlier in accepted {
+      var resent = copy mine
+      _ = reply(edit resent, earlier)
+      expect resent == mine
+    }
+  }
 }

@@ -6,6 +6,8 @@ pub type Place = north | south
 pub type Point = a | b
 pub type Machine = small | large
 pub type Person = lou | lee
+pub type Supervisor = sue | sam
+pub type Cause = dilution | hung_up
 pub type Label = Int where 0 <= it <= 5
 pub type Weight = Int where 1 <= it <= 12  // in kilograms
 pub type Count = Int where 1 <= it <= 3
@@ -19,7 +21,7 @@ pub type Step =
   | point(Place, Point)
   | report(Person, Label, Place, Point, Machine, Count)
   | correct(Label, Place, is_more: Bool, Weight)
-  | close(Place, Point)
+  | close(Supervisor, Place, Point, Cause)
   | reopen(Place, Point)
   | left(Place)
 
@@ -37,7 +39,7 @@ pub fn Step.line(self) -> Text {
     :correct(label, place, is_more, weight) => {
       "CORRECT t{label} {place.name} {if is_more { "+" } else { "-" }}{tonnes(weight)} survey"
     }
-    :close(place, point) => "CLOSE {place.name} {point.name} dilution"
+    :close(_, place, point, cause) => "CLOSE {place.name} {point.name} {cause.name}"
     :reopen(place, point) => "REOPEN {place.name} {point.name}"
     :left(place) => "LEFT {place.name}"
   }
@@ -48,7 +50,8 @@ pub fn Step.sender(self) -> Text {
     :model(_, _) | :stope(_, _, _) | :revise(_, _, _) | :point(_, _) => "eve"
     :report(person, _, _, _, _, _) => person.name
     :correct(_, _, _, _) => "bo"
-    :close(_, _) | :reopen(_, _) => "sue"
+    :close(supervisor, _, _, _) => supervisor.name
+    :reopen(_, _) => "sue"
     :left(_) => "lou"
   }
 }
@@ -67,7 +70,7 @@ data Accepted { step: Step, label: Label, place: Place, kilograms: Int }
 pub data Model {
   buckets: Map<Machine, Int> = Map(),
   allowances: Map<Place, Int> = Map(),
-  is_open: Map<(Place, Point), Bool> = Map(),
+  closed_for: Map<(Place, Point), Cause?> = Map(),
   accepted: List<Accepted> = [],
 }
 
@@ -88,16 +91,16 @@ pub fn Model.reply(edit self, step: Step) -> Text {
     }
     :point(place, point) => {
       if not @allowances.has(place) { return "ERR unknown_stope" }
-      if @is_open.has((place, point)) { return "ERR point_exists" }
-      @is_open[(place, point)] = true
+      if @closed_for.has((place, point)) { return "ERR point_exists" }
+      @closed_for[(place, point)] = none
       "OK"
     }
     :report(_, label, place, point, machine, count) => {
       bucket = @buckets.get(machine) else return "ERR unknown_model"
       if not @allowances.has(place) { return "ERR unknown_stope" }
       if @repeat_reply(step, label, place) is some(reply) { return reply }
-      is_open = @is_open.get((place, point)) else return "ERR unknown_point"
-      if not is_open { return "ERR closed dilution" }
+      closure = @closed_for.get((place, point)) else return "ERR unknown_point"
+      if closure is some(cause) { return "ERR closed {cause.name}" }
       @accept(Accepted { step, label, place, kilograms: bucket * count })
     }
     :correct(label, place, is_more, weight) => {
@@ -105,10 +108,10 @@ pub fn Model.reply(edit self, step: Step) -> Text {
       if @repeat_reply(step, label, place) is some(reply) { return reply }
       @accept(Accepted { step, label, place, kilograms: if is_more { weight } else { -weight } })
     }
-    :close(place, point) | :reopen(place, point) => {
+    :close(_, place, point, _) | :reopen(place, point) => {
       if not @allowances.has(place) { return "ERR unknown_stope" }
-      if not @is_open.has((place, point)) { return "ERR unknown_point" }
-      @is_open[(place, point)] = step is :reopen(_, _)
+      if not @closed_for.has((place, point)) { return "ERR unknown_point" }
+      @closed_for[(place, point)] = if step is :close(_, _, _, cause) { cause } else { none }
       "OK"
     }
     :left(place) => if @allowances.has(place) { @totals(place) } else { "ERR unknown_stope" }
