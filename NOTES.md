@@ -3,14 +3,13 @@
 ## Open questions
 - **What if a correction shows that a stope is already over-drawn?** The spec says that the accepted draw never exceeds the allowance, so such a correction is refused, and so is a revision of the blast that would put the allowance under the draw. The server then still shows tonnes left that aren't there. Until the owner decides otherwise, the shift boss corrects by what's left, or a supervisor closes the draw points.
 - **Who may do what?** The spec names four jobs and no sign-in. Here everyone signs in with a token, and each command that changes something belongs to the one job that the spec gives it to. So a shift boss can't close a draw point without also being listed as a supervisor.
-- **Should REOPEN take a ticket?** Only reports and corrections have one. So a REOPEN that's sent again, because its reply was lost, also undoes a closure that another supervisor made in between. A MODEL or a REVISE can overwrite a newer one in the same way. For now, each is simply run again, and logged, and README.md warns against resending them. No request shows whether a point is open, so a supervisor can't check first.
 - **Should one person's share of the server be limited?** Anyone who's signed in, even just to ask, can hold every connection, and a supervisor who connects then gets `busy`. Anyone can also add log records as fast as they can send bad lines, which could fill a disk that the data shares. A quota would prevent both, but would also limit a gateway that speaks for many loaders.
 - **Should old stopes be archived?** Every entry stays in memory, so it fills up in the end, and reports are then refused until the limit is raised.
 
 ## Rules that must always hold
 1. A stope is never drawn past its allowance, which is its blasted kilograms times (1000 + swell) / 1000, rounded down.
 2. A report is counted whole or not at all. One that fits is accepted, and one that would over-draw is told how much is left.
-3. Nothing is drawn from a closed draw point.
+3. A closure is only lifted by a REOPEN that names it, and nothing is drawn from a point while one stands.
 4. Loaders who report at the same moment get the replies and totals that they'd have got by taking turns.
 5. A stope's total is the sum of its accepted reports and corrections, even after a crash or a power cut.
 6. A report or a correction that's sent again, because its reply was lost, is counted once.
@@ -23,7 +22,8 @@
 - A line that's blank, or isn't UTF-8, gets `unknown_command`.
 - A reason is the rest of the line. It can't be blank, or have control characters.
 - A refused request doesn't use up its ticket. An accepted one that's sent again gets `already_counted`, even if its point has since closed.
-- Closing a closed point replaces the reason, and reopening an open one does nothing. Both get `OK`. A stope can be corrected while its points are closed.
+- A closure's number is written in digits alone. 0 gets `no_closure`, and one over 2^56 gets `invalid closure`.
+- A stope can be corrected while its points are closed.
 - Someone who's on several lines of the tokens file has all of those roles, with any of their tokens.
 - A connection is closed after 30 minutes of silence, or if a line takes over 30 seconds to arrive. A line without its line break is never run.
 - When memory is nearly full, CLOSE is the only change that's still taken. The others get `ERR unavailable`, even a report that was counted earlier or would be refused anyway. The closures' reasons then have about a tenth of the limit to fit in, and past that a CLOSE ends its connection with no reply.

@@ -37,8 +37,8 @@ A request is one line of up to 1,024 bytes. Weights are tonnes, with up to three
 | `POINT stope point` | engineer | Adds a draw point, which starts open. |
 | `REPORT ticket stope point model buckets` | loader | Counts the buckets, if they all fit. |
 | `CORRECT ticket stope ±tonnes reason` | shift boss | Adds to the draw or takes from it. The sign is required. |
-| `CLOSE stope point reason` | supervisor | Closes a draw point. |
-| `REOPEN stope point` | supervisor | Reopens it. |
+| `CLOSE stope point reason` | supervisor | Puts a closure on a draw point, and gives `OK closure=N`. The point is closed while any stands on it. |
+| `REOPEN stope point N` | supervisor | Lifts closure N, whoever made it. It gives `OK open`, or `OK still_closed` if another stands there. |
 | `LEFT stope` | anyone | Gives the stope's totals. |
 | `HISTORY stope [after]` | anyone | Gives `OK n`, and the next n accepted entries (100 at most) after that entry number. |
 
@@ -48,12 +48,15 @@ A change gets `OK` only once it's on disk. A *ticket* is a label that the sender
 
 **If a REPORT or a CORRECT gets no reply, or `ERR unconfirmed`, send the same line again, signed in as the same person.** Keep doing so while you get `unavailable` or `busy`, which don't say whether an earlier attempt was counted.
 
-The other commands have no ticket, and run again each time. **Never have a client resend a REOPEN, a MODEL or a REVISE by itself,** since it would undo anything that someone else has done in between, such as a new closure.
+CLOSE and REOPEN are safe to send again too. Each stope numbers its closures from 1, and never uses a number twice, so a REOPEN that has already worked gets `no_closure`. A CLOSE gives the old number, and changes nothing, while the sender's own closure with exactly that reason stands on that point. Once that's lifted, the same line makes a new closure.
+
+**Never have a client resend a MODEL or a REVISE by itself,** since it would undo anything that someone else has done in between.
 
 | `ERR` | Why |
 |-|-|
 | `over_draw left=…` | It would pass the allowance. |
-| `closed reason` | The draw point is closed. |
+| `closed reason` | The draw point is closed. This is its newest closure's reason. |
+| `no_closure` | That closure doesn't stand on that point. |
 | `already_counted` | This very request was accepted earlier, so there's nothing more to do. |
 | `ticket_used` | A different request was accepted under this ticket. |
 | `below_zero drawn=…` | The correction takes away more than was drawn. |
@@ -65,13 +68,14 @@ The other commands have no ticket, and run again each time. **Never have a clien
 | `login_first`, `bad_token`, `try_later`, `unknown_command`, `line_too_long`, `busy` | The server then closes the connection. |
 
 ## What's proved
-**The mine's rules,** in src/mine.stet and src/stope.stet. These proofs begin with a request that has been read, and end with an answer that hasn't been worded or saved.
+**The mine's rules,** in src/mine.stet, src/stope.stet and src/points.stet. These proofs begin with a request that has been read, and end with an answer that hasn't been worded or saved.
 - A stope's allowance is its blasted kilograms times (1000 + swell) / 1000, rounded down, and its draw is never over that or under 0.
 - A stope's total is the sum of its accepted reports and corrections. Each goes at the end of its history, with its sender, time and weight, and no command changes or removes one.
 - An accepted report adds its full weight, an accepted correction adds its amount, and a refused command changes nothing.
 - A command is accepted exactly when it's valid: the names that it uses exist, a new stope, point or ticket is new, a report's point is open, and the draw stays between 0 and the allowance.
-- A report with a new ticket and a known model is told exactly what's left if its point is open and it doesn't fit, and the closure's reason if its point is closed.
-- CLOSE closes its point and REOPEN opens it, and nothing else opens or closes one, or changes its reason. A new point starts open.
+- A report with a new ticket and a known model is told exactly what's left if its point is open and it doesn't fit, and the newest closure's reason if its point is closed.
+- A point is closed exactly while a closure stands on it, and a new point starts open. Only CLOSE adds a closure, with the stope's next number, and it changes nothing if the sender's own with that reason stands there.
+- A closure is never changed, and is only lifted by a REOPEN that names it. That's accepted exactly when the closure stands on that point, and is told whether another does.
 - A person's ticket is accepted at most once for each stope. `already_counted` is only given to the very request that was counted, and that always gets it, as long as its model exists. No model is ever removed.
 - Only a revision of a stope changes its allowance, only its own reports and corrections change its total, and only a MODEL of that model changes a bucket.
 - LEFT gives the totals of the stope that it names, and so does an accepted STOPE, REVISE, REPORT or CORRECT. HISTORY gives that stope's next 100 entries, or all that remain, in order.

@@ -9,3 +9,6 @@ limits src/main.stet
   // Only loading a snapshot may change the mine without a command.
   only src/snapshot, src/old_data may use src/mine.Mine.restore_model
   only src/snapshot, src/old_data may use src/mine.Mine.restore_stope
+
+  // Only an earlier build's logged commands may change it by other rules.
+  only src/journal may use src/mine.Mine.stope

@@ -15,6 +15,7 @@ pub fn log_command(user: User, command: Command, outcome: Outcome) {
   match outcome {
     :answered(answer) => {
       if answer is :totals(totals) { record.numbers.push(("left_kg", totals.left)) }
+      if answer is :closure(number) { record.numbers.push(("closure", number)) }
       record.write(:info, "accepted")
     }
     :refused(refusal) => {
@@ -79,7 +80,9 @@ fn describe(command: Command) -> Record {
       record.fields.push(("reason", "{reason}"))
       record
     }
-    :reopen(stope, point) => describe_point("reopen", stope, point)
+    :reopen(stope, point, closure) => {
+      Record { ..describe_point("reopen", stope, point), numbers: [("closure", closure)] }
+    }
   }
 }
 

@@ -2,6 +2,7 @@
 // crash.
 import bytes { Bytes }
 import ./mine { Answer, Command, Mine }
+import ./old_data
 import ./refusal { Refusal }
 import ./stope { Blast, Correction, Report }
 import ./values { BucketKilograms, Name, Reason, Stamp, Ticket }
@@ -35,7 +36,13 @@ pub fn run(edit mine: Mine, stamped: Stamped) -> Answer fails Refusal {
     :correct(ticket, name, correction) => mine.execute(stamp, :correct(ticket, name, correction))
     :set_model(model, bucket) => mine.execute(stamp, :set_model(model, bucket))
     :revise(name, blast) => mine.execute(stamp, :revise(name, blast))
-    :close(name, point, reason) => mine.execute(stamp, :close(name, point, reason))
-    :reopen(name, point) => mine.execute(stamp, :reopen(name, point))
+    :close(name, point, reason) => {
+      old_data.set_point(edit mine.stope(name).points, point, :closed(reason))
+      :done
+    }
+    :reopen(name, point) => {
+      old_data.set_point(edit mine.stope(name).points, point, :open)
+      :done
+    }
   }
 }

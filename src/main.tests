@@ -310,7 +310,7 @@ test "each command is for one role, and everyone may ask" {
     expect who_may("REVISE north 200 350") == "eve max"
     expect who_may("CORRECT c1 north +1 survey") == "bo"
     expect who_may("CLOSE north a dilution") == "sue"
-    expect who_may("REOPEN north a") == "sue"
+    expect who_may("REOPEN north a 1") == "sue"
     expect who_may("LEFT north") == "lou bo sue eve max viv"
   })
 }
@@ -368,8 +368,8 @@ test "a report that's cut off by a dropped connection isn't counted" {
 test "a closed point refuses reports until it's reopened, and its neighbour stays open" {
   with_north(() => {
     expect send("sue", "CLOSE north c hung up") == "ERR unknown_point"
-    expect send("sue", "REOPEN north c") == "ERR unknown_point"
-    expect send("sue", "CLOSE north a hung up") == "OK"
+    expect send("sue", "REOPEN north c 1") == "ERR unknown_point"
+    expect send("sue", "CLOSE north a hung up") == "OK closure=1"
     expect send("lou", "REPORT t1 north a lh10 1") == "ERR closed hung up"
     expect send("lee", "REPORT t1 north b lh10 1") == north_at(10)
 
@@ -380,7 +380,7 @@ test "a closed point refuses reports until it's reopened, and its neighbour stay
     reconnect(["lou", "sue"])
     expect send("lou", "REPORT t1 north a lh10 1") == "ERR closed hung up"
 
-    expect send("sue", "REOPEN north a") == "OK"
+    expect send("sue", "REOPEN north a 1") == "OK open"
     expect send("lou", "REPORT t1 north a lh10 1") == north_at(20)
   })
 }
@@ -388,10 +388,15 @@ test "a closed point refuses reports until it's reopened, and its neighbour stay
 test "a REOPEN that's sent again doesn't lift a closure that its sender never saw" {
   with_north(() => {
     sign_in(["sam"])
-    expect send("sue", "CLOSE north a hung up") == "OK"
-    expect send("sue", "REOPEN north a") == "OK"
-    expect send("sam", "CLOSE north a dilution") == "OK"
-    _ = send("sue", "REOPEN north a")
+    expect send("sue", "CLOSE north a hung up") == "OK closure=1"
+    expect send("sue", "REOPEN north a 1") == "OK open"
+
+    // A number isn't used again, even if no closure stood when the server stopped.
+    if each(true, false) { power_loss() } else { send_sigterm() }
+    start([])
+    reconnect(["lou", "sue", "sam"])
+    expect send("sam", "CLOSE north a dilution") == "OK closure=2"
+    expect send("sue", "REOPEN north a 1") == "ERR no_closure"
     expect send("lou", "REPORT t1 north a lh10 1") == "ERR closed dilution"
   })
 }
@@ -399,10 +404,15 @@ test "a REOPEN that's sent again doesn't lift a closure that its sender never sa
 test "a CLOSE that's sent again doesn't wipe out a newer reason" {
   with_north(() => {
     sign_in(["sam"])
-    expect send("sue", "CLOSE north a hung up") == "OK"
-    expect send("sam", "CLOSE north a dilution") == "OK"
-    expect send("sue", "CLOSE north a hung up") == "OK"
+    expect send("sue", "CLOSE north a hung up") == "OK closure=1"
+    expect send("sam", "CLOSE north a dilution") == "OK closure=2"
+    expect send("sue", "CLOSE north a hung up") == "OK closure=1"
     expect send("lou", "REPORT t1 north a lh10 1") == "ERR closed dilution"
+
+    // It's only the same closure if the person, the point and the reason all are.
+    expect send("sam", "CLOSE north a hung up") == "OK closure=3"
+    expect send("sue", "CLOSE north b hung up") == "OK closure=4"
+    expect send("sue", "CLOSE north a Hung up") == "OK closure=5"
   })
 }
 
@@ -512,9 +522,11 @@ test "refusals, closures and corrections are logged, and tokens aren't" {
     expect logged("lou", "REPORT t2 north a lh10 4")
       == `"level":"warn","msg":"refused","command":"report","stope":"north","point":"a","ticket":"t2","model":"lh10","user":"lou","why":"over_draw","buckets":4,"left_kg":35000}`
     expect logged("sue", `CLOSE north a "hung" up`)
-      == `"level":"info","msg":"accepted","command":"close","stope":"north","point":"a","reason":"\"hung\" up","user":"sue"}`
-    expect logged("sue", "REOPEN north a")
-      == `"level":"info","msg":"accepted","command":"reopen","stope":"north","point":"a","user":"sue"}`
+      == `"level":"info","msg":"accepted","command":"close","stope":"north","point":"a","reason":"\"hung\" up","user":"sue","closure":1}`
+    expect logged("sue", "REOPEN north a 1")
+      == `"level":"info","msg":"accepted","command":"reopen","stope":"north","point":"a","user":"sue","closure":1}`
+    expect logged("sue", "REOPEN north a 1")
+      == `"level":"warn","msg":"refused","command":"reopen","stope":"north","point":"a","user":"sue","why":"no_closure","closure":1}`
     expect logged("bo", "CORRECT c1 north -2.5 survey")
       == `"level":"info","msg":"accepted","command":"correct","stope":"north","ticket":"c1","reason":"survey","user":"bo","change_kg":-2500,"left_kg":37500}`
     expect logged("lou", "REVISE north 900 350")
@@ -544,7 +556,7 @@ fn Line.text(self, person: Str) -> Text {
     :wrong_login => "LOGIN guess"
     :unknown => "DIG north"
     :field_short => "CLOSE north a"
-    :field_over => "REOPEN north a b"
+    :field_over => "REOPEN north a 1 b"
     :too_long => "CLOSE north a ".pad_end(1_025, 'x')
   }
 }

@@ -1,7 +1,8 @@
 // All that the server keeps, and the commands that change it. A restart runs the logged commands
 // again, so nothing here uses a port. Nothing is rolled back, so every check comes before any edit.
-must not panic
+must only panic explicitly
 
+import ./points { Closure }
 import ./refusal { Refusal }
 import ./stope { Blast, Correction, Entry, EntryId, NumberedEntry, Report, Stope, Totals }
 import ./values { BucketKilograms, Name, Reason, Stamp, Ticket }
@@ -14,11 +15,16 @@ pub type Command =
   | report(ticket: Ticket, stope: Name, report: Report)
   | correct(ticket: Ticket, stope: Name, correction: Correction)
   | close(stope: Name, point: Name, reason: Reason)
-  | reopen(stope: Name, point: Name)
+  | reopen(stope: Name, point: Name, closure: Size)
 
 pub type Query = left(stope: Name) | history(stope: Name, after: Size)
 
-pub type Answer = done | totals(Totals) | history(List<NumberedEntry>)
+pub type Answer =
+  | done
+  | totals(Totals)
+  | history(List<NumberedEntry>)
+  | closure(number: Size)
+  | lifted(is_still_closed: Bool)
 
 pub type Mine {
   pub readonly models: Map<Name, BucketKilograms> = Map(),
@@ -32,6 +38,8 @@ pub fn Mine.restore_model(edit self, name: Name, bucket: BucketKilograms) { @mod
 pub fn Mine.restore_stope(edit self, name: Name, take stope: Stope) { @stopes[name] = stope }
 
 pub fn Mine.execute(edit self, stamp: Stamp, command: Command) -> Answer fails Refusal {
+  claim never panics except [points.run_out_of_numbers]
+
   // A refused command changes nothing.
   claim if fails { identical(self, old self) }
 
@@ -44,14 +52,15 @@ pub fn Mine.execute(edit self, stamp: Stamp, command: Command) -> Answer fails R
   claim if succeeds and command is :add_stope(name, blast) {
     @stopes[name].blast == blast
       and @stopes[name].entries.is_empty()
-      and @stopes[name].points.is_empty()
+      and @stopes[name].points.is_closed.is_empty()
+      and @stopes[name].points.last_number == 0
   }
 
   // An accepted report adds its full weight to the stope that it names, from a point that's open.
   claim if succeeds and command is :report(_, name, report) {
     (old @stopes).get(name) is some(before)
       and (old @models).get(report.model) is some(bucket)
-      and before.points.get(report.point) is some(:open)
+      and before.points.is_open(report.point)
       and @stopes[name].drawn == before.drawn + report.buckets * bucket
   }
 
@@ -59,7 +68,7 @@ pub fn Mine.execute(edit self, stamp: Stamp, command: Command) -> Answer fails R
   claim if command is :report(ticket, name, report)
       and (old @stopes).get(name) is some(before)
       and (old @models).get(report.model) is some(bucket)
-      and before.points.get(report.point) is some(:open)
+      and before.points.is_open(report.point)
       and not before.entries.has(EntryId { by: stamp.by, ticket }) {
     if before.drawn + report.buckets * bucket <= before.blast.allowance() {
       succeeds
@@ -68,13 +77,13 @@ pub fn Mine.execute(edit self, stamp: Stamp, command: Command) -> Answer fails R
     }
   }
 
-  // A new report from a closed point is told why it was closed.
+  // A new report from a closed point is told the reason for its newest closure.
   claim if command is :report(ticket, name, report)
       and (old @stopes).get(name) is some(before)
       and (old @models).has(report.model)
-      and before.points.get(report.point) is some(:closed(reason))
+      and before.points.has_closure_on(report.point)
       and not before.entries.has(EntryId { by: stamp.by, ticket }) {
-    fails Refusal.closed(given) and given == reason
+    fails Refusal.closed(reason) and before.points.is_newest_reason(report.point, reason)
   }
 
   // An accepted correction moves the total by its amount.
@@ -108,14 +117,33 @@ pub fn Mine.execute(edit self, stamp: Stamp, command: Command) -> Answer fails R
       or (command is :report(_, _, report) and not (old @models).has(report.model))
   }
 
-  // A closure takes effect at once, and so does a reopening. A new point starts open.
+  // A CLOSE is answered with the number of its closure, which now stands. That's the stope's next
+  // number, unless the sender's own closure with that reason stood there already.
   claim if succeeds and command is :close(name, point, reason) {
-    @stopes[name].points.get(point) == some(:closed(reason))
+    (before, after) = ((old @stopes)[name].points, @stopes[name].points)
+    result is :closure(number)
+      and after.closures.has(Closure { number, point, by: stamp.by, reason })
+      and if before.has_own(point, stamp.by, reason) {
+        identical(after, before)
+      } else {
+        number == before.last_number + 1
+          and after.last_number == number
+          and after.closures == before.closures + [Closure { number, point, by: stamp.by, reason }]
+      }
   }
 
-  claim if succeeds and command is :reopen(name, point) | :add_point(name, point) {
-    @stopes[name].points.get(point) is some(:open)
+  // A REOPEN lifts the closure that it names, adds none, and is told whether another stands there.
+  claim if succeeds and command is :reopen(name, point, number) {
+    (before, after) = ((old @stopes)[name].points, @stopes[name].points)
+    result == :lifted(after.has_closure_on(point))
+      and after.last_number == before.last_number
+      and every closure in after.closures {
+        closure.number != number and before.closures.has(closure)
+      }
   }
+
+  // A new point starts open.
+  claim if succeeds and command is :add_point(name, point) { @stopes[name].points.is_open(point) }
 
   // A command that can move a stope's totals is answered with them, as they now are.
   claim if succeeds {
@@ -123,7 +151,8 @@ pub fn Mine.execute(edit self, stamp: Stamp, command: Command) -> Answer fails R
       :add_stope(name, _) | :revise(name, _) | :report(_, name, _) | :correct(_, name, _) => {
         shows_totals(result, @stopes[name])
       }
-      :set_model(_, _) | :add_point(_, _) | :close(_, _, _) | :reopen(_, _) => result is :done
+      :set_model(_, _) | :add_point(_, _) => result is :done
+      :close(_, _, _) | :reopen(_, _, _) => true  // Their answers are claimed above.
     }
   }
 
@@ -159,7 +188,7 @@ pub fn Mine.execute(edit self, stamp: Stamp, command: Command) -> Answer fails R
       :totals(stope.totals())
     }
     :add_point(name, point) => {
-      @stope(name).add_point(point)
+      @stope(name).points.add(point)
       :done
     }
     :report(ticket, name, report) => {
@@ -173,14 +202,8 @@ pub fn Mine.execute(edit self, stamp: Stamp, command: Command) -> Answer fails R
       stope.correct(stamp, ticket, correction)
       :totals(stope.totals())
     }
-    :close(name, point, reason) => {
-      @stope(name).set_point(point, :closed(reason))
-      :done
-    }
-    :reopen(name, point) => {
-      @stope(name).set_point(point, :open)
-      :done
-    }
+    :close(name, point, reason) => :closure(@stope(name).points.close(point, stamp.by, reason))
+    :reopen(name, point, number) => :lifted(@stope(name).points.lift(point, number))
   }
 }
 
@@ -194,7 +217,7 @@ spec fn is_valid(mine: Mine, sender: Text, command: Command) -> Bool {
     :report(ticket, name, report) => {
       mine.stopes.get(name) is some(stope)
         and mine.models.get(report.model) is some(bucket)
-        and stope.points.get(report.point) is some(:open)
+        and stope.points.is_open(report.point)
         and not stope.entries.has(EntryId { by: sender, ticket })
         and stope.drawn + report.buckets * bucket <= stope.blast.allowance()
     }
@@ -203,8 +226,9 @@ spec fn is_valid(mine: Mine, sender: Text, command: Command) -> Bool {
         and not stope.entries.has(EntryId { by: sender, ticket })
         and 0 <= stope.drawn + correction.kilograms <= stope.blast.allowance()
     }
-    :close(name, point, _) | :reopen(name, point) => {
-      mine.stopes.get(name) is some(stope) and stope.points.has(point)
+    :close(name, point, _) => mine.stopes.get(name) is some(stope) and stope.points.has(point)
+    :reopen(name, point, number) => {
+      mine.stopes.get(name) is some(stope) and stope.points.stands(point, number)
     }
   }
 }
@@ -230,41 +254,30 @@ spec fn shows_totals(answer: Answer, stope: Stope) -> Bool {
     and totals.left == totals.allowance - totals.drawn
 }
 
-spec fn closes(command: Command, name: Name, point: Name) -> Bool {
-  command is :close(closed_in, closed, _) and closed_in == name and closed == point
-}
-
 spec fn is_unharmed(name: Name, before: Stope, after: Stope, command: Command) -> Bool {
   is_revised = command is :revise(revised, _) and revised == name
   is_drawn_from = command is :report(_, drawn, _) | :correct(_, drawn, _) and drawn == name
+  is_supervised = command is :close(within, _, _) | :reopen(within, _, _) and within == name
 
   keeps_entries = every id: EntryId {
     if before.entries.has(id) { after.entries.get(id) == before.entries.get(id) }
   }
 
-  keeps_closures = every point: Name {
-    if before.points.get(point) is some(:closed(_)) and command != :reopen(name, point) {
-      after.points.get(point) is some(:closed(_))
-        and (after.points.get(point) == before.points.get(point) or closes(command, name, point))
-    }
+  // A closure is only lifted by a REOPEN that names it.
+  keeps_closures = every closure in before.points.closures {
+    after.points.closures.has(closure) or command == :reopen(name, closure.point, closure.number)
   }
 
-  keeps_open_points = every point: Name {
-    if before.points.get(point) is some(:open) {
-      after.points.get(point) is some(:open) or closes(command, name, point)
-    }
-  }
-
-  gains_no_point = every point: Name {
-    if after.points.has(point) {
-      before.points.has(point) or command == :add_point(name, point)
-    }
+  has_same_points = every point: Name {
+    after.points.has(point) == before.points.has(point) or command == :add_point(name, point)
   }
 
   keeps_entries
     and keeps_closures
-    and keeps_open_points
-    and gains_no_point
+    and has_same_points
+    and (is_supervised
+      or (after.points.closures == before.points.closures
+        and after.points.last_number == before.points.last_number))
     and (is_revised or after.blast == before.blast)
     and (is_drawn_from
       or (after.drawn == before.drawn and identical(after.entries, before.entries)))
@@ -272,6 +285,8 @@ spec fn is_unharmed(name: Name, before: Stope, after: Stope, command: Command) -
 
 // Returns none if there's no such stope.
 pub fn Mine.look_up(self, query: Query) -> Answer? {
+  claim never panics
+
   // A query is answered from the stope that it names, whenever that exists.
   claim if query is :left(name) | :history(name, _) { (result is not none) == @stopes.has(name) }
   claim if query is :left(name) and result is some(answer) { shows_totals(answer, @stopes[name]) }
@@ -285,6 +300,7 @@ pub fn Mine.look_up(self, query: Query) -> Answer? {
   }
 }
 
-fn Mine.stope(self, name: Name) -> edit Stope fails Refusal {
+// Outside this module, it's only for running an earlier build's commands.
+pub fn Mine.stope(self, name: Name) -> edit Stope fails Refusal {
   @stopes.get(name) else fail Refusal.unknown_stope
 }

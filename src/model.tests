@@ -8,6 +8,7 @@ pub type Machine = small | large
 pub type Person = lou | lee
 pub type Supervisor = sue | sam
 pub type Cause = dilution | hung_up
+pub type Number = Int where 1 <= it <= 3  // a closure's
 pub type Label = Int where 0 <= it <= 5
 pub type Weight = Int where 1 <= it <= 12  // in kilograms
 pub type Count = Int where 1 <= it <= 3
@@ -22,7 +23,7 @@ pub type Step =
   | report(Person, Label, Place, Point, Machine, Count)
   | correct(Label, Place, is_more: Bool, Weight)
   | close(Supervisor, Place, Point, Cause)
-  | reopen(Place, Point)
+  | reopen(Place, Point, Number)
   | left(Place)
 
 fn tonnes(kilograms: Int) -> Text { "{kilograms / 1000}.{(kilograms % 1000).zero_pad(3)}" }
@@ -40,7 +41,7 @@ pub fn Step.line(self) -> Text {
       "CORRECT t{label} {place.name} {if is_more { "+" } else { "-" }}{tonnes(weight)} survey"
     }
     :close(_, place, point, cause) => "CLOSE {place.name} {point.name} {cause.name}"
-    :reopen(place, point) => "REOPEN {place.name} {point.name}"
+    :reopen(place, point, number) => "REOPEN {place.name} {point.name} {number}"
     :left(place) => "LEFT {place.name}"
   }
 }
@@ -51,7 +52,7 @@ pub fn Step.sender(self) -> Text {
     :report(person, _, _, _, _, _) => person.name
     :correct(_, _, _, _) => "bo"
     :close(supervisor, _, _, _) => supervisor.name
-    :reopen(_, _) => "sue"
+    :reopen(_, _, _) => "sue"
     :left(_) => "lou"
   }
 }
@@ -67,10 +68,14 @@ pub const setup: List<Step> = [
 
 data Accepted { step: Step, label: Label, place: Place, kilograms: Int }
 
+data Made { number: Int, by: Supervisor, place: Place, point: Point, cause: Cause }
+
 pub data Model {
   buckets: Map<Machine, Int> = Map(),
   allowances: Map<Place, Int> = Map(),
-  closed_for: Map<(Place, Point), Cause?> = Map(),
+  points: Set<(Place, Point)> = Set(),
+  made: List<Made> = [],  // every closure, even if it's lifted
+  lifted: Set<(Place, Int)> = Set(),
   accepted: List<Accepted> = [],
 }
 
@@ -91,16 +96,19 @@ pub fn Model.reply(edit self, step: Step) -> Text {
     }
     :point(place, point) => {
       if not @allowances.has(place) { return "ERR unknown_stope" }
-      if @closed_for.has((place, point)) { return "ERR point_exists" }
-      @closed_for[(place, point)] = none
+      if @points.has((place, point)) { return "ERR point_exists" }
+      @points.add((place, point))
       "OK"
     }
     :report(_, label, place, point, machine, count) => {
       bucket = @buckets.get(machine) else return "ERR unknown_model"
       if not @allowances.has(place) { return "ERR unknown_stope" }
       if @repeat_reply(step, label, place) is some(reply) { return reply }
-      closure = @closed_for.get((place, point)) else return "ERR unknown_point"
-      if closure is some(cause) { return "ERR closed {cause.name}" }
+      if not @points.has((place, point)) { return "ERR unknown_point" }
+      if @standing_on(place, point).last() is some(newest) {
+        return "ERR closed {newest.cause.name}"
+      }
+
       @accept(Accepted { step, label, place, kilograms: bucket * count })
     }
     :correct(label, place, is_more, weight) => {
@@ -108,14 +116,37 @@ pub fn Model.reply(edit self, step: Step) -> Text {
       if @repeat_reply(step, label, place) is some(reply) { return reply }
       @accept(Accepted { step, label, place, kilograms: if is_more { weight } else { -weight } })
     }
-    :close(_, place, point, _) | :reopen(place, point) => {
+    :close(by, place, point, cause) => {
       if not @allowances.has(place) { return "ERR unknown_stope" }
-      if not @closed_for.has((place, point)) { return "ERR unknown_point" }
-      @closed_for[(place, point)] = if step is :close(_, _, _, cause) { cause } else { none }
-      "OK"
+      if not @points.has((place, point)) { return "ERR unknown_point" }
+      for each in @standing_on(place, point) {
+        if each.by == by and each.cause == cause { return "OK closure={each.number}" }
+      }
+
+      number = @made.count(each => each.place == place) + 1
+      @made.push(Made { number, by, place, point, cause })
+      "OK closure={number}"
+    }
+    :reopen(place, point, number) => {
+      if not @allowances.has(place) { return "ERR unknown_stope" }
+      if not @points.has((place, point)) { return "ERR unknown_point" }
+      if not @standing_on(place, point).any(each => each.number == number) {
+        return "ERR no_closure"
+      }
+
+      @lifted.add((place, number))
+      if @standing_on(place, point).is_empty() { "OK open" } else { "OK still_closed" }
     }
     :left(place) => if @allowances.has(place) { @totals(place) } else { "ERR unknown_stope" }
   }
+}
+
+fn Model.standing(self, place: Place) -> List<Made> {
+  @made.filter(each => each.place == place and not @lifted.has((place, each.number)))
+}
+
+fn Model.standing_on(self, place: Place, point: Point) -> List<Made> {
+  @standing(place).filter(each => each.point == point)
 }
 
 fn Model.drawn(self, place: Place) -> Int {

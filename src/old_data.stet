@@ -1,8 +1,31 @@
 // Reads what earlier builds saved. Nothing is written in these forms any more.
 import bytes { Bytes }
 import ./mine { Mine }
-import ./stope { Blast, Entry, EntryId, Loading, PointState }
-import ./values { BucketKilograms, Name }
+import ./points { Points }
+import ./refusal { Refusal }
+import ./stope { Blast, Entry, EntryId, Loading }
+import ./values { BucketKilograms, Name, Reason }
+
+// Before closures were numbered, a point had one reason at most.
+pub type PointState = open | closed(Reason)
+
+// Gives a closed point one closure, so they're numbered in the order that the points are added.
+pub fn add_point(edit points: Points, point: Name, state: PointState) fails Refusal {
+  points.add(point)
+  if state is :closed(reason) { _ = points.close(point, none, reason) }
+}
+
+// Runs an earlier build's CLOSE or REOPEN, and numbers the closures afresh. Those come before any
+// of this build's commands, so nobody has seen the numbers yet.
+pub fn set_point(edit points: Points, changed: Name, state: PointState) fails Refusal {
+  if not points.has(changed) { fail Refusal.unknown_point }
+  var states = Map.of(points.is_closed.keys(), point => (point, PointState.open))
+  for closure in points.closures { states[closure.point] = :closed(closure.reason) }
+  states[changed] = state
+
+  points = Points.new()
+  for point, each_state in states { add_point(edit points, point, each_state) }
+}
 
 // The first builds saved the mine as one value.
 data WholeMine { models: Map<Name, BucketKilograms> = Map(), stopes: Map<Name, WholeStope> = Map() }
@@ -24,7 +47,10 @@ pub fn load_whole(saved: [u8]) -> Mine? {
   for name, bucket in models { mine.restore_model(name, bucket) }
   for name, whole in stopes {
     var loading = Loading.new()
-    for point, state in whole.points { loading.add_point(point, state) }
+    for point, state in whole.points {
+      add_point(edit loading.points, point, state) catch _ { return none }
+    }
+
     for id, entry in whole.entries {
       if not loading.add_entry(id, entry) { return none }
     }

@@ -8,6 +8,7 @@ pub type Refusal =
   | stope_exists
   | point_exists
   | closed(Reason)
+  | no_closure
   | over_draw(left: Int)  // in kilograms
   | below_zero(drawn: Int)
   | below_drawn(drawn: Int)  // The new allowance would be less than what has been drawn.
@@ -23,6 +24,7 @@ pub fn Refusal.code(self) -> Str {
     :stope_exists => "stope_exists"
     :point_exists => "point_exists"
     :closed(_) => "closed"
+    :no_closure => "no_closure"
     :over_draw(_) => "over_draw"
     :below_zero(_) => "below_zero"
     :below_drawn(_) => "below_drawn"

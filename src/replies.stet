@@ -30,6 +30,8 @@ fn to_answer(answer: Answer) -> Text {
       for numbered in page { reply.add("\n{history_line(numbered)}") }
       reply
     }
+    :closure(number) => "OK closure={number}"
+    :lifted(is_still_closed) => if is_still_closed { "OK still_closed" } else { "OK open" }
   }
 }
 

@@ -32,7 +32,8 @@ pub fn parse(line: [u8]) -> Request fails BadLine {
     "REPORT" => :command(:report(fields.ticket(), fields.name("stope"), fields.report()))
     "CORRECT" => :command(:correct(fields.ticket(), fields.name("stope"), fields.correction()))
     "CLOSE" => :command(:close(fields.name("stope"), fields.name("point"), fields.reason()))
-    "REOPEN" => :command(:reopen(fields.name("stope"), fields.name("point")))
+    "REOPEN" =>
+      :command(:reopen(fields.name("stope"), fields.name("point"), fields.number("closure")))
     "LEFT" => :query(:left(fields.name("stope")))
     "HISTORY" => :query(:history(fields.name("stope"), fields.after()))
     else => fail BadLine.unknown_command
@@ -80,9 +81,12 @@ fn Fields.integer(edit self, field: Str) -> Int fails BadLine {
   @word().parse_digits(10) else fail BadLine.invalid(field)
 }
 
+fn Fields.number(edit self, field: Str) -> Size fails BadLine {
+  Size.of(@integer(field)) else fail BadLine.invalid(field)
+}
+
 fn Fields.after(edit self) -> Size fails BadLine {
-  if @rest.is_empty() { return 0 }
-  Size.of(@integer("after")) else fail BadLine.invalid("after")
+  if @rest.is_empty() { 0 } else { @number("after") }
 }
 
 // Reads tonnes, and returns kilograms. A part of a kilogram is refused, and never rounded.

@@ -39,6 +39,10 @@ expect parse("report Tk-1 North A LH10 2")
 expect parse("CLOSE north a  Hung up,  again ") == :command(:close("north", "a", "Hung up,  again"))
 expect parse("CLOSE north a {each("", "hung\rOK", "\u{1b}[2J")}") fails :invalid("reason")
 
+expect parse("REOPEN north a {each("", "x", "-1", "+1", "1.0", "9".repeat(20))}") fails :invalid(
+  "closure"
+)
+
 expect parse("CORRECT c1 north -0.5 survey")
   == :command(:correct("c1", "north", Correction { kilograms: -500, reason: "survey" }))
 
@@ -73,7 +77,7 @@ fn line_for(command: Command) -> Text {
       "CORRECT {ticket} {stope} {sign}{tonnes(correction.kilograms.abs())} {correction.reason}"
     }
     :close(stope, point, reason) => "CLOSE {stope} {point} {reason}"
-    :reopen(stope, point) => "REOPEN {stope} {point}"
+    :reopen(stope, point, closure) => "REOPEN {stope} {point} {closure}"
   }
 }
 

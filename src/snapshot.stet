@@ -2,14 +2,17 @@
 import bytes { Bytes }
 import server/state_machine
 import ./mine { Mine }
-import ./old_data
-import ./stope { Blast, Entry, EntryId, Loading, PointState }
+import ./old_data { PointState }
+import ./points { Closure }
+import ./stope { Blast, Entry, EntryId, Loading }
 import ./values { BucketKilograms, Name }
 
-// A stope's row comes after those of its points and entries.
+// A stope's row comes after those of its points, closures and entries.
 pub type Row =
   | model(name: Name, bucket: BucketKilograms)
-  | point(name: Name, state: PointState)
+  | point(name: Name, state: PointState)  // Only earlier builds saved one as `closed`.
+  | closure(Closure)
+  | last_closure(number: Size)
   | entry(id: EntryId, entry: Entry)
   | stope(name: Name, blast: Blast, drawn: Size)
 
@@ -24,7 +27,9 @@ pub State is state_machine.InRows {
   fn each_row(self, save: fn(take Row)) {
     for name, bucket in @mine.models { save(:model(name, bucket)) }
     for name, stope in @mine.stopes {
-      for point, state in stope.points { save(:point(point, state)) }
+      for point, _ in stope.points.is_closed { save(:point(point, :open)) }
+      for closure in stope.points.closures { save(:closure(closure)) }
+      save(:last_closure(stope.points.last_number))
       for id, entry in stope.entries { save(:entry(id, entry)) }
       save(:stope(name, stope.blast, stope.drawn))
     }
@@ -34,7 +39,21 @@ pub State is state_machine.InRows {
   fn restore(edit self, row: Row) {
     match row {
       :model(name, bucket) => @mine.restore_model(name, bucket)
-      :point(name, state) => @loading.add_point(name, state)
+      :point(name, state) => {
+        old_data.add_point(edit @loading.points, name, state) catch _ {
+          panic("a saved point is repeated")
+        }
+      }
+      :closure(closure) => {
+        if not @loading.points.restore_closure(closure) {
+          panic("a saved closure is out of order, or has no point")
+        }
+      }
+      :last_closure(number) => {
+        if not @loading.points.restore_last_number(number) {
+          panic("a saved stope would use a closure's number again")
+        }
+      }
       :entry(id, entry) => {
         if not @loading.add_entry(id, entry) { panic("a saved entry is repeated, or out of range") }
       }

@@ -55,3 +55,17 @@ test "rows aren't loaded if a stope is over-drawn, or if its total isn't the sum
   expect not loads([entry_row("c1", 50), entry_row("c1", 50), stope_row(each(50, 100))])
   expect not loads([entry_row("c1", -1), entry_row("c2", 1), stope_row(0)])
 }
+
+fn closure_row(number: Size) -> Row {
+  :closure(Closure { number, point: "a", by: "sue", reason: "dilution" })
+}
+
+test "rows aren't loaded if a closure has no point, or if a number could be used twice" {
+  sim.allow_panics(4)  // one for each that isn't loaded
+  point: Row = :point("a", :open)
+  expect loads([point, closure_row(1), closure_row(3), :last_closure(3), stope_row(0)])
+  expect not loads([closure_row(1), :last_closure(1), stope_row(0)])
+  expect not loads([point, closure_row(1), point, :last_closure(1), stope_row(0)])
+  expect not loads([point, closure_row(3), closure_row(each(1, 3)), :last_closure(3), stope_row(0)])
+  expect not loads([point, closure_row(3), :last_closure(2), stope_row(0)])
+}

@@ -23,7 +23,7 @@ pub fn reloaded(mine: Mine) -> Mine {
   expect loaded == mine
   expect loaded.models.keys() == mine.models.keys() and loaded.stopes.keys() == mine.stopes.keys()
   for name, stope in mine.stopes {
-    expect loaded.stopes[name].points.keys() == stope.points.keys()
+    expect loaded.stopes[name].points.is_closed.keys() == stope.points.is_closed.keys()
     expect loaded.stopes[name].entries.keys() == stope.entries.keys()
   }
 

@@ -1,6 +1,7 @@
-// One stope, and the rules for drawing from it. Other modules can't write its fields.
-must not panic
+// One stope, and the rules for drawing from it. Other modules can't write its figures.
+must only panic explicitly
 
+import ./points { Points }
 import ./refusal { Refusal }
 import ./values {
   Adjustment, BucketKilograms, Buckets, Kilograms, Name, Permille, Reason, Stamp, Ticket,
@@ -22,8 +23,6 @@ pub fn Blast.allowance(self) -> Size {
 // A stope's figures at one moment, in kilograms.
 pub data Totals { left: Int, drawn: Int, allowance: Int }
 
-pub type PointState = open | closed(Reason)
-
 pub data Report { point: Name, model: Name, buckets: Buckets }
 pub data Correction { kilograms: Adjustment, reason: Reason }
 pub type Source = report(Report) | correction(Correction)
@@ -39,7 +38,7 @@ pub data NumberedEntry { number: Int, id: EntryId, entry: Entry }
 
 pub type Stope {
   pub readonly blast: Blast,
-  pub readonly points: Map<Name, PointState> = Map(),
+  pub points: Points = Points.new(),
   pub readonly entries: Map<EntryId, Entry> = Map(),
   pub readonly drawn: Size = 0,
 }
@@ -91,28 +90,12 @@ pub fn Stope.revise(edit self, blast: Blast) fails Refusal {
   @blast = blast
 }
 
-pub fn Stope.add_point(edit self, point: Name) fails Refusal {
-  claim succeeds == not (old @points).has(point)
-  claim if fails { identical(self, old self) }
-
-  if @points.has(point) { fail Refusal.point_exists }
-  @points[point] = :open
-}
-
-pub fn Stope.set_point(edit self, point: Name, state: PointState) fails Refusal {
-  claim succeeds == (old @points).has(point)
-  claim if fails { identical(self, old self) }
-
-  if not @points.has(point) { fail Refusal.unknown_point }
-  @points[point] = state
-}
-
 // Counts a report, whose buckets each hold `bucket` kilograms.
 pub fn Stope.draw(edit self, stamp: Stamp, ticket: Ticket, report: Report, bucket: BucketKilograms)
     fails Refusal {
   spec weight = report.buckets * bucket
   spec is_new = not (old @entries).has(EntryId { by: stamp.by, ticket })
-  spec is_open = (old @points).get(report.point) is some(:open)
+  spec is_open = (old @points).is_open(report.point)
   spec room = (old @blast).allowance() - old @drawn
 
   // A new report is accepted exactly when its point is open and it fits. It's counted whole or not
@@ -125,8 +108,7 @@ pub fn Stope.draw(edit self, stamp: Stamp, ticket: Ticket, report: Report, bucke
 
   id = EntryId { by: stamp.by, ticket }
   @check_is_new(id, :report(report))
-  point = @points.get(report.point) else fail Refusal.unknown_point
-  if point is :closed(reason) { fail Refusal.closed(reason) }
+  @points.check_is_open(report.point)
   kilograms = report.buckets * bucket
   @count(id, Entry { at: stamp.at, kilograms, source: :report(report) })
 }
@@ -164,15 +146,13 @@ fn Stope.count(edit self, id: EntryId, take entry: Entry) fails Refusal {
 // A stope that's being read from a snapshot. Its entries can't be counted against its allowance one
 // at a time, since the allowance may have been higher when they were accepted.
 pub type Loading {
-  points: Map<Name, PointState> = Map(),
+  pub points: Points = Points.new(),
   entries: Map<EntryId, Entry> = Map(),
   sum: Size = 0,
 }
   claim @sum == @entries.values().sum(entry => entry.kilograms)
 
 pub fn Loading.new() -> Loading { Loading {} }
-
-pub fn Loading.add_point(edit self, point: Name, state: PointState) { @points[point] = state }
 
 // Returns false if no stope could have accepted this entry next.
 pub fn Loading.add_entry(edit self, id: EntryId, take entry: Entry) -> Bool {

@@ -71,11 +71,11 @@ def fill(ask):
             assert reply == totals(drawn), reply
             continue
 
-        assert ask("CLOSE north a dilution") == "OK"
+        assert ask("CLOSE north a dilution") == "OK closure=1"
 
         # A snapshot borrows memory for a while, so the first refusal may not last.
         others = ["MODEL lh10 10", f"STOPE s{number} 1 0", f"REVISE north {TONNES} 0"]
-        others += [f"POINT north p{number}", "REOPEN north b", f"REPORT t{number} north a lh10 1"]
+        others += [f"POINT north p{number}", "REOPEN north b 1", f"REPORT t{number} north a lh10 1"]
         if all(ask(request) == "ERR unavailable" for request in others):
             return drawn
         assert number < TONNES, "a command that adds data is never refused"
@@ -116,7 +116,7 @@ def check_any_full_mine_is_saved(template):
     check_shutdown_takes_snapshot(ask)
     ask = start()
     assert ask("LEFT north") == before
-    assert ask("CLOSE north a dilution") == "OK"
+    assert ask("CLOSE north a dilution") == "OK closure=1"
     servers[-1].kill()
     servers[-1].wait()
 
@@ -139,7 +139,7 @@ def main():
         servers[-1].wait(30)
         ask = start()
         assert ask("LEFT north") == totals(drawn)
-        assert ask("CLOSE north b hung up") == "OK"
+        assert ask("CLOSE north b hung up") == "OK closure=2"
 
     check_shutdown_takes_snapshot(ask)
     for request in ["REPORT {} north a lh10 1", "STOPE {} 1 0", "POINT north {}", "MODEL {} 1"]:

@@ -1,0 +1,122 @@
+// A stope's draw points, and the closures that stand on them.
+must only panic explicitly
+
+import ./refusal { Refusal }
+import ./values { Name, Reason }
+
+// `by` is none for a closure from before they were numbered, which is nobody's own.
+pub data Closure { number: Size, point: Name, by: Text?, reason: Reason }
+
+pub type Points {
+  // It has every point, in the order that they were entered. It saves a report from searching.
+  pub readonly is_closed: Map<Name, Bool> = Map(),
+  pub readonly closures: List<Closure> = [],
+  pub readonly last_number: Size = 0,  // That closure may have been lifted.
+}
+  // A point is closed exactly while a closure stands on it.
+  claim every point: Name { (@is_closed.get(point) == true) == @has_closure_on(point) }
+
+  // The closures are oldest first, and no number is used twice.
+  claim every closure in @closures { 1 <= closure.number <= @last_number }
+  claim every newer in 0..@closures.size {
+    every older in 0..newer { @closures[older].number < @closures[newer].number }
+  }
+
+pub fn Points.new() -> Points { Points {} }
+
+pub fn Points.has(self, point: Name) -> Bool { @is_closed.has(point) }
+
+pub spec fn Points.has_closure_on(self, point: Name) -> Bool {
+  any closure in @closures { closure.point == point }
+}
+
+pub spec fn Points.is_open(self, point: Name) -> Bool { @has(point) and not @has_closure_on(point) }
+
+pub spec fn Points.stands(self, point: Name, number: Size) -> Bool {
+  any closure in @closures { closure.number == number and closure.point == point }
+}
+
+pub spec fn Points.has_own(self, point: Name, by: Text?, reason: Reason) -> Bool {
+  any closure in @closures {
+    closure.point == point and closure.by == by and closure.reason == reason
+  }
+}
+
+pub spec fn Points.is_newest_reason(self, point: Name, reason: Reason) -> Bool {
+  any newest in @closures {
+    newest.point == point
+      and newest.reason == reason
+      and every other in @closures { other.point != point or other.number <= newest.number }
+  }
+}
+
+pub fn Points.add(edit self, point: Name) fails Refusal {
+  claim succeeds == not (old self).has(point)
+  claim if fails { identical(self, old self) }
+
+  if @has(point) { fail Refusal.point_exists }
+  @is_closed[point] = false
+}
+
+pub fn Points.check_is_open(self, point: Name) fails Refusal {
+  claim succeeds == @is_open(point)
+  claim if @has_closure_on(point) {
+    fails Refusal.closed(reason) and @is_newest_reason(point, reason)
+  }
+
+  is_closed = @is_closed.get(point) else fail Refusal.unknown_point
+  if is_closed and @closures.last_where(closure => closure.point == point) is some(newest) {
+    fail Refusal.closed(newest.reason)
+  }
+}
+
+// Returns the closure's number. If the same one already stands, nothing changes.
+pub fn Points.close(edit self, point: Name, by: Text?, reason: Reason) -> Size fails Refusal {
+  claim succeeds == (old self).has(point)
+  claim if fails { identical(self, old self) }
+
+  is_closed = @is_closed.get(point) else fail Refusal.unknown_point
+  if is_closed
+      and @closures.first_where(own => own.point == point and own.by == by and own.reason == reason)
+        is some(own) {
+    return own.number
+  }
+
+  number = Size.of(@last_number + 1) else run_out_of_numbers()
+  @closures.push(Closure { number, point, by, reason })
+  @is_closed[point] = true
+  @last_number = number
+  number
+}
+
+// That would take 2^56 closures of one stope.
+pub fn run_out_of_numbers() -> never { panic("a stope has used every closure number") }
+
+// Returns whether the point is still closed.
+pub fn Points.lift(edit self, point: Name, number: Size) -> Bool fails Refusal {
+  claim succeeds == (old self).stands(point, number)
+  claim if fails { identical(self, old self) }
+
+  if not @has(point) { fail Refusal.unknown_point }
+  at = @closures.find_where(closure => closure.number == number and closure.point == point)
+    else fail Refusal.no_closure
+  @closures.remove(at)
+  is_closed = @closures.any(closure => closure.point == point)
+  @is_closed[point] = is_closed
+  is_closed
+}
+
+// These two are for loading a snapshot, and return false if it can't be right.
+pub fn Points.restore_closure(edit self, closure: Closure) -> Bool {
+  if closure.number <= @last_number or not @has(closure.point) { return false }
+  @closures.push(closure)
+  @is_closed[closure.point] = true
+  @last_number = closure.number
+  true
+}
+
+pub fn Points.restore_last_number(edit self, number: Size) -> Bool {
+  if number < @last_number { return false }
+  @last_number = number
+  true
+}
