@@ -28,5 +28,5 @@
 - A connection is closed after 30 minutes of silence, or if a line takes over 30 seconds to arrive. A line without its line break is never run.
 - When memory is nearly full, CLOSE is the only change that's still taken. The others get `ERR unavailable`, even a report that was counted earlier or would be refused anyway. The closures' reasons then have about a tenth of the limit to fit in, and past that a CLOSE ends its connection with no reply.
 - An entry's time is the server's clock when its request arrived. If that clock is set back, the history's times aren't in order, but its entries still are.
-- Every `ERR` is logged as a refusal, or as unconfirmed, unless it answers a well-formed LEFT or HISTORY.
+- Every `ERR` is logged as a refusal, or as unconfirmed, unless it answers a well-formed LEFT, HISTORY or CLOSURES.
 - A crash can lose the log's last records, but not an accepted entry in the history. Records are also dropped, and counted, while nothing reads standard error.

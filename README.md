@@ -41,8 +41,9 @@ A request is one line of up to 1,024 bytes. Weights are tonnes, with up to three
 | `REOPEN stope point N` | supervisor | Lifts closure N, whoever made it. It gives `OK open`, or `OK still_closed` if another stands there. |
 | `LEFT stope` | anyone | Gives the stope's totals. |
 | `HISTORY stope [after]` | anyone | Gives `OK n`, and the next n accepted entries (100 at most) after that entry number. |
+| `CLOSURES stope [after]` | anyone | Gives `OK n`, and the next n standing closures (100 at most) after that closure number. |
 
-A line of history is `number time person ticket tonnes`, and then `report point model buckets` or `correction reason`.
+A line of history is `number time person ticket tonnes`, and then `report point model buckets` or `correction reason`. A closure's line is `number point person reason`, where the person is `-` if it was made before closures had numbers.
 
 A change gets `OK` only once it's on disk. A *ticket* is a label that the sender makes up, and never uses for anything else on that stope. After any `ERR` but `unconfirmed`, that attempt changed nothing.
 
@@ -78,12 +79,12 @@ CLOSE and REOPEN are safe to send again too. Each stope numbers its closures fro
 - A closure is never changed, and is only lifted by a REOPEN that names it. That's accepted exactly when the closure stands on that point, and is told whether another does.
 - A person's ticket is accepted at most once for each stope. `already_counted` is only given to the very request that was counted, and that always gets it, as long as its model exists. No model is ever removed.
 - Only a revision of a stope changes its allowance, only its own reports and corrections change its total, and only a MODEL of that model changes a bucket.
-- LEFT gives the totals of the stope that it names, and so does an accepted STOPE, REVISE, REPORT or CORRECT. HISTORY gives that stope's next 100 entries, or all that remain, in order.
+- LEFT gives the totals of the stope that it names, and so does an accepted STOPE, REVISE, REPORT or CORRECT. HISTORY gives that stope's next 100 entries, or all that remain, in order, and CLOSURES does the same for its standing closures.
 
 **Who may do what,** from src/main.stet down. These take the library's word for whose a token is, and for which names the tokens file gives each role.
 - A command is only run if it's for a role of whoever last signed in on that connection, and it's recorded under their name. Nobody gets `forbidden` for a command of their own role.
 - A sign-in is only refused if the library refused its token, and `try_later` is only given if that's what the library said.
-- No LEFT or HISTORY is run before a sign-in, or after one that's refused.
+- No LEFT, HISTORY or CLOSURES is run before a sign-in, or after one that's refused.
 
 **What a sender is told,** in src/engine.stet and src/replies.stet. These take the library's word for whether a command was saved.
 - Each command is handed to the library at most once, unchanged, with the time by the server's clock.

@@ -257,7 +257,14 @@ test "a stranger's replies don't depend on the tokens, or on what's in the mine"
       expect send("stranger-{guess}", "LOGIN {guess}") == "ERR bad_token"
     }
 
-    for line in ["LEFT north", "HISTORY north", "REPORT t1 north a lh10 99", "LEFT", "DIG"] {
+    for line in [
+      "LEFT north",
+      "HISTORY north",
+      "CLOSURES north",
+      "REPORT t1 north a lh10 99",
+      "LEFT",
+      "DIG",
+    ] {
       expect send(line, line) == "ERR login_first"
     }
   })
@@ -312,6 +319,7 @@ test "each command is for one role, and everyone may ask" {
     expect who_may("CLOSE north a dilution") == "sue"
     expect who_may("REOPEN north a 1") == "sue"
     expect who_may("LEFT north") == "lou bo sue eve max viv"
+    expect who_may("CLOSURES north") == "lou bo sue eve max viv"
   })
 }
 
@@ -413,6 +421,18 @@ test "a CLOSE that's sent again doesn't wipe out a newer reason" {
     expect send("sam", "CLOSE north a hung up") == "OK closure=3"
     expect send("sue", "CLOSE north b hung up") == "OK closure=4"
     expect send("sue", "CLOSE north a Hung up") == "OK closure=5"
+  })
+}
+
+test "closures are listed in pages of 100, without those that were lifted" {
+  with_north(() => {
+    _ = send("sue", List.filled_by(103, i => "CLOSE north a reason {i + 1}").join("\n"))
+    expect send("sue", "REOPEN north a 50") == "OK still_closed"
+    lines = List.filled_by(101, i => i + 1).filter(n => n != 50).map(n => "{n} a sue reason {n}")
+    expect send("lou", "CLOSURES north") == "OK 100\n{lines.join("\n")}"
+    expect send("lou", "CLOSURES north 101") == "OK 2\n102 a sue reason 102\n103 a sue reason 103"
+    expect send("lou", "CLOSURES north {each(103, 5000)}") == "OK 0"
+    expect send("lou", "CLOSURES north -1") == "ERR invalid after"
   })
 }
 
@@ -568,7 +588,7 @@ test "any ERR is logged once with its reason, unless it answers a question" (lin
     words = send(connection, line.text("lee")).words().map(word => Text(word))
     refusals = since.log_lines().filter(record => record.contains(`"msg":"refused"`))
 
-    is_question = line is :step(:left(_)) and connection != "stranger"
+    is_question = line is :step(:left(_) | :closures(_, _)) and connection != "stranger"
     if words[0] == "ERR" and not is_question {
       expect refusals.size == 1
       expect refusals[0].contains(`"why":"` + words[1])
@@ -611,18 +631,54 @@ test "a closure is kept and logged even if the supervisor's connection drops fir
   })
 }
 
+test "a shift with lost replies, and a restart" {
+  with_north(() => {
+    sign_in(["sam"])
+
+    // A REOPEN is sent again.
+    expect send("sue", "CLOSE north a hung up") == "OK closure=1"
+    expect send("sue", "REOPEN north a 1") == "OK open"
+    expect send("sam", "CLOSE north a dilution") == "OK closure=2"
+    expect send("sue", "REOPEN north a 1") == "ERR no_closure"
+    expect send("lou", "REPORT t1 north a lh10 1") == "ERR closed dilution"
+
+    // Two closures stand on one point.
+    expect send("sue", "CLOSE north a hung up") == "OK closure=3"
+    expect send("sue", "CLOSE north a hung up") == "OK closure=3"
+    expect send("lou", "CLOSURES north") == "OK 2\n2 a sam dilution\n3 a sue hung up"
+    expect send("lou", "CLOSURES north 2") == "OK 1\n3 a sue hung up"
+    expect send("lou", "REPORT t1 north a lh10 1") == "ERR closed hung up"
+    expect send("sue", "REOPEN north a 3") == "OK still_closed"
+    expect send("lou", "REPORT t1 north a lh10 1") == "ERR closed dilution"
+
+    // A REOPEN has to name the right closure.
+    expect send("sue", "REOPEN north a") == "ERR invalid closure"
+    expect send("sue", "REOPEN north b 2") == "ERR no_closure"
+    expect send("sue", "REOPEN north c 2") == "ERR unknown_point"
+    expect send("sue", "REOPEN north a 2") == "OK open"
+    expect send("lou", "CLOSURES north") == "OK 0"
+    expect send("lou", "CLOSURES south") == "ERR unknown_stope"
+    expect send("lou", "REPORT t1 north a lh10 1") == north_at(10)
+
+    if each(true, false) { send_sigterm() } else { kill() }
+    start([])
+    reconnect(["sam"])
+    expect send("sam", "CLOSE north b dilution") == "OK closure=4"
+  })
+}
+
 // ## Clients that act at once, and faults
 
 // Takes a step on a new connection. Returns none if the client can't tell what became of it.
 fn attempt(connection: Str, step: Step) -> Text? {
   request = "{login(step.sender())}\n{step.line()}\n"
   received = scenarios.write_bytes_until(connection, request, 30s, reply => {
-    reply.bytes().count(byte => byte == '\n') == 2
+    reply.bytes().count(byte => byte == '\n') >= 2
   })
 
-  [_, reply, ""] =
-    received.bytes().utf8_lossy().split('\n').map(line => Text(line)) else return none
-  if reply == "ERR unconfirmed" { none } else { reply }
+  text = received.bytes().utf8_lossy()
+  reply = try (try text.cut('\n').1).strip_suffix("\n")
+  if reply == "ERR unconfirmed" { none } else { Text(reply) }
 }
 
 // Each client takes its steps in turn, while the others take theirs.
@@ -682,7 +738,7 @@ test "any clients at once get the replies of some serial order" (clients: [[Step
   with_server(() => {
     first = set_up()
     calls = race("race", clients.map(steps => copy steps[..]))
-      + race("check", [[:left(:north), :left(:south)]])
+      + race("check", [[:left(:north), :left(:south), :closures(:north, 0)]])
     expect_all_answered(calls)
     expect_serial_order(first, calls)
   })
@@ -854,6 +910,7 @@ test "a mine that an earlier build saved whole is loaded, and then saved again" 
         == ["1 lou t1 30.000 report a lh10 3", "2 bo c1 -2.000 correction survey"]
       expect send("lou", "REPORT t1 north a lh10 3") == "ERR already_counted"
       expect send("lou", "REPORT t2 north b lh10 1") == "ERR closed dilution"
+      expect send("lou", "CLOSURES north") == "OK 1\n1 b - dilution"
       expect send("lou", "REPORT t2 north a lh10 11") == "ERR over_draw left=107.000"
       scenarios.close("lou")
       send_sigterm()
@@ -882,9 +939,22 @@ test "a mine that an earlier build saved in rows is loaded, and then saved again
       expect send("lou", "REPORT t2 east a lh10 12") == "ERR over_draw left=124.600"
       expect send("lou", "REPORT t2 east b lh10 1") == "ERR closed dilution"
       expect send("lou", "REPORT t2 east c lh10 1") == "ERR closed hung up"
+      expect send("lou", "CLOSURES east") == "OK 2\n1 c - hung up\n2 b - dilution"
       scenarios.close("lou")
       send_sigterm()
     }
+  })
+}
+
+test "an earlier build's closures are lifted by number, and are nobody's own" {
+  with_server(() => {
+    replace_data(old_rows)
+    scenarios.write_file("tokens", "{tokens_file}\n- 3 --0123456789abcdef\n")
+    start_build(1, [])
+    sign_in(["sue", "-"])
+    expect send("sue", "REOPEN east b 2") == "OK open"
+    expect send("sue", "CLOSE east a survey") == "OK closure=3"
+    expect send("-", "CLOSE east c hung up") == "OK closure=4"
   })
 }
 
@@ -931,6 +1001,7 @@ test "with DATA_NEW_RULES, the commands that an earlier build logged do what the
       expect send("lou", "REPORT t4 east b lh10 15") == "ERR over_draw left=185.000"
       expect send("lou", "REPORT t4 east c lh10 1") == "ERR closed bad ground"
       expect send("lou", "REPORT t4 west a lh10 1") == "ERR over_draw left=1.000"
+      expect send("lou", "CLOSURES east") == "OK 2\n1 c - bad ground\n2 a - survey"
       scenarios.close("lou")
       send_sigterm()
     }

@@ -17,12 +17,16 @@ pub type Command =
   | close(stope: Name, point: Name, reason: Reason)
   | reopen(stope: Name, point: Name, closure: Size)
 
-pub type Query = left(stope: Name) | history(stope: Name, after: Size)
+pub type Query =
+  | left(stope: Name)
+  | history(stope: Name, after: Size)
+  | closures(stope: Name, after: Size)
 
 pub type Answer =
   | done
   | totals(Totals)
   | history(List<NumberedEntry>)
+  | closures(List<Closure>)
   | closure(number: Size)
   | lifted(is_still_closed: Bool)
 
@@ -288,15 +292,23 @@ pub fn Mine.look_up(self, query: Query) -> Answer? {
   claim never panics
 
   // A query is answered from the stope that it names, whenever that exists.
-  claim if query is :left(name) | :history(name, _) { (result is not none) == @stopes.has(name) }
+  claim if query is :left(name) | :history(name, _) | :closures(name, _) {
+    (result is not none) == @stopes.has(name)
+  }
+
   claim if query is :left(name) and result is some(answer) { shows_totals(answer, @stopes[name]) }
   claim if query is :history(name, after) and result is some(answer) {
     answer is :history(page) and page == @stopes[name].history(after)
   }
 
+  claim if query is :closures(name, after) and result is some(answer) {
+    answer is :closures(page) and page == @stopes[name].points.closures_after(after)
+  }
+
   match query {
     :left(name) => :totals((try @stopes.get(name)).totals())
     :history(name, after) => :history((try @stopes.get(name)).history(after))
+    :closures(name, after) => :closures((try @stopes.get(name)).points.closures_after(after))
   }
 }
 

@@ -25,6 +25,7 @@ pub type Step =
   | close(Supervisor, Place, Point, Cause)
   | reopen(Place, Point, Number)
   | left(Place)
+  | closures(Place, after: Label)
 
 fn tonnes(kilograms: Int) -> Text { "{kilograms / 1000}.{(kilograms % 1000).zero_pad(3)}" }
 
@@ -43,6 +44,7 @@ pub fn Step.line(self) -> Text {
     :close(_, place, point, cause) => "CLOSE {place.name} {point.name} {cause.name}"
     :reopen(place, point, number) => "REOPEN {place.name} {point.name} {number}"
     :left(place) => "LEFT {place.name}"
+    :closures(place, after) => "CLOSURES {place.name} {after}"
   }
 }
 
@@ -53,7 +55,7 @@ pub fn Step.sender(self) -> Text {
     :correct(_, _, _, _) => "bo"
     :close(supervisor, _, _, _) => supervisor.name
     :reopen(_, _, _) => "sue"
-    :left(_) => "lou"
+    :left(_) | :closures(_, _) => "lou"
   }
 }
 
@@ -138,6 +140,13 @@ pub fn Model.reply(edit self, step: Step) -> Text {
       if @standing_on(place, point).is_empty() { "OK open" } else { "OK still_closed" }
     }
     :left(place) => if @allowances.has(place) { @totals(place) } else { "ERR unknown_stope" }
+    :closures(place, after) => {
+      if not @allowances.has(place) { return "ERR unknown_stope" }
+      lines = @standing(place)
+        .filter(each => each.number > after)
+        .map(each => "\n{each.number} {each.point.name} {each.by.name} {each.cause.name}")
+      "OK {lines.size}{lines.join("")}"
+    }
   }
 }
 

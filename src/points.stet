@@ -2,7 +2,7 @@
 must only panic explicitly
 
 import ./refusal { Refusal }
-import ./values { Name, Reason }
+import ./values { Name, Reason, page_size }
 
 // `by` is none for a closure from before they were numbered, which is nobody's own.
 pub data Closure { number: Size, point: Name, by: Text?, reason: Reason }
@@ -104,6 +104,18 @@ pub fn Points.lift(edit self, point: Name, number: Size) -> Bool fails Refusal {
   is_closed = @closures.any(closure => closure.point == point)
   @is_closed[point] = is_closed
   is_closed
+}
+
+// Returns a page of the closures that are numbered above `after`.
+pub fn Points.closures_after(self, after: Size) -> List<Closure> {
+  // It has the next 100, or all that remain, in order and with none skipped.
+  claim result == @closures.filter(closure => closure.number > after).first_items(100)
+
+  first = @closures.partition_point(closure => closure.number <= after)
+  prove @closures == @closures[..first] + @closures[first..]
+  prove @closures[..first].filter(closure => closure.number > after).is_empty()
+  prove @closures[first..].filter(closure => closure.number > after) == @closures[first..]
+  copy @closures[first..].first_items(page_size)
 }
 
 // These two are for loading a snapshot, and return false if it can't be right.

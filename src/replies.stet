@@ -2,6 +2,7 @@
 import decimal
 import ./engine { Outcome }
 import ./mine { Answer }
+import ./points { Closure }
 import ./refusal { Refusal }
 import ./stope { NumberedEntry }
 
@@ -30,6 +31,11 @@ fn to_answer(answer: Answer) -> Text {
       for numbered in page { reply.add("\n{history_line(numbered)}") }
       reply
     }
+    :closures(page) => {
+      var reply = "OK {page.size}"
+      for closure in page { reply.add("\n{closure_line(closure)}") }
+      reply
+    }
     :closure(number) => "OK closure={number}"
     :lifted(is_still_closed) => if is_still_closed { "OK still_closed" } else { "OK open" }
   }
@@ -43,6 +49,10 @@ fn history_line(numbered: NumberedEntry) -> Text {
   }
 
   "{number} {entry.at} {id.by} {id.ticket} {tonnes(entry.kilograms)} {details}"
+}
+
+fn closure_line(closure: Closure) -> Text {
+  "{closure.number} {closure.point} {closure.by else "-"} {closure.reason}"
 }
 
 fn to_refusal(refusal: Refusal) -> Text {

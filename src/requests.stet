@@ -36,6 +36,7 @@ pub fn parse(line: [u8]) -> Request fails BadLine {
       :command(:reopen(fields.name("stope"), fields.name("point"), fields.number("closure")))
     "LEFT" => :query(:left(fields.name("stope")))
     "HISTORY" => :query(:history(fields.name("stope"), fields.after()))
+    "CLOSURES" => :query(:closures(fields.name("stope"), fields.after()))
     else => fail BadLine.unknown_command
   }
 

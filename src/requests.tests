@@ -100,4 +100,6 @@ test "any query is read as it was written" (stope: Name, after: Size) {
   expect parse("LEFT {stope}") == :query(:left(stope))
   expect parse("HISTORY {stope}") == :query(:history(stope, 0))
   expect parse("HISTORY {stope} {after}") == :query(:history(stope, after))
+  expect parse("CLOSURES {stope}") == :query(:closures(stope, 0))
+  expect parse("CLOSURES {stope} {after}") == :query(:closures(stope, after))
 }

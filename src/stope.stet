@@ -4,10 +4,8 @@ must only panic explicitly
 import ./points { Points }
 import ./refusal { Refusal }
 import ./values {
-  Adjustment, BucketKilograms, Buckets, Kilograms, Name, Permille, Reason, Stamp, Ticket,
+  Adjustment, BucketKilograms, Buckets, Kilograms, Name, Permille, Reason, Stamp, Ticket, page_size,
 }
-
-const page_size = 100
 
 // What an engineer enters for a stope.
 pub data Blast { kilograms: Kilograms, swell: Permille }

@@ -3,6 +3,8 @@
 
 pub const max_kilograms = 1_000_000_000_000
 
+pub const page_size = 100  // the most lines that a reply lists
+
 pub type Kilograms = Int where 0 <= it <= max_kilograms
 pub type BucketKilograms = Int where 1 <= it <= max_kilograms
 pub type Adjustment = Int where -max_kilograms <= it <= max_kilograms and it != 0
