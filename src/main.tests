@@ -19,6 +19,7 @@ const tokens_file = """
   sue 3 sue-0123456789abcdef
   sam 3 sam-0123456789abcdef
   eve 4 eve-0123456789abcdef
+  ed 4 ed-0123456789abcdef
   max 1 max-0123456789abcdef
   max 4 max-fedcba9876543210
   viv 0 viv-0123456789abcdef
@@ -456,6 +457,25 @@ test "a revision keeps the draw, and can't put the allowance under it" {
     expect send("eve", "REVISE north 100 200") == "OK left=0.000 drawn=120.000 allowance=120.000"
     expect send("eve", "REVISE north 200 350") == "OK left=150.000 drawn=120.000 allowance=270.000"
     expect send("eve", "REVISE south 200 350") == "ERR unknown_stope"
+  })
+}
+
+test "a REVISE that's sent again doesn't overwrite a newer one" {
+  with_north(() => {
+    sign_in(["ed"])
+    expect send("eve", "REVISE north 200 350") == "OK left=270.000 drawn=0.000 allowance=270.000"
+    expect send("ed", "REVISE north 50 200") == "OK left=60.000 drawn=0.000 allowance=60.000"
+    _ = send("eve", "REVISE north 200 350")
+    expect send("lou", "REPORT t1 north a lh10 7") == "ERR over_draw left=60.000"
+  })
+}
+
+test "a MODEL that's sent again doesn't overwrite a newer one" {
+  with_north(() => {
+    sign_in(["ed"])
+    expect send("ed", "MODEL lh10 12") == "OK"
+    _ = send("eve", "MODEL lh10 10")
+    expect send("lou", "REPORT t1 north a lh10 1") == north_at(12)
   })
 }
 
