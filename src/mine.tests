@@ -42,11 +42,11 @@ fn Step.closes(self, place: Place, point: Point) -> Bool {
 }
 
 // After each step, this tries every earlier line that was accepted.
-test "a supervisor's line that's sent again changes nothing" (steps: [Step; 40]) {
+test "any line that's sent again changes nothing" (steps: [Step; 40]) {
   var mine = Mine.new(), accepted = List<Step>()
   for step in model.setup + steps {
     if not reply(edit mine, step).starts_with("OK") { continue }
-    if step is :close(_, _, _, _) | :reopen(_, _, _) { accepted.push(step) }
+    accepted.push(step)
 
     // Once its point has been reopened, a CLOSE may make a new closure.
     if step is :reopen(place, point, _) {
