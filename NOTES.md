@@ -12,7 +12,7 @@
 3. A closure is only lifted by a REOPEN that names it, and nothing is drawn from a point while one stands.
 4. Loaders who report at the same moment get the replies and totals that they'd have got by taking turns.
 5. A stope's total is the sum of its accepted reports and corrections, even after a crash or a power cut.
-6. A report or a correction that's sent again, because its reply was lost, is counted once.
+6. A report, a correction, a REVISE or a MODEL takes effect at most once, however often it's sent, even across a crash.
 7. Only an engineer sets an allowance, only a shift boss corrects a total, and only a supervisor closes or reopens a draw point.
 
 ## Other rules

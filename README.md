@@ -21,7 +21,7 @@ The roles are 1 for a loader operator, 2 for a shift boss, 3 for a supervisor an
 A request is one line of up to 1,024 bytes. Weights are tonnes, with up to three decimals, and swell is in permille.
 
     LOGIN <eve's token>              OK eve
-    MODEL lh10 10                    OK
+    MODEL m1 lh10 10                 OK
     STOPE north 100 350              OK left=135.000 drawn=0.000 allowance=135.000
     POINT north a                    OK
     LOGIN <lou's token>              OK lou
@@ -31,9 +31,9 @@ A request is one line of up to 1,024 bytes. Weights are tonnes, with up to three
 | Request | Who | What it does |
 |-|-|-|
 | `LOGIN token` | anyone | Signs in. It has to come first, and another one replaces it. One that's refused closes the connection. |
-| `MODEL model tonnes` | engineer | Sets a loader model's bucket, for reports from now on. |
+| `MODEL ticket model tonnes` | engineer | Sets a loader model's bucket, for reports from now on. |
 | `STOPE stope tonnes swell` | engineer | Enters a new stope. |
-| `REVISE stope tonnes swell` | engineer | Replaces its figures, and keeps its draw. |
+| `REVISE ticket stope tonnes swell` | engineer | Replaces its figures, and keeps its draw. |
 | `POINT stope point` | engineer | Adds a draw point, which starts open. |
 | `REPORT ticket stope point model buckets` | loader | Counts the buckets, if they all fit. |
 | `CORRECT ticket stope ±tonnes reason` | shift boss | Adds to the draw or takes from it. The sign is required. |
@@ -45,13 +45,11 @@ A request is one line of up to 1,024 bytes. Weights are tonnes, with up to three
 
 A line of history is `number time person ticket tonnes`, and then `report point model buckets` or `correction reason`. A closure's line is `number point person reason`, where the person is `-` if it was made before closures had numbers.
 
-A change gets `OK` only once it's on disk. A *ticket* is a label that the sender makes up, and never uses for anything else on that stope. After any `ERR` but `unconfirmed`, that attempt changed nothing.
+A change gets `OK` only once it's on disk. A *ticket* is a label that the sender makes up, and never uses for anything else on that stope or model. Those of REVISE and MODEL are kept apart from those of reports and corrections. After any `ERR` but `unconfirmed`, that attempt changed nothing.
 
-**If a REPORT or a CORRECT gets no reply, or `ERR unconfirmed`, send the same line again, signed in as the same person.** Keep doing so while you get `unavailable` or `busy`, which don't say whether an earlier attempt was counted.
+**If a REPORT, CORRECT, REVISE or MODEL gets no reply, or `ERR unconfirmed`, send the same line again, signed in as the same person.** Keep doing so while you get `unavailable` or `busy`, which don't say whether an earlier attempt was counted.
 
 CLOSE and REOPEN are safe to send again too. Each stope numbers its closures from 1, and never uses a number twice, so a REOPEN that has already worked gets `no_closure`. A CLOSE gives the old number, and changes nothing, while the sender's own closure with exactly that reason stands on that point. Once that's lifted, the same line makes a new closure.
-
-**Never have a client resend a MODEL or a REVISE by itself,** since it would undo anything that someone else has done in between.
 
 | `ERR` | Why |
 |-|-|
@@ -77,7 +75,7 @@ CLOSE and REOPEN are safe to send again too. Each stope numbers its closures fro
 - A report with a new ticket and a known model is told exactly what's left if its point is open and it doesn't fit, and the newest closure's reason if its point is closed.
 - A point is closed exactly while a closure stands on it, and a new point starts open. Only CLOSE adds a closure, with the stope's next number, and it changes nothing if the sender's own with that reason stands there.
 - A closure is never changed, and is only lifted by a REOPEN that names it. That's accepted exactly when the closure stands on that point, and is told whether another does.
-- A person's ticket is accepted at most once for each stope. `already_counted` is only given to the very request that was counted, and that always gets it, as long as its model exists. No model is ever removed.
+- A person's ticket is accepted at most once for each stope's reports and corrections, once for its revisions, and once for each model. No command forgets one. `already_counted` is only given to the very request that was counted, and that always gets it, as long as a report's model exists. No model is ever removed.
 - Only a revision of a stope changes its allowance, only its own reports and corrections change its total, and only a MODEL of that model changes a bucket.
 - LEFT gives the totals of the stope that it names, and so does an accepted STOPE, REVISE, REPORT or CORRECT. HISTORY gives that stope's next 100 entries, or all that remain, in order, and CLOSURES does the same for its standing closures.
 

@@ -6,9 +6,11 @@ limits src/main.stet
   may read $BACKUP_SENT, $--tokens
   may edit $--data
 
-  // Only loading a snapshot may change the mine without a command.
-  only src/snapshot, src/old_data may use src/mine.Mine.restore_model
+  // Only loading saved data may change the mine without a command.
+  only src/snapshot, src/old_data, src/journal may use src/mine.Mine.restore_model
   only src/snapshot, src/old_data may use src/mine.Mine.restore_stope
+  only src/snapshot may use src/mine.Mine.restore_model_change
+  only src/snapshot may use src/mine.Mine.restore_revision
 
   // Only an earlier build's logged commands may change it by other rules.
   only src/journal may use src/mine.Mine.stope

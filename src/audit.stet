@@ -53,12 +53,16 @@ fn Record.write_refusal(edit self, why: Str) {
 
 fn describe(command: Command) -> Record {
   match command {
-    :set_model(model, bucket) => Record {
-      fields: [("command", "model"), ("model", "{model}")],
+    :set_model(ticket, model, bucket) => Record {
+      fields: [("command", "model"), ("model", "{model}"), ("ticket", "{ticket}")],
       numbers: [("bucket_kg", bucket)],
     }
     :add_stope(stope, blast) => describe_blast("stope", stope, blast)
-    :revise(stope, blast) => describe_blast("revise", stope, blast)
+    :revise(ticket, stope, blast) => {
+      var record = describe_blast("revise", stope, blast)
+      record.fields.push(("ticket", "{ticket}"))
+      record
+    }
     :add_point(stope, point) => describe_point("point", stope, point)
     :report(ticket, stope, report) => {
       var record = describe_point("report", stope, report.point)

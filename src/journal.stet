@@ -25,7 +25,7 @@ pub type Logged =
 
 pub Logged is Bytes
 
-// An earlier build's command has to do just what it did then.
+// An earlier build's command has to do just what it did then. Nobody is waiting for its answer.
 pub fn run(edit mine: Mine, stamped: Stamped) -> Answer fails Refusal {
   stamp = stamped.stamp
   match stamped.command {
@@ -34,8 +34,14 @@ pub fn run(edit mine: Mine, stamped: Stamped) -> Answer fails Refusal {
     :add_point(name, point) => mine.execute(stamp, :add_point(name, point))
     :report(ticket, name, report) => mine.execute(stamp, :report(ticket, name, report))
     :correct(ticket, name, correction) => mine.execute(stamp, :correct(ticket, name, correction))
-    :set_model(model, bucket) => mine.execute(stamp, :set_model(model, bucket))
-    :revise(name, blast) => mine.execute(stamp, :revise(name, blast))
+    :set_model(model, bucket) => {
+      mine.restore_model(model, bucket)
+      :done
+    }
+    :revise(name, blast) => {
+      mine.stope(name).revise(blast)
+      :done
+    }
     :close(name, point, reason) => {
       old_data.set_point(edit mine.stope(name).points, point, :closed(reason))
       :done

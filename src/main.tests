@@ -59,7 +59,7 @@ fn with_north(scenario: fn()) {
   with_server(() => {
     sign_in(["lou", "lee", "bo", "sue", "eve"])
     expect send("eve", "STOPE north 100 350") == north_at(0)
-    for request in ["POINT north a", "POINT north b", "MODEL lh10 10"] {
+    for request in ["POINT north a", "POINT north b", "MODEL m1 lh10 10"] {
       expect send("eve", request) == "OK"
     }
 
@@ -312,10 +312,10 @@ test "each command is for one role, and everyone may ask" {
   with_server(() => {
     sign_in(everyone)
     expect who_may("STOPE north 100 350") == "eve max"
-    expect who_may("MODEL lh10 10") == "eve max"
+    expect who_may("MODEL m1 lh10 10") == "eve max"
     expect who_may("POINT north a") == "eve max"
     expect who_may("REPORT t1 north a lh10 1") == "lou max"
-    expect who_may("REVISE north 200 350") == "eve max"
+    expect who_may("REVISE r1 north 200 350") == "eve max"
     expect who_may("CORRECT c1 north +1 survey") == "bo"
     expect who_may("CLOSE north a dilution") == "sue"
     expect who_may("REOPEN north a 1") == "sue"
@@ -330,12 +330,12 @@ test "a stope's points share its allowance, to the last kilogram" {
     expect send("lee", "REPORT t1 north b lh10 7") == "ERR over_draw left=65.000"
     expect send("lee", "REPORT t1 north b lh10 6") == north_at(130)
 
-    expect send("eve", "MODEL small 5.001") == "OK"
+    expect send("eve", "MODEL m1 small 5.001") == "OK"
     expect send("lou", "REPORT t2 north a small 1") == "ERR over_draw left=5.000"
-    expect send("eve", "MODEL small 5") == "OK"
+    expect send("eve", "MODEL m2 small 5") == "OK"
     expect send("lou", "REPORT t2 north a small 1") == north_at(135)
 
-    expect send("eve", "MODEL small 0.001") == "OK"
+    expect send("eve", "MODEL m3 small 0.001") == "OK"
     expect send("lou", "REPORT t3 north a small 1") == "ERR over_draw left=0.000"
     expect send("lou", "LEFT north") == north_at(135)
   })
@@ -453,19 +453,20 @@ test "a correction moves the total either way, between 0 and the allowance" {
 test "a revision keeps the draw, and can't put the allowance under it" {
   with_north(() => {
     expect send("lou", "REPORT t1 north a lh10 12") == north_at(120)
-    expect send("eve", "REVISE north 100 199") == "ERR below_drawn drawn=120.000"
-    expect send("eve", "REVISE north 100 200") == "OK left=0.000 drawn=120.000 allowance=120.000"
-    expect send("eve", "REVISE north 200 350") == "OK left=150.000 drawn=120.000 allowance=270.000"
-    expect send("eve", "REVISE south 200 350") == "ERR unknown_stope"
+    expect send("eve", "REVISE r1 north 100 199") == "ERR below_drawn drawn=120.000"
+    expect send("eve", "REVISE r1 north 100 200") == "OK left=0.000 drawn=120.000 allowance=120.000"
+    expect send("eve", "REVISE r2 north 200 350")
+      == "OK left=150.000 drawn=120.000 allowance=270.000"
+    expect send("eve", "REVISE r1 south 200 350") == "ERR unknown_stope"
   })
 }
 
 test "a REVISE that's sent again doesn't overwrite a newer one" {
   with_north(() => {
     sign_in(["ed"])
-    expect send("eve", "REVISE north 200 350") == "OK left=270.000 drawn=0.000 allowance=270.000"
-    expect send("ed", "REVISE north 50 200") == "OK left=60.000 drawn=0.000 allowance=60.000"
-    _ = send("eve", "REVISE north 200 350")
+    expect send("eve", "REVISE r1 north 200 350") == "OK left=270.000 drawn=0.000 allowance=270.000"
+    expect send("ed", "REVISE r1 north 50 200") == "OK left=60.000 drawn=0.000 allowance=60.000"
+    expect send("eve", "REVISE r1 north 200 350") == "ERR already_counted"
     expect send("lou", "REPORT t1 north a lh10 7") == "ERR over_draw left=60.000"
   })
 }
@@ -473,9 +474,24 @@ test "a REVISE that's sent again doesn't overwrite a newer one" {
 test "a MODEL that's sent again doesn't overwrite a newer one" {
   with_north(() => {
     sign_in(["ed"])
-    expect send("ed", "MODEL lh10 12") == "OK"
-    _ = send("eve", "MODEL lh10 10")
+    expect send("ed", "MODEL m2 lh10 12") == "OK"
+    expect send("eve", "MODEL m1 lh10 10") == "ERR already_counted"
     expect send("lou", "REPORT t1 north a lh10 1") == north_at(12)
+  })
+}
+
+test "a ticket is kept apart for each stope and model, and from reports" {
+  with_north(() => {
+    sign_in(["max"])
+    expect send("max", "STOPE south 100 350") == north_at(0)
+    expect send("max", "REVISE t1 north 100 350") == north_at(0)
+    expect send("max", "REVISE t1 south 100 350") == north_at(0)
+    expect send("max", "MODEL t1 north 1") == "OK"
+    expect send("max", "REPORT t1 north a lh10 1") == north_at(10)
+    expect send("max", "REPORT t2 north a lh10 1") == north_at(20)
+    expect send("max", "REVISE t2 north 100 350") == north_at(20)
+    expect history("max", "north")
+      == ["1 max t1 10.000 report a lh10 1", "2 max t2 10.000 report a lh10 1"]
   })
 }
 
@@ -496,7 +512,7 @@ test "the history has what was accepted, at the weight that it had then" {
     expect send("lou", "HISTORY north") == "OK 0"
     expect send("lou", "REPORT t1 north a lh10 3") == north_at(30)
     expect send("lou", "REPORT t2 north a lh10 11") == "ERR over_draw left=105.000"
-    expect send("eve", "MODEL lh10 12") == "OK"
+    expect send("eve", "MODEL m2 lh10 12") == "OK"
     expect send("lee", "REPORT t1 north b lh10 1") == north_at(42)
     expect send("bo", "CORRECT c1 north -2 half a bucket") == north_at(40)
     expect history("lou", "north") == [
@@ -569,8 +585,8 @@ test "refusals, closures and corrections are logged, and tokens aren't" {
       == `"level":"warn","msg":"refused","command":"reopen","stope":"north","point":"a","user":"sue","why":"no_closure","closure":1}`
     expect logged("bo", "CORRECT c1 north -2.5 survey")
       == `"level":"info","msg":"accepted","command":"correct","stope":"north","ticket":"c1","reason":"survey","user":"bo","change_kg":-2500,"left_kg":37500}`
-    expect logged("lou", "REVISE north 900 350")
-      == `"level":"warn","msg":"refused","command":"revise","stope":"north","user":"lou","why":"forbidden","blasted_kg":900000,"swell":350}`
+    expect logged("lou", "REVISE r1 north 900 350")
+      == `"level":"warn","msg":"refused","command":"revise","stope":"north","ticket":"r1","user":"lou","why":"forbidden","blasted_kg":900000,"swell":350}`
     expect logged("lou", "REPORT t3 north a lh10 0")
       == `"level":"warn","msg":"refused","user":"lou","why":"invalid buckets"}`
     expect logged("lou", "LOGIN guess")
@@ -621,12 +637,12 @@ test "any ERR is logged once with its reason, unless it answers a question" (lin
 test "an engineer's changes are logged with their figures" {
   with_server(() => {
     sign_in(["eve"])
-    expect logged("eve", "MODEL lh10 10")
-      == `"level":"info","msg":"accepted","command":"model","model":"lh10","user":"eve","bucket_kg":10000}`
+    expect logged("eve", "MODEL m1 lh10 10")
+      == `"level":"info","msg":"accepted","command":"model","model":"lh10","ticket":"m1","user":"eve","bucket_kg":10000}`
     expect logged("eve", "STOPE north 100 350")
       == `"level":"info","msg":"accepted","command":"stope","stope":"north","user":"eve","blasted_kg":100000,"swell":350,"left_kg":135000}`
-    expect logged("eve", "REVISE north 200 100")
-      == `"level":"info","msg":"accepted","command":"revise","stope":"north","user":"eve","blasted_kg":200000,"swell":100,"left_kg":220000}`
+    expect logged("eve", "REVISE r1 north 200 100")
+      == `"level":"info","msg":"accepted","command":"revise","stope":"north","ticket":"r1","user":"eve","blasted_kg":200000,"swell":100,"left_kg":220000}`
     expect logged("eve", "POINT north a")
       == `"level":"info","msg":"accepted","command":"point","stope":"north","point":"a","user":"eve"}`
   })
@@ -653,7 +669,7 @@ test "a closure is kept and logged even if the supervisor's connection drops fir
 
 test "a shift with lost replies, and a restart" {
   with_north(() => {
-    sign_in(["sam"])
+    sign_in(["sam", "ed"])
 
     // A REOPEN is sent again.
     expect send("sue", "CLOSE north a hung up") == "OK closure=1"
@@ -680,9 +696,28 @@ test "a shift with lost replies, and a restart" {
     expect send("lou", "CLOSURES south") == "ERR unknown_stope"
     expect send("lou", "REPORT t1 north a lh10 1") == north_at(10)
 
+    // A REVISE is sent again.
+    expect send("eve", "REVISE r1 north 200 350")
+      == "OK left=260.000 drawn=10.000 allowance=270.000"
+    expect send("ed", "REVISE r1 north 50 200") == "OK left=50.000 drawn=10.000 allowance=60.000"
+    expect send("eve", "REVISE r1 north 200 350") == "ERR already_counted"
+    expect send("eve", "REVISE r1 north 5 0") == "ERR ticket_used"
+    expect send("eve", "REVISE r2 north 5 0") == "ERR below_drawn drawn=10.000"
+    expect send("eve", "REVISE north 200 350") == "ERR invalid swell"
+    expect send("lou", "LEFT north") == "OK left=50.000 drawn=10.000 allowance=60.000"
+
+    // A MODEL is sent again.
+    expect send("ed", "MODEL m1 lh10 10.4") == "OK"
+    expect send("eve", "MODEL m1 lh10 10") == "ERR already_counted"
+    expect send("eve", "MODEL m1 lh10 9") == "ERR ticket_used"
+    expect send("eve", "MODEL m1 r1700 14") == "OK"
+
     if each(true, false) { send_sigterm() } else { kill() }
     start([])
-    reconnect(["sam"])
+    reconnect(["eve", "lou", "sam"])
+    expect send("eve", "REVISE r1 north 200 350") == "ERR already_counted"
+    expect send("eve", "MODEL m1 lh10 10") == "ERR already_counted"
+    expect send("lou", "REPORT t2 north b lh10 1") == "OK left=39.600 drawn=20.400 allowance=60.000"
     expect send("sam", "CLOSE north b dilution") == "OK closure=4"
   })
 }
@@ -794,6 +829,28 @@ test "whatever fails, replies stay true, and a total is the sum of its history" 
     })
 
     expect send("viv", "LEFT north").contains(" drawn={decimal.text(sum, 3)} ")
+  })
+}
+
+// Two engineers disagree about the same figures, and two supervisors about the same point.
+const deciders: List<List<Step>> = [
+  [:revise(:eve, 1, :north, 40, 500), :model(:eve, 1, :small, 4)],
+  [:revise(:ed, 1, :north, 20, 0), :model(:ed, 1, :small, 5)],
+  [:close(:sue, :north, :a, :hung_up), :reopen(:north, :a, 1)],
+  [:close(:sam, :north, :a, :dilution)],
+]
+
+test "whatever fails, a decision that's sent again doesn't undo a newer one" {
+  with_server(() => {
+    first = set_up()
+    raced = simulate(() => race("race", deciders))
+    retried = race("retry", [deciders.join([])])
+    power_loss()
+    start([])
+    checks: List<Step> = [:report(:lou, 1, :north, :b, :small, 1), :closures(:north, 0)]
+    checked = race("check", [deciders[0] + checks])
+    expect_all_answered(retried + checked)
+    expect_serial_order(first, raced + retried + checked)
   })
 }
 

@@ -3,14 +3,14 @@
 must only panic explicitly
 
 import ./points { Closure }
-import ./refusal { Refusal }
+import ./refusal { Refusal, check_is_new }
 import ./stope { Blast, Correction, Entry, EntryId, NumberedEntry, Report, Stope, Totals }
 import ./values { BucketKilograms, Name, Reason, Stamp, Ticket }
 
 pub type Command =
-  | set_model(model: Name, bucket: BucketKilograms)
+  | set_model(ticket: Ticket, model: Name, bucket: BucketKilograms)
   | add_stope(stope: Name, blast: Blast)
-  | revise(stope: Name, blast: Blast)
+  | revise(ticket: Ticket, stope: Name, blast: Blast)
   | add_point(stope: Name, point: Name)
   | report(ticket: Ticket, stope: Name, report: Report)
   | correct(ticket: Ticket, stope: Name, correction: Correction)
@@ -30,16 +30,28 @@ pub type Answer =
   | closure(number: Size)
   | lifted(is_still_closed: Bool)
 
+// An engineer's ticket is for one stope or one model, which `name` names.
+pub data ChangeId { by: Text, ticket: Ticket, name: Name }
+
 pub type Mine {
   pub readonly models: Map<Name, BucketKilograms> = Map(),
   pub readonly stopes: Map<Name, Stope> = Map(),
+
+  // Every MODEL and REVISE that was accepted, so that one that's sent again is known.
+  pub readonly model_changes: Map<ChangeId, BucketKilograms> = Map(),
+  pub readonly revisions: Map<ChangeId, Blast> = Map(),
 }
 
 pub fn Mine.new() -> Mine { Mine {} }
 
-// These two are only for loading a snapshot.
+// These four are only for loading saved data.
 pub fn Mine.restore_model(edit self, name: Name, bucket: BucketKilograms) { @models[name] = bucket }
 pub fn Mine.restore_stope(edit self, name: Name, take stope: Stope) { @stopes[name] = stope }
+pub fn Mine.restore_revision(edit self, id: ChangeId, blast: Blast) { @revisions[id] = blast }
+
+pub fn Mine.restore_model_change(edit self, id: ChangeId, bucket: BucketKilograms) {
+  @model_changes[id] = bucket
+}
 
 pub fn Mine.execute(edit self, stamp: Stamp, command: Command) -> Answer fails Refusal {
   claim never panics except [points.run_out_of_numbers]
@@ -51,8 +63,8 @@ pub fn Mine.execute(edit self, stamp: Stamp, command: Command) -> Answer fails R
   claim succeeds == is_valid(old self, stamp.by, command)
 
   // An engineer's figures are kept as they were entered, and a new stope starts with nothing drawn.
-  claim if succeeds and command is :set_model(model, bucket) { @models[model] == bucket }
-  claim if succeeds and command is :revise(name, blast) { @stopes[name].blast == blast }
+  claim if succeeds and command is :set_model(_, model, bucket) { @models[model] == bucket }
+  claim if succeeds and command is :revise(_, name, blast) { @stopes[name].blast == blast }
   claim if succeeds and command is :add_stope(name, blast) {
     @stopes[name].blast == blast
       and @stopes[name].entries.is_empty()
@@ -111,6 +123,30 @@ pub fn Mine.execute(edit self, stamp: Stamp, command: Command) -> Answer fails R
       and is_record_of(added, command)
   }
 
+  // An accepted MODEL or REVISE is kept under its ticket, so it's never accepted again.
+  claim if succeeds and command is :set_model(_, _, _) | :revise(_, _, _) {
+    is_counted(self, stamp.by, command)
+  }
+
+  // No such ticket is forgotten or changed, and only its own command uses it up.
+  claim every id: ChangeId {
+    @model_changes.get(id) == (old @model_changes).get(id)
+      or (not (old @model_changes).has(id)
+        and id.by == stamp.by
+        and command is :set_model(ticket, model, _)
+        and ticket == id.ticket
+        and model == id.name)
+  }
+
+  claim every id: ChangeId {
+    @revisions.get(id) == (old @revisions).get(id)
+      or (not (old @revisions).has(id)
+        and id.by == stamp.by
+        and command is :revise(ticket, name, _)
+        and ticket == id.ticket
+        and name == id.name)
+  }
+
   // A sender is only told that a request is already counted if that very request is.
   claim if fails Refusal.already_counted { is_counted(old self, stamp.by, command) }
 
@@ -152,10 +188,10 @@ pub fn Mine.execute(edit self, stamp: Stamp, command: Command) -> Answer fails R
   // A command that can move a stope's totals is answered with them, as they now are.
   claim if succeeds {
     match command {
-      :add_stope(name, _) | :revise(name, _) | :report(_, name, _) | :correct(_, name, _) => {
+      :add_stope(name, _) | :revise(_, name, _) | :report(_, name, _) | :correct(_, name, _) => {
         shows_totals(result, @stopes[name])
       }
-      :set_model(_, _) | :add_point(_, _) => result is :done
+      :set_model(_, _, _) | :add_point(_, _) => result is :done
       :close(_, _, _) | :reopen(_, _, _) => true  // Their answers are claimed above.
     }
   }
@@ -172,13 +208,16 @@ pub fn Mine.execute(edit self, stamp: Stamp, command: Command) -> Answer fails R
 
   // Only entering a model changes its bucket.
   claim every model: Name {
-    (command is :set_model(entered, _) and entered == model)
+    (command is :set_model(_, entered, _) and entered == model)
       or @models.get(model) == (old @models).get(model)
   }
 
   match command {
-    :set_model(model, bucket) => {
+    :set_model(ticket, model, bucket) => {
+      id = ChangeId { by: stamp.by, ticket, name: model }
+      check_is_new(@model_changes.get(id), bucket)
       @models[model] = bucket
+      @model_changes[id] = bucket
       :done
     }
     :add_stope(name, blast) => {
@@ -186,10 +225,12 @@ pub fn Mine.execute(edit self, stamp: Stamp, command: Command) -> Answer fails R
       @stopes[name] = Stope.new(blast)
       :totals(@stopes[name].totals())
     }
-    :revise(name, blast) => {
-      edit stope = @stope(name)
-      stope.revise(blast)
-      :totals(stope.totals())
+    :revise(ticket, name, blast) => {
+      id = ChangeId { by: stamp.by, ticket, name }
+      check_is_new(@revisions.get(id), blast)
+      @stope(name).revise(blast)
+      @revisions[id] = blast
+      :totals(@stopes[name].totals())
     }
     :add_point(name, point) => {
       @stope(name).points.add(point)
@@ -213,10 +254,13 @@ pub fn Mine.execute(edit self, stamp: Stamp, command: Command) -> Answer fails R
 
 spec fn is_valid(mine: Mine, sender: Text, command: Command) -> Bool {
   match command {
-    :set_model(_, _) => true
+    :set_model(ticket, name, _) => not mine.model_changes.has(ChangeId { by: sender, ticket, name })
     :add_stope(name, _) => not mine.stopes.has(name)
-    :revise(name, blast) =>
-      mine.stopes.get(name) is some(stope) and stope.drawn <= blast.allowance()
+    :revise(ticket, name, blast) => {
+      mine.stopes.get(name) is some(stope)
+        and not mine.revisions.has(ChangeId { by: sender, ticket, name })
+        and stope.drawn <= blast.allowance()
+    }
     :add_point(name, point) => mine.stopes.get(name) is some(stope) and not stope.points.has(point)
     :report(ticket, name, report) => {
       mine.stopes.get(name) is some(stope)
@@ -245,10 +289,19 @@ spec fn is_record_of(entry: Entry, command: Command) -> Bool {
 }
 
 spec fn is_counted(mine: Mine, sender: Text, command: Command) -> Bool {
-  command is :report(ticket, name, _) | :correct(ticket, name, _)
-    and mine.stopes.get(name) is some(stope)
-    and stope.entries.get(EntryId { by: sender, ticket }) is some(entry)
-    and is_record_of(entry, command)
+  match command {
+    :report(ticket, name, _) | :correct(ticket, name, _) => {
+      mine.stopes.get(name) is some(stope)
+        and stope.entries.get(EntryId { by: sender, ticket }) is some(entry)
+        and is_record_of(entry, command)
+    }
+    :set_model(ticket, name, bucket) => {
+      mine.model_changes.get(ChangeId { by: sender, ticket, name }) == bucket
+    }
+    :revise(ticket, name, blast) =>
+      mine.revisions.get(ChangeId { by: sender, ticket, name }) == blast
+    :add_stope(_, _) | :add_point(_, _) | :close(_, _, _) | :reopen(_, _, _) => false
+  }
 }
 
 spec fn shows_totals(answer: Answer, stope: Stope) -> Bool {
@@ -259,7 +312,7 @@ spec fn shows_totals(answer: Answer, stope: Stope) -> Bool {
 }
 
 spec fn is_unharmed(name: Name, before: Stope, after: Stope, command: Command) -> Bool {
-  is_revised = command is :revise(revised, _) and revised == name
+  is_revised = command is :revise(_, revised, _) and revised == name
   is_drawn_from = command is :report(_, drawn, _) | :correct(_, drawn, _) and drawn == name
   is_supervised = command is :close(within, _, _) | :reopen(within, _, _) and within == name
 

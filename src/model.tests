@@ -6,6 +6,7 @@ pub type Place = north | south
 pub type Point = a | b
 pub type Machine = small | large
 pub type Person = lou | lee
+pub type Engineer = eve | ed
 pub type Supervisor = sue | sam
 pub type Cause = dilution | hung_up
 pub type Number = Int where 1 <= it <= 3  // a closure's
@@ -16,9 +17,9 @@ pub type Blasted = Int where 0 <= it <= 40
 pub type Swell = Int where 0 <= it <= 999
 
 pub type Step =
-  | model(Machine, Weight)
+  | model(Engineer, Label, Machine, Weight)
   | stope(Place, Blasted, Swell)
-  | revise(Place, Blasted, Swell)
+  | revise(Engineer, Label, Place, Blasted, Swell)
   | point(Place, Point)
   | report(Person, Label, Place, Point, Machine, Count)
   | correct(Label, Place, is_more: Bool, Weight)
@@ -31,9 +32,10 @@ fn tonnes(kilograms: Int) -> Text { "{kilograms / 1000}.{(kilograms % 1000).zero
 
 pub fn Step.line(self) -> Text {
   match self {
-    :model(machine, weight) => "MODEL {machine.name} {tonnes(weight)}"
+    :model(_, label, machine, weight) => "MODEL t{label} {machine.name} {tonnes(weight)}"
     :stope(place, blasted, swell) => "STOPE {place.name} {tonnes(blasted)} {swell}"
-    :revise(place, blasted, swell) => "REVISE {place.name} {tonnes(blasted)} {swell}"
+    :revise(_, label, place, blasted, swell) =>
+      "REVISE t{label} {place.name} {tonnes(blasted)} {swell}"
     :point(place, point) => "POINT {place.name} {point.name}"
     :report(_, label, place, point, machine, count) => {
       "REPORT t{label} {place.name} {point.name} {machine.name} {count}"
@@ -50,7 +52,8 @@ pub fn Step.line(self) -> Text {
 
 pub fn Step.sender(self) -> Text {
   match self {
-    :model(_, _) | :stope(_, _, _) | :revise(_, _, _) | :point(_, _) => "eve"
+    :model(engineer, _, _, _) | :revise(engineer, _, _, _, _) => engineer.name
+    :stope(_, _, _) | :point(_, _) => "eve"
     :report(person, _, _, _, _, _) => person.name
     :correct(_, _, _, _) => "bo"
     :close(supervisor, _, _, _) => supervisor.name
@@ -61,8 +64,8 @@ pub fn Step.sender(self) -> Text {
 
 // With these, north allows 40 kg through two points, and the buckets hold 3 kg and 11 kg.
 pub const setup: List<Step> = [
-  :model(:small, 3),
-  :model(:large, 11),
+  :model(:eve, 0, :small, 3),
+  :model(:eve, 0, :large, 11),
   :stope(:north, 30, 350),
   :point(:north, :a),
   :point(:north, :b),
@@ -79,12 +82,15 @@ pub data Model {
   made: List<Made> = [],  // every closure, even if it's lifted
   lifted: Set<(Place, Int)> = Set(),
   accepted: List<Accepted> = [],
+  changes: List<Step> = [],  // every MODEL and REVISE that was accepted
 }
 
 // Takes the step, and returns the reply that it should get.
 pub fn Model.reply(edit self, step: Step) -> Text {
   match step {
-    :model(machine, weight) => {
+    :model(_, _, machine, weight) => {
+      if @repeated_change_reply(step) is some(reply) { return reply }
+      @changes.push(step)
       @buckets[machine] = weight
       "OK"
     }
@@ -92,9 +98,12 @@ pub fn Model.reply(edit self, step: Step) -> Text {
       if @allowances.has(place) { return "ERR stope_exists" }
       @allow(place, blasted + blasted * swell / 1000)
     }
-    :revise(place, blasted, swell) => {
+    :revise(_, _, place, blasted, swell) => {
       if not @allowances.has(place) { return "ERR unknown_stope" }
-      @allow(place, blasted + blasted * swell / 1000)
+      if @repeated_change_reply(step) is some(reply) { return reply }
+      reply = @allow(place, blasted + blasted * swell / 1000)
+      if reply.starts_with("OK") { @changes.push(step) }
+      reply
     }
     :point(place, point) => {
       if not @allowances.has(place) { return "ERR unknown_stope" }
@@ -179,6 +188,16 @@ fn Model.repeat_reply(self, step: Step, label: Label, place: Place) -> Text? {
   })
 
   if earlier.step == step { "ERR already_counted" } else { "ERR ticket_used" }
+}
+
+// Such a line begins with its command, its ticket, and its stope or model.
+fn Model.repeated_change_reply(self, step: Step) -> Text? {
+  earlier = try @changes.first_where(each => {
+    each.sender() == step.sender()
+      and each.line().words().list()[..3] == step.line().words().list()[..3]
+  })
+
+  if earlier == step { "ERR already_counted" } else { "ERR ticket_used" }
 }
 
 fn Model.accept(edit self, new: Accepted) -> Text {

@@ -32,3 +32,9 @@ pub fn Refusal.code(self) -> Str {
     :ticket_used => "ticket_used"
   }
 }
+
+// `earlier` is what was accepted under the request's ticket, if anything was.
+pub fn check_is_new<T: Equal>(earlier: read T?, request: T) fails Refusal {
+  accepted = earlier else return
+  fail if accepted == request { Refusal.already_counted } else { Refusal.ticket_used }
+}

@@ -25,9 +25,9 @@ pub fn parse(line: [u8]) -> Request fails BadLine {
   request: Request = match fields.word().upper_ascii() {
     // This can't fail, since a bad line would leave the last person signed in.
     "LOGIN" => :login(fields.rest_of_line())
-    "MODEL" => :command(:set_model(fields.name("model"), fields.bucket()))
+    "MODEL" => :command(:set_model(fields.ticket(), fields.name("model"), fields.bucket()))
     "STOPE" => :command(:add_stope(fields.name("stope"), fields.blast()))
-    "REVISE" => :command(:revise(fields.name("stope"), fields.blast()))
+    "REVISE" => :command(:revise(fields.ticket(), fields.name("stope"), fields.blast()))
     "POINT" => :command(:add_point(fields.name("stope"), fields.name("point")))
     "REPORT" => :command(:report(fields.ticket(), fields.name("stope"), fields.report()))
     "CORRECT" => :command(:correct(fields.ticket(), fields.name("stope"), fields.correction()))

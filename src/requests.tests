@@ -25,8 +25,9 @@ expect parse("LEFT {"n".repeat(65)}") fails :invalid("stope")
 expect parse("LEFT north south") fails :too_many_fields
 expect parse("STOPE north 100") fails :invalid("swell")
 expect parse("STOPE north 100 {each("-1", "3.5", "1000001")}") fails :invalid("swell")
-expect parse("MODEL lh10 {each("0", "-10")}") fails :invalid("tonnes")
-expect parse("REPORT") fails :invalid("ticket")
+expect parse("MODEL m1 lh10 {each("0", "-10")}") fails :invalid("tonnes")
+expect parse("MODEL lh10 10") fails :invalid("tonnes")
+expect parse(each("REPORT", "MODEL", "REVISE")) fails :invalid("ticket")
 expect parse("REPORT {"t".repeat(65)} north a lh10 1") fails :invalid("ticket")
 
 expect parse("REPORT t1 north a lh10 {each("", "0", "-1", "1.5", "1000001")}") fails :invalid(
@@ -52,7 +53,7 @@ expect parse("CORRECT c1 north {each("5", "+0", "-0", "-1000000001")} survey") f
 
 expect parse("CORRECT c1 north +5") fails :invalid("reason")
 
-expect parse("MODEL lh10 {each("1e3", "1E3", "1.5E-1")}") fails :invalid("tonnes")
+expect parse("MODEL m1 lh10 {each("1e3", "1E3", "1.5E-1")}") fails :invalid("tonnes")
 expect parse("HISTORY north {each("-1", "x", "9223372036854775807")}") fails :invalid("after")
 expect parse(concat(["CLOSE north a hung ", [0xff]])) fails :unknown_command
 
@@ -65,9 +66,10 @@ fn tonnes(kilograms: Int) -> Text { "{kilograms / 1000}.{(kilograms % 1000).zero
 // Writes a command as README.md says to.
 fn line_for(command: Command) -> Text {
   match command {
-    :set_model(model, bucket) => "MODEL {model} {tonnes(bucket)}"
+    :set_model(ticket, model, bucket) => "MODEL {ticket} {model} {tonnes(bucket)}"
     :add_stope(stope, blast) => "STOPE {stope} {tonnes(blast.kilograms)} {blast.swell}"
-    :revise(stope, blast) => "REVISE {stope} {tonnes(blast.kilograms)} {blast.swell}"
+    :revise(ticket, stope, blast) =>
+      "REVISE {ticket} {stope} {tonnes(blast.kilograms)} {blast.swell}"
     :add_point(stope, point) => "POINT {stope} {point}"
     :report(ticket, stope, report) => {
       "REPORT {ticket} {stope} {report.point} {report.model} {report.buckets}"

@@ -1,7 +1,7 @@
 // Saves the mine as small rows, so that it can be saved however much of the memory it fills.
 import bytes { Bytes }
 import server/state_machine
-import ./mine { Mine }
+import ./mine { ChangeId, Mine }
 import ./old_data { PointState }
 import ./points { Closure }
 import ./stope { Blast, Entry, EntryId, Loading }
@@ -10,6 +10,8 @@ import ./values { BucketKilograms, Name }
 // A stope's row comes after those of its points, closures and entries.
 pub type Row =
   | model(name: Name, bucket: BucketKilograms)
+  | model_change(id: ChangeId, bucket: BucketKilograms)
+  | revision(id: ChangeId, blast: Blast)
   | point(name: Name, state: PointState)  // Only earlier builds saved one as `closed`.
   | closure(Closure)
   | last_closure(number: Size)
@@ -26,6 +28,8 @@ pub fn State.new() -> State { State {} }
 pub State is state_machine.InRows {
   fn each_row(self, save: fn(take Row)) {
     for name, bucket in @mine.models { save(:model(name, bucket)) }
+    for id, bucket in @mine.model_changes { save(:model_change(id, bucket)) }
+    for id, blast in @mine.revisions { save(:revision(id, blast)) }
     for name, stope in @mine.stopes {
       for point, _ in stope.points.is_closed { save(:point(point, :open)) }
       for closure in stope.points.closures { save(:closure(closure)) }
@@ -39,6 +43,8 @@ pub State is state_machine.InRows {
   fn restore(edit self, row: Row) {
     match row {
       :model(name, bucket) => @mine.restore_model(name, bucket)
+      :model_change(id, bucket) => @mine.restore_model_change(id, bucket)
+      :revision(id, blast) => @mine.restore_revision(id, blast)
       :point(name, state) => {
         old_data.add_point(edit @loading.points, name, state) catch _ {
           panic("a saved point is repeated")

@@ -27,7 +27,7 @@ test "a stope is loaded even if its draw was once over today's allowance" {
   steps: List<Step> = [
     :report(:lou, 1, :north, :a, :large, 3),
     :correct(1, :north, false, 12),
-    :revise(:north, 21, 0),
+    :revise(:eve, 1, :north, 21, 0),
   ]
   north = run_with_snapshots(model.setup + steps).stopes["north"]
   expect north.drawn == 21 and north.left() == 0

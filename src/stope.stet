@@ -2,7 +2,7 @@
 must only panic explicitly
 
 import ./points { Points }
-import ./refusal { Refusal }
+import ./refusal { Refusal, check_is_new }
 import ./values {
   Adjustment, BucketKilograms, Buckets, Kilograms, Name, Permille, Reason, Stamp, Ticket, page_size,
 }
@@ -105,7 +105,7 @@ pub fn Stope.draw(edit self, stamp: Stamp, ticket: Ticket, report: Report, bucke
   claim if is_new and is_open and weight > room { fails Refusal.over_draw(left) and left == room }
 
   id = EntryId { by: stamp.by, ticket }
-  @check_is_new(id, :report(report))
+  check_is_new(@entries.get(id)?.source, :report(report))
   @points.check_is_open(report.point)
   kilograms = report.buckets * bucket
   @count(id, Entry { at: stamp.at, kilograms, source: :report(report) })
@@ -121,14 +121,9 @@ pub fn Stope.correct(edit self, stamp: Stamp, ticket: Ticket, correction: Correc
   claim if succeeds { @drawn == corrected } else { identical(self, old self) }
 
   id = EntryId { by: stamp.by, ticket }
-  @check_is_new(id, :correction(correction))
+  check_is_new(@entries.get(id)?.source, :correction(correction))
   kilograms = correction.kilograms
   @count(id, Entry { at: stamp.at, kilograms, source: :correction(correction) })
-}
-
-fn Stope.check_is_new(self, id: EntryId, source: Source) fails Refusal {
-  earlier = @entries.get(id) else return
-  fail if earlier.source == source { Refusal.already_counted } else { Refusal.ticket_used }
 }
 
 // This is the only place where the total changes.

@@ -74,7 +74,7 @@ def fill(ask):
         assert ask("CLOSE north a dilution") == "OK closure=1"
 
         # A snapshot borrows memory for a while, so the first refusal may not last.
-        others = ["MODEL lh10 10", f"STOPE s{number} 1 0", f"REVISE north {TONNES} 0"]
+        others = [f"MODEL n{number} lh10 10", f"STOPE s{number} 1 0", f"REVISE r{number} north {TONNES} 0"]
         others += [f"POINT north p{number}", "REOPEN north b 1", f"REPORT t{number} north a lh10 1"]
         if all(ask(request) == "ERR unavailable" for request in others):
             return drawn
@@ -97,7 +97,7 @@ def check_any_full_mine_is_saved(template):
     """Fills a new mine with one kind of data. All that it accepts has to be saved, and loaded."""
     shutil.rmtree("data")
     ask = start()
-    for request in ["MODEL lh10 1", "STOPE north 1000000 0", "POINT north a"]:
+    for request in ["MODEL m1 lh10 1", "STOPE north 1000000 0", "POINT north a"]:
         assert ask(request).startswith("OK")
 
     def send_until_refused(client):
@@ -127,7 +127,7 @@ def main():
 
     ask = start()
     assert ask(f"STOPE north {TONNES} 0") == totals(0)
-    for request in ["MODEL lh10 10", "POINT north a", "POINT north b"]:
+    for request in ["MODEL m1 lh10 10", "POINT north a", "POINT north b"]:
         assert ask(request) == "OK"
 
     check_crowd()
@@ -142,7 +142,8 @@ def main():
         assert ask("CLOSE north b hung up") == "OK closure=2"
 
     check_shutdown_takes_snapshot(ask)
-    for request in ["REPORT {} north a lh10 1", "STOPE {} 1 0", "POINT north {}", "MODEL {} 1"]:
+    kinds = ["REPORT {} north a lh10 1", "STOPE {} 1 0", "POINT north {}", "MODEL m1 {} 1"]
+    for request in kinds + ["MODEL {} lh10 1", "REVISE {} north 1000000 0"]:
         check_any_full_mine_is_saved(request)
 
 

@@ -78,7 +78,7 @@ def run_shift(on_reply):
 def check_shift_with_a_kill(server):
     engineer = Client("eve")
     engineer.expect("STOPE north 21604 250", "OK left=27005.000 drawn=0.000 allowance=27005.000")
-    for request in ["MODEL lh10 10"] + [f"POINT north p{point}" for point in range(4)]:
+    for request in ["MODEL m1 lh10 10"] + [f"POINT north p{point}" for point in range(4)]:
         engineer.expect(request, "OK")
 
     before = run_shift(lambda count: count >= 1000 and server.kill())
@@ -101,7 +101,8 @@ def check_largest_values():
     name = "n" * 64
     most = "1001000000000.000"
     engineer.expect(f"STOPE {name} 1000000000 1000000", f"OK left={most} drawn=0.000 allowance={most}")
-    engineer.expect(f"MODEL {name} 1000000000", "OK")
+    engineer.expect(f"MODEL {name} {name} 1000000000", "OK")
+    engineer.expect(f"REVISE {name} {name} 1000000000 1000000", f"OK left={most} drawn=0.000 allowance={most}")
     engineer.expect(f"POINT {name} {name}", "OK")
     loader.expect(f"REPORT {name} {name} {name} {name} 1000000", f"ERR over_draw left={most}")
     loader.expect(f"REPORT {name} {name} {name} {name} 1001", f"OK left=0.000 drawn={most} allowance={most}")
