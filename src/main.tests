@@ -186,6 +186,31 @@ test "a mistyped sign-in doesn't leave the cab signed in as its last driver" {
   })
 }
 
+// Signs viv in on the connections viv-0, viv-1 and so on.
+fn crowd_in(count: Size) {
+  _ = tasks.map_index(count, at => { expect send("viv-{at}", login("viv")) == "OK viv" })
+}
+
+test "a person may be signed in on 100 connections, and no more" {
+  with_server(() => {
+    crowd_in(100)
+    reply = write_bytes("extra", "{login("viv")}\nLEFT north\n", 1s)
+    expect reply.bytes().utf8_lossy() == "ERR busy\n"
+    expect reply.is_closed()
+    expect send("sue", login("sue")) == "OK sue"
+    expect send("viv-0", login("viv")) == "OK viv"
+
+    if each(true, false) {
+      scenarios.close("viv-0")
+    } else {
+      expect send("viv-0", login("lou")) == "OK lou"
+    }
+
+    expect send("new", login("viv")) == "OK viv"
+    expect send("newer", login("viv")) == "ERR busy"
+  })
+}
+
 // What might follow the word LOGIN.
 type Typed = space | tab | name | token | byte(u8)
 

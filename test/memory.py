@@ -61,6 +61,16 @@ def check_crowd():
     assert len(crowd) > 100 and all(ask("LEFT north") == totals(0) for ask in crowd[:-1])
 
 
+def check_one_person_leaves_room():
+    """Someone who may only ask tries to take every connection, and hangs up on none of them."""
+    crowd = []
+    for _ in range(500):
+        crowd.append(connect())
+        assert crowd[-1]("LOGIN viv-0123456789abcdef") in ["OK viv", "ERR busy"]
+
+    assert (reply := connect()(LOGIN)) == "OK max", reply
+
+
 def fill(ask):
     """Adds entries until every command but CLOSE is refused, and returns the tonnes drawn."""
     drawn = 0
@@ -124,12 +134,14 @@ def check_any_full_mine_is_saved(template):
 def main():
     with open("tokens", "w") as tokens:
         tokens.writelines(f"max {role} max-{role}-0123456789abcdef\n" for role in range(1, 5))
+        tokens.write("viv 0 viv-0123456789abcdef\n")
 
     ask = start()
     assert ask(f"STOPE north {TONNES} 0") == totals(0)
     for request in ["MODEL m1 lh10 10", "POINT north a", "POINT north b"]:
         assert ask(request) == "OK"
 
+    check_one_person_leaves_room()
     check_crowd()
     drawn = fill(ask)
     assert ask("LEFT north") == totals(drawn)
