@@ -186,14 +186,14 @@ test "a mistyped sign-in doesn't leave the cab signed in as its last driver" {
   })
 }
 
-// Signs viv in on the connections viv-0, viv-1 and so on.
-fn crowd_in(count: Size) {
-  _ = tasks.map_index(count, at => { expect send("viv-{at}", login("viv")) == "OK viv" })
+// Signs a person in on this many connections at once, which have names such as viv-0.
+fn crowd_in(person: Str, count: Size) {
+  tasks.map_index(count, at => { expect send("{person}-{at}", login(person)) == "OK {person}" })
 }
 
 test "a person may be signed in on 100 connections, and no more" {
   with_server(() => {
-    crowd_in(100)
+    crowd_in("viv", 100)
     reply = write_bytes("extra", "{login("viv")}\nLEFT north\n", 1s)
     expect reply.bytes().utf8_lossy() == "ERR busy\n"
     expect reply.is_closed()
@@ -208,6 +208,70 @@ test "a person may be signed in on 100 connections, and no more" {
 
     expect send("new", login("viv")) == "OK viv"
     expect send("newer", login("viv")) == "ERR busy"
+  })
+}
+
+table Badge | person: Str | token: Str {
+  viv       | "viv"       | "viv-0123456789abcdef"
+  max       | "max"       | "max-0123456789abcdef"
+  max_spare | "max"       | "max-fedcba9876543210"
+}
+
+// The ways for a connection to end.
+type Ending = hang_up | cut_off | unread | wrong_login | unknown | too_long | stall
+
+fn end(connection: Str, ending: Ending) {
+  match ending {
+    :hang_up => {}
+    :cut_off => _ = write_bytes(connection, "LEFT no", 1s)
+    :unread => _ = write_bytes(connection, "LEFT north\n", 0s)
+    :wrong_login => expect send(connection, "LOGIN guess") == "ERR bad_token"
+    :unknown => expect send(connection, "DIG") == "ERR unknown_command"
+    :too_long => expect send(connection, "x".repeat(1_025)) == "ERR line_too_long"
+    :stall => expect write_bytes(connection, "LEFT no", 40s).is_closed()
+  }
+
+  // If the server ended it, the client never hangs up.
+  if ending is :hang_up | :cut_off | :unread { scenarios.close(connection) }
+}
+
+type Cab = Int where 0 <= it <= 3
+
+// Someone signs in on a cab's connection, which may then end.
+data Visit { cab: Cab, badge: Badge, ending: Ending? }
+
+test "a sign-in is refused exactly when its person has 100 other connections" (
+  visits: [Visit; 30],
+) {
+  with_server(() => {
+    for person in ["viv", "max"] { crowd_in(person, 99) }
+
+    var open = Map<Cab, (Text, Text)>()  // each cab's connection, and who's signed in on it
+    for at, Visit { cab, badge, ending } in visits {
+      connection = if open.swap_remove(cab) is some((name, _)) { name } else { "cab-{at}" }
+      others = 99 + open.count((_, (_, person)) => person == badge.person)
+      reply = write_bytes(connection, "LOGIN {badge.token}\n", 1s)
+      expect reply.bytes().utf8_lossy()
+        == if others < 100 { "OK {badge.person}\n" } else { "ERR busy\n" }
+      expect reply.is_closed() == (others == 100)
+      if reply.is_closed() { continue }
+      if ending is some(how) {
+        end(connection, how)
+      } else {
+        open[cab] = (connection, badge.person)
+      }
+    }
+  })
+}
+
+test "of those who race for the last place one gets it, and silence frees them all" {
+  with_server(() => {
+    crowd_in("viv", 99)
+    replies = tasks.map(["a", "b", "c"], connection => send(connection, login("viv")))
+    expect replies.sorted() == ["ERR busy", "ERR busy", "OK viv"]
+
+    scenarios.wait(31m, jumps: 2)
+    tasks.map_index(100, at => { expect send("later-{at}", login("viv")) == "OK viv" })
   })
 }
 
