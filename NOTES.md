@@ -1,10 +1,7 @@
 # Notes
 
 ## Open questions
-- **What if a correction shows that a stope is already over-drawn?** The spec says that the accepted draw never exceeds the allowance, so such a correction is refused, and so is a revision of the blast that would put the allowance under the draw. The server then still shows tonnes left that aren't there. Until the owner decides otherwise, the shift boss corrects by what's left, or a supervisor closes the draw points.
-- **Who may do what?** The spec names four jobs and no sign-in. Here everyone signs in with a token, and each command that changes something belongs to the one job that the spec gives it to. So a shift boss can't close a draw point without also being listed as a supervisor.
-- **Should one person's share of the server be limited?** Anyone who's signed in, even just to ask, can hold every connection, and a supervisor who connects then gets `busy`. Anyone can also add log records as fast as they can send bad lines, which could fill a disk that the data shares. A quota would prevent both, but would also limit a gateway that speaks for many loaders.
-- **Should old stopes be archived?** Every entry stays in memory, so it fills up in the end, and reports are then refused until the limit is raised.
+None.
 
 ## Rules that must always hold
 1. A stope is never drawn past its allowance, which is its blasted kilograms times (1000 + swell) / 1000, rounded down.
@@ -14,6 +11,7 @@
 5. A stope's total is the sum of its accepted reports and corrections, even after a crash or a power cut.
 6. A report, a correction, a REVISE or a MODEL takes effect at most once, however often it's sent, even across a crash.
 7. Only an engineer sets an allowance, only a shift boss corrects a total, and only a supervisor closes or reopens a draw point.
+8. Nobody holds more than 100 places, one for each connection that they're signed in on, or loses one to a connection that has ended.
 
 ## Other rules
 - Commands and the names of stopes, points and models ignore case. A name has 1 to 64 letters, digits or `- _ . /`. A ticket has 1 to 64 printable ASCII characters with no space, and its case matters.
@@ -24,8 +22,11 @@
 - A refused request doesn't use up its ticket. An accepted one that's sent again gets `already_counted`, even if its point has since closed.
 - A closure's number is written in digits alone. 0 gets `no_closure`, and one over 2^56 gets `invalid closure`.
 - A stope can be corrected while its points are closed.
+- A correction or a revision that would put the draw over the allowance is refused, even if it's true. The shift boss then corrects by what's left, or a supervisor closes the draw points.
 - Someone who's on several lines of the tokens file has all of those roles, with any of their tokens.
 - A connection is closed after 30 minutes of silence, or if a line takes over 30 seconds to arrive. A line without its line break is never run.
+- A place is freed once the server sees that its connection has ended. That's after any request that's waiting for the disk, or after the 30 minutes of silence if a link dies without a word.
+- Nothing is archived, so memory fills in the end.
 - When memory is nearly full, CLOSE is the only change that's still taken. The others get `ERR unavailable`, even a report that was counted earlier or would be refused anyway. The closures' reasons then have about a tenth of the limit to fit in, and past that a CLOSE ends its connection with no reply.
 - An entry's time is the server's clock when its request arrived. If that clock is set back, the history's times aren't in order, but its entries still are.
 - Every `ERR` is logged as a refusal, or as unconfirmed, unless it answers a well-formed LEFT, HISTORY or CLOSURES.

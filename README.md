@@ -15,7 +15,7 @@ The roles are 1 for a loader operator, 2 for a shift boss, 3 for a supervisor an
 - Stop it with SIGTERM before you upgrade. Only the same build will start on what a crash left.
 - The memory limit is the machine's, unless you set it, as in `STET_MEMORY=2G`. Once the data fills about 70% of it, reports are refused until you raise it.
 - Builds from before src/snapshot.stet can't read what this one saves, so copy the data before you upgrade from one. If that build warned that its state was too large to be saved whole, start this one once with `DATA_NEW_RULES=1`.
-- Refusals, closures, corrections and engineers' changes are logged as JSON, on standard error.
+- Refusals, closures, corrections and engineers' changes are logged as JSON, on standard error. There's no limit on those records, so **keep the log off the data's disk.**
 
 ## The protocol
 A request is one line of up to 1,024 bytes. Weights are tonnes, with up to three decimals, and swell is in permille.
@@ -30,7 +30,7 @@ A request is one line of up to 1,024 bytes. Weights are tonnes, with up to three
 
 | Request | Who | What it does |
 |-|-|-|
-| `LOGIN token` | anyone | Signs in. It has to come first, and another one replaces it. One that's refused closes the connection. |
+| `LOGIN token` | anyone | Signs in. It has to come first, and another one replaces it. One that's refused closes the connection. A person may be signed in on 100 connections at once, by any of their tokens, and gets `busy` on another. |
 | `MODEL ticket model tonnes` | engineer | Sets a loader model's bucket, for reports from now on. |
 | `STOPE stope tonnes swell` | engineer | Enters a new stope. |
 | `REVISE ticket stope tonnes swell` | engineer | Replaces its figures, and keeps its draw. |
@@ -81,8 +81,12 @@ CLOSE and REOPEN are safe to send again too. Each stope numbers its closures fro
 
 **Who may do what,** from src/main.stet down. These take the library's word for whose a token is, and for which names the tokens file gives each role.
 - A command is only run if it's for a role of whoever last signed in on that connection, and it's recorded under their name. Nobody gets `forbidden` for a command of their own role.
-- A sign-in is only refused if the library refused its token, and `try_later` is only given if that's what the library said.
+- A token is only refused if the library refused it, and `try_later` is only given if that's what the library said.
 - No LEFT, HISTORY or CLOSURES is run before a sign-in, or after one that's refused.
+
+**Each person's 100 places,** in src/places.stet.
+- Nobody holds more than 100, and a place is refused exactly when it would be their 101st. A connection holds one at most, and taking or freeing it leaves every other connection's alone.
+- No request is run on a connection unless whoever last signed in there was given a place.
 
 **What a sender is told,** in src/engine.stet and src/replies.stet. These take the library's word for whether a command was saved.
 - Each command is handed to the library at most once, unchanged, with the time by the server's clock.
@@ -100,6 +104,7 @@ At each start, the stopes in the snapshot are checked against their allowances a
 - That a snapshot brings back the mine that was saved, including one that an earlier build saved.
 - That a point can be closed when memory is full, that a shutdown then saves a snapshot, and that a restart loses nothing.
 - That a token given to LOGIN is never logged, saved or sent back, and that a stranger's replies don't depend on the tokens or the mine.
+- That a place is kept while its connection lasts, and is freed however that ends.
 - The log's records, the timeouts and `busy`, and that a public address which keeps guessing gets `try_later`.
 
 Every accepted entry is kept, in memory too. A million of them took about 270 MB at the peak, and under a second to load.

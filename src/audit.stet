@@ -37,6 +37,10 @@ pub fn log_refused_login(problem: SignInError) {
   logging.warn("refused", [("command", "login"), ("why", "{problem.name}")])
 }
 
+pub fn log_no_place(user: User) {
+  logging.warn("refused", [("command", "login"), ("user", "{user.name}"), ("why", "busy")])
+}
+
 // For a client that's turned away with no request to describe.
 pub fn log_turned_away(why: Str) { logging.warn("refused", [("why", "{why}")]) }
 

@@ -13,6 +13,7 @@ import server/listener
 import server/state_machine
 import ./access
 import ./engine { Engine }
+import ./places { Holders, Place, Places }
 import ./talk
 
 // A command is only run if it's the job of whoever last signed in on its connection, and it's saved
@@ -30,6 +31,17 @@ claim before engine.execute(sender, _) inside talk.handle_connection {
 
 // Nobody is shown anything of the mine before they've signed in.
 claim before engine.look_up(_) inside talk.handle_connection { last access.sign_in returned _ }
+
+// No request is run on a connection unless whoever is signed in there was given a place for it.
+claim before engine.execute(sender, _) inside talk.handle_connection {
+  last Place.give_to(_, holder) returned true and holder == sender.name
+}
+
+claim before engine.look_up(_) inside talk.handle_connection {
+  last access.sign_in returned user
+    and last Place.give_to(_, holder) returned true
+    and holder == user.name
+}
 
 // There's no other way to the mine.
 claim never uses Engine except [engine.run, engine.submit, engine.look_up]
@@ -57,7 +69,7 @@ fn serve(address: net.Address, tokens: config.Tokens) {
 fn main() {
   system.private_file_modes()  // so that this machine's other users can't read what it saves
   options = cli.read<Options>("draw-control")
-  with Log = logging.JsonLogger.new(), Engine = state_machine.new() {
+  with Log = logging.JsonLogger.new(), Engine = state_machine.new(), Places = Holders.new() {
     tokens = config.tokens_from_file(options.tokens.path())
     engine.run(options.data.path(), () => serve(options.listen, tokens))
   }

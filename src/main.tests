@@ -194,9 +194,11 @@ fn crowd_in(person: Str, count: Size) {
 test "a person may be signed in on 100 connections, and no more" {
   with_server(() => {
     crowd_in("viv", 100)
+    since = checkpoint()
     reply = write_bytes("extra", "{login("viv")}\nLEFT north\n", 1s)
     expect reply.bytes().utf8_lossy() == "ERR busy\n"
     expect reply.is_closed()
+    expect since.was_logged(`"msg":"refused","command":"login","user":"viv","why":"busy"`)
     expect send("sue", login("sue")) == "OK sue"
     expect send("viv-0", login("viv")) == "OK viv"
 

@@ -7,6 +7,7 @@ import ./access { User }
 import ./audit
 import ./engine
 import ./mine { Command }
+import ./places { Place }
 import ./replies
 import ./requests
 
@@ -26,11 +27,13 @@ pub fn handle_connection(edit connection: listener.Connection, tokens: config.To
     return connection.send("ERR login_first\n")
   }
 
-  var user = log_in(edit connection, first_token, tokens) else return
+  place = Place.new()
+  var user = log_in(edit connection, place, first_token, tokens) else return
   loop {
     invariant last access.sign_in(_, _, listed) returned signed_in
       and identical(listed, tokens)
       and identical(signed_in, user)
+    invariant last Place.give_to(_, holder) returned true and holder == user.name
     invariant every command: Command {
       user.may_run(command) == access.has_job_for(tokens, user.name, command)
     }
@@ -48,7 +51,7 @@ pub fn handle_connection(edit connection: listener.Connection, tokens: config.To
     connection.flush()  // Earlier replies needn't wait for the disk.
     outcome = match request {
       :login(token) => {
-        user = log_in(edit connection, token, tokens) else return
+        user = log_in(edit connection, place, token, tokens) else return
         continue
       }
       :command(command) => {
@@ -69,10 +72,21 @@ fn next_line(edit connection: listener.Connection) -> List<u8> {
 }
 
 // Replies to a LOGIN, and returns none if it was refused.
-fn log_in(edit connection: listener.Connection, token: Str, tokens: config.Tokens) -> User? {
+fn log_in(
+  edit connection: listener.Connection,
+  place: Place,
+  token: Str,
+  tokens: config.Tokens,
+) -> User? {
   user = access.sign_in(connection.socket, token, tokens) catch problem {
     audit.log_refused_login(problem)
     connection.send("ERR {problem.name}\n")
+    return none
+  }
+
+  if not place.give_to(user.name) {
+    audit.log_no_place(user)
+    connection.send("ERR busy\n")
     return none
   }
 

@@ -14,6 +14,7 @@ from concurrent.futures import ThreadPoolExecutor
 PORT = int(os.environ["PORT"])
 TONNES = 20_000  # It takes fewer corrections than this, of 1 t and 1 KB each, to fill the memory.
 LOGIN = "LOGIN max-1-0123456789abcdef"
+GUESTS = 10  # They have more places between them than there's room for.
 servers = []
 
 
@@ -49,13 +50,13 @@ def totals(drawn):
 def check_crowd():
     """A client that there's no room for is turned away, and doesn't push out one who's signed in."""
     crowd = [connect()]
-    while (reply := crowd[-1](LOGIN)) == "OK max":
+    while (reply := crowd[-1](f"LOGIN guest{len(crowd) % GUESTS}-0123456789abcdef")).startswith("OK guest"):
         assert len(crowd) < 500, "this much memory only has room for about 400 connections"
         crowd.append(connect())
 
     assert reply == "ERR busy", reply
     deadline = time.monotonic() + 10
-    while '"why":"busy"' not in open("log").read():
+    while '"msg":"refused","why":"busy"' not in open("log").read():
         assert time.monotonic() < deadline, "the refusal wasn't logged"
         time.sleep(0.01)
     assert len(crowd) > 100 and all(ask("LEFT north") == totals(0) for ask in crowd[:-1])
@@ -135,6 +136,7 @@ def main():
     with open("tokens", "w") as tokens:
         tokens.writelines(f"max {role} max-{role}-0123456789abcdef\n" for role in range(1, 5))
         tokens.write("viv 0 viv-0123456789abcdef\n")
+        tokens.writelines(f"guest{n} 0 guest{n}-0123456789abcdef\n" for n in range(GUESTS))
 
     ask = start()
     assert ask(f"STOPE north {TONNES} 0") == totals(0)

@@ -8,7 +8,7 @@ import subprocess
 from concurrent.futures import ThreadPoolExecutor
 
 PORT = int(os.environ["PORT"])
-PEOPLE = {"lou": 1, "bo": 2, "sue": 3, "eve": 4}
+PEOPLE = {"lou": 1, "lee": 1, "bo": 2, "sue": 3, "eve": 4}
 LOADERS = 100
 REPORTS_EACH = 30
 ROOM = 2700  # The stope has room for this many buckets of 10 t, and 5 t more.
@@ -69,7 +69,7 @@ def run_shift(on_reply):
                 return
             on_reply(len(replies))
 
-    clients = [Client("lou") for _ in range(LOADERS)]
+    clients = [Client(["lou", "lee"][loader % 2]) for loader in range(LOADERS)]
     with ThreadPoolExecutor(LOADERS) as pool:
         list(pool.map(drive, range(LOADERS), clients))
     return replies
