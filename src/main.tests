@@ -1000,6 +1000,29 @@ test "a shutdown answers a report that's waiting for the disk" {
   })
 }
 
+test "a restart brings back figures of real size, to the kilogram" {
+  with_server(() => {
+    sign_in(["eve", "lou", "bo"])
+    totals = "OK left=1955376.159 drawn=2283.127 allowance=1957659.286"
+    expect send("eve", "MODEL m1 lh17 17.237") == "OK"
+    expect send("eve", "STOPE deep 1 0").starts_with("OK")
+    expect send("eve", "REVISE r1 deep 876302.277 1234").starts_with("OK")
+    expect send("eve", "POINT deep a") == "OK"
+    expect send("lou", "REPORT t1 deep a lh17 137").starts_with("OK")
+    expect send("bo", "CORRECT c1 deep -78.342 survey") == totals
+
+    if each(true, false) { power_loss() } else { send_sigterm() }
+    start([])
+    reconnect(["eve", "lou"])
+    expect send("lou", "LEFT deep") == totals
+    expect history("lou", "deep")
+      == ["1 lou t1 2361.469 report a lh17 137", "2 bo c1 -78.342 correction survey"]
+    expect send("eve", "MODEL m1 lh17 17.237") == "ERR already_counted"
+    expect send("eve", "REVISE r1 deep 876302.277 1234") == "ERR already_counted"
+    expect send("lou", "REPORT t2 deep a lh17 1").contains(" drawn=2300.364 ")
+  })
+}
+
 test "a new build takes over after a shutdown, but won't run the commands that a kill left" {
   with_north(() => {
     expect send("lou", "REPORT t1 north a lh10 3") == north_at(30)

@@ -1,10 +1,11 @@
 import sim
 import tasks
+import ./mine { Command }
 import ./model { Step }
 import ./requests
 import ./snapshot_checks { load, reloaded }
-import ./stope { Correction }
-import ./values { Adjustment, Stamp }
+import ./stope { Correction, Report }
+import ./values { Adjustment, Reason, Stamp, Ticket, max_kilograms }
 
 // Each step runs on what a snapshot brought back.
 fn run_with_snapshots(steps: [Step]) -> Mine {
@@ -21,6 +22,54 @@ fn run_with_snapshots(steps: [Step]) -> Mine {
 
 test "any mine is loaded as it was saved" (steps: [Step; 40]) {
   _ = run_with_snapshots(model.setup + [:stope(:south, 40, 0), :point(:south, :a)] + steps)
+}
+
+// Returns a number from 1 to `limit`. Every count of digits is as likely as the next, and the last
+// digits are random, since generated numbers tend to be small or round.
+fn figure(limit: Int) -> Int {
+  digits = 1 + Sim.below("{limit}".size)
+  1 + Sim.below(min(10.pow(digits), limit))
+}
+
+fn any_blast() -> Blast {
+  Blast { kilograms: figure(max_kilograms), swell: figure(1_000_000) }
+}
+
+test "a mine with figures of any size is loaded as it was saved" (
+  name: Name,
+  ticket: Ticket,
+  reason: Reason,
+  by: Text,
+) {
+  var mine = Mine.new()
+  for round in 0..10 {
+    stope: Name = "stope-{round}"
+    commands: List<Command> = [
+      :add_stope(stope, any_blast()),
+      :add_point(stope, name),
+      :set_model("m{round}", name, figure(max_kilograms)),
+      :report(ticket, stope, Report { point: name, model: name, buckets: figure(1_000_000) }),
+      :correct("more", stope, Correction { kilograms: figure(max_kilograms), reason }),
+      :correct("less", stope, Correction { kilograms: -figure(max_kilograms), reason }),
+      :revise(ticket, stope, any_blast()),
+      :close(stope, name, reason),
+    ]
+    for command in commands {
+      stamp = Stamp { by, at: Moment.epoch() + 1us * figure(1 << 56) }
+      _ = mine.execute(stamp, command) catch _ {}
+    }
+
+    mine = reloaded(mine)
+  }
+}
+
+// No test could make this many closures, so it starts from their rows.
+test "closure numbers of any size are loaded as they were saved" (reason: Reason, by: Text?) {
+  closure = Closure { number: figure(1 << 55), point: "a", by, reason }
+  last_number = closure.number + figure(1 << 55) - 1
+  mine = load([:point("a", :open), :closure(closure), :last_closure(last_number), stope_row(0)])
+  points = reloaded(mine).stopes["north"].points
+  expect points.closures == [closure] and points.last_number == last_number
 }
 
 test "a stope is loaded even if its draw was once over today's allowance" {
