@@ -93,15 +93,19 @@ CLOSE and REOPEN are safe to send again too. Each stope numbers its closures fro
 - Its outcome is the answer or refusal that comes back. If it couldn't be saved, that's `unavailable` only when it's known to have had no effect, and otherwise `unconfirmed`.
 - An outcome's reply begins with `OK` exactly when it's an answer.
 
+**What a snapshot holds,** in src/snapshot.stet.
+- Each figure that's handed to the library to save is exactly the mine's. That none is left out or put under the wrong stope, and loading them, are only tested.
+
 ## What's checked at run time
-At each start, the stopes in the snapshot are checked against their allowances and the sums of their entries.
+At each start, the stopes in the snapshot are checked against their allowances and the sums of their entries, and their closures' numbers for repeats.
 
 ## What's only tested
 - Reading requests, including that every LOGIN line is taken for a sign-in, the rest of each reply's wording, and which reason any other refusal gives.
-- The code that joins the proved parts: that a line's own request is the one that's run, that the library is given the mine's rules, that `submit` passes on its refusal or error unchanged, and that the outcome is sent back.
+- The code that joins the proved parts: that a line's own request is the one that's run, that the library is given the mine's rules, by way of src/journal.stet, that `submit` passes on its refusal or error unchanged, and that the outcome is sent back.
 - That clients who act at once get the replies of some serial order, by comparing them with a plain model.
 - That totals, tickets and closures survive a restart, an upgrade, a kill, a power cut and a failing disk.
-- That a snapshot brings back the mine that was saved, including one that an earlier build saved.
+- That a snapshot brings back the mine that was saved, with figures of any size.
+- That an earlier build's snapshots and logged commands still open, and how their closures are numbered.
 - That a point can be closed when memory is full, that a shutdown then saves a snapshot, and that a restart loses nothing.
 - That a token given to LOGIN is never logged, saved or sent back, and that a stranger's replies don't depend on the tokens or the mine.
 - That a place is kept while its connection lasts, and is freed however that ends.

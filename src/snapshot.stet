@@ -77,3 +77,34 @@ pub State is state_machine.InRows {
     true
   }
 }
+
+// Only tests call this. It's here for its claim about `each_row`, which can't name its calls of
+// `save`.
+pub fn State.rows(self) -> List<Row> {
+  // Every figure is saved exactly as the mine has it.
+  claim every row in result { is_true_of(@mine, row) }
+
+  var rows = List<Row>()
+  @each_row(row => {
+    invariant every saved in rows { is_true_of(@mine, saved) }
+
+    rows.push(row)
+  })
+
+  rows
+}
+
+spec fn is_true_of(mine: Mine, row: Row) -> Bool {
+  match row {
+    :model(name, bucket) => mine.models.get(name) == bucket
+    :model_change(id, bucket) => mine.model_changes.get(id) == bucket
+    :revision(id, blast) => mine.revisions.get(id) == blast
+    :point(name, state) => state is :open and any _, stope in mine.stopes { stope.points.has(name) }
+    :closure(closure) => any _, stope in mine.stopes { stope.points.closures.has(closure) }
+    :last_closure(number) => any _, stope in mine.stopes { stope.points.last_number == number }
+    :entry(id, entry) => any _, stope in mine.stopes { stope.entries.get(id) == entry }
+    :stope(name, blast, drawn) => {
+      mine.stopes.get(name) is some(stope) and stope.blast == blast and stope.drawn == drawn
+    }
+  }
+}

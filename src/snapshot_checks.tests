@@ -14,10 +14,9 @@ pub fn load(rows: [Row]) -> Mine {
 
 // Returns what a snapshot brings back, which has to be the mine that was saved.
 pub fn reloaded(mine: Mine) -> Mine {
-  var state = State.new(), rows = List<Row>()
+  var state = State.new()
   state.mine = mine
-  state.each_row(row => rows.push(row))
-  loaded = load(rows)
+  loaded = load(state.rows())
 
   // `==` ignores the order of a Map.
   expect loaded == mine
