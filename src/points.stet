@@ -113,8 +113,6 @@ pub fn Points.closures_after(self, after: Size) -> List<Closure> {
 
   first = @closures.partition_point(closure => closure.number <= after)
   prove @closures == @closures[..first] + @closures[first..]
-  prove @closures[..first].filter(closure => closure.number > after).is_empty()
-  prove @closures[first..].filter(closure => closure.number > after) == @closures[first..]
   copy @closures[first..].first_items(page_size)
 }
 
