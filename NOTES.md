@@ -1,7 +1,7 @@
 # Notes
 
 ## Open questions
-None.
+- **Should standing closures be limited?** There's no limit, and CLOSE is taken even when memory is nearly full. So a supervisor's client that keeps changing its reason can fill the memory. Reports and REOPEN are then refused until the memory limit is raised. Closures also slow a further CLOSE of a closed point in their stope, to about 14 ms with 60,000 of 1 KB. A limit would prevent both, but could refuse a closure that matters.
 
 ## Rules that must always hold
 1. A stope is never drawn past its allowance, which is its blasted kilograms times (1000 + swell) / 1000, rounded down.

@@ -14,7 +14,8 @@ The roles are 1 for a loader operator, 2 for a shift boss, 3 for a supervisor an
 - After the first start, set `DATA_THERE=1`. The server then refuses to start if its data is missing.
 - Stop it with SIGTERM before you upgrade. Only the same build will start on what a crash left.
 - The memory limit is the machine's, unless you set it, as in `STET_MEMORY=2G`. Once the data fills about 70% of it, reports are refused until you raise it.
-- Builds from before src/snapshot.stet can't read what this one saves, so copy the data before you upgrade from one. If that build warned that its state was too large to be saved whole, start this one once with `DATA_NEW_RULES=1`.
+- Earlier builds can't read what this one saves, so copy the data before you upgrade. Their clients' REOPEN, REVISE and MODEL lines get `ERR invalid`.
+- If an earlier build warned that its state was too large to be saved whole, or can't be stopped with SIGTERM, start this one with `DATA_NEW_RULES=1` until it has been through a SIGTERM itself.
 - Refusals, closures, corrections and engineers' changes are logged as JSON, on standard error. There's no limit on those records, so **keep the log off the data's disk.**
 
 ## The protocol
@@ -85,7 +86,7 @@ CLOSE and REOPEN are safe to send again too. Each stope numbers its closures fro
 - No LEFT, HISTORY or CLOSURES is run before a sign-in, or after one that's refused.
 
 **Each person's 100 places,** in src/places.stet.
-- Nobody holds more than 100, and a place is refused exactly when it would be their 101st. A connection holds one at most, and taking or freeing it leaves every other connection's alone.
+- Nobody holds more than 100, and a place is refused exactly when it would be their 101st. Taking or freeing one leaves every other connection's alone.
 - No request is run on a connection unless whoever last signed in there was given a place.
 
 **What a sender is told,** in src/engine.stet and src/replies.stet. These take the library's word for whether a command was saved.
@@ -108,7 +109,7 @@ At each start, the stopes in the snapshot are checked against their allowances a
 - That an earlier build's snapshots and logged commands still open, and how their closures are numbered.
 - That a point can be closed when memory is full, that a shutdown then saves a snapshot, and that a restart loses nothing.
 - That a token given to LOGIN is never logged, saved or sent back, and that a stranger's replies don't depend on the tokens or the mine.
-- That a place is kept while its connection lasts, and is freed however that ends.
+- That a connection holds just one place, keeps it while it lasts, and frees it however it ends.
 - The log's records, the timeouts and `busy`, and that a public address which keeps guessing gets `try_later`.
 
 Every accepted entry is kept, in memory too. A million of them took about 270 MB at the peak, and under a second to load.
