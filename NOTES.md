@@ -1,33 +1,42 @@
 # Notes
 
 ## Open questions
-- **Should standing closures be limited?** There's no limit, and CLOSE is taken even when memory is nearly full. So a supervisor's client that keeps changing its reason can fill the memory. Reports and REOPEN are then refused until the memory limit is raised. Closures also slow a further CLOSE of a closed point in their stope, to about 14 ms with 60,000 of 1 KB. A limit would prevent both, but could refuse a closure that matters.
+- **Should a correction of an earlier shift's draw move this shift's quota?** It does, as the ticket says, since a correction doesn't say which shift it's for. So taking back 40 t that was counted twice last night lets that point draw up to 40 t more today. An engineer can send a new plan to undo that.
+- **Is one line enough for a plan?** A request is at most 1,024 bytes, which holds about 90 quotas such as `dp-101=250`, or 14 with the longest names. A point that doesn't fit has no quota left.
 
 ## Rules that must always hold
 1. A stope is never drawn past its allowance, which is its blasted kilograms times (1000 + swell) / 1000, rounded down.
-2. A report is counted whole or not at all. One that fits is accepted, and one that would over-draw is told how much is left.
+2. A report is counted whole or not at all. One that fits its stope's allowance and its point's quota is accepted, and one that doesn't is told how much is left.
 3. A closure is only lifted by a REOPEN that names it, and nothing is drawn from a point while one stands.
 4. Loaders who report at the same moment get the replies and totals that they'd have got by taking turns.
 5. A stope's total is the sum of its accepted reports and corrections, even after a crash or a power cut.
-6. A report, a correction, a REVISE or a MODEL takes effect at most once, however often it's sent, even across a crash.
-7. Only an engineer sets an allowance, only a shift boss corrects a total, and only a supervisor closes or reopens a draw point.
+6. A report, a correction, a REVISE, a MODEL or a PLAN takes effect at most once, however often it's sent, even across a crash.
+7. Only an engineer sets an allowance or a quota, only a shift boss corrects a total, and only a supervisor closes or reopens a draw point.
 8. Nobody holds more than 100 places, one for each connection that they're signed in on, or loses one to a connection that has ended.
+9. No report is accepted that takes a point past its quota, even when loaders race or the server crashes.
+10. A stope's total is the sum of its points' totals and its corrections that name no point.
+11. A plan takes effect whole, and its figures never change once it's replaced.
+12. No CLOSE gives a person more than 10 closures standing on one point, and an upgrade drops none that stood.
 
 ## Other rules
-- Commands and the names of stopes, points and models ignore case. A name has 1 to 64 letters, digits or `- _ . /`. A ticket has 1 to 64 printable ASCII characters with no space, and its case matters.
+- Commands, the words `free` and `point=`, and the names of stopes, points and models ignore case. A name has 1 to 64 letters, digits or `- _ . /`. A ticket has 1 to 64 printable ASCII characters with no space, and its case matters.
 - A draw point's name belongs to its stope, so two stopes can each have a point `a`. Nothing is ever renamed or removed.
-- A weight is at most a billion tonnes, a swell at most a million permille, and a report at most a million buckets. A part of a kilogram is refused. A blast may be 0 t, but a bucket or a correction may not.
+- A weight or a quota is at most a billion tonnes, a swell at most a million permille, and a report at most a million buckets. A part of a kilogram is refused. A blast may be 0 t, but a bucket or a correction may not.
 - A line that's blank, or isn't UTF-8, gets `unknown_command`.
 - A reason is the rest of the line. It can't be blank, or have control characters.
 - A refused request doesn't use up its ticket. An accepted one that's sent again gets `already_counted`, even if its point has since closed.
 - A closure's number is written in digits alone. 0 gets `no_closure`, and one over 2^56 gets `invalid closure`.
-- A stope can be corrected while its points are closed.
+- A closure from before they were numbered counts toward nobody's 10. Someone who has more than 10 from an earlier build can add none there until they have under 10.
+- A stope or a point can be corrected while the point is closed.
+- A point's total has no upper limit. It can be more than its stope's, after a correction that names no point.
+- `free` has to stand alone in a PLAN, or it gets `invalid quota`. `free=5` is a quota for a point of that name.
+- Two PLANs are the same request if they differ only in how a name or a weight is written, as `A=1` and `a=1.000` do.
 - A correction or a revision that would put the draw over the allowance is refused, even if it's true. The shift boss then corrects by what's left, or a supervisor closes the draw points.
 - Someone who's on several lines of the tokens file has all of those roles, with any of their tokens.
 - A connection is closed after 30 minutes of silence, or if a line takes over 30 seconds to arrive. A line without its line break is never run.
 - A place is freed once the server sees that its connection has ended. That's after any request that's waiting for the disk, or after the 30 minutes of silence if a link dies without a word.
 - Nothing is archived, so memory fills in the end.
 - When memory is nearly full, CLOSE is the only change that's still taken. The others get `ERR unavailable`, even a report that was counted earlier or would be refused anyway. The closures' reasons then have about a tenth of the limit to fit in, and past that a CLOSE ends its connection with no reply.
-- An entry's time is the server's clock when its request arrived. If that clock is set back, the history's times aren't in order, but its entries still are.
-- Every `ERR` is logged as a refusal, or as unconfirmed, unless it answers a well-formed LEFT, HISTORY or CLOSURES.
+- An entry's or a plan's time is the server's clock when its request arrived. If that clock is set back, the history's times aren't in order, but its entries still are.
+- Every `ERR` is logged as a refusal, or as unconfirmed, unless it answers a well-formed LEFT, HISTORY, CLOSURES, POINTS or PLANS.
 - A crash can lose the log's last records, but not an accepted entry in the history. Records are also dropped, and counted, while nothing reads standard error.
