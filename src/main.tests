@@ -1198,3 +1198,70 @@ test "with DATA_NEW_RULES, the commands that an earlier build logged do what the
     }
   })
 }
+
+// What a build without plans left after a shutdown. It was sent MODEL m1 lh10 10.4, STOPE east 100
+// 350, the points c and a, reports of 3 buckets from a and 1 from c, a correction of -1.6 t, and
+// then sue's CLOSE east c hung up.
+const unplanned_rows = """
+  0a0a0a0a0a0a0a0a0a0a0a0a0a0a0a0a0a0a0a0a0a0a0a0a0a0a0a0a0a0a0a0a0a0a0a0a0a0a0a0a0a0a0a0a0a0a3234
+  3331383232303930202332203335330a0a3336303732323833313720302052c2d1d6446c68313019a028c2d6ec83df30
+  bf98f2d6446c68313043657665426d3119a028c23f744163c09717c23f744161c09717c1888f84766b3f74bf98baa601
+  4163437375654768756e67207570c140d401c2501d82bf98f2d6436c6f75427431831732d136ad42c1502d83c5023f74
+  d1d6034161446c68313019e0791e428d4fca7b6406c2501d82bf98f2d6436c6f75427432831732d136ad42c1502d83c5
+  023f74d1d6014163446c68313019a0281e128e4fca7b6406c2501d82bf98f2d642626f426331831732d136ad42c1553e
+  82d136baa6393f0646737572766579393f061ed18e4fca7b6406c36b74446561737482d136a3671aa08601195e011940
+  9c0a0a323138343231333439362031200a
+  """
+
+// What that build added before it was killed: a report of 1 bucket from a, a correction of +2 t,
+// and sue's CLOSE east c check 1, and so on up to check 11.
+const unplanned_commands = """
+  0a333639383531383939372033353320546275696c6405d2d998105656c30a0a31353235303439373536203335332043
+  82c60debd982ad42bf981e35b14fca7b6406436c6f75c1bf62c3502d427433446561737483c5023f74d1d6014161446c
+  6831300a0a3330313839393438393820343533204382c60debd982ad42bf981e7cb34fca7b640642626fc1bf62c3128f
+  426332446561737482d136baa619d007467375727665790a0a3136363738303438393420353231204382c60debd982ad
+  42bf981e77b44fca7b640643737565c1bf62c3e81c4465617374416347636865636b20310a0a34303830333835353530
+  20353832204382c60debd982ad42bf981e55b54fca7b640643737565c1bf62c3e81c4465617374416347636865636b20
+  320a0a3137383334393332313120363433204382c60debd982ad42bf981e1fb64fca7b640643737565c1bf62c3e81c44
+  65617374416347636865636b20330a0a31333334383833393920373034204382c60debd982ad42bf981e20b74fca7b64
+  0643737565c1bf62c3e81c4465617374416347636865636b20340a0a3230343133333637353420373634204382c60deb
+  d982ad42bf981efcb74fca7b640643737565c1bf62c3e81c4465617374416347636865636b20350a0a33343133333438
+  35303420383235204382c60debd982ad42bf981ed2b84fca7b640643737565c1bf62c3e81c4465617374416347636865
+  636b20360a0a3431363735383936303620383836204382c60debd982ad42bf981e97b94fca7b640643737565c1bf62c3
+  e81c4465617374416347636865636b20370a0a3138343230323632383120393437204382c60debd982ad42bf981e2dba
+  4fca7b640643737565c1bf62c3e81c4465617374416347636865636b20380a0a33313038313838373230203130303820
+  4382c60debd982ad42bf981eefba4fca7b640643737565c1bf62c3e81c4465617374416347636865636b20390a0a3334
+  32393733383137342031303730204382c60debd982ad42bf981e3abc4fca7b640643737565c1bf62c3e81c4465617374
+  416348636865636b2031300a0a3335343234353031352031313333204382c60debd982ad42bf981e52bd4fca7b640643
+  737565c1bf62c3e81c4465617374416348636865636b2031310a
+  """
+
+test "a mine that a build without plans saved is loaded, and then saved again" {
+  with_server(() => {
+    replace_data(unplanned_rows)
+    for build in 1..=2 {
+      start_build(build, [])
+      sign_in(["viv"])
+      expect send("viv", "LEFT east") == "OK left=95.000 drawn=40.000 allowance=135.000"
+      expect send("viv", "CLOSURES east") == "OK 1\n1 c sue hung up"
+      scenarios.close("viv")
+      send_sigterm()
+    }
+  })
+}
+
+test "with DATA_NEW_RULES, every closure that a build without plans logged still stands" {
+  with_server(() => {
+    replace_data(unplanned_rows + unplanned_commands)
+    for build in 1..=2 {
+      start_build(build, ["DATA_NEW_RULES=1"])
+      sign_in(["sue", "bo"])
+      expect send("sue", "LEFT east") == "OK left=82.600 drawn=52.400 allowance=135.000"
+      expect send("bo", "CORRECT c2 east +2 survey") == "ERR already_counted"
+      expect send("sue", "CLOSURES east").starts_with("OK 12\n")
+      expect send("sue", "CLOSE east c check 11") == "OK closure=12"
+      for person in ["sue", "bo"] { scenarios.close(person) }
+      send_sigterm()
+    }
+  })
+}
