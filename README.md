@@ -38,7 +38,7 @@ A request is one line of up to 1,024 bytes. Weights are tonnes, with up to three
 | `POINT stope point` | engineer | Adds a draw point, which starts open. |
 | `REPORT ticket stope point model buckets` | loader | Counts the buckets, if they all fit. |
 | `CORRECT ticket stope ±tonnes reason` | shift boss | Adds to the draw or takes from it. The sign is required. |
-| `CLOSE stope point reason` | supervisor | Puts a closure on a draw point, and gives `OK closure=N`. The point is closed while any stands on it. |
+| `CLOSE stope point reason` | supervisor | Puts a closure on a draw point, and gives `OK closure=N`. The point is closed while any stands on it. A person may have 10 standing on one point. |
 | `REOPEN stope point N` | supervisor | Lifts closure N, whoever made it. It gives `OK open`, or `OK still_closed` if another stands there. |
 | `LEFT stope` | anyone | Gives the stope's totals. |
 | `HISTORY stope [after]` | anyone | Gives `OK n`, and the next n accepted entries (100 at most) after that entry number. |
@@ -57,6 +57,7 @@ CLOSE and REOPEN are safe to send again too. Each stope numbers its closures fro
 | `over_draw left=…` | It would pass the allowance. |
 | `closed reason` | The draw point is closed. This is its newest closure's reason. |
 | `no_closure` | That closure doesn't stand on that point. |
+| `too_many_closures` | The sender already has 10 standing on that point, which stays closed. |
 | `already_counted` | This very request was accepted earlier, so there's nothing more to do. |
 | `ticket_used` | A different request was accepted under this ticket. |
 | `below_zero drawn=…` | The correction takes away more than was drawn. |

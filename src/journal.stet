@@ -10,10 +10,11 @@ import ./values { BucketKilograms, Name, Reason, Stamp, Ticket }
 pub data Stamped { stamp: Stamp, command: Logged }
 pub Stamped is Bytes
 
-// Only `current` is written now. The rest are the commands of earlier builds, which are run if one
+// Only `latest` is written now. The rest are the commands of earlier builds, which are run if one
 // of those left them in its log, and DATA_NEW_RULES is set.
 pub type Logged =
-  | current(Command)
+  | latest(Command)
+  | before_closure_limit(Command)
   | set_model(model: Name, bucket: BucketKilograms)
   | add_stope(stope: Name, blast: Blast)
   | revise(stope: Name, blast: Blast)
@@ -23,13 +24,16 @@ pub type Logged =
   | close(stope: Name, point: Name, reason: Reason)
   | reopen(stope: Name, point: Name)
 
-pub Logged is Bytes
+pub Logged is Bytes { before_closure_limit as "current" }
 
 // An earlier build's command has to do just what it did then. Nobody is waiting for its answer.
 pub fn run(edit mine: Mine, stamped: Stamped) -> Answer fails Refusal {
   stamp = stamped.stamp
   match stamped.command {
-    :current(command) => mine.execute(stamp, command)
+    :before_closure_limit(:close(name, point, reason)) => {
+      :closure(mine.stope(name).points.close_without_limit(point, stamp.by, reason))
+    }
+    :latest(command) | :before_closure_limit(command) => mine.execute(stamp, command)
     :add_stope(name, blast) => mine.execute(stamp, :add_stope(name, blast))
     :add_point(name, point) => mine.execute(stamp, :add_point(name, point))
     :report(ticket, name, report) => mine.execute(stamp, :report(ticket, name, report))

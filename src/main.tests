@@ -516,13 +516,37 @@ test "a CLOSE that's sent again doesn't wipe out a newer reason" {
   })
 }
 
+test "a person may have 10 closures on a point, and one that's refused stays so after a crash" {
+  with_north(() => {
+    for n in 1..=10 {
+      expect send("sue", "CLOSE north a check {n}") == "OK closure={n}"
+    }
+
+    expect logged("sue", "CLOSE north a check 11").contains(`"why":"too_many_closures"`)
+
+    if each(true, false) { power_loss() } else { send_sigterm() }
+    start([])
+    reconnect(["sue"])
+    sign_in(["sam"])
+    expect send("sue", "CLOSE north a check 11") == "ERR too_many_closures"
+    expect send("sue", "CLOSE north a check 3") == "OK closure=3"
+    expect send("sam", "CLOSE north a check 11") == "OK closure=11"
+    expect send("sue", "CLOSE north b check 11") == "OK closure=12"
+    expect send("sue", "REOPEN north a 1") == "OK still_closed"
+    expect send("sue", "CLOSE north a check 11") == "OK closure=13"
+  })
+}
+
 test "closures are listed in pages of 100, without those that were lifted" {
   with_north(() => {
-    _ = send("sue", List.filled_by(103, i => "CLOSE north a reason {i + 1}").join("\n"))
-    expect send("sue", "REOPEN north a 50") == "OK still_closed"
-    lines = List.filled_by(101, i => i + 1).filter(n => n != 50).map(n => "{n} a sue reason {n}")
+    _ = send("eve", List.filled_by(11, i => "POINT north p{i}").join("\n"))
+    numbers = List.filled_by(103, i => i + 1)
+    _ = send("sue", numbers.map(n => "CLOSE north p{n / 10} reason {n}").join("\n"))
+    expect send("sue", "REOPEN north p5 50") == "OK still_closed"
+    lines = numbers[..101].filter(n => n != 50).map(n => "{n} p{n / 10} sue reason {n}")
     expect send("lou", "CLOSURES north") == "OK 100\n{lines.join("\n")}"
-    expect send("lou", "CLOSURES north 101") == "OK 2\n102 a sue reason 102\n103 a sue reason 103"
+    expect send("lou", "CLOSURES north 101")
+      == "OK 2\n102 p10 sue reason 102\n103 p10 sue reason 103"
     expect send("lou", "CLOSURES north {each(103, 5000)}") == "OK 0"
     expect send("lou", "CLOSURES north -1") == "ERR invalid after"
   })
@@ -1260,6 +1284,7 @@ test "with DATA_NEW_RULES, every closure that a build without plans logged still
       expect send("bo", "CORRECT c2 east +2 survey") == "ERR already_counted"
       expect send("sue", "CLOSURES east").starts_with("OK 12\n")
       expect send("sue", "CLOSE east c check 11") == "OK closure=12"
+      expect send("sue", "CLOSE east c check 12") == "ERR too_many_closures"
       for person in ["sue", "bo"] { scenarios.close(person) }
       send_sigterm()
     }

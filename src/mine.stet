@@ -274,7 +274,11 @@ spec fn is_valid(mine: Mine, sender: Text, command: Command) -> Bool {
         and not stope.entries.has(EntryId { by: sender, ticket })
         and 0 <= stope.drawn + correction.kilograms <= stope.blast.allowance()
     }
-    :close(name, point, _) => mine.stopes.get(name) is some(stope) and stope.points.has(point)
+    :close(name, point, reason) => {
+      mine.stopes.get(name) is some(stope)
+        and stope.points.has(point)
+        and stope.points.has_room_for(point, sender, reason)
+    }
     :reopen(name, point, number) => {
       mine.stopes.get(name) is some(stope) and stope.points.stands(point, number)
     }

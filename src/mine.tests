@@ -37,6 +37,11 @@ test "a working mine replies as the model does" (steps: [Step; 40]) {
   compare_with_model(model.setup + steps)
 }
 
+test "a mine that's near the limit on closures replies as the model does" (steps: [Step; 40]) {
+  closures = List.filled_by(each(9, 10), at => Step.close(:sue, :north, :a, :check(at + 1)))
+  compare_with_model(model.setup + closures + steps)
+}
+
 fn Step.closes(self, place: Place, point: Point) -> Bool {
   self is :close(_, closed_in, closed, _) and closed_in == place and closed == point
 }

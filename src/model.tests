@@ -8,7 +8,8 @@ pub type Machine = small | large
 pub type Person = lou | lee
 pub type Engineer = eve | ed
 pub type Supervisor = sue | sam
-pub type Cause = dilution | hung_up
+pub type Cause = dilution | hung_up | check(Check)
+pub type Check = Int where 1 <= it <= 12
 pub type Number = Int where 1 <= it <= 3  // a closure's
 pub type Label = Int where 0 <= it <= 5
 pub type Weight = Int where 1 <= it <= 12  // in kilograms
@@ -30,6 +31,14 @@ pub type Step =
 
 fn tonnes(kilograms: Int) -> Text { "{kilograms / 1000}.{(kilograms % 1000).zero_pad(3)}" }
 
+fn Cause.reason(self) -> Text {
+  match self {
+    :dilution => "dilution"
+    :hung_up => "hung_up"
+    :check(number) => "check {number}"
+  }
+}
+
 pub fn Step.line(self) -> Text {
   match self {
     :model(_, label, machine, weight) => "MODEL t{label} {machine.name} {tonnes(weight)}"
@@ -43,7 +52,7 @@ pub fn Step.line(self) -> Text {
     :correct(label, place, is_more, weight) => {
       "CORRECT t{label} {place.name} {if is_more { "+" } else { "-" }}{tonnes(weight)} survey"
     }
-    :close(_, place, point, cause) => "CLOSE {place.name} {point.name} {cause.name}"
+    :close(_, place, point, cause) => "CLOSE {place.name} {point.name} {cause.reason()}"
     :reopen(place, point, number) => "REOPEN {place.name} {point.name} {number}"
     :left(place) => "LEFT {place.name}"
     :closures(place, after) => "CLOSURES {place.name} {after}"
@@ -117,7 +126,7 @@ pub fn Model.reply(edit self, step: Step) -> Text {
       if @repeat_reply(step, label, place) is some(reply) { return reply }
       if not @points.has((place, point)) { return "ERR unknown_point" }
       if @standing_on(place, point).last() is some(newest) {
-        return "ERR closed {newest.cause.name}"
+        return "ERR closed {newest.cause.reason()}"
       }
 
       @accept(Accepted { step, label, place, kilograms: bucket * count })
@@ -132,6 +141,10 @@ pub fn Model.reply(edit self, step: Step) -> Text {
       if not @points.has((place, point)) { return "ERR unknown_point" }
       for each in @standing_on(place, point) {
         if each.by == by and each.cause == cause { return "OK closure={each.number}" }
+      }
+
+      if @standing_on(place, point).count(each => each.by == by) == 10 {
+        return "ERR too_many_closures"
       }
 
       number = @made.count(each => each.place == place) + 1
@@ -153,7 +166,7 @@ pub fn Model.reply(edit self, step: Step) -> Text {
       if not @allowances.has(place) { return "ERR unknown_stope" }
       lines = @standing(place)
         .filter(each => each.number > after)
-        .map(each => "\n{each.number} {each.point.name} {each.by.name} {each.cause.name}")
+        .map(each => "\n{each.number} {each.point.name} {each.by.name} {each.cause.reason()}")
       "OK {lines.size}{lines.join("")}"
     }
   }

@@ -12,7 +12,7 @@ pub type PointState = open | closed(Reason)
 // Gives a closed point one closure, so they're numbered in the order that the points are added.
 pub fn add_point(edit points: Points, point: Name, state: PointState) fails Refusal {
   points.add(point)
-  if state is :closed(reason) { _ = points.close(point, none, reason) }
+  if state is :closed(reason) { _ = points.close_without_limit(point, none, reason) }
 }
 
 // Runs an earlier build's CLOSE or REOPEN, and numbers the closures afresh. Those come before any

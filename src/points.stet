@@ -4,6 +4,8 @@ must only panic explicitly
 import ./refusal { Refusal }
 import ./values { Name, Reason, page_size }
 
+const max_own_closures = 10  // that one person may have standing on one point
+
 // `by` is none for a closure from before they were numbered, which is nobody's own.
 pub data Closure { number: Size, point: Name, by: Text?, reason: Reason }
 
@@ -42,6 +44,12 @@ pub spec fn Points.has_own(self, point: Name, by: Text?, reason: Reason) -> Bool
   }
 }
 
+// Whether this person's CLOSE would repeat a closure of theirs, or stay within their 10.
+pub spec fn Points.has_room_for(self, point: Name, by: Text, reason: Reason) -> Bool {
+  @has_own(point, by, reason)
+    or @closures.count(closure => closure.point == point and closure.by == by) < 10
+}
+
 pub spec fn Points.is_newest_reason(self, point: Name, reason: Reason) -> Bool {
   any newest in @closures {
     newest.point == point
@@ -71,7 +79,22 @@ pub fn Points.check_is_open(self, point: Name) fails Refusal {
 }
 
 // Returns the closure's number. If the same one already stands, nothing changes.
-pub fn Points.close(edit self, point: Name, by: Text?, reason: Reason) -> Size fails Refusal {
+pub fn Points.close(edit self, point: Name, by: Text, reason: Reason) -> Size fails Refusal {
+  claim succeeds == ((old self).has(point) and (old self).has_room_for(point, by, reason))
+  claim if fails { identical(self, old self) }
+
+  if @is_closed.get(point) == true
+      and @closures.count(own => own.point == point and own.by == by) >= max_own_closures
+      and not @closures.any(own => own.point == point and own.by == by and own.reason == reason) {
+    fail Refusal.too_many_closures
+  }
+
+  @close_without_limit(point, by, reason)
+}
+
+// Outside this module, it's only for the closures that earlier builds accepted.
+pub fn Points.close_without_limit(edit self, point: Name, by: Text?, reason: Reason) -> Size
+    fails Refusal {
   claim succeeds == (old self).has(point)
   claim if fails { identical(self, old self) }
 

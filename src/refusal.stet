@@ -9,6 +9,7 @@ pub type Refusal =
   | point_exists
   | closed(Reason)
   | no_closure
+  | too_many_closures
   | over_draw(left: Int)  // in kilograms
   | below_zero(drawn: Int)
   | below_drawn(drawn: Int)  // The new allowance would be less than what has been drawn.
@@ -25,6 +26,7 @@ pub fn Refusal.code(self) -> Str {
     :point_exists => "point_exists"
     :closed(_) => "closed"
     :no_closure => "no_closure"
+    :too_many_closures => "too_many_closures"
     :over_draw(_) => "over_draw"
     :below_zero(_) => "below_zero"
     :below_drawn(_) => "below_drawn"
