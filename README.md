@@ -43,8 +43,11 @@ A request is one line of up to 1,024 bytes. Weights are tonnes, with up to three
 | `LEFT stope` | anyone | Gives the stope's totals. |
 | `HISTORY stope [after]` | anyone | Gives `OK n`, and the next n accepted entries (100 at most) after that entry number. |
 | `CLOSURES stope [after]` | anyone | Gives `OK n`, and the next n standing closures (100 at most) after that closure number. |
+| `POINTS stope [after]` | anyone | Gives `OK n`, and the next n draw points (100 at most) after that point number. They're numbered in the order entered. |
 
 A line of history is `number time person ticket tonnes`, and then `report point model buckets` or `correction reason`. A closure's line is `number point person reason`, where the person is `-` if it was made before closures had numbers.
+
+A point's line is `number point open|closed total room`. Its *total* is the sum of its reports. Its *room* is the most that a report there could weigh now.
 
 A change gets `OK` only once it's on disk. A *ticket* is a label that the sender makes up, and never uses for anything else on that stope or model. Those of REVISE and MODEL are kept apart from those of reports and corrections. After any `ERR` but `unconfirmed`, that attempt changed nothing.
 

@@ -353,6 +353,7 @@ test "a stranger's replies don't depend on the tokens, or on what's in the mine"
       "LEFT north",
       "HISTORY north",
       "CLOSURES north",
+      "POINTS north",
       "REPORT t1 north a lh10 99",
       "LEFT",
       "DIG",
@@ -412,6 +413,7 @@ test "each command is for one role, and everyone may ask" {
     expect who_may("REOPEN north a 1") == "sue"
     expect who_may("LEFT north") == "lou bo sue eve max viv"
     expect who_may("CLOSURES north") == "lou bo sue eve max viv"
+    expect who_may("POINTS north") == "lou bo sue eve max viv"
   })
 }
 
@@ -680,6 +682,19 @@ test "the history comes in pages of 100" {
   })
 }
 
+test "the points come in pages of 100, in the order that they were entered" {
+  with_north(() => {
+    _ = send("eve", List.filled_by(99, i => "POINT north p{99 - i}").join("\n"))
+    expect send("lou", "REPORT t1 north p1 lh10 2") == north_at(20)
+    expect send("lou", "POINTS north").starts_with("OK 100\n1 a open 0.000 115.000\n")
+    expect send("lou", "POINTS north 99")
+      == "OK 2\n100 p2 open 0.000 115.000\n101 p1 open 20.000 115.000"
+    expect send("lou", "POINTS north {each(101, 5000)}") == "OK 0"
+    expect send("lou", "POINTS north -1") == "ERR invalid after"
+    expect send("lou", "POINTS south") == "ERR unknown_stope"
+  })
+}
+
 // Sends a request, and returns what was logged for it, from after the time.
 fn logged(connection: Str, request: Str) -> Text {
   since = checkpoint()
@@ -739,7 +754,8 @@ test "any ERR is logged once with its reason, unless it answers a question" (lin
     words = send(connection, line.text("lee")).words().map(word => Text(word))
     refusals = since.log_lines().filter(record => record.contains(`"msg":"refused"`))
 
-    is_question = line is :step(:left(_) | :closures(_, _)) and connection != "stranger"
+    is_question =
+      line is :step(:left(_) | :closures(_, _) | :points(_, _)) and connection != "stranger"
     if words[0] == "ERR" and not is_question {
       expect refusals.size == 1
       expect refusals[0].contains(`"why":"` + words[1])
@@ -1126,6 +1142,7 @@ test "a mine that an earlier build saved whole is loaded, and then saved again" 
       expect send("lou", "REPORT t1 north a lh10 3") == "ERR already_counted"
       expect send("lou", "REPORT t2 north b lh10 1") == "ERR closed dilution"
       expect send("lou", "CLOSURES north") == "OK 1\n1 b - dilution"
+      expect send("lou", "POINTS north") == "OK 2\n1 a open 30.000 107.000\n2 b closed 0.000 0.000"
       expect send("lou", "REPORT t2 north a lh10 11") == "ERR over_draw left=107.000"
       scenarios.close("lou")
       send_sigterm()
@@ -1268,6 +1285,7 @@ test "a mine that a build without plans saved is loaded, and then saved again" {
       sign_in(["viv"])
       expect send("viv", "LEFT east") == "OK left=95.000 drawn=40.000 allowance=135.000"
       expect send("viv", "CLOSURES east") == "OK 1\n1 c sue hung up"
+      expect send("viv", "POINTS east") == "OK 2\n1 c closed 10.400 0.000\n2 a open 31.200 95.000"
       scenarios.close("viv")
       send_sigterm()
     }

@@ -4,7 +4,9 @@ must only panic explicitly
 
 import ./points { Closure }
 import ./refusal { Refusal, check_is_new }
-import ./stope { Blast, Correction, Entry, EntryId, NumberedEntry, Report, Stope, Totals }
+import ./stope {
+  Blast, Correction, Entry, EntryId, NumberedEntry, NumberedPoint, Report, Stope, Totals,
+}
 import ./values { BucketKilograms, Name, Reason, Stamp, Ticket }
 
 pub type Command =
@@ -21,12 +23,14 @@ pub type Query =
   | left(stope: Name)
   | history(stope: Name, after: Size)
   | closures(stope: Name, after: Size)
+  | points(stope: Name, after: Size)
 
 pub type Answer =
   | done
   | totals(Totals)
   | history(List<NumberedEntry>)
   | closures(List<Closure>)
+  | points(List<NumberedPoint>)
   | closure(number: Size)
   | lifted(is_still_closed: Bool)
 
@@ -366,6 +370,7 @@ pub fn Mine.look_up(self, query: Query) -> Answer? {
     :left(name) => :totals((try @stopes.get(name)).totals())
     :history(name, after) => :history((try @stopes.get(name)).history(after))
     :closures(name, after) => :closures((try @stopes.get(name)).points.closures_after(after))
+    :points(name, after) => :points((try @stopes.get(name)).points_after(after))
   }
 }
 

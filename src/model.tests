@@ -12,6 +12,7 @@ pub type Cause = dilution | hung_up | check(Check)
 pub type Check = Int where 1 <= it <= 12
 pub type Number = Int where 1 <= it <= 3  // a closure's
 pub type Label = Int where 0 <= it <= 5
+pub type Skipped = Int where 0 <= it <= 2
 pub type Weight = Int where 1 <= it <= 12  // in kilograms
 pub type Count = Int where 1 <= it <= 3
 pub type Blasted = Int where 0 <= it <= 40
@@ -28,6 +29,7 @@ pub type Step =
   | reopen(Place, Point, Number)
   | left(Place)
   | closures(Place, after: Label)
+  | points(Place, after: Skipped)
 
 fn tonnes(kilograms: Int) -> Text { "{kilograms / 1000}.{(kilograms % 1000).zero_pad(3)}" }
 
@@ -56,6 +58,7 @@ pub fn Step.line(self) -> Text {
     :reopen(place, point, number) => "REOPEN {place.name} {point.name} {number}"
     :left(place) => "LEFT {place.name}"
     :closures(place, after) => "CLOSURES {place.name} {after}"
+    :points(place, after) => "POINTS {place.name} {after}"
   }
 }
 
@@ -67,7 +70,7 @@ pub fn Step.sender(self) -> Text {
     :correct(_, _, _, _) => "bo"
     :close(supervisor, _, _, _) => supervisor.name
     :reopen(_, _, _) => "sue"
-    :left(_) | :closures(_, _) => "lou"
+    :left(_) | :closures(_, _) | :points(_, _) => "lou"
   }
 }
 
@@ -80,7 +83,7 @@ pub const setup: List<Step> = [
   :point(:north, :b),
 ]
 
-data Accepted { step: Step, label: Label, place: Place, kilograms: Int }
+data Accepted { step: Step, label: Label, place: Place, point: Point?, kilograms: Int }
 
 data Made { number: Int, by: Supervisor, place: Place, point: Point, cause: Cause }
 
@@ -129,12 +132,13 @@ pub fn Model.reply(edit self, step: Step) -> Text {
         return "ERR closed {newest.cause.reason()}"
       }
 
-      @accept(Accepted { step, label, place, kilograms: bucket * count })
+      @accept(Accepted { step, label, place, point, kilograms: bucket * count })
     }
     :correct(label, place, is_more, weight) => {
       if not @allowances.has(place) { return "ERR unknown_stope" }
       if @repeat_reply(step, label, place) is some(reply) { return reply }
-      @accept(Accepted { step, label, place, kilograms: if is_more { weight } else { -weight } })
+      kilograms = if is_more { weight } else { -weight }
+      @accept(Accepted { step, label, place, point: none, kilograms })
     }
     :close(by, place, point, cause) => {
       if not @allowances.has(place) { return "ERR unknown_stope" }
@@ -169,7 +173,33 @@ pub fn Model.reply(edit self, step: Step) -> Text {
         .map(each => "\n{each.number} {each.point.name} {each.by.name} {each.cause.reason()}")
       "OK {lines.size}{lines.join("")}"
     }
+    :points(place, after) => {
+      if not @allowances.has(place) { return "ERR unknown_stope" }
+      points = @points.keys().filter(each => each.0 == place)
+      page(points.map(each => @point_line(place, each.1)), after)
+    }
   }
+}
+
+// Numbers the lines from 1, and leaves out the first `after`.
+fn page(lines: [Text], after: Int) -> Text {
+  var reply = "OK {max(lines.size - after, 0)}"
+  for at, line in lines {
+    if at >= after { reply.add("\n{at + 1} {line}") }
+  }
+
+  reply
+}
+
+fn Model.point_line(self, place: Place, point: Point) -> Text {
+  total = tonnes(@point_total(place, point))
+  if not @standing_on(place, point).is_empty() { return "{point.name} closed {total} 0.000" }
+  room = @allowances[place] - @drawn(place)
+  "{point.name} open {total} {tonnes(room)}"
+}
+
+fn Model.point_total(self, place: Place, point: Point) -> Int {
+  @accepted.filter(each => each.place == place and each.point == point).sum(each => each.kilograms)
 }
 
 fn Model.standing(self, place: Place) -> List<Made> {

@@ -4,7 +4,8 @@ import ./engine { Outcome }
 import ./mine { Answer }
 import ./points { Closure }
 import ./refusal { Refusal }
-import ./stope { NumberedEntry }
+import ./stope { NumberedEntry, NumberedPoint }
+import ./values { Tally }
 
 pub fn to_outcome(outcome: Outcome) -> Text {
   // Only what was carried out gets OK, and what may have been saved is never worded as a refusal.
@@ -36,6 +37,11 @@ fn to_answer(answer: Answer) -> Text {
       for closure in page { reply.add("\n{closure_line(closure)}") }
       reply
     }
+    :points(page) => {
+      var reply = "OK {page.size}"
+      for point in page { reply.add("\n{point_line(point)}") }
+      reply
+    }
     :closure(number) => "OK closure={number}"
     :lifted(is_still_closed) => if is_still_closed { "OK still_closed" } else { "OK open" }
   }
@@ -55,6 +61,11 @@ fn closure_line(closure: Closure) -> Text {
   "{closure.number} {closure.point} {closure.by else "-"} {closure.reason}"
 }
 
+fn point_line(point: NumberedPoint) -> Text {
+  state = if point.is_closed { "closed" } else { "open" }
+  "{point.number} {point.name} {state} {tally_tonnes(point.total)} {tonnes(point.room)}"
+}
+
 fn to_refusal(refusal: Refusal) -> Text {
   details = match refusal {
     :closed(reason) => " {reason}"
@@ -67,3 +78,7 @@ fn to_refusal(refusal: Refusal) -> Text {
 }
 
 fn tonnes(kilograms: Int) -> Text { decimal.text(kilograms, 3) }
+
+fn tally_tonnes(kilograms: Tally) -> Text {
+  "{kilograms / 1000}.{Int(kilograms % 1000).zero_pad(3)}"
+}

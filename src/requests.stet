@@ -37,6 +37,7 @@ pub fn parse(line: [u8]) -> Request fails BadLine {
     "LEFT" => :query(:left(fields.name("stope")))
     "HISTORY" => :query(:history(fields.name("stope"), fields.after()))
     "CLOSURES" => :query(:closures(fields.name("stope"), fields.after()))
+    "POINTS" => :query(:points(fields.name("stope"), fields.after()))
     else => fail BadLine.unknown_command
   }
 

@@ -102,6 +102,8 @@ test "any query is read as it was written" (stope: Name, after: Size) {
   expect parse("LEFT {stope}") == :query(:left(stope))
   expect parse("HISTORY {stope}") == :query(:history(stope, 0))
   expect parse("HISTORY {stope} {after}") == :query(:history(stope, after))
+  expect parse("POINTS {stope}") == :query(:points(stope, 0))
+  expect parse("POINTS {stope} {after}") == :query(:points(stope, after))
   expect parse("CLOSURES {stope}") == :query(:closures(stope, 0))
   expect parse("CLOSURES {stope} {after}") == :query(:closures(stope, after))
 }

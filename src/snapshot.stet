@@ -61,7 +61,9 @@ pub State is state_machine.InRows {
         }
       }
       :entry(id, entry) => {
-        if not @loading.add_entry(id, entry) { panic("a saved entry is repeated, or out of range") }
+        if not @loading.add_entry(id, entry) {
+          panic("a saved entry is repeated, is out of range, or has no point")
+        }
       }
       :stope(name, blast, drawn) => {
         stope = replace(edit @loading, Loading.new()).finish(blast, drawn)

@@ -105,6 +105,22 @@ test "rows aren't loaded if a stope is over-drawn, or if its total isn't the sum
   expect not loads([entry_row("c1", -1), entry_row("c2", 1), stope_row(0)])
 }
 
+fn report_row(ticket: Str, kilograms: Int) -> Row {
+  report = Report { point: "a", model: "lh10", buckets: 1 }
+  :entry(
+    EntryId { by: "lou", ticket },
+    Entry { at: Moment.epoch(), kilograms, source: :report(report) },
+  )
+}
+
+test "rows aren't loaded if an entry has no point, or takes its point's total under 0" {
+  sim.allow_panics(2)  // one for each that isn't loaded
+  point: Row = :point("a", :open)
+  expect loads([point, report_row("t1", 10), stope_row(10)])
+  expect not loads([report_row("t1", 10), stope_row(10)])
+  expect not loads([point, entry_row("c1", 10), report_row("t1", -1), stope_row(9)])
+}
+
 fn closure_row(number: Size) -> Row {
   :closure(Closure { number, point: "a", by: "sue", reason: "dilution" })
 }

@@ -4,7 +4,8 @@ must only panic explicitly
 import ./points { Points }
 import ./refusal { Refusal, check_is_new }
 import ./values {
-  Adjustment, BucketKilograms, Buckets, Kilograms, Name, Permille, Reason, Stamp, Ticket, page_size,
+  Adjustment, BucketKilograms, Buckets, Kilograms, Name, Permille, Reason, Stamp, Tally, Ticket,
+  page_size,
 }
 
 // What an engineer enters for a stope.
@@ -31,14 +32,26 @@ pub data EntryId { by: Text, ticket: Ticket }
 // Something that was accepted, and what it added to the draw.
 pub data Entry { at: Moment, kilograms: Int, source: Source }
 
+// The point whose figures it moves, if any.
+pub fn Entry.point(self) -> read Name? {
+  match @source {
+    :report(report) => report.point
+    :correction(_) => none
+  }
+}
+
 // A stope's entries are numbered from 1, in the order that they were accepted.
 pub data NumberedEntry { number: Int, id: EntryId, entry: Entry }
+
+// A point's figures at one moment. `room` is the most that a report there could weigh.
+pub data NumberedPoint { number: Int, name: Name, is_closed: Bool, total: Tally, room: Size }
 
 pub type Stope {
   pub readonly blast: Blast,
   pub points: Points = Points.new(),
   pub readonly entries: Map<EntryId, Entry> = Map(),
   pub readonly drawn: Size = 0,
+  pub readonly point_totals: Map<Name, Tally> = Map(),  // It only has the points that have entries.
 }
   // A stope is never over-drawn.
   claim @drawn <= @blast.allowance()
@@ -49,6 +62,8 @@ pub type Stope {
 pub fn Stope.new(blast: Blast) -> Stope { Stope { blast } }
 
 pub fn Stope.left(self) -> Size { @blast.allowance() - @drawn }
+
+pub fn Stope.total_of(self, point: Name) -> Tally { @point_totals.get(point) else 0 }
 
 pub fn Stope.totals(self) -> Totals {
   claim result.drawn == @drawn and result.allowance == @blast.allowance()
@@ -74,6 +89,18 @@ pub fn Stope.history(self, after: Size) -> List<NumberedEntry> {
       id: @entries.key_at(at),
       entry: @entries.value_at(at),
     })
+  }
+
+  page
+}
+
+// Returns a page of the points that come after point number `after`.
+pub fn Stope.points_after(self, after: Size) -> List<NumberedPoint> {
+  var page = List<NumberedPoint>()
+  for at in after..min(after + page_size, @points.is_closed.size) {
+    (name, is_closed) = (@points.is_closed.key_at(at), @points.is_closed.value_at(at))
+    room = if is_closed { 0 } else { @left() }
+    page.push(NumberedPoint { number: at + 1, name, is_closed, total: @total_of(name), room })
   }
 
   page
@@ -126,12 +153,13 @@ pub fn Stope.correct(edit self, stamp: Stamp, ticket: Ticket, correction: Correc
   @count(id, Entry { at: stamp.at, kilograms, source: :correction(correction) })
 }
 
-// This is the only place where the total changes.
+// This is the only place where a total changes.
 fn Stope.count(edit self, id: EntryId, take entry: Entry) fails Refusal {
   proved require not @entries.has(id)
 
   if entry.kilograms > @left() { fail Refusal.over_draw(@left()) }
   if entry.kilograms < -@drawn { fail Refusal.below_zero(@drawn) }
+  if entry.point() is some(point) { @point_totals[point] = @total_of(point) + entry.kilograms }
   @drawn += entry.kilograms
   @entries[id] = entry
 }
@@ -142,6 +170,7 @@ pub type Loading {
   pub points: Points = Points.new(),
   entries: Map<EntryId, Entry> = Map(),
   sum: Size = 0,
+  point_totals: Map<Name, Tally> = Map(),
 }
   claim @sum == @entries.values().sum(entry => entry.kilograms)
 
@@ -150,14 +179,21 @@ pub fn Loading.new() -> Loading { Loading {} }
 // Returns false if no stope could have accepted this entry next.
 pub fn Loading.add_entry(edit self, id: EntryId, take entry: Entry) -> Bool {
   if @entries.has(id) { return false }
-  @sum = Size.of(@sum.checked_add(entry.kilograms) else return false) else return false
+  sum = Size.of(@sum.checked_add(entry.kilograms) else return false) else return false
+  if entry.point() is some(point) {
+    if not @points.has(point) { return false }
+    total = (@point_totals.get(point) else 0) + entry.kilograms
+    @point_totals[point] = Tally.of(total) else return false
+  }
+
+  @sum = sum
   @entries[id] = entry
   true
 }
 
 // Returns none unless the entries add up to `drawn`, and that's within the allowance.
 pub fn Loading.finish(take self, blast: Blast, drawn: Size) -> Stope? {
-  Loading { points, entries, sum } = take self
+  Loading { points, entries, sum, point_totals } = take self
   if sum != drawn or drawn > blast.allowance() { return none }
-  Stope { blast, points, entries, drawn }
+  Stope { blast, points, entries, drawn, point_totals }
 }

@@ -11,6 +11,10 @@ pub type Adjustment = Int where -max_kilograms <= it <= max_kilograms and it != 
 pub type Buckets = Int where 1 <= it <= 1_000_000
 pub type Permille = Int where 0 <= it <= 1_000_000
 
+// What has come from one point. It can outgrow any allowance, and an Int, since a correction that
+// names no point makes room in the stope without taking anything from its points.
+pub type Tally = i128 where it >= 0
+
 const name_bytes = ascii_set_where(c => c is 'a'..='z' | '0'..='9' | '-' | '_' | '.' | '/')
 
 // Names are kept in lower case, so that one stope can't get a second allowance by being spelled
