@@ -37,7 +37,7 @@ A request is one line of up to 1,024 bytes. Weights are tonnes, with up to three
 | `REVISE ticket stope tonnes swell` | engineer | Replaces its figures, and keeps its draw. |
 | `POINT stope point` | engineer | Adds a draw point, which starts open. |
 | `REPORT ticket stope point model buckets` | loader | Counts the buckets, if they all fit. |
-| `CORRECT ticket stope ±tonnes reason` | shift boss | Adds to the draw or takes from it. The sign is required. |
+| `CORRECT ticket stope [point=NAME] ±tonnes reason` | shift boss | Adds to the draw or takes from it, and does the same to the total of any point that it names. The sign is required. |
 | `CLOSE stope point reason` | supervisor | Puts a closure on a draw point, and gives `OK closure=N`. The point is closed while any stands on it. A person may have 10 standing on one point. |
 | `REOPEN stope point N` | supervisor | Lifts closure N, whoever made it. It gives `OK open`, or `OK still_closed` if another stands there. |
 | `LEFT stope` | anyone | Gives the stope's totals. |
@@ -45,9 +45,9 @@ A request is one line of up to 1,024 bytes. Weights are tonnes, with up to three
 | `CLOSURES stope [after]` | anyone | Gives `OK n`, and the next n standing closures (100 at most) after that closure number. |
 | `POINTS stope [after]` | anyone | Gives `OK n`, and the next n draw points (100 at most) after that point number. They're numbered in the order entered. |
 
-A line of history is `number time person ticket tonnes`, and then `report point model buckets` or `correction reason`. A closure's line is `number point person reason`, where the person is `-` if it was made before closures had numbers.
+A line of history is `number time person ticket tonnes`, and then `report point model buckets`, `correction reason` or `point_correction point reason`. A closure's line is `number point person reason`, where the person is `-` if it was made before closures had numbers.
 
-A point's line is `number point open|closed total room`. Its *total* is the sum of its reports. Its *room* is the most that a report there could weigh now.
+A point's line is `number point open|closed total room`. Its *total* is the sum of its reports and of the corrections that name it. Its *room* is the most that a report there could weigh now.
 
 A change gets `OK` only once it's on disk. A *ticket* is a label that the sender makes up, and never uses for anything else on that stope or model. Those of REVISE and MODEL are kept apart from those of reports and corrections. After any `ERR` but `unconfirmed`, that attempt changed nothing.
 
@@ -64,6 +64,7 @@ CLOSE and REOPEN are safe to send again too. Each stope numbers its closures fro
 | `already_counted` | This very request was accepted earlier, so there's nothing more to do. |
 | `ticket_used` | A different request was accepted under this ticket. |
 | `below_zero drawn=…` | The correction takes away more than was drawn. |
+| `point_below_zero drawn=…` | The correction takes away more than its point's total. |
 | `below_drawn drawn=…` | The revised allowance would be less than the draw. |
 | `unknown_stope`, `unknown_point`, `unknown_model`, `stope_exists`, `point_exists` | The name hasn't been entered, or already has. |
 | `invalid field`, `too_many_fields` | A field is missing, malformed, out of range or extra. |

@@ -74,14 +74,12 @@ fn describe(command: Command) -> Record {
       record.numbers.push(("buckets", report.buckets))
       record
     }
-    :correct(ticket, stope, correction) => Record {
-      fields: [
-        ("command", "correct"),
-        ("stope", "{stope}"),
-        ("ticket", "{ticket}"),
-        ("reason", "{correction.reason}"),
-      ],
-      numbers: [("change_kg", correction.kilograms)],
+    :correct(ticket, stope, correction) => {
+      var record = Record { fields: [("command", "correct"), ("stope", "{stope}")] }
+      if correction.point is some(point) { record.fields.push(("point", "{point}")) }
+      record.fields.extend([("ticket", "{ticket}"), ("reason", "{correction.reason}")])
+      record.numbers.push(("change_kg", correction.kilograms))
+      record
     }
     :close(stope, point, reason) => {
       var record = describe_point("close", stope, point)

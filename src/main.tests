@@ -567,6 +567,34 @@ test "a correction moves the total either way, between 0 and the allowance" {
   })
 }
 
+test "a correction that names a point moves its total too, but not under 0" {
+  with_north(() => {
+    expect send("lou", "REPORT t1 north a lh10 3") == north_at(30)
+    expect send("lou", "REPORT t2 north b lh10 1") == north_at(40)
+    expect send("sue", "CLOSE north b hung up") == "OK closure=1"
+    expect send("bo", "CORRECT c1 north point=c +999 typo") == "ERR unknown_point"
+    expect send("bo", "CORRECT c1 north point=b +95.001 typo") == "ERR over_draw left=95.000"
+    expect send("bo", "CORRECT c1 north point=b -40.001 typo") == "ERR below_zero drawn=40.000"
+    expect send("bo", "CORRECT c1 north point=b -10.001 typo")
+      == "ERR point_below_zero drawn=10.000"
+    expect logged("bo", "CORRECT c1 north point=b -10 wrong point")
+      == `"level":"info","msg":"accepted","command":"correct","stope":"north","point":"b","ticket":"c1","reason":"wrong point","user":"bo","change_kg":-10000,"left_kg":105000}`
+    expect send("bo", "CORRECT c2 north -25 survey") == north_at(5)
+
+    if each(true, false) { power_loss() } else { send_sigterm() }
+    start([])
+    reconnect(["bo"])
+    expect send("bo", "CORRECT c1 north point=b -10 wrong point") == "ERR already_counted"
+    for point in ["", "point=a", "point=c"] {
+      expect send("bo", "CORRECT c1 north {point} -10 wrong point") == "ERR ticket_used"
+    }
+
+    expect send("bo", "POINTS north") == "OK 2\n1 a open 30.000 130.000\n2 b closed 0.000 0.000"
+    expect history("bo", "north 2")
+      == ["3 bo c1 -10.000 point_correction b wrong point", "4 bo c2 -25.000 correction survey"]
+  })
+}
+
 test "a revision keeps the draw, and can't put the allowance under it" {
   with_north(() => {
     expect send("lou", "REPORT t1 north a lh10 12") == north_at(120)

@@ -277,6 +277,7 @@ spec fn is_valid(mine: Mine, sender: Text, command: Command) -> Bool {
       mine.stopes.get(name) is some(stope)
         and not stope.entries.has(EntryId { by: sender, ticket })
         and 0 <= stope.drawn + correction.kilograms <= stope.blast.allowance()
+        and stope.suits_its_point(correction)
     }
     :close(name, point, reason) => {
       mine.stopes.get(name) is some(stope)

@@ -25,6 +25,7 @@ pub type Step =
   | point(Place, Point)
   | report(Person, Label, Place, Point, Machine, Count)
   | correct(Label, Place, is_more: Bool, Weight)
+  | correct_point(Label, Place, Point, is_more: Bool, Weight)
   | close(Supervisor, Place, Point, Cause)
   | reopen(Place, Point, Number)
   | left(Place)
@@ -54,6 +55,10 @@ pub fn Step.line(self) -> Text {
     :correct(label, place, is_more, weight) => {
       "CORRECT t{label} {place.name} {if is_more { "+" } else { "-" }}{tonnes(weight)} survey"
     }
+    :correct_point(label, place, point, is_more, weight) => {
+      sign = if is_more { "+" } else { "-" }
+      "CORRECT t{label} {place.name} point={point.name} {sign}{tonnes(weight)} survey"
+    }
     :close(_, place, point, cause) => "CLOSE {place.name} {point.name} {cause.reason()}"
     :reopen(place, point, number) => "REOPEN {place.name} {point.name} {number}"
     :left(place) => "LEFT {place.name}"
@@ -67,7 +72,7 @@ pub fn Step.sender(self) -> Text {
     :model(engineer, _, _, _) | :revise(engineer, _, _, _, _) => engineer.name
     :stope(_, _, _) | :point(_, _) => "eve"
     :report(person, _, _, _, _, _) => person.name
-    :correct(_, _, _, _) => "bo"
+    :correct(_, _, _, _) | :correct_point(_, _, _, _, _) => "bo"
     :close(supervisor, _, _, _) => supervisor.name
     :reopen(_, _, _) => "sue"
     :left(_) | :closures(_, _) | :points(_, _) => "lou"
@@ -139,6 +144,13 @@ pub fn Model.reply(edit self, step: Step) -> Text {
       if @repeat_reply(step, label, place) is some(reply) { return reply }
       kilograms = if is_more { weight } else { -weight }
       @accept(Accepted { step, label, place, point: none, kilograms })
+    }
+    :correct_point(label, place, point, is_more, weight) => {
+      if not @allowances.has(place) { return "ERR unknown_stope" }
+      if @repeat_reply(step, label, place) is some(reply) { return reply }
+      if not @points.has((place, point)) { return "ERR unknown_point" }
+      kilograms = if is_more { weight } else { -weight }
+      @accept(Accepted { step, label, place, point, kilograms })
     }
     :close(by, place, point, cause) => {
       if not @allowances.has(place) { return "ERR unknown_stope" }
@@ -247,6 +259,10 @@ fn Model.accept(edit self, new: Accepted) -> Text {
   (drawn, allowance) = (@drawn(new.place), @allowances[new.place])
   if drawn + new.kilograms > allowance { return "ERR over_draw left={tonnes(allowance - drawn)}" }
   if drawn + new.kilograms < 0 { return "ERR below_zero drawn={tonnes(drawn)}" }
+  if new.point is some(point) and @point_total(new.place, point) + new.kilograms < 0 {
+    return "ERR point_below_zero drawn={tonnes(@point_total(new.place, point))}"
+  }
+
   @accepted.push(new)
   @totals(new.place)
 }

@@ -12,6 +12,7 @@ pub type Refusal =
   | too_many_closures
   | over_draw(left: Int)  // in kilograms
   | below_zero(drawn: Int)
+  | point_below_zero(drawn: Int)
   | below_drawn(drawn: Int)  // The new allowance would be less than what has been drawn.
   | already_counted          // The same request was accepted earlier.
   | ticket_used              // Another request was accepted under this ticket.
@@ -29,6 +30,7 @@ pub fn Refusal.code(self) -> Str {
     :too_many_closures => "too_many_closures"
     :over_draw(_) => "over_draw"
     :below_zero(_) => "below_zero"
+    :point_below_zero(_) => "point_below_zero"
     :below_drawn(_) => "below_drawn"
     :already_counted => "already_counted"
     :ticket_used => "ticket_used"

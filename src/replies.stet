@@ -51,7 +51,11 @@ fn history_line(numbered: NumberedEntry) -> Text {
   NumberedEntry { number, id, entry } = numbered
   details = match entry.source {
     :report(report) => "report {report.point} {report.model} {report.buckets}"
-    :correction(correction) => "correction {correction.reason}"
+    :correction(correction) => if correction.point is some(point) {
+      "point_correction {point} {correction.reason}"
+    } else {
+      "correction {correction.reason}"
+    }
   }
 
   "{number} {entry.at} {id.by} {id.ticket} {tonnes(entry.kilograms)} {details}"
@@ -70,7 +74,7 @@ fn to_refusal(refusal: Refusal) -> Text {
   details = match refusal {
     :closed(reason) => " {reason}"
     :over_draw(left) => " left={tonnes(left)}"
-    :below_zero(drawn) | :below_drawn(drawn) => " drawn={tonnes(drawn)}"
+    :below_zero(drawn) | :point_below_zero(drawn) | :below_drawn(drawn) => " drawn={tonnes(drawn)}"
     else => ""
   }
 

@@ -119,7 +119,16 @@ fn Fields.report(edit self) -> Report fails BadLine {
 
 // The sign is required, so that nobody takes the amount for the new total.
 fn Fields.correction(edit self) -> Correction fails BadLine {
+  point = @corrected_point()
   if not (@rest.starts_with("+") or @rest.starts_with("-")) { fail BadLine.invalid("tonnes") }
   kilograms = Adjustment.of(@weight()) else fail BadLine.invalid("tonnes")
-  Correction { kilograms, reason: @reason() }
+  Correction { kilograms, reason: @reason(), point }
+}
+
+// Returns none, and reads nothing, unless the next word begins with `point=`.
+fn Fields.corrected_point(edit self) -> Name? fails BadLine {
+  name = Text(try @rest.cut(' ').0.lower_ascii().strip_prefix("point="))
+  _ = @word()
+  point = Name.of(name) else fail BadLine.invalid("point")
+  point
 }

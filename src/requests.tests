@@ -53,6 +53,26 @@ expect parse("CORRECT c1 north {each("5", "+0", "-0", "-1000000001")} survey") f
 
 expect parse("CORRECT c1 north +5") fails :invalid("reason")
 
+test "a correction may name a point, just before its amount" {
+  expect parse("CORRECT c1 north Point=A  +5 survey")
+    == :command(:correct("c1", "north", Correction {
+      kilograms: 5000,
+      reason: "survey",
+      point: "a",
+    }))
+
+  expect parse("CORRECT c1 north +5 point=a")
+    == :command(:correct("c1", "north", Correction { kilograms: 5000, reason: "point=a" }))
+
+  for name in ["", " a", "a=b", "a+5", "ä", "a".repeat(65)] {
+    expect parse("CORRECT c1 north point={name} +5 survey") fails :invalid("point")
+  }
+
+  for words in ["a +5", "point +5", "point=a 5", "point=a point=a +5"] {
+    expect parse("CORRECT c1 north {words} survey") fails :invalid("tonnes")
+  }
+}
+
 expect parse("MODEL m1 lh10 {each("1e3", "1E3", "1.5E-1")}") fails :invalid("tonnes")
 expect parse("HISTORY north {each("-1", "x", "9223372036854775807")}") fails :invalid("after")
 expect parse(concat(["CLOSE north a hung ", [0xff]])) fails :unknown_command
@@ -76,7 +96,8 @@ fn line_for(command: Command) -> Text {
     }
     :correct(ticket, stope, correction) => {
       sign = if correction.kilograms < 0 { "-" } else { "+" }
-      "CORRECT {ticket} {stope} {sign}{tonnes(correction.kilograms.abs())} {correction.reason}"
+      point = if correction.point is some(name) { " point={name}" } else { "" }
+      "CORRECT {ticket} {stope}{point} {sign}{tonnes(correction.kilograms.abs())} {correction.reason}"
     }
     :close(stope, point, reason) => "CLOSE {stope} {point} {reason}"
     :reopen(stope, point, closure) => "REOPEN {stope} {point} {closure}"

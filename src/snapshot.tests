@@ -51,6 +51,7 @@ test "a mine with figures of any size is loaded as it was saved" (
       :report(ticket, stope, Report { point: name, model: name, buckets: figure(1_000_000) }),
       :correct("more", stope, Correction { kilograms: figure(max_kilograms), reason }),
       :correct("less", stope, Correction { kilograms: -figure(max_kilograms), reason }),
+      :correct("at", stope, Correction { kilograms: figure(max_kilograms), reason, point: name }),
       :revise(ticket, stope, any_blast()),
       :close(stope, name, reason),
     ]

@@ -23,7 +23,7 @@ pub fn Blast.allowance(self) -> Size {
 pub data Totals { left: Int, drawn: Int, allowance: Int }
 
 pub data Report { point: Name, model: Name, buckets: Buckets }
-pub data Correction { kilograms: Adjustment, reason: Reason }
+pub data Correction { kilograms: Adjustment, reason: Reason, point: Name? = none }
 pub type Source = report(Report) | correction(Correction)
 
 // Each person numbers their own tickets.
@@ -36,7 +36,7 @@ pub data Entry { at: Moment, kilograms: Int, source: Source }
 pub fn Entry.point(self) -> read Name? {
   match @source {
     :report(report) => report.point
-    :correction(_) => none
+    :correction(correction) => correction.point
   }
 }
 
@@ -143,14 +143,25 @@ pub fn Stope.correct(edit self, stamp: Stamp, ticket: Ticket, correction: Correc
   spec corrected = old @drawn + correction.kilograms
   spec is_new = not (old @entries).has(EntryId { by: stamp.by, ticket })
 
-  // A new correction is accepted exactly when it leaves the total between 0 and the allowance.
-  claim succeeds == (is_new and 0 <= corrected <= (old @blast).allowance())
+  // A new correction is accepted exactly when it leaves the total between 0 and the allowance, and
+  // any point that it names can take it.
+  claim succeeds
+    == (is_new
+      and 0 <= corrected <= (old @blast).allowance()
+      and (old self).suits_its_point(correction))
   claim if succeeds { @drawn == corrected } else { identical(self, old self) }
 
   id = EntryId { by: stamp.by, ticket }
   check_is_new(@entries.get(id)?.source, :correction(correction))
+  if correction.point is some(point) and not @points.has(point) { fail Refusal.unknown_point }
   kilograms = correction.kilograms
   @count(id, Entry { at: stamp.at, kilograms, source: :correction(correction) })
+}
+
+pub spec fn Stope.suits_its_point(self, correction: Correction) -> Bool {
+  if correction.point is some(point) {
+    @points.has(point) and @total_of(point) + correction.kilograms >= 0
+  }
 }
 
 // This is the only place where a total changes.
@@ -159,7 +170,12 @@ fn Stope.count(edit self, id: EntryId, take entry: Entry) fails Refusal {
 
   if entry.kilograms > @left() { fail Refusal.over_draw(@left()) }
   if entry.kilograms < -@drawn { fail Refusal.below_zero(@drawn) }
-  if entry.point() is some(point) { @point_totals[point] = @total_of(point) + entry.kilograms }
+  if entry.point() is some(point) {
+    total = @total_of(point)
+    if total + entry.kilograms < 0 { fail Refusal.point_below_zero(Int(total)) }
+    @point_totals[point] = total + entry.kilograms
+  }
+
   @drawn += entry.kilograms
   @entries[id] = entry
 }
