@@ -58,6 +58,7 @@ pub fn User.may_run(self, command: Command) -> Bool { @roles.has(role_for(comman
 fn role_for(command: Command) -> Role {
   match command {
     :set_model(_, _, _) | :add_stope(_, _) | :revise(_, _, _) | :add_point(_, _) => :engineer
+    :plan(_, _, _) => :engineer
     :report(_, _, _) => :loader
     :correct(_, _, _) => :shift_boss
     :close(_, _, _) | :reopen(_, _, _) => :supervisor
@@ -76,5 +77,6 @@ pub spec fn has_job_for(tokens: config.Tokens, person: Text, command: Command) -
     :correct(_, _, _) => is_shift_boss
     :close(_, _, _) | :reopen(_, _, _) => is_supervisor
     :add_stope(_, _) | :revise(_, _, _) | :add_point(_, _) | :set_model(_, _, _) => is_engineer
+    :plan(_, _, _) => is_engineer
   }
 }

@@ -16,6 +16,7 @@ pub fn log_command(user: User, command: Command, outcome: Outcome) {
     :answered(answer) => {
       if answer is :totals(totals) { record.numbers.push(("left_kg", totals.left)) }
       if answer is :closure(number) { record.numbers.push(("closure", number)) }
+      if answer is :plan(number) { record.numbers.push(("plan", number)) }
       record.write(:info, "accepted")
     }
     :refused(refusal) => {
@@ -68,6 +69,17 @@ fn describe(command: Command) -> Record {
       record
     }
     :add_point(stope, point) => describe_point("point", stope, point)
+    :plan(ticket, stope, quotas) => {
+      listed = quotas.map(quota => "{quota.point}={quota.kilograms}").join(" ")
+      Record {
+        fields: [
+          ("command", "plan"),
+          ("stope", "{stope}"),
+          ("ticket", "{ticket}"),
+          ("quotas_kg", if quotas.is_empty() { "free" } else { "{listed}" }),
+        ],
+      }
+    }
     :report(ticket, stope, report) => {
       var record = describe_point("report", stope, report.point)
       record.fields.extend([("ticket", "{ticket}"), ("model", "{report.model}")])

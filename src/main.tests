@@ -354,6 +354,7 @@ test "a stranger's replies don't depend on the tokens, or on what's in the mine"
       "HISTORY north",
       "CLOSURES north",
       "POINTS north",
+      "PLANS north",
       "REPORT t1 north a lh10 99",
       "LEFT",
       "DIG",
@@ -414,6 +415,8 @@ test "each command is for one role, and everyone may ask" {
     expect who_may("LEFT north") == "lou bo sue eve max viv"
     expect who_may("CLOSURES north") == "lou bo sue eve max viv"
     expect who_may("POINTS north") == "lou bo sue eve max viv"
+    expect who_may("PLAN p1 north free") == "eve max"
+    expect who_may("PLANS north") == "lou bo sue eve max viv"
   })
 }
 
@@ -632,6 +635,8 @@ test "a ticket is kept apart for each stope and model, and from reports" {
     expect send("max", "REVISE t1 north 100 350") == north_at(0)
     expect send("max", "REVISE t1 south 100 350") == north_at(0)
     expect send("max", "MODEL t1 north 1") == "OK"
+    expect send("max", "PLAN t1 north free") == "OK plan=1"
+    expect send("max", "PLAN t1 south free") == "OK plan=1"
     expect send("max", "REPORT t1 north a lh10 1") == north_at(10)
     expect send("max", "REPORT t2 north a lh10 1") == north_at(20)
     expect send("max", "REVISE t2 north 100 350") == north_at(20)
@@ -642,7 +647,14 @@ test "a ticket is kept apart for each stope and model, and from reports" {
 
 // Returns the lines of a reply to HISTORY, without their times.
 fn history(connection: Str, arguments: Str) -> List<Text> {
-  lines = send(connection, "HISTORY {arguments}").lines().map(line => Text(line))
+  untimed(connection, "HISTORY {arguments}")
+}
+
+// The same, for PLANS.
+fn plans(connection: Str, arguments: Str) -> List<Text> { untimed(connection, "PLANS {arguments}") }
+
+fn untimed(connection: Str, request: Str) -> List<Text> {
+  lines = send(connection, request).lines().map(line => Text(line))
   expect lines[0] == "OK {lines.size - 1}"
   lines[1..].map(line => {
     var words = line.words().list()
@@ -674,7 +686,7 @@ test "the history has what was accepted, at the weight that it had then" {
   })
 }
 
-// Sends a report or a correction, and returns the times just before and after it.
+// Sends a command, and returns the times just before and after it.
 fn timed(connection: Str, request: Str) -> (Moment, Moment) {
   sent = Moment.from_ms(checkpoint().at)
   expect send(connection, request).starts_with("OK ")
@@ -720,6 +732,46 @@ test "the points come in pages of 100, in the order that they were entered" {
     expect send("lou", "POINTS north {each(101, 5000)}") == "OK 0"
     expect send("lou", "POINTS north -1") == "ERR invalid after"
     expect send("lou", "POINTS south") == "ERR unknown_stope"
+  })
+}
+
+test "a plan has to fit what's left, and is accepted once, even after a restart" {
+  with_north(() => {
+    expect send("lou", "REPORT t1 north a lh10 3") == north_at(30)
+    expect send("eve", "PLAN p1 south a=1") == "ERR unknown_stope"
+    expect send("eve", "PLAN p1 north a=999 c=0") == "ERR unknown_point"
+    expect send("eve", "PLAN p1 north b=100 a=5.001") == "ERR over_draw left=105.000"
+    expect send("eve", "PLAN p1 north b=100 a=5") == "OK plan=1"
+    expect send("eve", "PLAN p2 north free") == "OK plan=2"
+    expect send("bo", "CORRECT c1 north +105 survey") == north_at(135)
+    before = send("lou", "PLANS north")
+
+    if each(true, false) { power_loss() } else { send_sigterm() }
+    start([])
+    reconnect(["eve"])
+    expect send("eve", "PLAN p1 north B=100.0 a=5") == "ERR already_counted"
+    for quotas in ["a=5 b=100", "b=100", "c=999", "free"] {
+      expect send("eve", "PLAN p1 north {quotas}") == "ERR ticket_used"
+    }
+
+    expect send("eve", "PLANS north") == before
+    expect plans("eve", "north") == ["1 eve b=0.000/100.000 a=0.000/5.000", "2 eve free"]
+  })
+}
+
+test "the plans come in pages of 100, with the times that they arrived" {
+  with_north(() => {
+    _ = send("eve", List.filled_by(100, i => "PLAN p{i + 1} north a={i + 1}").join("\n"))
+    scenarios.move_clock(8h)
+    (sent, answered) = timed("eve", "PLAN p101 north free")
+    expect plans("lou", "north").size == 100
+    expect plans("lou", "north 99") == ["100 eve a=0.000/100.000", "101 eve free"]
+    expect plans("lou", "north {each(101, 5000)}").is_empty()
+    expect send("lou", "PLANS north -1") == "ERR invalid after"
+    expect send("lou", "PLANS south") == "ERR unknown_stope"
+
+    words = send("lou", "PLANS north 100").lines()[1].words().map(word => Text(word))
+    expect time.parse(words[1]) is some(stamped) and sent <= stamped <= answered
   })
 }
 
@@ -804,6 +856,11 @@ test "an engineer's changes are logged with their figures" {
       == `"level":"info","msg":"accepted","command":"revise","stope":"north","ticket":"r1","user":"eve","blasted_kg":200000,"swell":100,"left_kg":220000}`
     expect logged("eve", "POINT north a")
       == `"level":"info","msg":"accepted","command":"point","stope":"north","point":"a","user":"eve"}`
+    expect send("eve", "POINT north b") == "OK"
+    expect logged("eve", "PLAN p1 north b=60 a=0.5")
+      == `"level":"info","msg":"accepted","command":"plan","stope":"north","ticket":"p1","quotas_kg":"b=60000 a=500","user":"eve","plan":1}`
+    expect logged("eve", "PLAN p1 north free")
+      == `"level":"warn","msg":"refused","command":"plan","stope":"north","ticket":"p1","quotas_kg":"free","user":"eve","why":"ticket_used"}`
   })
 }
 
@@ -1314,6 +1371,7 @@ test "a mine that a build without plans saved is loaded, and then saved again" {
       expect send("viv", "LEFT east") == "OK left=95.000 drawn=40.000 allowance=135.000"
       expect send("viv", "CLOSURES east") == "OK 1\n1 c sue hung up"
       expect send("viv", "POINTS east") == "OK 2\n1 c closed 10.400 0.000\n2 a open 31.200 95.000"
+      expect send("viv", "PLANS east") == "OK 0"
       scenarios.close("viv")
       send_sigterm()
     }

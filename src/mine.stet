@@ -2,6 +2,7 @@
 // again, so nothing here uses a port. Nothing is rolled back, so every check comes before any edit.
 must only panic explicitly
 
+import ./plans { NumberedPlan, PlanId, Quotas }
 import ./points { Closure }
 import ./refusal { Refusal, check_is_new }
 import ./stope {
@@ -14,6 +15,7 @@ pub type Command =
   | add_stope(stope: Name, blast: Blast)
   | revise(ticket: Ticket, stope: Name, blast: Blast)
   | add_point(stope: Name, point: Name)
+  | plan(ticket: Ticket, stope: Name, quotas: Quotas)
   | report(ticket: Ticket, stope: Name, report: Report)
   | correct(ticket: Ticket, stope: Name, correction: Correction)
   | close(stope: Name, point: Name, reason: Reason)
@@ -24,6 +26,7 @@ pub type Query =
   | history(stope: Name, after: Size)
   | closures(stope: Name, after: Size)
   | points(stope: Name, after: Size)
+  | plans(stope: Name, after: Size)
 
 pub type Answer =
   | done
@@ -31,6 +34,8 @@ pub type Answer =
   | history(List<NumberedEntry>)
   | closures(List<Closure>)
   | points(List<NumberedPoint>)
+  | plans(List<NumberedPlan>)
+  | plan(number: Size)
   | closure(number: Size)
   | lifted(is_still_closed: Bool)
 
@@ -196,7 +201,8 @@ pub fn Mine.execute(edit self, stamp: Stamp, command: Command) -> Answer fails R
         shows_totals(result, @stopes[name])
       }
       :set_model(_, _, _) | :add_point(_, _) => result is :done
-      :close(_, _, _) | :reopen(_, _, _) => true  // Their answers are claimed above.
+      // Their answers are claimed above.
+      :plan(_, _, _) | :close(_, _, _) | :reopen(_, _, _) => true
     }
   }
 
@@ -240,6 +246,7 @@ pub fn Mine.execute(edit self, stamp: Stamp, command: Command) -> Answer fails R
       @stope(name).points.add(point)
       :done
     }
+    :plan(ticket, name, quotas) => :plan(@stope(name).plan(stamp, ticket, quotas))
     :report(ticket, name, report) => {
       bucket = @models.get(report.model) else fail Refusal.unknown_model
       edit stope = @stope(name)
@@ -266,6 +273,12 @@ spec fn is_valid(mine: Mine, sender: Text, command: Command) -> Bool {
         and stope.drawn <= blast.allowance()
     }
     :add_point(name, point) => mine.stopes.get(name) is some(stope) and not stope.points.has(point)
+    :plan(ticket, name, quotas) => {
+      mine.stopes.get(name) is some(stope)
+        and not stope.plans.all.has(PlanId { by: sender, ticket })
+        and (every quota in quotas { stope.points.has(quota.point) })
+        and stope.drawn + quotas.sum(quota => quota.kilograms) <= stope.blast.allowance()
+    }
     :report(ticket, name, report) => {
       mine.stopes.get(name) is some(stope)
         and mine.models.get(report.model) is some(bucket)
@@ -309,6 +322,11 @@ spec fn is_counted(mine: Mine, sender: Text, command: Command) -> Bool {
     }
     :revise(ticket, name, blast) =>
       mine.revisions.get(ChangeId { by: sender, ticket, name }) == blast
+    :plan(ticket, name, quotas) => {
+      mine.stopes.get(name) is some(stope)
+        and stope.plans.all.get(PlanId { by: sender, ticket }) is some(plan)
+        and plan.quotas == quotas
+    }
     :add_stope(_, _) | :add_point(_, _) | :close(_, _, _) | :reopen(_, _, _) => false
   }
 }
@@ -372,6 +390,7 @@ pub fn Mine.look_up(self, query: Query) -> Answer? {
     :history(name, after) => :history((try @stopes.get(name)).history(after))
     :closures(name, after) => :closures((try @stopes.get(name)).points.closures_after(after))
     :points(name, after) => :points((try @stopes.get(name)).points_after(after))
+    :plans(name, after) => :plans((try @stopes.get(name)).plans.page_after(after))
   }
 }
 

@@ -2,6 +2,7 @@
 import decimal
 import ./engine { Outcome }
 import ./mine { Answer }
+import ./plans { NumberedPlan, Share }
 import ./points { Closure }
 import ./refusal { Refusal }
 import ./stope { NumberedEntry, NumberedPoint }
@@ -42,6 +43,12 @@ fn to_answer(answer: Answer) -> Text {
       for point in page { reply.add("\n{point_line(point)}") }
       reply
     }
+    :plans(page) => {
+      var reply = "OK {page.size}"
+      for plan in page { reply.add("\n{plan_line(plan)}") }
+      reply
+    }
+    :plan(number) => "OK plan={number}"
     :closure(number) => "OK closure={number}"
     :lifted(is_still_closed) => if is_still_closed { "OK still_closed" } else { "OK open" }
   }
@@ -68,6 +75,16 @@ fn closure_line(closure: Closure) -> Text {
 fn point_line(point: NumberedPoint) -> Text {
   state = if point.is_closed { "closed" } else { "open" }
   "{point.number} {point.name} {state} {tally_tonnes(point.total)} {tonnes(point.room)}"
+}
+
+fn plan_line(plan: NumberedPlan) -> Text {
+  var line = "{plan.number} {plan.at} {plan.by}"
+  if plan.shares.is_empty() { line.add(" free") }
+  for Share { quota, taken } in plan.shares {
+    line.add(" {quota.point}={tally_tonnes(taken)}/{tonnes(quota.kilograms)}")
+  }
+
+  line
 }
 
 fn to_refusal(refusal: Refusal) -> Text {

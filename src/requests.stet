@@ -1,6 +1,7 @@
 // Reads a line from a client. README.md describes the protocol.
 import decimal
 import ./mine { Command, Query }
+import ./plans { Quota, Quotas }
 import ./stope { Blast, Correction, Report }
 import ./values { Adjustment, BucketKilograms, Buckets, Kilograms, Name, Permille, Reason, Ticket }
 
@@ -29,6 +30,7 @@ pub fn parse(line: [u8]) -> Request fails BadLine {
     "STOPE" => :command(:add_stope(fields.name("stope"), fields.blast()))
     "REVISE" => :command(:revise(fields.ticket(), fields.name("stope"), fields.blast()))
     "POINT" => :command(:add_point(fields.name("stope"), fields.name("point")))
+    "PLAN" => :command(:plan(fields.ticket(), fields.name("stope"), fields.quotas()))
     "REPORT" => :command(:report(fields.ticket(), fields.name("stope"), fields.report()))
     "CORRECT" => :command(:correct(fields.ticket(), fields.name("stope"), fields.correction()))
     "CLOSE" => :command(:close(fields.name("stope"), fields.name("point"), fields.reason()))
@@ -38,6 +40,7 @@ pub fn parse(line: [u8]) -> Request fails BadLine {
     "HISTORY" => :query(:history(fields.name("stope"), fields.after()))
     "CLOSURES" => :query(:closures(fields.name("stope"), fields.after()))
     "POINTS" => :query(:points(fields.name("stope"), fields.after()))
+    "PLANS" => :query(:plans(fields.name("stope"), fields.after()))
     else => fail BadLine.unknown_command
   }
 
@@ -92,12 +95,14 @@ fn Fields.after(edit self) -> Size fails BadLine {
 }
 
 // Reads tonnes, and returns kilograms. A part of a kilogram is refused, and never rounded.
-fn Fields.weight(edit self) -> Int fails BadLine {
-  word = @word()
-
+fn read_weight(word: Str) -> Int? {
   // With an exponent, one stray letter would multiply a weight.
-  if word.bytes.any(byte => byte.is_letter()) { fail BadLine.invalid("tonnes") }
-  decimal.read(word, 3) else fail BadLine.invalid("tonnes")
+  if word.bytes.any(byte => byte.is_letter()) { return none }
+  decimal.read(word, 3)
+}
+
+fn Fields.weight(edit self) -> Int fails BadLine {
+  read_weight(@word()) else fail BadLine.invalid("tonnes")
 }
 
 fn Fields.blast(edit self) -> Blast fails BadLine {
@@ -108,6 +113,26 @@ fn Fields.blast(edit self) -> Blast fails BadLine {
 
 fn Fields.bucket(edit self) -> BucketKilograms fails BadLine {
   BucketKilograms.of(@weight()) else fail BadLine.invalid("tonnes")
+}
+
+// Reads the rest of the line, which is `free` or at least one quota.
+fn Fields.quotas(edit self) -> Quotas fails BadLine {
+  if @rest.equals_no_case_ascii("free") {
+    @rest = ""
+    return []
+  }
+
+  var quotas = List<Quota>()
+  loop {
+    quotas.push(read_quota(@word()) else fail BadLine.invalid("quota"))
+    if @rest.is_empty() { return Quotas.of(quotas) else fail BadLine.invalid("quota") }
+  }
+}
+
+fn read_quota(word: Str) -> Quota? {
+  (name, tonnes) = word.cut('=')
+  point = try Name.of(name.lower_ascii())
+  Quota { point, kilograms: try Kilograms.of(try read_weight(try tonnes)) }
 }
 
 fn Fields.report(edit self) -> Report fails BadLine {

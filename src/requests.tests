@@ -27,7 +27,7 @@ expect parse("STOPE north 100") fails :invalid("swell")
 expect parse("STOPE north 100 {each("-1", "3.5", "1000001")}") fails :invalid("swell")
 expect parse("MODEL m1 lh10 {each("0", "-10")}") fails :invalid("tonnes")
 expect parse("MODEL lh10 10") fails :invalid("tonnes")
-expect parse(each("REPORT", "MODEL", "REVISE")) fails :invalid("ticket")
+expect parse(each("REPORT", "MODEL", "REVISE", "PLAN")) fails :invalid("ticket")
 expect parse("REPORT {"t".repeat(65)} north a lh10 1") fails :invalid("ticket")
 
 expect parse("REPORT t1 north a lh10 {each("", "0", "-1", "1.5", "1000001")}") fails :invalid(
@@ -73,6 +73,20 @@ test "a correction may name a point, just before its amount" {
   }
 }
 
+test "a plan has `free`, or quotas that each name a different point" {
+  expect parse("plan p1 North FREE ") == :command(:plan("p1", "north", []))
+  quotas: Quotas = [Quota { point: "free", kilograms: 0 }, Quota { point: "a", kilograms: 1500 }]
+  expect parse("PLAN p1 north Free=0   A=1.5") == :command(:plan("p1", "north", quotas))
+
+  malformed: List<Str> = [
+    "", "a", "a=", "=1", "a = 1", "a=1=2", "a=1,b=2", "a=-1", "a=0.0001", "a=1e3", "ä=1",
+  ]
+  for words in malformed
+      + ["a=1000000000.001", "a=1 b=1 A=1", "free a=1", "a=1 free", "free free"] {
+    expect parse("PLAN p1 north {words}") fails :invalid("quota")
+  }
+}
+
 expect parse("MODEL m1 lh10 {each("1e3", "1E3", "1.5E-1")}") fails :invalid("tonnes")
 expect parse("HISTORY north {each("-1", "x", "9223372036854775807")}") fails :invalid("after")
 expect parse(concat(["CLOSE north a hung ", [0xff]])) fails :unknown_command
@@ -91,6 +105,10 @@ fn line_for(command: Command) -> Text {
     :revise(ticket, stope, blast) =>
       "REVISE {ticket} {stope} {tonnes(blast.kilograms)} {blast.swell}"
     :add_point(stope, point) => "POINT {stope} {point}"
+    :plan(ticket, stope, quotas) => {
+      listed = quotas.map(quota => "{quota.point}={tonnes(quota.kilograms)}").join(" ")
+      "PLAN {ticket} {stope} {if quotas.is_empty() { "free" } else { listed }}"
+    }
     :report(ticket, stope, report) => {
       "REPORT {ticket} {stope} {report.point} {report.model} {report.buckets}"
     }
@@ -123,6 +141,8 @@ test "any query is read as it was written" (stope: Name, after: Size) {
   expect parse("LEFT {stope}") == :query(:left(stope))
   expect parse("HISTORY {stope}") == :query(:history(stope, 0))
   expect parse("HISTORY {stope} {after}") == :query(:history(stope, after))
+  expect parse("PLANS {stope}") == :query(:plans(stope, 0))
+  expect parse("PLANS {stope} {after}") == :query(:plans(stope, after))
   expect parse("POINTS {stope}") == :query(:points(stope, 0))
   expect parse("POINTS {stope} {after}") == :query(:points(stope, after))
   expect parse("CLOSURES {stope}") == :query(:closures(stope, 0))

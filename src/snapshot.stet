@@ -3,11 +3,12 @@ import bytes { Bytes }
 import server/state_machine
 import ./mine { ChangeId, Mine }
 import ./old_data { PointState }
+import ./plans { Plan, PlanId }
 import ./points { Closure }
 import ./stope { Blast, Entry, EntryId, Loading }
 import ./values { BucketKilograms, Name }
 
-// A stope's row comes after those of its points, closures and entries.
+// A stope's row comes after those of its points, closures, plans and entries.
 pub type Row =
   | model(name: Name, bucket: BucketKilograms)
   | model_change(id: ChangeId, bucket: BucketKilograms)
@@ -15,6 +16,7 @@ pub type Row =
   | point(name: Name, state: PointState)  // Only earlier builds saved one as `closed`.
   | closure(Closure)
   | last_closure(number: Size)
+  | plan(id: PlanId, plan: Plan)
   | entry(id: EntryId, entry: Entry)
   | stope(name: Name, blast: Blast, drawn: Size)
 
@@ -34,6 +36,7 @@ pub State is state_machine.InRows {
       for point, _ in stope.points.is_closed { save(:point(point, :open)) }
       for closure in stope.points.closures { save(:closure(closure)) }
       save(:last_closure(stope.points.last_number))
+      for id, plan in stope.plans.all { save(:plan(id, plan)) }
       for id, entry in stope.entries { save(:entry(id, entry)) }
       save(:stope(name, stope.blast, stope.drawn))
     }
@@ -59,6 +62,9 @@ pub State is state_machine.InRows {
         if not @loading.points.restore_last_number(number) {
           panic("a saved stope would use a closure's number again")
         }
+      }
+      :plan(id, plan) => {
+        if not @loading.add_plan(id, plan) { panic("a saved plan is repeated, or has no point") }
       }
       :entry(id, entry) => {
         if not @loading.add_entry(id, entry) {
@@ -104,6 +110,7 @@ spec fn is_true_of(mine: Mine, row: Row) -> Bool {
     :point(name, state) => state is :open and any _, stope in mine.stopes { stope.points.has(name) }
     :closure(closure) => any _, stope in mine.stopes { stope.points.closures.has(closure) }
     :last_closure(number) => any _, stope in mine.stopes { stope.points.last_number == number }
+    :plan(id, plan) => any _, stope in mine.stopes { stope.plans.all.get(id) == plan }
     :entry(id, entry) => any _, stope in mine.stopes { stope.entries.get(id) == entry }
     :stope(name, blast, drawn) => {
       mine.stopes.get(name) is some(stope) and stope.blast == blast and stope.drawn == drawn

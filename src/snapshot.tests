@@ -2,6 +2,7 @@ import sim
 import tasks
 import ./mine { Command }
 import ./model { Step }
+import ./plans { Quota }
 import ./requests
 import ./snapshot_checks { load, reloaded }
 import ./stope { Correction, Report }
@@ -47,6 +48,7 @@ test "a mine with figures of any size is loaded as it was saved" (
     commands: List<Command> = [
       :add_stope(stope, any_blast()),
       :add_point(stope, name),
+      :plan("first", stope, [Quota { point: name, kilograms: figure(max_kilograms) }]),
       :set_model("m{round}", name, figure(max_kilograms)),
       :report(ticket, stope, Report { point: name, model: name, buckets: figure(1_000_000) }),
       :correct("more", stope, Correction { kilograms: figure(max_kilograms), reason }),
@@ -120,6 +122,19 @@ test "rows aren't loaded if an entry has no point, or takes its point's total un
   expect loads([point, report_row("t1", 10), stope_row(10)])
   expect not loads([report_row("t1", 10), stope_row(10)])
   expect not loads([point, entry_row("c1", 10), report_row("t1", -1), stope_row(9)])
+}
+
+fn plan_row(ticket: Str) -> Row {
+  plan = Plan { at: Moment.epoch(), quotas: [Quota { point: "a", kilograms: 10 }] }
+  :plan(PlanId { by: "eve", ticket }, plan)
+}
+
+test "rows aren't loaded if a plan is repeated, or has no point" {
+  sim.allow_panics(2)  // one for each that isn't loaded
+  point: Row = :point("a", :open)
+  expect loads([point, plan_row("p1"), plan_row("p2"), stope_row(0)])
+  expect not loads([point, plan_row("p1"), plan_row("p1"), stope_row(0)])
+  expect not loads([plan_row("p1"), stope_row(0)])
 }
 
 fn closure_row(number: Size) -> Row {

@@ -1,6 +1,7 @@
 // One stope, and the rules for drawing from it. Other modules can't write its figures.
 must only panic explicitly
 
+import ./plans { Plan, PlanId, Plans, Quotas }
 import ./points { Points }
 import ./refusal { Refusal, check_is_new }
 import ./values {
@@ -49,6 +50,7 @@ pub data NumberedPoint { number: Int, name: Name, is_closed: Bool, total: Tally,
 pub type Stope {
   pub readonly blast: Blast,
   pub points: Points = Points.new(),
+  pub readonly plans: Plans = Plans.new(),
   pub readonly entries: Map<EntryId, Entry> = Map(),
   pub readonly drawn: Size = 0,
   pub readonly point_totals: Map<Name, Tally> = Map(),  // It only has the points that have entries.
@@ -113,6 +115,16 @@ pub fn Stope.revise(edit self, blast: Blast) fails Refusal {
 
   if blast.allowance() < @drawn { fail Refusal.below_drawn(@drawn) }
   @blast = blast
+}
+
+// Puts a plan in force, and returns its number.
+pub fn Stope.plan(edit self, stamp: Stamp, ticket: Ticket, quotas: Quotas) -> Size fails Refusal {
+  id = PlanId { by: stamp.by, ticket }
+  check_is_new(@plans.all.get(id)?.quotas, quotas)
+  if quotas.any(quota => not @points.has(quota.point)) { fail Refusal.unknown_point }
+  if quotas.sum(quota => i128(quota.kilograms)) > @left() { fail Refusal.over_draw(@left()) }
+  @plans.add(id, Plan { at: stamp.at, quotas })
+  @plans.all.size
 }
 
 // Counts a report, whose buckets each hold `bucket` kilograms.
@@ -184,6 +196,7 @@ fn Stope.count(edit self, id: EntryId, take entry: Entry) fails Refusal {
 // at a time, since the allowance may have been higher when they were accepted.
 pub type Loading {
   pub points: Points = Points.new(),
+  plans: Plans = Plans.new(),
   entries: Map<EntryId, Entry> = Map(),
   sum: Size = 0,
   point_totals: Map<Name, Tally> = Map(),
@@ -207,9 +220,16 @@ pub fn Loading.add_entry(edit self, id: EntryId, take entry: Entry) -> Bool {
   true
 }
 
+// Returns false if the plan is repeated, or names a point that the stope doesn't have.
+pub fn Loading.add_plan(edit self, id: PlanId, take plan: Plan) -> Bool {
+  if @plans.all.has(id) or plan.quotas.any(quota => not @points.has(quota.point)) { return false }
+  @plans.add(id, plan)
+  true
+}
+
 // Returns none unless the entries add up to `drawn`, and that's within the allowance.
 pub fn Loading.finish(take self, blast: Blast, drawn: Size) -> Stope? {
-  Loading { points, entries, sum, point_totals } = take self
+  Loading { points, plans, entries, sum, point_totals } = take self
   if sum != drawn or drawn > blast.allowance() { return none }
-  Stope { blast, points, entries, drawn, point_totals }
+  Stope { blast, points, plans, entries, drawn, point_totals }
 }

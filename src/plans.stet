@@ -1,0 +1,46 @@
+// A stope's plans, which give its points their quotas, and what each point took under each.
+must only panic explicitly
+
+import ./values { Kilograms, Name, Tally, Ticket, page_size }
+
+pub data Quota { point: Name, kilograms: Kilograms }
+
+// They're in the order sent, and name no point twice. A `free` plan has none.
+pub type Quotas = List<Quota>
+  where every later in 0..it.size {
+    every at in 0..later { it[at].point != it[later].point }
+  }
+
+pub data PlanId { by: Text, ticket: Ticket }
+
+// `taken` leaves out the points that haven't had an entry under this plan.
+pub data Plan { at: Moment, quotas: Quotas, taken: Map<Name, Tally> = Map() }
+
+pub fn Plan.taken_by(self, point: Name) -> Tally { @taken.get(point) else 0 }
+
+// A plan's figures at one moment.
+pub data NumberedPlan { number: Int, at: Moment, by: Text, shares: List<Share> }
+pub data Share { quota: Quota, taken: Tally }
+
+// They're numbered from 1, in the order that they were accepted. The last is in force.
+pub type Plans { pub readonly all: Map<PlanId, Plan> = Map() }
+
+pub fn Plans.new() -> Plans { Plans {} }
+
+pub fn Plans.add(edit self, id: PlanId, take plan: Plan) {
+  proved require not @all.has(id)
+
+  @all[id] = plan
+}
+
+// Returns a page of the plans that come after plan number `after`.
+pub fn Plans.page_after(self, after: Size) -> List<NumberedPlan> {
+  var page = List<NumberedPlan>()
+  for at in after..min(after + page_size, @all.size) {
+    plan = @all.value_at(at)
+    shares = plan.quotas.map(quota => Share { quota, taken: plan.taken_by(quota.point) })
+    page.push(NumberedPlan { number: at + 1, at: plan.at, by: @all.key_at(at).by, shares })
+  }
+
+  page
+}
