@@ -1,6 +1,6 @@
 # Draw Control Server
 
-A TCP server that counts what loaders draw from each stope, and refuses any report that would take a stope past its allowance.
+A TCP server that counts what loaders draw from each stope, and refuses any report that would take a stope past its allowance, or a draw point past its quota for the shift.
 
 ## Running it
 Build it with `stet build`. List who may sign in, with a name, a role and a random token on each line, and start it:
@@ -36,7 +36,8 @@ A request is one line of up to 1,024 bytes. Weights are tonnes, with up to three
 | `STOPE stope tonnes swell` | engineer | Enters a new stope. |
 | `REVISE ticket stope tonnes swell` | engineer | Replaces its figures, and keeps its draw. |
 | `POINT stope point` | engineer | Adds a draw point, which starts open. |
-| `REPORT ticket stope point model buckets` | loader | Counts the buckets, if they all fit. |
+| `PLAN ticket stope point=tonnes …` | engineer | Gives those points their quotas, until the next plan, and gives `OK plan=N`. With `free` in place of the quotas, the stope has none. |
+| `REPORT ticket stope point model buckets` | loader | Counts the buckets, if they all fit. Under quotas, the reply ends with ` quota_left=…`. |
 | `CORRECT ticket stope [point=NAME] ±tonnes reason` | shift boss | Adds to the draw or takes from it, and does the same to the total of any point that it names. The sign is required. |
 | `CLOSE stope point reason` | supervisor | Puts a closure on a draw point, and gives `OK closure=N`. The point is closed while any stands on it. A person may have 10 standing on one point. |
 | `REOPEN stope point N` | supervisor | Lifts closure N, whoever made it. It gives `OK open`, or `OK still_closed` if another stands there. |
@@ -44,20 +45,24 @@ A request is one line of up to 1,024 bytes. Weights are tonnes, with up to three
 | `HISTORY stope [after]` | anyone | Gives `OK n`, and the next n accepted entries (100 at most) after that entry number. |
 | `CLOSURES stope [after]` | anyone | Gives `OK n`, and the next n standing closures (100 at most) after that closure number. |
 | `POINTS stope [after]` | anyone | Gives `OK n`, and the next n draw points (100 at most) after that point number. They're numbered in the order entered. |
+| `PLANS stope [after]` | anyone | Gives `OK n`, and the next n plans (100 at most) after that plan number. |
 
 A line of history is `number time person ticket tonnes`, and then `report point model buckets`, `correction reason` or `point_correction point reason`. A closure's line is `number point person reason`, where the person is `-` if it was made before closures had numbers.
 
-A point's line is `number point open|closed total room`. Its *total* is the sum of its reports and of the corrections that name it. Its *room* is the most that a report there could weigh now.
+A point's line is `number point open|closed total room`. Its *total* is the sum of its reports and of the corrections that name it. Its *room* is the most that a report there could weigh now. A plan's line is `number time person`, and then `free`, or `point=taken/quota` for each quota in the order sent.
 
-A change gets `OK` only once it's on disk. A *ticket* is a label that the sender makes up, and never uses for anything else on that stope or model. Those of REVISE and MODEL are kept apart from those of reports and corrections. After any `ERR` but `unconfirmed`, that attempt changed nothing.
+Under a plan, each named point's *taken* starts at 0. Its reports add to it, and the corrections that name it move it too, even past the quota, but never under 0. Its *quota left* is its quota less its taken, or 0, and a point that the plan doesn't name has none left. Unused quota isn't carried over. A plan reserves nothing, so it never blocks a REVISE or a correction, and it doesn't reopen a closed point.
 
-**If a REPORT, CORRECT, REVISE or MODEL gets no reply, or `ERR unconfirmed`, send the same line again, signed in as the same person.** Keep doing so while you get `unavailable` or `busy`, which don't say whether an earlier attempt was counted.
+A change gets `OK` only once it's on disk. A *ticket* is a label that the sender makes up, and never uses for anything else on that stope or model. Those of REVISE, MODEL and PLAN are kept apart from each other, and from those of reports and corrections. After any `ERR` but `unconfirmed`, that attempt changed nothing.
+
+**If a REPORT, CORRECT, REVISE, MODEL or PLAN gets no reply, or `ERR unconfirmed`, send the same line again, signed in as the same person.** Keep doing so while you get `unavailable` or `busy`, which don't say whether an earlier attempt was counted.
 
 CLOSE and REOPEN are safe to send again too. Each stope numbers its closures from 1, and never uses a number twice, so a REOPEN that has already worked gets `no_closure`. A CLOSE gives the old number, and changes nothing, while the sender's own closure with exactly that reason stands on that point. Once that's lifted, the same line makes a new closure.
 
 | `ERR` | Why |
 |-|-|
-| `over_draw left=…` | It would pass the allowance. |
+| `over_draw left=…` | It would pass the allowance, or a plan's quotas add up to more than is left. |
+| `over_quota left=…` | The report fits the allowance, but weighs more than its point's quota left. |
 | `closed reason` | The draw point is closed. This is its newest closure's reason. |
 | `no_closure` | That closure doesn't stand on that point. |
 | `too_many_closures` | The sender already has 10 standing on that point, which stays closed. |
@@ -67,7 +72,7 @@ CLOSE and REOPEN are safe to send again too. Each stope numbers its closures fro
 | `point_below_zero drawn=…` | The correction takes away more than its point's total. |
 | `below_drawn drawn=…` | The revised allowance would be less than the draw. |
 | `unknown_stope`, `unknown_point`, `unknown_model`, `stope_exists`, `point_exists` | The name hasn't been entered, or already has. |
-| `invalid field`, `too_many_fields` | A field is missing, malformed, out of range or extra. |
+| `invalid field`, `too_many_fields` | A field is missing, malformed, out of range or extra, or a plan names a point twice. |
 | `forbidden` | It's for another role. |
 | `unavailable`, `unconfirmed` | The disk is failing, or the disk or memory is full. Try again later. |
 | `login_first`, `bad_token`, `try_later`, `unknown_command`, `line_too_long`, `busy` | The server then closes the connection. |

@@ -21,6 +21,7 @@ pub fn log_command(user: User, command: Command, outcome: Outcome) {
     }
     :refused(refusal) => {
       if refusal is :over_draw(left) { record.numbers.push(("left_kg", left)) }
+      if refusal is :over_quota(left) { record.numbers.push(("quota_left_kg", left)) }
       record.write_refusal(refusal.code())
     }
     :forbidden => record.write_refusal("forbidden")

@@ -759,6 +759,25 @@ test "a plan has to fit what's left, and is accepted once, even after a restart"
   })
 }
 
+test "a report has to fit its point's quota, to the last kilogram" {
+  with_north(() => {
+    expect send("sue", "CLOSE north b hung up") == "OK closure=1"
+    expect send("eve", "PLAN p1 north a=29.999 b=50") == "OK plan=1"
+    expect send("eve", "POINT north c") == "OK"
+    expect send("lou", "REPORT t1 north b lh10 1") == "ERR closed hung up"
+    expect send("lou", "REPORT t1 north c lh10 1") == "ERR over_quota left=0.000"
+    expect send("lou", "REPORT t1 north a lh10 2") == "{north_at(20)} quota_left=9.999"
+    expect logged("lou", "REPORT t2 north a lh10 1")
+      == `"level":"warn","msg":"refused","command":"report","stope":"north","point":"a","ticket":"t2","model":"lh10","user":"lou","why":"over_quota","buckets":1,"quota_left_kg":9999}`
+
+    // Only a correction that names the point gives any of it back.
+    expect send("bo", "CORRECT c1 north -5 survey") == north_at(15)
+    expect send("lou", "REPORT t2 north a lh10 1") == "ERR over_quota left=9.999"
+    expect send("bo", "CORRECT c2 north point=a -0.001 spill").starts_with("OK")
+    expect send("lou", "REPORT t2 north a lh10 1").ends_with(" quota_left=0.000")
+  })
+}
+
 test "the plans come in pages of 100, with the times that they arrived" {
   with_north(() => {
     _ = send("eve", List.filled_by(100, i => "PLAN p{i + 1} north a={i + 1}").join("\n"))
@@ -834,8 +853,8 @@ test "any ERR is logged once with its reason, unless it answers a question" (lin
     words = send(connection, line.text("lee")).words().map(word => Text(word))
     refusals = since.log_lines().filter(record => record.contains(`"msg":"refused"`))
 
-    is_question =
-      line is :step(:left(_) | :closures(_, _) | :points(_, _)) and connection != "stranger"
+    is_question = line is :step(:left(_) | :closures(_, _) | :points(_, _) | :plans(_, _))
+      and connection != "stranger"
     if words[0] == "ERR" and not is_question {
       expect refusals.size == 1
       expect refusals[0].contains(`"why":"` + words[1])
@@ -949,7 +968,7 @@ fn attempt(connection: Str, step: Step) -> Text? {
 
   text = received.bytes().utf8_lossy()
   reply = try (try text.cut('\n').1).strip_suffix("\n")
-  if reply == "ERR unconfirmed" { none } else { Text(reply) }
+  if reply == "ERR unconfirmed" { none } else { model.without_times(reply) }
 }
 
 // Each client takes its steps in turn, while the others take theirs.

@@ -31,6 +31,7 @@ pub type Query =
 pub type Answer =
   | done
   | totals(Totals)
+  | counted(totals: Totals, quota_left: Int?)  // It's for a report.
   | history(List<NumberedEntry>)
   | closures(List<Closure>)
   | points(List<NumberedPoint>)
@@ -95,10 +96,12 @@ pub fn Mine.execute(edit self, stamp: Stamp, command: Command) -> Answer fails R
       and (old @models).get(report.model) is some(bucket)
       and before.points.is_open(report.point)
       and not before.entries.has(EntryId { by: stamp.by, ticket }) {
-    if before.drawn + report.buckets * bucket <= before.blast.allowance() {
-      succeeds
-    } else {
+    if before.drawn + report.buckets * bucket > before.blast.allowance() {
       fails Refusal.over_draw(left) and left == before.blast.allowance() - before.drawn
+    } else if not before.plans.allows(report.point, report.buckets * bucket) {
+      fails Refusal.over_quota(left) and before.plans.quota_left(report.point) == left
+    } else {
+      succeeds
     }
   }
 
@@ -197,8 +200,13 @@ pub fn Mine.execute(edit self, stamp: Stamp, command: Command) -> Answer fails R
   // A command that can move a stope's totals is answered with them, as they now are.
   claim if succeeds {
     match command {
-      :add_stope(name, _) | :revise(_, name, _) | :report(_, name, _) | :correct(_, name, _) => {
-        shows_totals(result, @stopes[name])
+      :add_stope(name, _) | :revise(_, name, _) | :correct(_, name, _) => {
+        result is :totals(totals) and are_totals_of(totals, @stopes[name])
+      }
+      :report(_, name, report) => {
+        result is :counted(totals, quota_left)
+          and are_totals_of(totals, @stopes[name])
+          and quota_left == @stopes[name].plans.quota_left(report.point)
       }
       :set_model(_, _, _) | :add_point(_, _) => result is :done
       // Their answers are claimed above.
@@ -251,7 +259,7 @@ pub fn Mine.execute(edit self, stamp: Stamp, command: Command) -> Answer fails R
       bucket = @models.get(report.model) else fail Refusal.unknown_model
       edit stope = @stope(name)
       stope.draw(stamp, ticket, report, bucket)
-      :totals(stope.totals())
+      :counted(stope.totals(), stope.plans.quota_left(report.point))
     }
     :correct(ticket, name, correction) => {
       edit stope = @stope(name)
@@ -285,6 +293,7 @@ spec fn is_valid(mine: Mine, sender: Text, command: Command) -> Bool {
         and stope.points.is_open(report.point)
         and not stope.entries.has(EntryId { by: sender, ticket })
         and stope.drawn + report.buckets * bucket <= stope.blast.allowance()
+        and stope.plans.allows(report.point, report.buckets * bucket)
     }
     :correct(ticket, name, correction) => {
       mine.stopes.get(name) is some(stope)
@@ -331,9 +340,8 @@ spec fn is_counted(mine: Mine, sender: Text, command: Command) -> Bool {
   }
 }
 
-spec fn shows_totals(answer: Answer, stope: Stope) -> Bool {
-  answer is :totals(totals)
-    and totals.drawn == stope.drawn
+spec fn are_totals_of(totals: Totals, stope: Stope) -> Bool {
+  totals.drawn == stope.drawn
     and totals.allowance == stope.blast.allowance()
     and totals.left == totals.allowance - totals.drawn
 }
@@ -376,7 +384,10 @@ pub fn Mine.look_up(self, query: Query) -> Answer? {
     (result is not none) == @stopes.has(name)
   }
 
-  claim if query is :left(name) and result is some(answer) { shows_totals(answer, @stopes[name]) }
+  claim if query is :left(name) and result is some(answer) {
+    answer is :totals(totals) and are_totals_of(totals, @stopes[name])
+  }
+
   claim if query is :history(name, after) and result is some(answer) {
     answer is :history(page) and page == @stopes[name].history(after)
   }

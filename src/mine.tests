@@ -1,5 +1,5 @@
 import ./engine { Outcome }
-import ./model { Model, Place, Point, Step }
+import ./model { Count, Model, Person, Place, Point, Quota, Sharing, Step, Weight }
 import ./replies
 import ./requests
 import ./snapshot_checks
@@ -18,7 +18,7 @@ fn reply(edit mine: Mine, step: Step) -> Text {
     }
   }
 
-  replies.to_outcome(outcome)
+  model.without_times(replies.to_outcome(outcome))
 }
 
 fn compare_with_model(steps: [Step]) {
@@ -35,6 +35,30 @@ test "a new mine replies as the model does" (steps: List<Step>) { compare_with_m
 
 test "a working mine replies as the model does" (steps: [Step; 40]) {
   compare_with_model(model.setup + steps)
+}
+
+// Most steps draw from north, so that its quotas are used up and given back.
+type ShiftStep =
+  | report(Person, Point, Count)
+  | correct(Point, is_more: Bool, Weight)
+  | plan(Sharing)
+  | other(Step)
+
+test "a mine under quotas replies as the model does" (first: Quota, shift: [ShiftStep; 40]) {
+  var steps =
+    model.setup + [:revise(:eve, 0, :north, 40, 999), :plan(:eve, 0, :north, :a_then_b(first, 12))]
+  for at, step in shift {
+    steps.push(match step {
+      :report(person, point, count) => :report(person, at % 6, :north, point, :small, count)
+      :correct(point, is_more, weight) => :correct_point(at % 6, :north, point, is_more, weight)
+      :plan(quotas) => :plan(:ed, at % 6, :north, quotas)
+      :other(other) => other
+    })
+
+    steps.extend([:points(:north, 0), :plans(:north, 0)])
+  }
+
+  compare_with_model(steps)
 }
 
 test "a mine that's near the limit on closures replies as the model does" (steps: [Step; 40]) {

@@ -1,5 +1,6 @@
 // A slow, plain mine that's written from SPEC.md and README.md, for tests to compare with. It uses
 // none of the server's code, and keeps no totals: it adds up what it has accepted each time.
+import time
 
 // There are few names and small weights, so that steps often meet each other and the limits.
 pub type Place = north | south
@@ -17,12 +18,25 @@ pub type Weight = Int where 1 <= it <= 12  // in kilograms
 pub type Count = Int where 1 <= it <= 3
 pub type Blasted = Int where 0 <= it <= 40
 pub type Swell = Int where 0 <= it <= 999
+pub type Quota = Int where 0 <= it <= 24
+
+pub type Sharing = free | one(Point, Quota) | a_then_b(Quota, Quota) | b_then_a(Quota, Quota)
+
+fn Sharing.list(self) -> List<(Point, Int)> {
+  match self {
+    :free => []
+    :one(point, quota) => [(point, quota)]
+    :a_then_b(first, second) => [(:a, first), (:b, second)]
+    :b_then_a(first, second) => [(:b, first), (:a, second)]
+  }
+}
 
 pub type Step =
   | model(Engineer, Label, Machine, Weight)
   | stope(Place, Blasted, Swell)
   | revise(Engineer, Label, Place, Blasted, Swell)
   | point(Place, Point)
+  | plan(Engineer, Label, Place, Sharing)
   | report(Person, Label, Place, Point, Machine, Count)
   | correct(Label, Place, is_more: Bool, Weight)
   | correct_point(Label, Place, Point, is_more: Bool, Weight)
@@ -31,6 +45,7 @@ pub type Step =
   | left(Place)
   | closures(Place, after: Label)
   | points(Place, after: Skipped)
+  | plans(Place, after: Skipped)
 
 fn tonnes(kilograms: Int) -> Text { "{kilograms / 1000}.{(kilograms % 1000).zero_pad(3)}" }
 
@@ -42,6 +57,17 @@ fn Cause.reason(self) -> Text {
   }
 }
 
+// The model has no clock, so this puts TIME in place of each time in a reply's list.
+pub fn without_times(reply: Str) -> Text {
+  reply.lines()
+    .map(line => {
+      var words = line.split(' ').map(word => Text(word))
+      if words.size > 1 and time.parse(words[1]) is not none { words[1] = "TIME" }
+      words.join(" ")
+    })
+    .join("\n")
+}
+
 pub fn Step.line(self) -> Text {
   match self {
     :model(_, label, machine, weight) => "MODEL t{label} {machine.name} {tonnes(weight)}"
@@ -49,6 +75,10 @@ pub fn Step.line(self) -> Text {
     :revise(_, label, place, blasted, swell) =>
       "REVISE t{label} {place.name} {tonnes(blasted)} {swell}"
     :point(place, point) => "POINT {place.name} {point.name}"
+    :plan(_, label, place, quotas) => {
+      words = quotas.list().map(((point, quota)) => "{point.name}={tonnes(quota)}").join(" ")
+      "PLAN t{label} {place.name} {if quotas is :free { "free" } else { words }}"
+    }
     :report(_, label, place, point, machine, count) => {
       "REPORT t{label} {place.name} {point.name} {machine.name} {count}"
     }
@@ -64,18 +94,20 @@ pub fn Step.line(self) -> Text {
     :left(place) => "LEFT {place.name}"
     :closures(place, after) => "CLOSURES {place.name} {after}"
     :points(place, after) => "POINTS {place.name} {after}"
+    :plans(place, after) => "PLANS {place.name} {after}"
   }
 }
 
 pub fn Step.sender(self) -> Text {
   match self {
     :model(engineer, _, _, _) | :revise(engineer, _, _, _, _) => engineer.name
+    :plan(engineer, _, _, _) => engineer.name
     :stope(_, _, _) | :point(_, _) => "eve"
     :report(person, _, _, _, _, _) => person.name
     :correct(_, _, _, _) | :correct_point(_, _, _, _, _) => "bo"
     :close(supervisor, _, _, _) => supervisor.name
     :reopen(_, _, _) => "sue"
-    :left(_) | :closures(_, _) | :points(_, _) => "lou"
+    :left(_) | :closures(_, _) | :points(_, _) | :plans(_, _) => "lou"
   }
 }
 
@@ -90,6 +122,9 @@ pub const setup: List<Step> = [
 
 data Accepted { step: Step, label: Label, place: Place, point: Point?, kilograms: Int }
 
+// `first` is how many entries the whole mine had accepted before it.
+data Planned { by: Engineer, place: Place, quotas: Sharing, first: Size }
+
 data Made { number: Int, by: Supervisor, place: Place, point: Point, cause: Cause }
 
 pub data Model {
@@ -99,7 +134,8 @@ pub data Model {
   made: List<Made> = [],  // every closure, even if it's lifted
   lifted: Set<(Place, Int)> = Set(),
   accepted: List<Accepted> = [],
-  changes: List<Step> = [],  // every MODEL and REVISE that was accepted
+  changes: List<Step> = [],  // every MODEL, REVISE and PLAN that was accepted
+  planned: List<Planned> = [],
 }
 
 // Takes the step, and returns the reply that it should get.
@@ -127,6 +163,16 @@ pub fn Model.reply(edit self, step: Step) -> Text {
       if @points.has((place, point)) { return "ERR point_exists" }
       @points.add((place, point))
       "OK"
+    }
+    :plan(by, _, place, quotas) => {
+      if not @allowances.has(place) { return "ERR unknown_stope" }
+      if @repeated_change_reply(step) is some(reply) { return reply }
+      if quotas.list().any(each => not @points.has((place, each.0))) { return "ERR unknown_point" }
+      left = @allowances[place] - @drawn(place)
+      if quotas.list().sum(each => each.1) > left { return "ERR over_draw left={tonnes(left)}" }
+      @changes.push(step)
+      @planned.push(Planned { by, place, quotas, first: @accepted.size })
+      "OK plan={@plans(place).size}"
     }
     :report(_, label, place, point, machine, count) => {
       bucket = @buckets.get(machine) else return "ERR unknown_model"
@@ -190,6 +236,10 @@ pub fn Model.reply(edit self, step: Step) -> Text {
       points = @points.keys().filter(each => each.0 == place)
       page(points.map(each => @point_line(place, each.1)), after)
     }
+    :plans(place, after) => {
+      if not @allowances.has(place) { return "ERR unknown_stope" }
+      page(List.filled_by(@plans(place).size, at => @plan_line(place, at)), after)
+    }
   }
 }
 
@@ -206,12 +256,46 @@ fn page(lines: [Text], after: Int) -> Text {
 fn Model.point_line(self, place: Place, point: Point) -> Text {
   total = tonnes(@point_total(place, point))
   if not @standing_on(place, point).is_empty() { return "{point.name} closed {total} 0.000" }
-  room = @allowances[place] - @drawn(place)
+  var room = @allowances[place] - @drawn(place)
+  if @quota_left(place, point) is some(left) and left < room { room = left }
   "{point.name} open {total} {tonnes(room)}"
 }
 
 fn Model.point_total(self, place: Place, point: Point) -> Int {
   @accepted.filter(each => each.place == place and each.point == point).sum(each => each.kilograms)
+}
+
+fn Model.plans(self, place: Place) -> List<Planned> { @planned.filter(each => each.place == place) }
+
+// Goes through the point's entries between that plan and the next.
+fn Model.taken(self, place: Place, at: Int, point: Point) -> Int {
+  plans = @plans(place)
+  var taken = 0
+  for each in @accepted[plans[at].first..(plans.get(at + 1)?.first else @accepted.size)] {
+    if each.place == place and each.point == point { taken = max(taken + each.kilograms, 0) }
+  }
+
+  taken
+}
+
+fn Model.quota_left(self, place: Place, point: Point) -> Int? {
+  plans = @plans(place)
+  quotas = try plans.last()?.quotas
+  if quotas is :free { return none }
+  for (named, quota) in quotas.list() {
+    if named == point { return max(quota - @taken(place, plans.size - 1, point), 0) }
+  }
+
+  0
+}
+
+fn Model.plan_line(self, place: Place, at: Int) -> Text {
+  Planned { by, quotas, .. } = @plans(place)[at]
+  words = quotas.list().map(((point, quota)) => {
+    "{point.name}={tonnes(@taken(place, at, point))}/{tonnes(quota)}"
+  })
+
+  "TIME {by.name} {if quotas is :free { "free" } else { words.join(" ") }}"
 }
 
 fn Model.standing(self, place: Place) -> List<Made> {
@@ -261,6 +345,12 @@ fn Model.accept(edit self, new: Accepted) -> Text {
   if drawn + new.kilograms < 0 { return "ERR below_zero drawn={tonnes(drawn)}" }
   if new.point is some(point) and @point_total(new.place, point) + new.kilograms < 0 {
     return "ERR point_below_zero drawn={tonnes(@point_total(new.place, point))}"
+  }
+
+  if new.step is :report(_, _, _, point, _, _) and @quota_left(new.place, point) is some(left) {
+    if new.kilograms > left { return "ERR over_quota left={tonnes(left)}" }
+    @accepted.push(new)
+    return "{@totals(new.place)} quota_left={tonnes(left - new.kilograms)}"
   }
 
   @accepted.push(new)

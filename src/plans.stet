@@ -18,6 +18,11 @@ pub data Plan { at: Moment, quotas: Quotas, taken: Map<Name, Tally> = Map() }
 
 pub fn Plan.taken_by(self, point: Name) -> Tally { @taken.get(point) else 0 }
 
+// Returns none if the plan doesn't name the point.
+pub fn Plan.quota_for(self, point: Name) -> Kilograms? {
+  @quotas.first_where(quota => quota.point == point)?.kilograms
+}
+
 // A plan's figures at one moment.
 pub data NumberedPlan { number: Int, at: Moment, by: Text, shares: List<Share> }
 pub data Share { quota: Quota, taken: Tally }
@@ -31,6 +36,31 @@ pub fn Plans.add(edit self, id: PlanId, take plan: Plan) {
   proved require not @all.has(id)
 
   @all[id] = plan
+}
+
+pub fn Plans.in_force(self) -> read Plan? {
+  if @all.is_empty() { none } else { @all.value_at(@all.size - 1) }
+}
+
+// Returns none if the stope has no quotas.
+pub fn Plans.quota_left(self, point: Name) -> Kilograms? {
+  plan = try @in_force()
+  if plan.quotas.is_empty() { return none }
+  quota = plan.quota_for(point) else return 0
+  Int(max(quota - plan.taken_by(point), 0))
+}
+
+pub spec fn Plans.allows(self, point: Name, weight: Int) -> Bool {
+  if @quota_left(point) is some(left) { weight <= left }
+}
+
+// Moves what a point has taken, if the plan in force names it. That stops at 0, since a correction
+// may take back what was drawn under an earlier plan.
+pub fn Plans.count(edit self, point: Name, kilograms: Int) {
+  if @all.is_empty() { return }
+  edit plan = @all.value_at(@all.size - 1)
+  if plan.quota_for(point) is none { return }
+  plan.taken[point] = max(plan.taken_by(point) + kilograms, 0)
 }
 
 // Returns a page of the plans that come after plan number `after`.

@@ -11,6 +11,7 @@ pub type Refusal =
   | no_closure
   | too_many_closures
   | over_draw(left: Int)  // in kilograms
+  | over_quota(left: Int)
   | below_zero(drawn: Int)
   | point_below_zero(drawn: Int)
   | below_drawn(drawn: Int)  // The new allowance would be less than what has been drawn.
@@ -29,6 +30,7 @@ pub fn Refusal.code(self) -> Str {
     :no_closure => "no_closure"
     :too_many_closures => "too_many_closures"
     :over_draw(_) => "over_draw"
+    :over_quota(_) => "over_quota"
     :below_zero(_) => "below_zero"
     :point_below_zero(_) => "point_below_zero"
     :below_drawn(_) => "below_drawn"

@@ -5,7 +5,7 @@ import ./mine { Answer }
 import ./plans { NumberedPlan, Share }
 import ./points { Closure }
 import ./refusal { Refusal }
-import ./stope { NumberedEntry, NumberedPoint }
+import ./stope { NumberedEntry, NumberedPoint, Totals }
 import ./values { Tally }
 
 pub fn to_outcome(outcome: Outcome) -> Text {
@@ -25,9 +25,8 @@ pub fn to_outcome(outcome: Outcome) -> Text {
 fn to_answer(answer: Answer) -> Text {
   match answer {
     :done => "OK"
-    :totals(totals) => {
-      "OK left={tonnes(totals.left)} drawn={tonnes(totals.drawn)} allowance={tonnes(totals.allowance)}"
-    }
+    :counted(totals, some(left)) => "{to_totals(totals)} quota_left={tonnes(left)}"
+    :totals(totals) | :counted(totals, none) => to_totals(totals)
     :history(page) => {
       var reply = "OK {page.size}"
       for numbered in page { reply.add("\n{history_line(numbered)}") }
@@ -52,6 +51,10 @@ fn to_answer(answer: Answer) -> Text {
     :closure(number) => "OK closure={number}"
     :lifted(is_still_closed) => if is_still_closed { "OK still_closed" } else { "OK open" }
   }
+}
+
+fn to_totals(totals: Totals) -> Text {
+  "OK left={tonnes(totals.left)} drawn={tonnes(totals.drawn)} allowance={tonnes(totals.allowance)}"
 }
 
 fn history_line(numbered: NumberedEntry) -> Text {
@@ -90,7 +93,7 @@ fn plan_line(plan: NumberedPlan) -> Text {
 fn to_refusal(refusal: Refusal) -> Text {
   details = match refusal {
     :closed(reason) => " {reason}"
-    :over_draw(left) => " left={tonnes(left)}"
+    :over_draw(left) | :over_quota(left) => " left={tonnes(left)}"
     :below_zero(drawn) | :point_below_zero(drawn) | :below_drawn(drawn) => " drawn={tonnes(drawn)}"
     else => ""
   }

@@ -101,7 +101,7 @@ pub fn Stope.points_after(self, after: Size) -> List<NumberedPoint> {
   var page = List<NumberedPoint>()
   for at in after..min(after + page_size, @points.is_closed.size) {
     (name, is_closed) = (@points.is_closed.key_at(at), @points.is_closed.value_at(at))
-    room = if is_closed { 0 } else { @left() }
+    room = if is_closed { 0 } else { min(@left(), @plans.quota_left(name) else @left()) }
     page.push(NumberedPoint { number: at + 1, name, is_closed, total: @total_of(name), room })
   }
 
@@ -134,10 +134,11 @@ pub fn Stope.draw(edit self, stamp: Stamp, ticket: Ticket, report: Report, bucke
   spec is_new = not (old @entries).has(EntryId { by: stamp.by, ticket })
   spec is_open = (old @points).is_open(report.point)
   spec room = (old @blast).allowance() - old @drawn
+  spec is_within_quota = (old @plans).allows(report.point, weight)
 
   // A new report is accepted exactly when its point is open and it fits. It's counted whole or not
   // at all.
-  claim succeeds == (is_new and is_open and weight <= room)
+  claim succeeds == (is_new and is_open and weight <= room and is_within_quota)
   claim if succeeds { @drawn == old @drawn + weight } else { identical(self, old self) }
 
   // One that doesn't fit is told what's left.
@@ -182,10 +183,17 @@ fn Stope.count(edit self, id: EntryId, take entry: Entry) fails Refusal {
 
   if entry.kilograms > @left() { fail Refusal.over_draw(@left()) }
   if entry.kilograms < -@drawn { fail Refusal.below_zero(@drawn) }
+  if entry.source is :report(report)
+      and @plans.quota_left(report.point) is some(left)
+      and entry.kilograms > left {
+    fail Refusal.over_quota(left)
+  }
+
   if entry.point() is some(point) {
     total = @total_of(point)
     if total + entry.kilograms < 0 { fail Refusal.point_below_zero(Int(total)) }
     @point_totals[point] = total + entry.kilograms
+    @plans.count(point, entry.kilograms)
   }
 
   @drawn += entry.kilograms
