@@ -957,6 +957,123 @@ test "a shift with lost replies, and a restart" {
   })
 }
 
+test "three shifts under plans, and a restart" {
+  with_server(() => {
+    people = ["eve", "ed", "bo", "sue", "sam", "lou", "viv"]
+    sign_in(people)
+    for request in [
+      "MODEL m1 st14 12.5", "STOPE west 400 250", "POINT west a", "POINT west b", "POINT west c",
+    ] {
+      expect send("eve", request).starts_with("OK")
+    }
+
+    // Before any plan.
+    expect send("lou", "REPORT t1 west a st14 4")
+      == "OK left=450.000 drawn=50.000 allowance=500.000"
+    expect send("bo", "CORRECT k1 west +5 survey")
+      == "OK left=445.000 drawn=55.000 allowance=500.000"
+    expect send("viv", "POINTS west") == """
+      OK 3
+      1 a open 50.000 445.000
+      2 b open 0.000 445.000
+      3 c open 0.000 445.000
+      """
+
+    expect send("viv", "PLANS west") == "OK 0"
+
+    // A shift under quotas.
+    expect send("eve", "PLAN p1 west b=60 a=25") == "OK plan=1"
+    expect send("lou", "REPORT t2 west a st14 1")
+      == "OK left=432.500 drawn=67.500 allowance=500.000 quota_left=12.500"
+    expect send("lou", "REPORT t3 west a st14 2") == "ERR over_quota left=12.500"
+    expect send("lou", "REPORT t3 west a st14 1")
+      == "OK left=420.000 drawn=80.000 allowance=500.000 quota_left=0.000"
+    expect send("lou", "REPORT t3 west a st14 1") == "ERR already_counted"
+    expect send("lou", "REPORT t4 west c st14 1") == "ERR over_quota left=0.000"
+    expect send("lou", "REPORT t4 west b st14 40") == "ERR over_draw left=420.000"
+    expect send("sue", "CLOSE west b hung up") == "OK closure=1"
+    expect send("viv", "POINTS west 1") == """
+      OK 2
+      2 b closed 0.000 0.000
+      3 c open 0.000 0.000
+      """
+
+    expect send("sue", "REOPEN west b 1") == "OK open"
+
+    // Corrections that name a point.
+    expect send("bo", "CORRECT k2 west point=a -40 counted twice")
+      == "OK left=460.000 drawn=40.000 allowance=500.000"
+    expect send("bo", "CORRECT k3 west point=b +70 not reported")
+      == "OK left=390.000 drawn=110.000 allowance=500.000"
+    expect send("bo", "CORRECT k3 west +70 not reported") == "ERR ticket_used"
+    expect send("bo", "CORRECT k4 west point=a -35.001 typo") == "ERR point_below_zero drawn=35.000"
+    expect send("bo", "CORRECT k4 west point=d +1 typo") == "ERR unknown_point"
+    expect send("lou", "REPORT t4 west b st14 1") == "ERR over_quota left=0.000"
+    expect send("lou", "REPORT t4 west a st14 1")
+      == "OK left=377.500 drawn=122.500 allowance=500.000 quota_left=12.500"
+    expect model.without_times(send("viv", "HISTORY west 4")) == """
+      OK 3
+      5 TIME bo k2 -40.000 point_correction a counted twice
+      6 TIME bo k3 70.000 point_correction b not reported
+      7 TIME lou t4 12.500 report a st14 1
+      """
+
+    expect model.without_times(send("viv", "PLANS west")) == """
+      OK 1
+      1 TIME eve b=70.000/60.000 a=12.500/25.000
+      """
+
+    // The next shift's plan, and the last one sent again.
+    expect send("ed", "PLAN p1 west a=300 c=77.501") == "ERR over_draw left=377.500"
+    expect send("ed", "PLAN p1 west a=1 A=2") == "ERR invalid quota"
+    expect send("ed", "PLAN p1 west") == "ERR invalid quota"
+    expect send("ed", "PLAN p1 west a=1 d=1") == "ERR unknown_point"
+    expect send("bo", "PLAN p1 west a=1") == "ERR forbidden"
+    expect send("ed", "PLAN p1 west a=300 c=77.5") == "OK plan=2"
+    expect send("eve", "PLAN p1 west b=60 a=25") == "ERR already_counted"
+    expect send("eve", "PLAN p1 west b=60") == "ERR ticket_used"
+
+    // The allowance is cut to less than the quotas.
+    expect send("eve", "REVISE p1 west 150 250") == "OK left=65.000 drawn=122.500 allowance=187.500"
+    expect send("lou", "REPORT t5 west c st14 2")
+      == "OK left=40.000 drawn=147.500 allowance=187.500 quota_left=52.500"
+    expect send("viv", "POINTS west") == """
+      OK 3
+      1 a open 47.500 40.000
+      2 b open 70.000 0.000
+      3 c open 25.000 40.000
+      """
+
+    // The server is stopped, and started again.
+    if each(true, false) { send_sigterm() } else { kill() }
+    start([])
+    reconnect(people)
+    expect send("ed", "PLAN p1 west a=300 c=77.5") == "ERR already_counted"
+    expect send("lou", "REPORT t6 west b st14 1") == "ERR over_quota left=0.000"
+    expect send("eve", "PLAN p2 west free") == "OK plan=3"
+    expect send("lou", "REPORT t6 west b st14 1")
+      == "OK left=27.500 drawn=160.000 allowance=187.500"
+    expect model.without_times(send("viv", "PLANS west")) == """
+      OK 3
+      1 TIME eve b=70.000/60.000 a=12.500/25.000
+      2 TIME ed a=0.000/300.000 c=25.000/77.500
+      3 TIME eve free
+      """
+
+    // Sue reaches her limit of closures.
+    for n in 1..=10 {
+      expect send("sue", "CLOSE west c check {n}") == "OK closure={n + 1}"
+    }
+
+    expect send("sue", "CLOSE west c check 11") == "ERR too_many_closures"
+    expect send("sue", "CLOSE west c check 3") == "OK closure=4"
+    expect send("sam", "CLOSE west c check 11") == "OK closure=12"
+    expect send("sue", "CLOSE west a check 11") == "OK closure=13"
+    expect send("sue", "REOPEN west c 2") == "OK still_closed"
+    expect send("sue", "CLOSE west c check 11") == "OK closure=14"
+  })
+}
+
 // ## Clients that act at once, and faults
 
 // Takes a step on a new connection. Returns none if the client can't tell what became of it.
@@ -1008,6 +1125,8 @@ fn expect_all_answered(calls: [List<Call<Step, Text>>]) {
   }
 }
 
+const figures: List<Step> = [:points(:north, 0), :plans(:north, 0)]
+
 // The two loaders want 58 kg of north's 40.
 const rivals: List<List<Step>> = [
   [:report(:lou, 1, :north, :a, :large, 2), :report(:lou, 2, :north, :a, :small, 1)],
@@ -1028,7 +1147,7 @@ test "any clients at once get the replies of some serial order" (clients: [[Step
   with_server(() => {
     first = set_up()
     calls = race("race", clients.map(steps => copy steps[..]))
-      + race("check", [[:left(:north), :left(:south), :closures(:north, 0)]])
+      + race("check", [[:left(:north), :left(:south), :closures(:north, 0)] + figures])
     expect_all_answered(calls)
     expect_serial_order(first, calls)
   })
@@ -1084,6 +1203,39 @@ test "whatever fails, a decision that's sent again doesn't undo a newer one" {
     start([])
     checks: List<Step> = [:report(:lou, 1, :north, :b, :small, 1), :closures(:north, 0)]
     checked = race("check", [deciders[0] + checks])
+    expect_all_answered(retried + checked)
+    expect_serial_order(first, raced + retried + checked)
+  })
+}
+
+// The two loaders want 17 kg of a's 14, as a correction and the next shift's plan arrive.
+const first_plan: Step = :plan(:eve, 1, :north, :a_then_b(14, 3))
+
+const quota_rivals: List<List<Step>> = [
+  [:report(:lou, 1, :north, :a, :large, 1), :report(:lou, 2, :north, :b, :small, 1)],
+  [:report(:lee, 1, :north, :a, :small, 2), :correct_point(1, :north, :a, false, 2)],
+  [:plan(:ed, 1, :north, :b_then_a(2, 6))],
+]
+
+test "loaders who race for a point's quota get the replies of some serial order" {
+  with_server(() => {
+    var first = set_up()
+    expect attempt("plan", first_plan) == first.reply(first_plan)
+    calls = simulate(only: [], () => race("race", quota_rivals)) + race("check", [figures])
+    expect_all_answered(calls)
+    expect_serial_order(first, calls)
+  })
+}
+
+test "whatever fails, quotas hold, and a plan takes effect whole and once" {
+  with_server(() => {
+    var first = set_up()
+    expect attempt("plan", first_plan) == first.reply(first_plan)
+    raced = simulate(() => race("race", quota_rivals))
+    retried = race("retry", [figures + quota_rivals.join([]) + [first_plan]])
+    power_loss()
+    start([])
+    checked = race("check", [figures + quota_rivals[2]])
     expect_all_answered(retried + checked)
     expect_serial_order(first, raced + retried + checked)
   })
