@@ -71,15 +71,18 @@ fn describe(command: Command) -> Record {
     }
     :add_point(stope, point) => describe_point("point", stope, point)
     :plan(ticket, stope, quotas) => {
-      listed = quotas.map(quota => "{quota.point}={quota.kilograms}").join(" ")
-      Record {
-        fields: [
-          ("command", "plan"),
-          ("stope", "{stope}"),
-          ("ticket", "{ticket}"),
-          ("quotas_kg", if quotas.is_empty() { "free" } else { "{listed}" }),
-        ],
+      var record = Record {
+        fields: [("command", "plan"), ("stope", "{stope}"), ("ticket", "{ticket}")],
       }
+
+      if quotas.is_empty() { record.fields.push(("quotas", "free")) }
+
+      // As one field, a long plan's quotas would be cut short.
+      for quota in quotas {
+        record.numbers.push(("quota_kg.{quota.point}", quota.kilograms))
+      }
+
+      record
     }
     :report(ticket, stope, report) => {
       var record = describe_point("report", stope, report.point)

@@ -877,9 +877,9 @@ test "an engineer's changes are logged with their figures" {
       == `"level":"info","msg":"accepted","command":"point","stope":"north","point":"a","user":"eve"}`
     expect send("eve", "POINT north b") == "OK"
     expect logged("eve", "PLAN p1 north b=60 a=0.5")
-      == `"level":"info","msg":"accepted","command":"plan","stope":"north","ticket":"p1","quotas_kg":"b=60000 a=500","user":"eve","plan":1}`
+      == `"level":"info","msg":"accepted","command":"plan","stope":"north","ticket":"p1","user":"eve","quota_kg.b":60000,"quota_kg.a":500,"plan":1}`
     expect logged("eve", "PLAN p1 north free")
-      == `"level":"warn","msg":"refused","command":"plan","stope":"north","ticket":"p1","quotas_kg":"free","user":"eve","why":"ticket_used"}`
+      == `"level":"warn","msg":"refused","command":"plan","stope":"north","ticket":"p1","quotas":"free","user":"eve","why":"ticket_used"}`
   })
 }
 

@@ -49,10 +49,17 @@ test "a mine with figures of any size is loaded as it was saved" (
       :add_stope(stope, any_blast()),
       :add_point(stope, name),
       :plan("first", stope, [Quota { point: name, kilograms: figure(max_kilograms) }]),
+      :correct("early", stope, Correction {
+        kilograms: figure(max_kilograms),
+        reason,
+        point: name,
+      }),
+      :plan("free", stope, []),
       :set_model("m{round}", name, figure(max_kilograms)),
       :report(ticket, stope, Report { point: name, model: name, buckets: figure(1_000_000) }),
       :correct("more", stope, Correction { kilograms: figure(max_kilograms), reason }),
       :correct("less", stope, Correction { kilograms: -figure(max_kilograms), reason }),
+      :plan("last", stope, [Quota { point: name, kilograms: figure(max_kilograms) }]),
       :correct("at", stope, Correction { kilograms: figure(max_kilograms), reason, point: name }),
       :revise(ticket, stope, any_blast()),
       :close(stope, name, reason),
@@ -73,6 +80,38 @@ test "closure numbers of any size are loaded as they were saved" (reason: Reason
   mine = load([:point("a", :open), :closure(closure), :last_closure(last_number), stope_row(0)])
   points = reloaded(mine).stopes["north"].points
   expect points.closures == [closure] and points.last_number == last_number
+}
+
+// It would take millions of commands to get here, so it starts from rows that none could leave.
+test "a point's total and taken can pass the largest Int" {
+  var rows: List<Row> = [:point("a", :open)]
+  for round in 0..256 {
+    taken_back = Entry {
+      at: Moment.epoch(),
+      kilograms: -(1 << 55),
+      source: :correction(Correction { kilograms: -1, reason: "survey" }),
+    }
+
+    rows.extend([
+      report_row("t{round}", 1 << 55),
+      :entry(EntryId { by: "bo", ticket: "c{round}" }, taken_back),
+    ])
+  }
+
+  huge = i128(1) << 63
+  plan = Plan {
+    at: Moment.epoch(),
+    quotas: [Quota { point: "a", kilograms: 10 }],
+    taken: Map.of_pairs([("a", huge)]),
+  }
+
+  var mine = load(rows + [:plan(PlanId { by: "eve", ticket: "p1" }, plan), stope_row(0)])
+  correction = Correction { kilograms: 7, reason: "survey", point: "a" }
+  _ = mine.execute(Stamp { by: "bo", at: Moment.epoch() }, :correct("last", "north", correction))
+
+  north = reloaded(mine).stopes["north"]
+  expect north.total_of("a") == huge + 7 and north.plans.in_force()?.taken_by("a") == huge + 7
+  expect north.plans.quota_left("a") == 0
 }
 
 test "a stope is loaded even if its draw was once over today's allowance" {

@@ -87,6 +87,7 @@ def fill(ask):
         # A snapshot borrows memory for a while, so the first refusal may not last.
         others = [f"MODEL n{number} lh10 10", f"STOPE s{number} 1 0", f"REVISE r{number} north {TONNES} 0"]
         others += [f"POINT north p{number}", "REOPEN north b 1", f"REPORT t{number} north a lh10 1"]
+        others += [f"PLAN p{number} north a=0"]
         if all(ask(request) == "ERR unavailable" for request in others):
             return drawn
         assert number < TONNES, "a command that adds data is never refused"
@@ -157,7 +158,7 @@ def main():
 
     check_shutdown_takes_snapshot(ask)
     kinds = ["REPORT {} north a lh10 1", "STOPE {} 1 0", "POINT north {}", "MODEL m1 {} 1"]
-    for request in kinds + ["MODEL {} lh10 1", "REVISE {} north 1000000 0"]:
+    for request in kinds + ["MODEL {} lh10 1", "REVISE {} north 1000000 0", "PLAN {} north a=1"]:
         check_any_full_mine_is_saved(request)
 
 

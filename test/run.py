@@ -4,6 +4,7 @@
 import json
 import os
 import socket
+import string
 import subprocess
 from concurrent.futures import ThreadPoolExecutor
 
@@ -49,14 +50,18 @@ class Client:
         reply = self.ask(request)
         assert reply == expected, f"{request} got {reply}"
 
+    def list(self, query):
+        """Returns the words of each line, from every page."""
+        lines = []
+        while size := int(self.ask(f"{query} {len(lines)}").removeprefix("OK ")):
+            lines += [self.read().split() for _ in range(size)]
+        return lines
+
     def history(self, stope):
-        entries = []
-        while size := int(self.ask(f"HISTORY {stope} {len(entries)}").removeprefix("OK ")):
-            entries += [self.read().split() for _ in range(size)]
-        return entries
+        return self.list(f"HISTORY {stope}")
 
 
-def run_shift(on_reply):
+def run_shift(stope, on_reply):
     """Has every loader send all of its reports, and returns the reply that each ticket got."""
     replies = {}
 
@@ -64,7 +69,7 @@ def run_shift(on_reply):
         for number in range(REPORTS_EACH):
             ticket = f"{loader}-{number}"
             try:
-                replies[ticket] = client.ask(f"REPORT {ticket} north p{loader % 4} lh10 1")
+                replies[ticket] = client.ask(f"REPORT {ticket} {stope} p{loader % 4} lh10 1")
             except ConnectionError:
                 return
             on_reply(len(replies))
@@ -81,12 +86,12 @@ def check_shift_with_a_kill(server):
     for request in ["MODEL m1 lh10 10"] + [f"POINT north p{point}" for point in range(4)]:
         engineer.expect(request, "OK")
 
-    before = run_shift(lambda count: count >= 1000 and server.kill())
+    before = run_shift("north", lambda count: count >= 1000 and server.kill())
     server.wait()
     assert 1000 <= len(before) < ROOM and all(reply.startswith("OK") for reply in before.values())
 
     server = start()
-    after = run_shift(lambda count: None)
+    after = run_shift("north", lambda count: None)
     assert len(after) == LOADERS * REPORTS_EACH
     assert all(after[ticket] == "ERR already_counted" for ticket in before)
 
@@ -94,6 +99,50 @@ def check_shift_with_a_kill(server):
     assert len(counted) == ROOM
     assert sorted(entry[3] for entry in Client("bo").history("north")) == sorted(counted)
     return server
+
+
+def check_quotas_with_a_kill(server):
+    """Each point's loaders want 7,500 t, and p3 has no quota."""
+    engineer = Client("eve")
+    for request in ["STOPE south 100000 0"] + [f"POINT south p{point}" for point in range(4)]:
+        assert engineer.ask(request).startswith("OK")
+    engineer.expect("PLAN p1 south p0=7005 p1=5000 p2=19.999", "OK plan=1")
+
+    before = run_shift("south", lambda count: count >= 1000 and server.kill())
+    server.wait()
+    server = start()
+    after = run_shift("south", lambda count: None)
+    assert all(after[ticket] == "ERR already_counted" for ticket in before if before[ticket].startswith("OK"))
+    assert sum(not reply.startswith("ERR over_quota") for reply in after.values()) == 700 + 500 + 1
+
+    engineer = Client("eve")
+    engineer.expect("PLAN p1 south p0=7005 p1=5000 p2=19.999", "ERR already_counted")
+    shares = ["p0=7000.000/7005.000", "p1=5000.000/5000.000", "p2=10.000/19.999"]
+    assert [plan[3:] for plan in engineer.list("PLANS south")] == [shares]
+    figures = [["7000.000", "5.000"], ["5000.000", "0.000"], ["10.000", "9.999"], ["0.000", "0.000"]]
+    assert [point[3:] for point in engineer.list("POINTS south")] == figures
+    return server
+
+
+def check_largest_plans():
+    """A page of 100 plans, each with as many quotas as fit on a line, has to fit a connection's memory."""
+    engineer, boss = Client("eve"), Client("bo")
+    letters = string.ascii_lowercase + string.digits + "-_./"
+    points = ([*letters] + [first + second for first in letters for second in letters])[:211]
+    for request in ["STOPE s 1000000000 1000000"] + [f"POINT s {point}" for point in points]:
+        assert engineer.ask(request).startswith("OK")
+
+    quotas = " ".join(f"{point}=1" for point in points)
+    for number in range(100):
+        engineer.expect(f"PLAN {number:02} s {quotas}", f"OK plan={number + 1}")
+        boss.stream.writelines(f"CORRECT {number}:{point} s point={point} +10000000 x\n" for point in points)
+        boss.stream.flush()
+        assert all(boss.read().startswith("OK") for _ in points)
+
+    shares = [f"{point}=10000000.000/1.000" for point in points]
+    assert [plan[3:] for plan in boss.list("PLANS s")] == [shares] * 100
+    assert [point[1] for point in boss.list("POINTS s")] == points
+    assert ",".join(f'"quota_kg.{point}":1000' for point in points) in open("log").read()
 
 
 def check_largest_values():
@@ -104,6 +153,9 @@ def check_largest_values():
     engineer.expect(f"MODEL {name} {name} 1000000000", "OK")
     engineer.expect(f"REVISE {name} {name} 1000000000 1000000", f"OK left={most} drawn=0.000 allowance={most}")
     engineer.expect(f"POINT {name} {name}", "OK")
+    engineer.expect(f"PLAN {name} {name} {name}=1000000000", "OK plan=1")
+    loader.expect(f"REPORT {name} {name} {name} {name} 1001", "ERR over_quota left=1000000000.000")
+    engineer.expect(f"PLAN free {name} free", "OK plan=2")
     loader.expect(f"REPORT {name} {name} {name} {name} 1000000", f"ERR over_draw left={most}")
     loader.expect(f"REPORT {name} {name} {name} {name} 1001", f"OK left=0.000 drawn={most} allowance={most}")
     for number in range(100):
@@ -123,7 +175,9 @@ def main():
         tokens.writelines(f"{name} {role} {name}-0123456789abcdef\n" for name, role in PEOPLE.items())
 
     server = check_shift_with_a_kill(start())
+    server = check_quotas_with_a_kill(server)
     check_largest_values()
+    check_largest_plans()
     assert launch(PORT + 1).wait(30) == 3, "a second server mustn't open the same data"
 
     server.terminate()
@@ -133,6 +187,7 @@ def main():
     Client("lou").expect("LEFT north", "OK left=5.000 drawn=27000.000 allowance=27005.000")
 
     records = [json.loads(line) for line in open("log")]
+    assert any(record.get('quota_kg."' + "n" * 64 + '"') == 10**12 for record in records)
     refusals = [record for record in records if record.get("why") == "over_draw"]
     assert len(refusals) == LOADERS * REPORTS_EACH - ROOM + 1
 
