@@ -14,7 +14,7 @@ The roles are 1 for a loader operator, 2 for a shift boss, 3 for a supervisor an
 - After the first start, set `DATA_THERE=1`. The server then refuses to start if its data is missing.
 - Stop it with SIGTERM before you upgrade. Only the same build will start on what a crash left.
 - The memory limit is the machine's, unless you set it, as in `STET_MEMORY=2G`. Once the data fills about 70% of it, reports are refused until you raise it.
-- Earlier builds can't read what this one saves, so copy the data before you upgrade. Their clients' REOPEN, REVISE and MODEL lines get `ERR invalid`.
+- Earlier builds can't read what this one saves, so copy the data before you upgrade. A client from before closures had numbers has to change too, since its REOPEN, REVISE and MODEL lines get `ERR invalid`.
 - If an earlier build warned that its state was too large to be saved whole, or can't be stopped with SIGTERM, start this one with `DATA_NEW_RULES=1` until it has been through a SIGTERM itself.
 - Refusals, closures, corrections and engineers' changes are logged as JSON, on standard error. There's no limit on those records, so **keep the log off the data's disk.**
 
@@ -78,22 +78,25 @@ CLOSE and REOPEN are safe to send again too. Each stope numbers its closures fro
 | `login_first`, `bad_token`, `try_later`, `unknown_command`, `line_too_long`, `busy` | The server then closes the connection. |
 
 ## What's proved
-**The mine's rules,** in src/mine.stet, src/stope.stet and src/points.stet. These proofs begin with a request that has been read, and end with an answer that hasn't been worded or saved.
+**The mine's rules,** in src/mine.stet, src/stope.stet, src/points.stet and src/plans.stet. These proofs begin with a request that has been read, and end with an answer that hasn't been worded or saved.
 - A stope's allowance is its blasted kilograms times (1000 + swell) / 1000, rounded down, and its draw is never over that or under 0.
 - A stope's total is the sum of its accepted reports and corrections. Each goes at the end of its history, with its sender, time and weight, and no command changes or removes one.
+- A point's total is the sum of its reports and the corrections that name it, and is never under 0. A stope's total is the sum of its points' totals and its corrections that name no point.
 - An accepted report adds its full weight, an accepted correction adds its amount, and a refused command changes nothing.
-- A command is accepted exactly when it's valid: the names that it uses exist, a new stope, point or ticket is new, a report's point is open, and the draw stays between 0 and the allowance.
-- A report with a new ticket and a known model is told exactly what's left if its point is open and it doesn't fit, and the newest closure's reason if its point is closed.
+- A command is accepted exactly when it's valid: the names that it uses exist, a new stope, point or ticket is new, a report's point is open and has the quota left for it, the draw stays between 0 and the allowance, a corrected point's total isn't taken under 0, a plan's quotas add up to no more than is left, and a CLOSE doesn't add to 10 or more of its sender's closures on that point.
+- A report with a new ticket and a known model is told exactly what's left if its point is open and it doesn't fit: in the stope if it would over-draw, and otherwise of its quota. It's told the newest closure's reason if its point is closed.
+- Under quotas, an accepted report comes from a point that the plan names, is added in full to that point's taken, and leaves it within its quota. The reply has the quota that's then left.
+- An accepted plan is in force at once, with the stope's next number, all of its quotas in order, and nothing taken. After that only a point's own reports and corrections move its taken, by their amount but not under 0. Nothing changes a plan once it's replaced.
 - A point is closed exactly while a closure stands on it, and a new point starts open. Only CLOSE adds a closure, with the stope's next number, and it changes nothing if the sender's own with that reason stands there.
 - A closure is never changed, and is only lifted by a REOPEN that names it. That's accepted exactly when the closure stands on that point, and is told whether another does.
-- A person's ticket is accepted at most once for each stope's reports and corrections, once for its revisions, and once for each model. No command forgets one. `already_counted` is only given to the very request that was counted, and that always gets it, as long as a report's model exists. No model is ever removed.
+- A person's ticket is accepted at most once for each stope's reports and corrections, once for its revisions, once for its plans, and once for each model. No command forgets one. `already_counted` is only given to the very request that was counted, and that always gets it, as long as a report's model exists. No model is ever removed.
 - Only a revision of a stope changes its allowance, only its own reports and corrections change its total, and only a MODEL of that model changes a bucket.
-- LEFT gives the totals of the stope that it names, and so does an accepted STOPE, REVISE, REPORT or CORRECT. HISTORY gives that stope's next 100 entries, or all that remain, in order, and CLOSURES does the same for its standing closures.
+- LEFT gives the totals of the stope that it names, and so does an accepted STOPE, REVISE, REPORT or CORRECT. HISTORY gives that stope's next 100 entries, or all that remain, in order, and CLOSURES, POINTS and PLANS do the same for its standing closures, points and plans. A point's room is exactly the most that a report there could weigh.
 
 **Who may do what,** from src/main.stet down. These take the library's word for whose a token is, and for which names the tokens file gives each role.
 - A command is only run if it's for a role of whoever last signed in on that connection, and it's recorded under their name. Nobody gets `forbidden` for a command of their own role.
 - A token is only refused if the library refused it, and `try_later` is only given if that's what the library said.
-- No LEFT, HISTORY or CLOSURES is run before a sign-in, or after one that's refused.
+- No LEFT, HISTORY, CLOSURES, POINTS or PLANS is run before a sign-in, or after one that's refused.
 
 **Each person's 100 places,** in src/places.stet.
 - Nobody holds more than 100, and a place is refused exactly when it would be their 101st. Taking or freeing one leaves every other connection's alone.
@@ -108,18 +111,18 @@ CLOSE and REOPEN are safe to send again too. Each stope numbers its closures fro
 - Each figure that's handed to the library to save is exactly the mine's. That none is left out or put under the wrong stope, and loading them, are only tested.
 
 ## What's checked at run time
-At each start, the stopes in the snapshot are checked against their allowances and the sums of their entries, and their closures' numbers for repeats.
+At each start, the stopes in the snapshot are checked against their allowances and the sums of their entries, and their closures' numbers for repeats. The points' totals are added up from those entries. Each entry and quota has to name a known point, and no point may have taken more under the plan in force than its total.
 
 ## What's only tested
-- Reading requests, including that every LOGIN line is taken for a sign-in, the rest of each reply's wording, and which reason any other refusal gives.
+- Reading requests, including a plan's quotas and that every LOGIN line is taken for a sign-in, the rest of each reply's wording, and which reason any other refusal gives.
 - The code that joins the proved parts: that a line's own request is the one that's run, that the library is given the mine's rules, by way of src/journal.stet, that `submit` passes on its refusal or error unchanged, and that the outcome is sent back.
 - That clients who act at once get the replies of some serial order, by comparing them with a plain model.
-- That totals, tickets and closures survive a restart, an upgrade, a kill, a power cut and a failing disk.
+- That totals, tickets, closures, plans and what's taken under them survive a restart, an upgrade, a kill, a power cut and a failing disk.
 - That a snapshot brings back the mine that was saved, with figures of any size.
-- That an earlier build's snapshots and logged commands still open, and how their closures are numbered.
+- That an earlier build's snapshots and logged commands still open, how their closures are numbered, and that all of those are kept, even past a person's 10.
 - That a point can be closed when memory is full, that a shutdown then saves a snapshot, and that a restart loses nothing.
 - That a token given to LOGIN is never logged, saved or sent back, and that a stranger's replies don't depend on the tokens or the mine.
 - That a connection holds just one place, keeps it while it lasts, and frees it however it ends.
 - The log's records, the timeouts and `busy`, and that a public address which keeps guessing gets `try_later`.
 
-Every accepted entry is kept, in memory too. A million of them took about 270 MB at the peak, and under a second to load.
+Every accepted entry and plan is kept, in memory too. A million entries took about 270 MB at the peak, and under a second to load.

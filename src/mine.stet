@@ -78,6 +78,7 @@ pub fn Mine.execute(edit self, stamp: Stamp, command: Command) -> Answer fails R
   claim if succeeds and command is :add_stope(name, blast) {
     @stopes[name].blast == blast
       and @stopes[name].entries.is_empty()
+      and @stopes[name].plans.all.is_empty()
       and @stopes[name].points.is_closed.is_empty()
       and @stopes[name].points.last_number == 0
   }
@@ -103,6 +104,45 @@ pub fn Mine.execute(edit self, stamp: Stamp, command: Command) -> Answer fails R
     } else {
       succeeds
     }
+  }
+
+  // Under quotas, an accepted report comes from a point that has one. It's added in full to what
+  // that point has taken, and that's then still within the quota.
+  claim if succeeds
+      and command is :report(_, name, report)
+      and (old @stopes)[name].plans.in_force() is some(was)
+      and not was.quotas.is_empty() {
+    weight = @stopes[name].drawn - (old @stopes)[name].drawn
+    taken = @stopes[name].plans.taken_by(report.point)
+    taken == was.taken_by(report.point) + weight
+      and any quota in was.quotas { quota.point == report.point and taken <= quota.kilograms }
+  }
+
+  // A report or a correction only moves the taken of the point that it names.
+  claim if succeeds and command is :report(ticket, name, _) | :correct(ticket, name, _) {
+    (before, after) = ((old @stopes)[name].plans, @stopes[name].plans)
+    added = @stopes[name].entries[EntryId { by: stamp.by, ticket }]
+    if added.point() is some(point) {
+      plans.has_counted(before, after, point, added.kilograms)
+    } else {
+      identical(after, before)
+    }
+  }
+
+  // An accepted plan is in force, whole and with nothing taken. It has the stope's next number, and
+  // leaves the earlier ones as they were.
+  claim if succeeds and command is :plan(ticket, name, quotas) {
+    (before, after) = ((old @stopes)[name].plans, @stopes[name].plans)
+    result is :plan(number)
+      and number == before.all.size + 1
+      and after.all.keys() == before.all.keys() + [PlanId { by: stamp.by, ticket }]
+      and (every at in 0..before.all.size {
+        identical(after.all.value_at(at), before.all.value_at(at))
+      })
+      and after.in_force() is some(plan)
+      and plan.at == stamp.at
+      and plan.quotas == quotas
+      and plan.taken.is_empty()
   }
 
   // A new report from a closed point is told the reason for its newest closure.
@@ -135,8 +175,8 @@ pub fn Mine.execute(edit self, stamp: Stamp, command: Command) -> Answer fails R
       and is_record_of(added, command)
   }
 
-  // An accepted MODEL or REVISE is kept under its ticket, so it's never accepted again.
-  claim if succeeds and command is :set_model(_, _, _) | :revise(_, _, _) {
+  // An accepted MODEL, REVISE or PLAN is kept under its ticket, so it's never accepted again.
+  claim if succeeds and command is :set_model(_, _, _) | :revise(_, _, _) | :plan(_, _, _) {
     is_counted(self, stamp.by, command)
   }
 
@@ -349,6 +389,7 @@ spec fn are_totals_of(totals: Totals, stope: Stope) -> Bool {
 spec fn is_unharmed(name: Name, before: Stope, after: Stope, command: Command) -> Bool {
   is_revised = command is :revise(_, revised, _) and revised == name
   is_drawn_from = command is :report(_, drawn, _) | :correct(_, drawn, _) and drawn == name
+  is_planned = command is :plan(_, planned, _) and planned == name
   is_supervised = command is :close(within, _, _) | :reopen(within, _, _) and within == name
 
   keeps_entries = every id: EntryId {
@@ -370,6 +411,7 @@ spec fn is_unharmed(name: Name, before: Stope, after: Stope, command: Command) -
     and (is_supervised
       or (after.points.closures == before.points.closures
         and after.points.last_number == before.points.last_number))
+    and (is_planned or is_drawn_from or identical(after.plans, before.plans))
     and (is_revised or after.blast == before.blast)
     and (is_drawn_from
       or (after.drawn == before.drawn and identical(after.entries, before.entries)))
@@ -380,7 +422,11 @@ pub fn Mine.look_up(self, query: Query) -> Answer? {
   claim never panics
 
   // A query is answered from the stope that it names, whenever that exists.
-  claim if query is :left(name) | :history(name, _) | :closures(name, _) {
+  claim if query is :left(name)
+      | :history(name, _)
+      | :closures(name, _)
+      | :points(name, _)
+      | :plans(name, _) {
     (result is not none) == @stopes.has(name)
   }
 
@@ -394,6 +440,14 @@ pub fn Mine.look_up(self, query: Query) -> Answer? {
 
   claim if query is :closures(name, after) and result is some(answer) {
     answer is :closures(page) and page == @stopes[name].points.closures_after(after)
+  }
+
+  claim if query is :points(name, after) and result is some(answer) {
+    answer is :points(page) and page == @stopes[name].points_after(after)
+  }
+
+  claim if query is :plans(name, after) and result is some(answer) {
+    answer is :plans(page) and page == @stopes[name].plans.page_after(after)
   }
 
   match query {

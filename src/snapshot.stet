@@ -73,7 +73,7 @@ pub State is state_machine.InRows {
       }
       :stope(name, blast, drawn) => {
         stope = replace(edit @loading, Loading.new()).finish(blast, drawn)
-          else panic("a saved stope is over-drawn, or its total isn't the sum of its entries")
+          else panic("a saved stope is over-drawn, or its figures don't agree with its entries")
         @mine.restore_stope(name, stope)
       }
     }

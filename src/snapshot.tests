@@ -6,7 +6,7 @@ import ./plans { Quota }
 import ./requests
 import ./snapshot_checks { load, reloaded }
 import ./stope { Correction, Report }
-import ./values { Adjustment, Reason, Stamp, Ticket, max_kilograms }
+import ./values { Adjustment, Reason, Stamp, Tally, Ticket, max_kilograms }
 
 // Each step runs on what a snapshot brought back.
 fn run_with_snapshots(steps: [Step]) -> Mine {
@@ -99,13 +99,7 @@ test "a point's total and taken can pass the largest Int" {
   }
 
   huge = i128(1) << 63
-  plan = Plan {
-    at: Moment.epoch(),
-    quotas: [Quota { point: "a", kilograms: 10 }],
-    taken: Map.of_pairs([("a", huge)]),
-  }
-
-  var mine = load(rows + [:plan(PlanId { by: "eve", ticket: "p1" }, plan), stope_row(0)])
+  var mine = load(rows + [plan_row("p1", huge), stope_row(0)])
   correction = Correction { kilograms: 7, reason: "survey", point: "a" }
   _ = mine.execute(Stamp { by: "bo", at: Moment.epoch() }, :correct("last", "north", correction))
 
@@ -163,17 +157,20 @@ test "rows aren't loaded if an entry has no point, or takes its point's total un
   expect not loads([point, entry_row("c1", 10), report_row("t1", -1), stope_row(9)])
 }
 
-fn plan_row(ticket: Str) -> Row {
-  plan = Plan { at: Moment.epoch(), quotas: [Quota { point: "a", kilograms: 10 }] }
+fn plan_row(ticket: Str, taken: Tally = 0) -> Row {
+  var plan = Plan { at: Moment.epoch(), quotas: [Quota { point: "a", kilograms: 10 }] }
+  plan.taken["a"] = taken
   :plan(PlanId { by: "eve", ticket }, plan)
 }
 
-test "rows aren't loaded if a plan is repeated, or has no point" {
-  sim.allow_panics(2)  // one for each that isn't loaded
+test "rows aren't loaded if a plan is repeated, has no point, or has taken more than was drawn" {
+  sim.allow_panics(3)  // one for each that isn't loaded
   point: Row = :point("a", :open)
   expect loads([point, plan_row("p1"), plan_row("p2"), stope_row(0)])
   expect not loads([point, plan_row("p1"), plan_row("p1"), stope_row(0)])
   expect not loads([plan_row("p1"), stope_row(0)])
+  expect loads([point, plan_row("p1", 5), report_row("t1", 5), stope_row(5)])
+  expect not loads([point, plan_row("p1", 6), report_row("t1", 5), stope_row(5)])
 }
 
 fn closure_row(number: Size) -> Row {

@@ -35,6 +35,9 @@ pub data Entry { at: Moment, kilograms: Int, source: Source }
 
 // The point whose figures it moves, if any.
 pub fn Entry.point(self) -> read Name? {
+  claim if @source is :report(report) { result == report.point }
+  claim if @source is :correction(correction) { result == correction.point }
+
   match @source {
     :report(report) => report.point
     :correction(correction) => correction.point
@@ -60,6 +63,31 @@ pub type Stope {
 
   // Its total is the sum of what was accepted.
   claim @drawn == @entries.values().sum(entry => entry.kilograms)
+
+  // A point's total is the sum of its reports, and of the corrections that name it.
+  claim every point: Name { (@point_totals.get(point) else 0) == sum_at(@entries, point) }
+
+  // The stope's total is the sum of its points' totals, and of the corrections that name no point.
+  claim @drawn == @point_totals.values().sum() + sum_at(@entries, none)
+
+  // No point has taken more under the plan in force than it has in all.
+  claim every point: Name { @plans.taken_by(point) <= (@point_totals.get(point) else 0) }
+
+spec fn sum_at(entries: Map<EntryId, Entry>, point: Name?) -> Int {
+  entries.values().sum(entry => if entry.point() == point { entry.kilograms } else { 0 })
+}
+
+// There can't be enough entries to overflow a Tally.
+proof fn sum_fits(entries: Map<EntryId, Entry>, point: Name) {
+  claim sum_at(entries, point) <= entries.size * (1 << 63)
+
+  sum_bounds(
+    entries.values(),
+    entry => if entry.point() == point { entry.kilograms } else { 0 },
+    -(1 << 63),
+    1 << 63,
+  )
+}
 
 pub fn Stope.new(blast: Blast) -> Stope { Stope { blast } }
 
@@ -98,6 +126,16 @@ pub fn Stope.history(self, after: Size) -> List<NumberedEntry> {
 
 // Returns a page of the points that come after point number `after`.
 pub fn Stope.points_after(self, after: Size) -> List<NumberedPoint> {
+  // It has the next 100, or all that remain, in order and with none skipped.
+  claim result.size == min(100, max(@points.is_closed.size - after, 0))
+  claim every at, point in result {
+    point.number == after + at + 1
+      and point.name == @points.is_closed.key_at(after + at)
+      and point.is_closed == @points.has_closure_on(point.name)
+      and point.total == @total_of(point.name)
+      and @has_room_of(point.name, point.room)
+  }
+
   var page = List<NumberedPoint>()
   for at in after..min(after + page_size, @points.is_closed.size) {
     (name, is_closed) = (@points.is_closed.key_at(at), @points.is_closed.value_at(at))
@@ -106,6 +144,18 @@ pub fn Stope.points_after(self, after: Size) -> List<NumberedPoint> {
   }
 
   page
+}
+
+// Whether a report there could weigh anything up to `room`, and no more.
+spec fn Stope.has_room_of(self, point: Name, room: Int) -> Bool {
+  every weight: Int {
+    if weight > 0 {
+      (weight <= room)
+        == (@points.is_open(point)
+          and @drawn + weight <= @blast.allowance()
+          and @plans.allows(point, weight))
+    }
+  }
 }
 
 // Replaces the blast's figures, as when more rings have been fired.
@@ -191,6 +241,8 @@ fn Stope.count(edit self, id: EntryId, take entry: Entry) fails Refusal {
 
   if entry.point() is some(point) {
     total = @total_of(point)
+    proof sum_fits(@entries, point)
+    prove @plans.taken_by(point) <= total < 1 << 120
     if total + entry.kilograms < 0 { fail Refusal.point_below_zero(Int(total)) }
     @point_totals[point] = total + entry.kilograms
     @plans.count(point, entry.kilograms)
@@ -210,6 +262,8 @@ pub type Loading {
   point_totals: Map<Name, Tally> = Map(),
 }
   claim @sum == @entries.values().sum(entry => entry.kilograms)
+  claim every point: Name { (@point_totals.get(point) else 0) == sum_at(@entries, point) }
+  claim @sum == @point_totals.values().sum() + sum_at(@entries, none)
 
 pub fn Loading.new() -> Loading { Loading {} }
 
@@ -235,9 +289,15 @@ pub fn Loading.add_plan(edit self, id: PlanId, take plan: Plan) -> Bool {
   true
 }
 
-// Returns none unless the entries add up to `drawn`, and that's within the allowance.
+// Returns none unless the entries add up to `drawn`, that's within the allowance, and no point has
+// taken more under the plan in force than its total.
 pub fn Loading.finish(take self, blast: Blast, drawn: Size) -> Stope? {
   Loading { points, plans, entries, sum, point_totals } = take self
   if sum != drawn or drawn > blast.allowance() { return none }
+  if plans.in_force() is some(plan)
+      and plan.taken.any((point, taken) => taken > (point_totals.get(point) else 0)) {
+    return none
+  }
+
   Stope { blast, points, plans, entries, drawn, point_totals }
 }
