@@ -1,22 +1,23 @@
 # Notes
 
 ## Open questions
-- **Should a correction of an earlier shift's draw move this shift's quota?** It does, as the ticket says, since a correction doesn't say which shift it's for. So taking back 40 t that was counted twice last night lets that point draw up to 40 t more today. An engineer can send a new plan to undo that.
-- **Is one line enough for a plan?** A request is at most 1,024 bytes, which holds about 90 quotas such as `dp-101=250`, or 14 with the longest names. A point that doesn't fit has no quota left.
+- **Should striking a report change a plan that has since been replaced?** The ticket takes the weight off "the taken that the report was added to", but rule 11 says that a replaced plan's figures never change, and the ticket doesn't lift that. So rule 11 is kept: such a strike is accepted, and comes off the stope's total and the point's, but moves no taken. PLANS then still shows the mistaken weight under the earlier plan. Each report keeps its plan's number, in case you decide the other way.
 
 ## Rules that must always hold
 1. A stope is never drawn past its allowance, which is its blasted kilograms times (1000 + swell) / 1000, rounded down.
 2. A report is counted whole or not at all. One that fits its stope's allowance and its point's quota is accepted, and one that doesn't is told how much is left.
 3. A closure is only lifted by a REOPEN that names it, and nothing is drawn from a point while one stands.
 4. Loaders who report at the same moment get the replies and totals that they'd have got by taking turns.
-5. A stope's total is the sum of its accepted reports and corrections, even after a crash or a power cut.
+5. A stope's total is the sum of its accepted reports and corrections, even after a crash or a power cut. A strike is a correction that names its report's point.
 6. A report, a correction, a REVISE, a MODEL or a PLAN takes effect at most once, however often it's sent, even across a crash.
-7. Only an engineer sets an allowance or a quota, only a shift boss corrects a total, and only a supervisor closes or reopens a draw point.
+7. Only an engineer sets an allowance or a quota, only a shift boss corrects a total or strikes a report, and only a supervisor closes or reopens a draw point.
 8. Nobody holds more than 100 places, one for each connection that they're signed in on, or loses one to a connection that has ended.
 9. No report is accepted that takes a point past its quota, even when loaders race or the server crashes.
 10. A stope's total is the sum of its points' totals and its corrections that name no point.
 11. A plan takes effect whole, and its figures never change once it's replaced.
 12. No CLOSE gives a person more than 10 closures standing on one point, and an upgrade drops none that stood.
+13. No report is struck twice, even when shift bosses race or the server crashes.
+14. A strike takes exactly its report's weight off the stope's total and the point's.
 
 ## Other rules
 - Commands, the words `free` and `point=`, and the names of stopes, points and models ignore case. A name has 1 to 64 letters, digits or `- _ . /`. A ticket has 1 to 64 printable ASCII characters with no space, and its case matters.
@@ -25,9 +26,13 @@
 - A line that's blank, or isn't UTF-8, gets `unknown_command`.
 - A reason is the rest of the line. It can't be blank, or have control characters.
 - A refused request doesn't use up its ticket. An accepted one that's sent again gets `already_counted`, even if its point has since closed.
-- A closure's number is written in digits alone. 0 gets `no_closure`, and one over 2^56 gets `invalid closure`.
+- A closure's number is written in digits alone. 0 gets `no_closure`, and one over 2^56 gets `invalid closure`. So is the number in a STRIKE, which gets `no_report` and `invalid entry`.
 - A closure from before they were numbered counts toward nobody's 10. Someone who has more than 10 from an earlier build can add none there until they have under 10.
-- A stope or a point can be corrected while the point is closed.
+- A stope or a point can be corrected, and a report struck, while the point is closed.
+- A strike takes its report's whole weight, even if that's over a billion tonnes, or a CORRECT has already taken some of it back. A strike can't itself be struck.
+- A CORRECT that names a point moves its taken under the plan in force, even if it's for an earlier shift's draw.
+- A point's taken can be more than its total, after a strike that moves no taken.
+- A plan has to fit on one line, which holds about 90 quotas such as `dp-101=250`.
 - A point's total has no upper limit. It can be more than its stope's, after a correction that names no point.
 - `free` has to stand alone in a PLAN, or it gets `invalid quota`. `free=5` is a quota for a point of that name.
 - Two PLANs are the same request if they differ only in how a name or a weight is written, as `A=1` and `a=1.000` do.
@@ -40,4 +45,5 @@
 - An entry's or a plan's time is the server's clock when its request arrived. If that clock is set back, the history's times aren't in order, but its entries still are.
 - Every `ERR` is logged as a refusal, or as unconfirmed, unless it answers a well-formed LEFT, HISTORY, CLOSURES, POINTS or PLANS.
 - A plan's record in the log has a figure for each quota, such as `"quota_kg.a":25000`, or else `"quotas":"free"`. A name of 64 bytes is in quotes there.
+- A strike's record in the log has `"command":"strike"`, and the report's number as `entry`. It only has a `point` and a `change_kg` if it's accepted.
 - A crash can lose the log's last records, but not an accepted entry in the history. Records are also dropped, and counted, while nothing reads standard error.
