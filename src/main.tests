@@ -1565,3 +1565,44 @@ test "with DATA_NEW_RULES, every closure that a build without plans logged still
     }
   })
 }
+
+// What a build without strikes left after a shutdown. It was sent MODEL m1 lh10 10, STOPE east 100
+// 350, POINT east a, PLAN p1 east a=50 and REPORT t1 east a lh10 3.
+const unstruck_rows = """
+  0a0a0a0a0a0a0a0a0a0a0a0a0a0a0a0a0a0a0a0a0a0a0a0a0a0a0a0a0a0a0a0a0a0a0a0a0a0a0a0a0a0a0a0a0a0a3335
+  3833393634393334202332203236340a0a3239393236363732393820302052c2d1d6446c683130191027c2d6ec83df30
+  bf98f2d6446c68313043657665426d31191027c23f744161c09717c140d400c2d97082bf98f2d64365766542703183b9
+  0dad42044fa102d1363f741950c341611edf52fd617c6406624161193075c2501d82bf98f2d6436c6f75427431831732
+  d136ad42c1502d83c5023f74d1d6034161446c6831301930751eb854fd617c6406c36b74446561737482d136a3671aa0
+  8601195e011930750a0a323138343231333439362031200a
+  """
+
+// What that build added before it was killed. It refused the line with a star.
+//
+//     REPORT t2 east a lh10 1      PLAN p2 east a=40          CORRECT c1 east point=a -5 light
+//     REPORT t3 east a lh10 2 *    REPORT t3 east a lh10 2
+const unstruck_commands = """
+  0a323638353630373836352032363420546275696c64c9845a398a24a4770a0a31313530363631333837203236342043
+  82c60debd982ad42bf981e956afe617c6406436c6f75c13603c3502d427432446561737483c5023f74d1d6014161446c
+  6831300a0a3331353938373933353320333634204682c60debd982ad42bf981eb96cfe617c6406436c6f75c13603c350
+  2d427433446561737483c5023f74d1d6024161446c6831300a0a37373238333736323720343333204382c60debd982ad
+  42bf981e3b6efe617c640643657665c13603c3d9704270324465617374a102d1363f7419409c41610a0a313030353230
+  3739373820343937204382c60debd982ad42bf981e736ffe617c6406436c6f75c13603c3502d427433446561737483c5
+  023f74d1d6024161446c6831300a0a3333383634373335343620353636204382c60debd982ad42bf981e3670fe617c64
+  0642626fc13603c3128f426331446561737483d1363f74baa63987134161456c696768740a
+  """
+
+test "with DATA_NEW_RULES, what a build without strikes logged is taken under its plans" {
+  with_server(() => {
+    replace_data(unstruck_rows + unstruck_commands)
+    for build in 1..=2 {
+      start_build(build, ["DATA_NEW_RULES=1"])
+      sign_in(["lou"])
+      expect send("lou", "POINTS east") == "OK 1\n1 a open 55.000 25.000"
+      expect plans("lou", "east") == ["1 eve a=40.000/50.000", "2 eve a=15.000/40.000"]
+      expect send("lou", "REPORT t3 east a lh10 2") == "ERR already_counted"
+      scenarios.close("lou")
+      send_sigterm()
+    }
+  })
+}
