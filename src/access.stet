@@ -60,7 +60,7 @@ fn role_for(command: Command) -> Role {
     :set_model(_, _, _) | :add_stope(_, _) | :revise(_, _, _) | :add_point(_, _) => :engineer
     :plan(_, _, _) => :engineer
     :report(_, _, _) => :loader
-    :correct(_, _, _) => :shift_boss
+    :correct(_, _, _) | :strike(_, _, _) => :shift_boss
     :close(_, _, _) | :reopen(_, _, _) => :supervisor
   }
 }
@@ -74,7 +74,7 @@ pub spec fn has_job_for(tokens: config.Tokens, person: Text, command: Command) -
 
   match command {
     :report(_, _, _) => is_loader
-    :correct(_, _, _) => is_shift_boss
+    :correct(_, _, _) | :strike(_, _, _) => is_shift_boss
     :close(_, _, _) | :reopen(_, _, _) => is_supervisor
     :add_stope(_, _) | :revise(_, _, _) | :add_point(_, _) | :set_model(_, _, _) => is_engineer
     :plan(_, _, _) => is_engineer

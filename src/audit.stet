@@ -15,6 +15,11 @@ pub fn log_command(user: User, command: Command, outcome: Outcome) {
   match outcome {
     :answered(answer) => {
       if answer is :totals(totals) { record.numbers.push(("left_kg", totals.left)) }
+      if answer is :struck(totals, point, weight) {
+        record.fields.push(("point", "{point}"))
+        record.numbers.extend([("change_kg", -weight), ("left_kg", totals.left)])
+      }
+
       if answer is :closure(number) { record.numbers.push(("closure", number)) }
       if answer is :plan(number) { record.numbers.push(("plan", number)) }
       record.write(:info, "accepted")
@@ -95,6 +100,12 @@ fn describe(command: Command) -> Record {
       if correction.point is some(point) { record.fields.push(("point", "{point}")) }
       record.fields.extend([("ticket", "{ticket}"), ("reason", "{correction.reason}")])
       record.numbers.push(("change_kg", correction.kilograms))
+      record
+    }
+    :strike(ticket, stope, strike) => {
+      var record = Record { fields: [("command", "strike"), ("stope", "{stope}")] }
+      record.fields.extend([("ticket", "{ticket}"), ("reason", "{strike.reason}")])
+      record.numbers.push(("entry", strike.number))
       record
     }
     :close(stope, point, reason) => {

@@ -16,6 +16,7 @@ const tokens_file = """
   lou 1 lou-0123456789abcdef
   lee 1 lee-0123456789abcdef
   bo 2 bo-0123456789abcdef
+  ben 2 ben-0123456789abcdef
   sue 3 sue-0123456789abcdef
   sam 3 sam-0123456789abcdef
   eve 4 eve-0123456789abcdef
@@ -410,6 +411,7 @@ test "each command is for one role, and everyone may ask" {
     expect who_may("REPORT t1 north a lh10 1") == "lou max"
     expect who_may("REVISE r1 north 200 350") == "eve max"
     expect who_may("CORRECT c1 north +1 survey") == "bo"
+    expect who_may("STRIKE k1 north 1 typo") == "bo"
     expect who_may("CLOSE north a dilution") == "sue"
     expect who_may("REOPEN north a 1") == "sue"
     expect who_may("LEFT north") == "lou bo sue eve max viv"
@@ -595,6 +597,33 @@ test "a correction that names a point moves its total too, but not under 0" {
     expect send("bo", "POINTS north") == "OK 2\n1 a open 30.000 130.000\n2 b closed 0.000 0.000"
     expect history("bo", "north 2")
       == ["3 bo c1 -10.000 point_correction b wrong point", "4 bo c2 -25.000 correction survey"]
+  })
+}
+
+test "a report is struck once, at the weight that it was counted at, even after a restart" {
+  with_north(() => {
+    expect send("lou", "REPORT t1 north a lh10 3") == north_at(30)
+    expect send("lou", "REPORT t2 north b lh10 1") == north_at(40)
+    expect send("eve", "MODEL m2 lh10 12") == "OK"
+    expect logged("bo", "STRIKE k1 north 1 reported twice")
+      == `"level":"info","msg":"accepted","command":"strike","stope":"north","ticket":"k1","reason":"reported twice","user":"bo","point":"a","entry":1,"change_kg":-30000,"left_kg":125000}`
+
+    if each(true, false) { power_loss() } else { send_sigterm() }
+    start([])
+    reconnect(["bo"])
+    expect send("bo", "STRIKE k1 north 1 reported twice") == "ERR already_counted"
+    for request in ["1 Reported twice", "2 reported twice", "9 reported twice"] {
+      expect send("bo", "STRIKE k1 north {request}") == "ERR ticket_used"
+    }
+
+    expect logged("bo", "STRIKE k2 north 1 typo")
+      == `"level":"warn","msg":"refused","command":"strike","stope":"north","ticket":"k2","reason":"typo","user":"bo","why":"already_struck","entry":1}`
+    expect send("bo", "POINTS north") == "OK 2\n1 a open 0.000 125.000\n2 b open 10.000 125.000"
+    expect history("bo", "north") == [
+      "1 lou t1 30.000 report a lh10 3",
+      "2 lou t2 10.000 report b lh10 1",
+      "3 bo k1 -30.000 strike 1 a reported twice",
+    ]
   })
 }
 

@@ -6,7 +6,7 @@ import ./plans { NumberedPlan, PlanId, Quotas }
 import ./points { Closure }
 import ./refusal { Refusal, check_is_new }
 import ./stope {
-  Blast, Correction, Entry, EntryId, NumberedEntry, NumberedPoint, Report, Stope, Totals,
+  Blast, Correction, Entry, EntryId, NumberedEntry, NumberedPoint, Report, Stope, Strike, Totals,
 }
 import ./values { BucketKilograms, Name, Reason, Stamp, Ticket }
 
@@ -18,6 +18,7 @@ pub type Command =
   | plan(ticket: Ticket, stope: Name, quotas: Quotas)
   | report(ticket: Ticket, stope: Name, report: Report)
   | correct(ticket: Ticket, stope: Name, correction: Correction)
+  | strike(ticket: Ticket, stope: Name, strike: Strike)
   | close(stope: Name, point: Name, reason: Reason)
   | reopen(stope: Name, point: Name, closure: Size)
 
@@ -31,7 +32,8 @@ pub type Query =
 pub type Answer =
   | done
   | totals(Totals)
-  | counted(totals: Totals, quota_left: Int?)  // It's for a report.
+  | counted(totals: Totals, quota_left: Int?)         // It's for a report.
+  | struck(totals: Totals, point: Name, weight: Int)  // The point and weight are the report's.
   | history(List<NumberedEntry>)
   | closures(List<Closure>)
   | points(List<NumberedPoint>)
@@ -159,14 +161,20 @@ pub fn Mine.execute(edit self, stamp: Stamp, command: Command) -> Answer fails R
     @stopes[name].drawn == (old @stopes)[name].drawn + correction.kilograms
   }
 
-  // An accepted report or correction uses up a ticket that its sender hadn't used on that stope.
-  claim if succeeds and command is :report(ticket, name, _) | :correct(ticket, name, _) {
+  // An accepted report, correction or strike uses up a ticket that its sender hadn't used there.
+  claim if succeeds
+      and command is :report(ticket, name, _)
+        | :correct(ticket, name, _)
+        | :strike(ticket, name, _) {
     not (old @stopes)[name].entries.has(EntryId { by: stamp.by, ticket })
       and @stopes[name].entries.has(EntryId { by: stamp.by, ticket })
   }
 
   // It goes at the end of that stope's history, with its sender, its time and its weight.
-  claim if succeeds and command is :report(ticket, name, _) | :correct(ticket, name, _) {
+  claim if succeeds
+      and command is :report(ticket, name, _)
+        | :correct(ticket, name, _)
+        | :strike(ticket, name, _) {
     added = @stopes[name].entries[EntryId { by: stamp.by, ticket }]
     @stopes[name].entries.keys()
         == (old @stopes)[name].entries.keys() + [EntryId { by: stamp.by, ticket }]
@@ -248,6 +256,8 @@ pub fn Mine.execute(edit self, stamp: Stamp, command: Command) -> Answer fails R
           and are_totals_of(totals, @stopes[name])
           and quota_left == @stopes[name].plans.quota_left(report.point)
       }
+      :strike(_, name, _) =>
+        result is :struck(totals, _, _) and are_totals_of(totals, @stopes[name])
       :set_model(_, _, _) | :add_point(_, _) => result is :done
       // Their answers are claimed above.
       :plan(_, _, _) | :close(_, _, _) | :reopen(_, _, _) => true
@@ -306,6 +316,11 @@ pub fn Mine.execute(edit self, stamp: Stamp, command: Command) -> Answer fails R
       stope.correct(stamp, ticket, correction)
       :totals(stope.totals())
     }
+    :strike(ticket, name, strike) => {
+      edit stope = @stope(name)
+      (point, weight) = stope.strike(stamp, ticket, strike)
+      :struck(stope.totals(), point, weight)
+    }
     :close(name, point, reason) => :closure(@stope(name).points.close(point, stamp.by, reason))
     :reopen(name, point, number) => :lifted(@stope(name).points.lift(point, number))
   }
@@ -341,6 +356,11 @@ spec fn is_valid(mine: Mine, sender: Text, command: Command) -> Bool {
         and 0 <= stope.drawn + correction.kilograms <= stope.blast.allowance()
         and stope.suits_its_point(correction)
     }
+    :strike(ticket, name, strike) => {
+      mine.stopes.get(name) is some(stope)
+        and not stope.entries.has(EntryId { by: sender, ticket })
+        and stope.can_strike(strike.number)
+    }
     :close(name, point, reason) => {
       mine.stopes.get(name) is some(stope)
         and stope.points.has(point)
@@ -356,12 +376,13 @@ spec fn is_record_of(entry: Entry, command: Command) -> Bool {
   match entry.source {
     :report(report) => command is :report(_, _, sent) and sent == report
     :correction(correction) => command is :correct(_, _, sent) and sent == correction
+    :strike(strike, _) => command is :strike(_, _, sent) and sent == strike
   }
 }
 
 spec fn is_counted(mine: Mine, sender: Text, command: Command) -> Bool {
   match command {
-    :report(ticket, name, _) | :correct(ticket, name, _) => {
+    :report(ticket, name, _) | :correct(ticket, name, _) | :strike(ticket, name, _) => {
       mine.stopes.get(name) is some(stope)
         and stope.entries.get(EntryId { by: sender, ticket }) is some(entry)
         and is_record_of(entry, command)
@@ -388,7 +409,8 @@ spec fn are_totals_of(totals: Totals, stope: Stope) -> Bool {
 
 spec fn is_unharmed(name: Name, before: Stope, after: Stope, command: Command) -> Bool {
   is_revised = command is :revise(_, revised, _) and revised == name
-  is_drawn_from = command is :report(_, drawn, _) | :correct(_, drawn, _) and drawn == name
+  is_drawn_from =
+    command is :report(_, drawn, _) | :correct(_, drawn, _) | :strike(_, drawn, _) and drawn == name
   is_planned = command is :plan(_, planned, _) and planned == name
   is_supervised = command is :close(within, _, _) | :reopen(within, _, _) and within == name
 

@@ -10,6 +10,8 @@ pub type Refusal =
   | closed(Reason)
   | no_closure
   | too_many_closures
+  | no_report
+  | already_struck
   | over_draw(left: Int)  // in kilograms
   | over_quota(left: Int)
   | below_zero(drawn: Int)
@@ -29,6 +31,8 @@ pub fn Refusal.code(self) -> Str {
     :closed(_) => "closed"
     :no_closure => "no_closure"
     :too_many_closures => "too_many_closures"
+    :no_report => "no_report"
+    :already_struck => "already_struck"
     :over_draw(_) => "over_draw"
     :over_quota(_) => "over_quota"
     :below_zero(_) => "below_zero"

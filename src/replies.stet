@@ -26,7 +26,7 @@ fn to_answer(answer: Answer) -> Text {
   match answer {
     :done => "OK"
     :counted(totals, some(left)) => "{to_totals(totals)} quota_left={tonnes(left)}"
-    :totals(totals) | :counted(totals, none) => to_totals(totals)
+    :totals(totals) | :counted(totals, none) | :struck(totals, _, _) => to_totals(totals)
     :history(page) => {
       var reply = "OK {page.size}"
       for numbered in page { reply.add("\n{history_line(numbered)}") }
@@ -66,6 +66,7 @@ fn history_line(numbered: NumberedEntry) -> Text {
     } else {
       "correction {correction.reason}"
     }
+    :strike(strike, point) => "strike {strike.number} {point} {strike.reason}"
   }
 
   "{number} {entry.at} {id.by} {id.ticket} {tonnes(entry.kilograms)} {details}"

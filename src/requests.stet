@@ -2,7 +2,7 @@
 import decimal
 import ./mine { Command, Query }
 import ./plans { Quota, Quotas }
-import ./stope { Blast, Correction, Report }
+import ./stope { Blast, Correction, Report, Strike }
 import ./values { Adjustment, BucketKilograms, Buckets, Kilograms, Name, Permille, Reason, Ticket }
 
 pub type Request = login(token: Text) | command(Command) | query(Query)
@@ -33,6 +33,7 @@ pub fn parse(line: [u8]) -> Request fails BadLine {
     "PLAN" => :command(:plan(fields.ticket(), fields.name("stope"), fields.quotas()))
     "REPORT" => :command(:report(fields.ticket(), fields.name("stope"), fields.report()))
     "CORRECT" => :command(:correct(fields.ticket(), fields.name("stope"), fields.correction()))
+    "STRIKE" => :command(:strike(fields.ticket(), fields.name("stope"), fields.strike()))
     "CLOSE" => :command(:close(fields.name("stope"), fields.name("point"), fields.reason()))
     "REOPEN" =>
       :command(:reopen(fields.name("stope"), fields.name("point"), fields.number("closure")))
@@ -156,4 +157,9 @@ fn Fields.corrected_point(edit self) -> Name? fails BadLine {
   _ = @word()
   point = Name.of(name) else fail BadLine.invalid("point")
   point
+}
+
+fn Fields.strike(edit self) -> Strike fails BadLine {
+  number = @number("entry")
+  Strike { number, reason: @reason() }
 }

@@ -73,6 +73,17 @@ test "a correction may name a point, just before its amount" {
   }
 }
 
+test "a strike has a report's number, in digits alone, and then a reason" {
+  expect parse("strike k1 North 02  reported  twice ")
+    == :command(:strike("k1", "north", Strike { number: 2, reason: "reported  twice" }))
+
+  for number in ["", "-1", "+1", "1.0", "{(1 << 56) + 1}", "9".repeat(20)] {
+    expect parse("STRIKE k1 north {number} typo") fails :invalid("entry")
+  }
+
+  expect parse("STRIKE k1 north 1 {each("", "typo\rOK")}") fails :invalid("reason")
+}
+
 test "a plan has `free`, or quotas that each name a different point" {
   expect parse("plan p1 North FREE ") == :command(:plan("p1", "north", []))
   quotas: Quotas = [Quota { point: "free", kilograms: 0 }, Quota { point: "a", kilograms: 1500 }]
@@ -117,6 +128,7 @@ fn line_for(command: Command) -> Text {
       point = if correction.point is some(name) { " point={name}" } else { "" }
       "CORRECT {ticket} {stope}{point} {sign}{tonnes(correction.kilograms.abs())} {correction.reason}"
     }
+    :strike(ticket, stope, strike) => "STRIKE {ticket} {stope} {strike.number} {strike.reason}"
     :close(stope, point, reason) => "CLOSE {stope} {point} {reason}"
     :reopen(stope, point, closure) => "REOPEN {stope} {point} {closure}"
   }
@@ -127,6 +139,9 @@ fn with_trimmed_reason(command: Command) -> Command {
   match command {
     :correct(ticket, stope, correction) => {
       :correct(ticket, stope, Correction { ..correction, reason: correction.reason.trim() })
+    }
+    :strike(ticket, stope, strike) => {
+      :strike(ticket, stope, Strike { ..strike, reason: strike.reason.trim() })
     }
     :close(stope, point, reason) => :close(stope, point, reason.trim())
     else => command

@@ -68,7 +68,9 @@ pub State is state_machine.InRows {
       }
       :entry(id, entry) => {
         if not @loading.add_entry(id, entry) {
-          panic("a saved entry is repeated, is out of range, or has no point")
+          panic(
+            "a saved entry is repeated, is out of range, or has no point or no report to strike"
+          )
         }
       }
       :stope(name, blast, drawn) => {

@@ -5,7 +5,7 @@ import ./model { Step }
 import ./plans { Quota }
 import ./requests
 import ./snapshot_checks { load, reloaded }
-import ./stope { Correction, Report }
+import ./stope { Correction, Report, Strike }
 import ./values { Adjustment, Reason, Stamp, Tally, Ticket, max_kilograms }
 
 // Each step runs on what a snapshot brought back.
@@ -61,6 +61,7 @@ test "a mine with figures of any size is loaded as it was saved" (
       :correct("less", stope, Correction { kilograms: -figure(max_kilograms), reason }),
       :plan("last", stope, [Quota { point: name, kilograms: figure(max_kilograms) }]),
       :correct("at", stope, Correction { kilograms: figure(max_kilograms), reason, point: name }),
+      :strike("struck", stope, Strike { number: figure(3), reason }),
       :revise(ticket, stope, any_blast()),
       :close(stope, name, reason),
     ]
@@ -150,11 +151,44 @@ fn report_row(ticket: Str, kilograms: Int) -> Row {
 }
 
 test "rows aren't loaded if an entry has no point, or takes its point's total under 0" {
-  sim.allow_panics(2)  // one for each that isn't loaded
+  sim.allow_panics(3)  // one for each that isn't loaded
   point: Row = :point("a", :open)
   expect loads([point, report_row("t1", 10), stope_row(10)])
   expect not loads([report_row("t1", 10), stope_row(10)])
   expect not loads([point, entry_row("c1", 10), report_row("t1", -1), stope_row(9)])
+
+  correction = Correction { kilograms: -1, reason: "survey", point: "a" }
+  entry = Entry { at: Moment.epoch(), kilograms: -1, source: :correction(correction) }
+  at_point: Row = :entry(EntryId { by: "bo", ticket: "c2" }, entry)
+  expect not loads([point, entry_row("c1", 10), at_point, stope_row(9)])
+}
+
+fn strike_row(ticket: Str, number: Size, kilograms: Int, point: Name = "a") -> Row {
+  strike = Strike { number, reason: "typo" }
+  :entry(
+    EntryId { by: "bo", ticket },
+    Entry { at: Moment.epoch(), kilograms, source: :strike(strike, point) },
+  )
+}
+
+test "rows aren't loaded unless each strike takes back a different report, exactly" {
+  sim.allow_panics(5)  // one for each that isn't loaded
+  rows: List<Row> = [
+    :point("a", :open),
+    report_row("t1", 10),
+    report_row("t2", 10),
+    entry_row("c1", 10),
+  ]
+  expect loads(rows + [strike_row("k1", 1, -10), strike_row("k2", 2, -10), stope_row(10)])
+  expect not loads(rows + [strike_row("k1", 1, -10), strike_row("k2", 1, -10), stope_row(10)])
+  expect not loads(rows + [strike_row("k1", each(0, 3, 4), -10), stope_row(20)])
+  expect not loads(rows + [strike_row("k1", 1, -9), stope_row(21)])
+  expect not loads(rows + [report_row("t3", 0), stope_row(30)])
+
+  correction = Correction { kilograms: 10, reason: "survey", point: "b" }
+  entry = Entry { at: Moment.epoch(), kilograms: 10, source: :correction(correction) }
+  at_b: List<Row> = [:point("b", :open), :entry(EntryId { by: "bo", ticket: "c2" }, entry)]
+  expect not loads(rows + at_b + [strike_row("k1", 1, -10, "b"), stope_row(30)])
 }
 
 fn plan_row(ticket: Str, taken: Tally = 0) -> Row {
@@ -164,13 +198,18 @@ fn plan_row(ticket: Str, taken: Tally = 0) -> Row {
 }
 
 test "rows aren't loaded if a plan is repeated, has no point, or has taken more than was drawn" {
-  sim.allow_panics(3)  // one for each that isn't loaded
+  sim.allow_panics(4)  // one for each that isn't loaded
   point: Row = :point("a", :open)
   expect loads([point, plan_row("p1"), plan_row("p2"), stope_row(0)])
   expect not loads([point, plan_row("p1"), plan_row("p1"), stope_row(0)])
   expect not loads([plan_row("p1"), stope_row(0)])
   expect loads([point, plan_row("p1", 5), report_row("t1", 5), stope_row(5)])
   expect not loads([point, plan_row("p1", 6), report_row("t1", 5), stope_row(5)])
+
+  // A strike needn't move the taken.
+  struck = [report_row("t1", 5), strike_row("k1", 1, -5), stope_row(0)]
+  expect loads([point, plan_row("p1", 5)] + struck)
+  expect not loads([point, plan_row("p1", 6)] + struck)
 }
 
 fn closure_row(number: Size) -> Row {

@@ -25,7 +25,8 @@ pub data Totals { left: Int, drawn: Int, allowance: Int }
 
 pub data Report { point: Name, model: Name, buckets: Buckets }
 pub data Correction { kilograms: Adjustment, reason: Reason, point: Name? = none }
-pub type Source = report(Report) | correction(Correction)
+pub data Strike { number: Size, reason: Reason }  // `number` is the report's, in the history.
+pub type Source = report(Report) | correction(Correction) | strike(strike: Strike, point: Name)
 
 // Each person numbers their own tickets.
 pub data EntryId { by: Text, ticket: Ticket }
@@ -37,10 +38,12 @@ pub data Entry { at: Moment, kilograms: Int, source: Source }
 pub fn Entry.point(self) -> read Name? {
   claim if @source is :report(report) { result == report.point }
   claim if @source is :correction(correction) { result == correction.point }
+  claim if @source is :strike(_, point) { result == point }
 
   match @source {
     :report(report) => report.point
     :correction(correction) => correction.point
+    :strike(_, point) => point
   }
 }
 
@@ -57,6 +60,7 @@ pub type Stope {
   pub readonly entries: Map<EntryId, Entry> = Map(),
   pub readonly drawn: Size = 0,
   pub readonly point_totals: Map<Name, Tally> = Map(),  // It only has the points that have entries.
+  pub readonly struck: Set<Size> = Set(),  // the numbers of the reports that were struck
 }
   // A stope is never over-drawn.
   claim @drawn <= @blast.allowance()
@@ -70,11 +74,19 @@ pub type Stope {
   // The stope's total is the sum of its points' totals, and of the corrections that name no point.
   claim @drawn == @point_totals.values().sum() + sum_at(@entries, none)
 
-  // No point has taken more under the plan in force than it has in all.
-  claim every point: Name { @plans.taken_by(point) <= (@point_totals.get(point) else 0) }
+  // No point has taken more under the plan in force than it would have in all, but for strikes.
+  claim every point: Name {
+    @plans.taken_by(point) <= (@point_totals.get(point) else 0) + struck_at(@entries, point)
+  }
 
 spec fn sum_at(entries: Map<EntryId, Entry>, point: Name?) -> Int {
   entries.values().sum(entry => if entry.point() == point { entry.kilograms } else { 0 })
+}
+
+spec fn struck_at(entries: Map<EntryId, Entry>, point: Name) -> Int {
+  entries.values().sum(entry => {
+    if entry.source is :strike(_, at) and at == point { -entry.kilograms } else { 0 }
+  })
 }
 
 // There can't be enough entries to overflow a Tally.
@@ -198,7 +210,7 @@ pub fn Stope.draw(edit self, stamp: Stamp, ticket: Ticket, report: Report, bucke
   check_is_new(@entries.get(id)?.source, :report(report))
   @points.check_is_open(report.point)
   kilograms = report.buckets * bucket
-  @count(id, Entry { at: stamp.at, kilograms, source: :report(report) })
+  @count(id, Entry { at: stamp.at, kilograms, source: :report(report) }, moves_taken: true)
 }
 
 pub fn Stope.correct(edit self, stamp: Stamp, ticket: Ticket, correction: Correction)
@@ -218,7 +230,44 @@ pub fn Stope.correct(edit self, stamp: Stamp, ticket: Ticket, correction: Correc
   check_is_new(@entries.get(id)?.source, :correction(correction))
   if correction.point is some(point) and not @points.has(point) { fail Refusal.unknown_point }
   kilograms = correction.kilograms
-  @count(id, Entry { at: stamp.at, kilograms, source: :correction(correction) })
+  @count(id, Entry { at: stamp.at, kilograms, source: :correction(correction) }, moves_taken: true)
+}
+
+// Takes back a report, at the weight that it was counted at. Returns its point and that weight.
+pub fn Stope.strike(edit self, stamp: Stamp, ticket: Ticket, strike: Strike) -> (Name, Int)
+    fails Refusal {
+  id = EntryId { by: stamp.by, ticket }
+  if @entries.get(id) is some(earlier) {
+    is_same = earlier.source is :strike(accepted, _) and accepted == strike
+    fail if is_same { Refusal.already_counted } else { Refusal.ticket_used }
+  }
+
+  entry = entry_numbered(@entries, strike.number) else fail Refusal.no_report
+  :report(report) = entry.source else fail Refusal.no_report
+  if @struck.has(strike.number) { fail Refusal.already_struck }
+  (point, weight) = (report.point, entry.kilograms)
+  undoing = Entry { at: stamp.at, kilograms: -weight, source: :strike(strike, point) }
+  @count(id, undoing, moves_taken: false)
+  (point, weight)
+}
+
+// Returns the entry that has this number in the history.
+fn entry_numbered(entries: Map<EntryId, Entry>, number: Size) -> read Entry? {
+  if 1 <= number <= entries.size { entries.value_at(number - 1) } else { none }
+}
+
+// Whether that entry is a report that hasn't been struck, and both totals have its weight to give.
+pub spec fn Stope.can_strike(self, number: Size) -> Bool {
+  1 <= number <= @entries.size
+    and @entries.value_at(number - 1).source is :report(report)
+    and not @is_struck(number)
+    and @entries.value_at(number - 1).kilograms <= min(@drawn, @total_of(report.point))
+}
+
+pub spec fn Stope.is_struck(self, number: Size) -> Bool { strikes_of(@entries, number) > 0 }
+
+spec fn strikes_of(entries: Map<EntryId, Entry>, number: Size) -> Int {
+  entries.values().count(entry => entry.source is :strike(strike, _) and strike.number == number)
 }
 
 pub spec fn Stope.suits_its_point(self, correction: Correction) -> Bool {
@@ -228,7 +277,7 @@ pub spec fn Stope.suits_its_point(self, correction: Correction) -> Bool {
 }
 
 // This is the only place where a total changes.
-fn Stope.count(edit self, id: EntryId, take entry: Entry) fails Refusal {
+fn Stope.count(edit self, id: EntryId, take entry: Entry, moves_taken: Bool) fails Refusal {
   proved require not @entries.has(id)
 
   if entry.kilograms > @left() { fail Refusal.over_draw(@left()) }
@@ -242,12 +291,13 @@ fn Stope.count(edit self, id: EntryId, take entry: Entry) fails Refusal {
   if entry.point() is some(point) {
     total = @total_of(point)
     proof sum_fits(@entries, point)
-    prove @plans.taken_by(point) <= total < 1 << 120
+    prove @plans.taken_by(point) < 1 << 121 and total < 1 << 120
     if total + entry.kilograms < 0 { fail Refusal.point_below_zero(Int(total)) }
     @point_totals[point] = total + entry.kilograms
-    @plans.count(point, entry.kilograms)
+    if moves_taken { @plans.count(point, entry.kilograms) }
   }
 
+  if entry.source is :strike(strike, _) { @struck.add(strike.number) }
   @drawn += entry.kilograms
   @entries[id] = entry
 }
@@ -260,6 +310,8 @@ pub type Loading {
   entries: Map<EntryId, Entry> = Map(),
   sum: Size = 0,
   point_totals: Map<Name, Tally> = Map(),
+  struck: Set<Size> = Set(),
+  struck_weights: Map<Name, Tally> = Map(),  // by point
 }
   claim @sum == @entries.values().sum(entry => entry.kilograms)
   claim every point: Name { (@point_totals.get(point) else 0) == sum_at(@entries, point) }
@@ -271,10 +323,23 @@ pub fn Loading.new() -> Loading { Loading {} }
 pub fn Loading.add_entry(edit self, id: EntryId, take entry: Entry) -> Bool {
   if @entries.has(id) { return false }
   sum = Size.of(@sum.checked_add(entry.kilograms) else return false) else return false
+  if entry.source is :report(_) and entry.kilograms <= 0 { return false }
+  if entry.source is :strike(strike, point) {
+    undone = entry_numbered(@entries, strike.number) else return false
+    :report(report) = undone.source else return false
+    if @struck.has(strike.number) or report.point != point { return false }
+    if entry.kilograms != -undone.kilograms { return false }
+  }
+
   if entry.point() is some(point) {
     if not @points.has(point) { return false }
     total = (@point_totals.get(point) else 0) + entry.kilograms
     @point_totals[point] = Tally.of(total) else return false
+  }
+
+  if entry.source is :strike(strike, point) {
+    @struck.add(strike.number)
+    @struck_weights[point] = (@struck_weights.get(point) else 0) - entry.kilograms
   }
 
   @sum = sum
@@ -290,14 +355,15 @@ pub fn Loading.add_plan(edit self, id: PlanId, take plan: Plan) -> Bool {
 }
 
 // Returns none unless the entries add up to `drawn`, that's within the allowance, and no point has
-// taken more under the plan in force than its total.
+// taken more under the plan in force than its total and its struck reports.
 pub fn Loading.finish(take self, blast: Blast, drawn: Size) -> Stope? {
-  Loading { points, plans, entries, sum, point_totals } = take self
+  Loading { points, plans, entries, sum, point_totals, struck, struck_weights } = take self
   if sum != drawn or drawn > blast.allowance() { return none }
-  if plans.in_force() is some(plan)
-      and plan.taken.any((point, taken) => taken > (point_totals.get(point) else 0)) {
+  if plans.in_force() is some(plan) and plan.taken.any((point, taken) => {
+    taken - (struck_weights.get(point) else 0) > (point_totals.get(point) else 0)
+  }) {
     return none
   }
 
-  Stope { blast, points, plans, entries, drawn, point_totals }
+  Stope { blast, points, plans, entries, drawn, point_totals, struck }
 }
