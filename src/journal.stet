@@ -4,16 +4,17 @@ import bytes { Bytes }
 import ./mine { Answer, Command, Mine }
 import ./old_data
 import ./refusal { Refusal }
-import ./stope { Blast, Correction, Report }
+import ./stope { Blast, Correction, EntryId, Report }
 import ./values { BucketKilograms, Name, Reason, Stamp, Ticket }
 
 pub data Stamped { stamp: Stamp, command: Logged }
 pub Stamped is Bytes
 
-// Only `latest` is written now. The rest are the commands of earlier builds, which are run if one
-// of those left them in its log, and DATA_NEW_RULES is set.
+// Only `with_strikes` is written now. The rest are the commands of earlier builds, which are run if
+// one of those left them in its log, and DATA_NEW_RULES is set.
 pub type Logged =
-  | latest(Command)
+  | with_strikes(Command)
+  | before_strikes(Command)
   | before_closure_limit(Command)
   | set_model(model: Name, bucket: BucketKilograms)
   | add_stope(stope: Name, blast: Blast)
@@ -24,7 +25,9 @@ pub type Logged =
   | close(stope: Name, point: Name, reason: Reason)
   | reopen(stope: Name, point: Name)
 
-pub Logged is Bytes { before_closure_limit as "current" }
+pub Logged is Bytes {
+  before_strikes as "latest", before_closure_limit as "current"
+}
 
 // An earlier build's command has to do just what it did then. Nobody is waiting for its answer.
 pub fn run(edit mine: Mine, stamped: Stamped) -> Answer fails Refusal {
@@ -33,7 +36,13 @@ pub fn run(edit mine: Mine, stamped: Stamped) -> Answer fails Refusal {
     :before_closure_limit(:close(name, point, reason)) => {
       :closure(mine.stope(name).points.close_without_limit(point, stamp.by, reason))
     }
-    :latest(command) | :before_closure_limit(command) => mine.execute(stamp, command)
+    :before_strikes(:report(ticket, name, report)) => {
+      answer = mine.execute(stamp, :report(ticket, name, report))
+      mine.stope(name).forget_plan_of(EntryId { by: stamp.by, ticket })
+      answer
+    }
+    :with_strikes(command) | :before_strikes(command) | :before_closure_limit(command) =>
+      mine.execute(stamp, command)
     :add_stope(name, blast) => mine.execute(stamp, :add_stope(name, blast))
     :add_point(name, point) => mine.execute(stamp, :add_point(name, point))
     :report(ticket, name, report) => mine.execute(stamp, :report(ticket, name, report))

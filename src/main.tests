@@ -807,6 +807,36 @@ test "a report has to fit its point's quota, to the last kilogram" {
   })
 }
 
+test "a strike gives back what its report took under the plan in force, but not under 0" {
+  with_north(() => {
+    expect send("eve", "PLAN p1 north a=60 b=10") == "OK plan=1"
+    expect send("lou", "REPORT t1 north a lh10 2") == "{north_at(20)} quota_left=40.000"
+    expect send("lou", "REPORT t2 north b lh10 1") == "{north_at(30)} quota_left=0.000"
+    expect send("eve", "PLAN p2 north a=60 b=10") == "OK plan=2"
+    expect send("lou", "REPORT t3 north a lh10 3") == "{north_at(60)} quota_left=30.000"
+    expect send("lou", "REPORT t4 north b lh10 1") == "{north_at(70)} quota_left=0.000"
+    expect send("bo", "CORRECT c1 north point=a -5 light") == north_at(65)
+
+    if each(true, false) { power_loss() } else { send_sigterm() }
+    start([])
+    reconnect(["bo"])
+    expect send("bo", "STRIKE k1 north 3 never hauled") == north_at(35)
+    expect plans("bo", "north 1") == ["2 eve a=0.000/60.000 b=10.000/10.000"]
+  })
+}
+
+test "striking a report from an earlier shift changes neither that shift's plan nor this one's" {
+  with_north(() => {
+    expect send("eve", "PLAN p1 north a=60") == "OK plan=1"
+    expect send("lou", "REPORT t1 north a lh10 2") == "{north_at(20)} quota_left=40.000"
+    expect send("eve", "PLAN p2 north a=30") == "OK plan=2"
+    expect send("lou", "REPORT t2 north a lh10 3") == "{north_at(50)} quota_left=0.000"
+    expect send("bo", "STRIKE k1 north 1 never hauled") == north_at(30)
+    expect plans("bo", "north") == ["1 eve a=20.000/60.000", "2 eve a=30.000/30.000"]
+    expect send("bo", "POINTS north") == "OK 2\n1 a open 30.000 0.000\n2 b open 0.000 0.000"
+  })
+}
+
 test "the plans come in pages of 100, with the times that they arrived" {
   with_north(() => {
     _ = send("eve", List.filled_by(100, i => "PLAN p{i + 1} north a={i + 1}").join("\n"))
@@ -1633,5 +1663,36 @@ test "with DATA_NEW_RULES, what a build without strikes logged is taken under it
       scenarios.close("lou")
       send_sigterm()
     }
+  })
+}
+
+test "striking a report that an earlier build saved moves no taken" {
+  with_server(() => {
+    replace_data(unstruck_rows)
+    start_build(1, [])
+    sign_in(["bo", "lou", "viv"])
+    expect send("bo", "STRIKE k1 east 1 wrong stope")
+      == "OK left=135.000 drawn=0.000 allowance=135.000"
+    expect send("lou", "REPORT t2 east a lh10 2")
+      == "OK left=115.000 drawn=20.000 allowance=135.000 quota_left=0.000"
+    expect send("bo", "STRIKE k2 east 3 wrong stope")
+      == "OK left=135.000 drawn=0.000 allowance=135.000"
+    expect plans("viv", "east") == ["1 eve a=30.000/50.000"]
+  })
+}
+
+test "striking a report that an earlier build only logged moves no taken" {
+  with_server(() => {
+    replace_data(unstruck_rows + unstruck_commands)
+    start_build(1, ["DATA_NEW_RULES=1"])
+    sign_in(["bo"])
+    expect send("bo", "STRIKE k1 east 3 never hauled") == north_at(35)
+    expect plans("bo", "east 1") == ["2 eve a=15.000/40.000"]
+
+    if each(true, false) { power_loss() } else { send_sigterm() }
+    start_build(1, ["DATA_NEW_RULES=1"])
+    reconnect(["bo"])
+    expect send("bo", "LEFT east") == north_at(35)
+    expect plans("bo", "east 1") == ["2 eve a=15.000/40.000"]
   })
 }

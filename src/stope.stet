@@ -31,8 +31,9 @@ pub type Source = report(Report) | correction(Correction) | strike(strike: Strik
 // Each person numbers their own tickets.
 pub data EntryId { by: Text, ticket: Ticket }
 
-// Something that was accepted, and what it added to the draw.
-pub data Entry { at: Moment, kilograms: Int, source: Source }
+// Something that was accepted, and what it added to the draw. For a report, `plan` is the number of
+// the plan that was in force. It's none if there wasn't one, or if an earlier build accepted it.
+pub data Entry { at: Moment, kilograms: Int, source: Source, plan: Size? = none }
 
 // The point whose figures it moves, if any.
 pub fn Entry.point(self) -> read Name? {
@@ -210,7 +211,13 @@ pub fn Stope.draw(edit self, stamp: Stamp, ticket: Ticket, report: Report, bucke
   check_is_new(@entries.get(id)?.source, :report(report))
   @points.check_is_open(report.point)
   kilograms = report.buckets * bucket
-  @count(id, Entry { at: stamp.at, kilograms, source: :report(report) }, moves_taken: true)
+  plan: Size? = if @plans.all.is_empty() { none } else { @plans.all.size }
+  @count(id, Entry { at: stamp.at, kilograms, source: :report(report), plan }, moves_taken: true)
+}
+
+// It's only for a report that an earlier build accepted, whose strike must move no taken.
+pub fn Stope.forget_plan_of(edit self, id: EntryId) {
+  if edit @entries.get(id) is some(entry) { entry.plan = none }
 }
 
 pub fn Stope.correct(edit self, stamp: Stamp, ticket: Ticket, correction: Correction)
@@ -247,7 +254,9 @@ pub fn Stope.strike(edit self, stamp: Stamp, ticket: Ticket, strike: Strike) -> 
   if @struck.has(strike.number) { fail Refusal.already_struck }
   (point, weight) = (report.point, entry.kilograms)
   undoing = Entry { at: stamp.at, kilograms: -weight, source: :strike(strike, point) }
-  @count(id, undoing, moves_taken: false)
+
+  // Only the taken that the report was added to can move, and not once its plan has been replaced.
+  @count(id, undoing, moves_taken: entry.plan == @plans.all.size)
   (point, weight)
 }
 
