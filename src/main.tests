@@ -1300,6 +1300,49 @@ test "whatever fails, quotas hold, and a plan takes effect whole and once" {
   })
 }
 
+// Two shift bosses strike the same report, as a loader and the next shift's plan arrive.
+const mistake: Step = :report(:lou, 1, :north, :a, :large, 1)
+
+const strikers: List<List<Step>> = [
+  [:strike(:bo, 1, :north, 1), :report(:lee, 1, :north, :a, :small, 2)],
+  [:strike(:ben, 1, :north, 1), :strike(:ben, 2, :north, 3)],
+  [:plan(:ed, 1, :north, :one(:a, 6))],
+]
+
+fn set_up_mistake() -> Model {
+  var expected = set_up()
+  for at, step in [first_plan, mistake] {
+    expect attempt("mistake-{at}", step) == expected.reply(step)
+  }
+
+  expected
+}
+
+test "shift bosses who race to strike a report get the replies of some serial order" {
+  with_server(() => {
+    first = set_up_mistake()
+    calls = simulate(only: [], () => race("race", strikers)) + race("check", [figures])
+    expect_all_answered(calls)
+    expect_serial_order(first, calls)
+  })
+}
+
+test "whatever fails, a report is struck once" {
+  with_server(() => {
+    first = set_up_mistake()
+    raced = simulate(() => race("race", strikers))
+    retried = race("retry", [figures + strikers.join([])])
+    power_loss()
+    start([])
+    checked = race("check", [figures + [:strike(:bo, 2, :north, 1), mistake]])
+    expect_all_answered(retried + checked)
+    expect_serial_order(first, raced + retried + checked)
+
+    sign_in(["viv"])
+    expect history("viv", "north").count(line => line.ends_with(" -0.011 strike 1 a typo")) == 1
+  })
+}
+
 test "whatever fails during a shutdown and the next start, the total is kept" {
   with_north(() => {
     expect send("lou", "REPORT t1 north a lh10 3") == north_at(30)

@@ -1,5 +1,5 @@
 import ./engine { Outcome }
-import ./model { Count, Model, Person, Place, Point, Quota, Sharing, Step, Weight }
+import ./model { Boss, Count, Model, Person, Place, Point, Position, Quota, Sharing, Step, Weight }
 import ./replies
 import ./requests
 import ./snapshot_checks
@@ -41,6 +41,7 @@ test "a working mine replies as the model does" (steps: [Step; 40]) {
 type ShiftStep =
   | report(Person, Point, Count)
   | correct(Point, is_more: Bool, Weight)
+  | strike(Boss, Position)
   | plan(Sharing)
   | other(Step)
 
@@ -51,6 +52,7 @@ test "a mine under quotas replies as the model does" (first: Quota, shift: [Shif
     steps.push(match step {
       :report(person, point, count) => :report(person, at % 6, :north, point, :small, count)
       :correct(point, is_more, weight) => :correct_point(at % 6, :north, point, is_more, weight)
+      :strike(boss, number) => :strike(boss, at % 6, :north, number)
       :plan(quotas) => :plan(:ed, at % 6, :north, quotas)
       :other(other) => other
     })

@@ -8,10 +8,12 @@ pub type Point = a | b
 pub type Machine = small | large
 pub type Person = lou | lee
 pub type Engineer = eve | ed
+pub type Boss = bo | ben
 pub type Supervisor = sue | sam
 pub type Cause = dilution | hung_up | check(Check)
 pub type Check = Int where 1 <= it <= 12
-pub type Number = Int where 1 <= it <= 3  // a closure's
+pub type Number = Int where 1 <= it <= 3    // a closure's
+pub type Position = Int where 0 <= it <= 8  // an entry's number
 pub type Label = Int where 0 <= it <= 5
 pub type Skipped = Int where 0 <= it <= 2
 pub type Weight = Int where 1 <= it <= 12  // in kilograms
@@ -40,6 +42,7 @@ pub type Step =
   | report(Person, Label, Place, Point, Machine, Count)
   | correct(Label, Place, is_more: Bool, Weight)
   | correct_point(Label, Place, Point, is_more: Bool, Weight)
+  | strike(Boss, Label, Place, Position)
   | close(Supervisor, Place, Point, Cause)
   | reopen(Place, Point, Number)
   | left(Place)
@@ -89,6 +92,7 @@ pub fn Step.line(self) -> Text {
       sign = if is_more { "+" } else { "-" }
       "CORRECT t{label} {place.name} point={point.name} {sign}{tonnes(weight)} survey"
     }
+    :strike(_, label, place, number) => "STRIKE t{label} {place.name} {number} typo"
     :close(_, place, point, cause) => "CLOSE {place.name} {point.name} {cause.reason()}"
     :reopen(place, point, number) => "REOPEN {place.name} {point.name} {number}"
     :left(place) => "LEFT {place.name}"
@@ -105,6 +109,7 @@ pub fn Step.sender(self) -> Text {
     :stope(_, _, _) | :point(_, _) => "eve"
     :report(person, _, _, _, _, _) => person.name
     :correct(_, _, _, _) | :correct_point(_, _, _, _, _) => "bo"
+    :strike(boss, _, _, _) => boss.name
     :close(supervisor, _, _, _) => supervisor.name
     :reopen(_, _, _) => "sue"
     :left(_) | :closures(_, _) | :points(_, _) | :plans(_, _) => "lou"
@@ -198,6 +203,19 @@ pub fn Model.reply(edit self, step: Step) -> Text {
       kilograms = if is_more { weight } else { -weight }
       @accept(Accepted { step, label, place, point, kilograms })
     }
+    :strike(_, label, place, number) => {
+      if not @allowances.has(place) { return "ERR unknown_stope" }
+      if @repeat_reply(step, label, place) is some(reply) { return reply }
+      report = @accepted[@find_entry(place, number) else return "ERR no_report"]
+      if report.step is not :report(_, _, _, _, _, _) { return "ERR no_report" }
+      if @accepted.any(
+        each => each.place == place and each.step is :strike(_, _, _, n) and n == number
+      ) {
+        return "ERR already_struck"
+      }
+
+      @accept(Accepted { step, label, place, point: report.point, kilograms: -report.kilograms })
+    }
     :close(by, place, point, cause) => {
       if not @allowances.has(place) { return "ERR unknown_stope" }
       if not @points.has((place, point)) { return "ERR unknown_point" }
@@ -267,11 +285,26 @@ fn Model.point_total(self, place: Place, point: Point) -> Int {
 
 fn Model.plans(self, place: Place) -> List<Planned> { @planned.filter(each => each.place == place) }
 
-// Goes through the point's entries between that plan and the next.
+// Returns where the stope's entry with that number is, among those of the whole mine.
+fn Model.find_entry(self, place: Place, number: Int) -> Int? {
+  List
+    .filled_by(@accepted.size, at => at)
+    .filter(at => @accepted[at].place == place)
+    .get(number - 1)
+}
+
+// Goes through the point's entries between that plan and the next. A strike only counts if its
+// report is among them.
 fn Model.taken(self, place: Place, at: Int, point: Point) -> Int {
   plans = @plans(place)
   var taken = 0
   for each in @accepted[plans[at].first..(plans.get(at + 1)?.first else @accepted.size)] {
+    if each.step is :strike(_, _, within, number)
+        and @find_entry(within, number) is some(report_at)
+        and report_at < plans[at].first {
+      continue
+    }
+
     if each.place == place and each.point == point { taken = max(taken + each.kilograms, 0) }
   }
 
