@@ -1133,6 +1133,113 @@ test "three shifts under plans, and a restart" {
   })
 }
 
+test "a shift with mistaken reports, and a restart" {
+  with_server(() => {
+    people = ["eve", "bo", "ben", "sue", "lou", "viv"]
+    sign_in(people)
+    for request in ["MODEL m1 r17 17.25", "STOPE south 400 250", "POINT south a", "POINT south b"] {
+      expect send("eve", request).starts_with("OK")
+    }
+
+    // Buckets are reported twice, and struck after the model's bucket has changed.
+    expect send("lou", "REPORT t1 south a r17 2")
+      == "OK left=465.500 drawn=34.500 allowance=500.000"
+    expect send("lou", "REPORT t2 south a r17 2")
+      == "OK left=431.000 drawn=69.000 allowance=500.000"
+    expect send("eve", "MODEL m2 r17 20") == "OK"
+    expect send("bo", "STRIKE k1 south 2 reported twice")
+      == "OK left=465.500 drawn=34.500 allowance=500.000"
+    expect send("lou", "REPORT t2 south a r17 2") == "ERR already_counted"
+    expect model.without_times(send("viv", "HISTORY south 1")) == """
+      OK 2
+      2 TIME lou t2 34.500 report a r17 2
+      3 TIME bo k1 -34.500 strike 2 a reported twice
+      """
+
+    // Strikes that change nothing.
+    expect send("bo", "STRIKE k1 south 2 reported twice") == "ERR already_counted"
+    expect send("ben", "STRIKE k1 south 2 reported twice") == "ERR already_struck"
+    expect send("bo", "STRIKE k1 south 1 reported twice") == "ERR ticket_used"
+    expect send("bo", "CORRECT k1 south point=a -34.5 reported twice") == "ERR ticket_used"
+    expect send("bo", "STRIKE k2 south 3 undo") == "ERR no_report"
+    expect send("bo", "STRIKE k2 south 4 typo") == "ERR no_report"
+    expect send("bo", "STRIKE k2 south 0 typo") == "ERR no_report"
+    expect send("bo", "STRIKE k2 south -1 typo") == "ERR invalid entry"
+    expect send("bo", "STRIKE k2 south 1") == "ERR invalid reason"
+    expect send("bo", "STRIKE k2 nowhere 1 typo") == "ERR unknown_stope"
+    expect send("lou", "STRIKE k2 south 1 my mistake") == "ERR forbidden"
+
+    // Under quotas, a report from the wrong point, which has since been closed.
+    expect send("eve", "PLAN p1 south a=60 b=40") == "OK plan=1"
+    expect send("lou", "REPORT t3 south b r17 2")
+      == "OK left=425.500 drawn=74.500 allowance=500.000 quota_left=0.000"
+    expect send("sue", "CLOSE south b hung up") == "OK closure=1"
+    expect send("bo", "STRIKE k2 south 4 was from a")
+      == "OK left=465.500 drawn=34.500 allowance=500.000"
+    expect send("lou", "REPORT t4 south a r17 2")
+      == "OK left=425.500 drawn=74.500 allowance=500.000 quota_left=20.000"
+    expect model.without_times(send("viv", "PLANS south")) == """
+      OK 1
+      1 TIME eve a=40.000/60.000 b=0.000/40.000
+      """
+
+    expect send("viv", "POINTS south") == """
+      OK 2
+      1 a open 74.500 20.000
+      2 b closed 0.000 0.000
+      """
+
+    // Report 1 was added to no taken. A correction has taken back part of the point's draw.
+    expect send("bo", "CORRECT k3 south point=a -30 recount")
+      == "OK left=455.500 drawn=44.500 allowance=500.000"
+    expect send("lou", "REPORT t5 south a r17 1")
+      == "OK left=435.500 drawn=64.500 allowance=500.000 quota_left=30.000"
+    expect send("ben", "STRIKE k1 south 1 never hauled")
+      == "OK left=470.000 drawn=30.000 allowance=500.000"
+    expect model.without_times(send("viv", "PLANS south")) == """
+      OK 1
+      1 TIME eve a=30.000/60.000 b=0.000/40.000
+      """
+
+    expect send("bo", "STRIKE k4 south 6 typo") == "ERR below_zero drawn=30.000"
+    expect send("bo", "CORRECT k4 south +50 survey")
+      == "OK left=420.000 drawn=80.000 allowance=500.000"
+    expect send("bo", "STRIKE k5 south 6 typo") == "ERR point_below_zero drawn=30.000"
+
+    // A taken above its point's total.
+    for request in ["STOPE deep 100 0", "POINT deep a"] {
+      expect send("eve", request).starts_with("OK")
+    }
+
+    expect send("lou", "REPORT t1 deep a r17 1") == "OK left=80.000 drawn=20.000 allowance=100.000"
+    expect send("bo", "CORRECT k1 deep point=a -5 light")
+      == "OK left=85.000 drawn=15.000 allowance=100.000"
+    expect send("eve", "PLAN p1 deep a=50") == "OK plan=1"
+    expect send("lou", "REPORT t2 deep a r17 2")
+      == "OK left=45.000 drawn=55.000 allowance=100.000 quota_left=10.000"
+    expect send("bo", "STRIKE k2 deep 1 never hauled")
+      == "OK left=65.000 drawn=35.000 allowance=100.000"
+
+    // The server is stopped, and started again.
+    if each(true, false) { send_sigterm() } else { kill() }
+    start([])
+    reconnect(people)
+    expect send("viv", "POINTS deep") == """
+      OK 1
+      1 a open 35.000 10.000
+      """
+
+    expect send("bo", "STRIKE k2 deep 1 never hauled") == "ERR already_counted"
+    expect send("ben", "STRIKE k2 south 4 was from a") == "ERR already_struck"
+    expect send("ben", "STRIKE k2 south 8 reported twice")
+      == "OK left=440.000 drawn=60.000 allowance=500.000"
+    expect model.without_times(send("viv", "PLANS south")) == """
+      OK 1
+      1 TIME eve a=10.000/60.000 b=0.000/40.000
+      """
+  })
+}
+
 // ## Clients that act at once, and faults
 
 // Takes a step on a new connection. Returns none if the client can't tell what became of it.
