@@ -87,7 +87,7 @@ def fill(ask):
         # A snapshot borrows memory for a while, so the first refusal may not last.
         others = [f"MODEL n{number} lh10 10", f"STOPE s{number} 1 0", f"REVISE r{number} north {TONNES} 0"]
         others += [f"POINT north p{number}", "REOPEN north b 1", f"REPORT t{number} north a lh10 1"]
-        others += [f"PLAN p{number} north a=0"]
+        others += [f"PLAN p{number} north a=0", f"STRIKE k{number} north 1 typo"]
         if all(ask(request) == "ERR unavailable" for request in others):
             return drawn
         assert number < TONNES, "a command that adds data is never refused"

@@ -9,7 +9,7 @@ import subprocess
 from concurrent.futures import ThreadPoolExecutor
 
 PORT = int(os.environ["PORT"])
-PEOPLE = {"lou": 1, "lee": 1, "bo": 2, "sue": 3, "eve": 4}
+PEOPLE = {"lou": 1, "lee": 1, "bo": 2, "ben": 2, "sue": 3, "eve": 4}
 LOADERS = 100
 REPORTS_EACH = 30
 ROOM = 2700  # The stope has room for this many buckets of 10 t, and 5 t more.
@@ -124,6 +124,41 @@ def check_quotas_with_a_kill(server):
     return server
 
 
+def check_strikes_with_a_kill(server):
+    """Ten shift bosses each try to strike every one of south's reports."""
+    reports = len(Client("bo").history("south"))
+
+    def race(on_reply):
+        replies = {}
+
+        def strike_all(boss, client):
+            for number in range(1, reports + 1):
+                try:
+                    replies[boss, number] = client.ask(f"STRIKE {boss}-{number} south {number} typo")
+                except ConnectionError:
+                    return
+                on_reply(len(replies))
+
+        clients = [Client(["bo", "ben"][boss % 2]) for boss in range(10)]
+        with ThreadPoolExecutor(len(clients)) as pool:
+            list(pool.map(strike_all, range(len(clients)), clients))
+        return replies
+
+    before = race(lambda count: count >= 1000 and server.kill())
+    server.wait()
+    server = start()
+    after = race(lambda count: None)
+    assert all(after[sent] == "ERR already_counted" for sent in before if before[sent].startswith("OK"))
+    assert sum(reply != "ERR already_struck" for reply in after.values()) == reports
+
+    boss = Client("bo")
+    assert sorted(int(entry[6]) for entry in boss.history("south")[reports:]) == [*range(1, reports + 1)]
+    boss.expect("LEFT south", "OK left=100000.000 drawn=0.000 allowance=100000.000")
+    shares = ["p0=0.000/7005.000", "p1=0.000/5000.000", "p2=0.000/19.999"]
+    assert [plan[3:] for plan in boss.list("PLANS south")] == [shares]
+    return server
+
+
 def check_largest_plans():
     """A page of 100 plans, each with as many quotas as fit on a line, has to fit a connection's memory."""
     engineer, boss = Client("eve"), Client("bo")
@@ -162,6 +197,14 @@ def check_largest_values():
         assert boss.ask(f"CORRECT {number} {name} -1000000000 ".ljust(1024, "x")).startswith("OK")
     assert len(boss.history(name)) == 101
 
+    # The report weighs far more than a CORRECT could take back.
+    strike = f"STRIKE {name} {name} 1 ".ljust(1024, "x")
+    boss.expect(strike, "ERR below_zero drawn=901000000000.000")
+    for number in range(100):
+        assert boss.ask(f"CORRECT more{number} {name} +1000000000 x").startswith("OK")
+    boss.expect(strike, f"OK left={most} drawn=0.000 allowance={most}")
+    assert boss.history(name)[-1][4:] == [f"-{most}", "strike", "1", name, strike.split()[-1]]
+
 
 def check_data_is_private():
     for folder, _, files in os.walk("data"):
@@ -176,6 +219,7 @@ def main():
 
     server = check_shift_with_a_kill(start())
     server = check_quotas_with_a_kill(server)
+    server = check_strikes_with_a_kill(server)
     check_largest_values()
     check_largest_plans()
     assert launch(PORT + 1).wait(30) == 3, "a second server mustn't open the same data"
