@@ -32,8 +32,8 @@ pub type Source = report(Report) | correction(Correction) | strike(strike: Strik
 pub data EntryId { by: Text, ticket: Ticket }
 
 // Something that was accepted, and what it added to the draw. For a report, `plan` is the number of
-// the plan that was in force. It's none if there wasn't one, or if an earlier build accepted it.
-pub data Entry { at: Moment, kilograms: Int, source: Source, plan: Size? = none }
+// the plan that was in force. It's 0 if there wasn't one, or if an earlier build accepted it.
+pub data Entry { at: Moment, kilograms: Int, source: Source, plan: Size = 0 }
 
 // The point whose figures it moves, if any.
 pub fn Entry.point(self) -> read Name? {
@@ -211,13 +211,13 @@ pub fn Stope.draw(edit self, stamp: Stamp, ticket: Ticket, report: Report, bucke
   check_is_new(@entries.get(id)?.source, :report(report))
   @points.check_is_open(report.point)
   kilograms = report.buckets * bucket
-  plan: Size? = if @plans.all.is_empty() { none } else { @plans.all.size }
-  @count(id, Entry { at: stamp.at, kilograms, source: :report(report), plan }, moves_taken: true)
+  entry = Entry { at: stamp.at, kilograms, source: :report(report), plan: @plans.all.size }
+  @count(id, entry, moves_taken: true)
 }
 
 // It's only for a report that an earlier build accepted, whose strike must move no taken.
 pub fn Stope.forget_plan_of(edit self, id: EntryId) {
-  if edit @entries.get(id) is some(entry) { entry.plan = none }
+  if edit @entries.get(id) is some(entry) { entry.plan = 0 }
 }
 
 pub fn Stope.correct(edit self, stamp: Stamp, ticket: Ticket, correction: Correction)
