@@ -161,6 +161,39 @@ pub fn Mine.execute(edit self, stamp: Stamp, command: Command) -> Answer fails R
     @stopes[name].drawn == (old @stopes)[name].drawn + correction.kilograms
   }
 
+  // An accepted strike takes exactly its report's weight off the stope's total and its point's, and
+  // nothing off another point's.
+  claim if succeeds and command is :strike(_, name, strike) {
+    (before, after) = ((old @stopes)[name], @stopes[name])
+    undone = before.entries.value_at(strike.number - 1)
+    undone.source is :report(report)
+      and after.drawn == before.drawn - undone.kilograms
+      and (every point: Name {
+        after.total_of(point)
+          == before.total_of(point) - if point == report.point { undone.kilograms } else { 0 }
+      })
+      and result is :struck(_, told_point, weight)
+      and told_point == report.point
+      and weight == undone.kilograms
+  }
+
+  // An accepted report keeps the number of the plan in force.
+  claim if succeeds and command is :report(ticket, name, _) {
+    @stopes[name].entries[EntryId { by: stamp.by, ticket }].plan
+      == (old @stopes)[name].plans.all.size
+  }
+
+  // If that plan is still in force, its strike comes off its point's taken. If not, no taken moves.
+  claim if succeeds and command is :strike(_, name, strike) {
+    (before, after) = ((old @stopes)[name].plans, @stopes[name].plans)
+    undone = (old @stopes)[name].entries.value_at(strike.number - 1)
+    if undone.plan == before.all.size and undone.source is :report(report) {
+      plans.has_counted(before, after, report.point, -undone.kilograms)
+    } else {
+      identical(after, before)
+    }
+  }
+
   // An accepted report, correction or strike uses up a ticket that its sender hadn't used there.
   claim if succeeds
       and command is :report(ticket, name, _)

@@ -80,6 +80,14 @@ pub type Stope {
     @plans.taken_by(point) <= (@point_totals.get(point) else 0) + struck_at(@entries, point)
   }
 
+  // No report is struck twice.
+  claim every number: Size {
+    strikes_of(@entries, number) == if @struck.has(number) { 1 } else { 0 }
+  }
+
+  // Each report adds something, and each strike takes back exactly that, from the same point.
+  claim every at in 0..@entries.size { is_sound(@entries.value_at(at), @entries) }
+
 spec fn sum_at(entries: Map<EntryId, Entry>, point: Name?) -> Int {
   entries.values().sum(entry => if entry.point() == point { entry.kilograms } else { 0 })
 }
@@ -90,13 +98,37 @@ spec fn struck_at(entries: Map<EntryId, Entry>, point: Name) -> Int {
   })
 }
 
+spec fn strikes_of(entries: Map<EntryId, Entry>, number: Size) -> Int {
+  entries.values().count(entry => entry.source is :strike(strike, _) and strike.number == number)
+}
+
+spec fn is_sound(entry: Entry, entries: Map<EntryId, Entry>) -> Bool {
+  match entry.source {
+    :report(_) => entry.kilograms > 0
+    :correction(_) => true
+    :strike(strike, point) => {
+      1 <= strike.number <= entries.size
+        and entries.value_at(strike.number - 1).source is :report(report)
+        and point == report.point
+        and entry.kilograms == -entries.value_at(strike.number - 1).kilograms
+    }
+  }
+}
+
 // There can't be enough entries to overflow a Tally.
 proof fn sum_fits(entries: Map<EntryId, Entry>, point: Name) {
   claim sum_at(entries, point) <= entries.size * (1 << 63)
+  claim struck_at(entries, point) <= entries.size * (1 << 63)
 
   sum_bounds(
     entries.values(),
     entry => if entry.point() == point { entry.kilograms } else { 0 },
+    -(1 << 63),
+    1 << 63,
+  )
+  sum_bounds(
+    entries.values(),
+    entry => if entry.source is :strike(_, at) and at == point { -entry.kilograms } else { 0 },
     -(1 << 63),
     1 << 63,
   )
@@ -243,6 +275,11 @@ pub fn Stope.correct(edit self, stamp: Stamp, ticket: Ticket, correction: Correc
 // Takes back a report, at the weight that it was counted at. Returns its point and that weight.
 pub fn Stope.strike(edit self, stamp: Stamp, ticket: Ticket, strike: Strike) -> (Name, Int)
     fails Refusal {
+  spec is_new = not (old @entries).has(EntryId { by: stamp.by, ticket })
+
+  claim succeeds == (is_new and (old self).can_strike(strike.number))
+  claim if fails { identical(self, old self) }
+
   id = EntryId { by: stamp.by, ticket }
   if @entries.get(id) is some(earlier) {
     is_same = earlier.source is :strike(accepted, _) and accepted == strike
@@ -275,10 +312,6 @@ pub spec fn Stope.can_strike(self, number: Size) -> Bool {
 
 pub spec fn Stope.is_struck(self, number: Size) -> Bool { strikes_of(@entries, number) > 0 }
 
-spec fn strikes_of(entries: Map<EntryId, Entry>, number: Size) -> Int {
-  entries.values().count(entry => entry.source is :strike(strike, _) and strike.number == number)
-}
-
 pub spec fn Stope.suits_its_point(self, correction: Correction) -> Bool {
   if correction.point is some(point) {
     @points.has(point) and @total_of(point) + correction.kilograms >= 0
@@ -287,7 +320,12 @@ pub spec fn Stope.suits_its_point(self, correction: Correction) -> Bool {
 
 // This is the only place where a total changes.
 fn Stope.count(edit self, id: EntryId, take entry: Entry, moves_taken: Bool) fails Refusal {
-  proved require not @entries.has(id)
+  proved require not @entries.has(id) and is_sound(entry, @entries)
+  proved require if entry.source is :strike(strike, _) {
+    not @struck.has(strike.number)
+  } else {
+    moves_taken
+  }
 
   if entry.kilograms > @left() { fail Refusal.over_draw(@left()) }
   if entry.kilograms < -@drawn { fail Refusal.below_zero(@drawn) }
@@ -325,6 +363,13 @@ pub type Loading {
   claim @sum == @entries.values().sum(entry => entry.kilograms)
   claim every point: Name { (@point_totals.get(point) else 0) == sum_at(@entries, point) }
   claim @sum == @point_totals.values().sum() + sum_at(@entries, none)
+  claim every point: Name {
+    (@struck_weights.get(point) else 0) == struck_at(@entries, point)
+  }
+  claim every number: Size {
+    strikes_of(@entries, number) == if @struck.has(number) { 1 } else { 0 }
+  }
+  claim every at in 0..@entries.size { is_sound(@entries.value_at(at), @entries) }
 
 pub fn Loading.new() -> Loading { Loading {} }
 
@@ -348,6 +393,7 @@ pub fn Loading.add_entry(edit self, id: EntryId, take entry: Entry) -> Bool {
 
   if entry.source is :strike(strike, point) {
     @struck.add(strike.number)
+    proof sum_fits(@entries, point)
     @struck_weights[point] = (@struck_weights.get(point) else 0) - entry.kilograms
   }
 
