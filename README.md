@@ -39,6 +39,7 @@ A request is one line of up to 1,024 bytes. Weights are tonnes, with up to three
 | `PLAN ticket stope point=tonnes …` | engineer | Gives those points their quotas, until the next plan, and gives `OK plan=N`. With `free` in place of the quotas, the stope has none. |
 | `REPORT ticket stope point model buckets` | loader | Counts the buckets, if they all fit. Under quotas, the reply ends with ` quota_left=…`. |
 | `CORRECT ticket stope [point=NAME] ±tonnes reason` | shift boss | Adds to the draw or takes from it, and does the same to the total of any point that it names. The sign is required. |
+| `STRIKE ticket stope N reason` | shift boss | Takes back the report that's entry N in HISTORY, at the weight that it was counted at. It's a correction that names the report's point, with the same tickets and reply. |
 | `CLOSE stope point reason` | supervisor | Puts a closure on a draw point, and gives `OK closure=N`. The point is closed while any stands on it. A person may have 10 standing on one point. |
 | `REOPEN stope point N` | supervisor | Lifts closure N, whoever made it. It gives `OK open`, or `OK still_closed` if another stands there. |
 | `LEFT stope` | anyone | Gives the stope's totals. |
@@ -47,15 +48,17 @@ A request is one line of up to 1,024 bytes. Weights are tonnes, with up to three
 | `POINTS stope [after]` | anyone | Gives `OK n`, and the next n draw points (100 at most) after that point number. They're numbered in the order entered. |
 | `PLANS stope [after]` | anyone | Gives `OK n`, and the next n plans (100 at most) after that plan number. |
 
-A line of history is `number time person ticket tonnes`, and then `report point model buckets`, `correction reason` or `point_correction point reason`. A closure's line is `number point person reason`, where the person is `-` if it was made before closures had numbers.
+A line of history is `number time person ticket tonnes`, and then `report point model buckets`, `correction reason`, `point_correction point reason` or `strike N point reason`. A struck report stays there as it was, and its ticket stays used. A closure's line is `number point person reason`, where the person is `-` if it was made before closures had numbers.
 
 A point's line is `number point open|closed total room`. Its *total* is the sum of its reports and of the corrections that name it. Its *room* is the most that a report there could weigh now. A plan's line is `number time person`, and then `free`, or `point=taken/quota` for each quota in the order sent.
 
-Under a plan, each named point's *taken* starts at 0. Its reports add to it, and the corrections that name it move it too, even past the quota, but never under 0. Its *quota left* is its quota less its taken, or 0, and a point that the plan doesn't name has none left. Unused quota isn't carried over. A plan reserves nothing, so it never blocks a REVISE or a correction, and it doesn't reopen a closed point.
+Under a plan, each named point's *taken* starts at 0. Its reports add to it, and a CORRECT that names it moves it too, even past the quota, but never under 0. Its *quota left* is its quota less its taken, or 0, and a point that the plan doesn't name has none left. Unused quota isn't carried over. A plan reserves nothing, so it never blocks a REVISE or a correction, and it doesn't reopen a closed point.
+
+A strike comes off the taken that its report was added to, but not under 0, as long as that plan is still in force. No other taken moves, and a plan that has been replaced keeps its figures. **A report that was accepted by a build without STRIKE can be struck too, but that moves no taken.**
 
 A change gets `OK` only once it's on disk. A *ticket* is a label that the sender makes up, and never uses for anything else on that stope or model. Those of REVISE, MODEL and PLAN are kept apart from each other, and from those of reports and corrections. After any `ERR` but `unconfirmed`, that attempt changed nothing.
 
-**If a REPORT, CORRECT, REVISE, MODEL or PLAN gets no reply, or `ERR unconfirmed`, send the same line again, signed in as the same person.** Keep doing so while you get `unavailable` or `busy`, which don't say whether an earlier attempt was counted.
+**If a REPORT, CORRECT, STRIKE, REVISE, MODEL or PLAN gets no reply, or `ERR unconfirmed`, send the same line again, signed in as the same person.** Keep doing so while you get `unavailable` or `busy`, which don't say whether an earlier attempt was counted.
 
 CLOSE and REOPEN are safe to send again too. Each stope numbers its closures from 1, and never uses a number twice, so a REOPEN that has already worked gets `no_closure`. A CLOSE gives the old number, and changes nothing, while the sender's own closure with exactly that reason stands on that point. Once that's lifted, the same line makes a new closure.
 
@@ -66,6 +69,8 @@ CLOSE and REOPEN are safe to send again too. Each stope numbers its closures fro
 | `closed reason` | The draw point is closed. This is its newest closure's reason. |
 | `no_closure` | That closure doesn't stand on that point. |
 | `too_many_closures` | The sender already has 10 standing on that point, which stays closed. |
+| `no_report` | That entry doesn't exist, or isn't a report. |
+| `already_struck` | Someone has struck that report already. |
 | `already_counted` | This very request was accepted earlier, so there's nothing more to do. |
 | `ticket_used` | A different request was accepted under this ticket. |
 | `below_zero drawn=…` | The correction takes away more than was drawn. |
@@ -78,20 +83,21 @@ CLOSE and REOPEN are safe to send again too. Each stope numbers its closures fro
 | `login_first`, `bad_token`, `try_later`, `unknown_command`, `line_too_long`, `busy` | The server then closes the connection. |
 
 ## What's proved
-**The mine's rules,** in src/mine.stet, src/stope.stet, src/points.stet and src/plans.stet. These proofs begin with a request that has been read, and end with an answer that hasn't been worded or saved.
+**The mine's rules,** in src/mine.stet, src/stope.stet, src/points.stet and src/plans.stet. These proofs begin with a request that has been read, and end with an answer that hasn't been worded or saved. A strike counts as a correction here.
 - A stope's allowance is its blasted kilograms times (1000 + swell) / 1000, rounded down, and its draw is never over that or under 0.
 - A stope's total is the sum of its accepted reports and corrections. Each goes at the end of its history, with its sender, time and weight, and no command changes or removes one.
 - A point's total is the sum of its reports and the corrections that name it, and is never under 0. A stope's total is the sum of its points' totals and its corrections that name no point.
 - An accepted report adds its full weight, an accepted correction adds its amount, and a refused command changes nothing.
-- A command is accepted exactly when it's valid: the names that it uses exist, a new stope, point or ticket is new, a report's point is open and has the quota left for it, the draw stays between 0 and the allowance, a corrected point's total isn't taken under 0, a plan's quotas add up to no more than is left, and a CLOSE doesn't add to 10 or more of its sender's closures on that point.
+- No report is struck twice. A strike takes exactly its report's weight off the stope's total and off that point's, and nothing off another point's.
+- A command is accepted exactly when it's valid: the names that it uses exist, a new stope, point or ticket is new, a report's point is open and has the quota left for it, the draw stays between 0 and the allowance, a corrected point's total isn't taken under 0, a strike names a report that hasn't been struck, a plan's quotas add up to no more than is left, and a CLOSE doesn't add to 10 or more of its sender's closures on that point.
 - A report with a new ticket and a known model is told exactly what's left if its point is open and it doesn't fit: in the stope if it would over-draw, and otherwise of its quota. It's told the newest closure's reason if its point is closed.
 - Under quotas, an accepted report comes from a point that the plan names, is added in full to that point's taken, and leaves it within its quota. The reply has the quota that's then left.
-- An accepted plan is in force at once, with the stope's next number, all of its quotas in order, and nothing taken. After that only a point's own reports and corrections move its taken, by their amount but not under 0. Nothing changes a plan once it's replaced.
+- An accepted plan is in force at once, with the stope's next number, all of its quotas in order, and nothing taken. After that only a point's own reports and corrections move its taken, by their amount but not under 0. A strike moves it exactly when the report was recorded under this plan. Nothing changes a plan once it's replaced.
 - A point is closed exactly while a closure stands on it, and a new point starts open. Only CLOSE adds a closure, with the stope's next number, and it changes nothing if the sender's own with that reason stands there.
 - A closure is never changed, and is only lifted by a REOPEN that names it. That's accepted exactly when the closure stands on that point, and is told whether another does.
 - A person's ticket is accepted at most once for each stope's reports and corrections, once for its revisions, once for its plans, and once for each model. No command forgets one. `already_counted` is only given to the very request that was counted, and that always gets it, as long as a report's model exists. No model is ever removed.
 - Only a revision of a stope changes its allowance, only its own reports and corrections change its total, and only a MODEL of that model changes a bucket.
-- LEFT gives the totals of the stope that it names, and so does an accepted STOPE, REVISE, REPORT or CORRECT. HISTORY gives that stope's next 100 entries, or all that remain, in order, and CLOSURES, POINTS and PLANS do the same for its standing closures, points and plans. A point's room is exactly the most that a report there could weigh.
+- LEFT gives the totals of the stope that it names, and so does an accepted STOPE, REVISE, REPORT, CORRECT or STRIKE. HISTORY gives that stope's next 100 entries, or all that remain, in order, and CLOSURES, POINTS and PLANS do the same for its standing closures, points and plans. A point's room is exactly the most that a report there could weigh.
 
 **Who may do what,** from src/main.stet down. These take the library's word for whose a token is, and for which names the tokens file gives each role.
 - A command is only run if it's for a role of whoever last signed in on that connection, and it's recorded under their name. Nobody gets `forbidden` for a command of their own role.
@@ -111,18 +117,19 @@ CLOSE and REOPEN are safe to send again too. Each stope numbers its closures fro
 - Each figure that's handed to the library to save is exactly the mine's. That none is left out or put under the wrong stope, and loading them, are only tested.
 
 ## What's checked at run time
-At each start, the stopes in the snapshot are checked against their allowances and the sums of their entries, and their closures' numbers for repeats. The points' totals are added up from those entries. Each entry and quota has to name a known point, and no point may have taken more under the plan in force than its total.
+At each start, the stopes in the snapshot are checked against their allowances and the sums of their entries, and their closures' numbers for repeats. The points' totals are added up from those entries. Each entry and quota has to name a known point, and each strike has to take back a different report, exactly. No point may have taken more under the plan in force than its total plus its struck reports.
 
 ## What's only tested
 - Reading requests, including a plan's quotas and that every LOGIN line is taken for a sign-in, the rest of each reply's wording, and which reason any other refusal gives.
 - The code that joins the proved parts: that a line's own request is the one that's run, that the library is given the mine's rules, by way of src/journal.stet, that `submit` passes on its refusal or error unchanged, and that the outcome is sent back.
 - That clients who act at once get the replies of some serial order, by comparing them with a plain model.
-- That totals, tickets, closures, plans and what's taken under them survive a restart, an upgrade, a kill, a power cut and a failing disk.
+- That totals, tickets, strikes, closures, plans and what's taken under them survive a restart, an upgrade, a kill, a power cut and a failing disk.
 - That a snapshot brings back the mine that was saved, with figures of any size.
 - That an earlier build's snapshots and logged commands still open, how their closures are numbered, and that all of those are kept, even past a person's 10.
+- That an earlier build's reports are recorded under no plan, so that striking one moves no taken.
 - That a point can be closed when memory is full, that a shutdown then saves a snapshot, and that a restart loses nothing.
 - That a token given to LOGIN is never logged, saved or sent back, and that a stranger's replies don't depend on the tokens or the mine.
 - That a connection holds just one place, keeps it while it lasts, and frees it however it ends.
 - The log's records, the timeouts and `busy`, and that a public address which keeps guessing gets `try_later`.
 
-Every accepted entry and plan is kept, in memory too. A million entries took about 270 MB at the peak, and under a second to load.
+Every accepted entry and plan is kept, in memory too. A million entries took about 290 MB at the peak, and under a second to load.
