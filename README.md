@@ -132,4 +132,4 @@ At each start, the stopes in the snapshot are checked against their allowances a
 - That a connection holds just one place, keeps it while it lasts, and frees it however it ends.
 - The log's records, the timeouts and `busy`, and that a public address which keeps guessing gets `try_later`.
 
-Every accepted entry and plan is kept, in memory too. A million entries took about 290 MB at the peak, and under a second to load.
+Every accepted entry and plan is kept, in memory too. A million reports took about 250 MB at the peak, and under a second to load. Striking them all took that to 550 MB, and just over a second.
