@@ -83,53 +83,71 @@ CLOSE and REOPEN are safe to send again too. Each stope numbers its closures fro
 | `login_first`, `bad_token`, `try_later`, `unknown_command`, `line_too_long`, `busy` | The server then closes the connection. |
 
 ## What's proved
-**The mine's rules,** in src/mine.stet, src/stope.stet, src/points.stet and src/plans.stet. These proofs begin with a request that has been read, and end with an answer that hasn't been worded or saved. A strike counts as a correction here.
-- A stope's allowance is its blasted kilograms times (1000 + swell) / 1000, rounded down, and its draw is never over that or under 0.
-- A stope's total is the sum of its accepted reports and corrections. Each goes at the end of its history, with its sender, time and weight, and no command changes or removes one.
+The proofs take one request at a time, on a running server. **Reading the request, wording its reply, and keeping the rules through races, restarts and upgrades are only tested.** The proofs also trust Stet's server library to say whose a token is, which roles they have, and whether a change was saved.
+
+**Totals,** in src/mine.stet and src/stope.stet. From here on, a strike counts as a correction that names its report's point.
+- A stope's allowance is its blasted kilograms times (1000 + swell) / 1000, rounded down. Its total is never over that, or under 0.
+- A stope's total is the sum of its accepted reports and corrections. Each goes at the end of its history, with its sender, time and weight, and is never changed or removed.
 - A point's total is the sum of its reports and the corrections that name it, and is never under 0. A stope's total is the sum of its points' totals and its corrections that name no point.
-- An accepted report adds its full weight, an accepted correction adds its amount, and a refused command changes nothing.
-- No report is struck twice. A strike takes exactly its report's weight off the stope's total and off that point's, and nothing off another point's.
-- A command is accepted exactly when it's valid: the names that it uses exist, a new stope, point or ticket is new, a report's point is open and has the quota left for it, the draw stays between 0 and the allowance, a corrected point's total isn't taken under 0, a strike names a report that hasn't been struck, a plan's quotas add up to no more than is left, and a CLOSE doesn't add to 10 or more of its sender's closures on that point.
-- A report with a new ticket and a known model is told exactly what's left if its point is open and it doesn't fit: in the stope if it would over-draw, and otherwise of its quota. It's told the newest closure's reason if its point is closed.
-- Under quotas, an accepted report comes from a point that the plan names, is added in full to that point's taken, and leaves it within its quota. The reply has the quota that's then left.
-- An accepted plan is in force at once, with the stope's next number, all of its quotas in order, and nothing taken. After that only a point's own reports and corrections move its taken, by their amount but not under 0. A strike moves it exactly when the report was recorded under this plan. Nothing changes a plan once it's replaced.
-- A point is closed exactly while a closure stands on it, and a new point starts open. Only CLOSE adds a closure, with the stope's next number, and it changes nothing if the sender's own with that reason stands there.
-- A closure is never changed, and is only lifted by a REOPEN that names it. That's accepted exactly when the closure stands on that point, and is told whether another does.
-- A person's ticket is accepted at most once for each stope's reports and corrections, once for its revisions, once for its plans, and once for each model. No command forgets one. `already_counted` is only given to the very request that was counted, and that always gets it, as long as a report's model exists. No model is ever removed.
-- Only a revision of a stope changes its allowance, only its own reports and corrections change its total, and only a MODEL of that model changes a bucket.
-- LEFT gives the totals of the stope that it names, and so does an accepted STOPE, REVISE, REPORT, CORRECT or STRIKE. HISTORY gives that stope's next 100 entries, or all that remain, in order, and CLOSURES, POINTS and PLANS do the same for its standing closures, points and plans. A point's room is exactly the most that a report there could weigh.
+- An accepted report adds its full weight, and an accepted correction adds its amount. A refused request changes nothing.
+- No report is struck twice. A strike takes exactly its report's weight off the stope's total and its point's, and nothing off another point's. It does so even if a CORRECT has already taken that weight back.
+- Only a REVISE of a stope changes its allowance, and only its own reports and corrections change its total. Only a MODEL of a model changes its bucket, and no model is ever removed.
 
-**Who may do what,** from src/main.stet down. These take the library's word for whose a token is, and for which names the tokens file gives each role.
-- A command is only run if it's for a role of whoever last signed in on that connection, and it's recorded under their name. Nobody gets `forbidden` for a command of their own role.
-- A token is only refused if the library refused it, and `try_later` is only given if that's what the library said.
-- No LEFT, HISTORY, CLOSURES, POINTS or PLANS is run before a sign-in, or after one that's refused.
+**What's accepted.** The mine accepts a change exactly when all of these hold:
+- The stope, points and model that it uses exist. A stope or point that it enters doesn't exist yet, and its ticket, if it has one, is unused.
+- It leaves the stope's total between 0 and the allowance, and takes no point's total under 0.
+- For a REPORT, the point is open, and has enough quota left if the stope has quotas.
+- For a STRIKE, the entry is a report that hasn't been struck.
+- For a PLAN, the quotas add up to no more than the stope has left.
+- For a CLOSE, the sender has under 10 closures standing on that point, or is repeating one of them.
+- For a REOPEN, the closure stands on that point.
 
-**Each person's 100 places,** in src/places.stet.
-- Nobody holds more than 100, and a place is refused exactly when it would be their 101st. Taking or freeing one leaves every other connection's alone.
-- No request is run on a connection unless whoever last signed in there was given a place.
+**Quotas,** in src/plans.stet.
+- An accepted plan is in force at once, with the stope's next number, all of its quotas in order, and nothing taken. It never changes once it's replaced.
+- Under quotas, an accepted report comes from a point that the plan names. It's added in full to that point's taken, which is then still within its quota.
+- Only a point's own reports and corrections move its taken, by their amount but not under 0. A strike does so exactly when its report was counted under the plan that's still in force.
 
-**What a sender is told,** in src/engine.stet and src/replies.stet. These take the library's word for whether a command was saved.
-- Each command is handed to the library at most once, unchanged, with the time by the server's clock.
-- Its outcome is the answer or refusal that comes back. If it couldn't be saved, that's `unavailable` only when it's known to have had no effect, and otherwise `unconfirmed`.
-- An outcome's reply begins with `OK` exactly when it's an answer.
+**Closures,** in src/points.stet.
+- A point is closed exactly while a closure stands on it, and a new point starts open.
+- Only CLOSE adds a closure, and gives it the stope's next number. It changes nothing if the sender's own closure with that reason already stands there.
+- A closure is never changed, and is only lifted by a REOPEN that names it.
 
-**What a snapshot holds,** in src/snapshot.stet.
-- Each figure that's handed to the library to save is exactly the mine's. That none is left out or put under the wrong stope, and loading them, are only tested.
+**Tickets.**
+- A person's ticket is accepted at most once for a stope's reports and corrections, once for its revisions, once for its plans, and once for each model. No request makes the mine forget one.
+- The mine only answers `already_counted` to the very request that it accepted earlier, and always does, even if a report's point has since closed.
+
+**The figures in an answer.**
+- LEFT gives the totals of the stope that it names, and so does an accepted STOPE, REVISE, REPORT, CORRECT or STRIKE. Under quotas, a REPORT also gives its point's quota left. A REOPEN says whether the point is still closed.
+- A refused report with a new ticket, and a known stope, point and model, is told why. At a closed point, it gets the newest closure's reason. At an open one, it gets exactly what's left in the stope if it would over-draw, or else what's left of its quota.
+- HISTORY, CLOSURES, POINTS and PLANS give the next 100 lines, or all that remain, with none skipped. Entries, closures and plans are in the order accepted. That points stay in the order entered is only tested.
+- A point's room is exactly the most that a report there could weigh.
+
+**Who may do what,** in src/main.stet, src/access.stet and src/places.stet.
+- A change is only made if whoever last signed in on that connection has the role for it, and it's made under their name. Nobody is forbidden a request of their own role.
+- Checking a token never turns away one that the library accepts, and only gives `try_later` if the library does.
+- No request is run before a sign-in, or after one that's refused.
+- Each sign-in needs one of that person's 100 *places*, and is refused one exactly when it would be their 101st. Taking or freeing a place leaves every other connection's alone. That a connection keeps just one place while it lasts, and frees it however it ends, is only tested.
+
+**Saving,** in src/engine.stet, src/replies.stet and src/snapshot.stet.
+- A change is handed to the library to be run and saved at most once for each attempt, unaltered, and with the time by the server's clock.
+- A change only gets `OK` if the library ran it and saved it.
+- If saving fails, the sender gets `unavailable` when the attempt is known to have changed nothing, and `unconfirmed` otherwise. That the library's error isn't altered on the way is only tested.
+- Each figure in a *snapshot*, the copy of the mine that's saved for the next start, is exactly the mine's. That none is left out, out of order or under the wrong stope is only tested, and so is loading them.
 
 ## What's checked at run time
 At each start, the stopes in the snapshot are checked against their allowances and the sums of their entries, and their closures' numbers for repeats. The points' totals are added up from those entries. Each entry and quota has to name a known point, and each strike has to take back a different report, exactly. No point may have taken more under the plan in force than its total plus its struck reports.
 
 ## What's only tested
-- Reading requests, including a plan's quotas and that every LOGIN line is taken for a sign-in, the rest of each reply's wording, and which reason any other refusal gives.
-- The code that joins the proved parts: that a line's own request is the one that's run, that the library is given the mine's rules, by way of src/journal.stet, that `submit` passes on its refusal or error unchanged, and that the outcome is sent back.
+- Reading requests, including turning tonnes into kilograms, and that every LOGIN line is taken for a sign-in.
+- Each reply's wording after its `OK` or `ERR`, and which reason a refusal gives, apart from those above.
+- The code that joins the proved parts: that the token which is checked is the one that was sent, that each line's own request is run once, by the mine's rules, and that its answer is the one that's sent back.
 - That clients who act at once get the replies of some serial order, by comparing them with a plain model.
 - That totals, tickets, strikes, closures, plans and what's taken under them survive a restart, an upgrade, a kill, a power cut and a failing disk.
 - That a snapshot brings back the mine that was saved, with figures of any size.
 - That an earlier build's snapshots and logged commands still open, how their closures are numbered, and that all of those are kept, even past a person's 10.
-- That an earlier build's reports are recorded under no plan, so that striking one moves no taken.
+- That striking a report which an earlier build accepted moves no taken.
 - That a point can be closed when memory is full, that a shutdown then saves a snapshot, and that a restart loses nothing.
 - That a token given to LOGIN is never logged, saved or sent back, and that a stranger's replies don't depend on the tokens or the mine.
-- That a connection holds just one place, keeps it while it lasts, and frees it however it ends.
 - The log's records, the timeouts and `busy`, and that a public address which keeps guessing gets `try_later`.
 
 Every accepted entry and plan is kept, in memory too. A million reports took about 250 MB at the peak, and under a second to load. Striking them all took that to 550 MB, and just over a second.
