@@ -1846,3 +1846,62 @@ test "striking a report that an earlier build only logged moves no taken" {
     expect plans("bo", "east 1") == ["2 eve a=15.000/40.000"]
   })
 }
+
+// What a build without `maybe_corrected` left after a shutdown. It was sent MODEL m1 ten 10, STOPE
+// h 100 0 and the points a and b, and then accepted all of these:
+//
+//     lou REPORT t1 h a ten 3    bo  CORRECT k1 h point=a -30 sent twice
+//     lou REPORT t2 h a ten 3    ben STRIKE k1 h 2 sent twice
+//                                bo  CORRECT k2 h +20 point=a missed
+const unmatched_rows = """
+  0a0a0a0a0a0a0a0a0a0a0a0a0a0a0a0a0a0a0a0a0a0a0a0a0a0a0a0a0a0a0a0a0a0a0a0a0a0a0a0a0a0a0a0a0a0a0a35
+  3937313837313936202332203435370a0a3431333135303430363120302052c2d1d64374656e191027c2d6ec83df30bf
+  98f2d64374656e43657665426d31191027c23f744161c09717c23f744162c09717c140d400c2501d82bf98f2d6436c6f
+  75427431841732d136ad42d970c1502d83c5023f74d1d60341614374656e1930751e9acc0d887e640600c2501d82bf98
+  f2d6436c6f75427432841732d136ad42d970c1502d83c5023f74d1d60341614374656e1930751e07ce0d887e640600c2
+  501d82bf98f2d642626f426b31841732d136ad42d970c1553e83d1363f74baa6392f7541614a73656e74207477696365
+  392f751e37cf0d887e640600c2501d82bf98f2d64362656e426b31841732d136ad42d970c2fbbb8a82766bbaa6024a73
+  656e742074776963654161392f751ef1d00d887e640600c2501d82bf98f2d642626f426b32841732d136ad42d970c155
+  3e83d1363f74baa619204ee04e706f696e743d61206d697373656419204e1e41d20d887e640600c36b74416882d136a3
+  671aa086010019204e0a0a323138343231333439362031200a
+  """
+
+// What it left when it was sent the same, and then killed.
+const unmatched_commands = """
+  0a0a0a0a0a0a0a0a0a0a0a0a0a0a0a0a0a0a0a0a0a0a0a0a0a0a0a0a0a0a0a0a0a0a0a0a0a0a0a0a0a0a0a0a0a0a0a33
+  3137373235373535362023322039350a0a31303431373232353632203020520a0a323138343231333439362031200a0a
+  3133373132333433303820393520546275696c6445fc39e76f2ab6ed0a0a32313330303133333039203935204382c60d
+  ebd982ad42bf981e4a280e887e640643657665c19f5fc32102426d314374656e1910270a0a3335373639333231383520
+  313830204382c60debd982ad42bf981e462b0e887e640643657665c19f5fc2f222416882d136a3671aa08601000a0a32
+  32303533303131353820323338204382c60debd982ad42bf981eb02c0e887e640643657665c19f5fc2f54b416841610a
+  0a3132363733343633363120323838204382c60debd982ad42bf981eb72d0e887e640643657665c19f5fc2f54b416841
+  620a0a3132303539303537363120333338204382c60debd982ad42bf981e752e0e887e6406436c6f75c19f5fc3502d42
+  7431416883c5023f74d1d60341614374656e0a0a3139313331393637393420343033204382c60debd982ad42bf981e61
+  2f0e887e6406436c6f75c19f5fc3502d427432416883c5023f74d1d60341614374656e0a0a3237333831333231353220
+  343638204382c60debd982ad42bf981e29310e887e640642626fc19f5fc3128f426b31416883d1363f74baa6392f7541
+  614a73656e742074776963650a0a3231363533303030303520353431204382c60debd982ad42bf981e53320e887e6406
+  4362656ec19f5fc3fbbb8a426b31416882766bbaa6024a73656e742074776963650a0a32393033313835383535203631
+  30204382c60debd982ad42bf981e41330e887e640642626fc19f5fc3128f426b32416883d1363f74baa619204ee04e70
+  6f696e743d61206d69737365640a
+  """
+
+test "what a build without maybe_corrected accepted still stands" {
+  with_server(() => {
+    is_killed = each(false, true)
+    replace_data(if is_killed { unmatched_commands } else { unmatched_rows })
+    if is_killed { start_build(1, ["DATA_NEW_RULES=1"]) } else { start_build(1, []) }
+    for _ in 0..2 {
+      sign_in(["ben"])
+      expect send("ben", "LEFT h") == "OK left=80.000 drawn=20.000 allowance=100.000"
+      expect send("ben", "STRIKE k1 h 2 sent twice") == "ERR already_counted"
+      expect history("ben", "h 2") == [
+        "3 bo k1 -30.000 point_correction a sent twice",
+        "4 ben k1 -30.000 strike 2 a sent twice",
+        "5 bo k2 20.000 correction point=a missed",
+      ]
+      scenarios.close("ben")
+      send_sigterm()
+      start_build(2, [])
+    }
+  })
+}
