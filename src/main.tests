@@ -1240,6 +1240,53 @@ test "a shift with mistaken reports, and a restart" {
   })
 }
 
+// The reply that gives the totals of a stope that allows 100 t, once this many tonnes are drawn.
+fn hundred_at(drawn: Int) -> Text {
+  "OK left={100 - drawn}.000 drawn={drawn}.000 allowance=100.000"
+}
+
+test "a shift with slips that could miscount the draw, and a restart" {
+  with_server(() => {
+    people = ["eve", "bo", "ben", "sue", "lou", "viv"]
+    sign_in(people)
+    for request in ["MODEL m1 ten 10", "STOPE h 100 0", "POINT h a", "POINT h b"] {
+      expect send("eve", request).starts_with("OK")
+    }
+
+    // A report that a CORRECT has taken back. The server can't tell which of the two was meant.
+    expect send("lou", "REPORT t1 h a ten 3") == hundred_at(30)
+    expect send("lou", "REPORT t2 h a ten 3") == hundred_at(60)
+    expect send("bo", "CORRECT k1 h point=a -30 sent twice") == hundred_at(30)
+    expect send("ben", "STRIKE k1 h 2 sent twice") == "ERR maybe_corrected entry=3"
+    expect send("ben", "STRIKE k1 h 1 sent twice") == "ERR maybe_corrected entry=3"
+    expect send("viv", "LEFT h") == hundred_at(30)
+
+    // An earlier CORRECT, a strike, and another point's CORRECT don't count. One that names no
+    // point does.
+    expect send("lou", "REPORT t3 h a ten 3") == hundred_at(60)
+    expect send("lou", "REPORT t4 h a ten 3") == hundred_at(90)
+    expect send("ben", "STRIKE k1 h 5 typo") == hundred_at(60)
+    expect send("ben", "STRIKE k2 h 4 typo") == hundred_at(30)
+    expect send("lou", "REPORT t5 h b ten 2") == hundred_at(50)
+    expect send("bo", "CORRECT k2 h point=a -20 light") == hundred_at(30)
+    expect send("ben", "STRIKE k3 h 8 never hauled") == hundred_at(10)
+    expect send("lou", "REPORT t6 h b ten 4") == hundred_at(50)
+    expect send("bo", "CORRECT k3 h -40 survey") == hundred_at(10)
+    expect send("ben", "STRIKE k4 h 11 typo") == "ERR maybe_corrected entry=12"
+    expect send("bo", "CORRECT k4 h +50 survey") == hundred_at(60)
+    expect send("bo", "CORRECT k5 h -30 recount") == hundred_at(30)
+    expect send("bo", "STRIKE k6 h 4 typo") == "ERR already_struck"
+    expect send("bo", "STRIKE k6 h 2 typo") == "ERR maybe_corrected entry=3"
+
+    // The server is stopped, and started again.
+    if each(true, false) { send_sigterm() } else { kill() }
+    start([])
+    reconnect(people)
+    expect send("ben", "STRIKE k4 h 11 typo") == "ERR maybe_corrected entry=12"
+    expect send("ben", "STRIKE k4 h 1 typo") == "ERR maybe_corrected entry=3"
+  })
+}
+
 // ## Clients that act at once, and faults
 
 // Takes a step on a new connection. Returns none if the client can't tell what became of it.
@@ -1892,8 +1939,9 @@ test "what a build without maybe_corrected accepted still stands" {
     if is_killed { start_build(1, ["DATA_NEW_RULES=1"]) } else { start_build(1, []) }
     for _ in 0..2 {
       sign_in(["ben"])
-      expect send("ben", "LEFT h") == "OK left=80.000 drawn=20.000 allowance=100.000"
+      expect send("ben", "LEFT h") == hundred_at(20)
       expect send("ben", "STRIKE k1 h 2 sent twice") == "ERR already_counted"
+      expect send("ben", "STRIKE k2 h 1 typo") == "ERR maybe_corrected entry=3"
       expect history("ben", "h 2") == [
         "3 bo k1 -30.000 point_correction a sent twice",
         "4 ben k1 -30.000 strike 2 a sent twice",
