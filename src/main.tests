@@ -1497,6 +1497,39 @@ test "whatever fails, a report is struck once" {
   })
 }
 
+// Bo corrects the report as ben strikes it, while other entries add enough for both.
+const menders: List<List<Step>> = [
+  [:correct_point(1, :north, :a, false, 11)],
+  [:report(:lee, 1, :north, :a, :small, 1), :strike(:ben, 1, :north, 1)],
+  [:correct_point(2, :north, :a, true, 12)],
+]
+
+test "shift bosses who race to correct and strike a report get the replies of some serial order" {
+  with_server(() => {
+    first = set_up_mistake()
+    calls = simulate(only: [], () => race("race", menders)) + race("check", [figures])
+    expect_all_answered(calls)
+    expect_serial_order(first, calls)
+  })
+}
+
+test "whatever fails, no report is struck after a CORRECT that matches it" {
+  with_server(() => {
+    first = set_up_mistake()
+    raced = simulate(() => race("race", menders))
+    retried = race("retry", [menders.join([])])
+    power_loss()
+    start([])
+    checked = race("check", [figures + menders[1]])
+    expect_all_answered(retried + checked)
+    expect_serial_order(first, raced + retried + checked)
+
+    sign_in(["viv"])
+    undoings = history("viv", "north").filter(line => line.contains(" -0.011 "))
+    expect not undoings[1..].any(line => line.contains(" strike "))
+  })
+}
+
 test "whatever fails during a shutdown and the next start, the total is kept" {
   with_north(() => {
     expect send("lou", "REPORT t1 north a lh10 3") == north_at(30)

@@ -177,6 +177,11 @@ pub fn Mine.execute(edit self, stamp: Stamp, command: Command) -> Answer fails R
       and weight == undone.kilograms
   }
 
+  // No report is struck after a CORRECT that matches it.
+  claim if command is :strike(_, name, strike) and (old @stopes).get(name) is some(before) {
+    fails or not before.has_match(strike.number)
+  }
+
   // An accepted report keeps the number of the plan in force.
   claim if succeeds and command is :report(ticket, name, _) {
     @stopes[name].entries[EntryId { by: stamp.by, ticket }].plan

@@ -63,6 +63,34 @@ test "a mine under quotas replies as the model does" (first: Quota, shift: [Shif
   compare_with_model(steps)
 }
 
+// Every weight is one or two small buckets, so that corrections often match reports.
+type Slip =
+  | report(Point, is_double: Bool)
+  | correct(Point?, is_more: Bool, is_double: Bool)
+  | strike(Position)
+
+test "a mine whose reports are corrected and struck replies as the model does" (slips: [Slip; 18]) {
+  var steps = model.setup + [:revise(:eve, 0, :north, 40, 999)]
+  for at, slip in slips {
+    steps.push(match slip {
+      :report(point, is_double) => {
+        :report(Person.all[at % 2], at / 3, :north, point, :small, if is_double { 2 } else { 1 })
+      }
+      :correct(point, is_more, is_double) => {
+        weight = if is_double { 6 } else { 3 }
+        if point is some(named) {
+          :correct_point(at / 3, :north, named, is_more, weight)
+        } else {
+          :correct(at / 3, :north, is_more, weight)
+        }
+      }
+      :strike(number) => :strike(:ben, at / 3, :north, number)
+    })
+  }
+
+  compare_with_model(steps)
+}
+
 test "a mine that's near the limit on closures replies as the model does" (steps: [Step; 40]) {
   closures = List.filled_by(each(9, 10), at => Step.close(:sue, :north, :a, :check(at + 1)))
   compare_with_model(model.setup + closures + steps)

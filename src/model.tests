@@ -214,6 +214,15 @@ pub fn Model.reply(edit self, step: Step) -> Text {
         return "ERR already_struck"
       }
 
+      for at, each in @accepted.filter(entry => entry.place == place) {
+        if at >= number
+            and each.step is :correct(_, _, _, _) | :correct_point(_, _, _, _, _)
+            and each.kilograms == -report.kilograms
+            and (each.point is none or each.point == report.point) {
+          return "ERR maybe_corrected entry={at + 1}"
+        }
+      }
+
       @accept(Accepted { step, label, place, point: report.point, kilograms: -report.kilograms })
     }
     :close(by, place, point, cause) => {

@@ -312,6 +312,19 @@ pub spec fn Stope.can_strike(self, number: Size) -> Bool {
 
 pub spec fn Stope.is_struck(self, number: Size) -> Bool { strikes_of(@entries, number) > 0 }
 
+// Whether entry `later` is a CORRECT that may have taken back the report that's entry `number`.
+pub spec fn Stope.is_match(self, number: Size, later: Size) -> Bool {
+  1 <= number < later <= @entries.size
+    and @entries.value_at(number - 1).source is :report(report)
+    and @entries.value_at(later - 1).source is :correction(correction)
+    and @entries.value_at(later - 1).kilograms == -@entries.value_at(number - 1).kilograms
+    and (correction.point is none or correction.point == report.point)
+}
+
+pub spec fn Stope.has_match(self, number: Size) -> Bool {
+  any later: Size { @is_match(number, later) }
+}
+
 pub spec fn Stope.suits_its_point(self, correction: Correction) -> Bool {
   if correction.point is some(point) {
     @points.has(point) and @total_of(point) + correction.kilograms >= 0
