@@ -1,7 +1,7 @@
 # Notes
 
 ## Open questions
-- **Should striking a report change a plan that has since been replaced?** The ticket takes the weight off "the taken that the report was added to", but rule 11 says that a replaced plan's figures never change, and the ticket doesn't lift that. So rule 11 is kept: such a strike is accepted, and comes off the stope's total and the point's, but moves no taken. PLANS then still shows the mistaken weight under the earlier plan. Each report keeps its plan's number, in case you decide the other way.
+None.
 
 ## Rules that must always hold
 1. A stope is never drawn past its allowance, which is its blasted kilograms times (1000 + swell) / 1000, rounded down.
@@ -14,10 +14,12 @@
 8. Nobody holds more than 100 places, one for each connection that they're signed in on, or loses one to a connection that has ended.
 9. No report is accepted that takes a point past its quota, even when loaders race or the server crashes.
 10. A stope's total is the sum of its points' totals and its corrections that name no point.
-11. A plan takes effect whole, and its figures never change once it's replaced.
+11. A plan takes effect whole, and its figures never change once it's replaced, even by a strike.
 12. No CLOSE gives a person more than 10 closures standing on one point, and an upgrade drops none that stood.
 13. No report is struck twice, even when shift bosses race or the server crashes.
 14. A strike takes exactly its report's weight off the stope's total and the point's.
+15. No report is struck after a matching CORRECT, even when shift bosses race or the server crashes.
+16. An upgrade changes nothing that was already accepted.
 
 ## Other rules
 - Commands, the words `free` and `point=`, and the names of stopes, points and models ignore case. A name has 1 to 64 letters, digits or `- _ . /`. A ticket has 1 to 64 printable ASCII characters with no space, and its case matters.
@@ -29,7 +31,8 @@
 - A closure's number is written in digits alone. 0 gets `no_closure`, and one over 2^56 gets `invalid closure`. So is the number in a STRIKE, which gets `no_report` and `invalid entry`.
 - A closure from before they were numbered counts toward nobody's 10. Someone who has more than 10 from an earlier build can add none there until they have under 10.
 - A stope or a point can be corrected, and a report struck, while the point is closed.
-- A strike takes its report's whole weight, even if that's over a billion tonnes, or a CORRECT has already taken some of it back. A strike can't itself be struck.
+- A strike takes its report's whole weight, even if that's over a billion tonnes, or CORRECTs that don't match it have already taken some of it back. A strike can't itself be struck.
+- One CORRECT matches every earlier report of that weight, for good. It still does after another CORRECT has put the weight back.
 - A CORRECT that names a point moves its taken under the plan in force, even if it's for an earlier shift's draw.
 - A point's taken can be more than its total, after a strike that moves no taken.
 - A plan has to fit on one line, which holds about 90 quotas such as `dp-101=250`.

@@ -56,6 +56,8 @@ Under a plan, each named point's *taken* starts at 0. Its reports add to it, and
 
 A strike comes off the taken that its report was added to, but not under 0, as long as that plan is still in force. No other taken moves, and a plan that has been replaced keeps its figures. **A report that was accepted by a build without STRIKE can be struck too, but that moves no taken.**
 
+A CORRECT *matches* a report if it's later in the history, is for exactly minus its weight, and names its point or no point. Strikes never match. A report that has a match can't be struck, since it may have been taken back already. A shift boss who's sure that it hasn't uses CORRECT. **Nothing notices a CORRECT for another weight, or one that's sent after the strike,** so read HISTORY before you take a report back.
+
 A change gets `OK` only once it's on disk. A *ticket* is a label that the sender makes up, and never uses for anything else on that stope or model. Those of REVISE, MODEL and PLAN are kept apart from each other, and from those of reports and corrections. After any `ERR` but `unconfirmed`, that attempt changed nothing.
 
 **If a REPORT, CORRECT, STRIKE, REVISE, MODEL or PLAN gets no reply, or `ERR unconfirmed`, send the same line again, signed in as the same person.** Keep doing so while you get `unavailable` or `busy`, which don't say whether an earlier attempt was counted.
@@ -71,6 +73,7 @@ CLOSE and REOPEN are safe to send again too. Each stope numbers its closures fro
 | `too_many_closures` | The sender already has 10 standing on that point, which stays closed. |
 | `no_report` | That entry doesn't exist, or isn't a report. |
 | `already_struck` | Someone has struck that report already. |
+| `maybe_corrected entry=…` | A CORRECT matches that report, and this is the earliest one. It comes after `already_struck`, and before `below_zero`. |
 | `already_counted` | This very request was accepted earlier, so there's nothing more to do. |
 | `ticket_used` | A different request was accepted under this ticket. |
 | `below_zero drawn=…` | The correction takes away more than was drawn. |

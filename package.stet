@@ -15,6 +15,7 @@ limits src/main.stet
   // Only an earlier build's logged commands may change it by other rules.
   only src/journal may use src/mine.Mine.stope
   only src/journal may use src/stope.Stope.forget_plan_of
+  only src/stope, src/journal may use src/stope.Stope.strike_even_if_matched
   only src/points, src/old_data, src/journal may use src/points.Points.close_without_limit
 
   // Only a connection's own Place may take a place, or free one.

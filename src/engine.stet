@@ -26,7 +26,7 @@ pub fn run(folder: Path, serve: concurrent fn()) {
 
 // A draw point can be closed even when memory is short.
 fn can_wait_for_memory(stamped: Stamped) -> Bool {
-  stamped.command is not :with_strikes(:close(_, _, _))
+  stamped.command is not :with_matches(:close(_, _, _))
 }
 
 pub type Outcome =
@@ -81,7 +81,7 @@ pub fn execute(user: User, command: Command) -> Outcome {
 // of a generic one.
 fn submit(take stamp: Stamp, take command: Command) -> Answer fails Refusal | error.Error {
   claim before state_machine.execute<State, Stamped>(_, sent) {
-    sent.stamp == stamp and sent.command == :with_strikes(command)
+    sent.stamp == stamp and sent.command == :with_matches(command)
   }
 
   claim state_machine.execute.calls.size == 1
@@ -89,7 +89,7 @@ fn submit(take stamp: Stamp, take command: Command) -> Answer fails Refusal | er
     state_machine.execute<State, Stamped, Query, Answer> returned result
   }
 
-  state_machine.execute(Engine, Stamped { stamp, command: :with_strikes(command) })
+  state_machine.execute(Engine, Stamped { stamp, command: :with_matches(command) })
 }
 
 pub fn look_up(query: Query) -> Outcome {

@@ -10,10 +10,11 @@ import ./values { BucketKilograms, Name, Reason, Stamp, Ticket }
 pub data Stamped { stamp: Stamp, command: Logged }
 pub Stamped is Bytes
 
-// Only `with_strikes` is written now. The rest are the commands of earlier builds, which are run if
+// Only `with_matches` is written now. The rest are the commands of earlier builds, which are run if
 // one of those left them in its log, and DATA_NEW_RULES is set.
 pub type Logged =
-  | with_strikes(Command)
+  | with_matches(Command)
+  | before_matches(Command)
   | before_strikes(Command)
   | before_closure_limit(Command)
   | set_model(model: Name, bucket: BucketKilograms)
@@ -26,7 +27,7 @@ pub type Logged =
   | reopen(stope: Name, point: Name)
 
 pub Logged is Bytes {
-  before_strikes as "latest", before_closure_limit as "current"
+  before_matches as "with_strikes", before_strikes as "latest", before_closure_limit as "current"
 }
 
 // An earlier build's command has to do just what it did then. Nobody is waiting for its answer.
@@ -41,8 +42,14 @@ pub fn run(edit mine: Mine, stamped: Stamped) -> Answer fails Refusal {
       mine.stope(name).forget_plan_of(EntryId { by: stamp.by, ticket })
       answer
     }
-    :with_strikes(command) | :before_strikes(command) | :before_closure_limit(command) =>
-      mine.execute(stamp, command)
+    :before_matches(:strike(ticket, name, strike)) => {
+      _ = mine.stope(name).strike_even_if_matched(stamp, ticket, strike)
+      :done
+    }
+    :with_matches(command)
+      | :before_matches(command)
+      | :before_strikes(command)
+      | :before_closure_limit(command) => mine.execute(stamp, command)
     :add_stope(name, blast) => mine.execute(stamp, :add_stope(name, blast))
     :add_point(name, point) => mine.execute(stamp, :add_point(name, point))
     :report(ticket, name, report) => mine.execute(stamp, :report(ticket, name, report))

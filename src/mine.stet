@@ -182,6 +182,15 @@ pub fn Mine.execute(edit self, stamp: Stamp, command: Command) -> Answer fails R
     fails or not before.has_match(strike.number)
   }
 
+  // A new strike of a report that still stands is told the earliest such CORRECT.
+  claim if command is :strike(ticket, name, strike)
+      and (old @stopes).get(name) is some(before)
+      and not before.entries.has(EntryId { by: stamp.by, ticket })
+      and not before.is_struck(strike.number)
+      and before.has_match(strike.number) {
+    fails Refusal.maybe_corrected(first) and before.is_earliest_match(strike.number, first)
+  }
+
   // An accepted report keeps the number of the plan in force.
   claim if succeeds and command is :report(ticket, name, _) {
     @stopes[name].entries[EntryId { by: stamp.by, ticket }].plan
@@ -398,6 +407,7 @@ spec fn is_valid(mine: Mine, sender: Text, command: Command) -> Bool {
       mine.stopes.get(name) is some(stope)
         and not stope.entries.has(EntryId { by: sender, ticket })
         and stope.can_strike(strike.number)
+        and not stope.has_match(strike.number)
     }
     :close(name, point, reason) => {
       mine.stopes.get(name) is some(stope)

@@ -12,7 +12,8 @@ pub type Refusal =
   | too_many_closures
   | no_report
   | already_struck
-  | over_draw(left: Int)  // in kilograms
+  | maybe_corrected(entry: Size)  // That CORRECT may have taken the report back.
+  | over_draw(left: Int)          // in kilograms
   | over_quota(left: Int)
   | below_zero(drawn: Int)
   | point_below_zero(drawn: Int)
@@ -33,6 +34,7 @@ pub fn Refusal.code(self) -> Str {
     :too_many_closures => "too_many_closures"
     :no_report => "no_report"
     :already_struck => "already_struck"
+    :maybe_corrected(_) => "maybe_corrected"
     :over_draw(_) => "over_draw"
     :over_quota(_) => "over_quota"
     :below_zero(_) => "below_zero"

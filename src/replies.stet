@@ -94,6 +94,7 @@ fn plan_line(plan: NumberedPlan) -> Text {
 fn to_refusal(refusal: Refusal) -> Text {
   details = match refusal {
     :closed(reason) => " {reason}"
+    :maybe_corrected(entry) => " entry={entry}"
     :over_draw(left) | :over_quota(left) => " left={tonnes(left)}"
     :below_zero(drawn) | :point_below_zero(drawn) | :below_drawn(drawn) => " drawn={tonnes(drawn)}"
     else => ""

@@ -1,6 +1,7 @@
 // One stope, and the rules for drawing from it. Other modules can't write its figures.
 must only panic explicitly
 
+import ./deductions { Deduction, Deductions }
 import ./plans { Plan, PlanId, Plans, Quotas }
 import ./points { Points }
 import ./refusal { Refusal, check_is_new }
@@ -48,6 +49,12 @@ pub fn Entry.point(self) -> read Name? {
   }
 }
 
+// Returns none unless it's a CORRECT that lowered the draw.
+fn Entry.deduction(self) -> Deduction? {
+  :correction(correction) = @source else return none
+  if @kilograms < 0 { Deduction { point: correction.point, kilograms: @kilograms } } else { none }
+}
+
 // A stope's entries are numbered from 1, in the order that they were accepted.
 pub data NumberedEntry { number: Int, id: EntryId, entry: Entry }
 
@@ -62,6 +69,7 @@ pub type Stope {
   pub readonly drawn: Size = 0,
   pub readonly point_totals: Map<Name, Tally> = Map(),  // It only has the points that have entries.
   pub readonly struck: Set<Size> = Set(),  // the numbers of the reports that were struck
+  pub readonly deductions: Deductions = Deductions.new(),
 }
   // A stope is never over-drawn.
   claim @drawn <= @blast.allowance()
@@ -87,6 +95,17 @@ pub type Stope {
 
   // Each report adds something, and each strike takes back exactly that, from the same point.
   claim every at in 0..@entries.size { is_sound(@entries.value_at(at), @entries) }
+
+  claim lists_exactly(@deductions, @entries)
+
+spec fn lists_exactly(deductions: Deductions, entries: Map<EntryId, Entry>) -> Bool {
+  every deduction: Deduction {
+    every number: Size {
+      deductions.has(deduction, number)
+        == (1 <= number <= entries.size and entries.value_at(number - 1).deduction() == deduction)
+    }
+  }
+}
 
 spec fn sum_at(entries: Map<EntryId, Entry>, point: Name?) -> Int {
   entries.values().sum(entry => if entry.point() == point { entry.kilograms } else { 0 })
@@ -277,6 +296,48 @@ pub fn Stope.strike(edit self, stamp: Stamp, ticket: Ticket, strike: Strike) -> 
     fails Refusal {
   spec is_new = not (old @entries).has(EntryId { by: stamp.by, ticket })
 
+  claim succeeds
+    == (is_new and (old self).can_strike(strike.number) and not (old self).has_match(strike.number))
+  claim if fails { identical(self, old self) }
+
+  if not @entries.has(EntryId { by: stamp.by, ticket })
+      and not @struck.has(strike.number)
+      and @earliest_match(strike.number) is some(number) {
+    fail Refusal.maybe_corrected(number)
+  }
+
+  @strike_even_if_matched(stamp, ticket, strike)
+}
+
+// Returns the number of the first CORRECT that matches this entry, if it's a report.
+fn Stope.earliest_match(self, number: Size) -> Size? {
+  claim if result is some(first) {
+    @is_earliest_match(number, first)
+  } else {
+    not @has_match(number)
+  }
+
+  entry = try entry_numbered(@entries, number)
+  :report(report) = entry.source else return none
+  kilograms = -entry.kilograms
+  here = @deductions.first_after(Deduction { point: report.point, kilograms }, number)
+  anywhere = @deductions.first_after(Deduction { point: none, kilograms }, number)
+  if here is some(first) and anywhere is some(second) {
+    min(first, second)
+  } else {
+    here else anywhere
+  }
+}
+
+// Outside this module, it's only for the strikes that an earlier build accepted.
+pub fn Stope.strike_even_if_matched(
+  edit self,
+  stamp: Stamp,
+  ticket: Ticket,
+  strike: Strike,
+) -> (Name, Int) fails Refusal {
+  spec is_new = not (old @entries).has(EntryId { by: stamp.by, ticket })
+
   claim succeeds == (is_new and (old self).can_strike(strike.number))
   claim if fails { identical(self, old self) }
 
@@ -325,6 +386,10 @@ pub spec fn Stope.has_match(self, number: Size) -> Bool {
   any later: Size { @is_match(number, later) }
 }
 
+pub spec fn Stope.is_earliest_match(self, number: Size, first: Size) -> Bool {
+  @is_match(number, first) and every later: Size { later >= first or not @is_match(number, later) }
+}
+
 pub spec fn Stope.suits_its_point(self, correction: Correction) -> Bool {
   if correction.point is some(point) {
     @points.has(point) and @total_of(point) + correction.kilograms >= 0
@@ -358,6 +423,7 @@ fn Stope.count(edit self, id: EntryId, take entry: Entry, moves_taken: Bool) fai
   }
 
   if entry.source is :strike(strike, _) { @struck.add(strike.number) }
+  if entry.deduction() is some(deduction) { @deductions.add(deduction, @entries.size + 1) }
   @drawn += entry.kilograms
   @entries[id] = entry
 }
@@ -372,6 +438,7 @@ pub type Loading {
   point_totals: Map<Name, Tally> = Map(),
   struck: Set<Size> = Set(),
   struck_weights: Map<Name, Tally> = Map(),  // by point
+  deductions: Deductions = Deductions.new(),
 }
   claim @sum == @entries.values().sum(entry => entry.kilograms)
   claim every point: Name { (@point_totals.get(point) else 0) == sum_at(@entries, point) }
@@ -383,6 +450,7 @@ pub type Loading {
     strikes_of(@entries, number) == if @struck.has(number) { 1 } else { 0 }
   }
   claim every at in 0..@entries.size { is_sound(@entries.value_at(at), @entries) }
+  claim lists_exactly(@deductions, @entries)
 
 pub fn Loading.new() -> Loading { Loading {} }
 
@@ -410,6 +478,7 @@ pub fn Loading.add_entry(edit self, id: EntryId, take entry: Entry) -> Bool {
     @struck_weights[point] = (@struck_weights.get(point) else 0) - entry.kilograms
   }
 
+  if entry.deduction() is some(deduction) { @deductions.add(deduction, @entries.size + 1) }
   @sum = sum
   @entries[id] = entry
   true
@@ -425,7 +494,8 @@ pub fn Loading.add_plan(edit self, id: PlanId, take plan: Plan) -> Bool {
 // Returns none unless the entries add up to `drawn`, that's within the allowance, and no point has
 // taken more under the plan in force than its total and its struck reports.
 pub fn Loading.finish(take self, blast: Blast, drawn: Size) -> Stope? {
-  Loading { points, plans, entries, sum, point_totals, struck, struck_weights } = take self
+  Loading { points, plans, entries, sum, point_totals, struck, struck_weights, deductions } =
+    take self
   if sum != drawn or drawn > blast.allowance() { return none }
   if plans.in_force() is some(plan) and plan.taken.any((point, taken) => {
     taken - (struck_weights.get(point) else 0) > (point_totals.get(point) else 0)
@@ -433,5 +503,5 @@ pub fn Loading.finish(take self, blast: Blast, drawn: Size) -> Stope? {
     return none
   }
 
-  Stope { blast, points, plans, entries, drawn, point_totals, struck }
+  Stope { blast, points, plans, entries, drawn, point_totals, struck, deductions }
 }
