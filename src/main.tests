@@ -50,8 +50,8 @@ fn reconnect(people: [Str]) {
 
 // Sends a request on the named connection, which stays open. Returns the reply, which is empty if
 // there wasn't one.
-fn send(connection: Str, request: Str) -> Text {
-  write_bytes(connection, "{request}\n", 10s).bytes().utf8_lossy().trim_end()
+fn send(connection: Str, request: [u8]) -> Text {
+  write_bytes(connection, concat([request, "\n"]), 10s).bytes().utf8_lossy().trim_end()
 }
 
 // Starts a server whose stope north allows 135 t, through the points a and b, and whose model lh10
@@ -1245,6 +1245,9 @@ fn hundred_at(drawn: Int) -> Text {
   "OK left={100 - drawn}.000 drawn={drawn}.000 allowance=100.000"
 }
 
+// Returns what a Latin-1 terminal would send.
+fn latin_1(text: Str) -> List<u8> { text.chars.map(c => u8(Int(c))) }
+
 test "a shift with slips that could miscount the draw, and a restart" {
   with_server(() => {
     people = ["eve", "bo", "ben", "sue", "lou", "viv"]
@@ -1278,12 +1281,32 @@ test "a shift with slips that could miscount the draw, and a restart" {
     expect send("bo", "STRIKE k6 h 4 typo") == "ERR already_struck"
     expect send("bo", "STRIKE k6 h 2 typo") == "ERR maybe_corrected entry=3"
 
+    // Odd characters in reasons. Only the last line closes its connection.
+    expect send("sue", "CLOSE h a hung\tup") == "OK closure=1"
+    expect send("sue", "CLOSE h a hung up") == "OK closure=1"
+    expect send("sue", latin_1("CLOSE h a dilución")) == "OK closure=2"
+    expect send("sue", "CLOSE h b \u{200f}wet\u{1b}[D") == "OK closure=3"
+    expect send("sue", "CLOSE h b \t") == "ERR invalid reason"
+    expect send("lou", "REPORT t7 h a ten 1") == "ERR closed diluci?n"
+    expect send("viv", "CLOSURES h") == """
+      OK 3
+      1 a sue hung up
+      2 a sue diluci?n
+      3 b sue ?wet?[D
+      """
+
+    expect send("bo", latin_1("CORRECT k6 h +1 pesó")) == hundred_at(31)
+    expect send("bo", "CORRECT k6 h +1 pes?") == "ERR already_counted"
+    expect send("sue", latin_1("CLOSE hó a wet")) == "ERR unknown_command"
+    expect write_bytes("sue", "", 1s).is_closed()
+
     // The server is stopped, and started again.
     if each(true, false) { send_sigterm() } else { kill() }
     start([])
     reconnect(people)
     expect send("ben", "STRIKE k4 h 11 typo") == "ERR maybe_corrected entry=12"
     expect send("ben", "STRIKE k4 h 1 typo") == "ERR maybe_corrected entry=3"
+    expect send("sue", latin_1("CLOSE h a dilución")) == "OK closure=2"
   })
 }
 
