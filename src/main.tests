@@ -2,6 +2,7 @@
 import codec
 import concurrency_check { Call, Timing }
 import decimal
+import json
 import net
 import tasks
 import time
@@ -922,6 +923,22 @@ test "any ERR is logged once with its reason, unless it answers a question" (lin
     }
   })
 }
+
+test "any CLOSE closes its point, and no reply or record shows a control character" (
+  typed: [u8; 12],
+) {
+  with_north(() => {
+    since = checkpoint()
+    reason = concat(["wet", typed.filter(byte => byte != '\n')])  // A line break would end it.
+    expect send("sue", concat(["CLOSE north a ", reason])) == "OK closure=1"
+    kept = Text(send("lou", "REPORT t1 north a lh10 1").strip_prefix("ERR closed ") else "")
+    expect kept.starts_with("wet") and not kept.chars.any(c => c.is_unsafe_to_print())
+    expect send("lou", "CLOSURES north") == "OK 1\n1 a sue {kept}"
+    expect json.decode<ReasonRecord>(since.log_lines()[0]).reason == kept
+  })
+}
+
+data ReasonRecord is json.Json { reason: Text }
 
 test "an engineer's changes are logged with their figures" {
   with_server(() => {

@@ -53,6 +53,76 @@ expect parse("CORRECT c1 north {each("5", "+0", "-0", "-1000000001")} survey") f
 
 expect parse("CORRECT c1 north +5") fails :invalid("reason")
 
+// Something in a reason.
+type Piece = char(Char) | ascii(Ascii) | stray(Stray) | cut_off(Char) | direction_mark
+type Ascii = u8 where it < 0x80
+type Stray = u8 where it >= 0x80
+
+fn Piece.sent_and_kept(self) -> (List<u8>, Text) {
+  match self {
+    :char(c) => {
+      (copy "{c}".bytes, if c == '\t' { " " } else if c.is_unsafe_to_print() { "?" } else { "{c}" })
+    }
+    :ascii(byte) => Piece.char(Char(byte)).sent_and_kept()
+    :stray(byte) => ([byte], "?")
+    :cut_off(c) => (copy "{c}".bytes[..c.utf8_size() - 1], "?".repeat(c.utf8_size() - 1))
+    :direction_mark => (copy "\u{200f}".bytes, "?")
+  }
+}
+
+fn reason_of(line: [u8]) -> Text {
+  match parse(line) {
+    :command(:close(_, _, reason)) => reason
+    :command(:correct(_, _, correction)) => correction.reason
+    :command(:strike(_, _, strike)) => strike.reason
+    else => panic("that has no reason")
+  }
+}
+
+// Each of these lacks only its reason.
+const openings: [Str] = [
+  "CLOSE north a",
+  " close  north \ta",
+  "CORRECT c1 north +5",
+  "CORRECT c1 north Point=a -5",
+  "STRIKE k1 north 1",
+]
+
+test "any reason is taken, with a space for a tab and a ? for what can't be shown" (
+  pieces: List<Piece>,
+) {
+  // The dots keep stray bytes from making up a character, and the ends from being trimmed.
+  var line = concat([each(openings), " ."]), expected: Text = "."
+  for piece in pieces {
+    (sent, kept) = piece.sent_and_kept()
+    line += sent + ['.']
+    expected += "{kept}."
+  }
+
+  expect reason_of(line) == expected
+}
+
+test "a reason is trimmed, and refused if it's blank, before anything in it is replaced" {
+  opening = each(openings)
+  expect reason_of("{opening} \t\r\u{c}wet\u{c}\r\t ") == "wet"
+  expect reason_of("{opening} \u{200f}") == "?"
+  for blank in ["", "\t", "\r", "\u{b}", "\u{a0}\t\u{200b}", "\u{2028}"] {
+    expect parse("{opening} {blank}") fails :invalid("reason")
+  }
+}
+
+test "a byte that isn't UTF-8 gets unknown_command anywhere but in a reason" (stray: Stray) {
+  others: List<Str> = ["CLOSE n! a", "STRIKE k1 north x", "LOGIN token", "LEFT north", "POINT n a"]
+  for opening in openings + others {
+    for at in 0..=opening.size {
+      expect parse(concat([opening[..at], [stray], opening[at..], " wet"])) fails :unknown_command
+    }
+  }
+
+  expect parse(concat([each("LOGIN token ", "REOPEN north a 1 "), [stray]])) fails :unknown_command
+  expect parse(concat(["CLOSE n! a ", [stray]])) fails :invalid("stope")
+}
+
 test "a correction may name a point, just before its amount" {
   expect parse("CORRECT c1 north Point=A  +5 survey")
     == :command(:correct("c1", "north", Correction {
