@@ -20,13 +20,14 @@ None.
 14. A strike takes exactly its report's weight off the stope's total and the point's.
 15. No report is struck after a matching CORRECT, even when shift bosses race or the server crashes.
 16. An upgrade changes nothing that was already accepted.
+17. No reply or log record shows a reason with a control character.
 
 ## Other rules
 - Commands, the words `free` and `point=`, and the names of stopes, points and models ignore case. A name has 1 to 64 letters, digits or `- _ . /`. A ticket has 1 to 64 printable ASCII characters with no space, and its case matters.
 - A draw point's name belongs to its stope, so two stopes can each have a point `a`. Nothing is ever renamed or removed.
 - A weight or a quota is at most a billion tonnes, a swell at most a million permille, and a report at most a million buckets. A part of a kilogram is refused. A blast may be 0 t, but a bucket or a correction may not.
-- A line that's blank, or isn't UTF-8, gets `unknown_command`.
-- A reason is the rest of the line. It can't be blank, or have control characters.
+- A line that's blank, or has a byte that isn't UTF-8 outside its reason, gets `unknown_command`. Words are separated by spaces, so a tab alone doesn't start a reason.
+- A reason is trimmed, and refused if it's blank, before anything in it is replaced. So one that's only a vertical tab or a line separator gets `invalid reason`, and one that's only a direction mark is `?`.
 - A refused request doesn't use up its ticket. An accepted one that's sent again gets `already_counted`, even if its point has since closed.
 - A closure's number is written in digits alone. 0 gets `no_closure`, and one over 2^56 gets `invalid closure`. So is the number in a STRIKE, which gets `no_report` and `invalid entry`.
 - A closure from before they were numbered counts toward nobody's 10. Someone who has more than 10 from an earlier build can add none there until they have under 10.

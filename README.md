@@ -19,7 +19,7 @@ The roles are 1 for a loader operator, 2 for a shift boss, 3 for a supervisor an
 - Refusals, closures, corrections and engineers' changes are logged as JSON, on standard error. There's no limit on those records, so **keep the log off the data's disk.**
 
 ## The protocol
-A request is one line of up to 1,024 bytes. Weights are tonnes, with up to three decimals, and swell is in permille.
+A request is one line of up to 1,024 bytes. Weights are tonnes, with up to three decimals, and swell is in permille. A *reason* is the rest of the line, and can't be blank. A tab in it becomes a space. Any other control character, line separator or direction mark, and each byte that isn't UTF-8, becomes `?`. The result is what's kept, shown, logged and compared.
 
     LOGIN <eve's token>              OK eve
     MODEL m1 lh10 10                 OK

@@ -1314,8 +1314,8 @@ test "a shift with slips that could miscount the draw, and a restart" {
 
     expect send("bo", latin_1("CORRECT k6 h +1 pesó")) == hundred_at(31)
     expect send("bo", "CORRECT k6 h +1 pes?") == "ERR already_counted"
-    expect send("sue", latin_1("CLOSE hó a wet")) == "ERR unknown_command"
-    expect write_bytes("sue", "", 1s).is_closed()
+    last = write_bytes("sue", latin_1("CLOSE hó a wet\n"), 1s)
+    expect last.bytes() == "ERR unknown_command\n" and last.is_closed()
 
     // The server is stopped, and started again.
     if each(true, false) { send_sigterm() } else { kill() }

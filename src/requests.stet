@@ -21,8 +21,8 @@ pub fn BadLine.text(self) -> Text {
 }
 
 pub fn parse(line: [u8]) -> Request fails BadLine {
-  text = line.utf8() else fail BadLine.unknown_command
-  var fields = Fields { rest: text.trim() }
+  (opening, typed_reason) = cut_at_reason(line.trim())
+  var fields = Fields { rest: opening.utf8() else fail BadLine.unknown_command, typed_reason }
   request: Request = match fields.word().upper_ascii() {
     // This can't fail, since a bad line would leave the last person signed in.
     "LOGIN" => :login(fields.rest_of_line())
@@ -55,8 +55,43 @@ pub fn login_token(line: [u8]) -> Text? {
   if request is :login(token) { token } else { none }
 }
 
-// The part of a line that hasn't been read yet.
-type Fields { rest: Str }
+// Returns the words before a line's reason, and that reason, which is empty if there isn't one. It
+// goes by position alone, so that a bad byte in a reason doesn't hide what's wrong with a field.
+fn cut_at_reason(line: [u8]) -> ([u8], [u8]) {
+  skipped = match line.cut(' ').0.upper_ascii() {
+    "CLOSE" => 3
+    "STRIKE" => 4
+    "CORRECT" => if names_a_point(after_words(line, 3)) { 5 } else { 4 }
+    else => return (line, [])
+  }
+
+  reason = after_words(line, skipped)
+  (line[..line.size - reason.size], reason)
+}
+
+fn after_words(line: [u8], count: Size) -> [u8] {
+  var rest = line
+  for _ in 0..count { rest = (rest.cut(' ').1 else []).trim_start() }
+  rest
+}
+
+fn names_a_point(word: [u8]) -> Bool { word.first_items(6).equals_no_case_ascii("point=") }
+
+// Puts a space for each tab, and a ? for any other character that's unsafe to print, or any byte
+// that isn't UTF-8.
+fn printable(typed: [u8]) -> Text {
+  var text = "", at = 0
+  while at < typed.size {
+    (c, size) = typed.decode_char(at) else ('?', 1)
+    text.push_char(if c == '\t' { ' ' } else if c.is_unsafe_to_print() { '?' } else { c })
+    at += size
+  }
+
+  text
+}
+
+// The part of a line that hasn't been read yet. `rest` stops where the reason begins.
+type Fields { rest: Str, typed_reason: [u8] }
 
 // Returns an empty word at the end of the line.
 fn Fields.word(edit self) -> Text {
@@ -79,8 +114,9 @@ fn Fields.ticket(edit self) -> Ticket fails BadLine {
   Ticket.of(@word()) else fail BadLine.invalid("ticket")
 }
 
-fn Fields.reason(edit self) -> Reason fails BadLine {
-  Reason.of(@rest_of_line()) else fail BadLine.invalid("reason")
+fn Fields.reason(self) -> Reason fails BadLine {
+  if @typed_reason.utf8_lossy().is_blank() { fail BadLine.invalid("reason") }
+  Reason.of(printable(@typed_reason)) else fail BadLine.invalid("reason")
 }
 
 fn Fields.integer(edit self, field: Str) -> Int fails BadLine {
@@ -153,9 +189,8 @@ fn Fields.correction(edit self) -> Correction fails BadLine {
 
 // Returns none, and reads nothing, unless the next word begins with `point=`.
 fn Fields.corrected_point(edit self) -> Name? fails BadLine {
-  name = Text(try @rest.cut(' ').0.lower_ascii().strip_prefix("point="))
-  _ = @word()
-  point = Name.of(name) else fail BadLine.invalid("point")
+  if not names_a_point(@rest) { return none }
+  point = Name.of(@word().lower_ascii().trim_prefix("point=")) else fail BadLine.invalid("point")
   point
 }
 

@@ -38,7 +38,8 @@ expect parse("report Tk-1 North A LH10 2")
   == :command(:report("Tk-1", "north", Report { point: "a", model: "lh10", buckets: 2 }))
 
 expect parse("CLOSE north a  Hung up,  again ") == :command(:close("north", "a", "Hung up,  again"))
-expect parse("CLOSE north a {each("", "hung\rOK", "\u{1b}[2J")}") fails :invalid("reason")
+expect parse("CLOSE north a") fails :invalid("reason")
+expect parse("CLOSE north a hung\rOK \u{1b}[2J") == :command(:close("north", "a", "hung?OK ?[2J"))
 
 expect parse("REOPEN north a {each("", "x", "-1", "+1", "1.0", "9".repeat(20))}") fails :invalid(
   "closure"
@@ -151,7 +152,8 @@ test "a strike has a report's number, in digits alone, and then a reason" {
     expect parse("STRIKE k1 north {number} typo") fails :invalid("entry")
   }
 
-  expect parse("STRIKE k1 north 1 {each("", "typo\rOK")}") fails :invalid("reason")
+  expect parse("STRIKE k1 north 1") fails :invalid("reason")
+  expect reason_of("STRIKE k1 north 1 typo\rOK") == "typo?OK"
 }
 
 test "a plan has `free`, or quotas that each name a different point" {
@@ -170,7 +172,7 @@ test "a plan has `free`, or quotas that each name a different point" {
 
 expect parse("MODEL m1 lh10 {each("1e3", "1E3", "1.5E-1")}") fails :invalid("tonnes")
 expect parse("HISTORY north {each("-1", "x", "9223372036854775807")}") fails :invalid("after")
-expect parse(concat(["CLOSE north a hung ", [0xff]])) fails :unknown_command
+expect reason_of(concat(["CLOSE north a hung ", [0xff]])) == "hung ?"
 
 expect login_token("login Tk-AbC") == "Tk-AbC"
 expect login_token("LOGIN one two") == "one two"
