@@ -1317,6 +1317,18 @@ test "a shift with slips that could miscount the draw, and a restart" {
     last = write_bytes("sue", latin_1("CLOSE hó a wet\n"), 1s)
     expect last.bytes() == "ERR unknown_command\n" and last.is_closed()
 
+    // A point after the tonnes.
+    reconnect(["sue"])
+    expect send("eve", "STOPE k 100 0") == hundred_at(0)
+    expect send("eve", "POINT k a") == "OK"
+    expect send("eve", "PLAN p1 k a=20") == "OK plan=1"
+    expect send("bo", "CORRECT k1 k +20 point=a missed") == "ERR invalid reason"
+    expect send("bo", "CORRECT k1 k +20 missed at\tPOINT=a") == "ERR invalid reason"
+    expect send("bo", "CORRECT k1 k point=a +20 point=b too") == "ERR invalid reason"
+    expect send("bo", "CORRECT k1 k point=a +20 checkpoint=3") == hundred_at(20)
+    expect send("lou", "REPORT t1 k a ten 2") == "ERR over_quota left=0.000"
+    expect send("sue", "CLOSE k a point=a is wet") == "OK closure=1"
+
     // The server is stopped, and started again.
     if each(true, false) { send_sigterm() } else { kill() }
     start([])
