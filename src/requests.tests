@@ -144,6 +144,36 @@ test "a correction may name a point, just before its amount" {
   }
 }
 
+// A word that might be typed after a CORRECT's stope, and the point that its sender would mean.
+table Word  | typed: Str     | point: Str? {
+  tonnes    | "+5"           | none
+  plain     | "missed"       | none
+  lookalike | "checkpoint=a" | none
+  bare      | "point"        | none
+  at_a      | "point=a"      | "a"
+  at_b      | "POINT=b"      | "b"
+  at_c      | "poInt=C"      | "c"
+  at_blank  | "point="       | ""
+}
+
+test "a CORRECT is taken exactly when it's for the point that was typed, wherever that was" (
+  words: List<(Word, Bool)>,
+) {
+  (opening, first) = each(("+5", Word.tonnes), ("point=a +5", Word.at_a))
+  reason = words.map(((word, has_tab)) => "{word.typed}{if has_tab { "\t" } else { " " }}").join("")
+  line = "CORRECT c1 north {opening} {reason}ok"
+  if words.any(((word, _)) => word.point is not none) {
+    expect parse(line) fails :invalid("reason")
+  } else {
+    expect parse(line) is :command(:correct(_, _, correction)) and correction.point == first.point
+  }
+
+  // No other command takes a point that way.
+  for other in ["CLOSE north a", "STRIKE k1 north 1"] {
+    expect reason_of("{other} {reason}ok") == "{reason}ok".replace("\t", " ")
+  }
+}
+
 test "a strike has a report's number, in digits alone, and then a reason" {
   expect parse("strike k1 North 02  reported  twice ")
     == :command(:strike("k1", "north", Strike { number: 2, reason: "reported  twice" }))
