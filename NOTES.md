@@ -1,7 +1,7 @@
 # Notes
 
 ## Open questions
-None.
+- **Should a CORRECT that an earlier build accepted with `point=` in its reason get `already_counted` if it's sent again?** It gets `invalid reason`, as the ticket says of any such line, and stays counted once. A shift boss who then rewords it under the same ticket gets `ticket_used`, but under a new one it would count again.
 
 ## Rules that must always hold
 1. A stope is never drawn past its allowance, which is its blasted kilograms times (1000 + swell) / 1000, rounded down.

@@ -38,7 +38,7 @@ A request is one line of up to 1,024 bytes. Weights are tonnes, with up to three
 | `POINT stope point` | engineer | Adds a draw point, which starts open. |
 | `PLAN ticket stope point=tonnes …` | engineer | Gives those points their quotas, until the next plan, and gives `OK plan=N`. With `free` in place of the quotas, the stope has none. |
 | `REPORT ticket stope point model buckets` | loader | Counts the buckets, if they all fit. Under quotas, the reply ends with ` quota_left=…`. |
-| `CORRECT ticket stope [point=NAME] ±tonnes reason` | shift boss | Adds to the draw or takes from it, and does the same to the total of any point that it names. The sign is required. |
+| `CORRECT ticket stope [point=NAME] ±tonnes reason` | shift boss | Adds to the draw or takes from it, and does the same to the total of any point that it names. The sign is required. A reason with a word that begins with `point=` gets `invalid reason`. |
 | `STRIKE ticket stope N reason` | shift boss | Takes back the report that's entry N in HISTORY, at the weight that it was counted at. It's a correction that names the report's point, with the same tickets and reply. |
 | `CLOSE stope point reason` | supervisor | Puts a closure on a draw point, and gives `OK closure=N`. The point is closed while any stands on it. A person may have 10 standing on one point. |
 | `REOPEN stope point N` | supervisor | Lifts closure N, whoever made it. It gives `OK open`, or `OK still_closed` if another stands there. |

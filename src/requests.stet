@@ -184,7 +184,11 @@ fn Fields.correction(edit self) -> Correction fails BadLine {
   point = @corrected_point()
   if not (@rest.starts_with("+") or @rest.starts_with("-")) { fail BadLine.invalid("tonnes") }
   kilograms = Adjustment.of(@weight()) else fail BadLine.invalid("tonnes")
-  Correction { kilograms, reason: @reason(), point }
+  reason = @reason()
+
+  // A misplaced point would otherwise pass for part of the reason, and move none of its figures.
+  if reason.words().any(word => names_a_point(word)) { fail BadLine.invalid("reason") }
+  Correction { kilograms, reason, point }
 }
 
 // Returns none, and reads nothing, unless the next word begins with `point=`.

@@ -132,8 +132,7 @@ test "a correction may name a point, just before its amount" {
       point: "a",
     }))
 
-  expect parse("CORRECT c1 north +5 point=a")
-    == :command(:correct("c1", "north", Correction { kilograms: 5000, reason: "point=a" }))
+  expect parse("CORRECT c1 north +5 point=a") fails :invalid("reason")
 
   for name in ["", " a", "a=b", "a+5", "ä", "a".repeat(65)] {
     expect parse("CORRECT c1 north point={name} +5 survey") fails :invalid("point")
@@ -251,7 +250,12 @@ fn with_trimmed_reason(command: Command) -> Command {
 }
 
 test "any command is read as it was written" (command: Command) {
-  expect parse(line_for(command)) == :command(with_trimmed_reason(command))
+  if command is :correct(_, _, correction)
+      and " {correction.reason.lower_ascii()}".contains(" point=") {
+    expect parse(line_for(command)) fails :invalid("reason")
+  } else {
+    expect parse(line_for(command)) == :command(with_trimmed_reason(command))
+  }
 }
 
 test "any query is read as it was written" (stope: Name, after: Size) {
