@@ -1,0 +1,103 @@
+#!/usr/bin/env python3
+# Tries the built server at the edge of its memory limit, where it must either answer people or say
+# that it can't. The test runner sets PROGRAM and PORT.
+import contextlib
+import os
+import shutil
+import socket
+import subprocess
+from concurrent.futures import ThreadPoolExecutor
+
+PORT = int(os.environ["PORT"])
+TONNES = 1_000_000
+
+
+class Client:
+    def __init__(self, token="max-1-0123456789abcdef"):
+        self.stream = socket.create_connection(("127.0.0.1", PORT), timeout=30).makefile("rw")
+        assert self.ask(f"LOGIN {token}").startswith("OK")
+
+    def read(self):
+        line = self.stream.readline()
+        assert line.endswith("\n"), "the server closed the connection"
+        return line[:-1]
+
+    def ask_all(self, requests):
+        replies = []
+        for at in range(0, len(requests), 50):
+            batch = requests[at : at + 50]
+            self.stream.write("\n".join(batch) + "\n")
+            self.stream.flush()
+            replies += [self.read() for _ in batch]
+        return replies
+
+    def ask(self, request):
+        return self.ask_all([request])[0]
+
+
+@contextlib.contextmanager
+def server(megabytes):
+    """Runs the server under that limit, and stops it by SIGTERM. Gives False if it wouldn't start."""
+    command = [os.environ["PROGRAM"], "--listen", f"127.0.0.1:{PORT}", "--data", "data", "--tokens", "tokens"]
+    settings = os.environ | {"STET_MEMORY": f"{megabytes}M"}
+    with open("log", "w") as log:
+        process = subprocess.Popen(command, env=settings, stdout=subprocess.PIPE, stderr=log)
+
+    try:
+        if process.stdout.readline().startswith(b"listening on"):
+            yield True
+            process.terminate()
+            assert process.wait(30) == 0
+        else:
+            assert process.wait(10) > 0 and "raise STET_MEMORY" in open("log").read()
+            yield False
+    finally:
+        process.kill()
+        process.wait()
+
+
+def send_all(requests):
+    """Shares the requests among several connections, and returns how many were accepted."""
+    with ThreadPoolExecutor(16) as pool:
+        shares = pool.map(lambda at: Client().ask_all(requests[at::16]), range(16))
+        replies = [reply for share in shares for reply in share]
+    assert all(reply.startswith("OK") or reply == "ERR unavailable" for reply in replies)
+    return len(replies) - replies.count("ERR unavailable")
+
+
+@contextlib.contextmanager
+def new_mine(megabytes):
+    """Runs a server that has the stopes north and south, each with a point a."""
+    shutil.rmtree("data", ignore_errors=True)
+    with server(megabytes) as is_listening:
+        assert is_listening
+        setup = ["MODEL m1 one 1", f"STOPE north {TONNES} 0", f"STOPE south {TONNES} 0"]
+        assert all(reply.startswith("OK") for reply in Client().ask_all(setup + ["POINT north a", "POINT south a"]))
+        yield
+
+
+def totals(drawn):
+    return f"OK left={TONNES - drawn}.000 drawn={drawn}.000 allowance={TONNES}.000"
+
+
+def check_start_under_a_lower_limit():
+    with new_mine(1000):
+        assert send_all([f"REPORT t{n} north a one 1" for n in range(200_000)]) == 200_000
+
+    with server(32) as is_listening:
+        assert not is_listening, "it says that it's listening, with no room to answer"
+
+    for megabytes in range(40, 61, 4):
+        with server(megabytes) as is_listening:
+            assert not is_listening or Client().ask("LEFT north") == totals(200_000)
+
+    with server(64) as is_listening:
+        assert is_listening
+        assert Client().ask_all(["LEFT north", "CLOSE north a wet"]) == [totals(200_000), "OK closure=1"]
+
+
+with open("tokens", "w") as tokens:
+    tokens.writelines(f"max {role} max-{role}-0123456789abcdef\n" for role in range(1, 5))
+    tokens.write("viv 0 viv-0123456789abcdef\n")
+
+check_start_under_a_lower_limit()
