@@ -34,6 +34,9 @@ class Client:
     def ask(self, request):
         return self.ask_all([request])[0]
 
+    def page(self, query):
+        return [self.read() for _ in range(int(self.ask(query).removeprefix("OK ")))]
+
 
 @contextlib.contextmanager
 def server(megabytes):
@@ -96,8 +99,53 @@ def check_start_under_a_lower_limit():
         assert Client().ask_all(["LEFT north", "CLOSE north a wet"]) == [totals(200_000), "OK closure=1"]
 
 
+def fill(template, most=1_000_000):
+    """Sends the request with 0, 1, 2 and so on in it, until that's refused or `most` are sent."""
+    for first in range(0, most, 2_000):
+        if send_all([template.format(n) for n in range(first, min(first + 2_000, most))]) == 0:
+            return
+
+
+def survey():
+    """Returns what a newcomer is told of both stopes."""
+    viv = Client("viv-0123456789abcdef")
+    told = viv.ask_all(["LEFT north", "LEFT south"])
+    for query in ["POINTS north", "POINTS south", "CLOSURES north", "CLOSURES south"]:
+        told += viv.page(query)
+    return told
+
+
+REPORTS = "REPORT t{} north a one 1"
+LONG_CORRECTIONS = "CORRECT c{} south +1 " + "x" * 900
+LONG_CLOSURES = "CLOSE south p{} " + "x" * 900
+
+# Each fills 64 MB in its own way. A start loads north before south, so if north was filled last, its
+# tables are loaded with more room to grow into than they had when they were saved.
+FILLINGS = [
+    [(REPORTS,)],
+    [("POINT south p{}", 6_000), (LONG_CORRECTIONS, 21_500), (REPORTS,), (LONG_CLOSURES, 6_000)],
+    [(LONG_CORRECTIONS, 24_000), ("POINT north p{}",)],
+    [("STOPE s{} 1 0", 17_000), ("MODEL m{} one 1",)],
+    [(f"CORRECT all north +{TONNES} x", 1), ("CORRECT c{} north -0.001 x",)],
+]
+
+
+def check_any_start_answers_or_fails(filling):
+    with new_mine(64):
+        for step in filling:
+            fill(*step)
+        saved = survey()
+
+    for megabytes in range(16, 65, 3):
+        with server(megabytes) as is_listening:
+            assert is_listening or megabytes < 64, f"{filling} doesn't start where it was saved"
+            assert not is_listening or survey() == saved
+
+
 with open("tokens", "w") as tokens:
     tokens.writelines(f"max {role} max-{role}-0123456789abcdef\n" for role in range(1, 5))
     tokens.write("viv 0 viv-0123456789abcdef\n")
 
 check_start_under_a_lower_limit()
+for each in FILLINGS:
+    check_any_start_answers_or_fails(each)
