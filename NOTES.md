@@ -46,6 +46,7 @@
 - A place is freed once the server sees that its connection has ended. That's after any request that's waiting for the disk, or after the 30 minutes of silence if a link dies without a word.
 - Nothing is archived, so memory fills in the end.
 - When memory is nearly full, CLOSE is the only change that's still taken. The others get `ERR unavailable`, even a report that was counted earlier or would be refused anyway. The closures' reasons then have about a tenth of the limit to fit in, and past that a CLOSE ends its connection with no reply.
+- A start fails if the data fills over about 84% of the memory limit.
 - An entry's or a plan's time is the server's clock when its request arrived. If that clock is set back, the history's times aren't in order, but its entries still are.
 - Every `ERR` is logged as a refusal, or as unconfirmed, unless it answers a well-formed LEFT, HISTORY, CLOSURES, POINTS or PLANS.
 - A plan's record in the log has a figure for each quota, such as `"quota_kg.a":25000`, or else `"quotas":"free"`. A name of 64 bytes is in quotes there.

@@ -12,6 +12,8 @@ pub type Deductions { numbers: Map<Deduction, List<Size>> = Map() }
 
 pub fn Deductions.new() -> Deductions { Deductions {} }
 
+pub fn Deductions.shrink(edit self) { @numbers.shrink_to_fit() }
+
 pub spec fn Deductions.has(self, deduction: Deduction, number: Size) -> Bool {
   @numbers.get(deduction) is some(listed) and listed.has(number)
 }

@@ -1,9 +1,11 @@
 // Runs the mine's commands one at a time, and logs each to disk before it's answered.
 import error
 import logging
+import server/config
 import server/state_machine
 import ./access { User }
 import ./journal { Stamped }
+import ./memory
 import ./mine { Answer, Command, Query }
 import ./refusal { Refusal }
 import ./snapshot { State }
@@ -11,7 +13,8 @@ import ./values { Stamp }
 
 pub shared port Engine = state_machine.Machine<State, Stamped, Query, Answer, Refusal, Answer?>
 
-// Loads the mine from `folder`, and keeps the engine running for as long as `serve` runs.
+// Loads the mine from `folder`, and keeps the engine running for as long as `serve` runs. It fails
+// without calling `serve` if the mine leaves too little memory to answer people.
 pub fn run(folder: Path, serve: concurrent fn()) {
   state_machine.run(
     Engine,
@@ -20,13 +23,31 @@ pub fn run(folder: Path, serve: concurrent fn()) {
     config: state_machine.Config<Stamped> { may_grow: can_wait_for_memory },
     execute: (state, stamped) => journal.run(edit state.mine, stamped),
     look_up: (state, query) => state.mine.look_up(query),
-    serve: () => serve(),
+    serve: () => {
+      if not config.has_memory_for_growth() { shrink_mine() }
+      if not memory.has_room_to_answer() {
+        fail config.invalid("STET_MEMORY", "the data leaves too little room, so raise STET_MEMORY")
+      }
+
+      serve()
+    },
   )
+}
+
+// Loading can leave the mine's tables with more spare room than they had when they were saved, so
+// without this, a full mine might not fit the limit that it was saved under.
+fn shrink_mine() {
+  claim before state_machine.execute<State, Stamped>(_, sent) { sent.command is :shrink }
+
+  stamp = Stamp { by: "", at: Clock.now() }
+  _ = state_machine.execute(Engine, Stamped { stamp, command: :shrink }) catch failure {
+    logging.error("can't free the mine's spare memory", [("error", "{failure}")])
+  }
 }
 
 // A draw point can be closed even when memory is short.
 fn can_wait_for_memory(stamped: Stamped) -> Bool {
-  stamped.command is not :with_matches(:close(_, _, _))
+  stamped.command is not :with_matches(:close(_, _, _)) | :shrink
 }
 
 pub type Outcome =

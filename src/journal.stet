@@ -10,10 +10,11 @@ import ./values { BucketKilograms, Name, Reason, Stamp, Ticket }
 pub data Stamped { stamp: Stamp, command: Logged }
 pub Stamped is Bytes
 
-// Only `with_matches` is written now. The rest are the commands of earlier builds, which are run if
+// Only the first two are written now. The rest are the commands of earlier builds, which are run if
 // one of those left them in its log, and DATA_NEW_RULES is set.
 pub type Logged =
   | with_matches(Command)
+  | shrink  // It frees spare memory, and changes nothing.
   | before_matches(Command)
   | before_strikes(Command)
   | before_closure_limit(Command)
@@ -34,6 +35,10 @@ pub Logged is Bytes {
 pub fn run(edit mine: Mine, stamped: Stamped) -> Answer fails Refusal {
   stamp = stamped.stamp
   match stamped.command {
+    :shrink => {
+      mine.shrink()
+      :done
+    }
     :before_closure_limit(:close(name, point, reason)) => {
       :closure(mine.stope(name).points.close_without_limit(point, stamp.by, reason))
     }

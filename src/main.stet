@@ -45,7 +45,7 @@ claim before engine.look_up(_) inside talk.handle_connection {
 
 // There's no other way to the mine.
 claim never uses Engine except [engine.run, engine.submit, engine.look_up]
-claim never uses state_machine.execute except [engine.submit]
+claim never uses state_machine.execute except [engine.submit, engine.shrink_mine]
 claim never uses state_machine.call_all except [state_machine.execute, state_machine.look_up]
 
 data Options is cli.Cli {

@@ -65,6 +65,17 @@ pub fn Mine.restore_model_change(edit self, id: ChangeId, bucket: BucketKilogram
   @model_changes[id] = bucket
 }
 
+// Frees the memory that its tables were keeping to grow into.
+pub fn Mine.shrink(edit self) {
+  claim identical(self, old self)
+
+  @models.shrink_to_fit()
+  @model_changes.shrink_to_fit()
+  @revisions.shrink_to_fit()
+  @stopes.shrink_to_fit()
+  for _, edit stope in @stopes { stope.shrink() }
+}
+
 pub fn Mine.execute(edit self, stamp: Stamp, command: Command) -> Answer fails Refusal {
   claim never panics except [points.run_out_of_numbers]
 

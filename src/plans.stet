@@ -39,6 +39,8 @@ pub type Plans { pub readonly all: Map<PlanId, Plan> = Map() }
 
 pub fn Plans.new() -> Plans { Plans {} }
 
+pub fn Plans.shrink(edit self) { @all.shrink_to_fit() }
+
 pub fn Plans.add(edit self, id: PlanId, take plan: Plan) {
   proved require not @all.has(id)
 

@@ -26,6 +26,11 @@ pub type Points {
 
 pub fn Points.new() -> Points { Points {} }
 
+pub fn Points.shrink(edit self) {
+  @is_closed.shrink_to_fit()
+  @closures.shrink_to_fit()
+}
+
 pub fn Points.has(self, point: Name) -> Bool { @is_closed.has(point) }
 
 pub spec fn Points.has_closure_on(self, point: Name) -> Bool {

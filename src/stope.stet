@@ -155,6 +155,17 @@ proof fn sum_fits(entries: Map<EntryId, Entry>, point: Name) {
 
 pub fn Stope.new(blast: Blast) -> Stope { Stope { blast } }
 
+pub fn Stope.shrink(edit self) {
+  claim identical(self, old self)
+
+  @points.shrink()
+  @plans.shrink()
+  @deductions.shrink()
+  @entries.shrink_to_fit()
+  @point_totals.shrink_to_fit()
+  @struck.shrink_to_fit()
+}
+
 pub fn Stope.left(self) -> Size { @blast.allowance() - @drawn }
 
 pub fn Stope.total_of(self, point: Name) -> Tally { @point_totals.get(point) else 0 }

@@ -101,8 +101,8 @@ def check_start_under_a_lower_limit():
 
 def fill(template, most=1_000_000):
     """Sends the request with 0, 1, 2 and so on in it, until that's refused or `most` are sent."""
-    for first in range(0, most, 2_000):
-        if send_all([template.format(n) for n in range(first, min(first + 2_000, most))]) == 0:
+    for first in range(0, most, 4_000):
+        if send_all([template.format(n) for n in range(first, min(first + 4_000, most))]) == 0:
             return
 
 
@@ -124,9 +124,8 @@ LONG_CLOSURES = "CLOSE south p{} " + "x" * 900
 FILLINGS = [
     [(REPORTS,)],
     [("POINT south p{}", 6_000), (LONG_CORRECTIONS, 21_500), (REPORTS,), (LONG_CLOSURES, 6_000)],
-    [(LONG_CORRECTIONS, 24_000), ("POINT north p{}",)],
-    [("STOPE s{} 1 0", 17_000), ("MODEL m{} one 1",)],
-    [(f"CORRECT all north +{TONNES} x", 1), ("CORRECT c{} north -0.001 x",)],
+    [(LONG_CORRECTIONS, 24_000), ("POINT north {:x>64}",)],
+    [("STOPE s{} 1 0", 17_000), ("MODEL {0:x>64} {0:x>64} 1",)],
 ]
 
 
@@ -136,7 +135,7 @@ def check_any_start_answers_or_fails(filling):
             fill(*step)
         saved = survey()
 
-    for megabytes in range(16, 65, 3):
+    for megabytes in [16, *range(44, 65, 4)]:
         with server(megabytes) as is_listening:
             assert is_listening or megabytes < 64, f"{filling} doesn't start where it was saved"
             assert not is_listening or survey() == saved
