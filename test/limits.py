@@ -119,6 +119,28 @@ REPORTS = "REPORT t{} north a one 1"
 LONG_CORRECTIONS = "CORRECT c{} south +1 " + "x" * 900
 LONG_CLOSURES = "CLOSE south p{} " + "x" * 900
 
+
+def check_closures_that_overfill():
+    with new_mine(64):
+        fill("POINT south p{}", 1_500)
+        fill(LONG_CORRECTIONS)
+        viv = Client("viv-0123456789abcdef")
+        left = viv.ask("LEFT south")
+
+        closures = [(f"p{n // 10}", f"{n}".ljust(900, "x")) for n in range(15_000)]
+        replies = Client().ask_all([f"CLOSE south {point} {reason}" for point, reason in closures])
+        assert "ERR unavailable" in replies and "ERR unavailable" not in replies[:1_000]
+        assert viv.ask("LEFT south") == left and Client().ask("LEFT south") == left
+
+    accepted = [(reply, *sent) for reply, sent in zip(replies, closures) if reply != "ERR unavailable"]
+    with server(64) as is_listening:
+        assert is_listening
+        viv, listed = Client("viv-0123456789abcdef"), []
+        while page := viv.page(f"CLOSURES south {len(listed)}"):
+            listed += [line.split() for line in page]
+        assert [(f"OK closure={number}", point, reason) for number, point, _, reason in listed] == accepted
+
+
 # Each fills 64 MB in its own way. A start loads north before south, so if north was filled last, its
 # tables are loaded with more room to grow into than they had when they were saved.
 FILLINGS = [
@@ -146,5 +168,6 @@ with open("tokens", "w") as tokens:
     tokens.write("viv 0 viv-0123456789abcdef\n")
 
 check_start_under_a_lower_limit()
+check_closures_that_overfill()
 for each in FILLINGS:
     check_any_start_answers_or_fails(each)
