@@ -40,7 +40,7 @@ class Client:
 
 @contextlib.contextmanager
 def server(megabytes):
-    """Runs the server under that limit, and stops it by SIGTERM. Gives False if it wouldn't start."""
+    """Runs the server under that limit, and stops it by SIGTERM. Gives None if it wouldn't start."""
     command = [os.environ["PROGRAM"], "--listen", f"127.0.0.1:{PORT}", "--data", "data", "--tokens", "tokens"]
     settings = os.environ | {"STET_MEMORY": f"{megabytes}M"}
     with open("log", "w") as log:
@@ -48,12 +48,13 @@ def server(megabytes):
 
     try:
         if process.stdout.readline().startswith(b"listening on"):
-            yield True
-            process.terminate()
-            assert process.wait(30) == 0
+            yield process
+            if process.returncode is None:
+                process.terminate()
+                assert process.wait(30) == 0
         else:
             assert process.wait(10) > 0 and "raise STET_MEMORY" in open("log").read()
-            yield False
+            yield None
     finally:
         process.kill()
         process.wait()
@@ -72,11 +73,11 @@ def send_all(requests):
 def new_mine(megabytes):
     """Runs a server that has the stopes north and south, each with a point a."""
     shutil.rmtree("data", ignore_errors=True)
-    with server(megabytes) as is_listening:
-        assert is_listening
+    with server(megabytes) as process:
+        assert process
         setup = ["MODEL m1 one 1", f"STOPE north {TONNES} 0", f"STOPE south {TONNES} 0"]
         assert all(reply.startswith("OK") for reply in Client().ask_all(setup + ["POINT north a", "POINT south a"]))
-        yield
+        yield process
 
 
 def totals(drawn):
@@ -87,15 +88,15 @@ def check_start_under_a_lower_limit():
     with new_mine(1000):
         assert send_all([f"REPORT t{n} north a one 1" for n in range(200_000)]) == 200_000
 
-    with server(32) as is_listening:
-        assert not is_listening, "it says that it's listening, with no room to answer"
+    with server(32) as running:
+        assert not running, "it says that it's listening, with no room to answer"
 
     for megabytes in range(40, 61, 4):
-        with server(megabytes) as is_listening:
-            assert not is_listening or Client().ask("LEFT north") == totals(200_000)
+        with server(megabytes) as running:
+            assert not running or Client().ask("LEFT north") == totals(200_000)
 
-    with server(64) as is_listening:
-        assert is_listening
+    with server(64) as running:
+        assert running
         assert Client().ask_all(["LEFT north", "CLOSE north a wet"]) == [totals(200_000), "OK closure=1"]
 
 
@@ -133,8 +134,8 @@ def check_closures_that_overfill():
         assert viv.ask("LEFT south") == left and Client().ask("LEFT south") == left
 
     accepted = [(reply, *sent) for reply, sent in zip(replies, closures) if reply != "ERR unavailable"]
-    with server(64) as is_listening:
-        assert is_listening
+    with server(64) as running:
+        assert running
         viv, listed = Client("viv-0123456789abcdef"), []
         while page := viv.page(f"CLOSURES south {len(listed)}"):
             listed += [line.split() for line in page]
@@ -158,9 +159,28 @@ def check_any_start_answers_or_fails(filling):
         saved = survey()
 
     for megabytes in [16, *range(44, 65, 4)]:
-        with server(megabytes) as is_listening:
-            assert is_listening or megabytes < 64, f"{filling} doesn't start where it was saved"
-            assert not is_listening or survey() == saved
+        with server(megabytes) as running:
+            assert running or megabytes < 64, f"{filling} doesn't start where it was saved"
+            assert not running or survey() == saved
+
+
+def check_any_closures_leave_room(megabytes, filling, closure):
+    """Many supervisors close points until they're refused, and then the server is killed."""
+    with new_mine(megabytes) as process:
+        viv = Client("viv-0123456789abcdef")
+        for step in filling + [(closure,)]:
+            fill(*step)
+
+        changes = ["MODEL m2 one 1", "STOPE west 1 0", "REVISE r1 north 1 0", "POINT north b", "PLAN p1 north free"]
+        changes += ["REPORT last north a one 1", "CORRECT last north +1 x", "STRIKE last north 1 x", "REOPEN south p0 1"]
+        assert set(Client().ask_all(changes)) == {"ERR unavailable"}, "a CLOSE was refused before another change"
+        saved = survey()
+        assert viv.ask("LEFT north") == saved[0]
+        process.kill()
+        process.wait()
+
+    with server(megabytes) as running:
+        assert running and survey() == saved
 
 
 with open("tokens", "w") as tokens:
@@ -171,3 +191,7 @@ check_start_under_a_lower_limit()
 check_closures_that_overfill()
 for each in FILLINGS:
     check_any_start_answers_or_fails(each)
+
+# Long closures fill the memory a little at a time. Short ones make a long list, which grows in jumps.
+check_any_closures_leave_room(48, [("POINT south p{}", 12_000), (REPORTS,)], LONG_CLOSURES)
+check_any_closures_leave_room(32, [("POINT south p{}", 150_000)], "CLOSE south p{} wet")
