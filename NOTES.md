@@ -21,6 +21,7 @@
 15. No report is struck after a matching CORRECT, even when shift bosses race or the server crashes.
 16. An upgrade changes nothing that was already accepted.
 17. No reply or log record shows a reason with a control character.
+18. CLOSE is the last change to be refused for lack of memory, and people can still sign in and ask after that.
 
 ## Other rules
 - Commands, the words `free` and `point=`, and the names of stopes, points and models ignore case. A name has 1 to 64 letters, digits or `- _ . /`. A ticket has 1 to 64 printable ASCII characters with no space, and its case matters.
@@ -45,7 +46,7 @@
 - A connection is closed after 30 minutes of silence, or if a line takes over 30 seconds to arrive. A line without its line break is never run.
 - A place is freed once the server sees that its connection has ended. That's after any request that's waiting for the disk, or after the 30 minutes of silence if a link dies without a word.
 - Nothing is archived, so memory fills in the end.
-- When memory is nearly full, CLOSE is the only change that's still taken. The others get `ERR unavailable`, even a report that was counted earlier or would be refused anyway. The closures' reasons then have about a tenth of the limit to fit in, and past that a CLOSE ends its connection with no reply.
+- When memory is nearly full, CLOSE is the only change that's still taken. The others get `ERR unavailable`, even a report that was counted earlier or would be refused anyway. Once the data fills about 82% of the limit, a CLOSE gets `ERR unavailable` too, even one that repeats a standing closure.
 - A start fails if the data fills over about 84% of the memory limit.
 - An entry's or a plan's time is the server's clock when its request arrived. If that clock is set back, the history's times aren't in order, but its entries still are.
 - Every `ERR` is logged as a refusal, or as unconfirmed, unless it answers a well-formed LEFT, HISTORY, CLOSURES, POINTS or PLANS.

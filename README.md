@@ -13,7 +13,7 @@ The roles are 1 for a loader operator, 2 for a shift boss, 3 for a supervisor an
 
 - After the first start, set `DATA_THERE=1`. The server then refuses to start if its data is missing.
 - Stop it with SIGTERM before you upgrade. Only the same build will start on what a crash left.
-- The memory limit is the machine's, unless you set it, as in `STET_MEMORY=2G`. Once the data fills about 70% of it, reports are refused until you raise it. If the data leaves too little to answer people, the server doesn't start: it exits with 2, says to raise `STET_MEMORY`, and loses nothing. What it saved under a limit starts under that limit.
+- The memory limit is the machine's, unless you set it, as in `STET_MEMORY=2G`. Once the data fills about 70% of it, reports are refused until you raise it, and at about 82% so is CLOSE. If the data leaves too little to answer people, the server doesn't start: it exits with 2, says to raise `STET_MEMORY`, and loses nothing. What it saved under a limit starts under that limit.
 - Earlier builds can't read what this one saves, so copy the data before you upgrade. A client from before closures had numbers has to change too, since its REOPEN, REVISE and MODEL lines get `ERR invalid`.
 - If an earlier build warned that its state was too large to be saved whole, or can't be stopped with SIGTERM, start this one with `DATA_NEW_RULES=1` until it has been through a SIGTERM itself.
 - Refusals, closures, corrections and engineers' changes are logged as JSON, on standard error. There's no limit on those records, so **keep the log off the data's disk.**

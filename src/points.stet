@@ -5,6 +5,7 @@ import ./refusal { Refusal }
 import ./values { Name, Reason, page_size }
 
 const max_own_closures = 10  // that one person may have standing on one point
+const growth_step = 1_024    // closures
 
 // `by` is none for a closure from before they were numbered, which is nobody's own.
 pub data Closure { number: Size, point: Name, by: Text?, reason: Reason }
@@ -111,6 +112,13 @@ pub fn Points.close_without_limit(edit self, point: Name, by: Text?, reason: Rea
   }
 
   number = Size.of(@last_number + 1) else run_out_of_numbers()
+
+  // Left to itself, a long list would grow by more than the memory that's kept for answering
+  // people.
+  if @closures.size >= growth_step {
+    @closures.reserve_exact(growth_step - @closures.size % growth_step)
+  }
+
   @closures.push(Closure { number, point, by, reason })
   @is_closed[point] = true
   @last_number = number
