@@ -67,7 +67,9 @@ pub fn Mine.restore_model_change(edit self, id: ChangeId, bucket: BucketKilogram
 
 // Frees the memory that its tables were keeping to grow into.
 pub fn Mine.shrink(edit self) {
-  claim identical(self, old self)
+  claim @models == old @models and @model_changes == old @model_changes
+  claim @revisions == old @revisions and @stopes.keys() == (old @stopes).keys()
+  claim every at in 0..@stopes.size { @stopes.value_at(at).is_same_as((old @stopes).value_at(at)) }
 
   @models.shrink_to_fit()
   @model_changes.shrink_to_fit()

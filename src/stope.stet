@@ -156,7 +156,7 @@ proof fn sum_fits(entries: Map<EntryId, Entry>, point: Name) {
 pub fn Stope.new(blast: Blast) -> Stope { Stope { blast } }
 
 pub fn Stope.shrink(edit self) {
-  claim identical(self, old self)
+  claim @is_same_as(old self)
 
   @points.shrink()
   @plans.shrink()
@@ -164,6 +164,14 @@ pub fn Stope.shrink(edit self) {
   @entries.shrink_to_fit()
   @point_totals.shrink_to_fit()
   @struck.shrink_to_fit()
+}
+
+// `==` alone ignores the order of a Map, which gives entries, plans and points their numbers.
+pub spec fn Stope.is_same_as(self, other: Stope) -> Bool {
+  self == other
+    and @entries.keys() == other.entries.keys()
+    and @plans.all.keys() == other.plans.all.keys()
+    and @points.is_closed.keys() == other.points.is_closed.keys()
 }
 
 pub fn Stope.left(self) -> Size { @blast.allowance() - @drawn }
