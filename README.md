@@ -85,6 +85,12 @@ CLOSE and REOPEN are safe to send again too. Each stope numbers its closures fro
 | `unavailable`, `unconfirmed` | The disk is failing, or the disk or memory is full. Try again later. |
 | `login_first`, `bad_token`, `try_later`, `unknown_command`, `line_too_long`, `busy` | The server then closes the connection. |
 
+## Take care
+- **Striking a report to enter it at another point frees its weight meanwhile,** and another loader can take that room. On a nearly empty stope, close the points first, and enter it by CORRECT.
+- **A resent REVISE whose first attempt never arrived replaces any newer one.**
+- **A new plan in mid-shift gives each point its whole quota again.**
+- **Data that's cut short, or swapped for an older copy, can open without its latest changes.**
+
 ## What's proved
 The proofs take one request at a time, on a running server. **Reading the request, wording its reply, and keeping the rules through races, restarts and upgrades are only tested.** The proofs also trust Stet's server library to say whose a token is, which roles they have, and whether a change was saved.
 
