@@ -99,14 +99,15 @@ The proofs take one request at a time, on a running server. **Reading the reques
 - A stope's total is the sum of its accepted reports and corrections. Each goes at the end of its history, with its sender, time and weight, and is never changed or removed.
 - A point's total is the sum of its reports and the corrections that name it, and is never under 0. A stope's total is the sum of its points' totals and its corrections that name no point.
 - An accepted report adds its full weight, and an accepted correction adds its amount. A refused request changes nothing.
-- No report is struck twice. A strike takes exactly its report's weight off the stope's total and its point's, and nothing off another point's. It does so even if a CORRECT has already taken that weight back.
+- No report is struck twice. A strike takes exactly its report's weight off the stope's total and its point's, and nothing off another point's.
+- No report is struck after a CORRECT that matches it, though an earlier build's strikes stand.
 - Only a REVISE of a stope changes its allowance, and only its own reports and corrections change its total. Only a MODEL of a model changes its bucket, and no model is ever removed.
 
 **What's accepted.** The mine accepts a change exactly when all of these hold:
 - The stope, points and model that it uses exist. A stope or point that it enters doesn't exist yet, and its ticket, if it has one, is unused.
 - It leaves the stope's total between 0 and the allowance, and takes no point's total under 0.
 - For a REPORT, the point is open, and has enough quota left if the stope has quotas.
-- For a STRIKE, the entry is a report that hasn't been struck.
+- For a STRIKE, the entry is a report that hasn't been struck, and no CORRECT matches it.
 - For a PLAN, the quotas add up to no more than the stope has left.
 - For a CLOSE, the sender has under 10 closures standing on that point, or is repeating one of them.
 - For a REOPEN, the closure stands on that point.
@@ -128,6 +129,7 @@ The proofs take one request at a time, on a running server. **Reading the reques
 **The figures in an answer.**
 - LEFT gives the totals of the stope that it names, and so does an accepted STOPE, REVISE, REPORT, CORRECT or STRIKE. Under quotas, a REPORT also gives its point's quota left. A REOPEN says whether the point is still closed.
 - A refused report with a new ticket, and a known stope, point and model, is told why. At a closed point, it gets the newest closure's reason. At an open one, it gets exactly what's left in the stope if it would over-draw, or else what's left of its quota.
+- A strike with a new ticket, of a report that has a match and hasn't been struck, gets `maybe_corrected` with the earliest match.
 - HISTORY, CLOSURES, POINTS and PLANS give the next 100 lines, or all that remain, with none skipped. Entries, closures and plans are in the order accepted. That points stay in the order entered is only tested.
 - A point's room is exactly the most that a report there could weigh.
 
@@ -141,21 +143,27 @@ The proofs take one request at a time, on a running server. **Reading the reques
 - A change is handed to the library to be run and saved at most once for each attempt, unaltered, and with the time by the server's clock.
 - A change only gets `OK` if the library ran it and saved it.
 - If saving fails, the sender gets `unavailable` when the attempt is known to have changed nothing, and `unconfirmed` otherwise. That the library's error isn't altered on the way is only tested.
+- Only a CLOSE is turned away for lack of memory before the library has been asked to run it.
+- Freeing the mine's spare memory, as a start does when memory is short, changes nothing in it.
 - Each figure in a *snapshot*, the copy of the mine that's saved for the next start, is exactly the mine's. That none is left out, out of order or under the wrong stope is only tested, and so is loading them.
 
 ## What's checked at run time
+Every reason, whether it's sent or loaded, is checked to have no control character.
+
 At each start, the stopes in the snapshot are checked against their allowances and the sums of their entries, and their closures' numbers for repeats. The points' totals are added up from those entries. Each entry and quota has to name a known point, and each strike has to take back a different report, exactly. No point may have taken more under the plan in force than its total plus its struck reports.
 
 ## What's only tested
-- Reading requests, including turning tonnes into kilograms, and that every LOGIN line is taken for a sign-in.
+- Reading requests, including turning tonnes into kilograms, what's replaced in a reason, refusing a misplaced `point=`, and that every LOGIN line is taken for a sign-in.
 - Each reply's wording after its `OK` or `ERR`, and which reason a refusal gives, apart from those above.
 - The code that joins the proved parts: that the token which is checked is the one that was sent, that each line's own request is run once, by the mine's rules, and that its answer is the one that's sent back.
 - That clients who act at once get the replies of some serial order, by comparing them with a plain model.
 - That totals, tickets, strikes, closures, plans and what's taken under them survive a restart, an upgrade, a kill, a power cut and a failing disk.
 - That a snapshot brings back the mine that was saved, with figures of any size.
 - That an earlier build's snapshots and logged commands still open, how their closures are numbered, and that all of those are kept, even past a person's 10.
+- That a strike or a correction which an earlier build accepted still stands, even if this one would refuse it.
 - That striking a report which an earlier build accepted moves no taken.
-- That a point can be closed when memory is full, that a shutdown then saves a snapshot, and that a restart loses nothing.
+- That a point can be closed when memory is too full for other changes, that a shutdown then saves a snapshot, and that a restart loses nothing.
+- That closures leave room for people to sign in and ask, that a start either answers people or fails, and that data starts under the limit that it was saved under.
 - That a token given to LOGIN is never logged, saved or sent back, and that a stranger's replies don't depend on the tokens or the mine.
 - The log's records, the timeouts and `busy`, and that a public address which keeps guessing gets `try_later`.
 
