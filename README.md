@@ -143,7 +143,6 @@ The proofs take one request at a time, on a running server. **Reading the reques
 - A change is handed to the library to be run and saved at most once for each attempt, unaltered, and with the time by the server's clock.
 - A change only gets `OK` if the library ran it and saved it.
 - If saving fails, the sender gets `unavailable` when the attempt is known to have changed nothing, and `unconfirmed` otherwise. That the library's error isn't altered on the way is only tested.
-- Only a CLOSE is turned away for lack of memory before the library has been asked to run it.
 - Freeing the mine's spare memory, as a start does when memory is short, changes nothing in it.
 - Each figure in a *snapshot*, the copy of the mine that's saved for the next start, is exactly the mine's. That none is left out, out of order or under the wrong stope is only tested, and so is loading them.
 
@@ -163,7 +162,7 @@ At each start, the stopes in the snapshot are checked against their allowances a
 - That a strike or a correction which an earlier build accepted still stands, even if this one would refuse it.
 - That striking a report which an earlier build accepted moves no taken.
 - That a point can be closed when memory is too full for other changes, that a shutdown then saves a snapshot, and that a restart loses nothing.
-- That closures leave room for people to sign in and ask, that a start either answers people or fails, and that data starts under the limit that it was saved under.
+- That changes leave room for people to sign in and ask, that CLOSE is the last to be refused, that a start either answers people or fails, and that data starts under the limit that it was saved under.
 - That a token given to LOGIN is never logged, saved or sent back, and that a stranger's replies don't depend on the tokens or the mine.
 - The log's records, the timeouts and `busy`, and that a public address which keeps guessing gets `try_later`.
 

@@ -45,7 +45,7 @@ fn shrink_mine() {
   }
 }
 
-// A draw point can be closed even when memory is short, so `execute` has its own limit for that.
+// A draw point can be closed even when memory is short, up to the limit in src/memory.stet.
 fn can_wait_for_memory(stamped: Stamped) -> Bool {
   stamped.command is not :with_matches(:close(_, _, _)) | :shrink
 }
@@ -66,7 +66,7 @@ pub fn execute(user: User, command: Command) -> Outcome {
     :refused(refusal) => any submit(_, _) failed Refusal(given) { given == refusal }
     :forbidden => submit never called
     :unavailable => {
-      (submit never called and memory.has_room_to_close returned false)
+      (submit never called and memory.has_room_for(command) returned false)
         or any submit(_, _) failed error.Error(failure) { failure.effect is :not_applied }
     }
     :unconfirmed => any submit(_, _) failed error.Error(failure) {
@@ -81,14 +81,16 @@ pub fn execute(user: User, command: Command) -> Outcome {
       and any Clock.now returned now { stamp.at == now }
   }
 
-  // It's tried exactly when the sender may run it, unless it's a CLOSE that there's no room for.
-  claim if command is not :close(_, _, _) { memory.has_room_to_close never called }
-  claim before submit(_, _) { user.may_run(command) }
+  // It's tried exactly when the sender may run it, and there's room for it.
+  claim before submit(_, _) {
+    user.may_run(command) and memory.has_room_for(command) returned true
+  }
+
   claim (result is :forbidden) == not user.may_run(command)
 
   if not user.may_run(command) { return :forbidden }
-  if command is :close(_, _, _) and not memory.has_room_to_close() {
-    logging.error("can't save a command", [("error", "memory is too full even for a closure")])
+  if not memory.has_room_for(command) {
+    logging.error("can't save a command", [("error", "memory is full, so nothing was saved")])
     return :unavailable
   }
 
