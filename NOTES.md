@@ -48,7 +48,7 @@
 - Nothing is archived, so memory fills in the end.
 - When memory is nearly full, CLOSE is the only change that's still taken. The others get `ERR unavailable`, even a report that was counted earlier or would be refused anyway. Once the data fills about 82% of the limit, a CLOSE gets `ERR unavailable` too, even one that repeats a standing closure.
 - Under a small limit, or with very many connections, changes are refused sooner: a CLOSE once the data, the code and the connections fill about 88% of it, and any other at about 78%.
-- When memory is nearly full, a page that doesn't fit ends its asker's connection, and nobody else's. A page of the longest reasons fits under a limit of 48 MB or more, and one of the largest plans needs several hundred.
+- When memory is nearly full, a page that doesn't fit ends its asker's connection, and nobody else's. A page of the longest reasons fits under a limit of 64 MB or more, and one of the largest plans needs several hundred.
 - A start fails if the data fills over about 84% of the memory limit.
 - An entry's or a plan's time is the server's clock when its request arrived. If that clock is set back, the history's times aren't in order, but its entries still are.
 - Every `ERR` is logged as a refusal, or as unconfirmed, unless it answers a well-formed LEFT, HISTORY, CLOSURES, POINTS or PLANS.

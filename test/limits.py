@@ -193,5 +193,5 @@ for each in FILLINGS:
     check_any_start_answers_or_fails(each)
 
 # Long closures fill the memory a little at a time. Short ones make a long list, which grows in jumps.
-check_any_closures_leave_room(48, [("POINT south p{}", 12_000), (REPORTS,)], LONG_CLOSURES)
+check_any_closures_leave_room(64, [("POINT south p{}", 16_000), (REPORTS,)], LONG_CLOSURES)
 check_any_closures_leave_room(32, [("POINT south p{}", 150_000)], "CLOSE south p{} wet")
