@@ -13,9 +13,11 @@ The roles are 1 for a loader operator, 2 for a shift boss, 3 for a supervisor an
 
 - After the first start, set `DATA_THERE=1`. The server then refuses to start if its data is missing.
 - Stop it with SIGTERM before you upgrade. Only the same build will start on what a crash left.
-- The memory limit is the machine's, unless you set it, as in `STET_MEMORY=2G`. Once the data fills about 70% of it, reports are refused until you raise it, and at about 82% so is CLOSE. If the data leaves too little to answer people, the server doesn't start: it exits with 2, says to raise `STET_MEMORY`, and loses nothing. What it saved under a limit starts under that limit.
+- The memory limit is the machine's, unless you set it, as in `STET_MEMORY=2G`. Once the data fills about 70% of it, every change but CLOSE is refused until you raise it, and at about 82% so is CLOSE. Over about 84%, the server doesn't start: it exits with 2, says to raise `STET_MEMORY`, and loses nothing. What it saved under a limit starts under that limit.
+- When memory is nearly full, a page that doesn't fit ends its asker's connection, and nobody else's. A page of the longest reasons fits under a limit of 64 MB or more, and one of the largest plans needs several hundred.
 - Earlier builds can't read what this one saves, so copy the data before you upgrade. A client from before closures had numbers has to change too, since its REOPEN, REVISE and MODEL lines get `ERR invalid`.
 - If an earlier build warned that its state was too large to be saved whole, or can't be stopped with SIGTERM, start this one with `DATA_NEW_RULES=1` until it has been through a SIGTERM itself.
+- An earlier build may have accepted a CORRECT with `point=` in its reason. That's still counted, but it gets `invalid reason` if it's sent again after the upgrade. **Look for it in HISTORY before you send it under a new ticket,** or it will count twice.
 - Refusals, closures, corrections and engineers' changes are logged as JSON, on standard error. There's no limit on those records, so **keep the log off the data's disk.**
 
 ## The protocol
@@ -89,6 +91,8 @@ CLOSE and REOPEN are safe to send again too. Each stope numbers its closures fro
 - **Striking a report to enter it at another point frees its weight meanwhile,** and another loader can take that room. On a nearly empty stope, close the points first, and enter it by CORRECT.
 - **A resent REVISE whose first attempt never arrived replaces any newer one.**
 - **A new plan in mid-shift gives each point its whole quota again.**
+- **A CORRECT that names a point moves its taken under the plan in force,** even if it's for an earlier shift's draw.
+- **A correction or a revision that would put the draw over the allowance is refused, even if it's true.** The shift boss then corrects by what's left, or a supervisor closes the draw points.
 - **Data that's cut short, or swapped for an older copy, can open without its latest changes.**
 
 ## What's proved
