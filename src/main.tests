@@ -49,6 +49,20 @@ fn reconnect(people: [Str]) {
   sign_in(people)
 }
 
+// Stops the server and starts it again. The test runs once for each way that it can stop.
+fn restart(people: [Str]) {
+  match each(Stop.all) {
+    :shutdown => send_sigterm()
+    :crash => kill()
+    :power_cut => power_loss()
+  }
+
+  start([])
+  reconnect(people)
+}
+
+type Stop = shutdown | crash | power_cut
+
 // Sends a request on the named connection, which stays open. Returns the reply, which is empty if
 // there wasn't one.
 fn send(connection: Str, request: [u8]) -> Text {
@@ -60,7 +74,7 @@ fn send(connection: Str, request: [u8]) -> Text {
 fn with_north(scenario: fn()) {
   with_server(() => {
     sign_in(["lou", "lee", "bo", "sue", "eve"])
-    expect send("eve", "STOPE north 100 350") == north_at(0)
+    expect send("eve", "STOPE north 100 350") == totals(0)
     for request in ["POINT north a", "POINT north b", "MODEL m1 lh10 10"] {
       expect send("eve", request) == "OK"
     }
@@ -69,9 +83,9 @@ fn with_north(scenario: fn()) {
   })
 }
 
-// The reply that gives north's totals, once this many tonnes are drawn.
-fn north_at(drawn: Int) -> Text {
-  "OK left={135 - drawn}.000 drawn={drawn}.000 allowance=135.000"
+// The reply that gives a stope's totals, in whole tonnes. North allows 135.
+fn totals(drawn: Int, of: Int = 135) -> Text {
+  "OK left={of - drawn}.000 drawn={drawn}.000 allowance={of}.000"
 }
 
 test "a stope is entered once, and its allowance survives a power cut" {
@@ -101,7 +115,7 @@ test "a bad field is named, and a line that isn't a command closes the connectio
 test "a command with a field too many isn't run, and the connection stays open" {
   with_north(() => {
     expect send("lou", "REPORT t1 north a lh10 1 2") == "ERR too_many_fields"
-    expect send("lou", "LEFT north") == north_at(0)
+    expect send("lou", "LEFT north") == totals(0)
   })
 }
 
@@ -136,7 +150,7 @@ test "a line has 30 seconds to arrive, however steadily it trickles" {
 
     ending = write_bytes("eve", "\n", 1s)
     expect ending.is_closed() == (seconds > 30)
-    expect send("lou", "LEFT north") == if seconds > 30 { "ERR unknown_stope" } else { north_at(0) }
+    expect send("lou", "LEFT north") == if seconds > 30 { "ERR unknown_stope" } else { totals(0) }
   })
 }
 
@@ -179,7 +193,7 @@ test "a second sign-in replaces the first" {
 test "a mistyped sign-in doesn't leave the cab signed in as its last driver" {
   with_north(() => {
     expect send("cab", login("lee")) == "OK lee"
-    expect send("cab", "REPORT t1 north a lh10 1") == north_at(10)
+    expect send("cab", "REPORT t1 north a lh10 1") == totals(10)
 
     // Under lee's name, lou's first report would pass for a repeat of lee's.
     reply = write_bytes("cab", "LOGIN lou lou-0123456789abcdef\nREPORT t1 north a lh10 1\n", 1s)
@@ -384,7 +398,7 @@ test "a token is never logged, saved or sent back, however it's mistyped" {
     }
 
     sign_in(["eve"])
-    expect send("eve", "STOPE north 100 350") == north_at(0)
+    expect send("eve", "STOPE north 100 350") == totals(0)
     send_sigterm()
 
     // The stope's name shows that these searches find what's there.
@@ -425,18 +439,18 @@ test "each command is for one role, and everyone may ask" {
 
 test "a stope's points share its allowance, to the last kilogram" {
   with_north(() => {
-    expect send("lou", "REPORT t1 north a lh10 7") == north_at(70)
+    expect send("lou", "REPORT t1 north a lh10 7") == totals(70)
     expect send("lee", "REPORT t1 north b lh10 7") == "ERR over_draw left=65.000"
-    expect send("lee", "REPORT t1 north b lh10 6") == north_at(130)
+    expect send("lee", "REPORT t1 north b lh10 6") == totals(130)
 
     expect send("eve", "MODEL m1 small 5.001") == "OK"
     expect send("lou", "REPORT t2 north a small 1") == "ERR over_draw left=5.000"
     expect send("eve", "MODEL m2 small 5") == "OK"
-    expect send("lou", "REPORT t2 north a small 1") == north_at(135)
+    expect send("lou", "REPORT t2 north a small 1") == totals(135)
 
     expect send("eve", "MODEL m3 small 0.001") == "OK"
     expect send("lou", "REPORT t3 north a small 1") == "ERR over_draw left=0.000"
-    expect send("lou", "LEFT north") == north_at(135)
+    expect send("lou", "LEFT north") == totals(135)
   })
 }
 
@@ -446,21 +460,19 @@ test "a report has to name a stope, one of its own points and a model" {
     expect send("eve", "POINT north a") == "ERR point_exists"
     expect send("lou", "REPORT t1 south a lh10 1") == "ERR unknown_stope"
     expect send("lou", "REPORT t1 north a lh99 1") == "ERR unknown_model"
-    expect send("eve", "STOPE south 100 350") == north_at(0)
+    expect send("eve", "STOPE south 100 350") == totals(0)
     expect send("lou", "REPORT t1 south a lh10 1") == "ERR unknown_point"
-    expect send("lou", "LEFT north") == north_at(0)
+    expect send("lou", "LEFT north") == totals(0)
   })
 }
 
 test "a report that's sent again is counted once, even after a restart" {
   with_north(() => {
-    expect send("lou", "REPORT t1 north a lh10 13") == north_at(130)
-    if each(true, false) { power_loss() } else { send_sigterm() }
-    start([])
-    reconnect(["lou"])
+    expect send("lou", "REPORT t1 north a lh10 13") == totals(130)
+    restart(["lou"])
     expect send("lou", "REPORT t1 north a lh10 13") == "ERR already_counted"
     expect send("lou", "REPORT t1 north b lh10 13") == "ERR ticket_used"
-    expect send("lou", "LEFT north") == north_at(130)
+    expect send("lou", "LEFT north") == totals(130)
   })
 }
 
@@ -469,7 +481,7 @@ test "a report that's cut off by a dropped connection isn't counted" {
     expect write_bytes("lou", "REPORT t1 north a lh10 1", 1s).bytes() == ""
     scenarios.close("lou")
     scenarios.wait(1s)
-    expect send("lee", "LEFT north") == north_at(0)
+    expect send("lee", "LEFT north") == totals(0)
   })
 }
 
@@ -479,17 +491,15 @@ test "a closed point refuses reports until it's reopened, and its neighbour stay
     expect send("sue", "REOPEN north c 1") == "ERR unknown_point"
     expect send("sue", "CLOSE north a hung up") == "OK closure=1"
     expect send("lou", "REPORT t1 north a lh10 1") == "ERR closed hung up"
-    expect send("lee", "REPORT t1 north b lh10 1") == north_at(10)
+    expect send("lee", "REPORT t1 north b lh10 1") == totals(10)
 
     // Neither entering the point again nor a restart reopens it.
     expect send("eve", "POINT north a") == "ERR point_exists"
-    if each(true, false) { power_loss() } else { send_sigterm() }
-    start([])
-    reconnect(["lou", "sue"])
+    restart(["lou", "sue"])
     expect send("lou", "REPORT t1 north a lh10 1") == "ERR closed hung up"
 
     expect send("sue", "REOPEN north a 1") == "OK open"
-    expect send("lou", "REPORT t1 north a lh10 1") == north_at(20)
+    expect send("lou", "REPORT t1 north a lh10 1") == totals(20)
   })
 }
 
@@ -500,9 +510,7 @@ test "a REOPEN that's sent again doesn't lift a closure that its sender never sa
     expect send("sue", "REOPEN north a 1") == "OK open"
 
     // A number isn't used again, even if no closure stood when the server stopped.
-    if each(true, false) { power_loss() } else { send_sigterm() }
-    start([])
-    reconnect(["lou", "sue", "sam"])
+    restart(["lou", "sue", "sam"])
     expect send("sam", "CLOSE north a dilution") == "OK closure=2"
     expect send("sue", "REOPEN north a 1") == "ERR no_closure"
     expect send("lou", "REPORT t1 north a lh10 1") == "ERR closed dilution"
@@ -532,9 +540,7 @@ test "a person may have 10 closures on a point, and one that's refused stays so 
 
     expect logged("sue", "CLOSE north a check 11").contains(`"why":"too_many_closures"`)
 
-    if each(true, false) { power_loss() } else { send_sigterm() }
-    start([])
-    reconnect(["sue"])
+    restart(["sue"])
     sign_in(["sam"])
     expect send("sue", "CLOSE north a check 11") == "ERR too_many_closures"
     expect send("sue", "CLOSE north a check 3") == "OK closure=3"
@@ -562,21 +568,21 @@ test "closures are listed in pages of 100, without those that were lifted" {
 
 test "a correction moves the total either way, between 0 and the allowance" {
   with_north(() => {
-    expect send("lou", "REPORT t1 north a lh10 3") == north_at(30)
+    expect send("lou", "REPORT t1 north a lh10 3") == totals(30)
     expect send("bo", "CORRECT c1 north -30.001 survey") == "ERR below_zero drawn=30.000"
-    expect send("bo", "CORRECT c1 north -30 wrong stope") == north_at(0)
+    expect send("bo", "CORRECT c1 north -30 wrong stope") == totals(0)
     expect send("bo", "CORRECT c1 north -30 wrong stope") == "ERR already_counted"
     expect send("bo", "CORRECT c1 north +5 survey") == "ERR ticket_used"
     expect send("bo", "CORRECT c2 north +135.001 survey") == "ERR over_draw left=135.000"
-    expect send("bo", "CORRECT c2 north +135 survey") == north_at(135)
+    expect send("bo", "CORRECT c2 north +135 survey") == totals(135)
     expect send("bo", "CORRECT c3 south +1 survey") == "ERR unknown_stope"
   })
 }
 
 test "a correction that names a point moves its total too, but not under 0" {
   with_north(() => {
-    expect send("lou", "REPORT t1 north a lh10 3") == north_at(30)
-    expect send("lou", "REPORT t2 north b lh10 1") == north_at(40)
+    expect send("lou", "REPORT t1 north a lh10 3") == totals(30)
+    expect send("lou", "REPORT t2 north b lh10 1") == totals(40)
     expect send("sue", "CLOSE north b hung up") == "OK closure=1"
     expect send("bo", "CORRECT c1 north point=c +999 typo") == "ERR unknown_point"
     expect send("bo", "CORRECT c1 north point=b +95.001 typo") == "ERR over_draw left=95.000"
@@ -585,11 +591,9 @@ test "a correction that names a point moves its total too, but not under 0" {
       == "ERR point_below_zero drawn=10.000"
     expect logged("bo", "CORRECT c1 north point=b -10 wrong point")
       == `"level":"info","msg":"accepted","command":"correct","stope":"north","point":"b","ticket":"c1","reason":"wrong point","user":"bo","change_kg":-10000,"left_kg":105000}`
-    expect send("bo", "CORRECT c2 north -25 survey") == north_at(5)
+    expect send("bo", "CORRECT c2 north -25 survey") == totals(5)
 
-    if each(true, false) { power_loss() } else { send_sigterm() }
-    start([])
-    reconnect(["bo"])
+    restart(["bo"])
     expect send("bo", "CORRECT c1 north point=b -10 wrong point") == "ERR already_counted"
     for point in ["", "point=a", "point=c"] {
       expect send("bo", "CORRECT c1 north {point} -10 wrong point") == "ERR ticket_used"
@@ -603,15 +607,13 @@ test "a correction that names a point moves its total too, but not under 0" {
 
 test "a report is struck once, at the weight that it was counted at, even after a restart" {
   with_north(() => {
-    expect send("lou", "REPORT t1 north a lh10 3") == north_at(30)
-    expect send("lou", "REPORT t2 north b lh10 1") == north_at(40)
+    expect send("lou", "REPORT t1 north a lh10 3") == totals(30)
+    expect send("lou", "REPORT t2 north b lh10 1") == totals(40)
     expect send("eve", "MODEL m2 lh10 12") == "OK"
     expect logged("bo", "STRIKE k1 north 1 reported twice")
       == `"level":"info","msg":"accepted","command":"strike","stope":"north","ticket":"k1","reason":"reported twice","user":"bo","point":"a","entry":1,"change_kg":-30000,"left_kg":125000}`
 
-    if each(true, false) { power_loss() } else { send_sigterm() }
-    start([])
-    reconnect(["bo"])
+    restart(["bo"])
     expect send("bo", "STRIKE k1 north 1 reported twice") == "ERR already_counted"
     for request in ["1 Reported twice", "2 reported twice", "9 reported twice"] {
       expect send("bo", "STRIKE k1 north {request}") == "ERR ticket_used"
@@ -630,7 +632,7 @@ test "a report is struck once, at the weight that it was counted at, even after 
 
 test "a revision keeps the draw, and can't put the allowance under it" {
   with_north(() => {
-    expect send("lou", "REPORT t1 north a lh10 12") == north_at(120)
+    expect send("lou", "REPORT t1 north a lh10 12") == totals(120)
     expect send("eve", "REVISE r1 north 100 199") == "ERR below_drawn drawn=120.000"
     expect send("eve", "REVISE r1 north 100 200") == "OK left=0.000 drawn=120.000 allowance=120.000"
     expect send("eve", "REVISE r2 north 200 350")
@@ -654,22 +656,22 @@ test "a MODEL that's sent again doesn't overwrite a newer one" {
     sign_in(["ed"])
     expect send("ed", "MODEL m2 lh10 12") == "OK"
     expect send("eve", "MODEL m1 lh10 10") == "ERR already_counted"
-    expect send("lou", "REPORT t1 north a lh10 1") == north_at(12)
+    expect send("lou", "REPORT t1 north a lh10 1") == totals(12)
   })
 }
 
 test "a ticket is kept apart for each stope and model, and from reports" {
   with_north(() => {
     sign_in(["max"])
-    expect send("max", "STOPE south 100 350") == north_at(0)
-    expect send("max", "REVISE t1 north 100 350") == north_at(0)
-    expect send("max", "REVISE t1 south 100 350") == north_at(0)
+    expect send("max", "STOPE south 100 350") == totals(0)
+    expect send("max", "REVISE t1 north 100 350") == totals(0)
+    expect send("max", "REVISE t1 south 100 350") == totals(0)
     expect send("max", "MODEL t1 north 1") == "OK"
     expect send("max", "PLAN t1 north free") == "OK plan=1"
     expect send("max", "PLAN t1 south free") == "OK plan=1"
-    expect send("max", "REPORT t1 north a lh10 1") == north_at(10)
-    expect send("max", "REPORT t2 north a lh10 1") == north_at(20)
-    expect send("max", "REVISE t2 north 100 350") == north_at(20)
+    expect send("max", "REPORT t1 north a lh10 1") == totals(10)
+    expect send("max", "REPORT t2 north a lh10 1") == totals(20)
+    expect send("max", "REVISE t2 north 100 350") == totals(20)
     expect history("max", "north")
       == ["1 max t1 10.000 report a lh10 1", "2 max t2 10.000 report a lh10 1"]
   })
@@ -697,11 +699,11 @@ test "the history has what was accepted, at the weight that it had then" {
   with_north(() => {
     expect send("lou", "HISTORY south") == "ERR unknown_stope"
     expect send("lou", "HISTORY north") == "OK 0"
-    expect send("lou", "REPORT t1 north a lh10 3") == north_at(30)
+    expect send("lou", "REPORT t1 north a lh10 3") == totals(30)
     expect send("lou", "REPORT t2 north a lh10 11") == "ERR over_draw left=105.000"
     expect send("eve", "MODEL m2 lh10 12") == "OK"
-    expect send("lee", "REPORT t1 north b lh10 1") == north_at(42)
-    expect send("bo", "CORRECT c1 north -2 half a bucket") == north_at(40)
+    expect send("lee", "REPORT t1 north b lh10 1") == totals(42)
+    expect send("bo", "CORRECT c1 north -2 half a bucket") == totals(40)
     expect history("lou", "north") == [
       "1 lou t1 30.000 report a lh10 3",
       "2 lee t1 12.000 report b lh10 1",
@@ -709,9 +711,7 @@ test "the history has what was accepted, at the weight that it had then" {
     ]
 
     before = send("lou", "HISTORY north")
-    if each(true, false) { power_loss() } else { send_sigterm() }
-    start([])
-    reconnect(["lou"])
+    restart(["lou"])
     expect send("lou", "HISTORY north") == before
   })
 }
@@ -755,7 +755,7 @@ test "the history comes in pages of 100" {
 test "the points come in pages of 100, in the order that they were entered" {
   with_north(() => {
     _ = send("eve", List.filled_by(99, i => "POINT north p{99 - i}").join("\n"))
-    expect send("lou", "REPORT t1 north p1 lh10 2") == north_at(20)
+    expect send("lou", "REPORT t1 north p1 lh10 2") == totals(20)
     expect send("lou", "POINTS north").starts_with("OK 100\n1 a open 0.000 115.000\n")
     expect send("lou", "POINTS north 99")
       == "OK 2\n100 p2 open 0.000 115.000\n101 p1 open 20.000 115.000"
@@ -767,18 +767,16 @@ test "the points come in pages of 100, in the order that they were entered" {
 
 test "a plan has to fit what's left, and is accepted once, even after a restart" {
   with_north(() => {
-    expect send("lou", "REPORT t1 north a lh10 3") == north_at(30)
+    expect send("lou", "REPORT t1 north a lh10 3") == totals(30)
     expect send("eve", "PLAN p1 south a=1") == "ERR unknown_stope"
     expect send("eve", "PLAN p1 north a=999 c=0") == "ERR unknown_point"
     expect send("eve", "PLAN p1 north b=100 a=5.001") == "ERR over_draw left=105.000"
     expect send("eve", "PLAN p1 north b=100 a=5") == "OK plan=1"
     expect send("eve", "PLAN p2 north free") == "OK plan=2"
-    expect send("bo", "CORRECT c1 north +105 survey") == north_at(135)
+    expect send("bo", "CORRECT c1 north +105 survey") == totals(135)
     before = send("lou", "PLANS north")
 
-    if each(true, false) { power_loss() } else { send_sigterm() }
-    start([])
-    reconnect(["eve"])
+    restart(["eve"])
     expect send("eve", "PLAN p1 north B=100.0 a=5") == "ERR already_counted"
     for quotas in ["a=5 b=100", "b=100", "c=999", "free"] {
       expect send("eve", "PLAN p1 north {quotas}") == "ERR ticket_used"
@@ -796,12 +794,12 @@ test "a report has to fit its point's quota, to the last kilogram" {
     expect send("eve", "POINT north c") == "OK"
     expect send("lou", "REPORT t1 north b lh10 1") == "ERR closed hung up"
     expect send("lou", "REPORT t1 north c lh10 1") == "ERR over_quota left=0.000"
-    expect send("lou", "REPORT t1 north a lh10 2") == "{north_at(20)} quota_left=9.999"
+    expect send("lou", "REPORT t1 north a lh10 2") == "{totals(20)} quota_left=9.999"
     expect logged("lou", "REPORT t2 north a lh10 1")
       == `"level":"warn","msg":"refused","command":"report","stope":"north","point":"a","ticket":"t2","model":"lh10","user":"lou","why":"over_quota","buckets":1,"quota_left_kg":9999}`
 
     // Only a correction that names the point gives any of it back.
-    expect send("bo", "CORRECT c1 north -5 survey") == north_at(15)
+    expect send("bo", "CORRECT c1 north -5 survey") == totals(15)
     expect send("lou", "REPORT t2 north a lh10 1") == "ERR over_quota left=9.999"
     expect send("bo", "CORRECT c2 north point=a -0.001 spill").starts_with("OK")
     expect send("lou", "REPORT t2 north a lh10 1").ends_with(" quota_left=0.000")
@@ -811,17 +809,15 @@ test "a report has to fit its point's quota, to the last kilogram" {
 test "a strike gives back what its report took under the plan in force, but not under 0" {
   with_north(() => {
     expect send("eve", "PLAN p1 north a=60 b=10") == "OK plan=1"
-    expect send("lou", "REPORT t1 north a lh10 2") == "{north_at(20)} quota_left=40.000"
-    expect send("lou", "REPORT t2 north b lh10 1") == "{north_at(30)} quota_left=0.000"
+    expect send("lou", "REPORT t1 north a lh10 2") == "{totals(20)} quota_left=40.000"
+    expect send("lou", "REPORT t2 north b lh10 1") == "{totals(30)} quota_left=0.000"
     expect send("eve", "PLAN p2 north a=60 b=10") == "OK plan=2"
-    expect send("lou", "REPORT t3 north a lh10 3") == "{north_at(60)} quota_left=30.000"
-    expect send("lou", "REPORT t4 north b lh10 1") == "{north_at(70)} quota_left=0.000"
-    expect send("bo", "CORRECT c1 north point=a -5 light") == north_at(65)
+    expect send("lou", "REPORT t3 north a lh10 3") == "{totals(60)} quota_left=30.000"
+    expect send("lou", "REPORT t4 north b lh10 1") == "{totals(70)} quota_left=0.000"
+    expect send("bo", "CORRECT c1 north point=a -5 light") == totals(65)
 
-    if each(true, false) { power_loss() } else { send_sigterm() }
-    start([])
-    reconnect(["bo"])
-    expect send("bo", "STRIKE k1 north 3 never hauled") == north_at(35)
+    restart(["bo"])
+    expect send("bo", "STRIKE k1 north 3 never hauled") == totals(35)
     expect plans("bo", "north 1") == ["2 eve a=0.000/60.000 b=10.000/10.000"]
   })
 }
@@ -829,10 +825,10 @@ test "a strike gives back what its report took under the plan in force, but not 
 test "striking a report from an earlier shift changes neither that shift's plan nor this one's" {
   with_north(() => {
     expect send("eve", "PLAN p1 north a=60") == "OK plan=1"
-    expect send("lou", "REPORT t1 north a lh10 2") == "{north_at(20)} quota_left=40.000"
+    expect send("lou", "REPORT t1 north a lh10 2") == "{totals(20)} quota_left=40.000"
     expect send("eve", "PLAN p2 north a=30") == "OK plan=2"
-    expect send("lou", "REPORT t2 north a lh10 3") == "{north_at(50)} quota_left=0.000"
-    expect send("bo", "STRIKE k1 north 1 never hauled") == north_at(30)
+    expect send("lou", "REPORT t2 north a lh10 3") == "{totals(50)} quota_left=0.000"
+    expect send("bo", "STRIKE k1 north 1 never hauled") == totals(30)
     expect plans("bo", "north") == ["1 eve a=20.000/60.000", "2 eve a=30.000/30.000"]
     expect send("bo", "POINTS north") == "OK 2\n1 a open 30.000 0.000\n2 b open 0.000 0.000"
   })
@@ -1005,7 +1001,7 @@ test "a shift with lost replies, and a restart" {
     expect send("sue", "REOPEN north a 2") == "OK open"
     expect send("lou", "CLOSURES north") == "OK 0"
     expect send("lou", "CLOSURES south") == "ERR unknown_stope"
-    expect send("lou", "REPORT t1 north a lh10 1") == north_at(10)
+    expect send("lou", "REPORT t1 north a lh10 1") == totals(10)
 
     // A REVISE is sent again.
     expect send("eve", "REVISE r1 north 200 350")
@@ -1023,9 +1019,7 @@ test "a shift with lost replies, and a restart" {
     expect send("eve", "MODEL m1 lh10 9") == "ERR ticket_used"
     expect send("eve", "MODEL m1 r1700 14") == "OK"
 
-    if each(true, false) { send_sigterm() } else { kill() }
-    start([])
-    reconnect(["eve", "lou", "sam"])
+    restart(["eve", "lou", "sam"])
     expect send("eve", "REVISE r1 north 200 350") == "ERR already_counted"
     expect send("eve", "MODEL m1 lh10 10") == "ERR already_counted"
     expect send("lou", "REPORT t2 north b lh10 1") == "OK left=39.600 drawn=20.400 allowance=60.000"
@@ -1120,10 +1114,7 @@ test "three shifts under plans, and a restart" {
       3 c open 25.000 40.000
       """
 
-    // The server is stopped, and started again.
-    if each(true, false) { send_sigterm() } else { kill() }
-    start([])
-    reconnect(people)
+    restart(people)
     expect send("ed", "PLAN p1 west a=300 c=77.5") == "ERR already_counted"
     expect send("lou", "REPORT t6 west b st14 1") == "ERR over_quota left=0.000"
     expect send("eve", "PLAN p2 west free") == "OK plan=3"
@@ -1237,10 +1228,7 @@ test "a shift with mistaken reports, and a restart" {
     expect send("bo", "STRIKE k2 deep 1 never hauled")
       == "OK left=65.000 drawn=35.000 allowance=100.000"
 
-    // The server is stopped, and started again.
-    if each(true, false) { send_sigterm() } else { kill() }
-    start([])
-    reconnect(people)
+    restart(people)
     expect send("viv", "POINTS deep") == """
       OK 1
       1 a open 35.000 10.000
@@ -1257,11 +1245,6 @@ test "a shift with mistaken reports, and a restart" {
   })
 }
 
-// The reply that gives the totals of a stope that allows 100 t, once this many tonnes are drawn.
-fn hundred_at(drawn: Int) -> Text {
-  "OK left={100 - drawn}.000 drawn={drawn}.000 allowance=100.000"
-}
-
 // Returns what a Latin-1 terminal would send.
 fn latin_1(text: Str) -> List<u8> { text.chars.map(c => u8(Int(c))) }
 
@@ -1274,27 +1257,27 @@ test "a shift with slips that could miscount the draw, and a restart" {
     }
 
     // A report that a CORRECT has taken back. The server can't tell which of the two was meant.
-    expect send("lou", "REPORT t1 h a ten 3") == hundred_at(30)
-    expect send("lou", "REPORT t2 h a ten 3") == hundred_at(60)
-    expect send("bo", "CORRECT k1 h point=a -30 sent twice") == hundred_at(30)
+    expect send("lou", "REPORT t1 h a ten 3") == totals(30, of: 100)
+    expect send("lou", "REPORT t2 h a ten 3") == totals(60, of: 100)
+    expect send("bo", "CORRECT k1 h point=a -30 sent twice") == totals(30, of: 100)
     expect send("ben", "STRIKE k1 h 2 sent twice") == "ERR maybe_corrected entry=3"
     expect send("ben", "STRIKE k1 h 1 sent twice") == "ERR maybe_corrected entry=3"
-    expect send("viv", "LEFT h") == hundred_at(30)
+    expect send("viv", "LEFT h") == totals(30, of: 100)
 
     // An earlier CORRECT, a strike, and another point's CORRECT don't count. One that names no
     // point does.
-    expect send("lou", "REPORT t3 h a ten 3") == hundred_at(60)
-    expect send("lou", "REPORT t4 h a ten 3") == hundred_at(90)
-    expect send("ben", "STRIKE k1 h 5 typo") == hundred_at(60)
-    expect send("ben", "STRIKE k2 h 4 typo") == hundred_at(30)
-    expect send("lou", "REPORT t5 h b ten 2") == hundred_at(50)
-    expect send("bo", "CORRECT k2 h point=a -20 light") == hundred_at(30)
-    expect send("ben", "STRIKE k3 h 8 never hauled") == hundred_at(10)
-    expect send("lou", "REPORT t6 h b ten 4") == hundred_at(50)
-    expect send("bo", "CORRECT k3 h -40 survey") == hundred_at(10)
+    expect send("lou", "REPORT t3 h a ten 3") == totals(60, of: 100)
+    expect send("lou", "REPORT t4 h a ten 3") == totals(90, of: 100)
+    expect send("ben", "STRIKE k1 h 5 typo") == totals(60, of: 100)
+    expect send("ben", "STRIKE k2 h 4 typo") == totals(30, of: 100)
+    expect send("lou", "REPORT t5 h b ten 2") == totals(50, of: 100)
+    expect send("bo", "CORRECT k2 h point=a -20 light") == totals(30, of: 100)
+    expect send("ben", "STRIKE k3 h 8 never hauled") == totals(10, of: 100)
+    expect send("lou", "REPORT t6 h b ten 4") == totals(50, of: 100)
+    expect send("bo", "CORRECT k3 h -40 survey") == totals(10, of: 100)
     expect send("ben", "STRIKE k4 h 11 typo") == "ERR maybe_corrected entry=12"
-    expect send("bo", "CORRECT k4 h +50 survey") == hundred_at(60)
-    expect send("bo", "CORRECT k5 h -30 recount") == hundred_at(30)
+    expect send("bo", "CORRECT k4 h +50 survey") == totals(60, of: 100)
+    expect send("bo", "CORRECT k5 h -30 recount") == totals(30, of: 100)
     expect send("bo", "STRIKE k6 h 4 typo") == "ERR already_struck"
     expect send("bo", "STRIKE k6 h 2 typo") == "ERR maybe_corrected entry=3"
 
@@ -1312,27 +1295,24 @@ test "a shift with slips that could miscount the draw, and a restart" {
       3 b sue ?wet?[D
       """
 
-    expect send("bo", latin_1("CORRECT k6 h +1 pesó")) == hundred_at(31)
+    expect send("bo", latin_1("CORRECT k6 h +1 pesó")) == totals(31, of: 100)
     expect send("bo", "CORRECT k6 h +1 pes?") == "ERR already_counted"
     last = write_bytes("sue", latin_1("CLOSE hó a wet\n"), 1s)
     expect last.bytes() == "ERR unknown_command\n" and last.is_closed()
 
     // A point after the tonnes.
     reconnect(["sue"])
-    expect send("eve", "STOPE k 100 0") == hundred_at(0)
+    expect send("eve", "STOPE k 100 0") == totals(0, of: 100)
     expect send("eve", "POINT k a") == "OK"
     expect send("eve", "PLAN p1 k a=20") == "OK plan=1"
     expect send("bo", "CORRECT k1 k +20 point=a missed") == "ERR invalid reason"
     expect send("bo", "CORRECT k1 k +20 missed at\tPOINT=a") == "ERR invalid reason"
     expect send("bo", "CORRECT k1 k point=a +20 point=b too") == "ERR invalid reason"
-    expect send("bo", "CORRECT k1 k point=a +20 checkpoint=3") == hundred_at(20)
+    expect send("bo", "CORRECT k1 k point=a +20 checkpoint=3") == totals(20, of: 100)
     expect send("lou", "REPORT t1 k a ten 2") == "ERR over_quota left=0.000"
     expect send("sue", "CLOSE k a point=a is wet") == "OK closure=1"
 
-    // The server is stopped, and started again.
-    if each(true, false) { send_sigterm() } else { kill() }
-    start([])
-    reconnect(people)
+    restart(people)
     expect send("ben", "STRIKE k4 h 11 typo") == "ERR maybe_corrected entry=12"
     expect send("ben", "STRIKE k4 h 1 typo") == "ERR maybe_corrected entry=3"
     expect send("sue", latin_1("CLOSE h a dilución")) == "OK closure=2"
@@ -1584,10 +1564,10 @@ test "whatever fails, no report is struck after a CORRECT that matches it" {
 
 test "whatever fails during a shutdown and the next start, the total is kept" {
   with_north(() => {
-    expect send("lou", "REPORT t1 north a lh10 3") == north_at(30)
+    expect send("lou", "REPORT t1 north a lh10 3") == totals(30)
     simulate(() => start([]))
     sign_in(["viv"])
-    expect send("viv", "LEFT north") == north_at(30)
+    expect send("viv", "LEFT north") == totals(30)
   })
 }
 
@@ -1595,11 +1575,11 @@ test "a report that can't be saved isn't counted, and can be sent again" {
   with_north(() => {
     set_disk_fault(:full)
     expect send("lou", "REPORT t1 north a lh10 1") == "ERR unavailable"
-    expect send("lee", "LEFT north") == north_at(0)
+    expect send("lee", "LEFT north") == totals(0)
 
     set_disk_fault(:ok)
     scenarios.wait(10s)
-    expect send("lou", "REPORT t1 north a lh10 1") == north_at(10)
+    expect send("lou", "REPORT t1 north a lh10 1") == totals(10)
   })
 }
 
@@ -1621,7 +1601,7 @@ test "a report that may have been saved is unconfirmed, and counts once when it'
     if is_lost { start([]) } else { scenarios.wait(10s) }
     reconnect(["lou"])
     expect send("lou", "REPORT t1 north a lh10 1")
-      == if is_lost { north_at(10) } else { "ERR already_counted" }
+      == if is_lost { totals(10) } else { "ERR already_counted" }
     expect history("lou", "north") == ["1 lou t1 10.000 report a lh10 1"]
   })
 }
@@ -1633,25 +1613,23 @@ test "a shutdown answers a report that's waiting for the disk" {
     set_disk_fault(:slow(2s))
     expect write_bytes("lou", "REPORT t1 north a lh10 1\n", 100ms).bytes() == ""
     send_sigterm()
-    expect write_bytes("lou", "", 1s).bytes() == "{north_at(10)}\n"
+    expect write_bytes("lou", "", 1s).bytes() == "{totals(10)}\n"
   })
 }
 
 test "a restart brings back figures of real size, to the kilogram" {
   with_server(() => {
     sign_in(["eve", "lou", "bo"])
-    totals = "OK left=1955376.159 drawn=2283.127 allowance=1957659.286"
+    corrected = "OK left=1955376.159 drawn=2283.127 allowance=1957659.286"
     expect send("eve", "MODEL m1 lh17 17.237") == "OK"
     expect send("eve", "STOPE deep 1 0").starts_with("OK")
     expect send("eve", "REVISE r1 deep 876302.277 1234").starts_with("OK")
     expect send("eve", "POINT deep a") == "OK"
     expect send("lou", "REPORT t1 deep a lh17 137").starts_with("OK")
-    expect send("bo", "CORRECT c1 deep -78.342 survey") == totals
+    expect send("bo", "CORRECT c1 deep -78.342 survey") == corrected
 
-    if each(true, false) { power_loss() } else { send_sigterm() }
-    start([])
-    reconnect(["eve", "lou"])
-    expect send("lou", "LEFT deep") == totals
+    restart(["eve", "lou"])
+    expect send("lou", "LEFT deep") == corrected
     expect history("lou", "deep")
       == ["1 lou t1 2361.469 report a lh17 137", "2 bo c1 -78.342 correction survey"]
     expect send("eve", "MODEL m1 lh17 17.237") == "ERR already_counted"
@@ -1662,7 +1640,7 @@ test "a restart brings back figures of real size, to the kilogram" {
 
 test "a new build takes over after a shutdown, but won't run the commands that a kill left" {
   with_north(() => {
-    expect send("lou", "REPORT t1 north a lh10 3") == north_at(30)
+    expect send("lou", "REPORT t1 north a lh10 3") == totals(30)
     if each(false, true) {
       kill()
       since = checkpoint()
@@ -1674,7 +1652,7 @@ test "a new build takes over after a shutdown, but won't run the commands that a
     send_sigterm()
     start_build(1, [])
     reconnect(["lou"])
-    expect send("lou", "LEFT north") == north_at(30)
+    expect send("lou", "LEFT north") == totals(30)
   })
 }
 
@@ -1682,7 +1660,7 @@ test "with DATA_THERE, the server won't start again from nothing" {
   with_north(() => {
     start(["DATA_THERE=1"])
     reconnect(["lou"])
-    expect send("lou", "LEFT north") == north_at(0)
+    expect send("lou", "LEFT north") == totals(0)
 
     send_sigterm()
     since = checkpoint()
@@ -1733,7 +1711,7 @@ test "a mine that an earlier build saved whole is loaded, and then saved again" 
     for build in 1..=2 {
       start_build(build, [])
       sign_in(["lou"])
-      expect send("lou", "LEFT north") == north_at(28)
+      expect send("lou", "LEFT north") == totals(28)
       expect history("lou", "north")
         == ["1 lou t1 30.000 report a lh10 3", "2 bo c1 -2.000 correction survey"]
       expect send("lou", "REPORT t1 north a lh10 3") == "ERR already_counted"
@@ -1968,13 +1946,11 @@ test "striking a report that an earlier build only logged moves no taken" {
     replace_data(unstruck_rows + unstruck_commands)
     start_build(1, ["DATA_NEW_RULES=1"])
     sign_in(["bo"])
-    expect send("bo", "STRIKE k1 east 3 never hauled") == north_at(35)
+    expect send("bo", "STRIKE k1 east 3 never hauled") == totals(35)
     expect plans("bo", "east 1") == ["2 eve a=15.000/40.000"]
 
-    if each(true, false) { power_loss() } else { send_sigterm() }
-    start_build(1, ["DATA_NEW_RULES=1"])
-    reconnect(["bo"])
-    expect send("bo", "LEFT east") == north_at(35)
+    restart(["bo"])
+    expect send("bo", "LEFT east") == totals(35)
     expect plans("bo", "east 1") == ["2 eve a=15.000/40.000"]
   })
 }
@@ -2024,7 +2000,7 @@ test "what a build without maybe_corrected accepted still stands" {
     if is_killed { start_build(1, ["DATA_NEW_RULES=1"]) } else { start_build(1, []) }
     for _ in 0..2 {
       sign_in(["ben"])
-      expect send("ben", "LEFT h") == hundred_at(20)
+      expect send("ben", "LEFT h") == totals(20, of: 100)
       expect send("ben", "STRIKE k1 h 2 sent twice") == "ERR already_counted"
       expect send("ben", "STRIKE k2 h 1 typo") == "ERR maybe_corrected entry=3"
       expect history("ben", "h 2") == [
