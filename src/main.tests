@@ -600,8 +600,10 @@ test "a correction that names a point moves its total too, but not under 0" {
     }
 
     expect send("bo", "POINTS north") == "OK 2\n1 a open 30.000 130.000\n2 b closed 0.000 0.000"
-    expect history("bo", "north 2")
-      == ["3 bo c1 -10.000 point_correction b wrong point", "4 bo c2 -25.000 correction survey"]
+    expect page("bo", "HISTORY north 2") == [
+      "3 TIME bo c1 -10.000 point_correction b wrong point",
+      "4 TIME bo c2 -25.000 correction survey",
+    ]
   })
 }
 
@@ -622,10 +624,10 @@ test "a report is struck once, at the weight that it was counted at, even after 
     expect logged("bo", "STRIKE k2 north 1 typo")
       == `"level":"warn","msg":"refused","command":"strike","stope":"north","ticket":"k2","reason":"typo","user":"bo","why":"already_struck","entry":1}`
     expect send("bo", "POINTS north") == "OK 2\n1 a open 0.000 125.000\n2 b open 10.000 125.000"
-    expect history("bo", "north") == [
-      "1 lou t1 30.000 report a lh10 3",
-      "2 lou t2 10.000 report b lh10 1",
-      "3 bo k1 -30.000 strike 1 a reported twice",
+    expect page("bo", "HISTORY north") == [
+      "1 TIME lou t1 30.000 report a lh10 3",
+      "2 TIME lou t2 10.000 report b lh10 1",
+      "3 TIME bo k1 -30.000 strike 1 a reported twice",
     ]
   })
 }
@@ -672,27 +674,17 @@ test "a ticket is kept apart for each stope and model, and from reports" {
     expect send("max", "REPORT t1 north a lh10 1") == totals(10)
     expect send("max", "REPORT t2 north a lh10 1") == totals(20)
     expect send("max", "REVISE t2 north 100 350") == totals(20)
-    expect history("max", "north")
-      == ["1 max t1 10.000 report a lh10 1", "2 max t2 10.000 report a lh10 1"]
+    expect page("max", "HISTORY north")
+      == ["1 TIME max t1 10.000 report a lh10 1", "2 TIME max t2 10.000 report a lh10 1"]
   })
 }
 
-// Returns the lines of a reply to HISTORY, without their times.
-fn history(connection: Str, arguments: Str) -> List<Text> {
-  untimed(connection, "HISTORY {arguments}")
-}
-
-// The same, for PLANS.
-fn plans(connection: Str, arguments: Str) -> List<Text> { untimed(connection, "PLANS {arguments}") }
-
-fn untimed(connection: Str, request: Str) -> List<Text> {
-  lines = send(connection, request).lines().map(line => Text(line))
+// Returns the lines of a page of HISTORY or PLANS, with TIME in place of each time.
+fn page(connection: Str, query: Str) -> List<Text> {
+  lines = model.without_times(send(connection, query)).lines().map(line => Text(line))
   expect lines[0] == "OK {lines.size - 1}"
-  lines[1..].map(line => {
-    var words = line.words().list()
-    expect time.parse(words.remove(1)) is not none
-    words.join(" ")
-  })
+  expect lines[1..].all(line => line.words().get(1) == "TIME")
+  copy lines[1..]
 }
 
 test "the history has what was accepted, at the weight that it had then" {
@@ -704,10 +696,10 @@ test "the history has what was accepted, at the weight that it had then" {
     expect send("eve", "MODEL m2 lh10 12") == "OK"
     expect send("lee", "REPORT t1 north b lh10 1") == totals(42)
     expect send("bo", "CORRECT c1 north -2 half a bucket") == totals(40)
-    expect history("lou", "north") == [
-      "1 lou t1 30.000 report a lh10 3",
-      "2 lee t1 12.000 report b lh10 1",
-      "3 bo c1 -2.000 correction half a bucket",
+    expect page("lou", "HISTORY north") == [
+      "1 TIME lou t1 30.000 report a lh10 3",
+      "2 TIME lee t1 12.000 report b lh10 1",
+      "3 TIME bo c1 -2.000 correction half a bucket",
     ]
 
     before = send("lou", "HISTORY north")
@@ -744,10 +736,10 @@ test "an entry has the time that it arrived, and keeps its place if the clock is
 test "the history comes in pages of 100" {
   with_north(() => {
     _ = send("bo", List.filled_by(101, i => "CORRECT c{i + 1} north +1 survey").join("\n"))
-    expect history("lou", "north").size == 100
-    expect history("lou", "north 100") == ["101 bo c101 1.000 correction survey"]
-    expect history("lou", "north 101").is_empty()
-    expect history("lou", "north 5000").is_empty()
+    expect page("lou", "HISTORY north").size == 100
+    expect page("lou", "HISTORY north 100") == ["101 TIME bo c101 1.000 correction survey"]
+    expect page("lou", "HISTORY north 101").is_empty()
+    expect page("lou", "HISTORY north 5000").is_empty()
     expect send("lou", "HISTORY north -1") == "ERR invalid after"
   })
 }
@@ -783,7 +775,8 @@ test "a plan has to fit what's left, and is accepted once, even after a restart"
     }
 
     expect send("eve", "PLANS north") == before
-    expect plans("eve", "north") == ["1 eve b=0.000/100.000 a=0.000/5.000", "2 eve free"]
+    expect page("eve", "PLANS north")
+      == ["1 TIME eve b=0.000/100.000 a=0.000/5.000", "2 TIME eve free"]
   })
 }
 
@@ -818,7 +811,7 @@ test "a strike gives back what its report took under the plan in force, but not 
 
     restart(["bo"])
     expect send("bo", "STRIKE k1 north 3 never hauled") == totals(35)
-    expect plans("bo", "north 1") == ["2 eve a=0.000/60.000 b=10.000/10.000"]
+    expect page("bo", "PLANS north 1") == ["2 TIME eve a=0.000/60.000 b=10.000/10.000"]
   })
 }
 
@@ -829,7 +822,7 @@ test "striking a report from an earlier shift changes neither that shift's plan 
     expect send("eve", "PLAN p2 north a=30") == "OK plan=2"
     expect send("lou", "REPORT t2 north a lh10 3") == "{totals(50)} quota_left=0.000"
     expect send("bo", "STRIKE k1 north 1 never hauled") == totals(30)
-    expect plans("bo", "north") == ["1 eve a=20.000/60.000", "2 eve a=30.000/30.000"]
+    expect page("bo", "PLANS north") == ["1 TIME eve a=20.000/60.000", "2 TIME eve a=30.000/30.000"]
     expect send("bo", "POINTS north") == "OK 2\n1 a open 30.000 0.000\n2 b open 0.000 0.000"
   })
 }
@@ -839,9 +832,9 @@ test "the plans come in pages of 100, with the times that they arrived" {
     _ = send("eve", List.filled_by(100, i => "PLAN p{i + 1} north a={i + 1}").join("\n"))
     scenarios.move_clock(8h)
     (sent, answered) = timed("eve", "PLAN p101 north free")
-    expect plans("lou", "north").size == 100
-    expect plans("lou", "north 99") == ["100 eve a=0.000/100.000", "101 eve free"]
-    expect plans("lou", "north {each(101, 5000)}").is_empty()
+    expect page("lou", "PLANS north").size == 100
+    expect page("lou", "PLANS north 99") == ["100 TIME eve a=0.000/100.000", "101 TIME eve free"]
+    expect page("lou", "PLANS north {each(101, 5000)}").is_empty()
     expect send("lou", "PLANS north -1") == "ERR invalid after"
     expect send("lou", "PLANS south") == "ERR unknown_stope"
 
@@ -1081,17 +1074,13 @@ test "three shifts under plans, and a restart" {
     expect send("lou", "REPORT t4 west b st14 1") == "ERR over_quota left=0.000"
     expect send("lou", "REPORT t4 west a st14 1")
       == "OK left=377.500 drawn=122.500 allowance=500.000 quota_left=12.500"
-    expect model.without_times(send("viv", "HISTORY west 4")) == """
-      OK 3
-      5 TIME bo k2 -40.000 point_correction a counted twice
-      6 TIME bo k3 70.000 point_correction b not reported
-      7 TIME lou t4 12.500 report a st14 1
-      """
+    expect page("viv", "HISTORY west 4") == [
+      "5 TIME bo k2 -40.000 point_correction a counted twice",
+      "6 TIME bo k3 70.000 point_correction b not reported",
+      "7 TIME lou t4 12.500 report a st14 1",
+    ]
 
-    expect model.without_times(send("viv", "PLANS west")) == """
-      OK 1
-      1 TIME eve b=70.000/60.000 a=12.500/25.000
-      """
+    expect page("viv", "PLANS west") == ["1 TIME eve b=70.000/60.000 a=12.500/25.000"]
 
     // The next shift's plan, and the last one sent again.
     expect send("ed", "PLAN p1 west a=300 c=77.501") == "ERR over_draw left=377.500"
@@ -1120,12 +1109,11 @@ test "three shifts under plans, and a restart" {
     expect send("eve", "PLAN p2 west free") == "OK plan=3"
     expect send("lou", "REPORT t6 west b st14 1")
       == "OK left=27.500 drawn=160.000 allowance=187.500"
-    expect model.without_times(send("viv", "PLANS west")) == """
-      OK 3
-      1 TIME eve b=70.000/60.000 a=12.500/25.000
-      2 TIME ed a=0.000/300.000 c=25.000/77.500
-      3 TIME eve free
-      """
+    expect page("viv", "PLANS west") == [
+      "1 TIME eve b=70.000/60.000 a=12.500/25.000",
+      "2 TIME ed a=0.000/300.000 c=25.000/77.500",
+      "3 TIME eve free",
+    ]
 
     // Sue reaches her limit of closures.
     for n in 1..=10 {
@@ -1158,11 +1146,8 @@ test "a shift with mistaken reports, and a restart" {
     expect send("bo", "STRIKE k1 south 2 reported twice")
       == "OK left=465.500 drawn=34.500 allowance=500.000"
     expect send("lou", "REPORT t2 south a r17 2") == "ERR already_counted"
-    expect model.without_times(send("viv", "HISTORY south 1")) == """
-      OK 2
-      2 TIME lou t2 34.500 report a r17 2
-      3 TIME bo k1 -34.500 strike 2 a reported twice
-      """
+    expect page("viv", "HISTORY south 1")
+      == ["2 TIME lou t2 34.500 report a r17 2", "3 TIME bo k1 -34.500 strike 2 a reported twice"]
 
     // Strikes that change nothing.
     expect send("bo", "STRIKE k1 south 2 reported twice") == "ERR already_counted"
@@ -1186,10 +1171,7 @@ test "a shift with mistaken reports, and a restart" {
       == "OK left=465.500 drawn=34.500 allowance=500.000"
     expect send("lou", "REPORT t4 south a r17 2")
       == "OK left=425.500 drawn=74.500 allowance=500.000 quota_left=20.000"
-    expect model.without_times(send("viv", "PLANS south")) == """
-      OK 1
-      1 TIME eve a=40.000/60.000 b=0.000/40.000
-      """
+    expect page("viv", "PLANS south") == ["1 TIME eve a=40.000/60.000 b=0.000/40.000"]
 
     expect send("viv", "POINTS south") == """
       OK 2
@@ -1204,10 +1186,7 @@ test "a shift with mistaken reports, and a restart" {
       == "OK left=435.500 drawn=64.500 allowance=500.000 quota_left=30.000"
     expect send("ben", "STRIKE k1 south 1 never hauled")
       == "OK left=470.000 drawn=30.000 allowance=500.000"
-    expect model.without_times(send("viv", "PLANS south")) == """
-      OK 1
-      1 TIME eve a=30.000/60.000 b=0.000/40.000
-      """
+    expect page("viv", "PLANS south") == ["1 TIME eve a=30.000/60.000 b=0.000/40.000"]
 
     expect send("bo", "STRIKE k4 south 6 typo") == "ERR below_zero drawn=30.000"
     expect send("bo", "CORRECT k4 south +50 survey")
@@ -1238,10 +1217,7 @@ test "a shift with mistaken reports, and a restart" {
     expect send("ben", "STRIKE k2 south 4 was from a") == "ERR already_struck"
     expect send("ben", "STRIKE k2 south 8 reported twice")
       == "OK left=440.000 drawn=60.000 allowance=500.000"
-    expect model.without_times(send("viv", "PLANS south")) == """
-      OK 1
-      1 TIME eve a=10.000/60.000 b=0.000/40.000
-      """
+    expect page("viv", "PLANS south") == ["1 TIME eve a=10.000/60.000 b=0.000/40.000"]
   })
 }
 
@@ -1423,8 +1399,8 @@ test "whatever fails, replies stay true, and a total is the sum of its history" 
     expect_serial_order(first, raced + retried + checked)
 
     sign_in(["viv"])
-    sum = history("viv", "north").sum(line => {
-      decimal.read(line.words().list()[3], 3) else panic("that's the weight")
+    sum = page("viv", "HISTORY north").sum(line => {
+      decimal.read(line.words().list()[4], 3) else panic("that's the weight")
     })
 
     expect send("viv", "LEFT north").contains(" drawn={decimal.text(sum, 3)} ")
@@ -1525,7 +1501,8 @@ test "whatever fails, a report is struck once" {
     expect_serial_order(first, raced + retried + checked)
 
     sign_in(["viv"])
-    expect history("viv", "north").count(line => line.ends_with(" -0.011 strike 1 a typo")) == 1
+    expect page("viv", "HISTORY north").count(line => line.ends_with(" -0.011 strike 1 a typo"))
+      == 1
   })
 }
 
@@ -1557,7 +1534,7 @@ test "whatever fails, no report is struck after a CORRECT that matches it" {
     expect_serial_order(first, raced + retried + checked)
 
     sign_in(["viv"])
-    undoings = history("viv", "north").filter(line => line.contains(" -0.011 "))
+    undoings = page("viv", "HISTORY north").filter(line => line.contains(" -0.011 "))
     expect not undoings[1..].any(line => line.contains(" strike "))
   })
 }
@@ -1602,7 +1579,7 @@ test "a report that may have been saved is unconfirmed, and counts once when it'
     reconnect(["lou"])
     expect send("lou", "REPORT t1 north a lh10 1")
       == if is_lost { totals(10) } else { "ERR already_counted" }
-    expect history("lou", "north") == ["1 lou t1 10.000 report a lh10 1"]
+    expect page("lou", "HISTORY north") == ["1 TIME lou t1 10.000 report a lh10 1"]
   })
 }
 
@@ -1630,8 +1607,8 @@ test "a restart brings back figures of real size, to the kilogram" {
 
     restart(["eve", "lou"])
     expect send("lou", "LEFT deep") == corrected
-    expect history("lou", "deep")
-      == ["1 lou t1 2361.469 report a lh17 137", "2 bo c1 -78.342 correction survey"]
+    expect page("lou", "HISTORY deep")
+      == ["1 TIME lou t1 2361.469 report a lh17 137", "2 TIME bo c1 -78.342 correction survey"]
     expect send("eve", "MODEL m1 lh17 17.237") == "ERR already_counted"
     expect send("eve", "REVISE r1 deep 876302.277 1234") == "ERR already_counted"
     expect send("lou", "REPORT t2 deep a lh17 1").contains(" drawn=2300.364 ")
@@ -1712,8 +1689,8 @@ test "a mine that an earlier build saved whole is loaded, and then saved again" 
       start_build(build, [])
       sign_in(["lou"])
       expect send("lou", "LEFT north") == totals(28)
-      expect history("lou", "north")
-        == ["1 lou t1 30.000 report a lh10 3", "2 bo c1 -2.000 correction survey"]
+      expect page("lou", "HISTORY north")
+        == ["1 TIME lou t1 30.000 report a lh10 3", "2 TIME bo c1 -2.000 correction survey"]
       expect send("lou", "REPORT t1 north a lh10 3") == "ERR already_counted"
       expect send("lou", "REPORT t2 north b lh10 1") == "ERR closed dilution"
       expect send("lou", "CLOSURES north") == "OK 1\n1 b - dilution"
@@ -1799,10 +1776,10 @@ test "with DATA_NEW_RULES, the commands that an earlier build logged do what the
       start_build(build, ["DATA_NEW_RULES=1"])
       sign_in(["lou"])
       expect send("lou", "LEFT east") == "OK left=185.000 drawn=35.000 allowance=220.000"
-      expect history("lou", "east") == [
-        "1 lou t1 10.400 report b lh10 1",
-        "2 lou t3 25.000 report b lh10 2",
-        "3 bo c1 -0.400 correction survey",
+      expect page("lou", "HISTORY east") == [
+        "1 TIME lou t1 10.400 report b lh10 1",
+        "2 TIME lou t3 25.000 report b lh10 2",
+        "3 TIME bo c1 -0.400 correction survey",
       ]
       expect send("lou", "REPORT t4 east a lh10 1") == "ERR closed survey"
       expect send("lou", "REPORT t4 east b lh10 15") == "ERR over_draw left=185.000"
@@ -1918,7 +1895,8 @@ test "with DATA_NEW_RULES, what a build without strikes logged is taken under it
       start_build(build, ["DATA_NEW_RULES=1"])
       sign_in(["lou"])
       expect send("lou", "POINTS east") == "OK 1\n1 a open 55.000 25.000"
-      expect plans("lou", "east") == ["1 eve a=40.000/50.000", "2 eve a=15.000/40.000"]
+      expect page("lou", "PLANS east")
+        == ["1 TIME eve a=40.000/50.000", "2 TIME eve a=15.000/40.000"]
       expect send("lou", "REPORT t3 east a lh10 2") == "ERR already_counted"
       scenarios.close("lou")
       send_sigterm()
@@ -1937,7 +1915,7 @@ test "striking a report that an earlier build saved moves no taken" {
       == "OK left=115.000 drawn=20.000 allowance=135.000 quota_left=0.000"
     expect send("bo", "STRIKE k2 east 3 wrong stope")
       == "OK left=135.000 drawn=0.000 allowance=135.000"
-    expect plans("viv", "east") == ["1 eve a=30.000/50.000"]
+    expect page("viv", "PLANS east") == ["1 TIME eve a=30.000/50.000"]
   })
 }
 
@@ -1947,11 +1925,11 @@ test "striking a report that an earlier build only logged moves no taken" {
     start_build(1, ["DATA_NEW_RULES=1"])
     sign_in(["bo"])
     expect send("bo", "STRIKE k1 east 3 never hauled") == totals(35)
-    expect plans("bo", "east 1") == ["2 eve a=15.000/40.000"]
+    expect page("bo", "PLANS east 1") == ["2 TIME eve a=15.000/40.000"]
 
     restart(["bo"])
     expect send("bo", "LEFT east") == totals(35)
-    expect plans("bo", "east 1") == ["2 eve a=15.000/40.000"]
+    expect page("bo", "PLANS east 1") == ["2 TIME eve a=15.000/40.000"]
   })
 }
 
@@ -2003,10 +1981,10 @@ test "what a build without maybe_corrected accepted still stands" {
       expect send("ben", "LEFT h") == totals(20, of: 100)
       expect send("ben", "STRIKE k1 h 2 sent twice") == "ERR already_counted"
       expect send("ben", "STRIKE k2 h 1 typo") == "ERR maybe_corrected entry=3"
-      expect history("ben", "h 2") == [
-        "3 bo k1 -30.000 point_correction a sent twice",
-        "4 ben k1 -30.000 strike 2 a sent twice",
-        "5 bo k2 20.000 correction point=a missed",
+      expect page("ben", "HISTORY h 2") == [
+        "3 TIME bo k1 -30.000 point_correction a sent twice",
+        "4 TIME ben k1 -30.000 strike 2 a sent twice",
+        "5 TIME bo k2 20.000 correction point=a missed",
       ]
       scenarios.close("ben")
       send_sigterm()
