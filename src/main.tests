@@ -1323,10 +1323,10 @@ fn race(round: Str, clients: [List<Step>]) -> List<List<Call<Step, Text>>> {
   })
 }
 
-// Enters model.setup in the server, and returns a model that has had the same.
-fn set_up() -> Model {
+// Enters model.setup and then `more` in the server, and returns a model that has had the same.
+fn set_up(more: [Step] = []) -> Model {
   var expected = Model {}
-  for at, step in model.setup { expect attempt("setup-{at}", step) == expected.reply(step) }
+  for at, step in model.setup + more { expect attempt("setup-{at}", step) == expected.reply(step) }
 
   expected
 }
@@ -1346,6 +1346,30 @@ fn expect_all_answered(calls: [List<Call<Step, Text>>]) {
   }
 }
 
+// Races the clients in many orders, and then takes the steps in `checks`.
+fn race_in_any_order(first: Model, clients: [List<Step>], checks: List<Step>) {
+  calls = simulate(only: [], () => race("race", clients)) + race("check", [checks])
+  expect_all_answered(calls)
+  expect_serial_order(first, calls)
+}
+
+// Races the clients many times, with a crash, a power cut, a full disk or a failed sync at each
+// write. It then sends `retries`, cuts the power, and takes the steps in `checks`.
+fn race_through_faults(
+  first: Model,
+  clients: [List<Step>],
+  retries: List<Step>,
+  checks: List<Step>,
+) {
+  raced = simulate(() => race("race", clients))
+  retried = race("retry", [retries])
+  power_loss()
+  start([])
+  checked = race("check", [checks])
+  expect_all_answered(retried + checked)
+  expect_serial_order(first, raced + retried + checked)
+}
+
 const figures: List<Step> = [:points(:north, 0), :plans(:north, 0)]
 
 // The two loaders want 58 kg of north's 40.
@@ -1356,12 +1380,7 @@ const rivals: List<List<Step>> = [
 ]
 
 test "loaders who race for a stope's last tonnes get the replies of some serial order" {
-  with_server(() => {
-    first = set_up()
-    calls = simulate(only: [], () => race("race", rivals)) + race("check", [[:left(:north)]])
-    expect_all_answered(calls)
-    expect_serial_order(first, calls)
-  })
+  with_server(() => { race_in_any_order(set_up(), rivals, checks: [:left(:north)]) })
 }
 
 test "any clients at once get the replies of some serial order" (clients: [[Step; 4]; 3]) {
@@ -1384,19 +1403,12 @@ test "a report that's sent on two connections at once is counted once" {
   })
 }
 
-// This runs many times, with a crash, a power cut, a full disk or a failed sync at each write.
 test "whatever fails, replies stay true, and a total is the sum of its history" {
   with_server(() => {
-    first = set_up()
-    raced = simulate(() => race("race", rivals))
-
-    // Everyone sends their requests again, and then the power fails.
-    retried = race("retry", [rivals.join([])])
-    power_loss()
-    start([])
-    checked = race("check", [[:left(:north), :report(:lou, 3, :north, :a, :small, 1)]])
-    expect_all_answered(retried + checked)
-    expect_serial_order(first, raced + retried + checked)
+    race_through_faults(set_up(), rivals, retries: rivals.join([]), checks: [
+      :left(:north),
+      :report(:lou, 3, :north, :a, :small, 1),
+    ])
 
     sign_in(["viv"])
     sum = page("viv", "HISTORY north").sum(line => {
@@ -1417,15 +1429,12 @@ const deciders: List<List<Step>> = [
 
 test "whatever fails, a decision that's sent again doesn't undo a newer one" {
   with_server(() => {
-    first = set_up()
-    raced = simulate(() => race("race", deciders))
-    retried = race("retry", [deciders.join([])])
-    power_loss()
-    start([])
-    checks: List<Step> = [:report(:lou, 1, :north, :b, :small, 1), :closures(:north, 0)]
-    checked = race("check", [deciders[0] + checks])
-    expect_all_answered(retried + checked)
-    expect_serial_order(first, raced + retried + checked)
+    race_through_faults(
+      set_up(),
+      deciders,
+      retries: deciders.join([]),
+      checks: deciders[0] + [:report(:lou, 1, :north, :b, :small, 1), :closures(:north, 0)],
+    )
   })
 }
 
@@ -1440,25 +1449,18 @@ const quota_rivals: List<List<Step>> = [
 
 test "loaders who race for a point's quota get the replies of some serial order" {
   with_server(() => {
-    var first = set_up()
-    expect attempt("plan", first_plan) == first.reply(first_plan)
-    calls = simulate(only: [], () => race("race", quota_rivals)) + race("check", [figures])
-    expect_all_answered(calls)
-    expect_serial_order(first, calls)
+    race_in_any_order(set_up([first_plan]), quota_rivals, checks: figures)
   })
 }
 
 test "whatever fails, quotas hold, and a plan takes effect whole and once" {
   with_server(() => {
-    var first = set_up()
-    expect attempt("plan", first_plan) == first.reply(first_plan)
-    raced = simulate(() => race("race", quota_rivals))
-    retried = race("retry", [figures + quota_rivals.join([]) + [first_plan]])
-    power_loss()
-    start([])
-    checked = race("check", [figures + quota_rivals[2]])
-    expect_all_answered(retried + checked)
-    expect_serial_order(first, raced + retried + checked)
+    race_through_faults(
+      set_up([first_plan]),
+      quota_rivals,
+      retries: figures + quota_rivals.join([]) + [first_plan],
+      checks: figures + quota_rivals[2],
+    )
   })
 }
 
@@ -1471,34 +1473,20 @@ const strikers: List<List<Step>> = [
   [:plan(:ed, 1, :north, :one(:a, 6))],
 ]
 
-fn set_up_mistake() -> Model {
-  var expected = set_up()
-  for at, step in [first_plan, mistake] {
-    expect attempt("mistake-{at}", step) == expected.reply(step)
-  }
-
-  expected
-}
-
 test "shift bosses who race to strike a report get the replies of some serial order" {
   with_server(() => {
-    first = set_up_mistake()
-    calls = simulate(only: [], () => race("race", strikers)) + race("check", [figures])
-    expect_all_answered(calls)
-    expect_serial_order(first, calls)
+    race_in_any_order(set_up([first_plan, mistake]), strikers, checks: figures)
   })
 }
 
 test "whatever fails, a report is struck once" {
   with_server(() => {
-    first = set_up_mistake()
-    raced = simulate(() => race("race", strikers))
-    retried = race("retry", [figures + strikers.join([])])
-    power_loss()
-    start([])
-    checked = race("check", [figures + [:strike(:bo, 2, :north, 1), mistake]])
-    expect_all_answered(retried + checked)
-    expect_serial_order(first, raced + retried + checked)
+    race_through_faults(
+      set_up([first_plan, mistake]),
+      strikers,
+      retries: figures + strikers.join([]),
+      checks: figures + [:strike(:bo, 2, :north, 1), mistake],
+    )
 
     sign_in(["viv"])
     expect page("viv", "HISTORY north").count(line => line.ends_with(" -0.011 strike 1 a typo"))
@@ -1515,23 +1503,18 @@ const menders: List<List<Step>> = [
 
 test "shift bosses who race to correct and strike a report get the replies of some serial order" {
   with_server(() => {
-    first = set_up_mistake()
-    calls = simulate(only: [], () => race("race", menders)) + race("check", [figures])
-    expect_all_answered(calls)
-    expect_serial_order(first, calls)
+    race_in_any_order(set_up([first_plan, mistake]), menders, checks: figures)
   })
 }
 
 test "whatever fails, no report is struck after a CORRECT that matches it" {
   with_server(() => {
-    first = set_up_mistake()
-    raced = simulate(() => race("race", menders))
-    retried = race("retry", [menders.join([])])
-    power_loss()
-    start([])
-    checked = race("check", [figures + menders[1]])
-    expect_all_answered(retried + checked)
-    expect_serial_order(first, raced + retried + checked)
+    race_through_faults(
+      set_up([first_plan, mistake]),
+      menders,
+      retries: menders.join([]),
+      checks: figures + menders[1],
+    )
 
     sign_in(["viv"])
     undoings = page("viv", "HISTORY north").filter(line => line.contains(" -0.011 "))
@@ -1682,12 +1665,25 @@ fn replace_data(file_1: Str) {
   scenarios.write_file("data/state_machine.1", from_hex(file_1))
 }
 
+// What a build needs in order to start on the commands that another one logged.
+const new_rules: List<Text> = ["DATA_NEW_RULES=1"]
+
+// Upgrades from an earlier build's data, and then from what this build saved of it. It signs the
+// people in and calls `check` each time.
+fn after_each_upgrade(saved: Str, settings: [Text], people: [Str], check: fn()) {
+  replace_data(saved)
+  for build in 1..=2 {
+    start_build(build, settings)
+    sign_in(people)
+    check()
+    for person in people { scenarios.close(person) }
+    send_sigterm()
+  }
+}
+
 test "a mine that an earlier build saved whole is loaded, and then saved again" {
   with_server(() => {
-    replace_data(old_file_1)
-    for build in 1..=2 {
-      start_build(build, [])
-      sign_in(["lou"])
+    after_each_upgrade(old_file_1, [], ["lou"], () => {
       expect send("lou", "LEFT north") == totals(28)
       expect page("lou", "HISTORY north")
         == ["1 TIME lou t1 30.000 report a lh10 3", "2 TIME bo c1 -2.000 correction survey"]
@@ -1696,9 +1692,7 @@ test "a mine that an earlier build saved whole is loaded, and then saved again" 
       expect send("lou", "CLOSURES north") == "OK 1\n1 b - dilution"
       expect send("lou", "POINTS north") == "OK 2\n1 a open 30.000 107.000\n2 b closed 0.000 0.000"
       expect send("lou", "REPORT t2 north a lh10 11") == "ERR over_draw left=107.000"
-      scenarios.close("lou")
-      send_sigterm()
-    }
+    })
   })
 }
 
@@ -1715,18 +1709,13 @@ const old_rows = """
 
 test "a mine that an earlier build saved in rows is loaded, and then saved again" {
   with_server(() => {
-    replace_data(old_rows)
-    for build in 1..=2 {
-      start_build(build, [])
-      sign_in(["lou"])
+    after_each_upgrade(old_rows, [], ["lou"], () => {
       expect send("lou", "LEFT east") == "OK left=124.600 drawn=10.400 allowance=135.000"
       expect send("lou", "REPORT t2 east a lh10 12") == "ERR over_draw left=124.600"
       expect send("lou", "REPORT t2 east b lh10 1") == "ERR closed dilution"
       expect send("lou", "REPORT t2 east c lh10 1") == "ERR closed hung up"
       expect send("lou", "CLOSURES east") == "OK 2\n1 c - hung up\n2 b - dilution"
-      scenarios.close("lou")
-      send_sigterm()
-    }
+    })
   })
 }
 
@@ -1771,10 +1760,7 @@ const old_commands = """
 
 test "with DATA_NEW_RULES, the commands that an earlier build logged do what they did then" {
   with_server(() => {
-    replace_data(old_rows + old_commands)
-    for build in 1..=2 {
-      start_build(build, ["DATA_NEW_RULES=1"])
-      sign_in(["lou"])
+    after_each_upgrade(old_rows + old_commands, new_rules, ["lou"], () => {
       expect send("lou", "LEFT east") == "OK left=185.000 drawn=35.000 allowance=220.000"
       expect page("lou", "HISTORY east") == [
         "1 TIME lou t1 10.400 report b lh10 1",
@@ -1786,9 +1772,7 @@ test "with DATA_NEW_RULES, the commands that an earlier build logged do what the
       expect send("lou", "REPORT t4 east c lh10 1") == "ERR closed bad ground"
       expect send("lou", "REPORT t4 west a lh10 1") == "ERR over_draw left=1.000"
       expect send("lou", "CLOSURES east") == "OK 2\n1 c - bad ground\n2 a - survey"
-      scenarios.close("lou")
-      send_sigterm()
-    }
+    })
   })
 }
 
@@ -1831,34 +1815,24 @@ const unplanned_commands = """
 
 test "a mine that a build without plans saved is loaded, and then saved again" {
   with_server(() => {
-    replace_data(unplanned_rows)
-    for build in 1..=2 {
-      start_build(build, [])
-      sign_in(["viv"])
+    after_each_upgrade(unplanned_rows, [], ["viv"], () => {
       expect send("viv", "LEFT east") == "OK left=95.000 drawn=40.000 allowance=135.000"
       expect send("viv", "CLOSURES east") == "OK 1\n1 c sue hung up"
       expect send("viv", "POINTS east") == "OK 2\n1 c closed 10.400 0.000\n2 a open 31.200 95.000"
       expect send("viv", "PLANS east") == "OK 0"
-      scenarios.close("viv")
-      send_sigterm()
-    }
+    })
   })
 }
 
 test "with DATA_NEW_RULES, every closure that a build without plans logged still stands" {
   with_server(() => {
-    replace_data(unplanned_rows + unplanned_commands)
-    for build in 1..=2 {
-      start_build(build, ["DATA_NEW_RULES=1"])
-      sign_in(["sue", "bo"])
+    after_each_upgrade(unplanned_rows + unplanned_commands, new_rules, ["sue", "bo"], () => {
       expect send("sue", "LEFT east") == "OK left=82.600 drawn=52.400 allowance=135.000"
       expect send("bo", "CORRECT c2 east +2 survey") == "ERR already_counted"
       expect send("sue", "CLOSURES east").starts_with("OK 12\n")
       expect send("sue", "CLOSE east c check 11") == "OK closure=12"
       expect send("sue", "CLOSE east c check 12") == "ERR too_many_closures"
-      for person in ["sue", "bo"] { scenarios.close(person) }
-      send_sigterm()
-    }
+    })
   })
 }
 
@@ -1890,17 +1864,12 @@ const unstruck_commands = """
 
 test "with DATA_NEW_RULES, what a build without strikes logged is taken under its plans" {
   with_server(() => {
-    replace_data(unstruck_rows + unstruck_commands)
-    for build in 1..=2 {
-      start_build(build, ["DATA_NEW_RULES=1"])
-      sign_in(["lou"])
+    after_each_upgrade(unstruck_rows + unstruck_commands, new_rules, ["lou"], () => {
       expect send("lou", "POINTS east") == "OK 1\n1 a open 55.000 25.000"
       expect page("lou", "PLANS east")
         == ["1 TIME eve a=40.000/50.000", "2 TIME eve a=15.000/40.000"]
       expect send("lou", "REPORT t3 east a lh10 2") == "ERR already_counted"
-      scenarios.close("lou")
-      send_sigterm()
-    }
+    })
   })
 }
 
@@ -1922,7 +1891,7 @@ test "striking a report that an earlier build saved moves no taken" {
 test "striking a report that an earlier build only logged moves no taken" {
   with_server(() => {
     replace_data(unstruck_rows + unstruck_commands)
-    start_build(1, ["DATA_NEW_RULES=1"])
+    start_build(1, new_rules)
     sign_in(["bo"])
     expect send("bo", "STRIKE k1 east 3 never hauled") == totals(35)
     expect page("bo", "PLANS east 1") == ["2 TIME eve a=15.000/40.000"]
@@ -1974,10 +1943,8 @@ const unmatched_commands = """
 test "what a build without maybe_corrected accepted still stands" {
   with_server(() => {
     is_killed = each(false, true)
-    replace_data(if is_killed { unmatched_commands } else { unmatched_rows })
-    if is_killed { start_build(1, ["DATA_NEW_RULES=1"]) } else { start_build(1, []) }
-    for _ in 0..2 {
-      sign_in(["ben"])
+    saved = if is_killed { unmatched_commands } else { unmatched_rows }
+    after_each_upgrade(saved, if is_killed { new_rules } else { [] }, ["ben"], () => {
       expect send("ben", "LEFT h") == totals(20, of: 100)
       expect send("ben", "STRIKE k1 h 2 sent twice") == "ERR already_counted"
       expect send("ben", "STRIKE k2 h 1 typo") == "ERR maybe_corrected entry=3"
@@ -1986,9 +1953,6 @@ test "what a build without maybe_corrected accepted still stands" {
         "4 TIME ben k1 -30.000 strike 2 a sent twice",
         "5 TIME bo k2 20.000 correction point=a missed",
       ]
-      scenarios.close("ben")
-      send_sigterm()
-      start_build(2, [])
-    }
+    })
   })
 }
