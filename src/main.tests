@@ -10,10 +10,13 @@ import server/scenarios {
   checkpoint, kill, power_loss, send_sigterm, set_disk_fault, start, start_build, write_bytes,
 }
 import ./model { Model, Step }
+import ./scenes/helpers {
+  latin_1, logged, login, page, reconnect, restart, send, sign_in, timed, totals, with_north,
+}
 
 with scenarios
 
-const tokens_file = """
+pub const tokens_file = """
   lou 1 lou-0123456789abcdef
   lee 1 lee-0123456789abcdef
   bo 2 bo-0123456789abcdef
@@ -27,65 +30,13 @@ const tokens_file = """
   viv 0 viv-0123456789abcdef
   """
 
-fn with_server(scenario: fn()) {
+pub fn with_server(scenario: fn()) {
   scenarios.run(
     main,
     settings: ["--listen", "127.0.0.1:8090", "--data", "data", "--tokens", "tokens"],
     files: [("tokens", tokens_file)],
     scenario,
   )
-}
-
-fn login(person: Str) -> Text { "LOGIN {person}-0123456789abcdef" }
-
-// Opens a connection for each person, under their own name.
-fn sign_in(people: [Str]) {
-  for person in people { expect send(person, login(person)) == "OK {person}" }
-}
-
-// Replaces the connections that a restart has ended.
-fn reconnect(people: [Str]) {
-  for person in people { scenarios.close(person) }
-  sign_in(people)
-}
-
-// Stops the server and starts it again. The test runs once for each way that it can stop.
-fn restart(people: [Str]) {
-  match each(Stop.all) {
-    :shutdown => send_sigterm()
-    :crash => kill()
-    :power_cut => power_loss()
-  }
-
-  start([])
-  reconnect(people)
-}
-
-type Stop = shutdown | crash | power_cut
-
-// Sends a request on the named connection, which stays open. Returns the reply, which is empty if
-// there wasn't one.
-fn send(connection: Str, request: [u8]) -> Text {
-  write_bytes(connection, concat([request, "\n"]), 10s).bytes().utf8_lossy().trim_end()
-}
-
-// Starts a server whose stope north allows 135 t, through the points a and b, and whose model lh10
-// has a bucket of 10 t.
-fn with_north(scenario: fn()) {
-  with_server(() => {
-    sign_in(["lou", "lee", "bo", "sue", "eve"])
-    expect send("eve", "STOPE north 100 350") == totals(0)
-    for request in ["POINT north a", "POINT north b", "MODEL m1 lh10 10"] {
-      expect send("eve", request) == "OK"
-    }
-
-    scenario()
-  })
-}
-
-// The reply that gives a stope's totals, in whole tonnes. North allows 135.
-fn totals(drawn: Int, of: Int = 135) -> Text {
-  "OK left={of - drawn}.000 drawn={drawn}.000 allowance={of}.000"
 }
 
 test "a stope is entered once, and its allowance survives a power cut" {
@@ -679,14 +630,6 @@ test "a ticket is kept apart for each stope and model, and from reports" {
   })
 }
 
-// Returns the lines of a page of HISTORY or PLANS, with TIME in place of each time.
-fn page(connection: Str, query: Str) -> List<Text> {
-  lines = model.without_times(send(connection, query)).lines().map(line => Text(line))
-  expect lines[0] == "OK {lines.size - 1}"
-  expect lines[1..].all(line => line.words().get(1) == "TIME")
-  copy lines[1..]
-}
-
 test "the history has what was accepted, at the weight that it had then" {
   with_north(() => {
     expect send("lou", "HISTORY south") == "ERR unknown_stope"
@@ -706,13 +649,6 @@ test "the history has what was accepted, at the weight that it had then" {
     restart(["lou"])
     expect send("lou", "HISTORY north") == before
   })
-}
-
-// Sends a command, and returns the times just before and after it.
-fn timed(connection: Str, request: Str) -> (Moment, Moment) {
-  sent = Moment.from_ms(checkpoint().at)
-  expect send(connection, request).starts_with("OK ")
-  (sent, Moment.from_ms(checkpoint().at))
 }
 
 test "an entry has the time that it arrived, and keeps its place if the clock is set back" {
@@ -841,13 +777,6 @@ test "the plans come in pages of 100, with the times that they arrived" {
     words = send("lou", "PLANS north 100").lines()[1].words().map(word => Text(word))
     expect time.parse(words[1]) is some(stamped) and sent <= stamped <= answered
   })
-}
-
-// Sends a request, and returns what was logged for it, from after the time.
-fn logged(connection: Str, request: Str) -> Text {
-  since = checkpoint()
-  _ = send(connection, request)
-  since.log_lines().map(line => Text(line.cut(',').1 else line)).join("\n")
 }
 
 test "refusals, closures and corrections are logged, and tokens aren't" {
@@ -1220,9 +1149,6 @@ test "a shift with mistaken reports, and a restart" {
     expect page("viv", "PLANS south") == ["1 TIME eve a=10.000/60.000 b=0.000/40.000"]
   })
 }
-
-// Returns what a Latin-1 terminal would send.
-fn latin_1(text: Str) -> List<u8> { text.chars.map(c => u8(Int(c))) }
 
 test "a shift with slips that could miscount the draw, and a restart" {
   with_server(() => {
