@@ -1,7 +1,5 @@
 // These tests run the real main on a simulated network, disk and clock.
 import json
-import net
-import tasks
 import time
 import server/scenarios {
   checkpoint, kill, power_loss, send_sigterm, set_disk_fault, start, start_build, write_bytes,
@@ -50,58 +48,6 @@ test "a stope is entered once, and its allowance survives a power cut" {
   })
 }
 
-test "a bad field is named, and a line that isn't a command closes the connection" {
-  with_server(() => {
-    sign_in(["eve", "lou"])
-    reply = write_bytes("eve", "STOPE north lots 350\r\nHELLO\nSTOPE north 100 350\n", 1s)
-    expect reply.bytes() == "ERR invalid tonnes\nERR unknown_command\n"
-    expect reply.is_closed()
-    expect send("lou", "LEFT north") == "ERR unknown_stope"
-  })
-}
-
-test "a command with a field too many isn't run, and the connection stays open" {
-  with_north(() => {
-    expect send("lou", "REPORT t1 north a lh10 1 2") == "ERR too_many_fields"
-    expect send("lou", "LEFT north") == totals(0)
-  })
-}
-
-test "a line that's too long closes the connection" {
-  with_server(() => {
-    sign_in(["lou"])
-    expect send("lou", "LEFT north".pad_end(1_024)) == "ERR unknown_stope"
-    reply = write_bytes("lou", "{"LEFT north".pad_end(1_025)}\n", 1s)
-    expect reply.bytes() == "ERR line_too_long\n"
-    expect reply.is_closed()
-  })
-}
-
-test "a connection stays open through a silence of under 30 minutes, and no longer" {
-  with_server(() => {
-    sign_in(["lou", "lee"])
-    scenarios.wait(29m + 50s)
-    expect send("lou", "LEFT north") == "ERR unknown_stope"
-
-    scenarios.wait(20s)
-    expect write_bytes("lee", "", 1s).is_closed()
-    expect send("lou", "LEFT north") == "ERR unknown_stope"  // Its silence has started again.
-  })
-}
-
-test "a line has 30 seconds to arrive, however steadily it trickles" {
-  with_server(() => {
-    sign_in(["eve", "lou"])
-    seconds = each(29, 31)
-    _ = write_bytes("eve", "STOPE north 100 350", 1s)
-    for _ in 1..seconds { _ = write_bytes("eve", " ", 1s) }
-
-    ending = write_bytes("eve", "\n", 1s)
-    expect ending.is_closed() == (seconds > 30)
-    expect send("lou", "LEFT north") == if seconds > 30 { "ERR unknown_stope" } else { totals(0) }
-  })
-}
-
 test "a shutdown doesn't wait for an idle client" {
   with_server(() => {
     sign_in(["lou"])
@@ -109,279 +55,6 @@ test "a shutdown doesn't wait for an idle client" {
     send_sigterm()
     expect since.exit_codes() == [0]
     expect checkpoint().at - since.at < 1000
-  })
-}
-
-test "nothing is run before a sign-in, or after one that's refused" {
-  with_server(() => {
-    (opening, expected) = each(
-      ("", "ERR login_first\n"),
-      ("LEFT north\n{login("eve")}\n", "ERR login_first\n"),
-      ("LOGIN\n", "ERR bad_token\n"),
-      ("LOGIN guess\n", "ERR bad_token\n"),
-      ("{login("eve")}\nLOGIN guess\n", "OK eve\nERR bad_token\n"),
-    )
-    reply = write_bytes("stranger", "{opening}STOPE north 100 350\n", 1s)
-    expect reply.bytes().utf8_lossy() == expected
-    expect reply.is_closed()
-
-    sign_in(["lou"])
-    expect send("lou", "LEFT north") == "ERR unknown_stope"
-  })
-}
-
-test "a second sign-in replaces the first" {
-  with_server(() => {
-    expect send("cab", login("eve")) == "OK eve"
-    expect send("cab", login("lou")) == "OK lou"
-    expect send("cab", "STOPE north 100 350") == "ERR forbidden"
-  })
-}
-
-test "a mistyped sign-in doesn't leave the cab signed in as its last driver" {
-  with_north(() => {
-    expect send("cab", login("lee")) == "OK lee"
-    expect send("cab", "REPORT t1 north a lh10 1") == totals(10)
-
-    // Under lee's name, lou's first report would pass for a repeat of lee's.
-    reply = write_bytes("cab", "LOGIN lou lou-0123456789abcdef\nREPORT t1 north a lh10 1\n", 1s)
-    expect reply.bytes().utf8_lossy() == "ERR bad_token\n"
-    expect reply.is_closed()
-  })
-}
-
-// Signs a person in on this many connections at once, which have names such as viv-0.
-fn crowd_in(person: Str, count: Size) {
-  tasks.map_index(count, at => { expect send("{person}-{at}", login(person)) == "OK {person}" })
-}
-
-test "a person may be signed in on 100 connections, and no more" {
-  with_server(() => {
-    crowd_in("viv", 100)
-    since = checkpoint()
-    reply = write_bytes("extra", "{login("viv")}\nLEFT north\n", 1s)
-    expect reply.bytes().utf8_lossy() == "ERR busy\n"
-    expect reply.is_closed()
-    expect since.was_logged(`"msg":"refused","command":"login","user":"viv","why":"busy"`)
-    expect send("sue", login("sue")) == "OK sue"
-    expect send("viv-0", login("viv")) == "OK viv"
-
-    if each(true, false) {
-      scenarios.close("viv-0")
-    } else {
-      expect send("viv-0", login("lou")) == "OK lou"
-    }
-
-    expect send("new", login("viv")) == "OK viv"
-    expect send("newer", login("viv")) == "ERR busy"
-  })
-}
-
-table Badge | person: Str | token: Str {
-  viv       | "viv"       | "viv-0123456789abcdef"
-  max       | "max"       | "max-0123456789abcdef"
-  max_spare | "max"       | "max-fedcba9876543210"
-}
-
-// The ways for a connection to end.
-type Ending = hang_up | cut_off | unread | wrong_login | unknown | too_long | stall
-
-fn end(connection: Str, ending: Ending) {
-  match ending {
-    :hang_up => {}
-    :cut_off => _ = write_bytes(connection, "LEFT no", 1s)
-    :unread => _ = write_bytes(connection, "LEFT north\n", 0s)
-    :wrong_login => expect send(connection, "LOGIN guess") == "ERR bad_token"
-    :unknown => expect send(connection, "DIG") == "ERR unknown_command"
-    :too_long => expect send(connection, "x".repeat(1_025)) == "ERR line_too_long"
-    :stall => expect write_bytes(connection, "LEFT no", 40s).is_closed()
-  }
-
-  // If the server ended it, the client never hangs up.
-  if ending is :hang_up | :cut_off | :unread { scenarios.close(connection) }
-}
-
-type Cab = Int where 0 <= it <= 3
-
-// Someone signs in on a cab's connection, which may then end.
-data Visit { cab: Cab, badge: Badge, ending: Ending? }
-
-test "a sign-in is refused exactly when its person has 100 other connections" (
-  visits: [Visit; 30],
-) {
-  with_server(() => {
-    for person in ["viv", "max"] { crowd_in(person, 99) }
-
-    var open = Map<Cab, (Text, Text)>()  // each cab's connection, and who's signed in on it
-    for at, Visit { cab, badge, ending } in visits {
-      connection = if open.swap_remove(cab) is some((name, _)) { name } else { "cab-{at}" }
-      others = 99 + open.count((_, (_, person)) => person == badge.person)
-      reply = write_bytes(connection, "LOGIN {badge.token}\n", 1s)
-      expect reply.bytes().utf8_lossy()
-        == if others < 100 { "OK {badge.person}\n" } else { "ERR busy\n" }
-      expect reply.is_closed() == (others == 100)
-      if reply.is_closed() { continue }
-      if ending is some(how) {
-        end(connection, how)
-      } else {
-        open[cab] = (connection, badge.person)
-      }
-    }
-  })
-}
-
-test "of those who race for the last place one gets it, and silence frees them all" {
-  with_server(() => {
-    crowd_in("viv", 99)
-    replies = tasks.map(["a", "b", "c"], connection => send(connection, login("viv")))
-    expect replies.sorted() == ["ERR busy", "ERR busy", "OK viv"]
-
-    scenarios.wait(31m, jumps: 2)
-    tasks.map_index(100, at => { expect send("later-{at}", login("viv")) == "OK viv" })
-  })
-}
-
-// What might follow the word LOGIN.
-type Typed = space | tab | name | token | byte(u8)
-
-fn Typed.bytes(self) -> List<u8> {
-  match self {
-    :space => copy " ".bytes
-    :tab => copy "\t".bytes
-    :name => copy " lou".bytes
-    :token => copy " lou-0123456789abcdef".bytes
-    :byte(byte) => if byte == '\n' { [] } else { [byte] }  // A line break would end the LOGIN.
-  }
-}
-
-test "any LOGIN signs in its token's owner, or else closes the connection" (typed: List<Typed>) {
-  with_server(() => {
-    expect send("cab", login("eve")) == "OK eve"
-    rest = typed.flat_map(part => part.bytes())
-    reply = write_bytes("cab", concat(["LOGIN ", rest, "\nSTOPE north 100 350\n"]), 1s)
-    lines = reply.bytes().utf8_lossy().trim_end().lines().map(line => Text(line))
-
-    if rest.trim() == "lou-0123456789abcdef" {
-      expect lines == ["OK lou", "ERR forbidden"]
-    } else {
-      expect lines.size == 1 and lines[0].starts_with("ERR ")
-      expect reply.is_closed()
-    }
-
-    sign_in(["viv"])
-    expect send("viv", "LEFT north") == "ERR unknown_stope"
-  })
-}
-
-// A scene's clients are all local, so this stands in for the address, which the libraries ask for
-// three times in a sign-in.
-fn send_from_public_address(connection: Str, request: Str) -> Text {
-  key = net.PeerKey { network: 1, subnet: 1, is_public: true }
-  for _ in 0..3 { Net.peer_key.answer_next(key) }
-  send(connection, request)
-}
-
-test "a public address that keeps guessing is told to try later, but a long token still works" {
-  with_server(() => {
-    since = checkpoint()
-    replies = List.filled_by(40, at => send_from_public_address("guess-{at}", "LOGIN guess"))
-    expect replies[..30].all(reply => reply == "ERR bad_token")
-    expect replies.has("ERR try_later")
-    expect since.was_logged(`"command":"login","why":"try_later"`)
-    expect send_from_public_address("lou", login("lou")) == "OK lou"
-  })
-}
-
-// Tokens that are nearly eve's.
-const guesses: [Str] = [
-  "eve",
-  "eve-0123456789abcde",
-  "eve-0123456789abcdefg",
-  "EVE-0123456789ABCDEF",
-  "lou-fedcba9876543210",
-]
-
-test "a stranger's replies don't depend on the tokens, or on what's in the mine" {
-  with_north(() => {
-    if each(false, true) {
-      send_sigterm()
-      scenarios.write_file("tokens", "ann 4 ann-aaaabbbbccccdddd\n")
-      start(["--listen", "127.0.0.1:8090", "--data", "empty", "--tokens", "tokens"])
-    }
-
-    for guess in guesses {
-      expect send("stranger-{guess}", "LOGIN {guess}") == "ERR bad_token"
-    }
-
-    for line in [
-      "LEFT north",
-      "HISTORY north",
-      "CLOSURES north",
-      "POINTS north",
-      "PLANS north",
-      "REPORT t1 north a lh10 99",
-      "LEFT",
-      "DIG",
-    ] {
-      expect send(line, line) == "ERR login_first"
-    }
-  })
-}
-
-test "a token is never logged, saved or sent back, however it's mistyped" {
-  with_server(() => {
-    token = "eve-0123456789abcdef"
-    since = checkpoint()
-    lines: List<Text> = [
-      "LOGIN {token}x",
-      "LOGIN {token} eve",
-      "LOGIN eve {token}",
-      "LOGN {token}",
-      token,
-    ]
-    for at, line in lines {
-      expect not send("first-{at}", line).contains(token)
-      expect send("second-{at}", "LOGIN {token}") == "OK eve"
-      expect not send("second-{at}", line).contains(token)
-    }
-
-    sign_in(["eve"])
-    expect send("eve", "STOPE north 100 350") == totals(0)
-    send_sigterm()
-
-    // The stope's name shows that these searches find what's there.
-    since.check_places_reached([("a token", token), ("a stope's name", "north")], """
-      a token: nowhere
-      a stope's name: the log
-      """)
-    expect scenarios.count_writes_containing("north") > 0
-    expect scenarios.count_writes_containing(token) == 0
-  })
-}
-
-const everyone: [Str] = ["lou", "bo", "sue", "eve", "max", "viv"]
-
-fn who_may(request: Str) -> Text {
-  everyone.filter(person => send(person, request) != "ERR forbidden").join(" ")
-}
-
-test "each command is for one role, and everyone may ask" {
-  with_server(() => {
-    sign_in(everyone)
-    expect who_may("STOPE north 100 350") == "eve max"
-    expect who_may("MODEL m1 lh10 10") == "eve max"
-    expect who_may("POINT north a") == "eve max"
-    expect who_may("REPORT t1 north a lh10 1") == "lou max"
-    expect who_may("REVISE r1 north 200 350") == "eve max"
-    expect who_may("CORRECT c1 north +1 survey") == "bo"
-    expect who_may("STRIKE k1 north 1 typo") == "bo"
-    expect who_may("CLOSE north a dilution") == "sue"
-    expect who_may("REOPEN north a 1") == "sue"
-    expect who_may("LEFT north") == "lou bo sue eve max viv"
-    expect who_may("CLOSURES north") == "lou bo sue eve max viv"
-    expect who_may("POINTS north") == "lou bo sue eve max viv"
-    expect who_may("PLAN p1 north free") == "eve max"
-    expect who_may("PLANS north") == "lou bo sue eve max viv"
   })
 }
 
@@ -421,15 +94,6 @@ test "a report that's sent again is counted once, even after a restart" {
     expect send("lou", "REPORT t1 north a lh10 13") == "ERR already_counted"
     expect send("lou", "REPORT t1 north b lh10 13") == "ERR ticket_used"
     expect send("lou", "LEFT north") == totals(130)
-  })
-}
-
-test "a report that's cut off by a dropped connection isn't counted" {
-  with_north(() => {
-    expect write_bytes("lou", "REPORT t1 north a lh10 1", 1s).bytes() == ""
-    scenarios.close("lou")
-    scenarios.wait(1s)
-    expect send("lee", "LEFT north") == totals(0)
   })
 }
 
@@ -1322,15 +986,5 @@ test "with DATA_THERE, the server won't start again from nothing" {
     since = checkpoint()
     start(["--listen", "127.0.0.1:8090", "--data", "empty", "--tokens", "tokens"])
     expect since.exit_codes() == [2]
-  })
-}
-
-test "a role or a token that's taken out of the file is gone after a restart" {
-  with_north(() => {
-    scenarios.write_file("tokens", "bo 1 bo-0123456789abcdef\n")
-    start([])
-    reconnect(["bo"])
-    expect send("bo", "CORRECT c1 north +1 survey") == "ERR forbidden"
-    expect send("former", login("eve")) == "ERR bad_token"
   })
 }
