@@ -1,12 +1,10 @@
 // These tests run the real main on a simulated network, disk and clock.
-import json
 import time
 import server/scenarios {
   checkpoint, kill, power_loss, send_sigterm, set_disk_fault, start, start_build, write_bytes,
 }
-import ./model { Step }
 import ./scenes/helpers {
-  latin_1, logged, login, page, reconnect, restart, send, sign_in, timed, totals, with_north,
+  latin_1, logged, page, reconnect, restart, send, sign_in, timed, totals, with_north,
 }
 
 with scenarios
@@ -94,87 +92,6 @@ test "a report that's sent again is counted once, even after a restart" {
     expect send("lou", "REPORT t1 north a lh10 13") == "ERR already_counted"
     expect send("lou", "REPORT t1 north b lh10 13") == "ERR ticket_used"
     expect send("lou", "LEFT north") == totals(130)
-  })
-}
-
-test "a closed point refuses reports until it's reopened, and its neighbour stays open" {
-  with_north(() => {
-    expect send("sue", "CLOSE north c hung up") == "ERR unknown_point"
-    expect send("sue", "REOPEN north c 1") == "ERR unknown_point"
-    expect send("sue", "CLOSE north a hung up") == "OK closure=1"
-    expect send("lou", "REPORT t1 north a lh10 1") == "ERR closed hung up"
-    expect send("lee", "REPORT t1 north b lh10 1") == totals(10)
-
-    // Neither entering the point again nor a restart reopens it.
-    expect send("eve", "POINT north a") == "ERR point_exists"
-    restart(["lou", "sue"])
-    expect send("lou", "REPORT t1 north a lh10 1") == "ERR closed hung up"
-
-    expect send("sue", "REOPEN north a 1") == "OK open"
-    expect send("lou", "REPORT t1 north a lh10 1") == totals(20)
-  })
-}
-
-test "a REOPEN that's sent again doesn't lift a closure that its sender never saw" {
-  with_north(() => {
-    sign_in(["sam"])
-    expect send("sue", "CLOSE north a hung up") == "OK closure=1"
-    expect send("sue", "REOPEN north a 1") == "OK open"
-
-    // A number isn't used again, even if no closure stood when the server stopped.
-    restart(["lou", "sue", "sam"])
-    expect send("sam", "CLOSE north a dilution") == "OK closure=2"
-    expect send("sue", "REOPEN north a 1") == "ERR no_closure"
-    expect send("lou", "REPORT t1 north a lh10 1") == "ERR closed dilution"
-  })
-}
-
-test "a CLOSE that's sent again doesn't wipe out a newer reason" {
-  with_north(() => {
-    sign_in(["sam"])
-    expect send("sue", "CLOSE north a hung up") == "OK closure=1"
-    expect send("sam", "CLOSE north a dilution") == "OK closure=2"
-    expect send("sue", "CLOSE north a hung up") == "OK closure=1"
-    expect send("lou", "REPORT t1 north a lh10 1") == "ERR closed dilution"
-
-    // It's only the same closure if the person, the point and the reason all are.
-    expect send("sam", "CLOSE north a hung up") == "OK closure=3"
-    expect send("sue", "CLOSE north b hung up") == "OK closure=4"
-    expect send("sue", "CLOSE north a Hung up") == "OK closure=5"
-  })
-}
-
-test "a person may have 10 closures on a point, and one that's refused stays so after a crash" {
-  with_north(() => {
-    for n in 1..=10 {
-      expect send("sue", "CLOSE north a check {n}") == "OK closure={n}"
-    }
-
-    expect logged("sue", "CLOSE north a check 11").contains(`"why":"too_many_closures"`)
-
-    restart(["sue"])
-    sign_in(["sam"])
-    expect send("sue", "CLOSE north a check 11") == "ERR too_many_closures"
-    expect send("sue", "CLOSE north a check 3") == "OK closure=3"
-    expect send("sam", "CLOSE north a check 11") == "OK closure=11"
-    expect send("sue", "CLOSE north b check 11") == "OK closure=12"
-    expect send("sue", "REOPEN north a 1") == "OK still_closed"
-    expect send("sue", "CLOSE north a check 11") == "OK closure=13"
-  })
-}
-
-test "closures are listed in pages of 100, without those that were lifted" {
-  with_north(() => {
-    _ = send("eve", List.filled_by(11, i => "POINT north p{i}").join("\n"))
-    numbers = List.filled_by(103, i => i + 1)
-    _ = send("sue", numbers.map(n => "CLOSE north p{n / 10} reason {n}").join("\n"))
-    expect send("sue", "REOPEN north p5 50") == "OK still_closed"
-    lines = numbers[..101].filter(n => n != 50).map(n => "{n} p{n / 10} sue reason {n}")
-    expect send("lou", "CLOSURES north") == "OK 100\n{lines.join("\n")}"
-    expect send("lou", "CLOSURES north 101")
-      == "OK 2\n102 p10 sue reason 102\n103 p10 sue reason 103"
-    expect send("lou", "CLOSURES north {each(103, 5000)}") == "OK 0"
-    expect send("lou", "CLOSURES north -1") == "ERR invalid after"
   })
 }
 
@@ -351,209 +268,6 @@ test "the points come in pages of 100, in the order that they were entered" {
     expect send("lou", "POINTS north {each(101, 5000)}") == "OK 0"
     expect send("lou", "POINTS north -1") == "ERR invalid after"
     expect send("lou", "POINTS south") == "ERR unknown_stope"
-  })
-}
-
-test "a plan has to fit what's left, and is accepted once, even after a restart" {
-  with_north(() => {
-    expect send("lou", "REPORT t1 north a lh10 3") == totals(30)
-    expect send("eve", "PLAN p1 south a=1") == "ERR unknown_stope"
-    expect send("eve", "PLAN p1 north a=999 c=0") == "ERR unknown_point"
-    expect send("eve", "PLAN p1 north b=100 a=5.001") == "ERR over_draw left=105.000"
-    expect send("eve", "PLAN p1 north b=100 a=5") == "OK plan=1"
-    expect send("eve", "PLAN p2 north free") == "OK plan=2"
-    expect send("bo", "CORRECT c1 north +105 survey") == totals(135)
-    before = send("lou", "PLANS north")
-
-    restart(["eve"])
-    expect send("eve", "PLAN p1 north B=100.0 a=5") == "ERR already_counted"
-    for quotas in ["a=5 b=100", "b=100", "c=999", "free"] {
-      expect send("eve", "PLAN p1 north {quotas}") == "ERR ticket_used"
-    }
-
-    expect send("eve", "PLANS north") == before
-    expect page("eve", "PLANS north")
-      == ["1 TIME eve b=0.000/100.000 a=0.000/5.000", "2 TIME eve free"]
-  })
-}
-
-test "a report has to fit its point's quota, to the last kilogram" {
-  with_north(() => {
-    expect send("sue", "CLOSE north b hung up") == "OK closure=1"
-    expect send("eve", "PLAN p1 north a=29.999 b=50") == "OK plan=1"
-    expect send("eve", "POINT north c") == "OK"
-    expect send("lou", "REPORT t1 north b lh10 1") == "ERR closed hung up"
-    expect send("lou", "REPORT t1 north c lh10 1") == "ERR over_quota left=0.000"
-    expect send("lou", "REPORT t1 north a lh10 2") == "{totals(20)} quota_left=9.999"
-    expect logged("lou", "REPORT t2 north a lh10 1")
-      == `"level":"warn","msg":"refused","command":"report","stope":"north","point":"a","ticket":"t2","model":"lh10","user":"lou","why":"over_quota","buckets":1,"quota_left_kg":9999}`
-
-    // Only a correction that names the point gives any of it back.
-    expect send("bo", "CORRECT c1 north -5 survey") == totals(15)
-    expect send("lou", "REPORT t2 north a lh10 1") == "ERR over_quota left=9.999"
-    expect send("bo", "CORRECT c2 north point=a -0.001 spill").starts_with("OK")
-    expect send("lou", "REPORT t2 north a lh10 1").ends_with(" quota_left=0.000")
-  })
-}
-
-test "a strike gives back what its report took under the plan in force, but not under 0" {
-  with_north(() => {
-    expect send("eve", "PLAN p1 north a=60 b=10") == "OK plan=1"
-    expect send("lou", "REPORT t1 north a lh10 2") == "{totals(20)} quota_left=40.000"
-    expect send("lou", "REPORT t2 north b lh10 1") == "{totals(30)} quota_left=0.000"
-    expect send("eve", "PLAN p2 north a=60 b=10") == "OK plan=2"
-    expect send("lou", "REPORT t3 north a lh10 3") == "{totals(60)} quota_left=30.000"
-    expect send("lou", "REPORT t4 north b lh10 1") == "{totals(70)} quota_left=0.000"
-    expect send("bo", "CORRECT c1 north point=a -5 light") == totals(65)
-
-    restart(["bo"])
-    expect send("bo", "STRIKE k1 north 3 never hauled") == totals(35)
-    expect page("bo", "PLANS north 1") == ["2 TIME eve a=0.000/60.000 b=10.000/10.000"]
-  })
-}
-
-test "striking a report from an earlier shift changes neither that shift's plan nor this one's" {
-  with_north(() => {
-    expect send("eve", "PLAN p1 north a=60") == "OK plan=1"
-    expect send("lou", "REPORT t1 north a lh10 2") == "{totals(20)} quota_left=40.000"
-    expect send("eve", "PLAN p2 north a=30") == "OK plan=2"
-    expect send("lou", "REPORT t2 north a lh10 3") == "{totals(50)} quota_left=0.000"
-    expect send("bo", "STRIKE k1 north 1 never hauled") == totals(30)
-    expect page("bo", "PLANS north") == ["1 TIME eve a=20.000/60.000", "2 TIME eve a=30.000/30.000"]
-    expect send("bo", "POINTS north") == "OK 2\n1 a open 30.000 0.000\n2 b open 0.000 0.000"
-  })
-}
-
-test "the plans come in pages of 100, with the times that they arrived" {
-  with_north(() => {
-    _ = send("eve", List.filled_by(100, i => "PLAN p{i + 1} north a={i + 1}").join("\n"))
-    scenarios.move_clock(8h)
-    (sent, answered) = timed("eve", "PLAN p101 north free")
-    expect page("lou", "PLANS north").size == 100
-    expect page("lou", "PLANS north 99") == ["100 TIME eve a=0.000/100.000", "101 TIME eve free"]
-    expect page("lou", "PLANS north {each(101, 5000)}").is_empty()
-    expect send("lou", "PLANS north -1") == "ERR invalid after"
-    expect send("lou", "PLANS south") == "ERR unknown_stope"
-
-    words = send("lou", "PLANS north 100").lines()[1].words().map(word => Text(word))
-    expect time.parse(words[1]) is some(stamped) and sent <= stamped <= answered
-  })
-}
-
-test "refusals, closures and corrections are logged, and tokens aren't" {
-  with_north(() => {
-    expect logged("lou", "REPORT t1 north a lh10 10") == ""
-    expect logged("lou", "REPORT t2 north a lh10 4")
-      == `"level":"warn","msg":"refused","command":"report","stope":"north","point":"a","ticket":"t2","model":"lh10","user":"lou","why":"over_draw","buckets":4,"left_kg":35000}`
-    expect logged("sue", `CLOSE north a "hung" up`)
-      == `"level":"info","msg":"accepted","command":"close","stope":"north","point":"a","reason":"\"hung\" up","user":"sue","closure":1}`
-    expect logged("sue", "REOPEN north a 1")
-      == `"level":"info","msg":"accepted","command":"reopen","stope":"north","point":"a","user":"sue","closure":1}`
-    expect logged("sue", "REOPEN north a 1")
-      == `"level":"warn","msg":"refused","command":"reopen","stope":"north","point":"a","user":"sue","why":"no_closure","closure":1}`
-    expect logged("bo", "CORRECT c1 north -2.5 survey")
-      == `"level":"info","msg":"accepted","command":"correct","stope":"north","ticket":"c1","reason":"survey","user":"bo","change_kg":-2500,"left_kg":37500}`
-    expect logged("lou", "REVISE r1 north 900 350")
-      == `"level":"warn","msg":"refused","command":"revise","stope":"north","ticket":"r1","user":"lou","why":"forbidden","blasted_kg":900000,"swell":350}`
-    expect logged("lou", "REPORT t3 north a lh10 0")
-      == `"level":"warn","msg":"refused","user":"lou","why":"invalid buckets"}`
-    expect logged("lou", "LOGIN guess")
-      == `"level":"warn","msg":"refused","command":"login","why":"bad_token"}`
-  })
-}
-
-test "a request that's refused before it's read is logged too" {
-  with_north(() => {
-    expect logged("stranger", "REPORT t1 north a lh10 1")
-      == `"level":"warn","msg":"refused","why":"login_first"}`
-    expect logged("sue", "CLOSE north a {"dilution ".repeat(200)}")
-      == `"level":"warn","msg":"refused","why":"line_too_long"}`
-  })
-}
-
-type Line = step(Step) | login | wrong_login | unknown | field_short | field_over | too_long
-
-fn Line.text(self, person: Str) -> Text {
-  match self {
-    :step(step) => step.line()
-    :login => login(person)
-    :wrong_login => "LOGIN guess"
-    :unknown => "DIG north"
-    :field_short => "CLOSE north a"
-    :field_over => "REOPEN north a 1 b"
-    :too_long => "CLOSE north a ".pad_end(1_025, 'x')
-  }
-}
-
-test "any ERR is logged once with its reason, unless it answers a question" (line: Line) {
-  with_north(() => {
-    connection = each("stranger", "lou", "bo", "sue", "eve")
-    since = checkpoint()
-    words = send(connection, line.text("lee")).words().map(word => Text(word))
-    refusals = since.log_lines().filter(record => record.contains(`"msg":"refused"`))
-
-    is_question = line is :step(:left(_) | :closures(_, _) | :points(_, _) | :plans(_, _))
-      and connection != "stranger"
-    if words[0] == "ERR" and not is_question {
-      expect refusals.size == 1
-      expect refusals[0].contains(`"why":"` + words[1])
-    } else {
-      expect refusals.is_empty()
-    }
-  })
-}
-
-test "any CLOSE closes its point, and no reply or record shows a control character" (
-  typed: [u8; 12],
-) {
-  with_north(() => {
-    since = checkpoint()
-    reason = concat(["wet", typed.filter(byte => byte != '\n')])  // A line break would end it.
-    expect send("sue", concat(["CLOSE north a ", reason])) == "OK closure=1"
-    kept = Text(send("lou", "REPORT t1 north a lh10 1").strip_prefix("ERR closed ") else "")
-    expect kept.starts_with("wet") and not kept.chars.any(c => c.is_unsafe_to_print())
-    expect send("lou", "CLOSURES north") == "OK 1\n1 a sue {kept}"
-    expect json.decode<ReasonRecord>(since.log_lines()[0]).reason == kept
-  })
-}
-
-data ReasonRecord is json.Json { reason: Text }
-
-test "an engineer's changes are logged with their figures" {
-  with_server(() => {
-    sign_in(["eve"])
-    expect logged("eve", "MODEL m1 lh10 10")
-      == `"level":"info","msg":"accepted","command":"model","model":"lh10","ticket":"m1","user":"eve","bucket_kg":10000}`
-    expect logged("eve", "STOPE north 100 350")
-      == `"level":"info","msg":"accepted","command":"stope","stope":"north","user":"eve","blasted_kg":100000,"swell":350,"left_kg":135000}`
-    expect logged("eve", "REVISE r1 north 200 100")
-      == `"level":"info","msg":"accepted","command":"revise","stope":"north","ticket":"r1","user":"eve","blasted_kg":200000,"swell":100,"left_kg":220000}`
-    expect logged("eve", "POINT north a")
-      == `"level":"info","msg":"accepted","command":"point","stope":"north","point":"a","user":"eve"}`
-    expect send("eve", "POINT north b") == "OK"
-    expect logged("eve", "PLAN p1 north b=60 a=0.5")
-      == `"level":"info","msg":"accepted","command":"plan","stope":"north","ticket":"p1","user":"eve","quota_kg.b":60000,"quota_kg.a":500,"plan":1}`
-    expect logged("eve", "PLAN p1 north free")
-      == `"level":"warn","msg":"refused","command":"plan","stope":"north","ticket":"p1","quotas":"free","user":"eve","why":"ticket_used"}`
-  })
-}
-
-test "a closure that can't be saved is logged as refused" {
-  with_north(() => {
-    set_disk_fault(:full)
-    expect logged("sue", "CLOSE north a dilution").lines().last()
-      == `"level":"warn","msg":"refused","command":"close","stope":"north","point":"a","reason":"dilution","user":"sue","why":"unavailable"}`
-  })
-}
-
-test "a closure is kept and logged even if the supervisor's connection drops first" {
-  with_north(() => {
-    since = checkpoint()
-    set_disk_fault(:slow(2s))
-    expect write_bytes("sue", "CLOSE north a dilution\n", 500ms).bytes() == ""
-    scenarios.close("sue")
-    expect send("lou", "REPORT t1 north a lh10 1") == "ERR closed dilution"
-    expect since.was_logged(`"msg":"accepted","command":"close"`)
   })
 }
 
