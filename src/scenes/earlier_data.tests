@@ -1,7 +1,10 @@
-// What earlier builds left on disk, in hex, for upgrades.tests. A shutdown leaves a snapshot, and a
-// kill leaves a log of commands after the last snapshot.
+// What earlier builds left on disk, in hex. A shutdown leaves a snapshot, and a kill leaves a log
+// of commands after the last snapshot.
 import codec
 import server/scenarios { send_sigterm }
+
+// What a build needs in order to start on the commands that another one logged.
+pub const new_rules: List<Text> = ["DATA_NEW_RULES=1"]
 
 fn from_hex(lines: Str) -> List<u8> {
   codec.from_hex(lines.replace("\n", "")) else panic("that's hex")
@@ -167,4 +170,62 @@ pub const log_before_matches = """
   4362656ec19f5fc3fbbb8a426b31416882766bbaa6024a73656e742074776963650a0a32393033313835383535203631
   30204382c60debd982ad42bf981e41330e887e640642626fc19f5fc3128f426b32416883d1363f74baa619204ee04e70
   6f696e743d61206d69737365640a
+  """
+
+// What a build with `maybe_corrected` left after a shutdown. It was sent the lines that
+// come before the restart in fine_points.tests.
+pub const snapshot_with_matches = """
+  0a0a0a0a0a0a0a0a0a0a0a0a0a0a0a0a0a0a0a0a0a0a0a0a0a0a0a0a0a0a0a0a0a0a0a0a0a0a0a0a0a0a0a0a0a0a3338
+  3936373533303030202332203739360a0a3138323031383233393620302052c2d1d64374656e191027c2d6ec83df30bf
+  98f2d64374656e43657665426d31191027c23f744161c09717c23f744162c09717c1888f84766b3f74bf98baa6014161
+  4373756543776574c140d401c2d97082bf98f2d64365766542703183b90dad42044f601e264a019a80640660c2d97082
+  bf98f2d64365766542703283b90dad42044fa102d1363f7419307541621eb64e019a80640662416219fe74c2501d82bf
+  98f2d6436d6178427431841732d136ad42d970c1502d83c5023f74d1d60241614374656e19204e1ee905019a80640600
+  c2501d82bf98f2d6436c6f75427431841732d136ad42d970c1502d83c5023f74d1d60241614374656e19204e1e4f0e01
+  9a80640600c2501d82bf98f2d642626f426b31841732d136ad42d970c2fbbb8a82766bbaa602447479706f4161391f4e
+  1e3f14019a80640600c2501d82bf98f2d642626f426b32841732d136ad42d970c1553e83d1363f74baa6391f4ee04673
+  7572766579391f4e1ee319019a80640600c2501d82bf98f2d6436c6f75427432841732d136ad42d970c1502d83c5023f
+  74d1d60141624374656e1910271e7746019a80640600c2501d82bf98f2d6436c6f75427433841732d136ad42d970c150
+  2d83c5023f74d1d60141624374656e1910271e004d019a80640601c2501d82bf98f2d6436c6f75427434841732d136ad
+  42d970c1502d83c5023f74d1d60341624374656e1930751e5550019a80640602c2501d82bf98f2d642626f426b338417
+  32d136ad42d970c2fbbb8a82766bbaa605447479706f4162390f271ec351019a80640600c2501d82bf98f2d642626f42
+  6b34841732d136ad42d970c2fbbb8a82766bbaa606447479706f4162390f271e2d53019a80640600c2501d82bf98f2d6
+  42626f426b35841732d136ad42d970c1553e83d1363f74baa638314162413f38311e545a019a80640600c36b74416782
+  d136a3671aa086010019fe740a0a323138343231333439362031200a
+  """
+
+// What it left when it was sent the same, and then killed.
+pub const log_with_matches = """
+  0a0a0a0a0a0a0a0a0a0a0a0a0a0a0a0a0a0a0a0a0a0a0a0a0a0a0a0a0a0a0a0a0a0a0a0a0a0a0a0a0a0a0a0a0a0a0a33
+  3137373235373535362023322039350a0a31303431373232353632203020520a0a323138343231333439362031200a0a
+  33373439333537373420393520546275696c646c06607ff6d2501d0a0a31363935303633363930203935204382c60deb
+  d982ad42bf981ecfdffbbba180640643657665c1f20cc32102426d314374656e1910270a0a3334383536353439333520
+  313830204382c60debd982ad42bf981e5ee4fbbba180640643657665c1f20cc2f222416782d136a3671aa08601000a0a
+  3136353535313532373620323339204382c60debd982ad42bf981e7ce6fbbba180640643657665c1f20cc2f54b416741
+  610a0a3139383534373538303720323930204382c60debd982ad42bf981e01e8fbbba180640643657665c1f20cc2f54b
+  416741620a0a36373831383132373620333431204382c60debd982ad42bf981e50e9fbbba1806406436d6178c1f20cc3
+  502d427431416783c5023f74d1d60241614374656e0a0a34353438383432313520343036204382c60debd982ad42bf98
+  1e66eafbbba1806406436c6f75c1f20cc3502d427431416783c5023f74d1d60241614374656e0a0a3130333136353535
+  383220343731204382c60debd982ad42bf981e6debfbbba180640642626fc1f20cc3fbbb8a426b31416782766bbaa602
+  447479706f0a0a3233363837323739333920353334204382c60debd982ad42bf981ea7ecfbbba180640642626fc1f20c
+  c3128f426b32416783d1363f74baa6391f4ee0467375727665790a0a3230383237373739373220363033204682c60deb
+  d982ad42bf981ea7edfbbba180640642626fc1f20cc3fbbb8a426b31416782766bbaa602447479706f0a0a3334393536
+  373737363120363636204682c60debd982ad42bf981ea2eefbbba180640642626fc1f20cc3fbbb8a426b31416782766b
+  baa601447479706f0a0a33333438333833323620373239204682c60debd982ad42bf981ed1effbbba1806406436d6178
+  c1f20cc3fbbb8a427431416782766bbaa601447479706f0a0a3132393435363730333320373932204682c60debd982ad
+  42bf981ed0f0fbbba180640642626fc1f20cc3fbbb8a426b33416782766bbaa604447479706f0a0a3339303439313735
+  393420383535204682c60debd982ad42bf981ed1f1fbbba180640642626fc1f20cc3fbbb8a426b33416782766bbaa601
+  447479706f0a0a3430373133373834333020393138204382c60debd982ad42bf981ee6f2fbbba1806406436c6f75c1f2
+  0cc3502d427432416783c5023f74d1d60141624374656e0a0a3534343634353020393834204382c60debd982ad42bf98
+  1e12f4fbbba180640643657665c1f20cc3d9704270314167600a0a333233333032313331382031303334204382c60deb
+  d982ad42bf981e17f5fbbba1806406436c6f75c1f20cc3502d427433416783c5023f74d1d60141624374656e0a0a3234
+  36363630353333382031313031204382c60debd982ad42bf981eb9f6fbbba180640643657665c1f20cc3d97042703241
+  67a102d1363f7419307541620a0a323838343837373038352031313635204382c60debd982ad42bf981e32f8fbbba180
+  6406436c6f75c1f20cc3502d427434416783c5023f74d1d60341624374656e0a0a333532363537333437342031323332
+  204382c60debd982ad42bf981e4ef9fbbba180640642626fc1f20cc3fbbb8a426b33416782766bbaa605447479706f0a
+  0a39373630383734342031323936204382c60debd982ad42bf981e4ffafbbba180640642626fc1f20cc3fbbb8a426b34
+  416782766bbaa606447479706f0a0a323534353537373233352031333538204382c60debd982ad42bf981e04fdfbbba1
+  80640643737565c1f20cc3e81c41674161437765740a0a3733313132323938312031343134204382c60debd982ad42bf
+  981e28fefbbba180640643737565c1f20cc3e81c41674161437765740a0a323835363739343233332031343639204382
+  c60debd982ad42bf981e2efffbbba180640642626fc1f20cc3128f426b35416783d1363f74baa638314162413f0a
   """

@@ -2,16 +2,13 @@
 import server/scenarios { send_sigterm, start_build }
 import ../main { tokens_file, with_server }
 import ./earlier_data {
-  log_before_closure_numbers, log_before_matches, log_before_plans, log_before_strikes,
+  log_before_closure_numbers, log_before_matches, log_before_plans, log_before_strikes, new_rules,
   replace_data, snapshot_before_closure_numbers, snapshot_before_matches, snapshot_before_plans,
   snapshot_before_strikes, whole_snapshot,
 }
 import ./helpers { page, restart, send, sign_in, totals }
 
 with scenarios
-
-// What a build needs in order to start on the commands that another one logged.
-const new_rules: List<Text> = ["DATA_NEW_RULES=1"]
 
 // Upgrades from an earlier build's data, and then from what this build saved of it. It signs the
 // people in and calls `check` each time.
@@ -155,7 +152,9 @@ test "what a build without maybe_corrected accepted still stands" {
   with_server(() => {
     is_killed = each(false, true)
     saved = if is_killed { log_before_matches } else { snapshot_before_matches }
-    after_each_upgrade(saved, if is_killed { new_rules } else { [] }, ["ben"], () => {
+    after_each_upgrade(saved, if is_killed { new_rules } else { [] }, ["ben", "bo"], () => {
+      expect send("bo", "CORRECT k2 h +20 point=a missed") == "ERR invalid reason"
+      expect send("bo", "CORRECT k2 h point=a +20 missed") == "ERR ticket_used"
       expect send("ben", "LEFT h") == totals(20, of: 100)
       expect send("ben", "STRIKE k1 h 2 sent twice") == "ERR already_counted"
       expect send("ben", "STRIKE k2 h 1 typo") == "ERR maybe_corrected entry=3"
