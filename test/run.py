@@ -1,64 +1,16 @@
 #!/usr/bin/env python3
 # Tries the built server on real sockets and a real disk: many loaders at once, a kill in the middle
-# of their shift, and the largest values. The test runner sets PROGRAM and PORT.
+# of their shift, and the largest values.
 import json
 import os
-import socket
 import string
-import subprocess
 from concurrent.futures import ThreadPoolExecutor
 
-PORT = int(os.environ["PORT"])
-PEOPLE = {"lou": 1, "lee": 1, "bo": 2, "ben": 2, "sue": 3, "eve": 4}
+from harness import PORT, Client, launch, read_log, shut_down, start
+
 LOADERS = 100
 REPORTS_EACH = 30
 ROOM = 2700  # The stope has room for this many buckets of 10 t, and 5 t more.
-servers = []
-
-
-def launch(port):
-    command = [os.environ["PROGRAM"], "--listen", f"127.0.0.1:{port}"]
-    command += ["--data", "data", "--tokens", "tokens"]
-    with open("log", "a") as log:
-        servers.append(subprocess.Popen(command, stdout=subprocess.PIPE, stderr=log, text=True))
-    return servers[-1]
-
-
-def start():
-    server = launch(PORT)
-    assert server.stdout.readline().startswith("listening on"), open("log").read()
-    return server
-
-
-class Client:
-    def __init__(self, person):
-        self.stream = socket.create_connection(("127.0.0.1", PORT), timeout=30).makefile("rw")
-        self.expect(f"LOGIN {person}-0123456789abcdef", f"OK {person}")
-
-    def read(self):
-        line = self.stream.readline()
-        if not line.endswith("\n"):
-            raise ConnectionError("the server closed the connection")
-        return line[:-1]
-
-    def ask(self, request):
-        self.stream.write(request + "\n")
-        self.stream.flush()
-        return self.read()
-
-    def expect(self, request, expected):
-        reply = self.ask(request)
-        assert reply == expected, f"{request} got {reply}"
-
-    def list(self, query):
-        """Returns the words of each line, from every page."""
-        lines = []
-        while size := int(self.ask(f"{query} {len(lines)}").removeprefix("OK ")):
-            lines += [self.read().split() for _ in range(size)]
-        return lines
-
-    def history(self, stope):
-        return self.list(f"HISTORY {stope}")
 
 
 def run_shift(stope, on_reply):
@@ -97,7 +49,7 @@ def check_shift_with_a_kill(server):
 
     counted = [ticket for ticket, reply in after.items() if reply != "ERR over_draw left=5.000"]
     assert len(counted) == ROOM
-    assert sorted(entry[3] for entry in Client("bo").history("north")) == sorted(counted)
+    assert sorted(entry[3] for entry in Client("bo").list("HISTORY north")) == sorted(counted)
     return server
 
 
@@ -126,7 +78,7 @@ def check_quotas_with_a_kill(server):
 
 def check_strikes_with_a_kill(server):
     """Ten shift bosses each try to strike every one of south's reports."""
-    reports = len(Client("bo").history("south"))
+    reports = len(Client("bo").list("HISTORY south"))
 
     def race(on_reply):
         replies = {}
@@ -152,7 +104,7 @@ def check_strikes_with_a_kill(server):
     assert sum(reply != "ERR already_struck" for reply in after.values()) == reports
 
     boss = Client("bo")
-    assert sorted(int(entry[6]) for entry in boss.history("south")[reports:]) == [*range(1, reports + 1)]
+    assert sorted(int(entry[6]) for entry in boss.list("HISTORY south")[reports:]) == [*range(1, reports + 1)]
     boss.expect("LEFT south", "OK left=100000.000 drawn=0.000 allowance=100000.000")
     shares = ["p0=0.000/7005.000", "p1=0.000/5000.000", "p2=0.000/19.999"]
     assert [plan[3:] for plan in boss.list("PLANS south")] == [shares]
@@ -170,14 +122,13 @@ def check_largest_plans():
     quotas = " ".join(f"{point}=1" for point in points)
     for number in range(100):
         engineer.expect(f"PLAN {number:02} s {quotas}", f"OK plan={number + 1}")
-        boss.stream.writelines(f"CORRECT {number}:{point} s point={point} +10000000 x\n" for point in points)
-        boss.stream.flush()
-        assert all(boss.read().startswith("OK") for _ in points)
+        corrections = [f"CORRECT {number}:{point} s point={point} +10000000 x" for point in points]
+        assert all(reply.startswith("OK") for reply in boss.ask_all(corrections, len(points)))
 
     shares = [f"{point}=10000000.000/1.000" for point in points]
     assert [plan[3:] for plan in boss.list("PLANS s")] == [shares] * 100
     assert [point[1] for point in boss.list("POINTS s")] == points
-    assert ",".join(f'"quota_kg.{point}":1000' for point in points) in open("log").read()
+    assert ",".join(f'"quota_kg.{point}":1000' for point in points) in read_log()
 
 
 def check_largest_values():
@@ -195,7 +146,7 @@ def check_largest_values():
     loader.expect(f"REPORT {name} {name} {name} {name} 1001", f"OK left=0.000 drawn={most} allowance={most}")
     for number in range(100):
         assert boss.ask(f"CORRECT {number} {name} -1000000000 ".ljust(1024, "x")).startswith("OK")
-    assert len(boss.history(name)) == 101
+    assert len(boss.list(f"HISTORY {name}")) == 101
 
     # The report weighs far more than a CORRECT could take back.
     strike = f"STRIKE {name} {name} 1 ".ljust(1024, "x")
@@ -203,7 +154,7 @@ def check_largest_values():
     for number in range(100):
         assert boss.ask(f"CORRECT more{number} {name} +1000000000 x").startswith("OK")
     boss.expect(strike, f"OK left={most} drawn=0.000 allowance={most}")
-    assert boss.history(name)[-1][4:] == [f"-{most}", "strike", "1", name, strike.split()[-1]]
+    assert boss.list(f"HISTORY {name}")[-1][4:] == [f"-{most}", "strike", "1", name, strike.split()[-1]]
 
 
 def check_data_is_private():
@@ -214,31 +165,22 @@ def check_data_is_private():
 
 def main():
     os.umask(0o022)
-    with open("tokens", "w") as tokens:
-        tokens.writelines(f"{name} {role} {name}-0123456789abcdef\n" for name, role in PEOPLE.items())
-
     server = check_shift_with_a_kill(start())
     server = check_quotas_with_a_kill(server)
     server = check_strikes_with_a_kill(server)
     check_largest_values()
     check_largest_plans()
-    assert launch(PORT + 1).wait(30) == 3, "a second server mustn't open the same data"
+    assert launch(port=PORT + 1).wait(30) == 3, "a second server mustn't open the same data"
 
-    server.terminate()
-    assert server.wait(30) == 0
+    shut_down(server)
     check_data_is_private()
     start()
     Client("lou").expect("LEFT north", "OK left=5.000 drawn=27000.000 allowance=27005.000")
 
-    records = [json.loads(line) for line in open("log")]
+    records = [json.loads(line) for line in read_log().splitlines()]
     assert any(record.get('quota_kg."' + "n" * 64 + '"') == 10**12 for record in records)
     refusals = [record for record in records if record.get("why") == "over_draw"]
     assert len(refusals) == LOADERS * REPORTS_EACH - ROOM + 1
 
 
-try:
-    main()
-finally:
-    for started in servers:
-        started.kill()
-        started.wait()
+main()
