@@ -6,7 +6,6 @@ import ./plans { NumberedPlan, Share }
 import ./points { Closure }
 import ./refusal { Refusal }
 import ./stope { NumberedEntry, NumberedPoint, Totals }
-import ./values { Tally }
 
 pub fn to_outcome(outcome: Outcome) -> Text {
   // Only what was carried out gets OK, and what may have been saved is never worded as a refusal.
@@ -27,26 +26,10 @@ fn to_answer(answer: Answer) -> Text {
     :done => "OK"
     :counted(totals, some(left)) => "{to_totals(totals)} quota_left={tonnes(left)}"
     :totals(totals) | :counted(totals, none) | :struck(totals, _, _) => to_totals(totals)
-    :history(page) => {
-      var reply = "OK {page.size}"
-      for numbered in page { reply.add("\n{history_line(numbered)}") }
-      reply
-    }
-    :closures(page) => {
-      var reply = "OK {page.size}"
-      for closure in page { reply.add("\n{closure_line(closure)}") }
-      reply
-    }
-    :points(page) => {
-      var reply = "OK {page.size}"
-      for point in page { reply.add("\n{point_line(point)}") }
-      reply
-    }
-    :plans(page) => {
-      var reply = "OK {page.size}"
-      for plan in page { reply.add("\n{plan_line(plan)}") }
-      reply
-    }
+    :history(page) => to_page(page, history_line)
+    :closures(page) => to_page(page, closure_line)
+    :points(page) => to_page(page, point_line)
+    :plans(page) => to_page(page, plan_line)
     :plan(number) => "OK plan={number}"
     :closure(number) => "OK closure={number}"
     :lifted(is_still_closed) => if is_still_closed { "OK still_closed" } else { "OK open" }
@@ -55,6 +38,12 @@ fn to_answer(answer: Answer) -> Text {
 
 fn to_totals(totals: Totals) -> Text {
   "OK left={tonnes(totals.left)} drawn={tonnes(totals.drawn)} allowance={tonnes(totals.allowance)}"
+}
+
+fn to_page<T>(page: [T], line: fn(T) -> Text) -> Text {
+  var reply = "OK {page.size}"
+  for item in page { reply.add("\n{line(item)}") }
+  reply
 }
 
 fn history_line(numbered: NumberedEntry) -> Text {
@@ -78,14 +67,14 @@ fn closure_line(closure: Closure) -> Text {
 
 fn point_line(point: NumberedPoint) -> Text {
   state = if point.is_closed { "closed" } else { "open" }
-  "{point.number} {point.name} {state} {tally_tonnes(point.total)} {tonnes(point.room)}"
+  "{point.number} {point.name} {state} {tonnes(point.total)} {tonnes(point.room)}"
 }
 
 fn plan_line(plan: NumberedPlan) -> Text {
   var line = "{plan.number} {plan.at} {plan.by}"
   if plan.shares.is_empty() { line.add(" free") }
   for Share { quota, taken } in plan.shares {
-    line.add(" {quota.point}={tally_tonnes(taken)}/{tonnes(quota.kilograms)}")
+    line.add(" {quota.point}={tonnes(taken)}/{tonnes(quota.kilograms)}")
   }
 
   line
@@ -103,8 +92,4 @@ fn to_refusal(refusal: Refusal) -> Text {
   "ERR {refusal.code()}{details}"
 }
 
-fn tonnes(kilograms: Int) -> Text { decimal.text(kilograms, 3) }
-
-fn tally_tonnes(kilograms: Tally) -> Text {
-  "{kilograms / 1000}.{Int(kilograms % 1000).zero_pad(3)}"
-}
+fn tonnes(kilograms: i128) -> Text { decimal.text(kilograms, 3) }
