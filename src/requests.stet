@@ -21,32 +21,13 @@ pub fn BadLine.text(self) -> Text {
 }
 
 pub fn parse(line: [u8]) -> Request fails BadLine {
-  (opening, typed_reason) = cut_at_reason(line.trim())
-  var fields = Fields { rest: opening.utf8() else fail BadLine.unknown_command, typed_reason }
-  request: Request = match fields.word().upper_ascii() {
-    // This can't fail, since a bad line would leave the last person signed in.
-    "LOGIN" => :login(fields.rest_of_line())
-    "MODEL" => :command(:set_model(fields.ticket(), fields.name("model"), fields.bucket()))
-    "STOPE" => :command(:add_stope(fields.name("stope"), fields.blast()))
-    "REVISE" => :command(:revise(fields.ticket(), fields.name("stope"), fields.blast()))
-    "POINT" => :command(:add_point(fields.name("stope"), fields.name("point")))
-    "PLAN" => :command(:plan(fields.ticket(), fields.name("stope"), fields.quotas()))
-    "REPORT" => :command(:report(fields.ticket(), fields.name("stope"), fields.report()))
-    "CORRECT" => :command(:correct(fields.ticket(), fields.name("stope"), fields.correction()))
-    "STRIKE" => :command(:strike(fields.ticket(), fields.name("stope"), fields.strike()))
-    "CLOSE" => :command(:close(fields.name("stope"), fields.name("point"), fields.reason()))
-    "REOPEN" =>
-      :command(:reopen(fields.name("stope"), fields.name("point"), fields.number("closure")))
-    "LEFT" => :query(:left(fields.name("stope")))
-    "HISTORY" => :query(:history(fields.name("stope"), fields.after()))
-    "CLOSURES" => :query(:closures(fields.name("stope"), fields.after()))
-    "POINTS" => :query(:points(fields.name("stope"), fields.after()))
-    "PLANS" => :query(:plans(fields.name("stope"), fields.after()))
-    else => fail BadLine.unknown_command
+  var words = Words { rest: line.trim() }
+  match words.next().text.upper_ascii() {
+    "CORRECT" => :command(read_correct(edit words))
+    "STRIKE" => :command(read_strike(edit words))
+    "CLOSE" => :command(read_close(edit words))
+    verb => read_without_reason(verb, edit words)
   }
-
-  if not fields.rest.is_empty() { fail BadLine.too_many_fields }
-  request
 }
 
 // Returns none if the line is anything but a LOGIN.
@@ -55,24 +36,160 @@ pub fn login_token(line: [u8]) -> Text? {
   if request is :login(token) { token } else { none }
 }
 
-// Returns the words before a line's reason, and that reason, which is empty if there isn't one. It
-// goes by position alone, so that a bad byte in a reason doesn't hide what's wrong with a field.
-fn cut_at_reason(line: [u8]) -> ([u8], [u8]) {
-  skipped = match line.cut(' ').0.upper_ascii() {
-    "CLOSE" => 3
-    "STRIKE" => 4
-    "CORRECT" => if names_a_point(after_words(line, 3)) { 5 } else { 4 }
-    else => return (line, [])
+fn read_without_reason(verb: Str, edit words: Words) -> Request fails BadLine {
+  arguments = words.rest.utf8() else fail BadLine.unknown_command
+  request: Request = match verb {
+    // This can't fail, since a bad line would leave the last person signed in.
+    "LOGIN" => return :login(arguments)
+    "MODEL" => :command(:set_model(words.ticket(), words.name("model"), words.next().bucket()))
+    "STOPE" => :command(:add_stope(words.name("stope"), words.blast()))
+    "REVISE" => :command(:revise(words.ticket(), words.name("stope"), words.blast()))
+    "POINT" => :command(:add_point(words.name("stope"), words.name("point")))
+    "PLAN" => :command(:plan(words.ticket(), words.name("stope"), words.quotas()))
+    "REPORT" => :command(:report(words.ticket(), words.name("stope"), words.report()))
+    "REOPEN" =>
+      :command(:reopen(words.name("stope"), words.name("point"), words.next().number("closure")))
+    "LEFT" => :query(:left(words.name("stope")))
+    "HISTORY" => :query(:history(words.name("stope"), words.after()))
+    "CLOSURES" => :query(:closures(words.name("stope"), words.after()))
+    "POINTS" => :query(:points(words.name("stope"), words.after()))
+    "PLANS" => :query(:plans(words.name("stope"), words.after()))
+    else => fail BadLine.unknown_command
   }
 
-  reason = after_words(line, skipped)
-  (line[..line.size - reason.size], reason)
+  if not words.rest.is_empty() { fail BadLine.too_many_fields }
+  request
 }
 
-fn after_words(line: [u8], count: Size) -> [u8] {
-  var rest = line
-  for _ in 0..count { rest = (rest.cut(' ').1 else []).trim_start() }
-  rest
+// These three take all of their words before they judge any, and the reason is whatever is left. So
+// a byte that isn't UTF-8 gets `unknown_command` in any of those words, even after a bad one.
+fn read_correct(edit words: Words) -> Command fails BadLine {
+  (ticket, stope) = (words.next(), words.next())
+  point: Word? = if names_a_point(words.rest) { words.next() } else { none }
+  tonnes = words.next()
+
+  :correct(ticket.ticket(), stope.name("stope"), Correction {
+    point: if point is some(word) { word.named_point() } else { none },
+    kilograms: tonnes.adjustment(),
+    reason: words.reason_without_point(),
+  })
+}
+
+fn read_strike(edit words: Words) -> Command fails BadLine {
+  (ticket, stope, entry) = (words.next(), words.next(), words.next())
+  :strike(ticket.ticket(), stope.name("stope"), Strike {
+    number: entry.number("entry"),
+    reason: words.reason(),
+  })
+}
+
+fn read_close(edit words: Words) -> Command fails BadLine {
+  (stope, point) = (words.next(), words.next())
+  :close(stope.name("stope"), point.name("point"), words.reason())
+}
+
+// The part of a line that hasn't been read yet.
+type Words { rest: [u8] }
+
+// Returns an empty word at the end of the line.
+fn Words.next(edit self) -> Word fails BadLine {
+  (word, rest) = @rest.cut(' ')
+  @rest = (rest else []).trim_start()
+  Word { text: word.utf8() else fail BadLine.unknown_command }
+}
+
+fn Words.ticket(edit self) -> Ticket fails BadLine { @next().ticket() }
+fn Words.name(edit self, field: Str) -> Name fails BadLine { @next().name(field) }
+
+fn Words.after(edit self) -> Size fails BadLine {
+  if @rest.is_empty() { 0 } else { @next().number("after") }
+}
+
+fn Words.blast(edit self) -> Blast fails BadLine {
+  kilograms = Kilograms.of(@next().weight()) else fail BadLine.invalid("tonnes")
+  swell = Permille.of(@next().integer("swell")) else fail BadLine.invalid("swell")
+  Blast { kilograms, swell }
+}
+
+fn Words.report(edit self) -> Report fails BadLine {
+  point = @name("point")
+  model = @name("model")
+  buckets = Buckets.of(@next().integer("buckets")) else fail BadLine.invalid("buckets")
+  Report { point, model, buckets }
+}
+
+// Reads the rest of the line, which is `free` or at least one quota.
+fn Words.quotas(edit self) -> Quotas fails BadLine {
+  if @rest.equals_no_case_ascii("free") {
+    @rest = []
+    return []
+  }
+
+  var quotas = List<Quota>()
+  loop {
+    quotas.push(read_quota(@next().text) else fail BadLine.invalid("quota"))
+    if @rest.is_empty() { return Quotas.of(quotas) else fail BadLine.invalid("quota") }
+  }
+}
+
+fn Words.reason(self) -> Reason fails BadLine {
+  if @rest.utf8_lossy().is_blank() { fail BadLine.invalid("reason") }
+  Reason.of(printable(@rest)) else fail BadLine.invalid("reason")
+}
+
+// A misplaced point would otherwise pass for part of the reason, and move none of its figures.
+fn Words.reason_without_point(self) -> Reason fails BadLine {
+  reason = @reason()
+  if reason.words().any(word => names_a_point(word)) { fail BadLine.invalid("reason") }
+  reason
+}
+
+// One word of a line, which hasn't been judged yet.
+type Word { text: Str }
+
+fn Word.name(self, field: Str) -> Name fails BadLine {
+  Name.of(@text.lower_ascii()) else fail BadLine.invalid(field)
+}
+
+fn Word.named_point(self) -> Name fails BadLine {
+  Name.of(@text.lower_ascii().trim_prefix("point=")) else fail BadLine.invalid("point")
+}
+
+fn Word.ticket(self) -> Ticket fails BadLine {
+  Ticket.of(@text) else fail BadLine.invalid("ticket")
+}
+
+fn Word.integer(self, field: Str) -> Int fails BadLine {
+  @text.parse_digits(10) else fail BadLine.invalid(field)
+}
+
+fn Word.number(self, field: Str) -> Size fails BadLine {
+  Size.of(@integer(field)) else fail BadLine.invalid(field)
+}
+
+fn Word.weight(self) -> Int fails BadLine { read_weight(@text) else fail BadLine.invalid("tonnes") }
+
+fn Word.bucket(self) -> BucketKilograms fails BadLine {
+  BucketKilograms.of(@weight()) else fail BadLine.invalid("tonnes")
+}
+
+// The sign is required, so that nobody takes the amount for the new total.
+fn Word.adjustment(self) -> Adjustment fails BadLine {
+  if not (@text.starts_with("+") or @text.starts_with("-")) { fail BadLine.invalid("tonnes") }
+  Adjustment.of(@weight()) else fail BadLine.invalid("tonnes")
+}
+
+// Reads tonnes, and returns kilograms. A part of a kilogram is refused, and never rounded.
+fn read_weight(word: Str) -> Int? {
+  // With an exponent, one stray letter would multiply a weight.
+  if word.bytes.any(byte => byte.is_letter()) { return none }
+  decimal.read(word, 3)
+}
+
+fn read_quota(word: Str) -> Quota? {
+  (name, tonnes) = word.cut('=')
+  point = try Name.of(name.lower_ascii())
+  Quota { point, kilograms: try Kilograms.of(try read_weight(try tonnes)) }
 }
 
 fn names_a_point(word: [u8]) -> Bool { word.first_items(6).equals_no_case_ascii("point=") }
@@ -88,117 +205,4 @@ fn printable(typed: [u8]) -> Text {
   }
 
   text
-}
-
-// The part of a line that hasn't been read yet. `rest` stops where the reason begins.
-type Fields { rest: Str, typed_reason: [u8] }
-
-// Returns an empty word at the end of the line.
-fn Fields.word(edit self) -> Text {
-  (word, rest) = @rest.cut(' ')
-  @rest = (rest else "").trim_start()
-  word
-}
-
-fn Fields.rest_of_line(edit self) -> Text {
-  rest = Text(@rest)
-  @rest = ""
-  rest
-}
-
-fn Fields.name(edit self, field: Str) -> Name fails BadLine {
-  Name.of(@word().lower_ascii()) else fail BadLine.invalid(field)
-}
-
-fn Fields.ticket(edit self) -> Ticket fails BadLine {
-  Ticket.of(@word()) else fail BadLine.invalid("ticket")
-}
-
-fn Fields.reason(self) -> Reason fails BadLine {
-  if @typed_reason.utf8_lossy().is_blank() { fail BadLine.invalid("reason") }
-  Reason.of(printable(@typed_reason)) else fail BadLine.invalid("reason")
-}
-
-fn Fields.integer(edit self, field: Str) -> Int fails BadLine {
-  @word().parse_digits(10) else fail BadLine.invalid(field)
-}
-
-fn Fields.number(edit self, field: Str) -> Size fails BadLine {
-  Size.of(@integer(field)) else fail BadLine.invalid(field)
-}
-
-fn Fields.after(edit self) -> Size fails BadLine {
-  if @rest.is_empty() { 0 } else { @number("after") }
-}
-
-// Reads tonnes, and returns kilograms. A part of a kilogram is refused, and never rounded.
-fn read_weight(word: Str) -> Int? {
-  // With an exponent, one stray letter would multiply a weight.
-  if word.bytes.any(byte => byte.is_letter()) { return none }
-  decimal.read(word, 3)
-}
-
-fn Fields.weight(edit self) -> Int fails BadLine {
-  read_weight(@word()) else fail BadLine.invalid("tonnes")
-}
-
-fn Fields.blast(edit self) -> Blast fails BadLine {
-  kilograms = Kilograms.of(@weight()) else fail BadLine.invalid("tonnes")
-  swell = Permille.of(@integer("swell")) else fail BadLine.invalid("swell")
-  Blast { kilograms, swell }
-}
-
-fn Fields.bucket(edit self) -> BucketKilograms fails BadLine {
-  BucketKilograms.of(@weight()) else fail BadLine.invalid("tonnes")
-}
-
-// Reads the rest of the line, which is `free` or at least one quota.
-fn Fields.quotas(edit self) -> Quotas fails BadLine {
-  if @rest.equals_no_case_ascii("free") {
-    @rest = ""
-    return []
-  }
-
-  var quotas = List<Quota>()
-  loop {
-    quotas.push(read_quota(@word()) else fail BadLine.invalid("quota"))
-    if @rest.is_empty() { return Quotas.of(quotas) else fail BadLine.invalid("quota") }
-  }
-}
-
-fn read_quota(word: Str) -> Quota? {
-  (name, tonnes) = word.cut('=')
-  point = try Name.of(name.lower_ascii())
-  Quota { point, kilograms: try Kilograms.of(try read_weight(try tonnes)) }
-}
-
-fn Fields.report(edit self) -> Report fails BadLine {
-  point = @name("point")
-  model = @name("model")
-  buckets = Buckets.of(@integer("buckets")) else fail BadLine.invalid("buckets")
-  Report { point, model, buckets }
-}
-
-// The sign is required, so that nobody takes the amount for the new total.
-fn Fields.correction(edit self) -> Correction fails BadLine {
-  point = @corrected_point()
-  if not (@rest.starts_with("+") or @rest.starts_with("-")) { fail BadLine.invalid("tonnes") }
-  kilograms = Adjustment.of(@weight()) else fail BadLine.invalid("tonnes")
-  reason = @reason()
-
-  // A misplaced point would otherwise pass for part of the reason, and move none of its figures.
-  if reason.words().any(word => names_a_point(word)) { fail BadLine.invalid("reason") }
-  Correction { kilograms, reason, point }
-}
-
-// Returns none, and reads nothing, unless the next word begins with `point=`.
-fn Fields.corrected_point(edit self) -> Name? fails BadLine {
-  if not names_a_point(@rest) { return none }
-  point = Name.of(@word().lower_ascii().trim_prefix("point=")) else fail BadLine.invalid("point")
-  point
-}
-
-fn Fields.strike(edit self) -> Strike fails BadLine {
-  number = @number("entry")
-  Strike { number, reason: @reason() }
 }

@@ -124,6 +124,15 @@ test "a byte that isn't UTF-8 gets unknown_command anywhere but in a reason" (st
   expect parse(concat(["CLOSE n! a ", [stray]])) fails :invalid("stope")
 }
 
+test "the first bad field is the one that's named" {
+  expect parse("CORRECT ä n! point=! 5") fails :invalid("ticket")
+  expect parse("CORRECT c1 n! point=! 5") fails :invalid("stope")
+  expect parse("CORRECT c1 north point=! 5") fails :invalid("point")
+  expect parse("CORRECT c1 north point=a 5") fails :invalid("tonnes")
+  expect parse("STRIKE k1 n! x") fails :invalid("stope")
+  expect parse("STRIKE k1 north x") fails :invalid("entry")
+}
+
 test "a correction may name a point, just before its amount" {
   expect parse("CORRECT c1 north Point=A  +5 survey")
     == :command(:correct("c1", "north", Correction {
@@ -144,7 +153,7 @@ test "a correction may name a point, just before its amount" {
 }
 
 // A word that might be typed after a CORRECT's stope, and the point that its sender would mean.
-table Word  | typed: Str     | point: Str? {
+table Typed | typed: Str     | point: Str? {
   tonnes    | "+5"           | none
   plain     | "missed"       | none
   lookalike | "checkpoint=a" | none
@@ -156,9 +165,9 @@ table Word  | typed: Str     | point: Str? {
 }
 
 test "a CORRECT is taken exactly when it's for the point that was typed, wherever that was" (
-  words: List<(Word, Bool)>,
+  words: List<(Typed, Bool)>,
 ) {
-  (opening, first) = each(("+5", Word.tonnes), ("point=a +5", Word.at_a))
+  (opening, first) = each(("+5", Typed.tonnes), ("point=a +5", Typed.at_a))
   reason = words.map(((word, has_tab)) => "{word.typed}{if has_tab { "\t" } else { " " }}").join("")
   line = "CORRECT c1 north {opening} {reason}ok"
   if words.any(((word, _)) => word.point is not none) {
