@@ -47,7 +47,7 @@ fn shrink_mine() {
 
 // A draw point can be closed even when memory is short, up to the limit in src/memory.stet.
 fn can_wait_for_memory(stamped: Stamped) -> Bool {
-  stamped.command is not :with_matches(:close(_, _, _)) | :shrink
+  stamped.command is not :command(:close(_, _, _)) | :shrink
 }
 
 pub type Outcome =
@@ -112,7 +112,7 @@ pub fn execute(user: User, command: Command) -> Outcome {
 // of a generic one.
 fn submit(take stamp: Stamp, take command: Command) -> Answer fails Refusal | error.Error {
   claim before state_machine.execute<State, Stamped>(_, sent) {
-    sent.stamp == stamp and sent.command == :with_matches(command)
+    sent.stamp == stamp and sent.command == :command(command)
   }
 
   claim state_machine.execute.calls.size == 1
@@ -120,7 +120,7 @@ fn submit(take stamp: Stamp, take command: Command) -> Answer fails Refusal | er
     state_machine.execute<State, Stamped, Query, Answer> returned result
   }
 
-  state_machine.execute(Engine, Stamped { stamp, command: :with_matches(command) })
+  state_machine.execute(Engine, Stamped { stamp, command: :command(command) })
 }
 
 pub fn look_up(query: Query) -> Outcome {

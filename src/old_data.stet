@@ -15,18 +15,6 @@ pub fn add_point(edit points: Points, point: Name, state: PointState) fails Refu
   if state is :closed(reason) { _ = points.close_without_limit(point, none, reason) }
 }
 
-// Runs an earlier build's CLOSE or REOPEN, and numbers the closures afresh. Those come before any
-// of this build's commands, so nobody has seen the numbers yet.
-pub fn set_point(edit points: Points, changed: Name, state: PointState) fails Refusal {
-  if not points.has(changed) { fail Refusal.unknown_point }
-  var states = Map.of(points.is_closed.keys(), point => (point, PointState.open))
-  for closure in points.closures { states[closure.point] = :closed(closure.reason) }
-  states[changed] = state
-
-  points = Points.new()
-  for point, each_state in states { add_point(edit points, point, each_state) }
-}
-
 // The first builds saved the mine as one value.
 data WholeMine { models: Map<Name, BucketKilograms> = Map(), stopes: Map<Name, WholeStope> = Map() }
 WholeMine is Bytes
