@@ -7,8 +7,8 @@ limits src/main.stet
   may edit $--data
 
   // Only loading saved data may change the mine without a command.
-  only src/snapshot, src/old_data, src/old_commands may use src/mine.Mine.restore_model
-  only src/snapshot, src/old_data may use src/mine.Mine.restore_stope
+  only src/snapshot, src/old_snapshots, src/old_commands may use src/mine.Mine.restore_model
+  only src/snapshot, src/old_snapshots may use src/mine.Mine.restore_stope
   only src/snapshot may use src/mine.Mine.restore_model_change
   only src/snapshot may use src/mine.Mine.restore_revision
 
@@ -16,7 +16,7 @@ limits src/main.stet
   only src/old_commands may use src/mine.Mine.stope
   only src/old_commands may use src/stope.Stope.forget_plan_of
   only src/stope, src/old_commands may use src/stope.Stope.strike_even_if_matched
-  only src/points, src/old_data, src/old_commands may use src/points.Points.close_without_limit
+  only src/points, src/old_snapshots, src/old_commands may use src/points.Points.close_without_limit
 
   // Only a connection's own Place may take a place, or free one.
   only src/places may use src/places.Places.give

@@ -5,9 +5,10 @@
 // build's function. The newest passes it to today's rules.
 import ./journal { Logged }
 import ./mine { Command, Mine }
-import ./old_data { PointState }
+import ./old_snapshots
 import ./points { Points }
 import ./refusal { Refusal }
+import ./snapshot { PointState }
 import ./stope { EntryId }
 import ./values { Name, Stamp }
 
@@ -70,5 +71,5 @@ fn set_point(edit points: Points, changed: Name, state: PointState) fails Refusa
   states[changed] = state
 
   points = Points.new()
-  for point, each_state in states { old_data.add_point(edit points, point, each_state) }
+  for point, each_state in states { old_snapshots.add_point(edit points, point, each_state) }
 }

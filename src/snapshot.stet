@@ -2,18 +2,18 @@
 import bytes { Bytes }
 import server/state_machine
 import ./mine { ChangeId, Mine }
-import ./old_data { PointState }
+import ./old_snapshots
 import ./plans { Plan, PlanId }
 import ./points { Closure }
 import ./stope { Blast, Entry, EntryId, Loading }
-import ./values { BucketKilograms, Name }
+import ./values { BucketKilograms, Name, Reason }
 
 // A stope's row comes after those of its points, closures, plans and entries.
 pub type Row =
   | model(name: Name, bucket: BucketKilograms)
   | model_change(id: ChangeId, bucket: BucketKilograms)
   | revision(id: ChangeId, blast: Blast)
-  | point(name: Name, state: PointState)  // Only earlier builds saved one as `closed`.
+  | point(name: Name, state: PointState)
   | closure(Closure)
   | last_closure(number: Size)
   | plan(id: PlanId, plan: Plan)
@@ -21,6 +21,10 @@ pub type Row =
   | stope(name: Name, blast: Blast, drawn: Size)
 
 pub Row is Bytes
+
+// Every point is saved as `open`, since its closures have rows of their own. Before closures were
+// numbered, a point had one reason at most, which was saved here.
+pub type PointState = open | closed(Reason)
 
 // What the engine holds. `loading` is empty, except while a snapshot is being read.
 pub type State { pub mine: Mine = Mine.new(), loading: Loading = Loading.new() }
@@ -49,7 +53,10 @@ pub State is state_machine.InRows {
       :model_change(id, bucket) => @mine.restore_model_change(id, bucket)
       :revision(id, blast) => @mine.restore_revision(id, blast)
       :point(name, state) => {
-        old_data.add_point(edit @loading.points, name, state) catch _ {
+        match state {
+          :open => @loading.points.add(name)
+          :closed(_) => old_snapshots.add_point(edit @loading.points, name, state)
+        } catch _ {
           panic("a saved point is repeated")
         }
       }
@@ -83,7 +90,7 @@ pub State is state_machine.InRows {
 
   // Earlier builds saved the mine as one value.
   fn restore_whole(edit self, saved: [u8]) -> Bool {
-    @mine = old_data.load_whole(saved) else return false
+    @mine = old_snapshots.load_whole(saved) else return false
     true
   }
 }

@@ -1,13 +1,12 @@
-// Reads what earlier builds saved. Nothing is written in these forms any more.
+// Loads the two things that only earlier builds' snapshots have: a point that's saved with its
+// reason, and a mine that's saved as one value.
 import bytes { Bytes }
 import ./mine { Mine }
 import ./points { Points }
 import ./refusal { Refusal }
+import ./snapshot { PointState }
 import ./stope { Blast, Entry, EntryId, Loading }
-import ./values { BucketKilograms, Name, Reason }
-
-// Before closures were numbered, a point had one reason at most.
-pub type PointState = open | closed(Reason)
+import ./values { BucketKilograms, Name }
 
 // Gives a closed point one closure, so they're numbered in the order that the points are added.
 pub fn add_point(edit points: Points, point: Name, state: PointState) fails Refusal {
