@@ -1,7 +1,6 @@
 // Runs the mine's commands one at a time, and logs each to disk before it's answered.
 import error
 import logging
-import server/config
 import server/state_machine
 import ./access { User }
 import ./journal { Stamped }
@@ -20,22 +19,18 @@ pub fn run(folder: Path, serve: concurrent fn()) {
     Engine,
     folder,
     State.new,
-    config: state_machine.Config<Stamped> { may_grow: can_wait_for_memory },
+    config: state_machine.Config<Stamped> { may_grow: memory.can_wait },
     execute: (state, stamped) => journal.run(edit state.mine, stamped),
     look_up: (state, query) => state.mine.look_up(query),
     serve: () => {
-      if not config.has_memory_for_growth() { shrink_mine() }
-      if not memory.has_room_to_answer() {
-        fail config.invalid("STET_MEMORY", "the data leaves too little room, so raise STET_MEMORY")
-      }
-
+      if memory.should_shrink() { shrink_mine() }
+      memory.check_room_to_start()
       serve()
     },
   )
 }
 
-// Loading can leave the mine's tables with more spare room than they had when they were saved, so
-// without this, a full mine might not fit the limit that it was saved under.
+// Frees the mine's spare memory. Only a command can edit the mine, so this is logged as one.
 fn shrink_mine() {
   claim before state_machine.execute<State, Stamped>(_, sent) { sent.command is :shrink }
 
@@ -43,11 +38,6 @@ fn shrink_mine() {
   _ = state_machine.execute(Engine, Stamped { stamp, command: :shrink }) catch failure {
     logging.error("can't free the mine's spare memory", [("error", "{failure}")])
   }
-}
-
-// A draw point can be closed even when memory is short, up to the limit in src/memory.stet.
-fn can_wait_for_memory(stamped: Stamped) -> Bool {
-  stamped.command is not :command(:close(_, _, _)) | :shrink
 }
 
 pub type Outcome =

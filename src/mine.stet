@@ -425,7 +425,7 @@ spec fn is_valid(mine: Mine, sender: Text, command: Command) -> Bool {
     :close(name, point, reason) => {
       mine.stopes.get(name) is some(stope)
         and stope.points.has(point)
-        and stope.points.has_room_for(point, sender, reason)
+        and stope.points.is_within_limit(point, sender, reason)
     }
     :reopen(name, point, number) => {
       mine.stopes.get(name) is some(stope) and stope.points.stands(point, number)

@@ -1,11 +1,11 @@
 // A stope's draw points, and the closures that stand on them.
 must only panic explicitly
 
+import ./memory
 import ./refusal { Refusal }
 import ./values { Name, Reason, page_size }
 
 const max_own_closures = 10  // that one person may have standing on one point
-const growth_step = 1_024    // closures
 
 // `by` is none for a closure from before they were numbered, which is nobody's own.
 pub data Closure { number: Size, point: Name, by: Text?, reason: Reason }
@@ -51,7 +51,7 @@ pub spec fn Points.has_own(self, point: Name, by: Text?, reason: Reason) -> Bool
 }
 
 // Whether this person's CLOSE would repeat a closure of theirs, or stay within their 10.
-pub spec fn Points.has_room_for(self, point: Name, by: Text, reason: Reason) -> Bool {
+pub spec fn Points.is_within_limit(self, point: Name, by: Text, reason: Reason) -> Bool {
   @has_own(point, by, reason)
     or @closures.count(closure => closure.point == point and closure.by == by) < 10
 }
@@ -86,7 +86,7 @@ pub fn Points.check_is_open(self, point: Name) fails Refusal {
 
 // Returns the closure's number. If the same one already stands, nothing changes.
 pub fn Points.close(edit self, point: Name, by: Text, reason: Reason) -> Size fails Refusal {
-  claim succeeds == ((old self).has(point) and (old self).has_room_for(point, by, reason))
+  claim succeeds == ((old self).has(point) and (old self).is_within_limit(point, by, reason))
   claim if fails { identical(self, old self) }
 
   if @is_closed.get(point) == true
@@ -112,13 +112,7 @@ pub fn Points.close_without_limit(edit self, point: Name, by: Text?, reason: Rea
   }
 
   number = Size.of(@last_number + 1) else run_out_of_numbers()
-
-  // Left to itself, a long list would grow by more than the memory that's kept for answering
-  // people.
-  if @closures.size >= growth_step {
-    @closures.reserve_exact(growth_step - @closures.size % growth_step)
-  }
-
+  memory.grow_by_steps(edit @closures)
   @closures.push(Closure { number, point, by, reason })
   @is_closed[point] = true
   @last_number = number
