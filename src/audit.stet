@@ -15,7 +15,7 @@ pub fn log_command(user: User, command: Command, outcome: Outcome) {
   match outcome {
     :answered(answer) => {
       if answer is :totals(totals) { record.numbers.push(("left_kg", totals.left)) }
-      if answer is :struck(totals, point, weight) {
+      if answer is :strike_totals(totals, point, weight) {
         record.fields.push(("point", "{point}"))
         record.numbers.extend([("change_kg", -weight), ("left_kg", totals.left)])
       }

@@ -30,10 +30,13 @@ pub type Query =
   | plans(stope: Name, after: Size)
 
 pub type Answer =
-  | done
+  | done  // for MODEL and POINT
+  // The stope's totals are all that LEFT, STOPE, REVISE and CORRECT answer.
   | totals(Totals)
-  | counted(totals: Totals, quota_left: Int?)         // It's for a report.
-  | struck(totals: Totals, point: Name, weight: Int)  // The point and weight are the report's.
+  // A REPORT also gives its point's quota left, if the stope has quotas.
+  | report_totals(totals: Totals, quota_left: Int?)
+  // A STRIKE also gives its report's point and weight, which only the log shows.
+  | strike_totals(totals: Totals, point: Name, weight: Int)
   | history(List<NumberedEntry>)
   | closures(List<Closure>)
   | points(List<NumberedPoint>)
@@ -94,7 +97,7 @@ pub fn Mine.execute(edit self, stamp: Stamp, command: Command) -> Answer fails R
     @stopes[name].blast == blast
       and @stopes[name].entries.is_empty()
       and @stopes[name].plans.all.is_empty()
-      and @stopes[name].points.is_closed.is_empty()
+      and @stopes[name].points.all.is_empty()
       and @stopes[name].points.last_number == 0
   }
 
@@ -185,7 +188,7 @@ pub fn Mine.execute(edit self, stamp: Stamp, command: Command) -> Answer fails R
         after.total_of(point)
           == before.total_of(point) - if point == report.point { undone.kilograms } else { 0 }
       })
-      and result is :struck(_, told_point, weight)
+      and result is :strike_totals(_, told_point, weight)
       and told_point == report.point
       and weight == undone.kilograms
   }
@@ -312,12 +315,12 @@ pub fn Mine.execute(edit self, stamp: Stamp, command: Command) -> Answer fails R
         result is :totals(totals) and are_totals_of(totals, @stopes[name])
       }
       :report(_, name, report) => {
-        result is :counted(totals, quota_left)
+        result is :report_totals(totals, quota_left)
           and are_totals_of(totals, @stopes[name])
           and quota_left == @stopes[name].plans.quota_left(report.point)
       }
       :strike(_, name, _) =>
-        result is :struck(totals, _, _) and are_totals_of(totals, @stopes[name])
+        result is :strike_totals(totals, _, _) and are_totals_of(totals, @stopes[name])
       :set_model(_, _, _) | :add_point(_, _) => result is :done
       // Their answers are claimed above.
       :plan(_, _, _) | :close(_, _, _) | :reopen(_, _, _) => true
@@ -369,7 +372,7 @@ pub fn Mine.execute(edit self, stamp: Stamp, command: Command) -> Answer fails R
       bucket = @models.get(report.model) else fail Refusal.unknown_model
       edit stope = @stope(name)
       stope.draw(stamp, ticket, report, bucket)
-      :counted(stope.totals(), stope.plans.quota_left(report.point))
+      :report_totals(stope.totals(), stope.plans.quota_left(report.point))
     }
     :correct(ticket, name, correction) => {
       edit stope = @stope(name)
@@ -379,7 +382,7 @@ pub fn Mine.execute(edit self, stamp: Stamp, command: Command) -> Answer fails R
     :strike(ticket, name, strike) => {
       edit stope = @stope(name)
       (point, weight) = stope.strike(stamp, ticket, strike)
-      :struck(stope.totals(), point, weight)
+      :strike_totals(stope.totals(), point, weight)
     }
     :close(name, point, reason) => :closure(@stope(name).points.close(point, stamp.by, reason))
     :reopen(name, point, number) => :lifted(@stope(name).points.lift(point, number))

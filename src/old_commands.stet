@@ -66,7 +66,7 @@ fn run_before_closure_limit(edit mine: Mine, stamp: Stamp, command: Command) fai
 // before any of this build's, so nobody has seen the numbers yet.
 fn set_point(edit points: Points, changed: Name, state: PointState) fails Refusal {
   if not points.has(changed) { fail Refusal.unknown_point }
-  var states = Map.of(points.is_closed.keys(), point => (point, PointState.open))
+  var states = Map.of(points.all.keys(), point => (point, PointState.open))
   for closure in points.closures { states[closure.point] = :closed(closure.reason) }
   states[changed] = state
 

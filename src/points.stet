@@ -10,14 +10,16 @@ const max_own_closures = 10  // that one person may have standing on one point
 // `by` is none for a closure from before they were numbered, which is nobody's own.
 pub data Closure { number: Size, point: Name, by: Text?, reason: Reason }
 
+// Whether any closure stands on a point. It saves a report from searching them.
+pub type Status = open | closed
+
 pub type Points {
-  // It has every point, in the order that they were entered. It saves a report from searching.
-  pub readonly is_closed: Map<Name, Bool> = Map(),
+  pub readonly all: Map<Name, Status> = Map(),  // in the order that they were entered
   pub readonly closures: List<Closure> = [],
   pub readonly last_number: Size = 0,  // That closure may have been lifted.
 }
   // A point is closed exactly while a closure stands on it.
-  claim every point: Name { (@is_closed.get(point) == true) == @has_closure_on(point) }
+  claim every point: Name { (@all.get(point) is some(:closed)) == @has_closure_on(point) }
 
   // The closures are oldest first, and no number is used twice.
   claim every closure in @closures { 1 <= closure.number <= @last_number }
@@ -28,11 +30,11 @@ pub type Points {
 pub fn Points.new() -> Points { Points {} }
 
 pub fn Points.shrink(edit self) {
-  @is_closed.shrink_to_fit()
+  @all.shrink_to_fit()
   @closures.shrink_to_fit()
 }
 
-pub fn Points.has(self, point: Name) -> Bool { @is_closed.has(point) }
+pub fn Points.has(self, point: Name) -> Bool { @all.has(point) }
 
 pub spec fn Points.has_closure_on(self, point: Name) -> Bool {
   any closure in @closures { closure.point == point }
@@ -69,7 +71,7 @@ pub fn Points.add(edit self, point: Name) fails Refusal {
   claim if fails { identical(self, old self) }
 
   if @has(point) { fail Refusal.point_exists }
-  @is_closed[point] = false
+  @all[point] = :open
 }
 
 pub fn Points.check_is_open(self, point: Name) fails Refusal {
@@ -78,8 +80,8 @@ pub fn Points.check_is_open(self, point: Name) fails Refusal {
     fails Refusal.closed(reason) and @is_newest_reason(point, reason)
   }
 
-  is_closed = @is_closed.get(point) else fail Refusal.unknown_point
-  if is_closed and @closures.last_where(closure => closure.point == point) is some(newest) {
+  status = @all.get(point) else fail Refusal.unknown_point
+  if status is :closed and @closures.last_where(closure => closure.point == point) is some(newest) {
     fail Refusal.closed(newest.reason)
   }
 }
@@ -89,7 +91,7 @@ pub fn Points.close(edit self, point: Name, by: Text, reason: Reason) -> Size fa
   claim succeeds == ((old self).has(point) and (old self).is_within_limit(point, by, reason))
   claim if fails { identical(self, old self) }
 
-  if @is_closed.get(point) == true
+  if @all.get(point) is some(:closed)
       and @closures.count(own => own.point == point and own.by == by) >= max_own_closures
       and not @closures.any(own => own.point == point and own.by == by and own.reason == reason) {
     fail Refusal.too_many_closures
@@ -104,8 +106,8 @@ pub fn Points.close_without_limit(edit self, point: Name, by: Text?, reason: Rea
   claim succeeds == (old self).has(point)
   claim if fails { identical(self, old self) }
 
-  is_closed = @is_closed.get(point) else fail Refusal.unknown_point
-  if is_closed
+  status = @all.get(point) else fail Refusal.unknown_point
+  if status is :closed
       and @closures.first_where(own => own.point == point and own.by == by and own.reason == reason)
         is some(own) {
     return own.number
@@ -114,7 +116,7 @@ pub fn Points.close_without_limit(edit self, point: Name, by: Text?, reason: Rea
   number = Size.of(@last_number + 1) else run_out_of_numbers()
   memory.grow_by_steps(edit @closures)
   @closures.push(Closure { number, point, by, reason })
-  @is_closed[point] = true
+  @all[point] = :closed
   @last_number = number
   number
 }
@@ -132,7 +134,7 @@ pub fn Points.lift(edit self, point: Name, number: Size) -> Bool fails Refusal {
     else fail Refusal.no_closure
   @closures.remove(at)
   is_closed = @closures.any(closure => closure.point == point)
-  @is_closed[point] = is_closed
+  @all[point] = if is_closed { :closed } else { :open }
   is_closed
 }
 
@@ -150,7 +152,7 @@ pub fn Points.closures_after(self, after: Size) -> List<Closure> {
 pub fn Points.restore_closure(edit self, closure: Closure) -> Bool {
   if closure.number <= @last_number or not @has(closure.point) { return false }
   @closures.push(closure)
-  @is_closed[closure.point] = true
+  @all[closure.point] = :closed
   @last_number = closure.number
   true
 }

@@ -24,8 +24,9 @@ pub fn to_outcome(outcome: Outcome) -> Text {
 fn to_answer(answer: Answer) -> Text {
   match answer {
     :done => "OK"
-    :counted(totals, some(left)) => "{to_totals(totals)} quota_left={tonnes(left)}"
-    :totals(totals) | :counted(totals, none) | :struck(totals, _, _) => to_totals(totals)
+    :report_totals(totals, some(left)) => "{to_totals(totals)} quota_left={tonnes(left)}"
+    :totals(totals) | :report_totals(totals, none) | :strike_totals(totals, _, _) =>
+      to_totals(totals)
     :history(page) => to_page(page, history_line)
     :closures(page) => to_page(page, closure_line)
     :points(page) => to_page(page, point_line)

@@ -37,7 +37,7 @@ pub State is state_machine.InRows {
     for id, bucket in @mine.model_changes { save(:model_change(id, bucket)) }
     for id, blast in @mine.revisions { save(:revision(id, blast)) }
     for name, stope in @mine.stopes {
-      for point, _ in stope.points.is_closed { save(:point(point, :open)) }
+      for point, _ in stope.points.all { save(:point(point, :open)) }
       for closure in stope.points.closures { save(:closure(closure)) }
       save(:last_closure(stope.points.last_number))
       for id, plan in stope.plans.all { save(:plan(id, plan)) }

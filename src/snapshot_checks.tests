@@ -22,7 +22,7 @@ pub fn reloaded(mine: Mine) -> Mine {
   expect loaded == mine
   expect loaded.models.keys() == mine.models.keys() and loaded.stopes.keys() == mine.stopes.keys()
   for name, stope in mine.stopes {
-    expect loaded.stopes[name].points.is_closed.keys() == stope.points.is_closed.keys()
+    expect loaded.stopes[name].points.all.keys() == stope.points.all.keys()
     expect loaded.stopes[name].plans.all.keys() == stope.plans.all.keys()
     expect loaded.stopes[name].entries.keys() == stope.entries.keys()
   }

@@ -171,7 +171,7 @@ pub spec fn Stope.is_same_as(self, other: Stope) -> Bool {
   self == other
     and @entries.keys() == other.entries.keys()
     and @plans.all.keys() == other.plans.all.keys()
-    and @points.is_closed.keys() == other.points.is_closed.keys()
+    and @points.all.keys() == other.points.all.keys()
 }
 
 pub fn Stope.left(self) -> Size { @blast.allowance() - @drawn }
@@ -210,18 +210,18 @@ pub fn Stope.history(self, after: Size) -> List<NumberedEntry> {
 // Returns a page of the points that come after point number `after`.
 pub fn Stope.points_after(self, after: Size) -> List<NumberedPoint> {
   // It has the next 100, or all that remain, in order and with none skipped.
-  claim result.size == min(100, max(@points.is_closed.size - after, 0))
+  claim result.size == min(100, max(@points.all.size - after, 0))
   claim every at, point in result {
     point.number == after + at + 1
-      and point.name == @points.is_closed.key_at(after + at)
+      and point.name == @points.all.key_at(after + at)
       and point.is_closed == @points.has_closure_on(point.name)
       and point.total == @total_of(point.name)
       and @has_room_of(point.name, point.room)
   }
 
   var page = List<NumberedPoint>()
-  for at in after..min(after + page_size, @points.is_closed.size) {
-    (name, is_closed) = (@points.is_closed.key_at(at), @points.is_closed.value_at(at))
+  for at in after..min(after + page_size, @points.all.size) {
+    (name, is_closed) = (@points.all.key_at(at), @points.all.value_at(at) is :closed)
     room = if is_closed { 0 } else { min(@left(), @plans.quota_left(name) else @left()) }
     page.push(NumberedPoint { number: at + 1, name, is_closed, total: @total_of(name), room })
   }
