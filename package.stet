@@ -15,7 +15,7 @@ limits src/main.stet
   // Only an earlier build's logged commands may change it by other rules.
   only src/old_commands may use src/mine.Mine.stope
   only src/old_commands may use src/stope.Stope.forget_plan_of
-  only src/stope, src/old_commands may use src/stope.Stope.strike_even_if_matched
+  only src/old_commands may use src/stope.Stope.strike_even_if_matched
   only src/points, src/old_snapshots, src/old_commands may use src/points.Points.close_without_limit
 
   // Only a connection's own Place may take a place, or free one.

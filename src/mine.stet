@@ -346,7 +346,7 @@ pub fn Mine.execute(edit self, stamp: Stamp, command: Command) -> Answer fails R
   match command {
     :set_model(ticket, model, bucket) => {
       id = ChangeId { by: stamp.by, ticket, name: model }
-      check_is_new(@model_changes.get(id), bucket)
+      check_is_new(@model_changes.get(id), earlier => earlier == bucket)
       @models[model] = bucket
       @model_changes[id] = bucket
       :done
@@ -358,7 +358,7 @@ pub fn Mine.execute(edit self, stamp: Stamp, command: Command) -> Answer fails R
     }
     :revise(ticket, name, blast) => {
       id = ChangeId { by: stamp.by, ticket, name }
-      check_is_new(@revisions.get(id), blast)
+      check_is_new(@revisions.get(id), earlier => earlier == blast)
       @stope(name).revise(blast)
       @revisions[id] = blast
       :totals(@stopes[name].totals())

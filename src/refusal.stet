@@ -46,7 +46,7 @@ pub fn Refusal.code(self) -> Str {
 }
 
 // `earlier` is what was accepted under the request's ticket, if anything was.
-pub fn check_is_new<T: Equal>(earlier: read T?, request: T) fails Refusal {
+pub fn check_is_new<T>(earlier: read T?, is_same_request: fn(T) -> Bool) fails Refusal {
   accepted = earlier else return
-  fail if accepted == request { Refusal.already_counted } else { Refusal.ticket_used }
+  fail if is_same_request(accepted) { Refusal.already_counted } else { Refusal.ticket_used }
 }

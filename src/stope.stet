@@ -253,7 +253,7 @@ pub fn Stope.revise(edit self, blast: Blast) fails Refusal {
 // Puts a plan in force, and returns its number.
 pub fn Stope.plan(edit self, stamp: Stamp, ticket: Ticket, quotas: Quotas) -> Size fails Refusal {
   id = PlanId { by: stamp.by, ticket }
-  check_is_new(@plans.all.get(id)?.quotas, quotas)
+  check_is_new(@plans.all.get(id), earlier => earlier.quotas == quotas)
   if quotas.any(quota => not @points.has(quota.point)) { fail Refusal.unknown_point }
   if quotas.sum(quota => i128(quota.kilograms)) > @left() { fail Refusal.over_draw(@left()) }
   @plans.add(id, Plan { at: stamp.at, quotas })
@@ -278,7 +278,7 @@ pub fn Stope.draw(edit self, stamp: Stamp, ticket: Ticket, report: Report, bucke
   claim if is_new and is_open and weight > room { fails Refusal.over_draw(left) and left == room }
 
   id = EntryId { by: stamp.by, ticket }
-  check_is_new(@entries.get(id)?.source, :report(report))
+  check_is_new(@entries.get(id), earlier => earlier.source is :report(sent) and sent == report)
   @points.check_is_open(report.point)
   kilograms = report.buckets * bucket
   entry = Entry { at: stamp.at, kilograms, source: :report(report), plan: @plans.all.size }
@@ -304,7 +304,10 @@ pub fn Stope.correct(edit self, stamp: Stamp, ticket: Ticket, correction: Correc
   claim if succeeds { @drawn == corrected } else { identical(self, old self) }
 
   id = EntryId { by: stamp.by, ticket }
-  check_is_new(@entries.get(id)?.source, :correction(correction))
+  check_is_new(
+    @entries.get(id),
+    earlier => earlier.source is :correction(sent) and sent == correction,
+  )
   if correction.point is some(point) and not @points.has(point) { fail Refusal.unknown_point }
   kilograms = correction.kilograms
   @count(id, Entry { at: stamp.at, kilograms, source: :correction(correction) }, moves_taken: true)
@@ -319,13 +322,47 @@ pub fn Stope.strike(edit self, stamp: Stamp, ticket: Ticket, strike: Strike) -> 
     == (is_new and (old self).can_strike(strike.number) and not (old self).has_match(strike.number))
   claim if fails { identical(self, old self) }
 
-  if not @entries.has(EntryId { by: stamp.by, ticket })
-      and not @struck.has(strike.number)
-      and @earliest_match(strike.number) is some(number) {
+  @take_back(stamp, ticket, strike, refuses_matches: true)
+}
+
+// It's only for the strikes that an earlier build accepted.
+pub fn Stope.strike_even_if_matched(
+  edit self,
+  stamp: Stamp,
+  ticket: Ticket,
+  strike: Strike,
+) -> (Name, Int) fails Refusal {
+  spec is_new = not (old @entries).has(EntryId { by: stamp.by, ticket })
+
+  claim succeeds == (is_new and (old self).can_strike(strike.number))
+  claim if fails { identical(self, old self) }
+
+  @take_back(stamp, ticket, strike, refuses_matches: false)
+}
+
+// A strike's refusals come in this order, and then those of `count`.
+fn Stope.take_back(
+  edit self,
+  stamp: Stamp,
+  ticket: Ticket,
+  strike: Strike,
+  refuses_matches: Bool,
+) -> (Name, Int) fails Refusal {
+  id = EntryId { by: stamp.by, ticket }
+  check_is_new(@entries.get(id), earlier => earlier.source is :strike(sent, _) and sent == strike)
+  entry = entry_numbered(@entries, strike.number) else fail Refusal.no_report
+  :report(report) = entry.source else fail Refusal.no_report
+  if @struck.has(strike.number) { fail Refusal.already_struck }
+  if refuses_matches and @earliest_match(strike.number) is some(number) {
     fail Refusal.maybe_corrected(number)
   }
 
-  @strike_even_if_matched(stamp, ticket, strike)
+  (point, weight) = (report.point, entry.kilograms)
+  undoing = Entry { at: stamp.at, kilograms: -weight, source: :strike(strike, point) }
+
+  // Only the taken that the report was added to can move, and not once its plan has been replaced.
+  @count(id, undoing, moves_taken: entry.plan == @plans.all.size)
+  (point, weight)
 }
 
 // Returns the number of the first CORRECT that matches this entry, if it's a report.
@@ -346,35 +383,6 @@ fn Stope.earliest_match(self, number: Size) -> Size? {
   } else {
     here else anywhere
   }
-}
-
-// Outside this module, it's only for the strikes that an earlier build accepted.
-pub fn Stope.strike_even_if_matched(
-  edit self,
-  stamp: Stamp,
-  ticket: Ticket,
-  strike: Strike,
-) -> (Name, Int) fails Refusal {
-  spec is_new = not (old @entries).has(EntryId { by: stamp.by, ticket })
-
-  claim succeeds == (is_new and (old self).can_strike(strike.number))
-  claim if fails { identical(self, old self) }
-
-  id = EntryId { by: stamp.by, ticket }
-  if @entries.get(id) is some(earlier) {
-    is_same = earlier.source is :strike(accepted, _) and accepted == strike
-    fail if is_same { Refusal.already_counted } else { Refusal.ticket_used }
-  }
-
-  entry = entry_numbered(@entries, strike.number) else fail Refusal.no_report
-  :report(report) = entry.source else fail Refusal.no_report
-  if @struck.has(strike.number) { fail Refusal.already_struck }
-  (point, weight) = (report.point, entry.kilograms)
-  undoing = Entry { at: stamp.at, kilograms: -weight, source: :strike(strike, point) }
-
-  // Only the taken that the report was added to can move, and not once its plan has been replaced.
-  @count(id, undoing, moves_taken: entry.plan == @plans.all.size)
-  (point, weight)
 }
 
 // Returns the entry that has this number in the history.
