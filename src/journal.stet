@@ -9,10 +9,11 @@
 // 2. A function in src/old_commands.stet, which runs that case by the old rules.
 // 3. The last build's data in src/scenes/earlier_data.tests, and a test of it in upgrades.tests.
 import bytes { Bytes }
+import ./ledger { Correction, Report }
 import ./mine { Answer, Command, Mine }
 import ./old_commands
 import ./refusal { Refusal }
-import ./stope { Blast, Correction, Report }
+import ./stope { Blast }
 import ./values { BucketKilograms, Name, Reason, Stamp, Ticket }
 
 pub data Stamped { stamp: Stamp, command: Logged }

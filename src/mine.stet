@@ -2,12 +2,11 @@
 // again, so nothing here uses a port. Nothing is rolled back, so every check comes before any edit.
 must only panic explicitly
 
+import ./ledger { Correction, Entry, EntryId, NumberedEntry, Report, Strike }
 import ./plans { NumberedPlan, PlanId, Quotas }
 import ./points { Closure }
 import ./refusal { Refusal, check_is_new }
-import ./stope {
-  Blast, Correction, Entry, EntryId, NumberedEntry, NumberedPoint, Report, Stope, Strike, Totals,
-}
+import ./stope { Blast, NumberedPoint, Stope, Totals }
 import ./values { BucketKilograms, Name, Reason, Stamp, Ticket }
 
 pub type Command =

@@ -4,12 +4,12 @@
 // Each `run_before_…` function handles what the next build changed, and passes the rest on to that
 // build's function. The newest passes it to today's rules.
 import ./journal { Logged }
+import ./ledger { EntryId }
 import ./mine { Command, Mine }
 import ./old_snapshots
 import ./points { Points }
 import ./refusal { Refusal }
 import ./snapshot { PointState }
-import ./stope { EntryId }
 import ./values { Name, Stamp }
 
 pub fn run(edit mine: Mine, stamp: Stamp, logged: Logged) fails Refusal {

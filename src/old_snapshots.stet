@@ -1,11 +1,12 @@
 // Loads the two things that only earlier builds' snapshots have: a point that's saved with its
 // reason, and a mine that's saved as one value.
 import bytes { Bytes }
+import ./ledger { Entry, EntryId }
 import ./mine { Mine }
 import ./points { Points }
 import ./refusal { Refusal }
 import ./snapshot { PointState }
-import ./stope { Blast, Entry, EntryId, Loading }
+import ./stope { Blast, Loading }
 import ./values { BucketKilograms, Name }
 
 // Gives a closed point one closure, so they're numbered in the order that the points are added.

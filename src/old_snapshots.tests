@@ -1,4 +1,4 @@
-import ./stope { Correction, Source }
+import ./ledger { Correction, Source }
 import ./values { Adjustment }
 
 // Whether a stope that allows 100 kg is loaded, if it was saved with one entry and this total.

@@ -1,11 +1,12 @@
 // Words each reply. README.md describes the protocol.
 import decimal
 import ./engine { Outcome }
+import ./ledger { NumberedEntry }
 import ./mine { Answer }
 import ./plans { NumberedPlan, Share }
 import ./points { Closure }
 import ./refusal { Refusal }
-import ./stope { NumberedEntry, NumberedPoint, Totals }
+import ./stope { NumberedPoint, Totals }
 
 pub fn to_outcome(outcome: Outcome) -> Text {
   // Only what was carried out gets OK, and what may have been saved is never worded as a refusal.

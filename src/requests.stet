@@ -1,8 +1,9 @@
 // Reads a line from a client. README.md describes the protocol.
 import decimal
+import ./ledger { Correction, Report, Strike }
 import ./mine { Command, Query }
 import ./plans { Quota, Quotas }
-import ./stope { Blast, Correction, Report, Strike }
+import ./stope { Blast }
 import ./values { Adjustment, BucketKilograms, Buckets, Kilograms, Name, Permille, Reason, Ticket }
 
 pub type Request = login(token: Text) | command(Command) | query(Query)

@@ -1,11 +1,12 @@
 // Saves the mine as small rows, so that it can be saved however much of the memory it fills.
 import bytes { Bytes }
 import server/state_machine
+import ./ledger { Entry, EntryId }
 import ./mine { ChangeId, Mine }
 import ./old_snapshots
 import ./plans { Plan, PlanId }
 import ./points { Closure }
-import ./stope { Blast, Entry, EntryId, Loading }
+import ./stope { Blast, Loading }
 import ./values { BucketKilograms, Name, Reason }
 
 // A stope's row comes after those of its points, closures, plans and entries.

@@ -1,11 +1,11 @@
 import sim
 import tasks
+import ./ledger { Correction, Report, Strike }
 import ./mine { Command }
 import ./model { Step }
 import ./plans { Quota }
 import ./requests
 import ./snapshot_checks { load, reloaded }
-import ./stope { Correction, Report, Strike }
 import ./values { Adjustment, Reason, Stamp, Tally, Ticket, max_kilograms }
 
 // Each step runs on what a snapshot brought back.
