@@ -9,6 +9,7 @@ limits src/main.stet
   // Only loading saved data may change the mine without a command.
   only src/snapshot, src/old_snapshots, src/old_commands may use src/mine.Mine.restore_model
   only src/snapshot, src/old_snapshots may use src/mine.Mine.restore_stope
+  only src/loading may use src/stope.Stope.restore
   only src/snapshot may use src/mine.Mine.restore_model_change
   only src/snapshot may use src/mine.Mine.restore_revision
 

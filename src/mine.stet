@@ -94,7 +94,7 @@ pub fn Mine.execute(edit self, stamp: Stamp, command: Command) -> Answer fails R
   claim if succeeds and command is :revise(_, name, blast) { @stopes[name].blast == blast }
   claim if succeeds and command is :add_stope(name, blast) {
     @stopes[name].blast == blast
-      and @stopes[name].entries.is_empty()
+      and @stopes[name].ledger.entries.is_empty()
       and @stopes[name].plans.all.is_empty()
       and @stopes[name].points.all.is_empty()
       and @stopes[name].points.last_number == 0
@@ -105,7 +105,7 @@ pub fn Mine.execute(edit self, stamp: Stamp, command: Command) -> Answer fails R
     (old @stopes).get(name) is some(before)
       and (old @models).get(report.model) is some(bucket)
       and before.points.is_open(report.point)
-      and @stopes[name].drawn == before.drawn + report.buckets * bucket
+      and @stopes[name].ledger.drawn == before.ledger.drawn + report.buckets * bucket
   }
 
   // A new report from an open point is accepted if it fits, and otherwise is told what's left.
@@ -113,9 +113,9 @@ pub fn Mine.execute(edit self, stamp: Stamp, command: Command) -> Answer fails R
       and (old @stopes).get(name) is some(before)
       and (old @models).get(report.model) is some(bucket)
       and before.points.is_open(report.point)
-      and not before.entries.has(EntryId { by: stamp.by, ticket }) {
-    if before.drawn + report.buckets * bucket > before.blast.allowance() {
-      fails Refusal.over_draw(left) and left == before.blast.allowance() - before.drawn
+      and not before.ledger.entries.has(EntryId { by: stamp.by, ticket }) {
+    if before.ledger.drawn + report.buckets * bucket > before.blast.allowance() {
+      fails Refusal.over_draw(left) and left == before.blast.allowance() - before.ledger.drawn
     } else if not before.plans.allows(report.point, report.buckets * bucket) {
       fails Refusal.over_quota(left) and before.plans.quota_left(report.point) == left
     } else {
@@ -129,7 +129,7 @@ pub fn Mine.execute(edit self, stamp: Stamp, command: Command) -> Answer fails R
       and command is :report(_, name, report)
       and (old @stopes)[name].plans.in_force() is some(was)
       and not was.quotas.is_empty() {
-    weight = @stopes[name].drawn - (old @stopes)[name].drawn
+    weight = @stopes[name].ledger.drawn - (old @stopes)[name].ledger.drawn
     taken = @stopes[name].plans.taken_by(report.point)
     taken == was.taken_by(report.point) + weight
       and any quota in was.quotas { quota.point == report.point and taken <= quota.kilograms }
@@ -138,7 +138,7 @@ pub fn Mine.execute(edit self, stamp: Stamp, command: Command) -> Answer fails R
   // A report or a correction only moves the taken of the point that it names.
   claim if succeeds and command is :report(ticket, name, _) | :correct(ticket, name, _) {
     (before, after) = ((old @stopes)[name].plans, @stopes[name].plans)
-    added = @stopes[name].entries[EntryId { by: stamp.by, ticket }]
+    added = @stopes[name].ledger.entries[EntryId { by: stamp.by, ticket }]
     if added.point() is some(point) {
       plans.has_counted(before, after, point, added.kilograms)
     } else {
@@ -167,25 +167,26 @@ pub fn Mine.execute(edit self, stamp: Stamp, command: Command) -> Answer fails R
       and (old @stopes).get(name) is some(before)
       and (old @models).has(report.model)
       and before.points.has_closure_on(report.point)
-      and not before.entries.has(EntryId { by: stamp.by, ticket }) {
+      and not before.ledger.entries.has(EntryId { by: stamp.by, ticket }) {
     fails Refusal.closed(reason) and before.points.is_newest_reason(report.point, reason)
   }
 
   // An accepted correction moves the total by its amount.
   claim if succeeds and command is :correct(_, name, correction) {
-    @stopes[name].drawn == (old @stopes)[name].drawn + correction.kilograms
+    @stopes[name].ledger.drawn == (old @stopes)[name].ledger.drawn + correction.kilograms
   }
 
   // An accepted strike takes exactly its report's weight off the stope's total and its point's, and
   // nothing off another point's.
   claim if succeeds and command is :strike(_, name, strike) {
     (before, after) = ((old @stopes)[name], @stopes[name])
-    undone = before.entries.value_at(strike.number - 1)
+    undone = before.ledger.entries.value_at(strike.number - 1)
     undone.source is :report(report)
-      and after.drawn == before.drawn - undone.kilograms
+      and after.ledger.drawn == before.ledger.drawn - undone.kilograms
       and (every point: Name {
-        after.total_of(point)
-          == before.total_of(point) - if point == report.point { undone.kilograms } else { 0 }
+        after.ledger.total_of(point)
+          == before.ledger.total_of(point)
+            - if point == report.point { undone.kilograms } else { 0 }
       })
       and result is :strike_totals(_, told_point, weight)
       and told_point == report.point
@@ -194,28 +195,28 @@ pub fn Mine.execute(edit self, stamp: Stamp, command: Command) -> Answer fails R
 
   // No report is struck after a CORRECT that matches it.
   claim if command is :strike(_, name, strike) and (old @stopes).get(name) is some(before) {
-    fails or not before.has_match(strike.number)
+    fails or not before.ledger.has_match(strike.number)
   }
 
   // A new strike of a report that still stands is told the earliest such CORRECT.
   claim if command is :strike(ticket, name, strike)
       and (old @stopes).get(name) is some(before)
-      and not before.entries.has(EntryId { by: stamp.by, ticket })
-      and not before.is_struck(strike.number)
-      and before.has_match(strike.number) {
-    fails Refusal.maybe_corrected(first) and before.is_earliest_match(strike.number, first)
+      and not before.ledger.entries.has(EntryId { by: stamp.by, ticket })
+      and not before.ledger.is_struck(strike.number)
+      and before.ledger.has_match(strike.number) {
+    fails Refusal.maybe_corrected(first) and before.ledger.is_earliest_match(strike.number, first)
   }
 
   // An accepted report keeps the number of the plan in force.
   claim if succeeds and command is :report(ticket, name, _) {
-    @stopes[name].entries[EntryId { by: stamp.by, ticket }].plan
+    @stopes[name].ledger.entries[EntryId { by: stamp.by, ticket }].plan
       == (old @stopes)[name].plans.all.size
   }
 
   // If that plan is still in force, its strike comes off its point's taken. If not, no taken moves.
   claim if succeeds and command is :strike(_, name, strike) {
     (before, after) = ((old @stopes)[name].plans, @stopes[name].plans)
-    undone = (old @stopes)[name].entries.value_at(strike.number - 1)
+    undone = (old @stopes)[name].ledger.entries.value_at(strike.number - 1)
     if undone.plan == before.all.size and undone.source is :report(report) {
       plans.has_counted(before, after, report.point, -undone.kilograms)
     } else {
@@ -228,8 +229,8 @@ pub fn Mine.execute(edit self, stamp: Stamp, command: Command) -> Answer fails R
       and command is :report(ticket, name, _)
         | :correct(ticket, name, _)
         | :strike(ticket, name, _) {
-    not (old @stopes)[name].entries.has(EntryId { by: stamp.by, ticket })
-      and @stopes[name].entries.has(EntryId { by: stamp.by, ticket })
+    not (old @stopes)[name].ledger.entries.has(EntryId { by: stamp.by, ticket })
+      and @stopes[name].ledger.entries.has(EntryId { by: stamp.by, ticket })
   }
 
   // It goes at the end of that stope's history, with its sender, its time and its weight.
@@ -237,11 +238,11 @@ pub fn Mine.execute(edit self, stamp: Stamp, command: Command) -> Answer fails R
       and command is :report(ticket, name, _)
         | :correct(ticket, name, _)
         | :strike(ticket, name, _) {
-    added = @stopes[name].entries[EntryId { by: stamp.by, ticket }]
-    @stopes[name].entries.keys()
-        == (old @stopes)[name].entries.keys() + [EntryId { by: stamp.by, ticket }]
+    added = @stopes[name].ledger.entries[EntryId { by: stamp.by, ticket }]
+    @stopes[name].ledger.entries.keys()
+        == (old @stopes)[name].ledger.entries.keys() + [EntryId { by: stamp.by, ticket }]
       and added.at == stamp.at
-      and added.kilograms == @stopes[name].drawn - (old @stopes)[name].drawn
+      and added.kilograms == @stopes[name].ledger.drawn - (old @stopes)[name].ledger.drawn
       and is_record_of(added, command)
   }
 
@@ -395,34 +396,34 @@ spec fn is_valid(mine: Mine, sender: Text, command: Command) -> Bool {
     :revise(ticket, name, blast) => {
       mine.stopes.get(name) is some(stope)
         and not mine.revisions.has(ChangeId { by: sender, ticket, name })
-        and stope.drawn <= blast.allowance()
+        and stope.ledger.drawn <= blast.allowance()
     }
     :add_point(name, point) => mine.stopes.get(name) is some(stope) and not stope.points.has(point)
     :plan(ticket, name, quotas) => {
       mine.stopes.get(name) is some(stope)
         and not stope.plans.all.has(PlanId { by: sender, ticket })
         and (every quota in quotas { stope.points.has(quota.point) })
-        and stope.drawn + quotas.sum(quota => quota.kilograms) <= stope.blast.allowance()
+        and stope.ledger.drawn + quotas.sum(quota => quota.kilograms) <= stope.blast.allowance()
     }
     :report(ticket, name, report) => {
       mine.stopes.get(name) is some(stope)
         and mine.models.get(report.model) is some(bucket)
         and stope.points.is_open(report.point)
-        and not stope.entries.has(EntryId { by: sender, ticket })
-        and stope.drawn + report.buckets * bucket <= stope.blast.allowance()
+        and not stope.ledger.entries.has(EntryId { by: sender, ticket })
+        and stope.ledger.drawn + report.buckets * bucket <= stope.blast.allowance()
         and stope.plans.allows(report.point, report.buckets * bucket)
     }
     :correct(ticket, name, correction) => {
       mine.stopes.get(name) is some(stope)
-        and not stope.entries.has(EntryId { by: sender, ticket })
-        and 0 <= stope.drawn + correction.kilograms <= stope.blast.allowance()
+        and not stope.ledger.entries.has(EntryId { by: sender, ticket })
+        and 0 <= stope.ledger.drawn + correction.kilograms <= stope.blast.allowance()
         and stope.suits_its_point(correction)
     }
     :strike(ticket, name, strike) => {
       mine.stopes.get(name) is some(stope)
-        and not stope.entries.has(EntryId { by: sender, ticket })
-        and stope.can_strike(strike.number)
-        and not stope.has_match(strike.number)
+        and not stope.ledger.entries.has(EntryId { by: sender, ticket })
+        and stope.ledger.can_strike(strike.number)
+        and not stope.ledger.has_match(strike.number)
     }
     :close(name, point, reason) => {
       mine.stopes.get(name) is some(stope)
@@ -447,7 +448,7 @@ spec fn is_counted(mine: Mine, sender: Text, command: Command) -> Bool {
   match command {
     :report(ticket, name, _) | :correct(ticket, name, _) | :strike(ticket, name, _) => {
       mine.stopes.get(name) is some(stope)
-        and stope.entries.get(EntryId { by: sender, ticket }) is some(entry)
+        and stope.ledger.entries.get(EntryId { by: sender, ticket }) is some(entry)
         and is_record_of(entry, command)
     }
     :set_model(ticket, name, bucket) => {
@@ -465,7 +466,7 @@ spec fn is_counted(mine: Mine, sender: Text, command: Command) -> Bool {
 }
 
 spec fn are_totals_of(totals: Totals, stope: Stope) -> Bool {
-  totals.drawn == stope.drawn
+  totals.drawn == stope.ledger.drawn
     and totals.allowance == stope.blast.allowance()
     and totals.left == totals.allowance - totals.drawn
 }
@@ -478,7 +479,9 @@ spec fn is_unharmed(name: Name, before: Stope, after: Stope, command: Command) -
   is_supervised = command is :close(within, _, _) | :reopen(within, _, _) and within == name
 
   keeps_entries = every id: EntryId {
-    if before.entries.has(id) { after.entries.get(id) == before.entries.get(id) }
+    if before.ledger.entries.has(id) {
+      after.ledger.entries.get(id) == before.ledger.entries.get(id)
+    }
   }
 
   // A closure is only lifted by a REOPEN that names it.
@@ -499,7 +502,8 @@ spec fn is_unharmed(name: Name, before: Stope, after: Stope, command: Command) -
     and (is_planned or is_drawn_from or identical(after.plans, before.plans))
     and (is_revised or after.blast == before.blast)
     and (is_drawn_from
-      or (after.drawn == before.drawn and identical(after.entries, before.entries)))
+      or (after.ledger.drawn == before.ledger.drawn
+        and identical(after.ledger.entries, before.ledger.entries)))
 }
 
 // Returns none if there's no such stope.
@@ -520,7 +524,7 @@ pub fn Mine.look_up(self, query: Query) -> Answer? {
   }
 
   claim if query is :history(name, after) and result is some(answer) {
-    answer is :history(page) and page == @stopes[name].history(after)
+    answer is :history(page) and page == @stopes[name].ledger.page_after(after)
   }
 
   claim if query is :closures(name, after) and result is some(answer) {
@@ -537,7 +541,7 @@ pub fn Mine.look_up(self, query: Query) -> Answer? {
 
   match query {
     :left(name) => :totals((try @stopes.get(name)).totals())
-    :history(name, after) => :history((try @stopes.get(name)).history(after))
+    :history(name, after) => :history((try @stopes.get(name)).ledger.page_after(after))
     :closures(name, after) => :closures((try @stopes.get(name)).points.closures_after(after))
     :points(name, after) => :points((try @stopes.get(name)).points_after(after))
     :plans(name, after) => :plans((try @stopes.get(name)).plans.page_after(after))

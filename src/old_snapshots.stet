@@ -2,11 +2,12 @@
 // reason, and a mine that's saved as one value.
 import bytes { Bytes }
 import ./ledger { Entry, EntryId }
+import ./loading { Loading }
 import ./mine { Mine }
 import ./points { Points }
 import ./refusal { Refusal }
 import ./snapshot { PointState }
-import ./stope { Blast, Loading }
+import ./stope { Blast }
 import ./values { BucketKilograms, Name }
 
 // Gives a closed point one closure, so they're numbered in the order that the points are added.

@@ -2,11 +2,12 @@
 import bytes { Bytes }
 import server/state_machine
 import ./ledger { Entry, EntryId }
+import ./loading { Loading }
 import ./mine { ChangeId, Mine }
 import ./old_snapshots
 import ./plans { Plan, PlanId }
 import ./points { Closure }
-import ./stope { Blast, Loading }
+import ./stope { Blast }
 import ./values { BucketKilograms, Name, Reason }
 
 // A stope's row comes after those of its points, closures, plans and entries.
@@ -42,8 +43,8 @@ pub State is state_machine.InRows {
       for closure in stope.points.closures { save(:closure(closure)) }
       save(:last_closure(stope.points.last_number))
       for id, plan in stope.plans.all { save(:plan(id, plan)) }
-      for id, entry in stope.entries { save(:entry(id, entry)) }
-      save(:stope(name, stope.blast, stope.drawn))
+      for id, entry in stope.ledger.entries { save(:entry(id, entry)) }
+      save(:stope(name, stope.blast, stope.ledger.drawn))
     }
   }
 
@@ -121,9 +122,9 @@ spec fn is_true_of(mine: Mine, row: Row) -> Bool {
     :closure(closure) => any _, stope in mine.stopes { stope.points.closures.has(closure) }
     :last_closure(number) => any _, stope in mine.stopes { stope.points.last_number == number }
     :plan(id, plan) => any _, stope in mine.stopes { stope.plans.all.get(id) == plan }
-    :entry(id, entry) => any _, stope in mine.stopes { stope.entries.get(id) == entry }
+    :entry(id, entry) => any _, stope in mine.stopes { stope.ledger.entries.get(id) == entry }
     :stope(name, blast, drawn) => {
-      mine.stopes.get(name) is some(stope) and stope.blast == blast and stope.drawn == drawn
+      mine.stopes.get(name) is some(stope) and stope.blast == blast and stope.ledger.drawn == drawn
     }
   }
 }

@@ -105,7 +105,8 @@ test "a point's total and taken can pass the largest Int" {
   _ = mine.execute(Stamp { by: "bo", at: Moment.epoch() }, :correct("last", "north", correction))
 
   north = reloaded(mine).stopes["north"]
-  expect north.total_of("a") == huge + 7 and north.plans.in_force()?.taken_by("a") == huge + 7
+  expect north.ledger.total_of("a") == huge + 7
+    and north.plans.in_force()?.taken_by("a") == huge + 7
   expect north.plans.quota_left("a") == 0
 }
 
@@ -116,7 +117,7 @@ test "a stope is loaded even if its draw was once over today's allowance" {
     :revise(:eve, 1, :north, 21, 0),
   ]
   north = run_with_snapshots(model.setup + steps).stopes["north"]
-  expect north.drawn == 21 and north.left() == 0
+  expect north.ledger.drawn == 21 and north.left() == 0
 }
 
 fn entry_row(ticket: Str, kilograms: Adjustment) -> Row {

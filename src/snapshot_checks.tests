@@ -24,7 +24,7 @@ pub fn reloaded(mine: Mine) -> Mine {
   for name, stope in mine.stopes {
     expect loaded.stopes[name].points.all.keys() == stope.points.all.keys()
     expect loaded.stopes[name].plans.all.keys() == stope.plans.all.keys()
-    expect loaded.stopes[name].entries.keys() == stope.entries.keys()
+    expect loaded.stopes[name].ledger.entries.keys() == stope.ledger.entries.keys()
   }
 
   loaded
