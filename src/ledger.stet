@@ -14,9 +14,15 @@ pub type Source = report(Report) | correction(Correction) | strike(strike: Strik
 // Each person numbers their own tickets.
 pub data EntryId { by: Text, ticket: Ticket }
 
-// Something that was accepted, and what it added to the draw. For a report, `plan` is the number of
-// the plan that was in force. It's 0 if there wasn't one, or if an earlier build accepted it.
-pub data Entry { at: Moment, kilograms: Int, source: Source, plan: Size = 0 }
+// Something that was accepted, and what it added to the draw. `plan` is the number of the plan that
+// a strike of it would give its weight back to, or `no_plan`.
+pub data Entry { at: Moment, kilograms: Int, source: Source, plan: Size = no_plan }
+
+// Plans are numbered from 1. A report has none to give back to if none was in force, or if a build
+// without STRIKE accepted it. Saved data doesn't say which, and no rule depends on that.
+pub const no_plan = 0
+
+pub fn Entry.gives_back_to(self, plan: Size) -> Bool { @plan != no_plan and @plan == plan }
 
 // The point whose figures it moves, if any.
 pub fn Entry.point(self) -> read Name? {
@@ -182,7 +188,7 @@ pub fn Ledger.struck_weights(self) -> Map<Name, Tally> {
 }
 
 pub fn Ledger.forget_plan_of(edit self, id: EntryId) {
-  if edit @entries.get(id) is some(entry) { entry.plan = 0 }
+  if edit @entries.get(id) is some(entry) { entry.plan = no_plan }
 }
 
 // ## The terms that claims use

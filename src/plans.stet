@@ -53,6 +53,10 @@ pub fn Plans.in_force(self) -> read Plan? {
   if @all.is_empty() { none } else { @all.value_at(@all.size - 1) }
 }
 
+pub fn Plans.number_in_force(self) -> Size? {
+  if @all.is_empty() { none } else { @all.size }
+}
+
 // Returns none if the stope has no quotas.
 pub fn Plans.quota_left(self, point: Name) -> Kilograms? {
   claim (result is not none) == (@in_force() is some(plan) and not plan.quotas.is_empty())

@@ -1,7 +1,7 @@
 // One stope, and the rules for drawing from it. Other modules can't write its figures.
 must only panic explicitly
 
-import ./ledger { Correction, Entry, EntryId, Ledger, Report, Strike }
+import ./ledger { Correction, Entry, EntryId, Ledger, Report, Strike, no_plan }
 import ./plans { Plan, PlanId, Plans, Quotas }
 import ./points { Points }
 import ./refusal { Refusal, check_is_new }
@@ -173,8 +173,8 @@ pub fn Stope.draw(edit self, stamp: Stamp, ticket: Ticket, report: Report, bucke
   )
   @points.check_is_open(report.point)
   kilograms = report.buckets * bucket
-  entry = Entry { at: stamp.at, kilograms, source: :report(report), plan: @plans.all.size }
-  @count(id, entry, moves_taken: true)
+  plan = @plans.number_in_force() else no_plan
+  @count(id, Entry { at: stamp.at, kilograms, source: :report(report), plan }, moves_taken: true)
 }
 
 // It's only for a report that an earlier build accepted, whose strike must move no taken.
@@ -256,7 +256,8 @@ fn Stope.take_back(
   undoing = Entry { at: stamp.at, kilograms: -weight, source: :strike(strike, point) }
 
   // Only the taken that the report was added to can move, and not once its plan has been replaced.
-  @count(id, undoing, moves_taken: entry.plan == @plans.all.size)
+  moves_taken = @plans.number_in_force() is some(plan) and entry.gives_back_to(plan)
+  @count(id, undoing, moves_taken)
   (point, weight)
 }
 
