@@ -2,6 +2,8 @@
 // again, so nothing here uses a port. Nothing is rolled back, so every check comes before any edit.
 must only panic explicitly
 
+part mine_claims
+
 import ./ledger { Correction, Entry, EntryId, NumberedEntry, Report, Strike }
 import ./plans { NumberedPlan, PlanId, Quotas }
 import ./points { Closure }
@@ -80,267 +82,54 @@ pub fn Mine.shrink(edit self) {
   for _, edit stope in @stopes { stope.shrink() }
 }
 
+// src/mine_claims.stet spells out each of these claims. The rules' numbers are those in NOTES.md.
 pub fn Mine.execute(edit self, stamp: Stamp, command: Command) -> Answer fails Refusal {
+  // Any command
   claim never panics except [points.run_out_of_numbers]
-
-  // A refused command changes nothing.
   claim if fails { identical(self, old self) }
-
-  // Every valid command is accepted, and no other.
   claim succeeds == is_valid(old self, stamp.by, command)
+  claim if succeeds { gives_totals(self, command, result) }
+  claim harms_no_stope(old self, self, command)
+  claim harms_no_model(old self, self, command)
 
-  // An engineer's figures are kept as they were entered, and a new stope starts with nothing drawn.
-  claim if succeeds and command is :set_model(_, model, bucket) { @models[model] == bucket }
-  claim if succeeds and command is :revise(_, name, blast) { @stopes[name].blast == blast }
-  claim if succeeds and command is :add_stope(name, blast) {
-    @stopes[name].blast == blast
-      and @stopes[name].ledger.entries.is_empty()
-      and @stopes[name].plans.all.is_empty()
-      and @stopes[name].points.all.is_empty()
-      and @stopes[name].points.last_number == 0
-  }
+  // The allowance (rule 1), which Stope's own claim keeps the draw within
+  claim if succeeds { keeps_what_was_entered(self, command) }
 
-  // An accepted report adds its full weight to the stope that it names, from a point that's open.
-  claim if succeeds and command is :report(_, name, report) {
-    (old @stopes).get(name) is some(before)
-      and (old @models).get(report.model) is some(bucket)
-      and before.points.is_open(report.point)
-      and @stopes[name].ledger.drawn == before.ledger.drawn + report.buckets * bucket
-  }
+  // Reports (rule 2)
+  claim if succeeds { counts_report_whole(old self, self, command) }
+  claim if succeeds { keeps_within_quota(old self, self, command) }
+  claim if fails Refusal(refusal) { tells_what_is_left(old self, stamp.by, command, refusal) }
 
-  // A new report from an open point is accepted if it fits, and otherwise is told what's left.
-  claim if command is :report(ticket, name, report)
-      and (old @stopes).get(name) is some(before)
-      and (old @models).get(report.model) is some(bucket)
-      and before.points.is_open(report.point)
-      and not before.ledger.entries.has(EntryId { by: stamp.by, ticket }) {
-    if before.ledger.drawn + report.buckets * bucket > before.blast.allowance() {
-      fails Refusal.over_draw(left) and left == before.blast.allowance() - before.ledger.drawn
-    } else if not before.plans.allows(report.point, report.buckets * bucket) {
-      fails Refusal.over_quota(left) and before.plans.quota_left(report.point) == left
-    } else {
-      succeeds
-    }
-  }
+  // Totals (rule 3), which Ledger's own claims keep equal to the sums of the history
+  claim if succeeds { adds_to_history(old self, self, stamp, command) }
+  claim if succeeds { counts_correction(old self, self, command) }
 
-  // Under quotas, an accepted report comes from a point that has one. It's added in full to what
-  // that point has taken, and that's then still within the quota.
-  claim if succeeds
-      and command is :report(_, name, report)
-      and (old @stopes)[name].plans.in_force() is some(was)
-      and not was.quotas.is_empty() {
-    weight = @stopes[name].ledger.drawn - (old @stopes)[name].ledger.drawn
-    taken = @stopes[name].plans.taken_by(report.point)
-    taken == was.taken_by(report.point) + weight
-      and any quota in was.quotas { quota.point == report.point and taken <= quota.kilograms }
-  }
+  // Strikes (rule 4)
+  claim if succeeds { takes_back_exactly(old self, self, command, result) }
+  claim if succeeds { strikes_no_match(old self, command) }
+  claim if fails Refusal(refusal) { tells_earliest_match(old self, stamp.by, command, refusal) }
 
-  // A report or a correction only moves the taken of the point that it names.
-  claim if succeeds and command is :report(ticket, name, _) | :correct(ticket, name, _) {
-    (before, after) = ((old @stopes)[name].plans, @stopes[name].plans)
-    added = @stopes[name].ledger.entries[EntryId { by: stamp.by, ticket }]
-    if added.point() is some(point) {
-      plans.has_counted(before, after, point, added.kilograms)
-    } else {
-      identical(after, before)
-    }
-  }
+  // Plans (rule 5)
+  claim if succeeds { puts_plan_in_force(old self, self, stamp, command, result) }
+  claim if succeeds { moves_own_taken(old self, self, stamp.by, command) }
+  claim if succeeds { notes_plan_in_force(old self, self, stamp.by, command) }
+  claim if succeeds { gives_back_to_own_plan(old self, self, command) }
 
-  // An accepted plan is in force, whole and with nothing taken. It has the stope's next number, and
-  // leaves the earlier ones as they were.
-  claim if succeeds and command is :plan(ticket, name, quotas) {
-    (before, after) = ((old @stopes)[name].plans, @stopes[name].plans)
-    result is :plan(number)
-      and number == before.all.size + 1
-      and after.all.keys() == before.all.keys() + [PlanId { by: stamp.by, ticket }]
-      and (every at in 0..before.all.size {
-        identical(after.all.value_at(at), before.all.value_at(at))
-      })
-      and after.in_force() is some(plan)
-      and plan.at == stamp.at
-      and plan.quotas == quotas
-      and plan.taken.is_empty()
-  }
+  // Closures (rule 6)
+  claim if succeeds { adds_closure(old self, self, stamp.by, command, result) }
+  claim if succeeds { lifts_closure(old self, self, command, result) }
+  claim if fails Refusal(refusal) { tells_newest_reason(old self, stamp.by, command, refusal) }
 
-  // A new report from a closed point is told the reason for its newest closure.
-  claim if command is :report(ticket, name, report)
-      and (old @stopes).get(name) is some(before)
-      and (old @models).has(report.model)
-      and before.points.has_closure_on(report.point)
-      and not before.ledger.entries.has(EntryId { by: stamp.by, ticket }) {
-    fails Refusal.closed(reason) and before.points.is_newest_reason(report.point, reason)
-  }
-
-  // An accepted correction moves the total by its amount.
-  claim if succeeds and command is :correct(_, name, correction) {
-    @stopes[name].ledger.drawn == (old @stopes)[name].ledger.drawn + correction.kilograms
-  }
-
-  // An accepted strike takes exactly its report's weight off the stope's total and its point's, and
-  // nothing off another point's.
-  claim if succeeds and command is :strike(_, name, strike) {
-    (before, after) = ((old @stopes)[name], @stopes[name])
-    undone = before.ledger.entries.value_at(strike.number - 1)
-    undone.source is :report(report)
-      and after.ledger.drawn == before.ledger.drawn - undone.kilograms
-      and (every point: Name {
-        after.ledger.total_of(point)
-          == before.ledger.total_of(point)
-            - if point == report.point { undone.kilograms } else { 0 }
-      })
-      and result is :strike_totals(_, told_point, weight)
-      and told_point == report.point
-      and weight == undone.kilograms
-  }
-
-  // No report is struck after a CORRECT that matches it.
-  claim if command is :strike(_, name, strike) and (old @stopes).get(name) is some(before) {
-    fails or not before.ledger.has_match(strike.number)
-  }
-
-  // A new strike of a report that still stands is told the earliest such CORRECT.
-  claim if command is :strike(ticket, name, strike)
-      and (old @stopes).get(name) is some(before)
-      and not before.ledger.entries.has(EntryId { by: stamp.by, ticket })
-      and not before.ledger.is_struck(strike.number)
-      and before.ledger.has_match(strike.number) {
-    fails Refusal.maybe_corrected(first) and before.ledger.is_earliest_match(strike.number, first)
-  }
-
-  // An accepted report keeps the number of the plan in force.
-  claim if succeeds and command is :report(ticket, name, _) {
-    @stopes[name].ledger.entries[EntryId { by: stamp.by, ticket }].plan
-      == (old @stopes)[name].plans.all.size
-  }
-
-  // If that plan is still in force, its strike comes off its point's taken. If not, no taken moves.
-  claim if succeeds and command is :strike(_, name, strike) {
-    (before, after) = ((old @stopes)[name].plans, @stopes[name].plans)
-    undone = (old @stopes)[name].ledger.entries.value_at(strike.number - 1)
-    if undone.plan == before.all.size and undone.source is :report(report) {
-      plans.has_counted(before, after, report.point, -undone.kilograms)
-    } else {
-      identical(after, before)
-    }
-  }
-
-  // An accepted report, correction or strike uses up a ticket that its sender hadn't used there.
-  claim if succeeds
-      and command is :report(ticket, name, _)
-        | :correct(ticket, name, _)
-        | :strike(ticket, name, _) {
-    not (old @stopes)[name].ledger.entries.has(EntryId { by: stamp.by, ticket })
-      and @stopes[name].ledger.entries.has(EntryId { by: stamp.by, ticket })
-  }
-
-  // It goes at the end of that stope's history, with its sender, its time and its weight.
-  claim if succeeds
-      and command is :report(ticket, name, _)
-        | :correct(ticket, name, _)
-        | :strike(ticket, name, _) {
-    added = @stopes[name].ledger.entries[EntryId { by: stamp.by, ticket }]
-    @stopes[name].ledger.entries.keys()
-        == (old @stopes)[name].ledger.entries.keys() + [EntryId { by: stamp.by, ticket }]
-      and added.at == stamp.at
-      and added.kilograms == @stopes[name].ledger.drawn - (old @stopes)[name].ledger.drawn
-      and is_record_of(added, command)
-  }
-
-  // An accepted MODEL, REVISE or PLAN is kept under its ticket, so it's never accepted again.
-  claim if succeeds and command is :set_model(_, _, _) | :revise(_, _, _) | :plan(_, _, _) {
-    is_counted(self, stamp.by, command)
-  }
-
-  // No such ticket is forgotten or changed, and only its own command uses it up.
-  claim every id: ChangeId {
-    @model_changes.get(id) == (old @model_changes).get(id)
-      or (not (old @model_changes).has(id)
-        and id.by == stamp.by
-        and command is :set_model(ticket, model, _)
-        and ticket == id.ticket
-        and model == id.name)
-  }
-
-  claim every id: ChangeId {
-    @revisions.get(id) == (old @revisions).get(id)
-      or (not (old @revisions).has(id)
-        and id.by == stamp.by
-        and command is :revise(ticket, name, _)
-        and ticket == id.ticket
-        and name == id.name)
-  }
-
-  // A sender is only told that a request is already counted if that very request is.
+  // Tickets (rule 7)
+  claim if succeeds { uses_up_ticket(old self, self, stamp.by, command) }
+  claim forgets_no_ticket(old self, self, stamp.by, command)
   claim if fails Refusal.already_counted { is_counted(old self, stamp.by, command) }
 
-  // One that's sent again is told so, even if its point has since closed. The exception can't
+  // A request that's sent again is told so, even if its point has since closed. The exception can't
   // arise, since a report needs a known model and none is ever removed.
   claim if is_counted(old self, stamp.by, command) {
     fails Refusal.already_counted
       or (command is :report(_, _, report) and not (old @models).has(report.model))
-  }
-
-  // A CLOSE is answered with the number of its closure, which now stands. That's the stope's next
-  // number, unless the sender's own closure with that reason stood there already.
-  claim if succeeds and command is :close(name, point, reason) {
-    (before, after) = ((old @stopes)[name].points, @stopes[name].points)
-    result is :closure(number)
-      and after.closures.has(Closure { number, point, by: stamp.by, reason })
-      and if before.has_own(point, stamp.by, reason) {
-        identical(after, before)
-      } else {
-        number == before.last_number + 1
-          and after.last_number == number
-          and after.closures == before.closures + [Closure { number, point, by: stamp.by, reason }]
-      }
-  }
-
-  // A REOPEN lifts the closure that it names, adds none, and is told whether another stands there.
-  claim if succeeds and command is :reopen(name, point, number) {
-    (before, after) = ((old @stopes)[name].points, @stopes[name].points)
-    result == :lifted(after.has_closure_on(point))
-      and after.last_number == before.last_number
-      and every closure in after.closures {
-        closure.number != number and before.closures.has(closure)
-      }
-  }
-
-  // A new point starts open.
-  claim if succeeds and command is :add_point(name, point) { @stopes[name].points.is_open(point) }
-
-  // A command that can move a stope's totals is answered with them, as they now are.
-  claim if succeeds {
-    match command {
-      :add_stope(name, _) | :revise(_, name, _) | :correct(_, name, _) => {
-        result is :totals(totals) and are_totals_of(totals, @stopes[name])
-      }
-      :report(_, name, report) => {
-        result is :report_totals(totals, quota_left)
-          and are_totals_of(totals, @stopes[name])
-          and quota_left == @stopes[name].plans.quota_left(report.point)
-      }
-      :strike(_, name, _) =>
-        result is :strike_totals(totals, _, _) and are_totals_of(totals, @stopes[name])
-      :set_model(_, _, _) | :add_point(_, _) => result is :done
-      // Their answers are claimed above.
-      :plan(_, _, _) | :close(_, _, _) | :reopen(_, _, _) => true
-    }
-  }
-
-  // No stope is lost, or harmed by a command that was meant for something else. Only entering a
-  // stope creates it.
-  claim every name: Name {
-    if (old @stopes).get(name) is some(before) {
-      @stopes.get(name) is some(after) and is_unharmed(name, before, after, command)
-    } else {
-      not @stopes.has(name) or (command is :add_stope(added, _) and added == name)
-    }
-  }
-
-  // Only entering a model changes its bucket.
-  claim every model: Name {
-    (command is :set_model(_, entered, _) and entered == model)
-      or @models.get(model) == (old @models).get(model)
   }
 
   match command {
@@ -387,123 +176,6 @@ pub fn Mine.execute(edit self, stamp: Stamp, command: Command) -> Answer fails R
     :close(name, point, reason) => :closure(@stope(name).points.close(point, stamp.by, reason))
     :reopen(name, point, number) => :lifted(@stope(name).points.lift(point, number))
   }
-}
-
-spec fn is_valid(mine: Mine, sender: Text, command: Command) -> Bool {
-  match command {
-    :set_model(ticket, name, _) => not mine.model_changes.has(ChangeId { by: sender, ticket, name })
-    :add_stope(name, _) => not mine.stopes.has(name)
-    :revise(ticket, name, blast) => {
-      mine.stopes.get(name) is some(stope)
-        and not mine.revisions.has(ChangeId { by: sender, ticket, name })
-        and stope.ledger.drawn <= blast.allowance()
-    }
-    :add_point(name, point) => mine.stopes.get(name) is some(stope) and not stope.points.has(point)
-    :plan(ticket, name, quotas) => {
-      mine.stopes.get(name) is some(stope)
-        and not stope.plans.all.has(PlanId { by: sender, ticket })
-        and (every quota in quotas { stope.points.has(quota.point) })
-        and stope.ledger.drawn + quotas.sum(quota => quota.kilograms) <= stope.blast.allowance()
-    }
-    :report(ticket, name, report) => {
-      mine.stopes.get(name) is some(stope)
-        and mine.models.get(report.model) is some(bucket)
-        and stope.points.is_open(report.point)
-        and not stope.ledger.entries.has(EntryId { by: sender, ticket })
-        and stope.ledger.drawn + report.buckets * bucket <= stope.blast.allowance()
-        and stope.plans.allows(report.point, report.buckets * bucket)
-    }
-    :correct(ticket, name, correction) => {
-      mine.stopes.get(name) is some(stope)
-        and not stope.ledger.entries.has(EntryId { by: sender, ticket })
-        and 0 <= stope.ledger.drawn + correction.kilograms <= stope.blast.allowance()
-        and stope.suits_its_point(correction)
-    }
-    :strike(ticket, name, strike) => {
-      mine.stopes.get(name) is some(stope)
-        and not stope.ledger.entries.has(EntryId { by: sender, ticket })
-        and stope.ledger.can_strike(strike.number)
-        and not stope.ledger.has_match(strike.number)
-    }
-    :close(name, point, reason) => {
-      mine.stopes.get(name) is some(stope)
-        and stope.points.has(point)
-        and stope.points.is_within_limit(point, sender, reason)
-    }
-    :reopen(name, point, number) => {
-      mine.stopes.get(name) is some(stope) and stope.points.stands(point, number)
-    }
-  }
-}
-
-spec fn is_record_of(entry: Entry, command: Command) -> Bool {
-  match entry.source {
-    :report(report) => command is :report(_, _, sent) and sent == report
-    :correction(correction) => command is :correct(_, _, sent) and sent == correction
-    :strike(strike, _) => command is :strike(_, _, sent) and sent == strike
-  }
-}
-
-spec fn is_counted(mine: Mine, sender: Text, command: Command) -> Bool {
-  match command {
-    :report(ticket, name, _) | :correct(ticket, name, _) | :strike(ticket, name, _) => {
-      mine.stopes.get(name) is some(stope)
-        and stope.ledger.entries.get(EntryId { by: sender, ticket }) is some(entry)
-        and is_record_of(entry, command)
-    }
-    :set_model(ticket, name, bucket) => {
-      mine.model_changes.get(ChangeId { by: sender, ticket, name }) == bucket
-    }
-    :revise(ticket, name, blast) =>
-      mine.revisions.get(ChangeId { by: sender, ticket, name }) == blast
-    :plan(ticket, name, quotas) => {
-      mine.stopes.get(name) is some(stope)
-        and stope.plans.all.get(PlanId { by: sender, ticket }) is some(plan)
-        and plan.quotas == quotas
-    }
-    :add_stope(_, _) | :add_point(_, _) | :close(_, _, _) | :reopen(_, _, _) => false
-  }
-}
-
-spec fn are_totals_of(totals: Totals, stope: Stope) -> Bool {
-  totals.drawn == stope.ledger.drawn
-    and totals.allowance == stope.blast.allowance()
-    and totals.left == totals.allowance - totals.drawn
-}
-
-spec fn is_unharmed(name: Name, before: Stope, after: Stope, command: Command) -> Bool {
-  is_revised = command is :revise(_, revised, _) and revised == name
-  is_drawn_from =
-    command is :report(_, drawn, _) | :correct(_, drawn, _) | :strike(_, drawn, _) and drawn == name
-  is_planned = command is :plan(_, planned, _) and planned == name
-  is_supervised = command is :close(within, _, _) | :reopen(within, _, _) and within == name
-
-  keeps_entries = every id: EntryId {
-    if before.ledger.entries.has(id) {
-      after.ledger.entries.get(id) == before.ledger.entries.get(id)
-    }
-  }
-
-  // A closure is only lifted by a REOPEN that names it.
-  keeps_closures = every closure in before.points.closures {
-    after.points.closures.has(closure) or command == :reopen(name, closure.point, closure.number)
-  }
-
-  has_same_points = every point: Name {
-    after.points.has(point) == before.points.has(point) or command == :add_point(name, point)
-  }
-
-  keeps_entries
-    and keeps_closures
-    and has_same_points
-    and (is_supervised
-      or (after.points.closures == before.points.closures
-        and after.points.last_number == before.points.last_number))
-    and (is_planned or is_drawn_from or identical(after.plans, before.plans))
-    and (is_revised or after.blast == before.blast)
-    and (is_drawn_from
-      or (after.ledger.drawn == before.ledger.drawn
-        and identical(after.ledger.entries, before.ledger.entries)))
 }
 
 // Returns none if there's no such stope.
