@@ -86,6 +86,8 @@ pub fn Ledger.total_of(self, point: Name) -> Tally { @point_totals.get(point) el
 
 // Returns the entry that has this number in the history.
 pub fn Ledger.entry_numbered(self, number: Size) -> read Entry? {
+  claim if result is some(entry) and entry.source is :report(_) { entry.kilograms > 0 }
+
   if 1 <= number <= @entries.size { @entries.value_at(number - 1) } else { none }
 }
 
@@ -145,9 +147,13 @@ pub fn Ledger.check_has_enough_for(self, entry: Entry) fails Refusal {
 pub fn Ledger.add(edit self, id: EntryId, take entry: Entry) {
   proved require @could_follow(id, entry) and @has_enough_for(entry)
   proved require @drawn + entry.kilograms <= 1 << 56
+  claim has_added(old self, self, id, entry)
+  claim every point: Name {
+    @struck_at(point) == (old self).struck_at(point) + struck_by(entry, point)
+  }
 
   if entry.point() is some(point) {
-    proof sum_fits(@entries, point)
+    proof sum_fits(self, point)
     @point_totals[point] = @total_of(point) + entry.kilograms
   }
 
@@ -178,8 +184,16 @@ pub fn Ledger.struck_weights(self) -> Map<Name, Tally> {
   claim every point: Name { (result.get(point) else 0) == @struck_at(point) }
 
   var weights = Map<Name, Tally>()
-  for _, entry in @entries {
-    if entry.source is :strike(_, point) {
+  for at in 0..@entries.size {
+    invariant every point: Name {
+      (weights.get(point) else 0) == @entries.values()[..at].sum(each => struck_by(each, point))
+    }
+
+    invariant every point: Name { (weights.get(point) else 0) <= at * (1 << 63) }
+
+    entry = @entries.value_at(at)
+    if entry.source is :strike(strike, point) {
+      prove is_sound(entry, @entries) and is_sound(@entries.value_at(strike.number - 1), @entries)
       weights[point] = (weights.get(point) else 0) - entry.kilograms
     }
   }
@@ -198,6 +212,20 @@ pub spec fn Ledger.could_follow(self, id: EntryId, entry: Entry) -> Bool {
   not @entries.has(id)
     and is_sound(entry, @entries)
     and if entry.source is :strike(strike, _) { not @struck.has(strike.number) }
+}
+
+// Whether the only change is that this entry is at the end of the history, and in its totals.
+pub spec fn has_added(before: Ledger, after: Ledger, id: EntryId, entry: Entry) -> Bool {
+  after.entries.keys() == before.entries.keys() + [id]
+    and after.entries.get(id) == entry
+    and (every other: EntryId {
+      other == id or after.entries.get(other) == before.entries.get(other)
+    })
+    and after.drawn == before.drawn + entry.kilograms
+    and every point: Name {
+      after.total_of(point)
+        == before.total_of(point) + if entry.point() == point { entry.kilograms } else { 0 }
+    }
 }
 
 pub spec fn Ledger.has_enough_for(self, entry: Entry) -> Bool {
@@ -246,12 +274,12 @@ spec fn sum_at(entries: Map<EntryId, Entry>, point: Name?) -> Int {
 }
 
 // The weight of the point's reports that were struck.
-pub spec fn Ledger.struck_at(self, point: Name) -> Int { struck_at(@entries, point) }
+pub spec fn Ledger.struck_at(self, point: Name) -> Int {
+  @entries.values().sum(entry => struck_by(entry, point))
+}
 
-spec fn struck_at(entries: Map<EntryId, Entry>, point: Name) -> Int {
-  entries.values().sum(entry => {
-    if entry.source is :strike(_, at) and at == point { -entry.kilograms } else { 0 }
-  })
+pub spec fn struck_by(entry: Entry, point: Name) -> Int {
+  if entry.source is :strike(_, at) and at == point { -entry.kilograms } else { 0 }
 }
 
 spec fn strikes_of(entries: Map<EntryId, Entry>, number: Size) -> Int {
@@ -272,20 +300,15 @@ spec fn is_sound(entry: Entry, entries: Map<EntryId, Entry>) -> Bool {
 }
 
 // There can't be enough entries to overflow a Tally.
-pub proof fn sum_fits(entries: Map<EntryId, Entry>, point: Name) {
-  claim sum_at(entries, point) <= entries.size * (1 << 63)
-  claim struck_at(entries, point) <= entries.size * (1 << 63)
+pub proof fn sum_fits(ledger: Ledger, point: Name) {
+  claim ledger.total_of(point) <= ledger.entries.size * (1 << 63)
+  claim ledger.struck_at(point) <= ledger.entries.size * (1 << 63)
 
   sum_bounds(
-    entries.values(),
+    ledger.entries.values(),
     entry => if entry.point() == point { entry.kilograms } else { 0 },
     -(1 << 63),
     1 << 63,
   )
-  sum_bounds(
-    entries.values(),
-    entry => if entry.source is :strike(_, at) and at == point { -entry.kilograms } else { 0 },
-    -(1 << 63),
-    1 << 63,
-  )
+  sum_bounds(ledger.entries.values(), entry => struck_by(entry, point), -(1 << 63), 1 << 63)
 }

@@ -88,39 +88,46 @@ spec fn are_totals_of(totals: Totals, stope: Stope) -> Bool {
 spec fn harms_no_stope(was: Mine, now: Mine, command: Command) -> Bool {
   every name: Name {
     if was.stopes.get(name) is some(before) {
-      now.stopes.get(name) is some(after) and is_unharmed(name, before, after, command)
+      now.stopes.get(name) is some(after)
+        and keeps_entries(before, after)
+        and keeps_closures(name, before, after, command)
+        and has_same_points(name, before, after, command)
+        and changes_own_part(name, before, after, command)
     } else {
       not now.stopes.has(name) or (command is :add_stope(added, _) and added == name)
     }
   }
 }
 
-spec fn is_unharmed(name: Name, before: Stope, after: Stope, command: Command) -> Bool {
+spec fn keeps_entries(before: Stope, after: Stope) -> Bool {
+  every id: EntryId {
+    if before.ledger.entries.has(id) {
+      after.ledger.entries.get(id) == before.ledger.entries.get(id)
+    }
+  }
+}
+
+// A closure is only lifted by a REOPEN that names it (rule 6).
+spec fn keeps_closures(name: Name, before: Stope, after: Stope, command: Command) -> Bool {
+  every closure in before.points.closures {
+    after.points.closures.has(closure) or command == :reopen(name, closure.point, closure.number)
+  }
+}
+
+spec fn has_same_points(name: Name, before: Stope, after: Stope, command: Command) -> Bool {
+  every point: Name {
+    after.points.has(point) == before.points.has(point) or command == :add_point(name, point)
+  }
+}
+
+spec fn changes_own_part(name: Name, before: Stope, after: Stope, command: Command) -> Bool {
   is_revised = command is :revise(_, revised, _) and revised == name
   is_drawn_from =
     command is :report(_, drawn, _) | :correct(_, drawn, _) | :strike(_, drawn, _) and drawn == name
   is_planned = command is :plan(_, planned, _) and planned == name
   is_supervised = command is :close(within, _, _) | :reopen(within, _, _) and within == name
 
-  keeps_entries = every id: EntryId {
-    if before.ledger.entries.has(id) {
-      after.ledger.entries.get(id) == before.ledger.entries.get(id)
-    }
-  }
-
-  // A closure is only lifted by a REOPEN that names it (rule 6).
-  keeps_closures = every closure in before.points.closures {
-    after.points.closures.has(closure) or command == :reopen(name, closure.point, closure.number)
-  }
-
-  has_same_points = every point: Name {
-    after.points.has(point) == before.points.has(point) or command == :add_point(name, point)
-  }
-
-  keeps_entries
-    and keeps_closures
-    and has_same_points
-    and (is_supervised
+  (is_supervised
       or (after.points.closures == before.points.closures
         and after.points.last_number == before.points.last_number))
     and (is_planned or is_drawn_from or identical(after.plans, before.plans))

@@ -45,8 +45,9 @@ pub fn Refusal.code(self) -> Str {
   }
 }
 
-// `earlier` is what was accepted under the request's ticket, if anything was.
-pub fn check_is_new<T>(earlier: read T?, is_same_request: fn(T) -> Bool) fails Refusal {
+// `earlier` is what was accepted under the request's ticket, if anything was. It's inline so that
+// its callers' proofs see their own test.
+pub inline fn check_is_new<T>(earlier: read T?, is_same_request: fn(T) -> Bool) fails Refusal {
   accepted = earlier else return
   fail if is_same_request(accepted) { Refusal.already_counted } else { Refusal.ticket_used }
 }

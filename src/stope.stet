@@ -232,8 +232,9 @@ pub fn Stope.strike_even_if_matched(
   @take_back(stamp, ticket, strike, refuses_matches: false)
 }
 
-// A strike's refusals come in this order, and then those of `count`.
-fn Stope.take_back(
+// A strike's refusals come in this order, and then those of `count`. It's inline so that the proof
+// of `Mine.execute` sees through it.
+inline fn Stope.take_back(
   edit self,
   stamp: Stamp,
   ticket: Ticket,
@@ -271,6 +272,11 @@ pub spec fn Stope.suits_its_point(self, correction: Correction) -> Bool {
 fn Stope.count(edit self, id: EntryId, take entry: Entry, moves_taken: Bool) fails Refusal {
   proved require @ledger.could_follow(id, entry)
   proved require moves_taken or entry.source is :strike(_, _)
+  claim if succeeds {
+    has_counted(old self, self, id, entry, moves_taken)
+  } else {
+    identical(self, old self)
+  }
 
   if entry.kilograms > @left() { fail Refusal.over_draw(@left()) }
   @ledger.check_has_enough_for(entry)
@@ -281,9 +287,27 @@ fn Stope.count(edit self, id: EntryId, take entry: Entry, moves_taken: Bool) fai
   }
 
   if moves_taken and entry.point() is some(point) {
-    proof ledger.sum_fits(@ledger.entries, point)
+    proof ledger.sum_fits(@ledger, point)
     @plans.count(point, entry.kilograms)
   }
 
   @ledger.add(id, entry)
+}
+
+// Whether the only changes are to the ledger and, with `moves_taken`, to the entry's point's taken.
+spec fn has_counted(
+  before: Stope,
+  after: Stope,
+  id: EntryId,
+  entry: Entry,
+  moves_taken: Bool,
+) -> Bool {
+  ledger.has_added(before.ledger, after.ledger, id, entry)
+    and after.blast == before.blast
+    and identical(after.points, before.points)
+    and if moves_taken and entry.point() is some(point) {
+      plans.has_counted(before.plans, after.plans, point, entry.kilograms)
+    } else {
+      identical(after.plans, before.plans)
+    }
 }
