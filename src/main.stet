@@ -17,7 +17,7 @@ import ./places { Holders, Place, Places }
 import ./talk
 
 // A command is only run if it's the job of whoever last signed in on its connection, and it's saved
-// under their name.
+// under their name (rule 9).
 claim before engine.submit(stamp, command) inside talk.handle_connection {
   last access.sign_in(_, _, tokens) returned user
     and stamp.by == user.name

@@ -1,5 +1,5 @@
 // Runs the commands that an earlier build left in its log, when DATA_NEW_RULES is set. Each has to
-// do just what it did then, and nobody is waiting for its answer.
+// do just what it did then (rule 12), and nobody is waiting for its answer.
 //
 // Each `run_before_…` function handles what the next build changed, and passes the rest on to that
 // build's function. The newest passes it to today's rules.

@@ -23,7 +23,7 @@ pub shared port Places = Holders { give, free }
 pub type Holders { people: Map<tasks.Notify, Text> = Map(), counts: Map<Text, Size> = Map() }
   claim every person: Text { (@counts.get(person) else 0) == @held_by(person) }
 
-  // Nobody holds more than 100 places.
+  // Nobody holds more than 100 places (rule 10).
   claim every person: Text { @held_by(person) <= 100 }
 
 pub fn Holders.new() -> Holders { Holders {} }

@@ -18,7 +18,7 @@ pub type Points {
   pub readonly closures: List<Closure> = [],
   pub readonly last_number: Size = 0,  // That closure may have been lifted.
 }
-  // A point is closed exactly while a closure stands on it.
+  // A point is closed exactly while a closure stands on it (rule 6).
   claim every point: Name { (@all.get(point) is some(:closed)) == @has_closure_on(point) }
 
   // The closures are oldest first, and no number is used twice.

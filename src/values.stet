@@ -24,7 +24,8 @@ pub type Name = Text where 1 <= it.size <= 64 and it.bytes.all(byte => name_byte
 // The sender's own label for a request, by which it's known if it's sent again.
 pub type Ticket = Text where 1 <= it.size <= 64 and it.bytes.all(byte => byte is '!'..='~')
 
-// Why someone stepped in. It's shown on other people's terminals, so it has no control characters.
+// Why someone stepped in. It's shown on other people's terminals, so it has no control characters
+// (rule 11).
 pub type Reason = Text
   where not it.is_blank() and it.char_list().all(c => not c.is_unsafe_to_print())
 
