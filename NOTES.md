@@ -46,4 +46,5 @@ These are the ones that neither SPEC.md nor README.md gives.
 - Every `ERR` is logged as a refusal, or as unconfirmed, unless it answers a well-formed LEFT, HISTORY, CLOSURES, POINTS or PLANS.
 - A plan's record has a figure for each quota, such as `"quota_kg.a":25000`, or else `"quotas":"free"`. A name of 64 bytes is in quotes there.
 - A strike's record has `"command":"strike"`, and the report's number as `entry`. It only has a `point` and a `change_kg` if it's accepted.
+- A reason of over 1,000 bytes is cut there in the log, and ends with `...`.
 - A crash can lose the log's last records, but not an accepted entry in the history. Records are also dropped, and counted, while nothing reads standard error.

@@ -1,35 +1,81 @@
 # Draw Control Server
 
-A TCP server that counts what loaders draw from each stope, and refuses any report that would take a stope past its allowance, or a draw point past its quota for the shift.
+This server keeps the crews of an underground mine from drawing too much rock out of one place. Loader operators report each bucket that they pull, over a TCP connection. The server keeps the totals on disk, and refuses any report that would draw too much.
+
+- A *stope* is a body of ore that has been blasted, and is then emptied.
+- A *draw point* is an opening at the foot of a stope, where a loader scoops up the broken rock. A stope has several, and a supervisor can close one that's unsafe.
+- *Swell* is how much more room rock takes once it's broken. It's given in permille, so 350 means 35% more.
+- A stope's *allowance* is its blasted tonnes plus that swell. Drawing past it pulls in waste and unstable ground.
+- A *plan* can also give each draw point a *quota*, which is the most that it may give in one shift.
+
+It's proved that the mine's rules never let a stope be drawn past its allowance, and that each total is the sum of what was accepted. Reading requests, and keeping those rules through races, crashes and upgrades, are only tested. The full lists are at the end of this page.
+
+## Try it
+Run this in bash, from the top of the project. It builds the server, gives two people a token each, and starts it on a new folder of data.
+
+```bash
+stet build
+demo=$(mktemp -d)
+eve=$(openssl rand -hex 16)
+lou=$(openssl rand -hex 16)
+echo "eve 4 $eve" >> "$demo/tokens"
+echo "lou 1 $lou" >> "$demo/tokens"
+tmp/main --listen 127.0.0.1:9000 --data "$demo/data" --tokens "$demo/tokens" 2> "$demo/log" &
+sleep 1
+```
+
+Any program that sends lines over TCP can be the client, such as `nc 127.0.0.1 9000`. Here bash makes the connection itself. Eve, an engineer, enters a loader with a 10 t bucket, and a stope of 100 t with one draw point. Lou, a loader operator, then reports 13 buckets, and one more that doesn't fit.
+
+```bash
+exec 3<> /dev/tcp/127.0.0.1/9000
+ask() { echo "$*" >&3; read -r reply <&3; echo "$reply"; }
+ask LOGIN "$eve"
+ask MODEL m1 lh10 10
+ask STOPE north 100 350
+ask POINT north a
+ask LOGIN "$lou"
+ask REPORT t1 north a lh10 13
+ask REPORT t2 north a lh10 1
+```
+
+The server gives these replies:
+
+    OK eve
+    OK
+    OK left=135.000 drawn=0.000 allowance=135.000
+    OK
+    OK lou
+    OK left=5.000 drawn=130.000 allowance=135.000
+    ERR over_draw left=5.000
+
+The words `m1`, `t1` and `t2` are tickets, which let a request be sent again without counting twice. Stop the server with `kill $!`.
 
 ## Running it
-Build it with `stet build`. List who may sign in, with a name, a role and a random token on each line, and start it:
+Each line of the tokens file has a name, a role and a random token. The roles are 1 for a loader operator, 2 for a shift boss, 3 for a supervisor and 4 for an engineer. Someone with any other number may only ask. The file is read at each start.
 
-    echo "eve 4 $(openssl rand -hex 16)" >> tokens
-    echo "lou 1 $(openssl rand -hex 16)" >> tokens
-    tmp/main --listen 127.0.0.1:9000 --data data --tokens tokens
-
-The roles are 1 for a loader operator, 2 for a shift boss, 3 for a supervisor and 4 for an engineer. Any other number may only ask. The file is read at each start. There's no TLS, so keep the server on a network that you trust.
-
+- Stop the server with SIGTERM. SIGHUP doesn't read the tokens again, but ends it as a crash would.
+- There's no TLS, so keep the server on a network that you trust.
 - After the first start, set `DATA_THERE=1`. The server then refuses to start if its data is missing.
-- Stop it with SIGTERM before you upgrade. Only the same build will start on what a crash left.
-- The memory limit is the machine's, unless you set it, as in `STET_MEMORY=2G`. Once the data fills about 70% of it, every change but CLOSE is refused until you raise it, and at about 82% so is CLOSE. Over about 84%, the server doesn't start: it exits with 2, says to raise `STET_MEMORY`, and loses nothing. What it saved under a limit starts under that limit.
-- When memory is nearly full, a page that doesn't fit ends its asker's connection, and nobody else's. A page of the longest reasons fits under a limit of 64 MB or more, and one of the largest plans needs several hundred.
-- Earlier builds can't read what this one saves, so copy the data before you upgrade. A client from before closures had numbers has to change too, since its REOPEN, REVISE and MODEL lines get `ERR invalid`.
-- If an earlier build warned that its state was too large to be saved whole, or can't be stopped with SIGTERM, start this one with `DATA_NEW_RULES=1` until it has been through a SIGTERM itself.
-- An earlier build may have accepted a CORRECT with `point=` in its reason. That's still counted, but it gets `invalid reason` if it's sent again after the upgrade. **Look for it in HISTORY before you send it under a new ticket,** or it will count twice.
 - Refusals, closures, corrections and engineers' changes are logged as JSON, on standard error. There's no limit on those records, so **keep the log off the data's disk.**
+
+### Memory
+Every accepted entry and plan is kept in memory as well as on disk. Nothing is archived, so memory fills in the end. A million reports took about 250 MB at the peak, and under a second to load. Striking them all took that to 550 MB, and just over a second.
+
+- The memory limit is the machine's, unless you set it, as in `STET_MEMORY=2G`.
+- Once the data fills about 70% of the limit, every change but CLOSE is refused until you raise it. At about 82%, CLOSE is refused too.
+- If the data fills over about 84%, there's too little left to answer people, so the server doesn't start. It exits with 2, says to raise `STET_MEMORY`, and loses nothing. What it saved under a limit starts under that limit.
+- When memory is nearly full, a page that doesn't fit ends its asker's connection, and nobody else's. A page of the longest reasons fits under a limit of 64 MB or more, and one of the largest plans needs several hundred.
+
+### Upgrading
+1. Stop the server with SIGTERM. Only the same build will start on what a crash left.
+2. Copy the data, since earlier builds can't read what this one saves.
+3. Start the new build. If the earlier one warned that its state was too large to be saved whole, or can't be stopped with SIGTERM, start this one with `DATA_NEW_RULES=1` until it has been through a SIGTERM itself.
+4. Change any client from before closures had numbers, since its REOPEN, REVISE and MODEL lines get `ERR invalid`.
+
+An earlier build may have accepted a CORRECT with `point=` in its reason. That's still counted, but it gets `invalid reason` if it's sent again after the upgrade. **Look for it in HISTORY before you send it under a new ticket,** or it will count twice.
 
 ## The protocol
 A request is one line of up to 1,024 bytes. Weights are tonnes, with up to three decimals, and swell is in permille. A *reason* is the rest of the line, and can't be blank. A tab in it becomes a space. Any other control character, line separator or direction mark, and each byte that isn't UTF-8, becomes `?`. The result is what's kept, shown, logged and compared.
-
-    LOGIN <eve's token>              OK eve
-    MODEL m1 lh10 10                 OK
-    STOPE north 100 350              OK left=135.000 drawn=0.000 allowance=135.000
-    POINT north a                    OK
-    LOGIN <lou's token>              OK lou
-    REPORT t1 north a lh10 13        OK left=5.000 drawn=130.000 allowance=135.000
-    REPORT t2 north a lh10 1         ERR over_draw left=5.000
 
 | Request | Who | What it does |
 |-|-|-|
@@ -98,7 +144,7 @@ CLOSE and REOPEN are safe to send again too. Each stope numbers its closures fro
 ## What's proved
 The proofs take one request at a time, on a running server. **Reading the request, wording its reply, and keeping the rules through races, restarts and upgrades are only tested.** The proofs also trust Stet's server library to say whose a token is, which roles they have, and whether a change was saved.
 
-**Totals,** in src/mine.stet and src/stope.stet. From here on, a strike counts as a correction that names its report's point.
+**Totals.** These claims are in src/mine_claims.stet, src/stope.stet and src/ledger.stet. From here on, a strike counts as a correction that names its report's point.
 - A stope's allowance is its blasted kilograms times (1000 + swell) / 1000, rounded down. Its total is never over that, or under 0.
 - A stope's total is the sum of its accepted reports and corrections. Each goes at the end of its history, with its sender, time and weight, and is never changed or removed.
 - A point's total is the sum of its reports and the corrections that name it, and is never under 0. A stope's total is the sum of its points' totals and its corrections that name no point.
@@ -116,12 +162,12 @@ The proofs take one request at a time, on a running server. **Reading the reques
 - For a CLOSE, the sender has under 10 closures standing on that point, or is repeating one of them.
 - For a REOPEN, the closure stands on that point.
 
-**Quotas,** in src/plans.stet.
+**Quotas.** These claims are in src/mine_claims.stet and src/plans.stet.
 - An accepted plan is in force at once, with the stope's next number, all of its quotas in order, and nothing taken. It never changes once it's replaced.
 - Under quotas, an accepted report comes from a point that the plan names. It's added in full to that point's taken, which is then still within its quota.
 - Only a point's own reports and corrections move its taken, by their amount but not under 0. A strike does so exactly when its report was counted under the plan that's still in force.
 
-**Closures,** in src/points.stet.
+**Closures.** These claims are in src/mine_claims.stet and src/points.stet.
 - A point is closed exactly while a closure stands on it, and a new point starts open.
 - Only CLOSE adds a closure, and gives it the stope's next number. It changes nothing if the sender's own closure with that reason already stands there.
 - A closure is never changed, and is only lifted by a REOPEN that names it.
@@ -137,13 +183,13 @@ The proofs take one request at a time, on a running server. **Reading the reques
 - HISTORY, CLOSURES, POINTS and PLANS give the next 100 lines, or all that remain, with none skipped. Entries, closures and plans are in the order accepted. That points stay in the order entered is only tested.
 - A point's room is exactly the most that a report there could weigh.
 
-**Who may do what,** in src/main.stet, src/access.stet and src/places.stet.
+**Who may do what.** These claims are in src/main.stet, src/access.stet and src/places.stet.
 - A change is only made if whoever last signed in on that connection has the role for it, and it's made under their name. Nobody is forbidden a request of their own role.
 - Checking a token never turns away one that the library accepts, and only gives `try_later` if the library does.
 - No request is run before a sign-in, or after one that's refused.
 - Each sign-in needs one of that person's 100 *places*, and is refused one exactly when it would be their 101st. Taking or freeing a place leaves every other connection's alone. That a connection keeps just one place while it lasts, and frees it however it ends, is only tested.
 
-**Saving,** in src/engine.stet, src/replies.stet and src/snapshot.stet.
+**Saving.** These claims are in src/engine.stet, src/replies.stet and src/snapshot.stet.
 - A change is handed to the library to be run and saved at most once for each attempt, unaltered, and with the time by the server's clock.
 - A change only gets `OK` if the library ran it and saved it.
 - If saving fails, the sender gets `unavailable` when the attempt is known to have changed nothing, and `unconfirmed` otherwise. That the library's error isn't altered on the way is only tested.
@@ -156,18 +202,18 @@ Every reason, whether it's sent or loaded, is checked to have no control charact
 At each start, the stopes in the snapshot are checked against their allowances and the sums of their entries, and their closures' numbers for repeats. The points' totals are added up from those entries. Each entry and quota has to name a known point, and each strike has to take back a different report, exactly. No point may have taken more under the plan in force than its total plus its struck reports.
 
 ## What's only tested
-- Reading requests, including turning tonnes into kilograms, what's replaced in a reason, refusing a misplaced `point=`, and that every LOGIN line is taken for a sign-in.
-- Each reply's wording after its `OK` or `ERR`, and which reason a refusal gives, apart from those above.
-- The code that joins the proved parts: that the token which is checked is the one that was sent, that each line's own request is run once, by the mine's rules, and that its answer is the one that's sent back.
-- That clients who act at once get the replies of some serial order, by comparing them with a plain model.
-- That totals, tickets, strikes, closures, plans and what's taken under them survive a restart, an upgrade, a kill, a power cut and a failing disk.
-- That a snapshot brings back the mine that was saved, with figures of any size.
-- That an earlier build's snapshots and logged commands still open, how their closures are numbered, and that all of those are kept, even past a person's 10.
-- That a strike or a correction which an earlier build accepted still stands, even if this one would refuse it.
-- That striking a report which an earlier build accepted moves no taken.
-- That a point can be closed when memory is too full for other changes, that a shutdown then saves a snapshot, and that a restart loses nothing.
-- That changes leave room for people to sign in and ask, that CLOSE is the last to be refused, that a start either answers people or fails, and that data starts under the limit that it was saved under.
-- That a token given to LOGIN is never logged, saved or sent back, and that a stranger's replies don't depend on the tokens or the mine.
-- The log's records, the timeouts and `busy`, and that a public address which keeps guessing gets `try_later`.
+Tests check each of these statements, but nothing proves them.
 
-Every accepted entry and plan is kept, in memory too. A million reports took about 250 MB at the peak, and under a second to load. Striking them all took that to 550 MB, and just over a second.
+- Requests are read as described above. That includes turning tonnes into kilograms, what's replaced in a reason, refusing a misplaced `point=`, and taking every LOGIN line for a sign-in.
+- Each reply has the right wording after its `OK` or `ERR`, and a refusal gives the right reason. Only the reasons that are listed above are proved.
+- The proved parts are joined correctly. The token that's checked is the one that was sent, each line's own request is run once, by the mine's rules, and its answer is the one that's sent back.
+- Clients who act at once get the replies of some serial order, as a plain model gives them.
+- Totals, tickets, strikes, closures, plans and what's taken under them survive a restart, an upgrade, a kill, a power cut and a failing disk.
+- A snapshot brings back the mine that was saved, with figures of any size.
+- An earlier build's snapshots and logged commands still open. Their closures get numbers, and all of them are kept, even past a person's 10.
+- A strike or a correction that an earlier build accepted still stands, even if this one would refuse it.
+- Striking a report that a build without STRIKE accepted moves no taken.
+- A point can be closed when memory is too full for other changes. A shutdown then saves a snapshot, and a restart loses nothing.
+- Changes leave room for people to sign in and ask, and CLOSE is the last to be refused. A start either answers people or fails, and data starts under the limit that it was saved under.
+- A token that's given to LOGIN is never logged, saved or sent back, and a stranger's replies don't depend on the tokens or the mine.
+- The log has the right records, connections time out or get `busy` when they should, and a public address that keeps guessing gets `try_later`.

@@ -1,4 +1,4 @@
-// A stope's allowance, and the reports, corrections and strikes that draw on it (rules 1 to 4).
+// A stope's allowance, and its reports, corrections and strikes (rules 1, 2, 3 and 4).
 import time
 import server/scenarios { power_loss, start }
 import ../main { with_server }
